@@ -1,0 +1,26 @@
+import ./choices { Choices, Exclusion }
+import ./triangle { Amount, ClaimYear, Triangle }
+
+// Stands for a missing record in the rows given to `triangle_of`.
+pub const gap = -1
+
+pub fn triangle_of(rows: List<List<Int>>) -> Triangle {
+  width = max(2, rows.map(row => row.size).max() else 0)
+  years = List.filled_by(rows.size, year => {
+    var earlier = rows[year].map(paid => Amount.of(paid))
+    some(some(latest)) = earlier.pop() else panic("a row ends with an amount")
+    ClaimYear { name: "{2021 + year}", earlier, latest }
+  })
+
+  Triangle(List.filled_by(width, age => "{age + 1}"), years)
+}
+
+// Its factors are 1000/400 = 2.5, 750/600 = 1.25 and 330/300 = 1.1.
+pub fn small_triangle() -> Triangle {
+  triangle_of([[100, 200, 300, 330], [200, 400, 450], [100, 400], [80]])
+}
+
+// Each exclusion is a year and an age.
+pub fn excluding(exclusions: List<(Int, Int)>) -> Choices {
+  Choices { exclusions: exclusions.map(((year, age)) => Exclusion { year, age }) }
+}
