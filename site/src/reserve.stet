@@ -1,0 +1,33 @@
+// The money to set aside, as it's shown to the board.
+import ./analysis { Analysis }
+import ./projection { precision }
+import ./rounding { Unit }
+
+pub type Reserve { pub readonly by_year: List<Int>, pub readonly total: Int }
+  claim @by_year.sum() == @total
+
+pub fn reserve_of(analysis: Analysis, unit: Unit) -> Reserve? {
+  spec outlooks = analysis.outlooks()
+  spec step = unit * precision
+  claim (result is not none) == (analysis.outcome is :complete(_))
+
+  // The board is never given a figure that rests on a missing factor.
+  claim if analysis.factors.has(:missing) { result is none }
+
+  // The total is the true one rounded once, so the years' rounding can't pile up in it.
+  claim if result is some(reserve) {
+    -step < 2 * (reserve.total * precision - outlooks.sum(outlook => outlook.reserve())) <= step
+  }
+
+  claim if result is some(reserve) {
+    reserve.by_year.size == outlooks.size and every year in 0..outlooks.size {
+      -step < outlooks[year].reserve() - reserve.by_year[year] * precision < step
+    }
+  }
+
+  if analysis.outcome is not :complete(_) { return none }
+  precise = analysis.outlooks().map(outlook => outlook.reserve())
+  by_year = rounding.round_together(precise, unit: unit)
+  total = by_year.sum()
+  Reserve { by_year, total }
+}
