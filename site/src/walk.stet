@@ -1,0 +1,128 @@
+// A member's walk through the method: each factor, then each missing cell, and then the reserve.
+import ./analysis { Analysis }
+import ./choices { Assumed, Choices, Exclusion }
+import ./factors
+import ./triangle { Triangle }
+
+pub type Step = records | factor(age: Int) | cell(year: Int, age: Int) | reserve
+
+pub fn steps_of(triangle: Triangle) -> List<Step> {
+  claim result.size >= triangle.factor_count() + 2 and result[0] == :records
+  claim every i in 1..=triangle.factor_count() { result[i] == :factor(i - 1) }
+
+  var steps: List<Step> = [:records]
+  for age in 0..triangle.factor_count() { steps.push(:factor(age)) }
+  steps + missing_cells(triangle) + [Step.reserve]
+}
+
+fn missing_cells(triangle: Triangle) -> List<Step> {
+  var cells = List<Step>()
+  for year, row in triangle.years {
+    for age in row.latest_age() + 1..triangle.ages.size { cells.push(:cell(year, age)) }
+  }
+
+  cells
+}
+
+// `position` is the step that's being explained, and `reached` is the last that's filled in. They
+// differ while the member looks again at an earlier figure.
+pub type Walk {
+  pub readonly analysis: Analysis,
+  pub readonly steps: List<Step>,
+  pub readonly position: Int,
+  pub readonly reached: Int,
+}
+  claim @steps == steps_of(@analysis.triangle)
+  claim 0 <= @position <= @reached < @steps.size
+  // No button, key, click or timer gets past a factor that has no usable data.
+  claim every age, factor in @analysis.factors {
+    if factor is :missing { @reached <= age + 1 }
+  }
+  claim if @analysis.outcome is not :complete(_) { @reached <= @analysis.factors.size }
+
+pub fn Walk.new(take triangle: Triangle, take choices: Choices = Choices {}) -> Walk {
+  claim identical(result.analysis.triangle, triangle)
+
+  steps = steps_of(triangle)
+  Walk { analysis: Analysis(triangle, choices), steps, position: 0, reached: 0 }
+}
+
+pub fn Walk.step(self) -> Step { @steps[@position] }
+
+// The furthest that the member can go without making a choice.
+pub fn Walk.limit(self) -> Int { limit_of(@analysis, @steps.size) }
+
+fn limit_of(analysis: Analysis, step_count: Int) -> Int {
+  match analysis.outcome {
+    :complete(_) => step_count - 1
+    :needs_factor(age) => age + 1
+    :too_large => analysis.factors.size
+  }
+}
+
+// Moves to a step, and empties every figure after it.
+pub fn Walk.go_to(edit self, position: Int) {
+  claim identical(@analysis, old @analysis)
+  claim if 0 <= position <= old @limit() { @position == position and @reached == position }
+
+  target = position.clamp(0, @limit())
+  (@position, @reached) = (target, target)
+}
+
+// Moves to a step, and leaves any later figures filled in.
+pub fn Walk.look_at(edit self, position: Int) {
+  claim identical(@analysis, old @analysis) and @reached >= old @reached
+  claim if 0 <= position <= old @limit() { @position == position }
+
+  @position = position.clamp(0, @limit())
+  @reached = max(@reached, @position)
+}
+
+pub fn Walk.exclude(edit self, exclusion: Exclusion) {
+  claim identical(@analysis.triangle, old @analysis.triangle)
+  claim every other: Exclusion {
+    @analysis.choices.exclusions.has(other)
+      == (other == exclusion or old @analysis.choices.exclusions.has(other))
+  }
+
+  var choices = @analysis.choices
+  if not choices.exclusions.has(exclusion) { choices.exclusions.push(exclusion) }
+  @revise(choices)
+}
+
+pub fn Walk.include(edit self, exclusion: Exclusion) {
+  claim identical(@analysis.triangle, old @analysis.triangle)
+  claim every other: Exclusion {
+    @analysis.choices.exclusions.has(other)
+      == (other != exclusion and old @analysis.choices.exclusions.has(other))
+  }
+
+  var choices = @analysis.choices
+  choices.exclusions.retain(other => other != exclusion)
+
+  // A choice is forgotten once there's data again, so that it can't come back later unasked.
+  if factors.derive(@analysis.triangle, choices, exclusion.age) is :measured(_) {
+    choices.assumed.retain((age, _) => age != exclusion.age)
+  }
+
+  @revise(choices)
+}
+
+// Chooses a value for a factor that has no usable data, or with none, takes that choice back.
+pub fn Walk.assume(edit self, age: Int, value: Assumed?) {
+  claim identical(@analysis.triangle, old @analysis.triangle)
+
+  if @analysis.factors[age] is :measured(_) { return }
+  var choices = @analysis.choices
+  choices.assumed.retain((other, _) => other != age)
+  if value is some(assumed) { choices.assumed[age] = assumed }
+  @revise(choices)
+}
+
+// If the new choices leave a factor without data, the walk falls back to that factor.
+fn Walk.revise(edit self, take choices: Choices) {
+  analysis = Analysis(@analysis.triangle, choices)
+  @reached = min(@reached, limit_of(analysis, @steps.size))
+  @position = min(@position, @reached)
+  @analysis = analysis
+}
