@@ -1,0 +1,91 @@
+// Splits pasted text into cells, and guesses how they're laid out. The member can correct a guess.
+import csv
+import unicode
+import ./money
+
+pub data Layout { has_header: Bool, has_years: Bool, has_decimal_comma: Bool }
+
+pub type Cells = List<List<Text>>
+
+// Returns the rows that hold anything, without the empty cells at their ends.
+pub fn split_cells(text: Str) -> Cells {
+  lines = text.replace("\r\n", "\n").replace("\r", "\n")
+  rows = if separator_of(lines) is some(separator) {
+    lines.lines().map(line => split_line(line, separator))
+  } else {
+    lines.lines().map(line => line.words().list().map(word => "{word}"))
+  }
+
+  rows.map(row => tidy(row)).filter(row => not row.is_empty())
+}
+
+// Returns none if it's spaces that separate the cells, as in text copied from a report.
+fn separator_of(text: Str) -> csv.Separator? {
+  if text.has('\t') { return '\t' }
+  if text.has(';') { return ';' }
+  if text.has('"') { return ',' }
+  if text.has(',') and not text.lines().any(line => has_spaced_amounts(line)) { ',' } else { none }
+}
+
+fn has_spaced_amounts(line: Str) -> Bool { line.words().list().count(word => is_amount(word)) >= 2 }
+
+// A stray quote stays in its cell, where the reader will point it out.
+fn split_line(line: Str, separator: csv.Separator) -> List<Text> {
+  rows = csv.rows(line, separator) catch _ {
+    return line.split(separator).list().map(cell => "{cell}")
+  }
+
+  rows.flat_map(row => row)
+}
+
+fn tidy(row: [Text]) -> List<Text> {
+  var cells = row.map(cell => "{unicode.trim(cell)}")
+  cells.truncate((cells.find_last_where(cell => not cell.is_empty()) else return []) + 1)
+  cells
+}
+
+pub fn is_dash(cell: Str) -> Bool { cell is "-" | "–" | "—" }
+
+pub fn is_unrecorded(cell: Str) -> Bool {
+  is_dash(cell) or cell.lower_ascii() is "" | "?" | "na" | "n/a" | "#n/a" | "nan"
+}
+
+pub fn is_amount(cell: Str) -> Bool {
+  money.read_numeral(cell, false) is not none or money.read_numeral(cell, true) is not none
+}
+
+pub fn guess(rows: Cells) -> Layout {
+  has_header = rows.first() is some(first) and looks_like_header(first)
+  body = rows[if has_header { 1 } else { 0 }..]
+  Layout {
+    has_header,
+    has_years: look_like_years(body.map(row => row[0])),
+    has_decimal_comma: readable_count(body, true) > readable_count(body, false),
+  }
+}
+
+// Headings are words, or else they count up in years or months, as 1, 2, 3 or 12, 24, 36.
+fn looks_like_header(row: [Text]) -> Bool {
+  if is_calendar_year(row[0]) { return false }
+  numbers = row.filter(cell => is_amount(cell))
+  numbers.is_empty() or counts_up(numbers)
+}
+
+fn look_like_years(cells: [Text]) -> Bool {
+  names =
+    cells.count(cell => is_calendar_year(cell) or not (is_amount(cell) or is_unrecorded(cell)))
+  2 * names > cells.size or (cells.size > 1 and counts_up(cells))
+}
+
+fn is_calendar_year(cell: Str) -> Bool { cell.to_int() is some(1900..=2199) }
+
+fn counts_up(cells: [Text]) -> Bool {
+  numbers = cells.filter_map(cell => u16.of(try cell.to_int()))
+  if numbers.size < cells.size or numbers[0] > 24 { return false }
+  steps = List.filled_by(numbers.size - 1, i => Int(numbers[i + 1]) - numbers[i])
+  steps.all(step => step == steps[0] and 1 <= step <= 12)
+}
+
+fn readable_count(rows: [List<Text>], has_decimal_comma: Bool) -> Int {
+  rows.sum(row => row.count(cell => money.read_numeral(cell, has_decimal_comma) is not none))
+}

@@ -1,0 +1,36 @@
+test "cells are split at tabs, semicolons, commas or spaces" {
+  text = each(
+    "2021\t1,200\t3,400\r\n2022\t900\t\r\n\t\t\r\n",
+    "2021;1,200;3,400\r2022;900;",
+    "2021,\"1,200\",\"3,400\"\n2022, 900,",
+    "  2021  1,200 3,400\n\n2022 900",
+  )
+  expect split_cells(text) == [["2021", "1,200", "3,400"], ["2022", "900"]]
+}
+
+test "an empty cell keeps its place" {
+  expect split_cells("AY 2021,,300\n,5") == [["AY 2021", "", "300"], ["", "5"]]
+}
+
+fn labels_in(text: Str) -> (Bool, Bool) {
+  layout = guess(split_cells(text))
+  (layout.has_header, layout.has_years)
+}
+
+test "headings and claim years are told from payments" {
+  header = each("Year,12,24", ",1,2", "0,1", "Year,Age 1,Age 2", "Year,12,24,Tail")
+  expect labels_in("{header}\n2021,100,150\n2022,120") == (true, true)
+  expect labels_in("2021,1,2\n2022,120") == (false, true)
+  expect labels_in("2021/22,100,150\n2022/23,120") == (false, true)
+  expect labels_in("1,100,150\n2,120") == (false, true)
+  expect labels_in("100,150,160\n2000,2100\n130") == (false, false)
+}
+
+test "a slip in the first year's row doesn't turn it into headings" {
+  expect labels_in("AY21,100,15o,170\nAY22,120") == (false, true)
+}
+
+test "a decimal comma is guessed only where a point won't do" {
+  expect guess(split_cells("2021;1.200,5;1.400\n2022;900")).has_decimal_comma
+  expect not guess(split_cells("2021;1,200;1,400\n2022;900")).has_decimal_comma
+}
