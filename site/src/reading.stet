@@ -1,0 +1,148 @@
+// Turns pasted text into a triangle, or says in plain words what's wrong with it.
+import ./layout { Cells, Layout }
+import ./money { Money, Numeral, Places }
+import ./triangle { Amount, ClaimYear, Triangle, max_span }
+
+// The warnings are about things that can be right, but are more often a slip in the paste.
+pub data Reading { triangle: Triangle, money: Money, warnings: List<Text> }
+
+pub data Unreadable { reason: Text }
+
+data Row { name: Text, cells: List<Numeral?> }
+
+pub fn read(text: Str, how: Layout) -> Reading {
+  cells = layout.split_cells(text)
+  body = cells[min(cells.size, if how.has_header { 1 } else { 0 })..]
+  if body.size < 2 {
+    fail problem("A triangle needs at least two claim years, one to a row.")
+  }
+
+  if body.size > max_span {
+    fail problem("This page takes up to {max_span} claim years.")
+  }
+
+  rows = List.filled_by(body.size, i => read_row(body[i], i, how))
+  check_names(rows)
+  style = money_of(rows)
+  years = rows.map(row => claim_year(row, style.places))
+  ages = age_names(if how.has_header { headings(cells[0], how) } else { [] }, years)
+  Reading { triangle: Triangle(ages, years), money: style, warnings: warnings_about(years, body) }
+}
+
+fn problem(reason: Str) -> Unreadable { Unreadable { reason } }
+
+fn read_row(cells: [Text], position: Int, how: Layout) -> Row {
+  name = if how.has_years { cells[0] } else { "Year {position + 1}" }
+  if name.is_empty() {
+    fail problem("Row {position + 1} of the payments has no claim year.")
+  }
+
+  amounts = cells[if how.has_years { 1 } else { 0 }..]
+  Row { name, cells: amounts.map(cell => read_cell(cell, name, how)) }
+}
+
+fn read_cell(cell: Str, year: Str, how: Layout) -> Numeral? {
+  if layout.is_unrecorded(cell) { return none }
+  if money.read_numeral(cell, how.has_decimal_comma) is some(numeral) { return numeral }
+
+  quoted = "“{cell.first_bytes(40)}” in the row for {year}"
+  if ["-", "−", "("].any(sign => cell.starts_with(sign)) {
+    fail problem("{quoted} is negative, and a running total of payments can't be.")
+  }
+
+  fail problem("{quoted} isn't an amount.")
+}
+
+fn check_names(rows: [Row]) {
+  for i, row in rows {
+    if row.name.lower_ascii().contains("total") {
+      fail problem("“{row.name}” isn't a claim year. Remove that row.")
+    }
+
+    if rows[..i].any(other => other.name == row.name) {
+      fail problem("{row.name} has more than one row.")
+    }
+  }
+}
+
+fn money_of(rows: [Row]) -> Money {
+  numerals = rows.flat_map(row => row.cells.filter_map(cell => cell))
+  symbols = numerals.map(numeral => numeral.symbol).filter(symbol => not symbol.is_empty())
+  if symbols.any(symbol => symbol != symbols[0]) {
+    fail problem("The amounts are in more than one currency.")
+  }
+
+  places = Places.of(numerals.map(numeral => numeral.fraction.size).max() else 0)
+    else fail problem("An amount can have up to {money.max_places} decimal places.")
+  Money { symbol: symbols.first() else "", places }
+}
+
+fn claim_year(row: Row, places: Places) -> ClaimYear {
+  var earlier = row.cells.map(cell => cell.map(numeral => amount_of(numeral, places, row.name)))
+  while earlier.pop() is some(last) {
+    if last is some(latest) { return ClaimYear { name: row.name, earlier, latest } }
+  }
+
+  fail problem("{row.name} has no payments. Write 0 if nothing was paid, or remove its row.")
+}
+
+fn amount_of(numeral: Numeral, places: Places, year: Str) -> Amount {
+  numeral.amount(places)
+    else fail problem("An amount for {year} needs more than 15 digits, counting decimal places.")
+}
+
+// A number in the first cell is already an age, since the corner above the years may be left off.
+fn headings(header: [Text], how: Layout) -> [Text] {
+  if how.has_years and not layout.is_amount(header[0]) { header[1..] } else { header }
+}
+
+fn age_names(given: [Text], years: [ClaimYear]) -> List<Text> {
+  observed = years.map(year => year.latest_age() + 1).max() else 0
+  check_headings(given, observed)
+  count = max(observed, given.size)
+  if count > max_span { fail problem("This page takes up to {max_span} ages.") }
+  if years.all(year => year.latest_age() + 1 == count) {
+    fail problem(
+      "Every row reaches the last column, so there's nothing to project. The columns should be ages, with each year starting in the first."
+    )
+  }
+
+  if given.is_empty() { List.filled_by(count, age => "{age + 1}") } else { given }
+}
+
+// A column of totals or premiums would be taken for the oldest age, and spoil every figure.
+fn check_headings(given: [Text], observed: Int) {
+  if given.is_empty() { return }
+  if given.size < observed or given.has("") { fail problem("A column of amounts has no heading.") }
+  if has_digit(given[0]) and given[..observed].first_where(it => not has_digit(it)) is some(odd) {
+    fail problem("“{odd}” isn't an age. Remove that column.")
+  }
+}
+
+fn has_digit(heading: Str) -> Bool { heading.bytes.any(byte => byte.is_digit()) }
+
+fn warnings_about(years: [ClaimYear], body: [List<Text>]) -> List<Text> {
+  var warnings = List<Text>()
+  falling = years.filter(year => ever_falls(year)).map(year => year.name)
+  if not falling.is_empty() {
+    warnings.push(
+      "The total paid goes down in {falling.join(", ")}. That's right if money was recovered. If not, check that these are running totals, and that future cells are empty and not 0."
+    )
+  }
+
+  if body.any(row => has_dash_before_amount(row)) {
+    warnings.push("A dash is read as a missing record. Write 0 where nothing was paid.")
+  }
+
+  warnings
+}
+
+fn ever_falls(year: ClaimYear) -> Bool {
+  recorded = year.earlier.filter_map(paid => paid) + [year.latest]
+  recorded != recorded.sorted()
+}
+
+fn has_dash_before_amount(row: [Text]) -> Bool {
+  dash = row.find_where(cell => layout.is_dash(cell)) else return false
+  row[dash..].any(cell => layout.is_amount(cell))
+}

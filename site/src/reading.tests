@@ -1,0 +1,73 @@
+import ./helpers { gap, small_triangle, triangle_of }
+
+fn paste(text: Str) -> Reading { read(text, layout.guess(layout.split_cells(text))) }
+
+fn refusal(text: Str) -> Text {
+  _ = paste(text) catch unreadable { return unreadable.reason }
+  "It was read."
+}
+
+test "a triangle is read with or without its headings" {
+  header = each("", "Year,1,2,3,4\n", "1,2,3,4\n")
+  reading = paste("{header}2021,100,200,300,330\n2022,200,400,450,\n2023,100,400,-,NA\n2024,80")
+  expect reading == Reading { triangle: small_triangle(), money: Money {}, warnings: [] }
+}
+
+test "years without names are numbered, and a heading may go past the data" {
+  expect paste("100,150\n120").triangle.years.map(year => year.name) == ["Year 1", "Year 2"]
+  expect paste("Year,12,24,Tail\n2021,100,150\n2022,120").triangle.ages == ["12", "24", "Tail"]
+}
+
+test "every amount is counted in the finest place that any of them has" {
+  reading = paste("2021\t£1,000.25\t£2,000\n2022\t3.5")
+  expect reading.money == Money { symbol: "£", places: 2 }
+  expect reading.triangle == triangle_of([[100_025, 200_000], [350]])
+}
+
+test "each mistake is explained" {
+  (text, reason) = each(
+    ("", "at least two claim years"),
+    ("2021,100,15o\n2022,120", "“15o” in the row for 2021 isn't an amount"),
+    ("2021,100,\"150\n2022,120", "“\"150” in the row for 2021 isn't an amount"),
+    ("2021,100,150\n2022,(20)", "“(20)” in the row for 2022 is negative"),
+    ("2021,100,150\n2022,,", "2022 has no payments"),
+    ("2021,100,150\n2022,90\n,80", "Row 3 of the payments has no claim year"),
+    ("2021,100,150\n2021,120", "2021 has more than one row"),
+    ("2021,100,150\n2022,120\nTotal,220,150", "“Total” isn't a claim year"),
+    ("Year,1,2,Premium\n2021,100,150,900\n2022,120", "“Premium” isn't an age"),
+    ("Year,1,2\n2021,1,100,1,500\n2022,120", "has no heading"),
+    ("2021,$100,$150\n2022,€120", "more than one currency"),
+    ("2021,100,150\n2022,,120", "nothing to project"),
+    ("2021,100,1000000000000000\n2022,120", "more than 15 digits"),
+    ("2021,0.0000000001,1\n2022,1", "up to 9 decimal places"),
+    ("100,200\n".repeat(61), "up to 60 claim years"),
+    ("2021{",5".repeat(61)}\n2022,5", "up to 60 ages"),
+  )
+  expect refusal(text).contains(reason)
+}
+
+test "a falling total and a dash are accepted with a warning" {
+  reading = paste("2021,-,150,160\n2022,120,0,0\n2023,90")
+  expect reading.triangle == triangle_of([[gap, 150, 160], [120, 0, 0], [90]])
+  expect reading.warnings[0].starts_with("The total paid goes down in 2022.")
+  expect reading.warnings[1].starts_with("A dash is read as a missing record.")
+}
+
+type Earlier = List<Amount?> where 1 <= it.size < max_span
+
+test "payments arrive exactly as they were pasted" (
+  earlier: Earlier,
+  latest: Amount,
+  last: Amount,
+) {
+  cells = earlier.map(paid => paid?.with_commas() else "")
+  expected = triangle_of([earlier.map(paid => Int(paid else gap)) + [Int(latest)], [last]])
+  expect paste("2021\t{cells.join("\t")}\t{latest}\n2022\t{last}").triangle == expected
+}
+
+test "no text makes the reader panic" (picks: List<u8>, how: Layout) {
+  pieces = ["2021", "7", "0", ",", ".", "\t", "\n", "\n", " ", "-", "\"", ";", "€", "x"]
+  text = picks.map(pick => pieces[pick % pieces.size]).join("")
+  _ = refusal(text)
+  _ = read(text, how) catch _ { return }
+}
