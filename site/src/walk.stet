@@ -49,6 +49,16 @@ pub fn Walk.new(take triangle: Triangle, take choices: Choices = Choices {}) -> 
 
 pub fn Walk.step(self) -> Step { @steps[@position] }
 
+// For each claim year, the last age that has a recorded or a projected figure so far.
+pub fn Walk.filled_ages(self) -> List<Int> {
+  var ages = @analysis.triangle.years.map(year => Int(year.latest_age()))
+  for step in @steps[..@reached + 1] {
+    if step is :cell(year, age) { ages[year] = age }
+  }
+
+  ages
+}
+
 // The furthest that the member can go without making a choice.
 pub fn Walk.limit(self) -> Int { limit_of(@analysis, @steps.size) }
 

@@ -1,0 +1,49 @@
+.triangle { border: 0; border-radius: 0; background: none; font-size: 0.85rem; }
+.triangle :global(table) { border-collapse: separate; border-spacing: 0; table-layout: auto; min-width: 0 !important; }
+.triangle :global(thead th) { height: 1.8rem; padding: 0 0.5rem; border: 0; background: var(--card); text-align: center; }
+.triangle :global(thead th:first-child) { padding-left: 0; text-align: left; }
+.triangle :global(thead th:last-child) { padding-right: 0; text-align: right; }
+
+.year, .factors { --row-background: var(--card); }
+
+.year > *, .factors > * {
+  height: 2.45rem;
+  padding: 0 0.45rem;
+  border: solid var(--card);
+  border-width: 0 2px 2px 0;
+  text-align: right;
+  white-space: nowrap;
+}
+
+.triangle tr th:first-child { position: sticky; left: 0; box-shadow: none; z-index: 2; width: 3.6rem; padding-left: 0; background: var(--card); color: var(--foreground); font-weight: 600; text-align: left; }
+.triangle td { position: relative; min-width: 4.9rem; overflow: visible; border-radius: 6px; transition: background-color 0.25s; }
+
+.recorded { background: var(--secondary); }
+.earlier-evidence { background: var(--evidence-faint); color: var(--evidence); }
+.evidence { background: var(--evidence-soft); color: var(--foreground); }
+.projected { background: var(--projected-soft); color: var(--projected); }
+.base { box-shadow: inset 0 0 0 2px var(--projected-mark); }
+.to-pay { padding-right: 0; font-weight: 600; }
+
+.future { padding: 0; }
+.future button { display: block; width: 100%; height: 2.32rem; padding: 0 0.4rem; border: 1px dashed var(--border); border-radius: 5px; font-style: italic; text-align: right; }
+.projected button { border-color: transparent; animation: arrive 0.35s ease-out; }
+.future button:hover { border: 1px solid var(--projected-mark); }
+.future button[aria-current] { background: var(--projected); color: var(--card); }
+
+/* A factor sits on the line between the two ages that it joins. */
+.triangle tr.factors th:first-child { color: var(--muted-foreground); font-weight: 500; }
+.factors td { padding: 0 0 0.3rem; background: none; }
+.factor { position: absolute; top: 0.2rem; left: -1px; translate: -50%; z-index: 1; min-width: 4.3rem; padding: 0.2rem 0.3rem; border: 1px dashed var(--input); border-radius: 1rem; color: var(--muted-foreground); font-size: 0.8rem; text-align: center; --tone: var(--evidence); }
+.factor.derived { border: 1px solid var(--tone); color: var(--tone); font-weight: 600; }
+.factor.unmeasured { --tone: var(--choice); }
+.factor:hover { background: var(--evidence-faint); }
+.factor[aria-current] { background: var(--tone); color: var(--card); }
+
+.legend { display: flex; flex-wrap: wrap; gap: 0.3rem 1.2rem; margin: 0; padding: 0; list-style: none; }
+.legend li { display: flex; align-items: center; gap: 0.4rem; margin: 0; }
+.legend i { width: 1.1rem; height: 0.8rem; border: 1px solid var(--border); border-radius: 3px; }
+
+@keyframes arrive {
+  from { opacity: 0; translate: -0.8rem; }
+}

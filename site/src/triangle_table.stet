@@ -1,0 +1,149 @@
+// The triangle itself, with the factors along its top and the projected cells filling in.
+import fields
+import extra/data_table
+import ./board
+import ./factors
+import ./rounding
+import ./wording
+
+data Line { year: Int, name: Text }
+pub Line is fields.Fields
+
+// The factors behind the current step. A cell rests on every one since its year's latest record.
+live factors_in_use: List<Int> = match board.step {
+  :factor(age) => [age]
+  :cell(year, age) => {
+    first = board.triangle.years[year].latest_age()
+    List.filled_by(age - first, i => first + i)
+  }
+  else => []
+}
+
+live evidence = cells_behind(@factors_in_use[max(0, @factors_in_use.size - 1)..])
+live earlier_evidence = cells_behind(@factors_in_use)
+
+fn cells_behind(ages: [Int]) -> Set<(Int, Int)> {
+  var cells = Set<(Int, Int)>()
+  for age in ages {
+    for pair in factors.usable_pairs(board.triangle, board.analysis.choices, age) {
+      cells.add((pair.year, age))
+      cells.add((pair.year, age + 1))
+    }
+  }
+
+  cells
+}
+
+fn figure_column(field: Str, label: Str) -> data_table.Column {
+  data_table.column(field, label, numeric: true, has_data: false)
+}
+
+pub view TriangleTable() {
+  live ages = board.triangle.ages
+  live lines = List.filled_by(board.triangle.years.size, year => Line {
+    year,
+    name: board.triangle.years[year].name,
+  })
+
+  live columns = [data_table.column("name", "Age", sortable: false)]
+    + List.filled_by(@ages.size, age => figure_column("age{age}", @ages[age]))
+    + [figure_column("reserve", "Still to pay")]
+  live table = data_table.table(@lines, line => line.name, @columns, is_paged: false)
+
+  <data_table.Table
+    table={@table}
+    label="Cumulative payments"
+    cards={false}
+    id="triangle"
+    class="triangle pin-first"
+  >
+    view body() {
+      <tr class="factors">
+        <th scope="row">"Growth"</th>
+        <td></td>
+        for age in 0..board.triangle.factor_count() { <td><FactorButton age={age}/></td> }
+        <td></td>
+      </tr>
+      for line in @lines key line.year { <YearRow line={line}/> }
+    }
+  </data_table.Table>
+  <ul class="legend note">
+    <li><i class="recorded"></i>"Recorded"</li>
+    <li><i class="evidence"></i>"Drives this step"</li>
+    <li><i class="projected"></i>"Projected"</li>
+  </ul>
+}
+
+view FactorButton(age: Int) {
+  live factor = board.analysis.factors[age]
+  live is_derived = board.reached > age
+  live shown = if @is_derived { wording.factor_value(@factor) } else { "× ?" }
+
+  <button
+    class="plain factor"
+    class.derived={@is_derived}
+    class.unmeasured={@is_derived and @factor is not :measured(_)}
+    aria-current={if board.step == :factor(age) { "step" } else { none }}
+    aria-label="Growth from {wording.factor_name(board.triangle, age)}"
+    aria-description={@shown}
+    on.click={board.look_at(:factor(age))}
+  >
+    {@shown}
+  </button>
+}
+
+view YearRow(line: Line) {
+  live row = board.triangle.years[line.year]
+
+  <tr class="year">
+    <th scope="row">{line.name}</th>
+    for age in 0..board.triangle.ages.size {
+      if age > @row.latest_age() {
+        <FutureCell year={line.year} age={age}/>
+      } else {
+        <RecordedCell year={line.year} age={age}/>
+      }
+    }
+    <td class="to-pay">
+      if board.finished_reserves[line.year] is some(amount) { {board.style.plain(amount)} }
+    </td>
+  </tr>
+}
+
+view RecordedCell(year: Int, age: Int) {
+  <td
+    class="recorded"
+    class.evidence={@evidence.has((year, age))}
+    class.earlier-evidence={@earlier_evidence.has((year, age))}
+    class.base={board.step == :cell(year, age + 1)}
+  >
+    if board.triangle.years[year].paid_by(age) is some(paid) {
+      {board.style.plain(paid)}
+    } else {
+      <span class="note">"no record"</span>
+    }
+  </td>
+}
+
+// These buttons are left out of the tab order, since the arrow keys reach every one of them.
+view FutureCell(year: Int, age: Int) {
+  live is_filled = age <= board.filled_to[year]
+  live shown = if @is_filled {
+    board.style.plain(rounding.nearest(board.analysis.outlooks()[year].at(age)))
+  } else {
+    ""
+  }
+
+  <td class="future" class.projected={@is_filled} class.base={board.step == :cell(year, age + 1)}>
+    <button
+      class="plain"
+      tabindex="-1"
+      aria-current={if board.step == :cell(year, age) { "step" } else { none }}
+      aria-label="{board.triangle.years[year].name} at {wording.age_name(board.triangle, age)}"
+      aria-description={@shown}
+      on.click={board.look_at(:cell(year, age))}
+    >
+      {@shown}
+    </button>
+  </td>
+}

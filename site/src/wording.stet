@@ -1,0 +1,24 @@
+// Names and figures that several views have to write in the same way.
+import decimal
+import ./factors { Factor, Ratio }
+import ./triangle { Triangle }
+
+// A bare number needs the word before it, and a heading such as "24 months" doesn't.
+pub fn age_name(triangle: Triangle, age: Int) -> Text {
+  heading = triangle.ages[age]
+  if heading.to_int() is none { heading } else { "age {heading}" }
+}
+
+pub fn factor_name(triangle: Triangle, age: Int) -> Text {
+  "{age_name(triangle, age)} to {triangle.ages[age + 1]}"
+}
+
+pub fn times(ratio: Ratio) -> Text {
+  rounded = i128(ratio.later).mul_div(10_000, ratio.earlier, :half_up)
+    else panic("an Int times 10,000 fits in an i128")
+  "×{decimal.text(rounded, 4)}"
+}
+
+pub fn factor_value(factor: Factor) -> Text {
+  if factor.ratio() is some(ratio) { times(ratio) } else { "no data" }
+}
