@@ -34,6 +34,15 @@ h1, h2, h3, p { margin: 0; }
 }
 
 .note { color: var(--muted-foreground); font-size: 0.82rem; }
+.panel .eyebrow { margin-bottom: 0.2rem; color: var(--tone); font-size: 0.72rem; font-weight: 600; letter-spacing: 0.06em; text-transform: uppercase; }
+
+/* A compact data table, which sits flush inside a panel. */
+.figures { border: 0; background: none; font-size: 0.85rem; }
+.figures tr { --row-background: var(--card); }
+.figures tr > * { height: 2rem; padding: 0.15rem 0.4rem; }
+.figures tr > th { background: var(--card); font-size: 0.78rem; }
+.figures tr > :first-child { padding-left: 0.15rem; }
+.figures tr > :last-child { padding-right: 0; }
 
 @media (max-width: 40rem) {
   .panel { padding: 1rem 0.8rem; }

@@ -1,7 +1,9 @@
 // Completes a claims triangle by the chain ladder method, one step at a time.
 import icons { Icon }
 import widgets/menus
+import widgets/tooltips
 import ./board
+import ./explainer { Explainer }
 import ./player { Player }
 import ./sources
 import ./triangle_table { TriangleTable }
@@ -22,6 +24,7 @@ view Page() {
     <Player/>
     // Views hold positions in the triangle, so they start over when another is opened.
     <Workspace key={board.source}/>
+    <tooltips.Tooltips/>
   </main>
 }
 
@@ -43,5 +46,6 @@ view Workspace() {
       </hgroup>
       <TriangleTable/>
     </section>
+    <Explainer/>
   </div>
 }

@@ -1,7 +1,8 @@
 // The page's state: the triangle that's open, and how far the member has walked through it.
+import ./choices { Exclusion }
 import ./money { Money }
 import ./reading
-import ./reserve
+import ./reserve { Reserve }
 import ./sources { Source }
 import ./walk { Step, Walk }
 
@@ -59,6 +60,17 @@ pub fn go_to(target: Int) { change(it => it.go_to(target)) }
 
 pub fn look_at(target: Step) {
   change(it => it.look_at(it.steps.find(target) else panic("only real steps are drawn")))
+}
+
+pub fn set_included(exclusion: Exclusion, is_included: Bool) {
+  change(it => it.set_included(exclusion, is_included))
+}
+
+// The reserve that `set_included` would lead to.
+pub fn reserve_if(exclusion: Exclusion, is_included: Bool) -> Reserve? {
+  var trial = copy @session.walk
+  trial.set_included(exclusion, is_included)
+  reserve.reserve_of(trial.analysis, 1)
 }
 
 pub fn toggle_playing() { @is_playing = not @is_playing and @can_advance }

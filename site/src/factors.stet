@@ -63,6 +63,10 @@ pub fn usable_pairs(triangle: Triangle, choices: Choices, age: Int) -> List<Pair
   pairs
 }
 
+pub fn observed_pairs(triangle: Triangle, age: Int) -> List<Pair> {
+  usable_pairs(triangle, Choices {}, age)
+}
+
 // The factor from `age` to the next age.
 pub fn derive(triangle: Triangle, choices: Choices, age: Int) -> Factor {
   require 0 <= age < triangle.factor_count()

@@ -40,6 +40,13 @@
 .factor:hover { background: var(--evidence-faint); }
 .factor[aria-current] { background: var(--tone); color: var(--card); }
 
+.mark { width: 1rem; height: 1rem; min-height: 0; padding: 0; background: var(--card); border: 1.5px solid var(--choice); border-radius: 50%; color: var(--choice); font-size: 0.7rem; font-weight: 700; line-height: 0.85rem; text-align: center; }
+.mark::before { content: "!"; }
+.mark.left-out { background: var(--choice); color: var(--card); }
+.mark.left-out::before { content: "×"; }
+button.mark { position: absolute; top: 50%; left: 0; z-index: 1; translate: -35% -50%; }
+button.mark::after { content: ""; position: absolute; inset: -0.6rem; }
+
 .legend { display: flex; flex-wrap: wrap; gap: 0.3rem 1.2rem; margin: 0; padding: 0; list-style: none; }
 .legend li { display: flex; align-items: center; gap: 0.4rem; margin: 0; }
 .legend i { width: 1.1rem; height: 0.8rem; border: 1px solid var(--border); border-radius: 3px; }

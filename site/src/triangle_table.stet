@@ -4,6 +4,7 @@ import extra/data_table
 import ./board
 import ./factors
 import ./rounding
+import ./unusual
 import ./wording
 
 data Line { year: Int, name: Text }
@@ -21,6 +22,9 @@ live factors_in_use: List<Int> = match board.step {
 
 live evidence = cells_behind(@factors_in_use[max(0, @factors_in_use.size - 1)..])
 live earlier_evidence = cells_behind(@factors_in_use)
+
+live unusual_years =
+  List.filled_by(board.triangle.factor_count(), age => unusual.years_at(board.triangle, age))
 
 fn cells_behind(ages: [Int]) -> Set<(Int, Int)> {
   var cells = Set<(Int, Int)>()
@@ -71,6 +75,8 @@ pub view TriangleTable() {
     <li><i class="recorded"></i>"Recorded"</li>
     <li><i class="evidence"></i>"Drives this step"</li>
     <li><i class="projected"></i>"Projected"</li>
+    <li><span class="mark"></span>"Unusual growth"</li>
+    <li><span class="mark left-out"></span>"Left out"</li>
   </ul>
 }
 
@@ -122,7 +128,26 @@ view RecordedCell(year: Int, age: Int) {
     } else {
       <span class="note">"no record"</span>
     }
+    if age > 0 { <Mark year={year} age={age - 1}/> }
   </td>
+}
+
+// Sits between two records if the growth from one to the other is unusual, or has been left out.
+view Mark(year: Int, age: Int) {
+  live is_left_out = board.analysis.choices.excludes(year, age)
+
+  if @is_left_out or @unusual_years[age].has(year) {
+    state = if @is_left_out { "left out" } else { "unusual" }
+    label =
+      "{board.triangle.years[year].name} is {state} from {wording.factor_name(board.triangle, age)}"
+    <button
+      class="plain mark"
+      class.left-out={@is_left_out}
+      aria-label={label}
+      data-tip={label}
+      on.click={board.look_at(:factor(age))}
+    ></button>
+  }
 }
 
 // These buttons are left out of the tab order, since the arrow keys reach every one of them.

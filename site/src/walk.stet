@@ -88,7 +88,13 @@ pub fn Walk.look_at(edit self, position: Int) {
   @reached = max(@reached, @position)
 }
 
-pub fn Walk.exclude(edit self, exclusion: Exclusion) {
+pub fn Walk.set_included(edit self, exclusion: Exclusion, is_included: Bool) {
+  claim identical(@analysis.triangle, old @analysis.triangle)
+
+  if is_included { @include(exclusion) } else { @exclude(exclusion) }
+}
+
+fn Walk.exclude(edit self, exclusion: Exclusion) {
   claim identical(@analysis.triangle, old @analysis.triangle)
   claim every other: Exclusion {
     @analysis.choices.exclusions.has(other)
@@ -100,7 +106,7 @@ pub fn Walk.exclude(edit self, exclusion: Exclusion) {
   @revise(choices)
 }
 
-pub fn Walk.include(edit self, exclusion: Exclusion) {
+fn Walk.include(edit self, exclusion: Exclusion) {
   claim identical(@analysis.triangle, old @analysis.triangle)
   claim every other: Exclusion {
     @analysis.choices.exclusions.has(other)

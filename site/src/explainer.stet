@@ -1,0 +1,40 @@
+// The panel beside the triangle, which explains the current step.
+import ./board
+import ./factor_step { FactorStep }
+import ./wording
+
+pub view Explainer() {
+  <section
+    id="explainer"
+    class="panel"
+    class.measuring={board.step is :records | :factor(_)}
+    aria-label="This step"
+    tabindex="-1"
+  >
+    match board.step {
+      :factor(age) => <FactorStep key={age} age={age}/>
+      else => <Introduction/>
+    }
+  </section>
+}
+
+view Introduction() {
+  live years = board.triangle.years
+  live last_age = wording.age_name(board.triangle, board.triangle.factor_count())
+
+  <hgroup>
+    <p class="eyebrow">"The question"</p>
+    <h2>"How much is still to pay?"</h2>
+  </hgroup>
+  <p>
+    "Each row follows one year's claims as they age. So far they've cost "
+    <strong id="paid">{board.style.full(@years.sum(year => year.latest))}</strong>
+    ". The empty cells are the future. The chain ladder method fills them in by supposing that young years will grow as the older ones did."
+  </p>
+  <ol>
+    <li><b>"Measure"</b> " how much payments grew from each age to the next."</li>
+    <li><b>"Project"</b> " each year to {@last_age}, a cell at a time."</li>
+    <li><b>"Question it."</b> " Leave an unusual year out of a factor, and see what changes."</li>
+  </ol>
+  <button on.click={board.next()}>"Measure the first factor"</button>
+}
