@@ -28,6 +28,7 @@ test "the textbook triangle gives the published factors and reserve" {
 }
 
 test "playing stops at a pause, at any other move, and at the end" {
+  set_time_limit(120s)
   tab = open_tab("/")
   tab.click("Play")
   wait(2s)

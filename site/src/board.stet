@@ -1,5 +1,5 @@
 // The page's state: the triangle that's open, and how far the member has walked through it.
-import ./choices { Exclusion }
+import ./choices { Assumed, Exclusion }
 import ./money { Money }
 import ./reading
 import ./reserve { Reserve }
@@ -65,6 +65,8 @@ pub fn look_at(target: Step) {
 pub fn set_included(exclusion: Exclusion, is_included: Bool) {
   change(it => it.set_included(exclusion, is_included))
 }
+
+pub fn assume(age: Int, value: Assumed?) { change(it => it.assume(age, value)) }
 
 // The reserve that `set_included` would lead to.
 pub fn reserve_if(exclusion: Exclusion, is_included: Bool) -> Reserve? {

@@ -1,6 +1,7 @@
 // Explains one growth factor.
 import ./board
 import ./equation { Equation, Term }
+import ./factor_choice { ChosenFactor, FactorChoice }
 import ./factor_years { FactorYears }
 import ./factors { Ratio }
 import ./wording
@@ -10,7 +11,16 @@ pub view FactorStep(age: Int) {
     <p class="eyebrow">"Growth factor {age + 1} of {board.triangle.factor_count()}"</p>
     <h2>"From {wording.factor_name(board.triangle, age)}"</h2>
   </hgroup>
-  if board.analysis.factors[age] is :measured(ratio) { <Measurement age={age} ratio={ratio}/> }
+  match board.analysis.factors[age] {
+    :measured(ratio) => <Measurement age={age} ratio={ratio}/>
+    :chosen(value) => <ChosenFactor age={age} value={value}/>
+    :missing => <FactorChoice age={age}/>
+  }
+  if board.analysis.outcome is :too_large {
+    <p class="alert danger" role="alert">
+      "These factors would project a figure of more than 15 digits. Look for one that's far too large, and change it or correct the triangle."
+    </p>
+  }
   <FactorYears age={age}/>
 }
 

@@ -1,5 +1,6 @@
 // Names and figures that several views have to write in the same way.
 import decimal
+import ./choices { Assumed }
 import ./factors { Factor, Ratio }
 import ./triangle { Triangle }
 
@@ -21,4 +22,10 @@ pub fn times(ratio: Ratio) -> Text {
 
 pub fn factor_value(factor: Factor) -> Text {
   if factor.ratio() is some(ratio) { times(ratio) } else { "no data" }
+}
+
+pub fn growth_in_words(value: Assumed) -> Text {
+  if value == 1 { return "no growth" }
+  percent = F64((value.units - 10_000).abs()) / 100.0
+  if value > 1 { "growth of {percent}%" } else { "a fall of {percent}%" }
 }
