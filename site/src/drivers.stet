@@ -1,0 +1,87 @@
+// Works out which past years a projected figure comes from.
+//
+// A factor, less 1, is the sum of each usable year's increase divided by their earlier total. So
+// the growth that it projects splits exactly among those years, in proportion to their increases.
+import ./analysis { Analysis }
+import ./factors { Pair }
+import ./projection { Outlook, precision }
+import ./rounding
+
+pub type Origin = past_year(Int) | chosen_factor
+
+pub data Driver { origin: Origin, amount: Int }
+
+// The drivers of a year's growth, from its latest record up to `age`.
+pub fn of_cell(analysis: Analysis, outlook: Outlook, age: Int) -> List<Driver> {
+  require outlook.latest_age <= age < outlook.latest_age + outlook.figures.size
+  spec growth = outlook.at(age) - outlook.paid()
+  claim -precision < 2 * (result.sum(driver => driver.amount) * precision - growth) <= precision
+
+  var shares = no_shares(analysis)
+  for from in outlook.latest_age..age {
+    invariant shares.sum() == outlook.at(from) - outlook.paid()
+
+    add_shares(edit shares, evidence_for(analysis, from), outlook.at(from), outlook.at(from + 1))
+  }
+
+  rounded_drivers(shares)
+}
+
+// The drivers of every projected cell together.
+pub fn of_reserve(analysis: Analysis) -> List<Driver> {
+  var shares = no_shares(analysis)
+  for age in 0..analysis.factors.size {
+    growing = analysis.outlooks().filter(outlook => outlook.latest_age <= age)
+    before = growing.sum(outlook => i128(outlook.at(age)))
+    after = growing.sum(outlook => i128(outlook.at(age + 1)))
+    add_shares(edit shares, evidence_for(analysis, age), before, after)
+  }
+
+  rounded_drivers(shares)
+}
+
+// There's a share for each claim year, and a last one for the factors that were chosen.
+fn no_shares(analysis: Analysis) -> List<i128> {
+  List.filled(analysis.triangle.years.size + 1, i128(0))
+}
+
+fn evidence_for(analysis: Analysis, age: Int) -> List<Pair> {
+  if analysis.factors[age] is not :measured(_) { return [] }
+  factors.usable_pairs(analysis.triangle, analysis.choices, age)
+}
+
+fn add_shares(edit shares: List<i128>, evidence: [Pair], before: i128, after: i128) {
+  claim shares.sum() == (old shares).sum() + after - before
+
+  earlier_total = evidence.sum(pair => pair.earlier)
+  var unexplained = after - before
+  for pair in evidence {
+    invariant shares.sum() + unexplained == (old shares).sum() + after - before
+
+    share = before.mul_div(pair.later - pair.earlier, earlier_total, :half_up)
+      else panic("a share is no larger than the figures on either side of it")
+    shares[pair.year] += share
+    unexplained -= share
+  }
+
+  // With evidence, all that's left is a few millionths from rounding. Without any, it's everything.
+  last = evidence.last()?.year else (shares.size - 1)
+  shares[last] += unexplained
+}
+
+fn rounded_drivers(shares: [i128]) -> List<Driver> {
+  claim -precision
+    < 2 * (result.sum(driver => driver.amount) * precision - shares.sum())
+    <= precision
+
+  var drivers = List<Driver>()
+  amounts = rounding.round_together(shares)
+  for i, amount in amounts {
+    invariant drivers.sum(driver => driver.amount) == amounts[..i].sum()
+
+    origin: Origin = if i == shares.size - 1 { :chosen_factor } else { :past_year(i) }
+    if amount != 0 { drivers.push(Driver { origin, amount }) }
+  }
+
+  drivers
+}
