@@ -1,6 +1,8 @@
 // The panel beside the triangle, which explains the current step.
 import ./board
+import ./cell_step { CellStep }
 import ./factor_step { FactorStep }
+import ./reserve_step { ReserveStep }
 import ./wording
 
 pub view Explainer() {
@@ -12,8 +14,12 @@ pub view Explainer() {
     tabindex="-1"
   >
     match board.step {
+      :records => <Introduction/>
       :factor(age) => <FactorStep key={age} age={age}/>
-      else => <Introduction/>
+      :cell(year, age) => if board.analysis.outlooks().get(year) is some(outlook) {
+        <CellStep year={year} age={age} outlook={outlook}/>
+      }
+      :reserve => if board.rounded is some(reserve) { <ReserveStep total={reserve.total}/> }
     }
   </section>
 }

@@ -1,0 +1,22 @@
+// A bar for each past year's part in a projected figure.
+import ./board
+import ./drivers { Driver }
+
+pub view DriverBars(parts: [Driver]) {
+  live largest = parts.map(part => part.amount.abs()).max() else 1
+
+  <ul class="drivers">
+    for part in parts key part.origin {
+      <li class.chosen={part.origin is :chosen_factor} class.negative={part.amount < 0}>
+        <span>
+          match part.origin {
+            :past_year(year) => "{board.triangle.years[year].name} "
+            :chosen_factor => "Your choice "
+          }
+        </span>
+        <span><i style.width="{100.0 * F64(part.amount.abs()) / F64(@largest)}%"></i></span>
+        <span class="amount">{board.style.full(part.amount)}</span>
+      </li>
+    }
+  </ul>
+}

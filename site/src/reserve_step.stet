@@ -1,0 +1,28 @@
+// The last step: the answer, and the past years that it rests on.
+import ./board
+import ./driver_bars { DriverBars }
+import ./drivers
+import ./wording
+
+pub view ReserveStep(total: Int) {
+  live last_age = wording.age_name(board.triangle, board.triangle.factor_count())
+
+  <hgroup>
+    <p class="eyebrow">"The answer"</p>
+    <h2 id="answer">
+      if total < 0 {
+        "Expect to recover {board.style.full(-total)}"
+      } else {
+        "Set aside {board.style.full(total)}"
+      }
+    </h2>
+  </hgroup>
+  <p>
+    "That's what every year is expected to have cost by {@last_age}, less what has been paid."
+    if total != 0 { " This is whose experience it comes from:" }
+  </p>
+  <DriverBars parts={drivers.of_reserve(board.analysis)}/>
+  <p class="note">
+    "This is a central estimate, with no margin for bad luck and nothing for payments after {@last_age}."
+  </p>
+}
