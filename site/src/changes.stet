@@ -1,0 +1,85 @@
+// What the member's decisions did to the reserve, one decision at a time.
+//
+// The starting point includes every year, and has no growth where the records give no factor. Each
+// decision is then measured on top of those before it, so the effects add up to the whole change.
+import ./analysis { Analysis }
+import ./choices { Choices, Exclusion }
+import ./factors { Factor }
+import ./reserve { Reserve, reserve_of }
+import ./rounding { Unit }
+
+pub type Decision = chose(age: Int) | left_out(Exclusion)
+
+pub data Change { decision: Decision, before: Factor, after: Factor, effect: Int }
+
+pub data Breakdown { start: Reserve, changes: List<Change> }
+
+pub fn Decision.age(self) -> Int {
+  match self {
+    :chose(age) => age
+    :left_out(exclusion) => exclusion.age
+  }
+}
+
+// Returns none if there's no reserve, or if one along the way is too large to work out.
+pub fn breakdown_of(analysis: Analysis, unit: Unit) -> Breakdown? {
+  claim if result is some(breakdown) {
+    reserve_of(analysis, unit) is some(now)
+      and breakdown.start.total + breakdown.changes.sum(change => change.effect) == now.total
+  }
+
+  decisions = decisions_in(analysis)
+  var before = stage(analysis, decisions, 0)
+  start = try reserve_of(before, unit)
+  var total = start.total
+  var changes = List<Change>()
+  for i, decision in decisions {
+    invariant start.total + changes.sum(change => change.effect) == total
+    invariant reserve_of(before, unit)?.total == total
+    invariant i < decisions.size or identical(before, analysis)
+
+    after = stage(analysis, decisions, i + 1)
+    effect = (try reserve_of(after, unit)).total - total
+    age = decision.age()
+    changes.push(Change {
+      decision,
+      before: before.factors[age],
+      after: after.factors[age],
+      effect,
+    })
+
+    total += effect
+    before = after
+  }
+
+  Breakdown { start, changes }
+}
+
+// A factor that was chosen because its last usable year was left out is part of that exclusion.
+fn decisions_in(analysis: Analysis) -> List<Decision> {
+  var decisions = List<Decision>()
+  for age in 0..analysis.factors.size {
+    if factors.derive(analysis.triangle, Choices {}, age) is :missing {
+      decisions.push(:chose(age))
+    }
+  }
+
+  decisions + analysis.choices.exclusions.map(exclusion => Decision.left_out(exclusion))
+}
+
+// The analysis as it would be with only the first `count` decisions made.
+fn stage(analysis: Analysis, decisions: [Decision], count: Int) -> Analysis {
+  claim if count == decisions.size { identical(result, analysis) }
+
+  if count == decisions.size { return analysis }
+
+  var choices = analysis.choices
+  for decision in decisions[count..] {
+    match decision {
+      :chose(age) => choices.assumed[age] = 1
+      :left_out(exclusion) => choices.exclusions.retain(other => other != exclusion)
+    }
+  }
+
+  Analysis(analysis.triangle, choices)
+}
