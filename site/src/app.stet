@@ -5,7 +5,9 @@ import widgets/tooltips
 import ./board
 import ./explainer { Explainer }
 import ./player { Player }
+import ./reserve_table { ReserveTable }
 import ./sources
+import ./statement
 import ./triangle_table { TriangleTable }
 
 view Page() {
@@ -47,5 +49,8 @@ view Workspace() {
       <TriangleTable/>
     </section>
     <Explainer/>
+    if board.is_finished and statement.lines_of(board.analysis, board.unit) is some(lines) {
+      <ReserveTable lines={lines}/>
+    }
   </div>
 }

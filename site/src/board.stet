@@ -3,12 +3,13 @@ import ./choices { Assumed, Exclusion }
 import ./money { Money }
 import ./reading
 import ./reserve { Reserve }
+import ./rounding { Unit }
 import ./sources { Source }
 import ./walk { Step, Walk }
 
 const time_per_step = 900ms
 
-data Session { source: Source, money: Money, walk: Walk }
+data Session { source: Source, money: Money, walk: Walk, unit: Unit = 1 }
 
 var session = first_session()
 pub var is_playing = false
@@ -22,7 +23,8 @@ pub live step = @session.walk.step()
 pub live position = @session.walk.position
 pub live reached = @session.walk.reached
 pub live can_advance = @position < @session.walk.limit()
-pub live rounded = reserve.reserve_of(@analysis, 1)
+pub live unit = @session.unit
+pub live rounded = reserve.reserve_of(@analysis, @unit)
 
 // For each claim year, the last age that has a figure so far.
 pub live filled_to = @session.walk.filled_ages()
@@ -31,6 +33,8 @@ pub live filled_to = @session.walk.filled_ages()
 pub live finished_reserves: List<Int?> = List.filled_by(@filled_to.size, year => {
   if @filled_to[year] < @triangle.factor_count() { none } else { (try @rounded).by_year.get(year) }
 })
+
+pub live is_finished = @finished_reserves.all(it => it is not none)
 
 fn start(from: Source) -> Session {
   found = reading.read(from.text, from.layout)
@@ -72,8 +76,10 @@ pub fn assume(age: Int, value: Assumed?) { change(it => it.assume(age, value)) }
 pub fn reserve_if(exclusion: Exclusion, is_included: Bool) -> Reserve? {
   var trial = copy @session.walk
   trial.set_included(exclusion, is_included)
-  reserve.reserve_of(trial.analysis, 1)
+  reserve.reserve_of(trial.analysis, @unit)
 }
+
+pub fn round_to(chosen: Unit) { @session.unit = chosen }
 
 pub fn toggle_playing() { @is_playing = not @is_playing and @can_advance }
 

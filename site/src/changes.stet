@@ -55,6 +55,10 @@ pub fn breakdown_of(analysis: Analysis, unit: Unit) -> Breakdown? {
   Breakdown { start, changes }
 }
 
+pub fn starting_reserve(analysis: Analysis, unit: Unit) -> Reserve? {
+  reserve_of(stage(analysis, decisions_in(analysis), 0), unit)
+}
+
 // A factor that was chosen because its last usable year was left out is part of that exclusion.
 fn decisions_in(analysis: Analysis) -> List<Decision> {
   var decisions = List<Decision>()

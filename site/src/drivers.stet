@@ -5,7 +5,7 @@
 import ./analysis { Analysis }
 import ./factors { Pair }
 import ./projection { Outlook, precision }
-import ./rounding
+import ./rounding { Unit }
 
 pub type Origin = past_year(Int) | chosen_factor
 
@@ -24,11 +24,11 @@ pub fn of_cell(analysis: Analysis, outlook: Outlook, age: Int) -> List<Driver> {
     add_shares(edit shares, evidence_for(analysis, from), outlook.at(from), outlook.at(from + 1))
   }
 
-  rounded_drivers(shares)
+  rounded_drivers(shares, 1)
 }
 
 // The drivers of every projected cell together.
-pub fn of_reserve(analysis: Analysis) -> List<Driver> {
+pub fn of_reserve(analysis: Analysis, unit: Unit) -> List<Driver> {
   var shares = no_shares(analysis)
   for age in 0..analysis.factors.size {
     growing = analysis.outlooks().filter(outlook => outlook.latest_age <= age)
@@ -37,7 +37,7 @@ pub fn of_reserve(analysis: Analysis) -> List<Driver> {
     add_shares(edit shares, evidence_for(analysis, age), before, after)
   }
 
-  rounded_drivers(shares)
+  rounded_drivers(shares, unit)
 }
 
 // There's a share for each claim year, and a last one for the factors that were chosen.
@@ -69,13 +69,12 @@ fn add_shares(edit shares: List<i128>, evidence: [Pair], before: i128, after: i1
   shares[last] += unexplained
 }
 
-fn rounded_drivers(shares: [i128]) -> List<Driver> {
-  claim -precision
-    < 2 * (result.sum(driver => driver.amount) * precision - shares.sum())
-    <= precision
+fn rounded_drivers(shares: [i128], unit: Unit) -> List<Driver> {
+  spec step = unit * precision
+  claim -step < 2 * (result.sum(driver => driver.amount) * precision - shares.sum()) <= step
 
   var drivers = List<Driver>()
-  amounts = rounding.round_together(shares)
+  amounts = rounding.round_together(shares, unit: unit)
   for i, amount in amounts {
     invariant drivers.sum(driver => driver.amount) == amounts[..i].sum()
 

@@ -12,7 +12,7 @@ test "growth is shared by each year's increase, through every factor on the way"
 
   // And then to 250, on increases of 100 and 50 out of 600.
   expect of_cell(analysis, youngest, 2) == [past(0, 53), past(1, 57), past(2, 60)]
-  expect of_reserve(analysis) == [past(0, 240), past(1, 90), past(2, 60)]
+  expect of_reserve(analysis, 1) == [past(0, 240), past(1, 90), past(2, 60)]
 }
 
 test "a year that's left out drives nothing, and a chosen factor answers for itself" {
@@ -25,5 +25,5 @@ test "a year that's left out drives nothing, and a chosen factor answers for its
 
 test "a recovery pulls the other way" {
   analysis = Analysis(triangle_of([[100, 150], [100, 50], [40]]), Choices {})
-  expect of_reserve(analysis) == [past(0, 10), past(1, -10)]
+  expect of_reserve(analysis, 1) == [past(0, 10), past(1, -10)]
 }

@@ -1,5 +1,6 @@
 // Reads amounts as people write them, and writes them back in the same currency and places.
 import decimal
+import ./rounding { Unit }
 import ./triangle { Amount }
 
 pub const max_places = 9
@@ -20,6 +21,13 @@ pub fn Money.full(self, amount: Int) -> Text { "{minus_sign(amount)}{@symbol}{@d
 pub fn Money.change(self, amount: Int) -> Text {
   if amount == 0 { return "no change" }
   if amount > 0 { "+{@full(amount)}" } else { @full(amount) }
+}
+
+// What a board might round its reserves to, finest first.
+pub fn Money.rounding_units(self) -> List<Unit> {
+  whole = 10.pow(@places)
+  coarse: List<Unit> = [whole, 1000 * whole, 10_000 * whole]
+  if whole == 1 { coarse } else { [1] + coarse }
 }
 
 fn Money.digits(self, amount: Int) -> Text { decimal.text(amount.abs(), @places).with_commas() }

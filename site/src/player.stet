@@ -4,7 +4,6 @@ import ./board
 
 pub view Player() {
   live last = board.steps.size - 1
-  live is_finished = board.finished_reserves.all(it => it is not none)
 
   <div class="player" role="group" aria-label="Steps">
     <div class="moves">
@@ -35,7 +34,7 @@ pub view Player() {
     </div>
     <p class="tally">
       <span class="note">
-        if @is_finished { "Reserve" } else { "Reserve so far" }
+        if board.is_finished { "Reserve" } else { "Reserve so far" }
       </span>
       <strong id="tally">
         if board.rounded is none {

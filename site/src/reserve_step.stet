@@ -21,7 +21,7 @@ pub view ReserveStep(total: Int) {
     "That's what every year is expected to have cost by {@last_age}, less what has been paid."
     if total != 0 { " This is whose experience it comes from:" }
   </p>
-  <DriverBars parts={drivers.of_reserve(board.analysis)}/>
+  <DriverBars parts={drivers.of_reserve(board.analysis, board.unit)}/>
   <p class="note">
     "This is a central estimate, with no margin for bad luck and nothing for payments after {@last_age}."
   </p>

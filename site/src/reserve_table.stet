@@ -1,0 +1,76 @@
+// The reserve for each claim year, rounded as the board likes, and their total.
+import extra/data_table
+import ./board
+import ./statement { Line }
+
+pub view ReserveTable(lines: List<Line>) {
+  live has_changes = lines.any(line => line.change is some(change) and change != 0)
+  live largest = lines.filter(line => not line.is_total).map(line => line.reserve).max() else 0
+  live columns = [
+    data_table.column("name", "Claim year", sortable: false),
+    data_table.column("paid", "Paid so far", sortable: false),
+    data_table.column("reserve", "Reserve", sortable: false),
+    data_table.column("cost", "Paid plus reserve", sortable: false),
+    data_table.column("change", "Change", sortable: false),
+  ].filter(column => @has_changes or column.field != "change")
+  live table = data_table.table(lines, line => line.name, @columns, is_paged: false)
+
+  <section id="reserves" class="panel">
+    <header>
+      <h2>"The reserve, year by year"</h2>
+      <RoundingChoice/>
+    </header>
+    <data_table.Table
+      table={@table}
+      label="Reserve by claim year"
+      cards={false}
+      class="figures reserves"
+    >
+      view cell(line, field) {
+        match field {
+          "name" => <b class.total={line.is_total}>{line.name}</b>
+          "paid" => <span class="paid">{board.style.full(line.paid)}</span>
+          "reserve" => <ReserveCell line={line} largest={@largest}/>
+          "cost" => <span class="cost">{board.style.full(line.cost)}</span>
+          else => <span class="change" class.unchanged={line.change == 0}>
+            if line.change is some(change) { {board.style.change(change)} }
+          </span>
+        }
+      }
+    </data_table.Table>
+    <p class="note">
+      "The rounded yearly reserves add up exactly to the total."
+      if lines.any(line => line.is_nudged) {
+        " To make that so, those marked † were rounded the other way."
+      }
+    </p>
+  </section>
+}
+
+view ReserveCell(line: Line, largest: Int) {
+  <div class="reserve">
+    if not line.is_total and line.reserve > 0 {
+      <i style.width="{100.0 * F64(line.reserve) / F64(largest)}%"></i>
+    }
+    if line.is_nudged { "† " }
+    {board.style.full(line.reserve)}
+  </div>
+}
+
+view RoundingChoice() {
+  <div class="row">
+    <span class="note">"Round to"</span>
+    <div class="segmented" role="group" aria-label="Round to">
+      for unit in board.style.rounding_units() {
+        <button
+          class="small"
+          aria-label="Round to {board.style.full(unit)}"
+          aria-pressed={unit == board.unit}
+          on.click={board.round_to(unit)}
+        >
+          {board.style.full(unit)}
+        </button>
+      }
+    </div>
+  </div>
+}

@@ -1,0 +1,33 @@
+import test_tabs { css, open_tab }
+
+with test_tabs
+
+test "the yearly reserves appear once the triangle is full, and add up however they're rounded" {
+  tab = open_tab("/")
+  tab.click("2026 at age 7")
+  expect not tab.is_visible(css("#reserves"))
+  tab.click("Finish")
+  expect tab.texts(css(".reserve")).join(" ")
+    == "$0 $103,212 $494,258 $819,281 $1,519,245 $3,394,426 $5,020,616 $6,194,034 $17,545,072"
+  expect tab.texts(css("#reserves .paid"))[7..] == ["$341,800", "$24,050,600"]
+  expect tab.texts(css("#reserves .cost"))[7..] == ["$6,535,834", "$41,595,672"]
+
+  // Rounding each year by itself would give $17,544,000.
+  tab.click("Round to $1,000")
+  expect tab.texts(css(".reserve")).join(" ")
+    == "$0 $103,000 $494,000 $819,000 $1,519,000 † $3,395,000 $5,021,000 $6,194,000 $17,545,000"
+  expect tab.texts(css(".to-pay")).join(" ")
+    == "0 103,000 494,000 819,000 1,519,000 3,395,000 5,021,000 6,194,000"
+  expect tab.texts(css("#tally")) == ["$17,545,000"]
+  expect tab.texts(css(".drivers .amount")).join(" ")
+    == "$4,441,000 $3,870,000 $4,607,000 $2,376,000 $1,403,000 $685,000 $163,000"
+}
+
+test "an exclusion changes only the years that have yet to pass its factor" {
+  tab = open_tab("/")
+  tab.click("Growth from age 3 to 4")
+  tab.click("Include 2021")
+  tab.click("Finish")
+  expect tab.texts(css("#reserves .change"))[4..]
+    == ["no change", "−$553,858", "−$604,308", "−$635,829", "−$1,793,995"]
+}
