@@ -9,6 +9,7 @@ import ./reserve_table { ReserveTable }
 import ./sources
 import ./statement
 import ./triangle_table { TriangleTable }
+import ./what_changed { WhatChanged }
 
 view Page() {
   <main>
@@ -51,6 +52,7 @@ view Workspace() {
     <Explainer/>
     if board.is_finished and statement.lines_of(board.analysis, board.unit) is some(lines) {
       <ReserveTable lines={lines}/>
+      <WhatChanged/>
     }
   </div>
 }

@@ -14,6 +14,11 @@ pub data Change { decision: Decision, before: Factor, after: Factor, effect: Int
 
 pub data Breakdown { start: Reserve, changes: List<Change> }
 
+// The reserve at the start, and then after each decision.
+pub fn Breakdown.running_totals(self) -> List<Int> {
+  List.filled_by(@changes.size + 1, count => @start.total + @changes[..count].sum(it => it.effect))
+}
+
 pub fn Decision.age(self) -> Int {
   match self {
     :chose(age) => age

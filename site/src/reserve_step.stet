@@ -1,5 +1,6 @@
 // The last step: the answer, and the past years that it rests on.
 import ./board
+import ./changes
 import ./driver_bars { DriverBars }
 import ./drivers
 import ./wording
@@ -21,7 +22,14 @@ pub view ReserveStep(total: Int) {
     "That's what every year is expected to have cost by {@last_age}, less what has been paid."
     if total != 0 { " This is whose experience it comes from:" }
   </p>
+  if changes.starting_reserve(board.analysis, board.unit) is some(start) and start.total != total {
+    verb = if total > start.total { "raised" } else { "lowered" }
+    <p id="difference">
+      "Your decisions {verb} the reserve by {board.style.full((total - start.total).abs())}."
+    </p>
+  }
   <DriverBars parts={drivers.of_reserve(board.analysis, board.unit)}/>
+  <button on.click={Window.scroll_to("reserves")}>"See it by year, and what changed"</button>
   <p class="note">
     "This is a central estimate, with no margin for bad luck and nothing for payments after {@last_age}."
   </p>

@@ -1,3 +1,4 @@
+section { scroll-margin-top: 4.8rem; }
 header { display: flex; flex-wrap: wrap; align-items: center; justify-content: space-between; gap: 0.5rem; }
 b { font-weight: 600; }
 

@@ -1,0 +1,90 @@
+// A bridge from the reserve that the records alone give to the one that the member has reached.
+import ./board
+import ./changes { Breakdown, Change, Decision }
+import ./wording
+
+pub view WhatChanged() {
+  <section id="changes" class="panel" tabindex="-1">
+    <h2>"What changed"</h2>
+    match changes.breakdown_of(board.analysis, board.unit) {
+      none => <p>
+        "Without your decisions the figures are too large to work out, so there's nothing to compare."
+      </p>
+      some(breakdown) if breakdown.changes.is_empty() => <p>
+        "Nothing yet. Pick a growth factor in the triangle and untick a year, and its effect on the reserve will be listed here."
+      </p>
+      some(breakdown) => <Bridge breakdown={breakdown}/>
+    }
+  </section>
+}
+
+view Bridge(breakdown: Breakdown) {
+  live totals = breakdown.running_totals()
+  live has_no_data = breakdown.changes.any(change => change.decision is :chose(_))
+
+  <ol class="bridge">
+    <li>
+      <div>
+        <b>"With every year included"</b>
+        if @has_no_data { <small>"and no growth where there's no data"</small> }
+      </div>
+      <span class="amount">{board.style.full(breakdown.start.total)}</span>
+      <Bar from={0} to={breakdown.start.total} totals={@totals}/>
+    </li>
+    for i, change in breakdown.changes key change.decision {
+      <li class="decision">
+        <Description change={change}/>
+        <span class="amount">{board.style.change(change.effect)}</span>
+        <Bar from={@totals[i]} to={@totals[i + 1]} totals={@totals}/>
+      </li>
+    }
+    <li class="outcome">
+      <b>"Your reserve"</b>
+      <span class="amount">{board.style.full(@totals[@totals.size - 1])}</span>
+      <Bar from={0} to={@totals[@totals.size - 1]} totals={@totals}/>
+    </li>
+  </ol>
+  <p class="note">
+    "Each effect is measured on top of those above it. A year that's left out keeps its recorded payments, and only stops being used to predict the others."
+  </p>
+}
+
+view Description(change: Change) {
+  <div>
+    <b>{title_of(change.decision)}</b>
+    if change.decision is :left_out(exclusion) {
+      <button
+        class="link"
+        aria-label="Undo: {title_of(change.decision)}"
+        on.click={board.set_included(exclusion, true)}
+      >
+        "Undo"
+      </button>
+    }
+    <small>
+      "{wording.factor_value(change.before)} became {wording.factor_value(change.after)}"
+      if change.after is :chosen(_) { ", by your choice" }
+    </small>
+  </div>
+}
+
+fn title_of(decision: Decision) -> Text {
+  factor = wording.factor_name(board.triangle, decision.age())
+  match decision {
+    :chose(_) => "Chose a factor for {factor}"
+    :left_out(exclusion) => "Left {board.triangle.years[exclusion.year].name} out of {factor}"
+  }
+}
+
+// Every bar is on one scale, which takes in zero and all of the totals.
+view Bar(from: Int, to: Int, totals: [Int]) {
+  live low = min(0, totals.min() else 0)
+  live span = F64(max(1, totals.max() else 0) - @low)
+
+  <div class="track">
+    <i
+      style.margin-left="{100.0 * F64(min(from, to) - @low) / @span}%"
+      style.width="{100.0 * F64((to - from).abs()) / @span}%"
+    ></i>
+  </div>
+}

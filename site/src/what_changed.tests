@@ -1,0 +1,41 @@
+import test_tabs { css, open_tab }
+
+with test_tabs
+
+test "each exclusion is listed with its effect, and can be undone" {
+  tab = open_tab("/")
+  tab.click("Finish")
+  expect tab.has_text(css("#changes"), "Nothing yet.") and not tab.is_visible(css("#difference"))
+  tab.click("Growth from age 3 to 4")
+  tab.click("Include 2021")
+  tab.click("Growth from age 6 to 7")
+  tab.click("Include 2019")
+  expect tab.texts(css(".decision b"))
+    == ["Left 2021 out of age 3 to 4", "Left 2019 out of age 6 to 7"]
+  expect tab.texts(css(".decision small")) == ["×1.6572 became ×1.4960", "×1.0606 became ×1.0640"]
+  expect tab.texts(css(".bridge .amount"))
+    == ["$17,545,072", "−$1,793,995", "+$101,608", "$15,852,685"]
+
+  // The first decision's bar hangs from the end of the starting one, and is a tenth as long.
+  [start, fall] = [1, 2].map(n => tab.bounding_box(css(".bridge li:nth-child({n}) i")))
+    else panic("there are two")
+  expect (start.x + start.width - fall.x - fall.width).abs() < 1.0
+  expect (100.0 * fall.width / start.width).round() == 10.0
+
+  tab.click("Undo: Left 2021 out of age 3 to 4")
+  expect tab.texts(css(".bridge .amount")) == ["$17,545,072", "+$107,301", "$17,652,373"]
+  tab.click("Finish")
+  expect tab.texts(css("#difference")) == ["Your decisions raised the reserve by $107,301."]
+}
+
+test "a chosen factor is listed, and answers for its part of the reserve" {
+  tab = open_tab("/")
+  tab.click("Growth from age 7 to 8")
+  tab.click("Include 2019")
+  tab.type("Your factor", "1.01")
+  tab.click("Use this factor")
+  tab.click("Finish")
+  expect tab.texts(css(".decision small")) == ["×1.0260 became ×1.0100, by your choice"]
+  expect tab.texts(css("#difference")) == ["Your decisions lowered the reserve by $590,746."]
+  expect tab.texts(css(".drivers .chosen")) == ["Your choice $369,186"]
+}
