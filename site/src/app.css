@@ -2,10 +2,10 @@ main { display: flex; flex-direction: column; gap: 1rem; max-width: 92rem; margi
 header { display: flex; flex-wrap: wrap; align-items: center; justify-content: space-between; gap: 0.7rem 2rem; }
 h1 { font-size: clamp(1.55rem, 4vw, 2.1rem); line-height: 1.15; }
 
-.workspace { display: grid; grid-template-columns: minmax(0, 1fr) clamp(24rem, 31vw, 28rem); align-items: start; gap: 1rem; }
+.workspace { display: grid; grid-template-columns: minmax(0, 1fr) clamp(24rem, 31vw, 28rem); gap: 1rem; }
 
 @media (max-width: 68rem) {
-  .workspace { display: flex; flex-direction: column; align-items: stretch; }
+  .workspace { display: flex; flex-direction: column; }
 }
 
 @media screen and (max-width: 50rem) {

@@ -27,7 +27,6 @@ pub view CellStep(year: Int, age: Int, outlook: Outlook) {
       {board.style.full(@growth.abs())} if @growth < 0 { " less" } else { " more" }
     </strong>
     " than has been paid so far."
-    if @growth != 0 { " This is whose experience it comes from:" }
   </p>
   <DriverBars parts={drivers.of_cell(board.analysis, outlook, age)}/>
   <button on.click={board.look_at(:factor(age - 1))}>"Question this factor"</button>

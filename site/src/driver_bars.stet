@@ -5,6 +5,12 @@ import ./drivers { Driver }
 pub view DriverBars(parts: [Driver]) {
   live largest = parts.map(part => part.amount.abs()).max() else 1
 
+  if not parts.is_empty() {
+    <div>
+      <h3>"Which past years drive it"</h3>
+      <p class="note">"The part that rests on each year's own growth."</p>
+    </div>
+  }
   <ul class="drivers">
     for part in parts key part.origin {
       <li class.chosen={part.origin is :chosen_factor} class.negative={part.amount < 0}>

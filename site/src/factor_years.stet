@@ -4,6 +4,7 @@ import extra/data_table
 import ./board
 import ./choices { Exclusion }
 import ./factors { Pair, Ratio }
+import ./tables
 import ./unusual
 import ./wording
 
@@ -36,9 +37,9 @@ view YearTable(age: Int, pairs: [Pair]) {
     [
       data_table.column("name", "Include", sortable: false),
       data_table.column("growth", "Its own growth", has_data: false),
-      data_table.column("effect", "Reserve if switched", numeric: true, has_data: false),
+      tables.figure_column("effect", "Reserve if switched"),
     ],
-    is_paged: false,
+    tables.every_row,
   )
 
   <data_table.Table table={@table} label="Years behind this factor" cards={false} class="figures">

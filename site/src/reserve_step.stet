@@ -18,10 +18,7 @@ pub view ReserveStep(total: Int) {
       }
     </h2>
   </hgroup>
-  <p>
-    "That's what every year is expected to have cost by {@last_age}, less what has been paid."
-    if total != 0 { " This is whose experience it comes from:" }
-  </p>
+  <p>"That's what every year is expected to have cost by {@last_age}, less what has been paid."</p>
   if changes.starting_reserve(board.analysis, board.unit) is some(start) and start.total != total {
     verb = if total > start.total { "raised" } else { "lowered" }
     <p id="difference">

@@ -2,6 +2,7 @@
 import extra/data_table
 import ./board
 import ./statement { Line }
+import ./tables
 
 pub view ReserveTable(lines: List<Line>) {
   live has_changes = lines.any(line => line.change is some(change) and change != 0)
@@ -13,7 +14,7 @@ pub view ReserveTable(lines: List<Line>) {
     data_table.column("cost", "Paid plus reserve", sortable: false),
     data_table.column("change", "Change", sortable: false),
   ].filter(column => @has_changes or column.field != "change")
-  live table = data_table.table(lines, line => line.name, @columns, is_paged: false)
+  live table = data_table.table(lines, line => line.name, @columns, tables.every_row)
 
   <section id="reserves" class="panel">
     <header>

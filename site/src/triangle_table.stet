@@ -4,6 +4,7 @@ import extra/data_table
 import ./board
 import ./factors
 import ./rounding
+import ./tables
 import ./unusual
 import ./wording
 
@@ -38,10 +39,6 @@ fn cells_behind(ages: [Int]) -> Set<(Int, Int)> {
   cells
 }
 
-fn figure_column(field: Str, label: Str) -> data_table.Column {
-  data_table.column(field, label, numeric: true, has_data: false)
-}
-
 pub view TriangleTable() {
   live ages = board.triangle.ages
   live lines = List.filled_by(board.triangle.years.size, year => Line {
@@ -50,9 +47,9 @@ pub view TriangleTable() {
   })
 
   live columns = [data_table.column("name", "Age", sortable: false)]
-    + List.filled_by(@ages.size, age => figure_column("age{age}", @ages[age]))
-    + [figure_column("reserve", "Still to pay")]
-  live table = data_table.table(@lines, line => line.name, @columns, is_paged: false)
+    + tables.age_columns(@ages)
+    + [tables.figure_column("reserve", "Still to pay")]
+  live table = data_table.table(@lines, line => line.name, @columns, tables.every_row)
 
   <data_table.Table
     table={@table}
