@@ -4,6 +4,7 @@ import widgets/menus
 import widgets/tooltips
 import ./board
 import ./explainer { Explainer }
+import ./paste_dialog { PasteDialog }
 import ./player { Player }
 import ./reserve_table { ReserveTable }
 import ./sources
@@ -12,7 +13,7 @@ import ./triangle_table { TriangleTable }
 import ./what_changed { WhatChanged }
 
 view Page() {
-  <main>
+  <main on.paste={take_paste(event)}>
     <header>
       <hgroup>
         <h1>"Completing the Claims Triangle"</h1>
@@ -22,13 +23,24 @@ view Page() {
       </hgroup>
       <div class="row">
         <ExampleMenu/>
+        <button on.click={paste_dialog.open()}>
+          <Icon name={icons.clipboard_paste}/>"Paste your triangle"
+        </button>
       </div>
     </header>
     <Player/>
     // Views hold positions in the triangle, so they start over when another is opened.
     <Workspace key={board.source}/>
+    if paste_dialog.is_open { <PasteDialog/> }
     <tooltips.Tooltips/>
   </main>
+}
+
+// A paste anywhere outside a field is taken to be a triangle.
+fn take_paste(event: TextEvent) {
+  if event.in_text_field or event.text.is_blank() { return }
+  event.prevent_default()
+  paste_dialog.open_with(event.text)
 }
 
 view ExampleMenu() {

@@ -3,6 +3,8 @@ import ./layout { Layout }
 
 pub data Source { title: Text, note: Text = "", text: Text, layout: Layout }
 
+pub fn Source.is_example(self) -> Bool { examples.has(self) }
+
 const labeled = Layout { has_header: true, has_years: true, has_decimal_comma: false }
 
 pub const examples: List<Source> = [

@@ -1,5 +1,4 @@
 // The triangle itself, with the factors along its top and the projected cells filling in.
-import fields
 import extra/data_table
 import ./board
 import ./factors
@@ -7,9 +6,6 @@ import ./rounding
 import ./tables
 import ./unusual
 import ./wording
-
-data Line { year: Int, name: Text }
-pub Line is fields.Fields
 
 // The factors behind the current step. A cell rests on every one since its year's latest record.
 live factors_in_use: List<Int> = match board.step {
@@ -41,11 +37,7 @@ fn cells_behind(ages: [Int]) -> Set<(Int, Int)> {
 
 pub view TriangleTable() {
   live ages = board.triangle.ages
-  live lines = List.filled_by(board.triangle.years.size, year => Line {
-    year,
-    name: board.triangle.years[year].name,
-  })
-
+  live lines = tables.year_lines(board.triangle)
   live columns = [data_table.column("name", "Age", sortable: false)]
     + tables.age_columns(@ages)
     + [tables.figure_column("reserve", "Still to pay")]
@@ -95,7 +87,7 @@ view FactorButton(age: Int) {
   </button>
 }
 
-view YearRow(line: Line) {
+view YearRow(line: tables.YearLine) {
   live row = board.triangle.years[line.year]
 
   <tr class="year">

@@ -1,0 +1,134 @@
+// Takes the member's own triangle, and shows how it will be read before it's used.
+import extra/data_table
+import widgets/dialog
+import ./board
+import ./layout { Layout }
+import ./reading { Reading }
+import ./sources { Source }
+import ./tables
+
+type Verdict = blank | readable(Reading) | refused(reason: Text)
+
+// These outlast the dialog, so that closing it by mistake loses nothing.
+pub var is_open = false
+var title = ""
+var text = ""
+
+// The member's correction of the guess, which lasts until the next paste.
+var corrected: Layout? = none
+
+live how = @corrected else layout.guess(layout.split_cells(@text))
+live verdict = judge(@text, @how)
+
+fn judge(pasted: Str, chosen: Layout) -> Verdict {
+  if pasted.is_blank() { return :blank }
+  :readable(reading.read(pasted, chosen) catch unreadable { return :refused(unreadable.reason) })
+}
+
+// It starts from the member's own triangle if that's the one open, so that they can correct it.
+pub fn open() {
+  if @text.is_blank() and not board.source.is_example() {
+    (@title, @text, @corrected) = (board.source.title, board.source.text, board.source.layout)
+  }
+
+  @is_open = true
+}
+
+pub fn open_with(pasted: Str) {
+  (@title, @text, @corrected) = ("", pasted, none)
+  @is_open = true
+}
+
+fn submit() {
+  if @verdict is not :readable(_) { return }
+  name = if @title.is_blank() { "Your triangle" } else { @title.trim() }
+  board.open(Source { title: name, text: @text, layout: @how })
+  @is_open = false
+}
+
+pub view PasteDialog() {
+  <dialog.Dialog class="paste" aria-labelledby="paste-title" on.close={@is_open = false}>
+    <form on.submit={submit()}>
+      <h2 id="paste-title">"Your own triangle"</h2>
+      <label>
+        "Cumulative payments"
+        <textarea
+          id="payments"
+          autofocus
+          wrap="off"
+          spellcheck="false"
+          placeholder="Year\t1\t2\t3\n2024\t120\t410\t690\n2025\t135\t455\n2026\t150"
+          value={edit @text}
+          on.paste={@corrected = none}
+        ></textarea>
+        <small>
+          "Copy them from a spreadsheet, with a row for each claim year and a column for each age. They stay in this browser."
+        </small>
+      </label>
+      if @verdict is not :blank { <LayoutChoices/> }
+      match @verdict {
+        :blank => {}
+        :refused(reason) => <p class="alert danger" role="alert">{reason}</p>
+        :readable(found) => <Preview found={found}/>
+      }
+      <label>"Name" <input placeholder="Your triangle" maxlength="80" value={edit @title}/></label>
+      <footer>
+        <button type="button" on.click={@is_open = false}>"Cancel"</button>
+        <button class="primary" disabled={@verdict is not :readable(_)}>"Use this triangle"</button>
+      </footer>
+    </form>
+  </dialog.Dialog>
+}
+
+view LayoutChoices() {
+  <div class="row">
+    <label>
+      <input
+        type="checkbox"
+        checked={@how.has_header}
+        on.change={@corrected = Layout { ..@how, has_header: checked }}
+      />
+      "First row is ages"
+    </label>
+    <label>
+      <input
+        type="checkbox"
+        checked={@how.has_years}
+        on.change={@corrected = Layout { ..@how, has_years: checked }}
+      />
+      "First column is claim years"
+    </label>
+    <label>
+      <input
+        type="checkbox"
+        checked={@how.has_decimal_comma}
+        on.change={@corrected = Layout { ..@how, has_decimal_comma: checked }}
+      />
+      "Written as 1.234,56"
+    </label>
+  </div>
+}
+
+view Preview(found: Reading) {
+  live columns = [data_table.column("name", "Read as", sortable: false)]
+    + tables.age_columns(found.triangle.ages)
+  live table = data_table.table(
+    tables.year_lines(found.triangle),
+    line => line.name,
+    @columns,
+    tables.every_row,
+  )
+
+  <data_table.Table table={@table} label="Preview" cards={false} class="figures preview">
+    view cell(line, field) {
+      if field.to_int() is some(age) {
+        if found.triangle.years[line.year].paid_by(age) is some(paid) {
+          <span class="amount">{found.money.full(paid)}</span>
+        }
+      } else {
+        <b>{line.name}</b>
+      }
+    }
+  </data_table.Table>
+  for warning in found.warnings { <p class="alert warning">{warning}</p> }
+}
