@@ -48,6 +48,10 @@ h1, h2, h3, p { margin: 0; }
   .panel { padding: 1rem 0.8rem; }
 }
 
+@media (max-width: 50rem) {
+  .toasts { --toasts-inset: auto 1rem 7.5rem auto; }
+}
+
 @media (prefers-reduced-motion: reduce) {
   * { animation: none !important; transition: none !important; }
 }

@@ -1,6 +1,7 @@
 // Completes a claims triangle by the chain ladder method, one step at a time.
 import icons { Icon }
 import widgets/menus
+import widgets/toasts
 import widgets/tooltips
 import ./board
 import ./explainer { Explainer }
@@ -32,6 +33,7 @@ view Page() {
     // Views hold positions in the triangle, so they start over when another is opened.
     <Workspace key={board.source}/>
     if paste_dialog.is_open { <PasteDialog/> }
+    <toasts.ToastList/>
     <tooltips.Tooltips/>
   </main>
 }

@@ -1,17 +1,19 @@
 // The page's state: the triangle that's open, and how far the member has walked through it.
+import storage
+import widgets/toasts
 import ./choices { Assumed, Exclusion }
-import ./money { Money }
-import ./reading
 import ./reserve { Reserve }
 import ./rounding { Unit }
+import ./session { Saved, Session }
 import ./sources { Source }
 import ./walk { Step, Walk }
 
 const time_per_step = 900ms
+const first_visit = Saved { source: sources.examples[0] }
 
-data Session { source: Source, money: Money, walk: Walk, unit: Unit = 1 }
+live store = storage.slot("claims-triangle", first_visit, on.outside_change: follow_other_tab())
 
-var session = first_session()
+var session = resume(@store.value)
 pub var is_playing = false
 
 pub live source = @session.source
@@ -36,24 +38,39 @@ pub live finished_reserves: List<Int?> = List.filled_by(@filled_to.size, year =>
 
 pub live is_finished = @finished_reserves.all(it => it is not none)
 
-fn start(from: Source) -> Session {
-  found = reading.read(from.text, from.layout)
-  Session { source: from, money: found.money, walk: Walk(found.triangle) }
+fn resume(saved: Saved) -> Session {
+  saved.resume() else first_visit.resume() else panic("the first example can be read")
 }
 
-fn first_session() -> Session {
-  start(sources.examples[0]) catch _ { panic("the first example can be read") }
+fn save() { @store.set(@session.saved()) }
+
+fn follow_other_tab() {
+  @is_playing = false
+  @session = resume(@store.value)
+}
+
+fn switch_to(take other: Session) {
+  @is_playing = false
+  @session = other
+  save()
 }
 
 // Whatever the member does stops the playing, so that the page holds still for them.
 fn change(make_change: fn(edit Walk)) {
   @is_playing = false
   make_change(edit @session.walk)
+  save()
 }
 
-pub fn open(from: Source) {
-  @session = start(from) catch _ { panic("a source is checked before it's opened") }
-  @is_playing = false
+pub action open(from: Source) {
+  overlap if running
+
+  previous = copy @session
+  switch_to(Saved { source: from }.resume() else panic("a source is checked before it's opened"))
+  if not previous.has_work() { return }
+  if await toasts.show_with_button("Closed “{previous.source.title}”.", "Undo") {
+    switch_to(previous)
+  }
 }
 
 pub fn next() { change(it => it.look_at(it.position + 1)) }
@@ -79,7 +96,10 @@ pub fn reserve_if(exclusion: Exclusion, is_included: Bool) -> Reserve? {
   reserve.reserve_of(trial.analysis, @unit)
 }
 
-pub fn round_to(chosen: Unit) { @session.unit = chosen }
+pub fn round_to(chosen: Unit) {
+  @session.unit = chosen
+  save()
+}
 
 pub fn toggle_playing() { @is_playing = not @is_playing and @can_advance }
 
@@ -88,6 +108,7 @@ task play {
 
   loop {
     @session.walk.go_to(@position + 1)
+    save()
     if not @can_advance { break }
     await sleep(time_per_step)
   }

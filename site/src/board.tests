@@ -1,0 +1,54 @@
+import test_tabs { css, open_tab, wait }
+
+with test_tabs
+
+test "a reload keeps the triangle, the decisions, the step and the rounding" {
+  tab = open_tab("/")
+  pasted = "2024,10000,30000,33000\n2025,10000,20000\n2026,5100"
+  tab.paste(css("#explainer"), pasted)
+  tab.click("Use this triangle")
+  tab.click("Growth from age 2 to 3")
+  tab.click("Include 2024")
+  tab.type("Your factor", "1.5")
+  tab.click("Use this factor")
+  tab.click("Finish")
+  tab.click("Round to 1,000")
+  tab.reload()
+  expect tab.texts(css("#answer")) == ["Set aside 24,000"]
+  tab.click("Paste your triangle")
+  expect tab.value(css("#payments")) == pasted
+}
+
+test "opening another triangle can be undone, decisions and all" {
+  tab = open_tab("/")
+  tab.click("Growth from age 3 to 4")
+  tab.click("Include 2021")
+  tab.click("Finish")
+  tab.click("Examples")
+  tab.click("A small mutual with patchy records")
+  expect tab.texts(css("#tally")) == ["On hold"]
+  tab.click("Undo")
+  tab.reload()
+  expect tab.texts(css("#tally")) == ["$15,751,077"]
+}
+
+test "a decision in one tab isn't lost to another that's playing" {
+  playing = open_tab("/")
+  other = open_tab("/")
+  playing.click("Play")
+  wait(1s)
+  other.click("Growth from age 3 to 4")
+  other.click("Include 2021")
+  wait(5s)
+  playing.click("Finish")
+  wait(1s)
+  expect playing.texts(css("#tally")) == ["$15,751,077"]
+  expect other.texts(css("#tally")) == ["$15,751,077"]
+}
+
+test "saved text that's damaged gives the first example" {
+  tab = open_tab("/")
+  tab.store(:local, "claims-triangle", "\{oops")
+  tab.reload()
+  expect tab.is_visible("Harbor Physicians Mutual")
+}
