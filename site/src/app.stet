@@ -4,6 +4,7 @@ import widgets/menus
 import widgets/toasts
 import widgets/tooltips
 import ./board
+import ./curves { Curves }
 import ./explainer { Explainer }
 import ./paste_dialog { PasteDialog }
 import ./player { Player }
@@ -68,5 +69,6 @@ view Workspace() {
       <ReserveTable lines={lines}/>
       <WhatChanged/>
     }
+    <Curves/>
   </div>
 }

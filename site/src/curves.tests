@@ -1,0 +1,16 @@
+import test_tabs { css, open_tab }
+
+with test_tabs
+
+test "a year's line follows its records, and then only the cells projected so far" {
+  tab = open_tab("/")
+  tab.paste(css("#explainer"), "2023,10,,30\n2024,20,40,50\n2025,40")
+  tab.click("Use this triangle")
+  expect tab.texts(css(".level")) == ["0", "20", "40", "60", "80", "100"]
+  expect tab.attribute(css("#curve-0 .past"), "d") == "M0.0 90.0M100.0 70.0"
+  expect tab.attribute(css("#curve-1 .past"), "d") == "M0.0 80.0L50.0 60.0L100.0 50.0"
+  tab.click("2025 at age 2")
+  expect tab.attribute(css(".highlighted .ahead"), "d") == "M0.0 60.0L50.0 20.0"
+  tab.click("Next")
+  expect tab.attribute(css(".highlighted .ahead"), "d") == "M0.0 60.0L50.0 20.0L100.0 0.0"
+}
