@@ -55,3 +55,10 @@ h1, h2, h3, p { margin: 0; }
 @media (prefers-reduced-motion: reduce) {
   * { animation: none !important; transition: none !important; }
 }
+
+@media print {
+  @page { size: landscape; margin: 12mm; }
+  html, body { background: none; print-color-adjust: exact; }
+  .screen-only { display: none !important; }
+  .panel { break-inside: avoid; }
+}

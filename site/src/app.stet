@@ -23,7 +23,7 @@ view Page() {
           "Claims take years to settle. See how much to set aside, and which past years say so."
         </p>
       </hgroup>
-      <div class="row">
+      <div class="row screen-only">
         <ExampleMenu/>
         <button on.click={paste_dialog.open()}>
           <Icon name={icons.clipboard_paste}/>"Paste your triangle"

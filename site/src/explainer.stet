@@ -8,7 +8,7 @@ import ./wording
 pub view Explainer() {
   <section
     id="explainer"
-    class="panel"
+    class="panel screen-only"
     class.measuring={board.step is :records | :factor(_)}
     aria-label="This step"
     tabindex="-1"

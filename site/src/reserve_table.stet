@@ -1,6 +1,9 @@
 // The reserve for each claim year, rounded as the board likes, and their total.
+import browser
+import icons { Icon }
 import extra/data_table
 import ./board
+import ./board_paper
 import ./statement { Line }
 import ./tables
 
@@ -45,7 +48,20 @@ pub view ReserveTable(lines: List<Line>) {
         " To make that so, those marked † were rounded the other way."
       }
     </p>
+    <div class="row screen-only">
+      <button on.click={download(lines)}>
+        <Icon name={icons.download}/>"Download the working"
+      </button>
+      <button on.click={Window.print()}><Icon name={icons.printer}/>"Print for the board"</button>
+    </div>
   </section>
+}
+
+fn download(lines: [Line]) {
+  text = board_paper.to_csv(board.source.title, board.analysis, lines, board.style)
+
+  // Excel needs the byte order mark to know that a file is UTF-8.
+  Files.download(File(["\u{feff}{text}"], "claims-reserve.csv"))
 }
 
 view ReserveCell(line: Line, largest: Int) {
@@ -59,7 +75,7 @@ view ReserveCell(line: Line, largest: Int) {
 }
 
 view RoundingChoice() {
-  <div class="row">
+  <div class="row screen-only">
     <span class="note">"Round to"</span>
     <div class="segmented" role="group" aria-label="Round to">
       for unit in board.style.rounding_units() {

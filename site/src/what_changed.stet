@@ -54,7 +54,7 @@ view Description(change: Change) {
     <b>{title_of(change.decision)}</b>
     if change.decision is :left_out(exclusion) {
       <button
-        class="link"
+        class="link screen-only"
         aria-label="Undo: {title_of(change.decision)}"
         on.click={board.set_included(exclusion, true)}
       >

@@ -1,0 +1,84 @@
+// The whole working as a CSV file, for the minutes or for an actuary to check.
+import csv
+import decimal
+import ./analysis { Analysis }
+import ./factors
+import ./money { Money }
+import ./rounding
+import ./statement { Line }
+import ./wording
+
+type Rows = List<List<Text>>
+
+// The records and the projections get a table each, so that one is never taken for the other.
+pub fn to_csv(title: Str, analysis: Analysis, lines: [Line], style: Money) -> Text {
+  var writer = csv.Writer.for_people(',')
+  writer.write_row(["{title}"])
+  for part in [
+    reserves(lines, style),
+    growth(analysis),
+    records(analysis, style),
+    projections(analysis, style),
+  ] {
+    writer.write_row([""])
+    for row in part { writer.write_row(row) }
+  }
+
+  writer.take_text()
+}
+
+fn number(amount: Int?, style: Money) -> Text { decimal.text(amount else return "", style.places) }
+
+fn reserves(lines: [Line], style: Money) -> Rows {
+  var rows: Rows = [["Claim year", "Paid so far", "Reserve", "Change from your decisions"]]
+  for line in lines {
+    rows.push([
+      line.name,
+      number(line.paid, style),
+      number(line.reserve, style),
+      number(line.change, style),
+    ])
+  }
+
+  rows
+}
+
+fn growth(analysis: Analysis) -> Rows {
+  var rows: Rows = [["Growth from", "Factor", "Basis", "Left out"]]
+  for age, factor in analysis.factors {
+    left_out = analysis.choices.exclusions.filter(exclusion => exclusion.age == age)
+    rows.push([
+      wording.factor_name(analysis.triangle, age),
+      wording.factor_value(factor).replace("×", ""),
+      if factor is :chosen(_) { "chosen" } else { "measured" },
+      left_out.map(exclusion => analysis.triangle.years[exclusion.year].name).join("; "),
+    ])
+  }
+
+  rows
+}
+
+fn records(analysis: Analysis, style: Money) -> Rows {
+  grid(
+    "Recorded",
+    analysis,
+    (year, age) => number(analysis.triangle.years[year].paid_by(age), style),
+  )
+}
+
+fn projections(analysis: Analysis, style: Money) -> Rows {
+  grid("Projected", analysis, (year, age) => {
+    outlook = analysis.outlooks()[year]
+    if age > outlook.latest_age { number(rounding.nearest(outlook.at(age)), style) } else { "" }
+  })
+}
+
+fn grid(corner: Text, analysis: Analysis, cell: fn(Int, Int) -> Text) -> Rows {
+  ages = analysis.triangle.ages
+  var rows: Rows = [[corner] + ages]
+  for year, row in analysis.triangle.years {
+    rows.push([row.name] + List.filled_by(ages.size, age => cell(year, age)))
+  }
+
+  rows
+}
