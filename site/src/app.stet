@@ -15,7 +15,7 @@ import ./triangle_table { TriangleTable }
 import ./what_changed { WhatChanged }
 
 view Page() {
-  <main on.paste={take_paste(event)}>
+  <main on.keydown={player.press(event)} on.paste={take_paste(event)}>
     <header>
       <hgroup>
         <h1>"Completing the Claims Triangle"</h1>

@@ -51,3 +51,25 @@ test "a projected cell lights up the records behind it" {
   expect tab.texts(css("td.earlier-evidence:not(.evidence)"))
     == ["3,427,600", "3,730,700", "3,969,500"]
 }
+
+test "an arrow key moves one step, even on the slider, but not from inside a text field" {
+  tab = open_tab("/")
+  for key in ["right", "right", "right", "left"] { tab.press(key) }
+  expect tab.is_visible("Step 2 of 36")
+  tab.press_in("Step", "right")
+  expect tab.is_visible("Step 3 of 36")
+  tab.click("Growth from age 7 to 8")
+  tab.click("Include 2019")
+  tab.press_in("Your factor", "left")
+  expect tab.is_visible("Step 7 of 36")
+}
+
+test "on a phone the triangle scrolls to the current cell, and the page fits" {
+  tab = open_tab("/")
+  tab.resize(390, 800)
+  tab.type("Step", "35")
+  wait(1s)
+  current = tab.bounding_box(css("#triangle [aria-current]"))
+  expect 0.0 < current.x and current.x + current.width < 390.0
+  expect not tab.overflows_horizontally(css("html"))
+}

@@ -43,4 +43,8 @@ view Introduction() {
     <li><b>"Question it."</b> " Leave an unusual year out of a factor, and see what changes."</li>
   </ol>
   <button on.click={board.next()}>"Measure the first factor"</button>
+  <p class="note">
+    "You can also pick any factor or empty cell"
+    <span class="wide-only">", or step with the ← and → keys"</span> "."
+  </p>
 }

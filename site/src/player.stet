@@ -1,6 +1,24 @@
 // The buttons that move through the steps, and the reserve as it builds up.
 import icons { Icon }
+import widgets/shortcuts { Command }
 import ./board
+
+type Move = back | next
+
+const commands = [
+  Command { id: Move.back, label: "Back", keys: "left" },
+  Command { id: Move.next, label: "Next", keys: "right" },
+]
+
+var listener = shortcuts.Listener()
+
+pub fn press(event: KeyEvent) {
+  move = @listener.press(event, commands) else return
+  match move {
+    :back => board.back()
+    :next => board.next()
+  }
+}
 
 pub view Player() {
   live last = board.steps.size - 1
@@ -30,7 +48,7 @@ pub view Player() {
         value={board.position}
         on.input={board.go_to(value)}
       />
-      <span id="step-count" class="note">"Step {board.position} of {@last}"</span>
+      <span class="note" role="status">"Step {board.position} of {@last}"</span>
     </div>
     <p class="tally">
       <span class="note">

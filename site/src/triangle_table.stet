@@ -1,4 +1,5 @@
 // The triangle itself, with the factors along its top and the projected cells filling in.
+import page
 import extra/data_table
 import ./board
 import ./factors
@@ -35,6 +36,20 @@ fn cells_behind(ages: [Int]) -> Set<(Int, Int)> {
   cells
 }
 
+// Scrolls a wide triangle sideways to the current step, and leaves the page itself where it is.
+fn reveal_current_step() {
+  frame = page.rect("#triangle") else return
+  names = page.rect("#triangle th") else return
+  content = page.rect("#triangle table") else return
+  current = page.rect("#triangle [aria-current]") else return
+  if names.x + names.width <= current.x and current.x + current.width <= frame.x + frame.width {
+    return
+  }
+
+  centered = current.x - content.x - (frame.width + names.width - current.width) / 2.0
+  Window.scroll("triangle", centered.to_int_clamped(0, Int.max_value()), 0)
+}
+
 pub view TriangleTable() {
   live ages = board.triangle.ages
   live lines = tables.year_lines(board.triangle)
@@ -42,6 +57,13 @@ pub view TriangleTable() {
     + tables.age_columns(@ages)
     + [tables.figure_column("reserve", "Still to pay")]
   live table = data_table.table(@lines, line => line.name, @columns, tables.every_row)
+
+  task follow_steps {
+    restart on board.step
+
+    await next_draw()
+    reveal_current_step()
+  }
 
   <data_table.Table
     table={@table}
