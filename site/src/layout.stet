@@ -7,16 +7,18 @@ pub data Layout { has_header: Bool, has_years: Bool, has_decimal_comma: Bool }
 
 pub type Cells = List<List<Text>>
 
-// Returns the rows that hold anything, without the empty cells at their ends.
+// Leaves out empty rows, the empty cells that end a row, and any empty columns on the left.
 pub fn split_cells(text: Str) -> Cells {
   lines = text.replace("\r\n", "\n").replace("\r", "\n")
   rows = if separator_of(lines) is some(separator) {
     lines.lines().map(line => split_line(line, separator))
   } else {
-    lines.lines().map(line => line.words().list().map(word => "{word}"))
+    lines.lines().map(line => split_words(line))
   }
 
-  rows.map(row => tidy(row)).filter(row => not row.is_empty())
+  filled = rows.map(row => tidy(row)).filter(row => not row.is_empty())
+  margin = filled.filter_map(row => row.find_where(cell => not cell.is_empty())).min() else 0
+  filled.map(row => row[margin..].list())
 }
 
 // Returns none if it's spaces that separate the cells, as in text copied from a report.
@@ -28,6 +30,13 @@ fn separator_of(text: Str) -> csv.Separator? {
 }
 
 fn has_spaced_amounts(line: Str) -> Bool { line.words().list().count(word => is_amount(word)) >= 2 }
+
+// The words that start a line, such as "Claim year", make one cell.
+fn split_words(line: Str) -> List<Text> {
+  words = line.words().list().map(word => "{word}")
+  label_end = words.find_where(word => has_digit(word) or is_unrecorded(word)) else 0
+  if label_end < 2 { words } else { [words[..label_end].join(" ")] + words[label_end..] }
+}
 
 // A stray quote stays in its cell, where the reader will point it out.
 fn split_line(line: Str, separator: csv.Separator) -> List<Text> {
@@ -43,6 +52,8 @@ fn tidy(row: [Text]) -> List<Text> {
   cells.truncate((cells.find_last_where(cell => not cell.is_empty()) else return []) + 1)
   cells
 }
+
+pub fn has_digit(cell: Str) -> Bool { cell.bytes.any(byte => byte.is_digit()) }
 
 pub fn is_dash(cell: Str) -> Bool { cell is "-" | "–" | "—" }
 

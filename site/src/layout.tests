@@ -12,6 +12,11 @@ test "an empty cell keeps its place" {
   expect split_cells("AY 2021,,300\n,5") == [["AY 2021", "", "300"], ["", "5"]]
 }
 
+test "neither an empty margin nor a label of two words shifts the columns" {
+  text = each("\tClaim year\t12\n\t2021\t100", "Claim year 12\n2021 100")
+  expect split_cells(text) == [["Claim year", "12"], ["2021", "100"]]
+}
+
 fn labels_in(text: Str) -> (Bool, Bool) {
   layout = guess(split_cells(text))
   (layout.has_header, layout.has_years)

@@ -1,5 +1,5 @@
 // Turns pasted text into a triangle, or says in plain words what's wrong with it.
-import ./layout { Cells, Layout }
+import ./layout { Layout, has_digit }
 import ./money { Money, Numeral, Places }
 import ./triangle { Amount, ClaimYear, Triangle, max_span }
 
@@ -114,12 +114,11 @@ fn age_names(given: [Text], years: [ClaimYear]) -> List<Text> {
 fn check_headings(given: [Text], observed: Int) {
   if given.is_empty() { return }
   if given.size < observed or given.has("") { fail problem("A column of amounts has no heading.") }
-  if has_digit(given[0]) and given[..observed].first_where(it => not has_digit(it)) is some(odd) {
+  are_numbered = given.any(heading => has_digit(heading))
+  if are_numbered and given[..observed].first_where(it => not has_digit(it)) is some(odd) {
     fail problem("“{odd}” isn't an age. Remove that column.")
   }
 }
-
-fn has_digit(heading: Str) -> Bool { heading.bytes.any(byte => byte.is_digit()) }
 
 fn warnings_about(years: [ClaimYear], body: [List<Text>]) -> List<Text> {
   var warnings = List<Text>()

@@ -34,6 +34,7 @@ test "each mistake is explained" {
     ("2021,100,150\n2022,90\n,80", "Row 3 of the payments has no claim year"),
     ("2021,100,150\n2021,120", "2021 has more than one row"),
     ("2021,100,150\n2022,120\nTotal,220,150", "“Total” isn't a claim year"),
+    ("Year,Premium,1,2\n2021,900,100,150\n2022,900,120", "“Premium” isn't an age"),
     ("Year,1,2,Premium\n2021,100,150,900\n2022,120", "“Premium” isn't an age"),
     ("Year,1,2\n2021,1,100,1,500\n2022,120", "has no heading"),
     ("2021,$100,$150\n2022,€120", "more than one currency"),
