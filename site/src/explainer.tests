@@ -23,3 +23,13 @@ test "the last step gives the reserve, and the years behind it" {
     "$4,441,252", "$3,870,050", "$4,607,211", "$2,375,741", "$1,403,150", "$684,980", "$162,688",
   ]
 }
+
+test "the answer warns of a year that gets no reserve because it has paid nothing" {
+  tab = open_tab("/")
+  tab.click("Finish")
+  expect tab.count(css(".alert")) == 0
+  tab.paste(css("#explainer"), "2025,100,300\n2026,0")
+  tab.click("Use this triangle")
+  tab.click("Finish")
+  expect tab.has_text(css("#explainer .alert"), "Nothing has been paid for 2026,")
+}

@@ -20,7 +20,7 @@ test "every way of going on stops at a factor with no usable data" {
   tab.click("Assume no growth")
   expect tab.is_focused("Next")
   tab.click("Finish")
-  expect tab.texts(css("#tally")) == ["£764,888"]
+  expect tab.texts(css("#tally")) == ["£809,371"]
 }
 
 test "leaving out a factor's only year withdraws the projections until a value is chosen" {

@@ -25,9 +25,24 @@ pub view ReserveStep(total: Int) {
       "Your decisions {verb} the reserve by {board.style.full((total - start.total).abs())}."
     </p>
   }
+  <UnpaidWarning/>
   <DriverBars parts={drivers.of_reserve(board.analysis, board.unit)}/>
   <button on.click={Window.scroll_to("reserves")}>"See it by year, and what changed"</button>
   <p class="note">
     "This is a central estimate, with no margin for bad luck and nothing for payments after {@last_age}."
   </p>
+}
+
+// No factor can make anything of zero, so such a year would otherwise look settled.
+pub view UnpaidWarning() {
+  live unpaid = board.triangle.years.filter(
+    row => row.latest == 0 and row.latest_age() < board.triangle.factor_count()
+  )
+
+  if not @unpaid.is_empty() {
+    names = @unpaid.map(row => row.name).join(", ")
+    <p class="alert warning">
+      "Nothing has been paid for {names}, so this method sets nothing aside there. Any open claims need their own estimate."
+    </p>
+  }
 }

@@ -4,6 +4,7 @@ import icons { Icon }
 import extra/data_table
 import ./board
 import ./board_paper
+import ./reserve_step { UnpaidWarning }
 import ./statement { Line }
 import ./tables
 
@@ -48,6 +49,7 @@ pub view ReserveTable(lines: List<Line>) {
         " To make that so, those marked † were rounded the other way."
       }
     </p>
+    <UnpaidWarning/>
     <div class="row screen-only">
       <button on.click={download(lines)}>
         <Icon name={icons.download}/>"Download the working"

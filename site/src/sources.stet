@@ -26,7 +26,7 @@ pub const examples: List<Source> = [
   },
   Source {
     title: "A small mutual with patchy records",
-    note: "An invented example. Its early records were lost, and it has never paid in a claim's first year.",
+    note: "An invented example. Its early records were lost, and only 2026 shows a payment at age 1.",
     text: """
       Claim year,1,2,3,4,5,6
       2021,,,£188000,£301500,£362000,£383500
@@ -34,7 +34,7 @@ pub const examples: List<Source> = [
       2023,£0,£71000,£176500,£291000
       2024,£0,£118000,£251500
       2025,£0,£104500
-      2026,£0
+      2026,£12000
       """,
     layout: labeled,
   },
