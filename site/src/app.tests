@@ -73,3 +73,27 @@ test "on a phone the triangle scrolls to the current cell, and the page fits" {
   expect 0.0 < current.x and current.x + current.width < 390.0
   expect not tab.overflows_horizontally(css("html"))
 }
+
+test "the largest triangle is shown whole" {
+  set_time_limit(240s)
+  rows = List.filled_by(60, year => {
+    "{1967 + year}\t"
+      + List.filled_by(60 - year, age => "{(age + 1) * 1_000_000_000_000}").join("\t")
+  })
+
+  tab = open_tab("/")
+  tab.paste(css("#explainer"), rows.join("\n"))
+  tab.click("Use this triangle")
+  tab.click("Next")
+  expect tab.count(css(".growth")) == 59
+  tab.click("Finish")
+
+  // Every year pays a trillion at every age, and 1,770 cells are missing.
+  expect tab.count(css(".reserve")) == 61
+  expect tab.texts(css("#tally")) == ["1,770,000,000,000,000"]
+}
+
+test "clicking and typing at random never breaks the page" {
+  set_time_limit(240s)
+  open_tab("/").run_random_steps(80)
+}
