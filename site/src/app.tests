@@ -64,7 +64,7 @@ test "an arrow key moves one step, even on the slider, but not from inside a tex
   expect tab.is_visible("Step 7 of 36")
 }
 
-test "on a phone the triangle scrolls to the current cell, and the page fits" {
+test "in a narrow window the triangle scrolls to the current cell, and the page fits" {
   tab = open_tab("/")
   tab.resize(390, 800)
   tab.type("Step", "35")
@@ -72,6 +72,14 @@ test "on a phone the triangle scrolls to the current cell, and the page fits" {
   current = tab.bounding_box(css("#triangle [aria-current]"))
   expect 0.0 < current.x and current.x + current.width < 390.0
   expect not tab.overflows_horizontally(css("html"))
+
+  // At this width the last column is pinned, and mustn't cover the cell.
+  tab.resize(700, 800)
+  tab.type("Step", "1")
+  tab.type("Step", "35")
+  wait(1s)
+  beside = tab.bounding_box(css("#triangle [aria-current]"))
+  expect beside.x + beside.width <= tab.bounding_box(css("tr:last-child .to-pay")).x
 }
 
 test "the largest triangle is shown whole" {

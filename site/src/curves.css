@@ -10,5 +10,5 @@ circle { fill: var(--evidence); stroke: var(--card); }
 
 path { fill: none; stroke-width: 1.75px; stroke-linejoin: round; vector-effect: non-scaling-stroke; }
 .past { stroke: var(--evidence); opacity: 0.55; }
-.ahead { stroke: var(--projected-mark); stroke-dasharray: 6 4; }
+.ahead { stroke: var(--projected-mark); stroke-dasharray: 6 4; opacity: 0.75; }
 .highlighted path { stroke-width: 3.5px; opacity: 1; }

@@ -45,6 +45,6 @@ view Introduction() {
   <button on.click={board.next()}>"Measure the first factor"</button>
   <p class="note">
     "You can also pick any factor or empty cell"
-    <span class="wide-only">", or step with the ← and → keys"</span> "."
+    <span class="wide-only">", or step with the arrow keys"</span> "."
   </p>
 }

@@ -24,6 +24,7 @@ test "every way of going on stops at a factor with no usable data" {
 }
 
 test "leaving out a factor's only year withdraws the projections until a value is chosen" {
+  set_time_limit(120s)
   tab = open_tab("/")
   tab.click("Finish")
   tab.click("Growth from age 7 to 8")

@@ -7,3 +7,9 @@ b { font-weight: 600; }
 .reserve i { position: absolute; inset: 0 0 0 auto; z-index: -1; background: var(--projected-soft); border-radius: 4px; transition: width 0.3s; }
 .change { color: var(--choice); }
 .unchanged { color: var(--muted-foreground); }
+
+/* A phone has no room for the fourth column, which is only the sum of the two before it. */
+@media (max-width: 40rem) {
+  .reserves :global(tr > :nth-child(4)) { display: none; }
+  .reserves :global(tr > *) { padding-inline: 0.15rem; font-size: 0.8rem; }
+}

@@ -42,11 +42,14 @@ fn reveal_current_step() {
   names = page.rect("#triangle th") else return
   content = page.rect("#triangle table") else return
   current = page.rect("#triangle [aria-current]") else return
-  if names.x + names.width <= current.x and current.x + current.width <= frame.x + frame.width {
-    return
-  }
+  answers = page.rect("#triangle .to-pay") else return
 
-  centered = current.x - content.x - (frame.width + names.width - current.width) / 2.0
+  // The first and last columns may be pinned over the others.
+  left = names.x + names.width
+  right = min(answers.x, frame.x + frame.width)
+  if left <= current.x and current.x + current.width <= right { return }
+
+  centered = current.x - content.x - names.width - (right - left - current.width) / 2.0
   Window.scroll("triangle", centered.to_int_clamped(0, Int.max_value()), 0)
 }
 
@@ -71,6 +74,8 @@ pub view TriangleTable() {
     cards={false}
     id="triangle"
     class="triangle pin-first"
+    class.dense={@ages.size > 8}
+    style.--columns={@columns.size}
   >
     view body() {
       <tr class="factors">
