@@ -34,7 +34,15 @@ h1, h2, h3, p { margin: 0; }
 }
 
 .note { color: var(--muted-foreground); font-size: 0.82rem; }
-.panel .eyebrow { margin-bottom: 0.2rem; color: var(--tone); font-size: 0.72rem; font-weight: 600; letter-spacing: 0.06em; text-transform: uppercase; }
+
+.panel .eyebrow {
+  margin-bottom: 0.2rem;
+  color: var(--tone);
+  font-size: 0.72rem;
+  font-weight: 600;
+  letter-spacing: 0.06em;
+  text-transform: uppercase;
+}
 
 /* A compact data table, which sits flush inside a panel. */
 .figures { border: 0; background: none; font-size: 0.85rem; }

@@ -1,8 +1,22 @@
 section.panel { --tone: var(--projected); border-top: 3px solid var(--tone); outline: none; }
 section.measuring { --tone: var(--evidence); }
 
-ol { display: grid; gap: 0.8rem; margin: 0.2rem 0; padding: 0; list-style: none; counter-reset: stage; }
-li { position: relative; margin: 0; min-height: 1.6rem; padding: 0.15rem 0 0 2.3rem; counter-increment: stage; }
+ol {
+  display: grid;
+  gap: 0.8rem;
+  margin: 0.2rem 0;
+  padding: 0;
+  list-style: none;
+  counter-reset: stage;
+}
+
+li {
+  position: relative;
+  margin: 0;
+  min-height: 1.6rem;
+  padding: 0.15rem 0 0 2.3rem;
+  counter-increment: stage;
+}
 
 li::before {
   content: counter(stage);

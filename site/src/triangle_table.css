@@ -1,6 +1,19 @@
 .triangle { border: 0; border-radius: 0; background: none; --figure-size: 0.85rem; }
-.triangle :global(table) { border-collapse: separate; border-spacing: 0; font-size: var(--figure-size); }
-.triangle :global(thead th) { height: 1.8rem; padding: 0 0.5rem; border: 0; background: var(--card); text-align: center; }
+
+.triangle :global(table) {
+  border-collapse: separate;
+  border-spacing: 0;
+  font-size: var(--figure-size);
+}
+
+.triangle :global(thead th) {
+  height: 1.8rem;
+  padding: 0 0.5rem;
+  border: 0;
+  background: var(--card);
+  text-align: center;
+}
+
 .triangle :global(thead th:first-child) { padding-left: 0; text-align: left; }
 .triangle :global(thead th:last-child) { padding-right: 0; text-align: right; }
 
@@ -15,8 +28,26 @@
   white-space: nowrap;
 }
 
-.triangle tr th:first-child { position: sticky; left: 0; box-shadow: none; z-index: 2; width: 3.6rem; padding-left: 0; background: var(--card); color: var(--foreground); font-weight: 600; text-align: left; }
-.triangle td { position: relative; min-width: 5.6em; overflow: visible; border-radius: 6px; transition: background-color 0.25s; }
+.triangle tr th:first-child {
+  position: sticky;
+  left: 0;
+  box-shadow: none;
+  z-index: 2;
+  width: 3.6rem;
+  padding-left: 0;
+  background: var(--card);
+  color: var(--foreground);
+  font-weight: 600;
+  text-align: left;
+}
+
+.triangle td {
+  position: relative;
+  min-width: 5.6em;
+  overflow: visible;
+  border-radius: 6px;
+  transition: background-color 0.25s;
+}
 
 .recorded { background: var(--secondary); }
 .earlier-evidence { background: var(--evidence-faint); color: var(--evidence); }
@@ -26,7 +57,18 @@
 .to-pay { padding-right: 0; font-weight: 600; }
 
 .future { padding: 0; }
-.future button { display: block; width: 100%; height: 2.32rem; padding: 0 0.4rem; border: 1px dashed color-mix(in srgb, var(--projected-mark) 50%, transparent); border-radius: 5px; font-style: italic; text-align: right; }
+
+.future button {
+  display: block;
+  width: 100%;
+  height: 2.32rem;
+  padding: 0 0.4rem;
+  border: 1px dashed color-mix(in srgb, var(--projected-mark) 50%, transparent);
+  border-radius: 5px;
+  font-style: italic;
+  text-align: right;
+}
+
 .projected button { border-color: transparent; animation: arrive 0.35s ease-out; }
 .future button:hover { border: 1px solid var(--projected-mark); }
 .future button[aria-current] { background: var(--projected); color: var(--card); }
@@ -34,20 +76,58 @@
 /* A factor sits on the line between the two ages that it joins. */
 .triangle tr.factors th:first-child { color: var(--muted-foreground); font-weight: 500; }
 .factors td { padding: 0 0 0.3rem; background: none; }
-.factor { position: absolute; top: 0.35rem; left: -1px; translate: -50%; z-index: 1; min-width: 5.2em; padding: 0.2rem 0.3rem; border: 1px dashed var(--input); border-radius: 1rem; color: var(--muted-foreground); font-size: 0.95em; text-align: center; --tone: var(--evidence); }
+
+.factor {
+  position: absolute;
+  top: 0.35rem;
+  left: -1px;
+  translate: -50%;
+  z-index: 1;
+  min-width: 5.2em;
+  padding: 0.2rem 0.3rem;
+  border: 1px dashed var(--input);
+  border-radius: 1rem;
+  color: var(--muted-foreground);
+  font-size: 0.95em;
+  text-align: center;
+  --tone: var(--evidence);
+}
+
 .factor.derived { border: 1px solid var(--tone); color: var(--tone); font-weight: 600; }
 .factor.unmeasured { --tone: var(--choice); }
 .factor:hover { background: var(--evidence-faint); }
 .factor[aria-current] { background: var(--tone); color: var(--card); }
 
-.mark { width: 1rem; height: 1rem; min-height: 0; padding: 0; background: var(--card); border: 1.5px solid var(--choice); border-radius: 50%; color: var(--choice); font-size: 0.7rem; font-weight: 700; line-height: 0.85rem; text-align: center; }
+.mark {
+  width: 1rem;
+  height: 1rem;
+  min-height: 0;
+  padding: 0;
+  background: var(--card);
+  border: 1.5px solid var(--choice);
+  border-radius: 50%;
+  color: var(--choice);
+  font-size: 0.7rem;
+  font-weight: 700;
+  line-height: 0.85rem;
+  text-align: center;
+}
+
 .mark::before { content: "!"; }
 .mark.left-out { background: var(--choice); color: var(--card); }
 .mark.left-out::before { content: "×"; }
 button.mark { position: absolute; top: -0.15rem; left: -1px; z-index: 1; translate: -50%; }
 button.mark::after { content: ""; position: absolute; inset: -0.6rem; }
 
-.legend { display: flex; flex-wrap: wrap; gap: 0.3rem 1.2rem; margin: 0; padding: 0; list-style: none; }
+.legend {
+  display: flex;
+  flex-wrap: wrap;
+  gap: 0.3rem 1.2rem;
+  margin: 0;
+  padding: 0;
+  list-style: none;
+}
+
 .legend li { display: flex; align-items: center; gap: 0.4rem; margin: 0; }
 .legend i { width: 1.1rem; height: 0.8rem; border: 1px solid var(--border); border-radius: 3px; }
 
@@ -64,7 +144,12 @@ button.mark::after { content: ""; position: absolute; inset: -0.6rem; }
 
 /* While a wide triangle scrolls, its answers stay in view. */
 @media screen and (min-width: 40rem) {
-  .triangle :global(tr > :last-child) { position: sticky; right: 0; z-index: 2; background: var(--card); }
+  .triangle :global(tr > :last-child) {
+    position: sticky;
+    right: 0;
+    z-index: 2;
+    background: var(--card);
+  }
 }
 
 /* Paper can't scroll, so a wide triangle shrinks to fit. */
