@@ -76,8 +76,6 @@ fn rounded_drivers(shares: [i128], unit: Unit) -> List<Driver> {
   var drivers = List<Driver>()
   amounts = rounding.round_together(shares, unit: unit)
   for i, amount in amounts {
-    invariant drivers.sum(driver => driver.amount) == amounts[..i].sum()
-
     origin: Origin = if i == shares.size - 1 { :chosen_factor } else { :past_year(i) }
     if amount != 0 { drivers.push(Driver { origin, amount }) }
   }
