@@ -14,6 +14,9 @@ pub data Pair { year: Int, earlier: Amount, later: Amount }
 pub fn Factor.ratio(self) -> Ratio? {
   claim (result is none) == (self is :missing)
   claim if self is :measured(ratio) { result == ratio }
+  claim if self is :chosen(assumed) and result is some(ratio) {
+    ratio.later * 10_000 == assumed.units * ratio.earlier
+  }
 
   match self {
     :measured(ratio) => ratio

@@ -28,6 +28,9 @@ pub spec fn is_grown(before: Precise, ratio: Ratio, after: Precise) -> Bool {
 // Returns none if the answer is more than an Amount can hold.
 fn grow(figure: Precise, ratio: Ratio) -> Precise? {
   claim if result is some(grown) { is_grown(figure, ratio, grown) }
+  claim if result is none {
+    figure * ratio.later > max_amount * precision * ratio.earlier
+  }
 
   Precise.of(try figure.mul_div(ratio.later, ratio.earlier, :half_up))
 }

@@ -90,6 +90,7 @@ pub fn Walk.look_at(edit self, position: Int) {
 
 pub fn Walk.set_included(edit self, exclusion: Exclusion, is_included: Bool) {
   claim identical(@analysis.triangle, old @analysis.triangle)
+  claim @analysis.choices.exclusions.has(exclusion) != is_included
 
   if is_included { @include(exclusion) } else { @exclude(exclusion) }
 }
