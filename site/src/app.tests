@@ -105,3 +105,18 @@ test "clicking and typing at random never breaks the page" {
   set_time_limit(240s)
   open_tab("/").run_random_steps(80)
 }
+
+test "the records are shown as they were given, gaps and all" {
+  tab = open_tab("/")
+  tab.paste(css("#explainer"), "2024,,1200.5,3000\n2025,0,70\n2026,9")
+  tab.click("Use this triangle")
+  expect tab.texts(css("td.recorded")) == ["no record", "1,200.5", "3,000.0", "0.0", "70.0", "9.0"]
+}
+
+test "after a look back, Next goes on from there and keeps the later figures" {
+  tab = open_tab("/")
+  tab.click("Finish")
+  tab.click("Growth from age 2 to 3")
+  tab.click("Next")
+  expect tab.is_visible("Step 3 of 36") and tab.count(css("td.projected")) == 28
+}

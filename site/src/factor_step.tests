@@ -9,6 +9,8 @@ test "a factor shows its sum, and the years that it does and doesn't use" {
   expect tab.texts(css(".equation b")) == ["$15,494,200", "$9,349,400", "×1.6572"]
   expect tab.texts(css(".growth"))
     == ["×1.5095", "×1.4750", "×2.3377 unusual", "×1.5200", "×1.4800"]
+  widths = [1, 3].map(n => tab.bounding_box(css("tr:nth-child({n}) .growth i")).width)
+  expect (widths[0] / widths[1] - 1.5095 / 2.3377).abs() < 0.01
   expect tab.is_visible("Not observed at both ages: 2024, 2025, 2026.")
 }
 

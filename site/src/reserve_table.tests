@@ -11,6 +11,8 @@ test "the yearly reserves appear once the triangle is full, and add up however t
     == "$0 $103,212 $494,258 $819,281 $1,519,245 $3,394,426 $5,020,616 $6,194,034 $17,545,072"
   expect tab.texts(css("#reserves .paid"))[7..] == ["$341,800", "$24,050,600"]
   expect tab.texts(css("#reserves .cost"))[7..] == ["$6,535,834", "$41,595,672"]
+  widths = [6, 8].map(n => tab.bounding_box(css("tr:nth-child({n}) .reserve i")).width)
+  expect (widths[0] / widths[1] - 3_394_426.0 / 6_194_034.0).abs() < 0.01
 
   // Rounding each year by itself would give $17,544,000.
   tab.click("Round to $1,000")
