@@ -64,3 +64,44 @@ test "expected recoveries give a negative reserve" {
   tab.click("Next")
   expect tab.is_visible("Expect to recover 5") and tab.texts(css("#tally")) == ["−5"]
 }
+
+const three_rows = "2024\t100\t200\t220\n2025\t100\t300\t\n2026\t120\t\t"
+
+test "the ages under a title aren't counted as a claim year, even after a reload" {
+  tab = open_tab("/")
+  tab.paste(css("#explainer"), "Paid claims ($000)\t\t\t\nClaim year\t12\t24\t36\n{three_rows}")
+  expect tab.count(css(".alert")) == 0
+  tab.click("Use this triangle")
+  tab.click("Finish")
+  for _ in 0..2 {
+    expect tab.texts(css(".reserve")) == ["0", "30", "210", "240"]
+    expect tab.texts(css(".derived")) == ["×2.5000", "×1.1000"]
+    expect tab.is_visible("Growth from age 12 to 24") and tab.is_visible("Growth from age 24 to 36")
+    expect tab.texts(css(".drivers li")) == ["2024 120", "2025 120"]
+    tab.reload()
+  }
+}
+
+test "under a title, a heading past the data still stops for a choice" {
+  tab = open_tab("/")
+  tab.paste(css("#explainer"), "Paid claims ($000)\t\t\t\nClaim year\t12\t24\t36\t48\n{three_rows}")
+  tab.click("Use this triangle")
+  tab.click("Finish")
+  expect tab.texts(css("#tally")) == ["On hold"]
+  expect tab.has_text(css("#explainer h2"), "age 36 to 48")
+  tab.type("Your factor", "1.1")
+  tab.click("Use this factor")
+  tab.click("Finish")
+  expect tab.texts(css(".reserve")) == ["22", "63", "243", "328"]
+}
+
+test "uneven or late ages aren't counted as a claim year" {
+  (header, ages) =
+    each(("Claim year\t6\t12\t24", "6 12 24"), ("ACCIDENT YEAR\t36\t48\t60", "36 48 60"))
+  tab = open_tab("/")
+  tab.paste(css("#explainer"), "{header}\n{three_rows}")
+  expect tab.texts(css(".preview thead th")).join(" ") == "Read as {ages}"
+  tab.click("Use this triangle")
+  tab.click("Finish")
+  expect tab.texts(css("#tally")) == ["240"]
+}
