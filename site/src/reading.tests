@@ -66,6 +66,50 @@ test "payments arrive exactly as they were pasted" (
   expect paste("2021\t{cells.join("\t")}\t{latest}\n2022\t{last}").triangle == expected
 }
 
+// Some of these hold numbers, a currency, a separator or a word that the reader looks for.
+const title_texts: List<Text> = [
+  "Harbor Mutual",
+  "Paid claims ($000)",
+  "Paid at 31 December 2026 in €",
+  "Total paid, gross",
+  "Claim year",
+  "(000)",
+]
+
+type Indent = Int where 0 <= it <= 2
+data Title { pick: u8, indent: Indent, padding: Indent, lines_after: Indent }
+type Titles = List<Title> where it.size <= 4
+data Column { age: u16, paid: Amount }
+type Columns = List<Column> where 2 <= it.size <= 6
+
+test "whatever the titles and the ages, the triangle has the payments and nothing else" (
+  titles: Titles,
+  margin: Indent,
+  columns: Columns,
+) {
+  separator = each("\t", ";", ",")
+  corner = each("year", "Claim year", "ACCIDENT YEAR", "Report Year", "pOLICY yEAR")
+  var text = ""
+  for title in titles {
+    words = title_texts[title.pick % title_texts.size]
+    text.add(separator.repeat(title.indent))
+    text.add(if words.contains(separator) { "\"{words}\"" } else { words })
+    text.add(separator.repeat(title.padding) + "\n".repeat(1 + title.lines_after))
+  }
+
+  ages = columns.map(column => "{column.age}")
+  payments = List.filled_by(columns.size, year => columns[year..].map(column => Int(column.paid)))
+  text.add("{separator.repeat(margin)}{corner}{separator}{ages.join(separator)}")
+  for year, row in payments {
+    text.add("\n{separator.repeat(margin)}{2021 + year}")
+    for paid in row { text.add("{separator}{paid}") }
+  }
+
+  reading = paste(text)
+  expect reading.triangle == Triangle(ages, triangle_of(payments).years)
+  expect reading.money == Money {}
+}
+
 test "no text makes the reader panic" (picks: List<u8>, how: Layout) {
   pieces = ["2021", "7", "0", ",", ".", "\t", "\n", "\n", " ", "-", "\"", ";", "€", "x"]
   text = picks.map(pick => pieces[pick % pieces.size]).join("")
