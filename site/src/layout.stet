@@ -7,8 +7,11 @@ pub data Layout { has_header: Bool, has_years: Bool, has_decimal_comma: Bool }
 
 pub type Cells = List<List<Text>>
 
-// Leaves out empty rows, the empty cells that end a row, and any empty columns on the left.
-pub fn split_cells(text: Str) -> Cells {
+// The titles are kept apart from the table's rows, so that nothing can take one for a row.
+pub data Sheet { titles: List<Text>, rows: Cells }
+
+// Leaves out empty rows, the empty cells that end a row, and any empty columns left of the table.
+pub fn split_cells(text: Str) -> Sheet {
   lines = text.replace("\r\n", "\n").replace("\r", "\n")
   rows = if separator_of(lines) is some(separator) {
     lines.lines().map(line => split_line(line, separator))
@@ -17,16 +20,40 @@ pub fn split_cells(text: Str) -> Cells {
   }
 
   filled = rows.map(row => tidy(row)).filter(row => not row.is_empty())
-  margin = filled.filter_map(row => row.find_where(cell => not cell.is_empty())).min() else 0
-  filled.map(row => row[margin..].list())
+  top = filled.find_where(row => title_in(row) is none) else filled.size
+  margin = filled[top..].filter_map(row => row.find_where(cell => not cell.is_empty())).min() else 0
+  Sheet {
+    titles: filled[..top].filter_map(row => title_in(row)),
+    rows: filled[top..].map(row => row[margin..].list()),
+  }
+}
+
+fn title_in(row: [Text]) -> Text? {
+  [only] = row.filter(cell => not cell.is_empty()) else return none
+  if is_amount(only) { none } else { only }
+}
+
+// A title mustn't choose the separator, as a date in it would by looking like spaced amounts.
+// The last line doesn't count, since a table has at least two.
+fn from_first_comma_row(text: Str) -> Text {
+  lines = text.trim().lines()
+  first =
+    lines.find_where(line => line.words().list().any(word => joins_cells(word))) else return text
+  if first + 1 < lines.size { lines[first..].join("\n") } else { text }
+}
+
+// 2024,100,200 is three cells, but 1,100,200 may be one.
+fn joins_cells(word: Str) -> Bool {
+  word.split(',').list().count(part => not part.is_empty()) >= 3 and not is_amount(word)
 }
 
 // Returns none if it's spaces that separate the cells, as in text copied from a report.
 fn separator_of(text: Str) -> csv.Separator? {
   if text.has('\t') { return '\t' }
-  if text.has(';') { return ';' }
-  if text.has('"') { return ',' }
-  if text.has(',') and not text.lines().any(line => has_spaced_amounts(line)) { ',' } else { none }
+  rows = from_first_comma_row(text)
+  if rows.has(';') { return ';' }
+  if rows.has('"') { return ',' }
+  if rows.has(',') and not rows.lines().any(line => has_spaced_amounts(line)) { ',' } else { none }
 }
 
 fn has_spaced_amounts(line: Str) -> Bool { line.words().list().count(word => is_amount(word)) >= 2 }
@@ -75,11 +102,17 @@ pub fn guess(rows: Cells) -> Layout {
   }
 }
 
-// Headings are words, or else they count up in years or months, as 1, 2, 3 or 12, 24, 36.
+// Unless the first cell settles it, headings are words, or else they count up in years or months,
+// as 1, 2, 3 or 12, 24, 36.
 fn looks_like_header(row: [Text]) -> Bool {
+  if is_year_heading(row[0]) { return true }
   if is_calendar_year(row[0]) { return false }
   numbers = row.filter(cell => is_amount(cell))
   numbers.is_empty() or counts_up(numbers)
+}
+
+fn is_year_heading(cell: Str) -> Bool {
+  cell.lower_ascii() is "year" | "claim year" | "accident year" | "report year" | "policy year"
 }
 
 fn look_like_years(cells: [Text]) -> Bool {

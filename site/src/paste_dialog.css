@@ -11,3 +11,4 @@ textarea {
 
 .row { --gap: 0.4rem 1.4rem; }
 .preview { max-height: 11.5rem; }
+p { overflow-wrap: anywhere; }

@@ -17,7 +17,7 @@ var text = ""
 // The member's correction of the guess, which lasts until the next paste.
 var corrected: Layout? = none
 
-live how = @corrected else layout.guess(layout.split_cells(@text))
+live how = @corrected else layout.guess(layout.split_cells(@text).rows)
 live verdict = judge(@text, @how)
 
 fn judge(pasted: Str, chosen: Layout) -> Verdict {
@@ -119,6 +119,10 @@ view Preview(found: Reading) {
     tables.every_row,
   )
 
+  if not found.titles.is_empty() {
+    quoted = found.titles.map(it => "“{it}”").join(", ")
+    <p id="titles" class="note">"Read as a title, and left out: {quoted}"</p>
+  }
   <data_table.Table table={@table} label="Preview" cards={false} class="figures preview">
     view cell(line, field) {
       if field.to_int() is some(age) {

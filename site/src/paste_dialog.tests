@@ -70,6 +70,7 @@ const three_rows = "2024\t100\t200\t220\n2025\t100\t300\t\n2026\t120\t\t"
 test "the ages under a title aren't counted as a claim year, even after a reload" {
   tab = open_tab("/")
   tab.paste(css("#explainer"), "Paid claims ($000)\t\t\t\nClaim year\t12\t24\t36\n{three_rows}")
+  expect tab.texts(css("#titles")) == ["Read as a title, and left out: “Paid claims ($000)”"]
   expect tab.count(css(".alert")) == 0
   tab.click("Use this triangle")
   tab.click("Finish")
@@ -103,5 +104,45 @@ test "uneven or late ages aren't counted as a claim year" {
   expect tab.texts(css(".preview thead th")).join(" ") == "Read as {ages}"
   tab.click("Use this triangle")
   tab.click("Finish")
+  expect tab.texts(css("#tally")) == ["240"]
+}
+
+test "every title is quoted as left out" {
+  titles = "Harbor Mutual\nPaid claims at 31 December 2026\n\n\tAge in months"
+  tab = open_tab("/")
+  tab.paste(css("#explainer"), "{titles}\nClaim year\t12\t24\t36\n{three_rows}")
+  expect tab.texts(css("#titles")) == [
+    "Read as a title, and left out: “Harbor Mutual”, “Paid claims at 31 December 2026”, “Age in months”",
+  ]
+  tab.click("Use this triangle")
+  tab.click("Finish")
+  expect tab.texts(css("#tally")) == ["240"]
+}
+
+test "no payments are taken for a title or for ages" {
+  (payments, reserves) = each(
+    ("2024\t12\t24\t36\n2025\t100\t300\n2026\t120", "0 150 401 551"),
+    ("120\n100\t300\n100\t200\t220", "210 30 0 240"),
+  )
+  tab = open_tab("/")
+  tab.paste(css("#explainer"), payments)
+  expect tab.count(css("#titles")) == 0
+  tab.click("Use this triangle")
+  tab.click("Finish")
+  expect tab.texts(css(".reserve")).join(" ") == reserves
+}
+
+test "“First row is ages” overrides the guess, and means the row after the titles" {
+  tab = open_tab("/")
+  tab.paste(css("#explainer"), "Paid\nYear\t6\t12\t24\n{three_rows}")
+  tab.click("First row is ages")
+  expect tab.texts(css(".preview b")) == ["Year", "2024", "2025", "2026"]
+  tab.click("Cancel")
+  tab.paste(css("#explainer"), "Paid\nOrigin\t6\t12\t24\n{three_rows}")
+  expect tab.texts(css(".preview b")) == ["Origin", "2024", "2025", "2026"]
+  tab.click("First row is ages")
+  tab.click("Use this triangle")
+  tab.click("Finish")
+  tab.reload()
   expect tab.texts(css("#tally")) == ["240"]
 }

@@ -3,15 +3,17 @@ import ./layout { Layout, has_digit }
 import ./money { Money, Numeral, Places }
 import ./triangle { Amount, ClaimYear, Triangle, max_span }
 
+// The titles were left out of the triangle.
 // The warnings are about things that can be right, but are more often a slip in the paste.
-pub data Reading { triangle: Triangle, money: Money, warnings: List<Text> }
+pub data Reading { triangle: Triangle, money: Money, titles: List<Text>, warnings: List<Text> }
 
 pub data Unreadable { reason: Text }
 
 data Row { name: Text, cells: List<Numeral?> }
 
 pub fn read(text: Str, how: Layout) -> Reading {
-  cells = layout.split_cells(text)
+  sheet = layout.split_cells(text)
+  cells = sheet.rows
   body = cells[min(cells.size, if how.has_header { 1 } else { 0 })..]
   if body.size < 2 {
     fail problem("A triangle needs at least two claim years, one to a row.")
@@ -26,7 +28,12 @@ pub fn read(text: Str, how: Layout) -> Reading {
   style = money_of(rows)
   years = rows.map(row => claim_year(row, style.places))
   ages = age_names(if how.has_header { headings(cells[0], how) } else { [] }, years)
-  Reading { triangle: Triangle(ages, years), money: style, warnings: warnings_about(years, body) }
+  Reading {
+    triangle: Triangle(ages, years),
+    money: style,
+    titles: sheet.titles,
+    warnings: warnings_about(years, body),
+  }
 }
 
 fn problem(reason: Str) -> Unreadable { Unreadable { reason } }

@@ -1,6 +1,6 @@
 import ./helpers { gap, small_triangle, triangle_of }
 
-fn paste(text: Str) -> Reading { read(text, layout.guess(layout.split_cells(text))) }
+fn paste(text: Str) -> Reading { read(text, layout.guess(layout.split_cells(text).rows)) }
 
 fn refusal(text: Str) -> Text {
   _ = paste(text) catch unreadable { return unreadable.reason }
@@ -10,7 +10,8 @@ fn refusal(text: Str) -> Text {
 test "a triangle is read with or without its headings" {
   header = each("", "Year,1,2,3,4\n", "1,2,3,4\n")
   reading = paste("{header}2021,100,200,300,330\n2022,200,400,450,\n2023,100,400,-,NA\n2024,80")
-  expect reading == Reading { triangle: small_triangle(), money: Money {}, warnings: [] }
+  expect reading
+    == Reading { triangle: small_triangle(), money: Money {}, titles: [], warnings: [] }
 }
 
 test "years without names are numbered, and a heading may go past the data" {
@@ -27,6 +28,7 @@ test "every amount is counted in the finest place that any of them has" {
 test "each mistake is explained" {
   (text, reason) = each(
     ("", "at least two claim years"),
+    ("Harbor\nPaid\nGross", "at least two claim years"),
     ("2021,100,15o\n2022,120", "“15o” in the row for 2021 isn't an amount"),
     ("2021,100,\"150\n2022,120", "“\"150” in the row for 2021 isn't an amount"),
     ("2021,100,150\n2022,(20)", "“(20)” in the row for 2022 is negative"),
@@ -108,6 +110,7 @@ test "whatever the titles and the ages, the triangle has the payments and nothin
   reading = paste(text)
   expect reading.triangle == Triangle(ages, triangle_of(payments).years)
   expect reading.money == Money {}
+  expect reading.titles == titles.map(title => title_texts[title.pick % title_texts.size])
 }
 
 test "no text makes the reader panic" (picks: List<u8>, how: Layout) {
