@@ -58,6 +58,7 @@ These rules have limits:
 - Rounding is by largest remainder, and † marks a year that it rounded the other way.
 - It takes up to 60 years, 60 ages and 15 digits. A projection that would pass 15 digits stops with a message.
 - Your work is saved in the browser, and all its tabs show the same work.
+- Work that an older version saved with a title is read by today's rules, and each exclusion stays with its year. If the ages under its title don't fit the table, they stay a claim year until you correct the paste.
 
 ## The code
 

@@ -9,7 +9,7 @@ import ./sources { Source }
 import ./walk { Step, Walk }
 
 const time_per_step = 900ms
-const first_visit = Saved { source: sources.examples[0] }
+const first_visit = Saved(sources.examples[0])
 
 live store = storage.slot("claims-triangle", first_visit, on.outside_change: follow_other_tab())
 
@@ -66,7 +66,7 @@ pub action open(from: Source) {
   overlap if running
 
   previous = copy @session
-  switch_to(Saved { source: from }.resume() else panic("a source is checked before it's opened"))
+  switch_to(Saved(from).resume() else panic("a source is checked before it's opened"))
   if not previous.has_work() { return }
   if await toasts.show_with_button("Closed “{previous.source.title}”.", "Undo") {
     switch_to(previous)

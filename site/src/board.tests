@@ -52,3 +52,17 @@ test "saved text that's damaged gives the first example" {
   tab.reload()
   expect tab.is_visible("Harbor Physicians Mutual")
 }
+
+test "an older save that counted its ages as a claim year opens mended" {
+  older = [
+    `{"source":{"title":"Your triangle","note":"","text":"Paid claims ($000)\t\t\t\n`,
+    `Claim year\t12\t24\t36\n2024\t100\t200\t220\n2025\t100\t300\t\n2026\t120\t\t",`,
+    `"layout":{"has_header":true,"has_years":true,"has_decimal_comma":false}},`,
+    `"choices":{"exclusions":[{"year":1,"age":0}],"assumed":[]},"position":6,"reached":6,"unit":1}`,
+  ]
+  tab = open_tab("/")
+  tab.store(:local, "claims-triangle", older.join(""))
+  tab.reload()
+  expect tab.texts(css(".reserve")) == ["0", "30", "276", "306"]
+  expect tab.texts(css(".decision b")) == ["Left 2024 out of age 12 to 24"]
+}

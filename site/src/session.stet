@@ -2,6 +2,7 @@
 import json { Json }
 import ./choices { Choices, Exclusion }
 import ./factors
+import ./layout
 import ./money { Money }
 import ./reading
 import ./rounding { Unit }
@@ -18,9 +19,14 @@ pub data Saved {
   position: Int = 0,
   reached: Int = 0,
   unit: Unit = 1,
+
+  // It's false in older saves, whose layout and exclusions count a title as the row of ages.
+  knows_titles: Bool = false,
 }
 
 pub Saved is Json
+
+pub fn Saved.new(take source: Source) -> Saved { Saved { source, knows_titles: true } }
 
 pub fn Session.saved(self) -> Saved {
   Saved {
@@ -29,11 +35,13 @@ pub fn Session.saved(self) -> Saved {
     position: @walk.position,
     reached: @walk.reached,
     unit: @unit,
+    knows_titles: true,
   }
 }
 
 // What's saved may have been edited, so the choices are made again, and any that don't fit dropped.
 pub fn Saved.resume(self) -> Session? {
+  if not @knows_titles { return @upgraded().resume() }
   found = reading.read(@source.text, @source.layout) catch _ { return none }
   var resumed = Walk(found.triangle)
   for exclusion in @choices.exclusions {
@@ -47,6 +55,22 @@ pub fn Saved.resume(self) -> Session? {
   resumed.go_to(@reached)
   resumed.look_at(@position)
   Session { source: @source, money: found.money, walk: resumed, unit: @unit }
+}
+
+// Nobody was asked about the row under an older save's title, so that's guessed now. If it's the
+// ages, each claim year moves up a place. Ages that don't fit stay a row, so that the work opens.
+fn Saved.upgraded(self) -> Saved {
+  var saved = Saved { ..self, knows_titles: true }
+  sheet = layout.split_cells(@source.text)
+  if sheet.titles.is_empty() { return saved }
+  saved.source.layout.has_header = false
+  if not layout.guess(sheet.rows).has_header { return saved }
+  _ = reading.read(@source.text, @source.layout) catch _ { return saved }
+
+  saved.source.layout.has_header = true
+  saved.choices.exclusions.retain(exclusion => exclusion.year > 0)
+  for edit exclusion in saved.choices.exclusions { exclusion.year -= 1 }
+  saved
 }
 
 fn fits(exclusion: Exclusion, triangle: Triangle) -> Bool {

@@ -1,4 +1,5 @@
 import ./helpers { excluding }
+import ./reserve
 
 test "a saved position can't get past a missing factor, and stray choices are dropped" {
   var choices = excluding([(0, 6), (0, 6), (7, 0), (99, 1), (1, -1)])
@@ -6,5 +7,28 @@ test "a saved position can't get past a missing factor, and stray choices are dr
   choices.assumed[99] = 2
   resumed = Saved { source: sources.examples[0], choices, position: 30, reached: 36 }.resume()
   expect resumed?.saved()
-    == Saved { source: sources.examples[0], choices: excluding([(0, 6)]), position: 7, reached: 7 }
+    == Saved { ..Saved(sources.examples[0]), choices: excluding([(0, 6)]), position: 7, reached: 7 }
+}
+
+test "an older save keeps its years and its exclusions, with or without a title" {
+  (top, row_left_out, left_out, reserves) = each(
+    ("Claim year,12,24,36", 0, "2024", "0 30 276"),
+    ("Paid claims", 0, "2024", "0 30 276"),
+    ("Paid claims\nClaim year,12,24,36", 1, "2024", "0 30 276"),
+    ("Paid claims\nClaim year,12,24,36", 0, "", "0 30 210"),
+    ("Paid claims\nClaim year,10,30", 1, "2024", "3 0 30 276"),
+  )
+  source = Source { ..sources.examples[0], text: "{top}\n2024,100,200,220\n2025,100,300\n2026,120" }
+  var saved = Saved { source, choices: excluding([(row_left_out, 0)]), knows_titles: false }
+
+  // Saving it and opening it again moves nothing further.
+  for _ in 0..2 {
+    resumed = saved.resume() else panic("it opens")
+    analysis = resumed.walk.analysis
+    names = analysis.choices.exclusions.map(it => analysis.triangle.years[it.year].name)
+    expect names.join(" ") == left_out
+    rounded = reserve.reserve_of(analysis, 1) else panic("no factor is missing")
+    expect rounded.by_year.map(amount => "{amount}").join(" ") == reserves
+    saved = resumed.saved()
+  }
 }
