@@ -39,12 +39,14 @@ A paste can't always settle its own layout, so check the preview.
 
 - Each line at the top with just one filled cell, which isn't an amount, is a title. Titles are left out of the table, and the preview quotes them.
 - The first row after any titles is the ages if its first cell is "Year", "Claim year", "Accident year", "Report year" or "Policy year", whatever its capitals and whatever the ages. Otherwise it's guessed to be the ages if it has no amounts, or if its numbers count up evenly, from at most 24 and by at most 12. "First row is ages" overrides either, and means that row.
+- If more than half the rows are named by a four-digit year, the preview warns of each row that isn't, saying that it's being counted as a claim year. The triangle can still be used.
 
 These rules have limits:
 
 - A line with two filled cells isn't a title, and nor is a bare number such as 2026, or any line below those. Where spaces separate the cells, each word of a title counts as a cell, and where commas do, an unquoted comma splits it. Remove such a line.
 - A first claim year that has no payments, and a name such as "AY26", is taken for a title.
 - Ages such as 6, 12, 24 after any other first cell, such as "Origin", are counted as payments until you tick "First row is ages". Only one row can be the ages.
+- There's no warning of a stray row among names such as "2024/25", or of one whose first cell is four digits.
 
 ## Decisions where the brief is silent
 

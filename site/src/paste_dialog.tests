@@ -146,3 +146,12 @@ test "“First row is ages” overrides the guess, and means the row after the t
   tab.reload()
   expect tab.texts(css("#tally")) == ["240"]
 }
+
+test "a row that isn't named by a year is warned of, and can still be used" {
+  tab = open_tab("/")
+  tab.paste(css("#explainer"), "Prior\t100\t200\t220\n2025\t100\t300\n2026\t120")
+  expect tab.texts(css(".alert")) == ["“Prior” is being counted as a claim year."]
+  tab.click("Use this triangle")
+  tab.click("Finish")
+  expect tab.texts(css("#tally")) == ["240"]
+}

@@ -128,7 +128,7 @@ fn check_headings(given: [Text], observed: Int) {
 }
 
 fn warnings_about(years: [ClaimYear], body: [List<Text>]) -> List<Text> {
-  var warnings = List<Text>()
+  var warnings = odd_names(years).map(name => "“{name}” is being counted as a claim year.")
   falling = years.filter(year => ever_falls(year)).map(year => year.name)
   if not falling.is_empty() {
     warnings.push(
@@ -141,6 +141,12 @@ fn warnings_about(years: [ClaimYear], body: [List<Text>]) -> List<Text> {
   }
 
   warnings
+}
+
+// Among four-digit years, a row with any other name may well be a heading.
+fn odd_names(years: [ClaimYear]) -> List<Text> {
+  odd = years.map(year => year.name).filter(name => name.size != 4 or name.parse_digits(10) is none)
+  if 2 * odd.size < years.size { odd } else { [] }
 }
 
 fn ever_falls(year: ClaimYear) -> Bool {

@@ -56,6 +56,19 @@ test "a falling total and a dash are accepted with a warning" {
   expect reading.warnings[1].starts_with("A dash is read as a missing record.")
 }
 
+test "each row that isn't a four-digit year is warned of, if most rows are" {
+  (names, odd) = each(
+    ("2024 2025 2026", ""),
+    ("Prior 2025 2026", "Prior"),
+    ("AY20 2021 202 2023 2024 2025 20266 +202 2028", "AY20 202 20266 +202"),
+    ("AY23 AY24 2025 2026", ""),
+    ("24 25 26", ""),
+  )
+  reading = paste(names.words().list().map(name => "{name}\t100").join("\n") + "\t150")
+  expect reading.warnings
+    == odd.words().list().map(name => "“{name}” is being counted as a claim year.")
+}
+
 type Earlier = List<Amount?> where 1 <= it.size < max_span
 
 test "payments arrive exactly as they were pasted" (
