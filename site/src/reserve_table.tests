@@ -33,3 +33,20 @@ test "an exclusion changes only the years that have yet to pass its factor" {
   expect tab.texts(css("#reserves .change"))[4..]
     == ["no change", "−$553,858", "−$604,308", "−$635,829", "−$1,793,995"]
 }
+
+test "a change isn't put on a year that only rounding moved" {
+  tab = open_tab("/")
+  tab.click("Growth from age 1 to 2")
+  tab.click("Include 2019")
+  tab.click("Finish")
+  var expected = List<Text>.filled(6, "no change") + ["−$1 rounding only", "−$3,361", "−$3,362"]
+  expect tab.texts(css("#reserves .change")) == expected
+  expect tab.texts(css(".reserve"))[8] == "$17,541,710"
+
+  tab.click("Round to $10,000")
+  expected = List<Text>.filled(7, "no change") + ["too small to show", "−$10,000"]
+  expected[2] = "−$10,000 rounding only"
+  expect tab.texts(css("#reserves .change")) == expected
+  expect [2, 7, 8].map(line => tab.texts(css(".reserve"))[line])
+    == ["$490,000", "$6,190,000", "$17,540,000"]
+}

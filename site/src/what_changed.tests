@@ -39,3 +39,21 @@ test "a chosen factor is listed, and answers for its part of the reserve" {
   expect tab.texts(css("#difference")) == ["Your decisions lowered the reserve by $590,746."]
   expect tab.texts(css(".drivers .chosen")) == ["Your choice $369,186"]
 }
+
+test "a decision whose effect is rounded away is nowhere called no change" {
+  tab = open_tab("/")
+  tab.paste(css("#explainer"), "2023,100,250,275\n2024,100,200,220\n2025,100,300\n2026,120")
+  tab.click("Use this triangle")
+  tab.click("Finish")
+  tab.click("Round to 1,000")
+  tab.click("Growth from age 1 to 2")
+  expect tab.texts(css(".effect")) == ["no change", "too small to show", "too small to show"]
+
+  // 2023 grew by just the average, so leaving it out really changes nothing.
+  tab.click("Include 2023")
+  expect tab.count(css(".reserve")) == 5 and tab.count(css("#reserves .change")) == 0
+  tab.click("Include 2024")
+  expect tab.texts(css(".decision .amount")) == ["no change", "too small to show"]
+  expect tab.texts(css("#reserves .change"))
+    == ["no change", "no change", "no change", "too small to show", "too small to show"]
+}
