@@ -36,7 +36,7 @@ fn reserves(lines: [Line], style: Money) -> Rows {
       line.name,
       number(line.paid, style),
       number(line.reserve, style),
-      number(line.change, style),
+      number(line.change?.amount(), style),
     ])
   }
 

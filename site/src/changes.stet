@@ -4,19 +4,23 @@
 // decision is then measured on top of those before it, so the effects add up to the whole change.
 import ./analysis { Analysis }
 import ./choices { Choices, Exclusion }
+import ./difference { Difference }
 import ./factors { Factor }
 import ./reserve { Reserve, reserve_of }
 import ./rounding { Unit }
 
 pub type Decision = chose(age: Int) | left_out(Exclusion)
 
-pub data Change { decision: Decision, before: Factor, after: Factor, effect: Int }
+pub data Change { decision: Decision, before: Factor, after: Factor, effect: Difference }
 
 pub data Breakdown { start: Reserve, changes: List<Change> }
 
 // The reserve at the start, and then after each decision.
 pub fn Breakdown.running_totals(self) -> List<Int> {
-  List.filled_by(@changes.size + 1, count => @start.total + @changes[..count].sum(it => it.effect))
+  List.filled_by(
+    @changes.size + 1,
+    count => @start.total + @changes[..count].sum(it => it.effect.amount()),
+  )
 }
 
 pub fn Decision.age(self) -> Int {
@@ -30,30 +34,31 @@ pub fn Decision.age(self) -> Int {
 pub fn breakdown_of(analysis: Analysis, unit: Unit) -> Breakdown? {
   claim if result is some(breakdown) {
     reserve_of(analysis, unit) is some(now)
-      and breakdown.start.total + breakdown.changes.sum(change => change.effect) == now.total
+      and breakdown.start.total + breakdown.changes.sum(change => change.effect.amount())
+        == now.total
   }
 
   decisions = decisions_in(analysis)
   var before = stage(analysis, decisions, 0)
   start = try reserve_of(before, unit)
-  var total = start.total
+  var so_far = start
   var changes = List<Change>()
   for i, decision in decisions {
-    invariant start.total + changes.sum(change => change.effect) == total
-    invariant reserve_of(before, unit)?.total == total
+    invariant start.total + changes.sum(change => change.effect.amount()) == so_far.total
+    invariant reserve_of(before, unit)?.total == so_far.total
     invariant i < decisions.size or identical(before, analysis)
 
     after = stage(analysis, decisions, i + 1)
-    effect = (try reserve_of(after, unit)).total - total
+    next = try reserve_of(after, unit)
     age = decision.age()
     changes.push(Change {
       decision,
       before: before.factors[age],
       after: after.factors[age],
-      effect,
+      effect: next.total_change_from(so_far),
     })
 
-    total += effect
+    so_far = next
     before = after
   }
 

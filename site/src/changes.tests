@@ -2,7 +2,7 @@ import ./helpers { excluding, small_triangle, triangle_of }
 
 fn start_and_effects(analysis: Analysis) -> List<Int> {
   breakdown = breakdown_of(analysis, 1) else return []
-  [breakdown.start.total] + breakdown.changes.map(change => change.effect)
+  [breakdown.start.total] + breakdown.changes.map(change => change.effect.amount())
 }
 
 test "each exclusion is measured on top of the earlier ones" {

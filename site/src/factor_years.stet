@@ -83,5 +83,5 @@ view Growth(pair: Pair, largest: F64, is_included: Bool, is_unusual: Bool) {
 fn effect_of_switching(exclusion: Exclusion, is_included: Bool) -> Text {
   now = board.rounded else return "–"
   then = board.reserve_if(exclusion, is_included) else return "on hold"
-  board.style.change(then.total - now.total)
+  board.style.change(then.total_change_from(now))
 }

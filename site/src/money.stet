@@ -1,5 +1,6 @@
 // Reads amounts as people write them, and writes them back in the same currency and places.
 import decimal
+import ./difference { Difference }
 import ./rounding { Unit }
 import ./triangle { Amount }
 
@@ -18,8 +19,15 @@ pub fn Money.plain(self, amount: Int) -> Text { "{minus_sign(amount)}{@digits(am
 
 pub fn Money.full(self, amount: Int) -> Text { "{minus_sign(amount)}{@symbol}{@digits(amount)}" }
 
-pub fn Money.change(self, amount: Int) -> Text {
-  if amount == 0 { return "no change" }
+pub fn Money.change(self, change: Difference) -> Text {
+  match change {
+    :unchanged | :too_small => change.words()
+    :rounding_only(amount) => "{@signed(amount)} {change.words()}"
+    :changed(amount) => @signed(amount)
+  }
+}
+
+fn Money.signed(self, amount: Int) -> Text {
   if amount > 0 { "+{@full(amount)}" } else { @full(amount) }
 }
 

@@ -22,5 +22,6 @@ test "an amount that's shown reads back as itself" (amount: Amount, places: Plac
 
 test "a change has its sign before the currency" {
   dollars = Money { symbol: "$", places: 2 }
-  expect [-123_456, 0, 5].map(it => dollars.change(it)) == ["−$1,234.56", "no change", "+$0.05"]
+  expect [Difference.changed(-123_456), :unchanged, :changed(5)].map(it => dollars.change(it))
+    == ["−$1,234.56", "no change", "+$0.05"]
 }

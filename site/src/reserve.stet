@@ -1,9 +1,15 @@
 // The money to set aside, as it's shown to the board.
 import ./analysis { Analysis }
+import ./difference { Difference }
 import ./projection { precision }
 import ./rounding { Unit }
 
-pub type Reserve { pub readonly by_year: List<Int>, pub readonly total: Int }
+// `unrounded` has the figures that `by_year` was rounded from, each times `precision`.
+pub type Reserve {
+  pub readonly by_year: List<Int>,
+  pub readonly total: Int,
+  pub readonly unrounded: List<i128>,
+}
   claim @by_year.sum() == @total
 
 pub fn reserve_of(analysis: Analysis, unit: Unit) -> Reserve? {
@@ -25,9 +31,21 @@ pub fn reserve_of(analysis: Analysis, unit: Unit) -> Reserve? {
     }
   }
 
+  claim if result is some(reserve) {
+    reserve.unrounded == outlooks.map(outlook => outlook.reserve())
+  }
+
   if analysis.outcome is not :complete(_) { return none }
-  precise = analysis.outlooks().map(outlook => outlook.reserve())
-  by_year = rounding.round_together(precise, unit: unit)
+  unrounded = analysis.outlooks().map(outlook => outlook.reserve())
+  by_year = rounding.round_together(unrounded, unit: unit)
   total = by_year.sum()
-  Reserve { by_year, total }
+  Reserve { by_year, total, unrounded }
+}
+
+pub fn Reserve.year_change_from(self, before: Reserve, year: Int) -> Difference {
+  Difference(@by_year[year] - before.by_year[year], @unrounded[year] - before.unrounded[year])
+}
+
+pub fn Reserve.total_change_from(self, before: Reserve) -> Difference {
+  Difference(@total - before.total, @unrounded.sum() - before.unrounded.sum())
 }

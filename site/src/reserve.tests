@@ -4,12 +4,17 @@ import ./triangle { max_amount }
 
 test "the reserve is what each year has yet to pay" {
   reserve = reserve_of(Analysis(small_triangle(), Choices {}), 1)
-  expect reserve == Reserve { by_year: [0, 45, 150, 195], total: 390 }
+  expect reserve == Reserve {
+    by_year: [0, 45, 150, 195],
+    total: 390,
+    unrounded: [0, 45_000_000, 150_000_000, 195_000_000],
+  }
 }
 
 test "thirds that each round down still add up to the total" {
   thirds = triangle_of([[3, 4], [1], [1], [1]])
-  expect reserve_of(Analysis(thirds, Choices {}), 1) == Reserve { by_year: [0, 1, 0, 0], total: 1 }
+  expect reserve_of(Analysis(thirds, Choices {}), 1)
+    == Reserve { by_year: [0, 1, 0, 0], total: 1, unrounded: [0, 333_333, 333_333, 333_333] }
 }
 
 test "there's no reserve while a factor is missing, or a figure is too large" {

@@ -9,14 +9,14 @@ import ./statement { Line }
 import ./tables
 
 pub view ReserveTable(lines: List<Line>) {
-  live has_changes = lines.any(line => line.change is some(change) and change != 0)
+  live has_changes = lines.any(line => line.change is some(change) and change != :unchanged)
   live largest = lines.filter(line => not line.is_total).map(line => line.reserve).max() else 0
   live columns = [
     data_table.column("name", "Claim year", sortable: false),
     data_table.column("paid", "Paid so far", sortable: false),
     data_table.column("reserve", "Reserve", sortable: false),
     data_table.column("cost", "Paid plus reserve", sortable: false),
-    data_table.column("change", "Change", sortable: false),
+    tables.figure_column("change", "Change"),
   ].filter(column => @has_changes or column.field != "change")
   live table = data_table.table(lines, line => line.name, @columns, tables.every_row)
 
@@ -37,7 +37,7 @@ pub view ReserveTable(lines: List<Line>) {
           "paid" => <span class="paid">{board.style.full(line.paid)}</span>
           "reserve" => <ReserveCell line={line} largest={@largest}/>
           "cost" => <span class="cost">{board.style.full(line.cost)}</span>
-          else => <span class="change" class.unchanged={line.change == 0}>
+          else => <span class="change" class.unchanged={line.change is some(:unchanged)}>
             if line.change is some(change) { {board.style.change(change)} }
           </span>
         }

@@ -2,6 +2,7 @@
 import fields
 import ./analysis { Analysis }
 import ./changes
+import ./difference { Difference, is_true_to }
 import ./reserve
 import ./rounding { Unit }
 
@@ -12,12 +13,16 @@ pub data Line {
   paid: Int,
   reserve: Int,
   cost: Int,
-  change: Int?,
+  change: Difference?,
   is_nudged: Bool = false,
   is_total: Bool = false,
 }
 
 pub Line is fields.Fields
+
+spec fn Line.tells(self, rounded: Int, unrounded: i128) -> Bool {
+  @change is some(shown) and is_true_to(shown, rounded, unrounded)
+}
 
 pub fn lines_of(analysis: Analysis, unit: Unit) -> List<Line>? {
   spec years = analysis.triangle.years
@@ -33,6 +38,27 @@ pub fn lines_of(analysis: Analysis, unit: Unit) -> List<Line>? {
     }
   }
 
+  // No line hides what the decisions did to it, or passes rounding off as their effect.
+  claim if result is some(lines)
+      and reserve.reserve_of(analysis, unit) is some(after)
+      and changes.starting_reserve(analysis, unit) is some(before) {
+    lines[years.size].tells(
+      after.total - before.total,
+      after.unrounded.sum() - before.unrounded.sum(),
+    )
+      and every year in 0..years.size {
+        lines[year].tells(
+          after.by_year[year] - before.by_year[year],
+          after.unrounded[year] - before.unrounded[year],
+        )
+      }
+  }
+
+  // The yearly changes add up exactly to the total change.
+  claim if result is some(lines) and lines[years.size].change is some(total) {
+    lines[..years.size].sum(line => line.change?.amount() else 0) == total.amount()
+  }
+
   now = try reserve.reserve_of(analysis, unit)
   start = changes.starting_reserve(analysis, unit)
   var lines = List<Line>()
@@ -43,7 +69,7 @@ pub fn lines_of(analysis: Analysis, unit: Unit) -> List<Line>? {
       paid: row.latest,
       reserve: amount,
       cost: row.latest + amount,
-      change: start.map(it => amount - it.by_year[year]),
+      change: start.map(it => now.year_change_from(it, year)),
       is_nudged: amount != rounding.nearest(analysis.outlooks()[year].reserve(), unit: unit),
     })
   }
@@ -54,7 +80,7 @@ pub fn lines_of(analysis: Analysis, unit: Unit) -> List<Line>? {
     paid,
     reserve: now.total,
     cost: paid + now.total,
-    change: start.map(it => now.total - it.total),
+    change: start.map(it => now.total_change_from(it)),
     is_total: true,
   })
 
