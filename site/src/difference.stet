@@ -7,7 +7,11 @@ pub type Difference = unchanged | too_small | rounding_only(Int) | changed(Int)
 pub fn Difference.new(rounded: Int, unrounded: i128) -> Difference {
   claim is_true_to(result, rounded, unrounded)
 
-  if rounded == 0 { :unchanged } else { :changed(rounded) }
+  if unrounded == 0 {
+    if rounded == 0 { :unchanged } else { :rounding_only(rounded) }
+  } else {
+    if rounded == 0 { :too_small } else { :changed(rounded) }
+  }
 }
 
 // What a member takes each case to mean, given how far the rounded and unrounded reserves moved.

@@ -27,7 +27,7 @@ pub fn Money.change(self, change: Difference) -> Text {
   }
 }
 
-fn Money.signed(self, amount: Int) -> Text {
+pub fn Money.signed(self, amount: Int) -> Text {
   if amount > 0 { "+{@full(amount)}" } else { @full(amount) }
 }
 

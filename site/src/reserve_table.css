@@ -41,4 +41,5 @@ b { font-weight: 600; }
 @media (max-width: 40rem) {
   .reserves :global(tr > :nth-child(4)) { display: none; }
   .reserves :global(tr > *) { padding-inline: 0.15rem; font-size: 0.8rem; }
+  .change small { display: block; }
 }

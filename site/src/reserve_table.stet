@@ -4,6 +4,7 @@ import icons { Icon }
 import extra/data_table
 import ./board
 import ./board_paper
+import ./difference { Difference }
 import ./reserve_step { UnpaidWarning }
 import ./statement { Line }
 import ./tables
@@ -37,9 +38,7 @@ pub view ReserveTable(lines: List<Line>) {
           "paid" => <span class="paid">{board.style.full(line.paid)}</span>
           "reserve" => <ReserveCell line={line} largest={@largest}/>
           "cost" => <span class="cost">{board.style.full(line.cost)}</span>
-          else => <span class="change" class.unchanged={line.change is some(:unchanged)}>
-            if line.change is some(change) { {board.style.change(change)} }
-          </span>
+          else => if line.change is some(change) { <ChangeCell change={change}/> }
         }
       }
     </data_table.Table>
@@ -74,6 +73,17 @@ view ReserveCell(line: Line, largest: Int) {
     if line.is_nudged { "† " }
     {board.style.full(line.reserve)}
   </div>
+}
+
+view ChangeCell(change: Difference) {
+  <span class="change" class.unchanged={change is :unchanged | :rounding_only(_)}>
+    if change is :rounding_only(amount) {
+      "{board.style.signed(amount)} "
+      <small>{change.words()}</small>
+    } else {
+      {board.style.change(change)}
+    }
+  </span>
 }
 
 view RoundingChoice() {

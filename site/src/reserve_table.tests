@@ -1,4 +1,4 @@
-import test_tabs { css, open_tab }
+import test_tabs { BrowserTab, css, open_tab }
 
 with test_tabs
 
@@ -34,7 +34,13 @@ test "an exclusion changes only the years that have yet to pass its factor" {
     == ["no change", "−$553,858", "−$604,308", "−$635,829", "−$1,793,995"]
 }
 
+fn shows_whole_table(tab: BrowserTab) -> Bool {
+  panel = tab.bounding_box(css("#reserves header"))
+  tab.bounding_box(css("#reserves table")).width < panel.width + 1.0
+}
+
 test "a change isn't put on a year that only rounding moved" {
+  set_time_limit(120s)
   tab = open_tab("/")
   tab.click("Growth from age 1 to 2")
   tab.click("Include 2019")
@@ -49,4 +55,7 @@ test "a change isn't put on a year that only rounding moved" {
   expect tab.texts(css("#reserves .change")) == expected
   expect [2, 7, 8].map(line => tab.texts(css(".reserve"))[line])
     == ["$490,000", "$6,190,000", "$17,540,000"]
+
+  tab.resize(390, 800)
+  expect shows_whole_table(tab)
 }
