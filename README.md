@@ -59,6 +59,7 @@ These rules have limits:
 - A chosen factor is forgotten once that factor has data again.
 - Rounding is by largest remainder, and † marks a year that it rounded the other way.
 - The Change column is the rounded reserve less the rounded starting one, and appears whenever any year's unrounded reserve differs from its starting one. A line says "rounding only" if just the rounded reserve moved, "too small to show" if just the unrounded one did, and "no change" if neither did. So do the total, "What changed" and "Reserve if switched". If both moved, the amount is plain, though it includes any rounding. Unrounded means to six more decimal places than the records have.
+- The printed page and the download say the same. The download has the words in a column of their own, so that the amounts stay numbers.
 - It takes up to 60 years, 60 ages and 15 digits. A projection that would pass 15 digits stops with a message.
 - Your work is saved in the browser, and all its tabs show the same work.
 - Work that an older version saved with a title is read by today's rules, and each exclusion stays with its year. If the ages under its title don't fit the table, they stay a claim year until you correct the paste.

@@ -25,7 +25,7 @@ h1 { font-size: clamp(1.55rem, 4vw, 2.1rem); line-height: 1.15; }
   gap: 1rem;
 }
 
-@media (max-width: 68rem) {
+@media print, (max-width: 68rem) {
   .workspace { display: flex; flex-direction: column; }
 }
 

@@ -30,13 +30,16 @@ pub fn to_csv(title: Str, analysis: Analysis, lines: [Line], style: Money) -> Te
 fn number(amount: Int?, style: Money) -> Text { decimal.text(amount else return "", style.places) }
 
 fn reserves(lines: [Line], style: Money) -> Rows {
-  var rows: Rows = [["Claim year", "Paid so far", "Reserve", "Change from your decisions"]]
+  var rows: Rows = [
+    ["Claim year", "Paid so far", "Reserve", "Change from your decisions", "Note on the change"],
+  ]
   for line in lines {
     rows.push([
       line.name,
       number(line.paid, style),
       number(line.reserve, style),
       number(line.change?.amount(), style),
+      line.change?.words() else "",
     ])
   }
 

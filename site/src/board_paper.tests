@@ -12,11 +12,11 @@ test "the download has the reserve, the decisions, the records and the projectio
   rows = csv.rows(tab.downloads()[0].text(), ',')
   expect rows[0] == ["Your triangle"]
   expect rows.filter(row => row.size > 1).map(row => row.join(",")) == [
-    "Claim year,Paid so far,Reserve,Change from your decisions",
-    "2024,30.0,0.0,0.0",
-    "2025,50.0,25.0,0.0",
-    "2026,1.5,3.0,-3.4",
-    "Total,81.5,28.0,-3.4",
+    "Claim year,Paid so far,Reserve,Change from your decisions,Note on the change",
+    "2024,30.0,0.0,0.0,no change",
+    "2025,50.0,25.0,0.0,no change",
+    "2026,1.5,3.0,-3.4,",
+    "Total,81.5,28.0,-3.4,",
     "Growth from,Factor,Basis,Left out",
     "age 1 to 2,2.0000,measured,2025",
     "age 2 to 3,1.5000,measured,",
@@ -28,5 +28,26 @@ test "the download has the reserve, the decisions, the records and the projectio
     "2024,,,",
     "2025,,,75.0",
     "2026,,3.0,4.5",
+  ]
+}
+
+test "the download keeps each change a number, with its words beside it" with test_tabs {
+  tab = open_tab("/")
+  tab.click("Growth from age 1 to 2")
+  tab.click("Include 2019")
+  tab.click("Finish")
+  tab.click("Round to $10,000")
+  tab.click("Download the working")
+  rows = csv.rows(tab.downloads()[0].text(), ',').filter(row => row.size > 1)
+  expect rows[1..10].map(row => row.join(",")) == [
+    "2019,3717100,0,0,no change",
+    "2020,3969500,100000,0,no change",
+    "2021,5602500,490000,-10000,rounding only",
+    "2022,3856900,820000,0,no change",
+    "2023,3072800,1520000,0,no change",
+    "2024,2298800,3400000,0,no change",
+    "2025,1191200,5020000,0,no change",
+    "2026,341800,6190000,0,too small to show",
+    "Total,24050600,17540000,-10000,",
   ]
 }

@@ -56,6 +56,9 @@ test "a change isn't put on a year that only rounding moved" {
   expect [2, 7, 8].map(line => tab.texts(css(".reserve"))[line])
     == ["$490,000", "$6,190,000", "$17,540,000"]
 
+  tab.set_printing(true)
+  expect tab.texts(css("#reserves .change")) == expected and shows_whole_table(tab)
+  tab.set_printing(false)
   tab.resize(390, 800)
   expect shows_whole_table(tab)
 }
