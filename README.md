@@ -27,9 +27,10 @@ These are proved too:
 
 - Each projected figure is the one before it times the factor between them, to six more decimal places than the records have.
 - The past years' parts in a cell add up to its projected growth. How that's shared among them is only tested, and so are their parts in the whole reserve.
+- A year or the total counts as "no change" only if its unrounded reserve is its starting one, and any move in the rounded reserve of such a line counts as "rounding only". Every other line has a plain amount, or is "too small to show". The yearly changes add up exactly to the total change. Working out the starting reserve is only tested.
 - The effects under "What changed" add up to the whole change. The starting figure and each effect's size are only tested.
 
-The proofs are about calculations that finish, and none covers what's drawn, saved or downloaded. Page tests read those back and compare them with answers worked out separately. Other tests compare the reserve with a plain model on generated triangles, and with the published 18,680,856 for Taylor and Ashe's triangle. Printing has no test.
+The proofs are about calculations that finish, and none covers what's drawn, saved or downloaded. Page tests read those back and compare them with answers worked out separately. Other tests compare the reserve with a plain model on generated triangles, and with the published 18,680,856 for Taylor and Ashe's triangle. Generated pastes check that no title or row of ages reaches the triangle. Of the printed page, only the Change column and its table's fit are tested.
 
     stet prove --thorough && stet test --thorough --scripts
 
@@ -66,6 +67,6 @@ These rules have limits:
 
 ## The code
 
-It's all in site/src. The rules have no vars or views, and read best in this order: `triangle`, `factors`, `projection`, `analysis`, `walk`, `rounding`, `reserve`, `statement`, `drivers` and `changes`. `layout`, `money` and `reading` take in pasted text. `board` holds the page's state, and `app` puts the views together.
+It's all in site/src. The rules have no vars or views, and read best in this order: `triangle`, `factors`, `projection`, `analysis`, `walk`, `rounding`, `difference`, `reserve`, `statement`, `drivers` and `changes`. `layout`, `money` and `reading` take in pasted text. `board` holds the page's state, and `app` puts the views together.
 
 The page uses Stet's look, data tables, dialog, menus, toasts, tooltips, shortcuts and icons. It leaves out the data table's `grid`, since records mustn't be edited and the arrow keys move through the steps. This copy of Stet has no charts, so those are drawn here.

@@ -66,6 +66,8 @@ pub fn breakdown_of(analysis: Analysis, unit: Unit) -> Breakdown? {
 }
 
 pub fn starting_reserve(analysis: Analysis, unit: Unit) -> Reserve? {
+  claim if result is some(start) { start.by_year.size == analysis.triangle.years.size }
+
   reserve_of(stage(analysis, decisions_in(analysis), 0), unit)
 }
 
@@ -84,6 +86,7 @@ fn decisions_in(analysis: Analysis) -> List<Decision> {
 // The analysis as it would be with only the first `count` decisions made.
 fn stage(analysis: Analysis, decisions: [Decision], count: Int) -> Analysis {
   claim if count == decisions.size { identical(result, analysis) }
+  claim identical(result.triangle, analysis.triangle)
 
   if count == decisions.size { return analysis }
 

@@ -11,6 +11,7 @@ pub type Reserve {
   pub readonly unrounded: List<i128>,
 }
   claim @by_year.sum() == @total
+  claim @unrounded.size == @by_year.size
 
 pub fn reserve_of(analysis: Analysis, unit: Unit) -> Reserve? {
   spec outlooks = analysis.outlooks()

@@ -63,6 +63,25 @@ pub fn lines_of(analysis: Analysis, unit: Unit) -> List<Line>? {
   start = changes.starting_reserve(analysis, unit)
   var lines = List<Line>()
   for year, amount in now.by_year {
+    invariant lines.size == year and lines.sum(line => line.reserve) == now.by_year[..year].sum()
+    invariant every done in 0..year {
+      lines[done].reserve == now.by_year[done] and lines[done].paid == years[done].latest
+    }
+
+    invariant if start is some(before) {
+      lines.sum(line => line.change?.amount() else 0)
+        == now.by_year[..year].sum() - before.by_year[..year].sum()
+    }
+
+    invariant if start is some(before) {
+      every done in 0..year {
+        lines[done].tells(
+          now.by_year[done] - before.by_year[done],
+          now.unrounded[done] - before.unrounded[done],
+        )
+      }
+    }
+
     row = analysis.triangle.years[year]
     lines.push(Line {
       name: row.name,
