@@ -155,6 +155,9 @@ button.mark::after { content: ""; position: absolute; inset: -0.6rem; }
 /* Paper can't scroll, so a wide triangle shrinks to fit. */
 @media print {
   .triangle :global(table) { zoom: min(1, 11 / var(--columns)); }
+
+  /* Pinned names would follow the window's scrolling, and pile up away from their rows. */
+  .triangle tr th:first-child { position: static; }
 }
 
 @keyframes arrive {
