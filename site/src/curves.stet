@@ -10,7 +10,7 @@ data Point { x: F64, y: F64 }
 const max_labels = 12
 
 // The scale takes in projections that haven't been shown yet, so that it holds still between steps.
-live highest = max(highest_record(), highest_projection())
+pub live highest = max(highest_record(), highest_projection())
 live tick = round_number_from(@highest.ceil_div(5))
 live tick_count = max(1, @highest.ceil_div(@tick))
 

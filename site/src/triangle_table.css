@@ -152,9 +152,10 @@ button.mark::after { content: ""; position: absolute; inset: -0.6rem; }
   }
 }
 
-/* Paper can't scroll, so a wide triangle shrinks to fit. */
+/* Paper can't scroll, so a wide triangle shrinks to fit. A sheet takes 115 digits, with room left
+   for the cells' borders, which never shrink below a pixel. */
 @media print {
-  .triangle :global(table) { zoom: min(1, 11 / var(--columns)); }
+  .triangle :global(table) { zoom: min(1, 115 / var(--digits-across)); }
 
   /* Pinned names would follow the window's scrolling, and pile up away from their rows. */
   .triangle tr th:first-child { position: static; }

@@ -2,6 +2,7 @@
 import page
 import extra/data_table
 import ./board
+import ./curves
 import ./factors
 import ./rounding
 import ./tables
@@ -23,6 +24,18 @@ live earlier_evidence = cells_behind(@factors_in_use)
 
 live unusual_years =
   List.filled_by(board.triangle.factor_count(), age => unusual.years_at(board.triangle, age))
+
+// About how wide the finished table is. No reserve is longer than the highest figure with a minus.
+live digits_across = {
+  figure = board.style.plain(-curves.highest).char_count()
+  names = board.triangle.years.map(row => column_width(row.name, 0)).max() else 0
+  names + board.triangle.ages.sum(age => column_width(age, figure)) + column_width("", figure)
+}
+
+// A bold capital is half as wide again as a digit. A column has room for 9 digits, and 2 to spare.
+fn column_width(label: Str, digits: Int) -> Int {
+  max(9, max(digits, label.char_count() * 3 / 2)) + 2
+}
 
 fn cells_behind(ages: [Int]) -> Set<(Int, Int)> {
   var cells = Set<(Int, Int)>()
@@ -75,7 +88,7 @@ pub view TriangleTable() {
     id="triangle"
     class="triangle pin-first"
     class.dense={@ages.size > 8}
-    style.--columns={@columns.size}
+    style.--digits-across={@digits_across}
   >
     view body() {
       <tr class="factors">
