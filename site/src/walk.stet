@@ -60,7 +60,13 @@ pub fn Walk.filled_ages(self) -> List<Int> {
 }
 
 // The furthest that the member can go without making a choice.
-pub fn Walk.limit(self) -> Int { limit_of(@analysis, @steps.size) }
+pub fn Walk.limit(self) -> Int {
+  // Nothing else holds the member back from the reserve, or from the factor that they're asked for.
+  claim if @analysis.outcome is :complete(_) { result == @steps.size - 1 }
+  claim if @analysis.outcome is :needs_factor(age) { @steps[result] == :factor(age) }
+
+  limit_of(@analysis, @steps.size)
+}
 
 fn limit_of(analysis: Analysis, step_count: Int) -> Int {
   match analysis.outcome {
@@ -89,8 +95,30 @@ pub fn Walk.look_at(edit self, position: Int) {
 }
 
 pub fn Walk.set_included(edit self, exclusion: Exclusion, is_included: Bool) {
+  spec before = old @analysis.choices
   claim identical(@analysis.triangle, old @analysis.triangle)
   claim @analysis.choices.exclusions.has(exclusion) != is_included
+  claim every other: Exclusion {
+    other == exclusion or @analysis.choices.exclusions.has(other) == before.exclusions.has(other)
+  }
+
+  // The exclusions stay in the order that they were made.
+  claim @analysis.choices.exclusions
+    == if is_included {
+      before.exclusions.filter(other => other != exclusion)
+    } else if before.exclusions.has(exclusion) {
+      before.exclusions
+    } else {
+      before.exclusions + [exclusion]
+    }
+
+  // The only chosen value that's lost is this factor's, and only when it has data again.
+  claim every age: Int {
+    is_forgotten = is_included and age == exclusion.age and @analysis.factors[age] is :measured(_)
+    @analysis.choices.assumed.get(age) == if is_forgotten { none } else { before.assumed.get(age) }
+  }
+
+  claim @has_kept_place(old self)
 
   if is_included { @include(exclusion) } else { @exclude(exclusion) }
 }
@@ -127,13 +155,34 @@ fn Walk.include(edit self, exclusion: Exclusion) {
 
 // Chooses a value for a factor that has no usable data, or with none, takes that choice back.
 pub fn Walk.assume(edit self, age: Int, value: Assumed?) {
+  require 0 <= age < @analysis.factors.size
+  spec before = old @analysis.choices
   claim identical(@analysis.triangle, old @analysis.triangle)
+  claim @analysis.choices.exclusions == before.exclusions
+  claim every other: Int {
+    other == age or @analysis.choices.assumed.get(other) == before.assumed.get(other)
+  }
+
+  // A choice never overrides the records. Otherwise it's recorded as given, and is what's used.
+  claim if old @analysis.factors[age] is :measured(_) {
+    identical(self, old self)
+  } else {
+    @analysis.choices.assumed.get(age) == value
+      and @analysis.factors[age] == if value is some(chosen) { :chosen(chosen) } else { :missing }
+  }
+
+  claim @has_kept_place(old self)
 
   if @analysis.factors[age] is :measured(_) { return }
   var choices = @analysis.choices
   choices.assumed.retain((other, _) => other != age)
   if value is some(assumed) { choices.assumed[age] = assumed }
   @revise(choices)
+}
+
+// A decision leaves the member where they were, unless that's now past the limit.
+spec fn Walk.has_kept_place(self, before: Walk) -> Bool {
+  @position == min(before.position, @limit()) and @reached == min(before.reached, @limit())
 }
 
 // If the new choices leave a factor without data, the walk falls back to that factor.
