@@ -10,12 +10,46 @@ pub fn steps_of(triangle: Triangle) -> List<Step> {
   claim result.size >= triangle.factor_count() + 2 and result[0] == :records
   claim every i in 1..=triangle.factor_count() { result[i] == :factor(i - 1) }
 
+  // The rest are the missing cells, each exactly once, and then the reserve.
+  spec cells = result[triangle.factor_count() + 1..result.size - 1]
+  claim are_the_missing_cells(cells, triangle)
+  claim result[result.size - 1] == :reserve
+
   var steps: List<Step> = [:records]
   for age in 0..triangle.factor_count() { steps.push(:factor(age)) }
   steps + missing_cells(triangle) + [Step.reserve]
 }
 
+// Every missing cell is there and nothing else is. They're in strict order, so none comes twice.
+spec fn are_the_missing_cells(cells: [Step], triangle: Triangle) -> Bool {
+  (every year, row in triangle.years {
+    every age in row.earlier.size + 1..triangle.ages.size { cells.has(:cell(year, age)) }
+  })
+    and (every cell in cells { is_missing(cell, triangle) })
+    and are_in_order(cells)
+}
+
+spec fn is_missing(step: Step, triangle: Triangle) -> Bool {
+  step is :cell(year, age)
+    and 0 <= year < triangle.years.size
+    and triangle.years[year].earlier.size < age < triangle.ages.size
+}
+
+spec fn are_in_order(cells: [Step]) -> Bool {
+  every later in 0..cells.size {
+    every earlier in 0..later {
+      cells[later] is :cell(year, age) and is_before(cells[earlier], year, age)
+    }
+  }
+}
+
+spec fn is_before(step: Step, year: Int, age: Int) -> Bool {
+  step is :cell(its_year, its_age) and (its_year < year or (its_year == year and its_age < age))
+}
+
 fn missing_cells(triangle: Triangle) -> List<Step> {
+  claim are_the_missing_cells(result, triangle)
+
   var cells = List<Step>()
   for year, row in triangle.years {
     for age in row.latest_age() + 1..triangle.ages.size { cells.push(:cell(year, age)) }
@@ -51,9 +85,30 @@ pub fn Walk.step(self) -> Step { @steps[@position] }
 
 // For each claim year, the last age that has a recorded or a projected figure so far.
 pub fn Walk.filled_ages(self) -> List<Int> {
+  claim result.size == @analysis.triangle.years.size
+
+  // A missing cell has a figure just when its step has been reached.
+  claim every at, step in @steps {
+    if step is :cell(year, age) { (age <= result[year]) == (at <= @reached) }
+  }
+
+  // The reserve is never given for a triangle that still has a hole in it.
+  claim if @step() == :reserve {
+    every age in result { age == @analysis.triangle.ages.size - 1 }
+  }
+
   var ages = @analysis.triangle.years.map(year => Int(year.latest_age()))
   for step in @steps[..@reached + 1] {
+    invariant every year, row in @analysis.triangle.years {
+      row.earlier.size <= ages[year] < @analysis.triangle.ages.size
+    }
+
     if step is :cell(year, age) { ages[year] = age }
+  }
+
+  prove if @step() == :reserve { @reached == @steps.size - 1 }
+  prove every year, row in @analysis.triangle.years {
+    row.earlier.size == @analysis.factors.size or @steps.has(:cell(year, @analysis.factors.size))
   }
 
   ages
