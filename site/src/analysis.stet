@@ -20,6 +20,12 @@ pub type Analysis {
   claim if @outcome is :complete(outlooks) {
     are_projected(outlooks, @triangle, @factors.filter_map(factor => factor.ratio()))
   }
+  // It's too large only if some projected figure really would pass 15 digits.
+  claim if @outcome is :too_large {
+    any year in @triangle.years {
+      not projection.fits_15_digits(year, @factors.filter_map(factor => factor.ratio()))
+    }
+  }
 
 spec fn are_projected(outlooks: [Outlook], triangle: Triangle, ratios: [Ratio]) -> Bool {
   outlooks.size == triangle.years.size and every year in 0..outlooks.size {
@@ -52,4 +58,24 @@ fn project_all(triangle: Triangle, ratios: [Ratio]) -> Outcome {
 // One for each claim year, or none at all if the projection couldn't be made.
 pub fn Analysis.outlooks(self) -> [Outlook] {
   if @outcome is :complete(outlooks) { outlooks } else { [] }
+}
+
+// Nothing but the records and the factors has any say in what's projected.
+pub proof fn factors_settle_the_outcome(a: Analysis, b: Analysis) {
+  require a.triangle == b.triangle and a.factors == b.factors
+  claim a.outcome == b.outcome
+}
+
+// A board with an ordinary triangle gets its projection, once every factor has a value.
+pub proof fn ordinary_triangle_is_completed(analysis: Analysis) {
+  spec ratios = analysis.factors.filter_map(factor => factor.ratio())
+
+  require not analysis.factors.has(:missing)
+  require every year in analysis.triangle.years { projection.is_ordinary(year, ratios) }
+
+  claim analysis.outcome is :complete(_)
+
+  prove every year in analysis.triangle.years { projection.fits_15_digits(year, ratios) } by {
+    projection.ordinary_year_fits(year, ratios)
+  }
 }

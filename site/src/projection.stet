@@ -1,6 +1,6 @@
 // Carries a claim year's latest payment forward through the factors, one age at a time.
 import ./factors { Ratio }
-import ./triangle { ClaimYear, max_amount }
+import ./triangle { ClaimYear, max_amount, max_span }
 
 // Projections keep six more decimal places than the records, so that rounding doesn't build up.
 pub const precision = 1_000_000
@@ -25,11 +25,33 @@ pub spec fn is_grown(before: Precise, ratio: Ratio, after: Precise) -> Bool {
   -ratio.earlier <= 2 * (after * ratio.earlier - before * ratio.later) <= ratio.earlier
 }
 
+// A figure times a ratio, to the nearest unit, however large that is. A half goes up.
+spec fn times(figure: Int, ratio: Ratio) -> Int {
+  (2 * figure * ratio.later + ratio.earlier).floor_div(2 * ratio.earlier)
+}
+
+// What the method gives for a year at an age, with no limit on its size.
+spec fn projected(year: ClaimYear, ratios: [Ratio], age: Int) -> Int {
+  if not (year.earlier.size < age <= ratios.size) { return year.latest * precision }
+  times(projected(year, ratios, age - 1), ratios[age - 1])
+}
+
+pub spec fn fits_15_digits(year: ClaimYear, ratios: [Ratio]) -> Bool {
+  every age in 0..=ratios.size {
+    projected(year, ratios, age) <= 999_999_999_999_999 * precision
+  }
+}
+
 // Returns none if the answer is more than an Amount can hold.
 fn grow(figure: Precise, ratio: Ratio) -> Precise? {
   claim if result is some(grown) { is_grown(figure, ratio, grown) }
   claim if result is none {
     figure * ratio.later > max_amount * precision * ratio.earlier
+  }
+
+  claim match result {
+    some(grown) => grown == times(figure, ratio)
+    none => times(figure, ratio) > max_amount * precision
   }
 
   Precise.of(try figure.mul_div(ratio.later, ratio.earlier, :half_up))
@@ -39,9 +61,18 @@ fn grow(figure: Precise, ratio: Ratio) -> Precise? {
 pub fn project(year: ClaimYear, ratios: [Ratio]) -> Outlook? {
   require year.latest_age() <= ratios.size
   claim if result is some(outlook) { follows(outlook, year, ratios) }
+  claim (result is not none) == fits_15_digits(year, ratios)
 
   var figures: List<Precise> = [i128(year.latest) * precision]
   for age in year.latest_age()..ratios.size {
+    invariant figures.size == age - year.earlier.size + 1
+    invariant every i, figure in figures {
+      figure == projected(year, ratios, year.earlier.size + i)
+    }
+
+    invariant every done in 0..=age { projected(year, ratios, done) <= max_amount * precision }
+
+    prove projected(year, ratios, age + 1) == times(figures[figures.size - 1], ratios[age])
     figures.push(try grow(figures[figures.size - 1], ratios[age]))
   }
 
@@ -57,10 +88,81 @@ pub spec fn follows(outlook: Outlook, year: ClaimYear, ratios: [Ratio]) -> Bool 
     and every i in 1..outlook.figures.size {
       is_grown(outlook.figures[i - 1], ratios[outlook.latest_age + i - 1], outlook.figures[i])
     }
+    and every i, figure in outlook.figures {
+      figure == projected(year, ratios, outlook.latest_age + i)
+    }
 }
 
 // While payments have only ever grown, no projection can shrink and so free up money.
 pub proof fn growth_never_shrinks(before: Precise, ratio: Ratio, after: Precise) {
   require is_grown(before, ratio, after) and ratio.later >= ratio.earlier
   claim after >= before
+}
+
+// No run of factors multiplies to more than this in a real triangle. Harbor's all come to 19.
+const most_growth = 10_000
+
+// The factors from one age to another, multiplied exactly, are the first of these over the second.
+spec fn laters(ratios: [Ratio], from: Int, to: Int) -> Int {
+  claim result >= 0
+  decreases to - from
+
+  if 0 <= from < to <= ratios.size { ratios[from].later * laters(ratios, from + 1, to) } else { 1 }
+}
+
+spec fn earliers(ratios: [Ratio], from: Int, to: Int) -> Int {
+  claim result > 0
+  decreases to - from
+
+  if 0 <= from < to <= ratios.size {
+    ratios[from].earlier * earliers(ratios, from + 1, to)
+  } else {
+    1
+  }
+}
+
+// Its latest record has at most 11 digits, which is a billion with cents, and growth isn't absurd.
+pub spec fn is_ordinary(year: ClaimYear, ratios: [Ratio]) -> Bool {
+  year.latest <= 99_999_999_999 and every to in 0..=ratios.size {
+    every from in 0..=to {
+      laters(ratios, from, to) <= most_growth * earliers(ratios, from, to)
+    }
+  }
+}
+
+pub proof fn ordinary_year_fits(year: ClaimYear, ratios: [Ratio]) {
+  require is_ordinary(year, ratios) and ratios.size <= max_span
+  claim fits_15_digits(year, ratios)
+
+  prove every age in year.earlier.size..=ratios.size {
+    projected(year, ratios, age) <= (year.latest * precision + age) * most_growth
+  } by {
+    rounding_adds_little(year, ratios, age, age)
+  }
+}
+
+// Carried on exactly to the age `to`, each rounding so far adds at most `most_growth`.
+proof fn rounding_adds_little(year: ClaimYear, ratios: [Ratio], age: Int, to: Int) {
+  require is_ordinary(year, ratios) and year.earlier.size <= age <= to <= ratios.size
+  claim projected(year, ratios, age) * laters(ratios, age, to)
+    <= (year.latest * precision + age) * most_growth * earliers(ratios, age, to)
+  decreases age
+
+  (above, below) = (laters(ratios, age, to), earliers(ratios, age, to))
+  start = year.latest * precision
+  if age == year.earlier.size {
+    product_grows(start, above, start + age, most_growth * below)
+  } else {
+    rounding_adds_little(year, ratios, age - 1, to)
+    one_rounding(projected(year, ratios, age - 1), ratios[age - 1], above, below, start + age - 1)
+  }
+}
+
+proof fn one_rounding(figure: Int, ratio: Ratio, above: Int, below: Int, bound: Int) {
+  require 0 <= above <= most_growth * below
+  require figure * ratio.later * above <= bound * most_growth * ratio.earlier * below
+  claim times(figure, ratio) * above <= (bound + 1) * most_growth * below
+
+  mul_monotonic((times(figure, ratio) - 1) * ratio.earlier, figure * ratio.later, above)
+  prove (times(figure, ratio) - 1) * above <= bound * most_growth * below
 }
