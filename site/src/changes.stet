@@ -67,12 +67,41 @@ pub fn breakdown_of(analysis: Analysis, unit: Unit) -> Breakdown? {
 
 pub fn starting_reserve(analysis: Analysis, unit: Unit) -> Reserve? {
   claim if result is some(start) { start.by_year.size == analysis.triangle.years.size }
+  claim result == reserve_of(starting_point(analysis), unit)
 
-  reserve_of(stage(analysis, decisions_in(analysis), 0), unit)
+  reserve_of(starting_point(analysis), unit)
+}
+
+fn starting_point(analysis: Analysis) -> Analysis {
+  claim identical(result.triangle, analysis.triangle) and result.choices.exclusions.is_empty()
+  claim every age, factor in result.factors {
+    from_records = factors.derive(analysis.triangle, Choices {}, age)
+    factor == if from_records is :missing { :chosen(1) } else { from_records }
+  }
+
+  stage(analysis, decisions_in(analysis), 0)
+}
+
+// No decision can hide its effect by moving the figure that it's measured from.
+pub proof fn decisions_never_move_the_start(a: Analysis, b: Analysis, unit: Unit) {
+  require a.triangle == b.triangle
+  claim starting_reserve(a, unit) == starting_reserve(b, unit)
+
+  reserve.factors_settle_the_reserve(starting_point(a), starting_point(b), unit)
 }
 
 // A factor that was chosen because its last usable year was left out is part of that exclusion.
 fn decisions_in(analysis: Analysis) -> List<Decision> {
+  claim every age: Int {
+    result.has(:chose(age))
+      == (0 <= age < analysis.factors.size
+        and factors.derive(analysis.triangle, Choices {}, age) is :missing)
+  }
+
+  claim every exclusion: Exclusion {
+    result.has(:left_out(exclusion)) == analysis.choices.exclusions.has(exclusion)
+  }
+
   var decisions = List<Decision>()
   for age in 0..analysis.factors.size {
     if factors.derive(analysis.triangle, Choices {}, age) is :missing {
@@ -83,10 +112,26 @@ fn decisions_in(analysis: Analysis) -> List<Decision> {
   decisions + analysis.choices.exclusions.map(exclusion => Decision.left_out(exclusion))
 }
 
+// Whether `choices` is `all` with these decisions undone, and no others.
+spec fn is_without(choices: Choices, all: Choices, undone: [Decision]) -> Bool {
+  (every it: Exclusion {
+    choices.exclusions.has(it) == (all.exclusions.has(it) and not undone.has(:left_out(it)))
+  })
+    and every age: Int {
+      if undone.has(:chose(age)) {
+        choices.assumed.get(age) == 1
+      } else {
+        choices.assumed.get(age) == all.assumed.get(age)
+      }
+    }
+}
+
 // The analysis as it would be with only the first `count` decisions made.
 fn stage(analysis: Analysis, decisions: [Decision], count: Int) -> Analysis {
+  require 0 <= count <= decisions.size
   claim if count == decisions.size { identical(result, analysis) }
   claim identical(result.triangle, analysis.triangle)
+  claim is_without(result.choices, analysis.choices, decisions[count..])
 
   if count == decisions.size { return analysis }
 

@@ -50,3 +50,10 @@ pub fn Reserve.year_change_from(self, before: Reserve, year: Int) -> Difference 
 pub fn Reserve.total_change_from(self, before: Reserve) -> Difference {
   Difference(@total - before.total, @unrounded.sum() - before.unrounded.sum())
 }
+
+pub proof fn factors_settle_the_reserve(a: Analysis, b: Analysis, unit: Unit) {
+  require a.triangle == b.triangle and a.factors == b.factors
+  claim reserve_of(a, unit) == reserve_of(b, unit)
+
+  analysis.factors_settle_the_outcome(a, b)
+}
