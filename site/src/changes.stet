@@ -4,7 +4,7 @@
 // decision is then measured on top of those before it, so the effects add up to the whole change.
 import ./analysis { Analysis }
 import ./choices { Choices, Exclusion }
-import ./difference { Difference }
+import ./difference { Difference, is_true_to }
 import ./factors { Factor }
 import ./reserve { Reserve, reserve_of }
 import ./rounding { Unit }
@@ -30,12 +30,34 @@ pub fn Decision.age(self) -> Int {
   }
 }
 
+spec fn Change.tells(self, before: Analysis, after: Analysis, unit: Unit) -> Bool {
+  before.factors.get(@decision.age()) == @before
+    and after.factors.get(@decision.age()) == @after
+    and reserve_of(before, unit) is some(was)
+    and reserve_of(after, unit) is some(now)
+    and is_true_to(@effect, now.total - was.total, now.unrounded.sum() - was.unrounded.sum())
+}
+
 // Returns none if there's no reserve, or if one along the way is too large to work out.
 pub fn breakdown_of(analysis: Analysis, unit: Unit) -> Breakdown? {
   claim if result is some(breakdown) {
     reserve_of(analysis, unit) is some(now)
       and breakdown.start.total + breakdown.changes.sum(change => change.effect.amount())
         == now.total
+  }
+
+  // It starts where the Change column does, and has a true line for each decision.
+  spec made = decisions_in(analysis)
+  claim if result is some(breakdown) {
+    starting_reserve(analysis, unit) == breakdown.start
+      and breakdown.changes.map(change => change.decision) == made
+      and every i, change in breakdown.changes {
+        change.tells(stage(analysis, made, i), stage(analysis, made, i + 1), unit)
+      }
+  }
+
+  claim if result is none {
+    any count in 0..=made.size { stage(analysis, made, count).outcome is not :complete(_) }
   }
 
   decisions = decisions_in(analysis)
@@ -47,6 +69,13 @@ pub fn breakdown_of(analysis: Analysis, unit: Unit) -> Breakdown? {
     invariant start.total + changes.sum(change => change.effect.amount()) == so_far.total
     invariant reserve_of(before, unit)?.total == so_far.total
     invariant i < decisions.size or identical(before, analysis)
+    invariant identical(before, stage(analysis, decisions, i))
+      and reserve_of(before, unit) == so_far
+    invariant changes.size == i
+      and every done, change in changes { change.decision == decisions[done] }
+    invariant every done, change in changes {
+      change.tells(stage(analysis, decisions, done), stage(analysis, decisions, done + 1), unit)
+    }
 
     after = stage(analysis, decisions, i + 1)
     next = try reserve_of(after, unit)
@@ -100,6 +129,12 @@ fn decisions_in(analysis: Analysis) -> List<Decision> {
 
   claim every exclusion: Exclusion {
     result.has(:left_out(exclusion)) == analysis.choices.exclusions.has(exclusion)
+  }
+
+  // The exclusions come last, in the order that they were made.
+  spec left_out = analysis.choices.exclusions
+  claim result.size >= left_out.size and every i, exclusion in left_out {
+    result[result.size - left_out.size + i] == :left_out(exclusion)
   }
 
   var decisions = List<Decision>()
