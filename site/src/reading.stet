@@ -11,7 +11,42 @@ pub data Unreadable { reason: Text }
 
 data Row { name: Text, cells: List<Numeral?> }
 
+// The year has each of the row's amounts at the age of its column, and no other record.
+spec fn is_read_from(year: ClaimYear, row: [Text], how: Layout, places: Places) -> Bool {
+  first = if how.has_years { 1 } else { 0 }
+  year.earlier.size < row.size - first
+    and (not how.has_years or year.name == row[0])
+    and every age in 0..row.size - first {
+      is_recorded_as(row[first + age], year.paid_by(age), how, places)
+    }
+}
+
+spec fn is_recorded_as(cell: Str, paid: Amount?, how: Layout, places: Places) -> Bool {
+  match paid {
+    none => layout.is_unrecorded(cell)
+    some(amount) => money.read_numeral(cell, how.has_decimal_comma) is some(numeral)
+      and numeral.fraction.size <= places
+      and numeral.amount(places) == amount
+  }
+}
+
 pub fn read(text: Str, how: Layout) -> Reading {
+  spec pasted = layout.split_cells(text).rows
+  spec top = if how.has_header { 1 } else { 0 }
+
+  // Each row below the ages is a claim year, in order. No payment is dropped, moved or made up.
+  claim if succeeds {
+    result.triangle.years.size == pasted.size - top and every i, year in result.triangle.years {
+      is_read_from(year, pasted[top + i], how, result.money.places)
+    }
+  }
+
+  // The ages are the pasted headings, without any that's above the years.
+  claim if succeeds and how.has_header and pasted[0].size > 1 {
+    has_corner = how.has_years and not layout.is_amount(pasted[0][0])
+    result.triangle.ages == pasted[0][if has_corner { 1 } else { 0 }..]
+  }
+
   sheet = layout.split_cells(text)
   cells = sheet.rows
   body = cells[min(cells.size, if how.has_header { 1 } else { 0 })..]
@@ -27,6 +62,8 @@ pub fn read(text: Str, how: Layout) -> Reading {
   check_names(rows)
   style = money_of(rows)
   years = rows.map(row => claim_year(row, style.places))
+  prove every i, row in rows { row.is_from(pasted[top + i], how) }
+  prove every i, row in rows { row.gives(years[i], style.places) }
   ages = age_names(if how.has_header { headings(cells[0], how) } else { [] }, years)
   Reading {
     triangle: Triangle(ages, years),
@@ -38,7 +75,23 @@ pub fn read(text: Str, how: Layout) -> Reading {
 
 fn problem(reason: Str) -> Unreadable { Unreadable { reason } }
 
+spec fn Row.is_from(self, cells: [Text], how: Layout) -> Bool {
+  first = if how.has_years { 1 } else { 0 }
+  @cells.size == cells.size - first
+    and (not how.has_years or @name == cells[0])
+    and every age, numeral in @cells {
+      cell = cells[first + age]
+      if numeral is none {
+        layout.is_unrecorded(cell)
+      } else {
+        numeral == money.read_numeral(cell, how.has_decimal_comma)
+      }
+    }
+}
+
 fn read_row(cells: [Text], position: Int, how: Layout) -> Row {
+  claim if succeeds { result.is_from(cells, how) }
+
   name = if how.has_years { cells[0] } else { "Year {position + 1}" }
   if name.is_empty() {
     fail problem("Row {position + 1} of the payments has no claim year.")
@@ -84,9 +137,28 @@ fn money_of(rows: [Row]) -> Money {
   Money { symbol: symbols.first() else "", places }
 }
 
+spec fn Row.gives(self, year: ClaimYear, places: Places) -> Bool {
+  year.name == @name
+    and year.earlier.size < @cells.size
+    and every age, cell in @cells { is_worth(cell, year.paid_by(age), places) }
+}
+
+spec fn is_worth(cell: Numeral?, paid: Amount?, places: Places) -> Bool {
+  match paid {
+    none => cell is none
+    some(amount) => cell is some(it) and it.fraction.size <= places and it.amount(places) == amount
+  }
+}
+
 fn claim_year(row: Row, places: Places) -> ClaimYear {
+  claim if succeeds { row.gives(result, places) }
+
   var earlier = row.cells.map(cell => cell.map(numeral => amount_of(numeral, places, row.name)))
+  spec all = earlier
+  prove every age, cell in row.cells { is_worth(cell, all[age], places) }
   while earlier.pop() is some(last) {
+    invariant earlier.is_prefix_of(all) and every age in earlier.size..all.size { all[age] is none }
+
     if last is some(latest) { return ClaimYear { name: row.name, earlier, latest } }
   }
 
