@@ -85,6 +85,11 @@ pub fn has_digit(cell: Str) -> Bool { cell.bytes.any(byte => byte.is_digit()) }
 pub fn is_dash(cell: Str) -> Bool { cell is "-" | "–" | "—" }
 
 pub fn is_unrecorded(cell: Str) -> Bool {
+  // No figure, not even a 0, is ever passed over as a missing record.
+  claim if result {
+    every byte in cell.bytes { byte is not '0'..='9' }
+  }
+
   is_dash(cell) or cell.lower_ascii() is "" | "?" | "na" | "n/a" | "#n/a" | "nan"
 }
 

@@ -4,6 +4,8 @@ import ./difference { Difference }
 import ./rounding { Unit }
 import ./triangle { Amount }
 
+part money_proofs
+
 pub const max_places = 9
 const symbols: List<Text> = ["$", "£", "€", "¥", "₹"]
 
@@ -47,22 +49,83 @@ fn minus_sign(amount: Int) -> Str {
 // An amount as it was written, without its separators or any zeros that end its fraction.
 pub data Numeral { symbol: Text, whole: Text, fraction: Text }
 
+// Dropping one of these would change what a cell says, as in 5k, -5, (5) or 5%.
+spec fn is_meaningful(byte: u8) -> Bool {
+  byte is '0'..='9' | 'a'..='z' | 'A'..='Z' | '-' | '(' | '%'
+}
+
+spec fn meaningful(text: [u8]) -> [u8] { text.filter(byte => is_meaningful(byte)) }
+
+spec fn are_digits(text: [u8]) -> Bool {
+  every byte in text { '0' <= byte <= '9' }
+}
+
+// What a cell says before its decimal mark, and after it.
+spec fn sides(cell: [u8], point: u8) -> ([u8], [u8]) {
+  at = cell.find(point) else return (meaningful(cell), [])
+  (meaningful(cell[..at]), meaningful(cell[at + 1..]))
+}
+
 pub fn read_numeral(cell: Str, has_decimal_comma: Bool) -> Numeral? {
+  spec point = if has_decimal_comma { u8(',') } else { u8('.') }
+  spec written = sides(cell, point)
+
+  // Each digit is kept, in order and on its own side of the mark, but for zeros at the very end.
+  claim if result is some(numeral) {
+    numeral.whole == written.0
+      and numeral.fraction.bytes.is_prefix_of(written.1)
+      and every at in numeral.fraction.size..written.1.size { written.1[at] == '0' }
+  }
+
+  claim if result is some(numeral) { are_digits(numeral.whole) and are_digits(numeral.fraction) }
+
+  // Plain digits are never refused, and a blank or a dash is never taken for 0.
+  claim if result is not none { written.0.size + written.1.size > 0 }
+  claim if not cell.is_empty() and are_digits(cell) { result is not none }
+
   symbol = symbols.first_where(it => cell.starts_with(it) or cell.ends_with(it)) else ""
   bare = (cell.strip_prefix(symbol) else cell.strip_suffix(symbol) else cell).trim()
+  spec unsigned = cell.strip_prefix(symbol) else cell.strip_suffix(symbol) else cell
+  prove is_padding(symbol, point)
+  prove sides(unsigned, point) == written by {
+    if cell.starts_with(symbol) {
+      padding_says_nothing(symbol, unsigned, [], point)
+    } else {
+      padding_says_nothing([], unsigned, symbol, point)
+    }
+  }
+
+  proof trimming_says_nothing(unsigned, point)
+  prove if are_digits(cell) { bare == cell }
   (grouped, after) = if has_decimal_comma { bare.cut(',') } else { bare.cut('.') }
   whole = try without_grouping(grouped, if has_decimal_comma { "." } else { "," })
   var fraction: Str = after else ""
   if not is_digits("{whole}{fraction}") { return none }
-  while fraction.strip_suffix("0") is some(shorter) { fraction = shorter }
+  prove every at in 0..whole.size { whole[at] == "{whole}{fraction}"[at] }
+  prove every at in 0..fraction.size { fraction[at] == "{whole}{fraction}"[whole.size + at] }
+  prove are_digits(whole) and are_digits(fraction)
+  prove meaningful(whole) == whole and meaningful(fraction) == fraction
+  prove whole == written.0 and fraction == written.1
+  while fraction.strip_suffix("0") is some(shorter) {
+    invariant fraction.bytes.is_prefix_of(written.1)
+    invariant every at in fraction.size..written.1.size { written.1[at] == '0' }
+
+    fraction = shorter
+  }
 
   Numeral { symbol, whole, fraction }
 }
 
 // Returns none for badly placed separators, since 1,5 is much likelier to mean 1.5 than 15.
 fn without_grouping(grouped: Str, usual_mark: Str) -> Text? {
+  proved require usual_mark is "," | "."
+  claim if result is some(whole) { meaningful(whole) == meaningful(grouped) }
+  claim if are_digits(grouped) { result == grouped }
+
   mark = group_marks.first_where(it => grouped.contains(it)) else usual_mark
   groups = grouped.split_text(mark).list()
+  prove meaningful(mark).is_empty()
+  proof splitting_says_nothing(grouped, mark)
   if groups.size <= 1 { return grouped }
 
   // India groups all but the last three digits in twos.
@@ -80,6 +143,16 @@ fn is_digits(text: Str) -> Bool {
 // Returns none if it takes more digits than an Amount has. It's never rounded to fit.
 pub fn Numeral.amount(self, places: Places) -> Amount? {
   require @fraction.size <= places
+  spec exact = value_of_digits(@whole + @fraction, 10) * 10.power(places - @fraction.size)
+  claim if are_digits(@whole) and are_digits(@fraction) {
+    match result {
+      some(amount) => amount == exact
+      none => exact > 999_999_999_999_999
+    }
+  }
+
+  proof zeros_scale(@whole + @fraction, places - @fraction.size)
+  prove if are_digits(@fraction) { @fraction.char_count() == @fraction.size }
 
   Amount.of(try "0{@whole}{@fraction.pad_end(places, fill: '0')}".to_int())
 }
