@@ -1,7 +1,16 @@
 // What the board has decided. These are kept apart from the records, and never written into them.
+import ./triangle { Triangle }
 
 // One claim year, left out of the factor from `age` to the next age.
 pub data Exclusion { year: Int, age: Int }
+
+// Whether the year was observed at both of the factor's ages.
+pub fn Exclusion.fits(self, triangle: Triangle) -> Bool {
+  0 <= @age < triangle.factor_count()
+    and triangle.years.get(@year) is some(row)
+    and row.paid_by(@age) is not none
+    and row.paid_by(@age + 1) is not none
+}
 
 pub type FourPlaces = Decimal(4)
 

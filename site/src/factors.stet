@@ -47,7 +47,7 @@ spec fn usable_amount(triangle: Triangle, choices: Choices, year: Int, age: Int,
   }
 }
 
-spec fn usable_total(triangle: Triangle, choices: Choices, age: Int, at: Int) -> Int {
+pub spec fn usable_total(triangle: Triangle, choices: Choices, age: Int, at: Int) -> Int {
   range_list(0, triangle.years.size).sum(year => usable_amount(triangle, choices, year, age, at))
 }
 
@@ -101,4 +101,15 @@ pub proof fn excluded_year_has_no_say(a: Triangle, b: Triangle, choices: Choices
   }
 
   claim derive(a, choices, age) == derive(b, choices, age)
+}
+
+// A factor isn't moved by what's decided about any other.
+pub proof fn other_ages_have_no_say(triangle: Triangle, a: Choices, b: Choices, age: Int) {
+  require 0 <= age < triangle.factor_count()
+  require every year in 0..triangle.years.size { a.excludes(year, age) == b.excludes(year, age) }
+  claim usable_total(triangle, a, age, age) == usable_total(triangle, b, age, age)
+  claim usable_total(triangle, a, age, age + 1) == usable_total(triangle, b, age, age + 1)
+  claim if a.assumed.get(age) == b.assumed.get(age) {
+    derive(triangle, a, age) == derive(triangle, b, age)
+  }
 }

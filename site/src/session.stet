@@ -1,13 +1,11 @@
 // One member's work on one triangle, and the form in which the browser keeps it.
 import json { Json }
-import ./choices { Choices, Exclusion }
-import ./factors
+import ./choices { Choices }
 import ./layout
 import ./money { Money }
 import ./reading
 import ./rounding { Unit }
 import ./sources { Source }
-import ./triangle { Triangle }
 import ./walk { Walk }
 
 pub data Session { source: Source, money: Money, walk: Walk, unit: Unit }
@@ -45,7 +43,7 @@ pub fn Saved.resume(self) -> Session? {
   found = reading.read(@source.text, @source.layout) catch _ { return none }
   var resumed = Walk(found.triangle)
   for exclusion in @choices.exclusions {
-    if fits(exclusion, found.triangle) { resumed.set_included(exclusion, false) }
+    if exclusion.fits(found.triangle) { resumed.set_included(exclusion, false) }
   }
 
   for age, value in @choices.assumed {
@@ -71,11 +69,6 @@ fn Saved.upgraded(self) -> Saved {
   saved.choices.exclusions.retain(exclusion => exclusion.year > 0)
   for edit exclusion in saved.choices.exclusions { exclusion.year -= 1 }
   saved
-}
-
-fn fits(exclusion: Exclusion, triangle: Triangle) -> Bool {
-  0 <= exclusion.age < triangle.factor_count()
-    and factors.observed_pairs(triangle, exclusion.age).any(pair => pair.year == exclusion.year)
 }
 
 // Whether there's anything in it that the member would be sorry to lose.

@@ -73,12 +73,25 @@ pub type Walk {
     if factor is :missing { @reached <= age + 1 }
   }
   claim if @analysis.outcome is not :complete(_) { @reached <= @analysis.factors.size }
+  claim could_be_made(@analysis.choices, @analysis.triangle)
 
-pub fn Walk.new(take triangle: Triangle, take choices: Choices = Choices {}) -> Walk {
+// A year is left out once at most, and only of a factor that it was observed for. A value is kept
+// only for a factor with no usable data, so none can lie hidden and come back unasked.
+pub spec fn could_be_made(choices: Choices, triangle: Triangle) -> Bool {
+  (every at, exclusion in choices.exclusions {
+    exclusion.fits(triangle) and every earlier in 0..at { choices.exclusions[earlier] != exclusion }
+  })
+    and every age, _ in choices.assumed {
+      0 <= age < triangle.factor_count() and factors.usable_total(triangle, choices, age, age) <= 0
+    }
+}
+
+pub fn Walk.new(take triangle: Triangle) -> Walk {
   claim identical(result.analysis.triangle, triangle)
+  claim result.analysis.choices == Choices {} and result.reached == 0
 
   steps = steps_of(triangle)
-  Walk { analysis: Analysis(triangle, choices), steps, position: 0, reached: 0 }
+  Walk { analysis: Analysis(triangle, Choices {}), steps, position: 0, reached: 0 }
 }
 
 pub fn Walk.step(self) -> Step { @steps[@position] }
@@ -150,6 +163,7 @@ pub fn Walk.look_at(edit self, position: Int) {
 }
 
 pub fn Walk.set_included(edit self, exclusion: Exclusion, is_included: Bool) {
+  require exclusion.fits(@analysis.triangle)
   spec before = old @analysis.choices
   claim identical(@analysis.triangle, old @analysis.triangle)
   claim @analysis.choices.exclusions.has(exclusion) != is_included
@@ -179,6 +193,7 @@ pub fn Walk.set_included(edit self, exclusion: Exclusion, is_included: Bool) {
 }
 
 fn Walk.exclude(edit self, exclusion: Exclusion) {
+  proved require exclusion.fits(@analysis.triangle)
   claim identical(@analysis.triangle, old @analysis.triangle)
   claim every other: Exclusion {
     @analysis.choices.exclusions.has(other)
@@ -203,6 +218,14 @@ fn Walk.include(edit self, exclusion: Exclusion) {
   // A choice is forgotten once there's data again, so that it can't come back later unasked.
   if factors.derive(@analysis.triangle, choices, exclusion.age) is :measured(_) {
     choices.assumed.retain((age, _) => age != exclusion.age)
+  }
+
+  prove every age in 0..@analysis.factors.size {
+    if age != exclusion.age and choices.assumed.has(age) {
+      factors.usable_total(@analysis.triangle, choices, age, age) <= 0
+    }
+  } by {
+    factors.other_ages_have_no_say(@analysis.triangle, @analysis.choices, choices, age)
   }
 
   @revise(choices)
@@ -242,6 +265,8 @@ spec fn Walk.has_kept_place(self, before: Walk) -> Bool {
 
 // If the new choices leave a factor without data, the walk falls back to that factor.
 fn Walk.revise(edit self, take choices: Choices) {
+  proved require could_be_made(choices, @analysis.triangle)
+
   analysis = Analysis(@analysis.triangle, choices)
   @reached = min(@reached, limit_of(analysis, @steps.size))
   @position = min(@position, @reached)
