@@ -1,14 +1,24 @@
 // One member's work on one triangle, and the form in which the browser keeps it.
 import json { Json }
+import ./analysis
 import ./choices { Choices }
+import ./factors
 import ./layout
 import ./money { Money }
 import ./reading
+import ./reserve { reserve_of }
 import ./rounding { Unit }
 import ./sources { Source }
-import ./walk { Walk }
+import ./walk { Walk, could_be_made }
 
 pub data Session { source: Source, money: Money, walk: Walk, unit: Unit }
+
+// It's true of a session as it opens, and stays so, since no move of a walk changes its triangle.
+spec fn Session.is_as_pasted(self) -> Bool {
+  reading.read(@source.text, @source.layout) returns found
+    and found.triangle == @walk.analysis.triangle
+    and found.money == @money
+}
 
 // No figure is saved. They're all worked out again from the pasted text and the choices.
 pub data Saved {
@@ -37,16 +47,81 @@ pub fn Session.saved(self) -> Saved {
   }
 }
 
-// What's saved may have been edited, so the choices are made again, and any that don't fit dropped.
 pub fn Saved.resume(self) -> Session? {
-  if not @knows_titles { return @upgraded().resume() }
+  claim if result is some(opened) { opened.is_as_pasted() and opened.source.text == @source.text }
+
+  if @knows_titles { @replayed() } else { @upgraded().replayed() }
+}
+
+pub proof fn saved_work_comes_back(work: Session) {
+  require work.is_as_pasted()
+
+  spec before = work.walk
+  claim if work.saved().resume() returns opened {
+    opened is some(back)
+      and (back.source, back.money, back.unit) == (work.source, work.money, work.unit)
+      and back.walk.analysis.triangle == before.analysis.triangle
+      and back.walk.analysis.choices == before.analysis.choices
+      and (back.walk.position, back.walk.reached) == (before.position, before.reached)
+      and reserve_of(back.walk.analysis, back.unit) == reserve_of(before.analysis, work.unit)
+  }
+
+  if work.saved().resume() returns some(back) {
+    after = back.walk.analysis
+    prove after.choices == before.analysis.choices
+    prove every age in 0..after.factors.size {
+      after.factors[age] == before.analysis.factors[age]
+    } by {
+      factors.other_ages_have_no_say(after.triangle, after.choices, before.analysis.choices, age)
+    }
+
+    analysis.factors_settle_the_outcome(after, before.analysis)
+    reserve.factors_settle_the_reserve(after, before.analysis, work.unit)
+  }
+}
+
+// What's saved may have been edited, so the choices are made again, and any that don't fit dropped.
+fn Saved.replayed(self) -> Session? {
+  claim (result is not none) == (reading.read(@source.text, @source.layout) succeeds)
+  claim if result is some(back) {
+    back.is_as_pasted() and back.source == @source and back.unit == @unit
+  }
+
+  claim if result is some(back) and could_be_made(@choices, back.walk.analysis.triangle) {
+    back.walk.analysis.choices == @choices
+  }
+
+  claim if result is some(back) and 0 <= @position <= @reached <= back.walk.limit() {
+    back.walk.position == @position and back.walk.reached == @reached
+  }
+
   found = reading.read(@source.text, @source.layout) catch _ { return none }
   var resumed = Walk(found.triangle)
-  for exclusion in @choices.exclusions {
+  spec is_sound = could_be_made(@choices, found.triangle)
+  for at, exclusion in @choices.exclusions {
+    invariant identical(resumed.analysis.triangle, found.triangle)
+    invariant every age: Int { not resumed.analysis.choices.assumed.has(age) }
+    invariant if is_sound {
+      resumed.analysis.choices.exclusions == @choices.exclusions[..at]
+    }
+
     if exclusion.fits(found.triangle) { resumed.set_included(exclusion, false) }
   }
 
   for age, value in @choices.assumed {
+    invariant identical(resumed.analysis.triangle, found.triangle)
+    invariant if is_sound { resumed.analysis.choices.exclusions == @choices.exclusions }
+    invariant if is_sound {
+      every done: Int {
+        resumed.analysis.choices.assumed.get(done)
+          == if _rest.has(done) { none } else { @choices.assumed.get(done) }
+      }
+    }
+
+    prove if is_sound { resumed.analysis.factors[age] is not :measured(_) } by {
+      factors.other_ages_have_no_say(found.triangle, resumed.analysis.choices, @choices, age)
+    }
+
     if 0 <= age < found.triangle.factor_count() { resumed.assume(age, value) }
   }
 

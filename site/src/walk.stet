@@ -157,6 +157,7 @@ pub fn Walk.go_to(edit self, position: Int) {
 pub fn Walk.look_at(edit self, position: Int) {
   claim identical(@analysis, old @analysis) and @reached >= old @reached
   claim if 0 <= position <= old @limit() { @position == position }
+  claim @reached == max(old @reached, @position)
 
   @position = position.clamp(0, @limit())
   @reached = max(@reached, @position)
