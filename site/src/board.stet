@@ -16,6 +16,10 @@ live store = storage.slot("claims-triangle", first_visit, on.outside_change: fol
 var session = resume(@store.value)
 pub var is_playing = false
 
+// After every event, a reload would give just what's open. So no handler can leave work unsaved,
+// or put in records that weren't pasted.
+tested claim resume(@store.value) == @session
+
 pub live source = @session.source
 pub live style = @session.money
 pub live analysis = @session.walk.analysis

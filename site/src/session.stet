@@ -80,6 +80,11 @@ pub proof fn saved_work_comes_back(work: Session) {
   }
 }
 
+// The browser keeps it as JSON.
+pub proof fn json_loses_nothing(saved: Saved) {
+  claim json.try_decode<Saved>(json.encode(saved)) == saved
+}
+
 // What's saved may have been edited, so the choices are made again, and any that don't fit dropped.
 fn Saved.replayed(self) -> Session? {
   claim (result is not none) == (reading.read(@source.text, @source.layout) succeeds)
