@@ -3,7 +3,7 @@
 // A factor, less 1, is the sum of each usable year's increase divided by their earlier total. So
 // the growth that it projects splits exactly among those years, in proportion to their increases.
 import ./analysis { Analysis }
-import ./factors { Pair }
+import ./factors { Pair, is_usable }
 import ./projection { Outlook, precision }
 import ./rounding { Unit }
 
@@ -17,9 +17,23 @@ pub fn of_cell(analysis: Analysis, outlook: Outlook, age: Int) -> List<Driver> {
   spec growth = outlook.at(age) - outlook.paid()
   claim -precision < 2 * (result.sum(driver => driver.amount) * precision - growth) <= precision
 
+  // A year is never named as a driver unless it's in one of the factors that led to this cell.
+  claim every driver in result {
+    if driver.origin is :past_year(year) {
+      any from in outlook.latest_age..age {
+        is_usable(analysis.triangle, analysis.choices, year, from)
+      }
+    }
+  }
+
   var shares = no_shares(analysis)
   for from in outlook.latest_age..age {
     invariant shares.sum() == outlook.at(from) - outlook.paid()
+    invariant every year in 0..shares.size - 1 {
+      shares[year] == 0 or any done in outlook.latest_age..from {
+        is_usable(analysis.triangle, analysis.choices, year, done)
+      }
+    }
 
     add_shares(edit shares, evidence_for(analysis, from), outlook.at(from), outlook.at(from + 1))
   }
@@ -52,6 +66,9 @@ fn evidence_for(analysis: Analysis, age: Int) -> List<Pair> {
 
 fn add_shares(edit shares: List<i128>, evidence: [Pair], before: i128, after: i128) {
   claim shares.sum() == (old shares).sum() + after - before
+  claim shares.size == (old shares).size and every year in 0..shares.size - 1 {
+    shares[year] == (old shares)[year] or evidence.any(pair => pair.year == year)
+  }
 
   earlier_total = evidence.sum(pair => pair.earlier)
   var unexplained = after - before
@@ -72,6 +89,9 @@ fn add_shares(edit shares: List<i128>, evidence: [Pair], before: i128, after: i1
 fn rounded_drivers(shares: [i128], unit: Unit) -> List<Driver> {
   spec step = unit * precision
   claim -step < 2 * (result.sum(driver => driver.amount) * precision - shares.sum()) <= step
+  claim every driver in result {
+    if driver.origin is :past_year(year) { 0 <= year < shares.size - 1 and shares[year] != 0 }
+  }
 
   var drivers = List<Driver>()
   amounts = rounding.round_together(shares, unit: unit)

@@ -30,7 +30,7 @@ pub fn pair_at(triangle: Triangle, year: Int, age: Int) -> Pair? {
   Pair { year, earlier: try row.paid_by(age), later: try row.paid_by(age + 1) }
 }
 
-spec fn is_usable(triangle: Triangle, choices: Choices, year: Int, age: Int) -> Bool {
+pub spec fn is_usable(triangle: Triangle, choices: Choices, year: Int, age: Int) -> Bool {
   0 <= year < triangle.years.size
     and 0 <= age < triangle.ages.size
     and triangle.years[year].paid_by(age) is not none

@@ -18,7 +18,11 @@ pub fn Outlook.paid(self) -> Precise { @figures[0] }
 pub fn Outlook.final_cost(self) -> Precise { @figures[@figures.size - 1] }
 
 // It's negative if the factors expect money to be recovered.
-pub fn Outlook.reserve(self) -> i128 { @final_cost() - @paid() }
+pub fn Outlook.reserve(self) -> i128 {
+  claim result == @figures[@figures.size - 1] - @figures[0]
+
+  @final_cost() - @paid()
+}
 
 // Whether `after` is `before` times the ratio, to the nearest unit.
 pub spec fn is_grown(before: Precise, ratio: Ratio, after: Precise) -> Bool {

@@ -36,6 +36,10 @@ pub fn reserve_of(analysis: Analysis, unit: Unit) -> Reserve? {
     reserve.unrounded == outlooks.map(outlook => outlook.reserve())
   }
 
+  claim if result is some(reserve) {
+    every amount in reserve.by_year { amount.floor_mod(unit) == 0 }
+  }
+
   if analysis.outcome is not :complete(_) { return none }
   unrounded = analysis.outlooks().map(outlook => outlook.reserve())
   by_year = rounding.round_together(unrounded, unit: unit)

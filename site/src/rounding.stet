@@ -25,6 +25,7 @@ fn round_down(figure: i128, unit: Unit) -> Int {
 // This is the largest remainder method.
 pub fn round_together(figures: [i128], unit: Unit = 1) -> List<Int> {
   claim result.size == figures.size
+  claim every amount in result { amount.floor_mod(unit) == 0 }
   claim -unit * precision < 2 * (result.sum() * precision - figures.sum()) <= unit * precision
 
   // No figure is moved by a whole unit to make the total come out.

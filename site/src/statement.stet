@@ -38,6 +38,13 @@ pub fn lines_of(analysis: Analysis, unit: Unit) -> List<Line>? {
     }
   }
 
+  // Each figure is beside its own year's name, and the table adds up across as well as down.
+  claim if result is some(lines) {
+    (every year in 0..years.size { lines[year].name == years[year].name })
+      and (every line in lines { line.cost == line.paid + line.reserve })
+      and lines[..years.size].sum(line => line.paid) == lines[years.size].paid
+  }
+
   // No line hides what the decisions did to it, or passes rounding off as their effect.
   claim if result is some(lines)
       and reserve.reserve_of(analysis, unit) is some(after)
