@@ -56,7 +56,14 @@ fn separator_of(text: Str) -> csv.Separator? {
   if rows.has(',') and not rows.lines().any(line => has_spaced_amounts(line)) { ',' } else { none }
 }
 
-fn has_spaced_amounts(line: Str) -> Bool { line.words().list().count(word => is_amount(word)) >= 2 }
+fn has_spaced_amounts(line: Str) -> Bool { amount_count(line) >= 2 and not is_typed_list(line) }
+
+fn amount_count(text: Str) -> Int { text.words().list().count(word => is_amount(word)) }
+
+// The commas separate the cells in "2024, 100, 200", but not all of them do in "2024, 100, 1,200".
+fn is_typed_list(line: Str) -> Bool {
+  line.split_text(", ").all(part => amount_count(part) <= 1 and not part.trim_chars(",").has(','))
+}
 
 // The words that start a line, such as "Claim year", make one cell.
 fn split_words(line: Str) -> List<Text> {
@@ -135,6 +142,9 @@ fn counts_up(cells: [Text]) -> Bool {
   steps.all(step => step == steps[0] and 1 <= step <= 12)
 }
 
+// A comma that ends a cell is a stray separator, and no sign of a decimal comma.
 fn readable_count(rows: [List<Text>], has_decimal_comma: Bool) -> Int {
-  rows.sum(row => row.count(cell => money.read_numeral(cell, has_decimal_comma) is not none))
+  rows.sum(row => row.count(cell => {
+    not cell.ends_with(",") and money.read_numeral(cell, has_decimal_comma) is not none
+  }))
 }

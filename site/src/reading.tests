@@ -81,6 +81,50 @@ test "payments arrive exactly as they were pasted" (
   expect paste("2021\t{cells.join("\t")}\t{latest}\n2022\t{last}").triangle == expected
 }
 
+type Cents = Int where 0 <= it <= 99_999_999_999
+type EarlierCents = List<Cents?> where it.size <= 3
+data PastedYear { earlier: EarlierCents, latest: Cents }
+type PastedYears = List<PastedYear> where 1 <= it.size <= 4
+
+table Style   | separator: Str | blank: Str | before: Str | group: Str | point: Str | after: Str {
+  spreadsheet | "\t"           | ""         | "$"         | ","        | "."        | ""
+  french      | "\t"           | ""         | ""          | "\u{202f}" | ","        | " €"
+  german      | ";"            | ""         | ""          | "."        | ","        | ""
+  swiss       | "; "           | "n/a"      | ""          | "'"        | "."        | ""
+  plain_csv   | ","            | ""         | ""          | ""         | "."        | ""
+  quoted_csv  | ","            | ""         | "\"£"       | ","        | "."        | "\""
+  typed       | ", "           | ""         | ""          | ""         | "."        | ""
+  report      | "  "           | "-"        | ""          | ","        | "."        | ""
+}
+
+fn Style.write(self, paid: Cents?) -> Text {
+  cents = paid else return @blank
+  whole = (cents / 100).with_commas().replace(",", @group)
+  "{@before}{whole}{@point}{(cents % 100).zero_pad(2)}{@after}"
+}
+
+test "payments arrive exactly, however their cells and digits are separated" (years: PastedYears) {
+  style = Style.all[each(0..Style.all.size)]
+  rows: List<List<Int>> = [[gap, 123_456, 200_000, 300_000, 400_000]]
+    + years.map(year => year.earlier.map(paid => Int(paid else gap)) + [Int(year.latest)])
+  var text = each("", ["Year", "1", "2", "3", "4", "5"].join(style.separator))
+  for year, row in rows {
+    text.add("\r\n{2021 + year}")
+    for paid in row { text.add("{style.separator}{style.write(Cents.of(paid))}") }
+  }
+
+  reading = paste(text)
+  expect reading.triangle == triangle_of(rows) and reading.money.places == 2
+}
+
+test "a space after each comma doesn't turn the years into payments" {
+  expect paste("2021, 3000, 4500\n2022, 3200").triangle == triangle_of([[3000, 4500], [3200]])
+
+  // Here 4,500 mustn't become two payments, or four and a half.
+  doubtful = each("2021, 3,000, 4,500\n2022, 3,200", "2021, 900, 4,500\n2022, 800")
+  expect refusal(doubtful).contains("isn't an amount")
+}
+
 // Some of these hold numbers, a currency, a separator or a word that the reader looks for.
 const title_texts: List<Text> = [
   "Harbor Mutual",

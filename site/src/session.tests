@@ -1,4 +1,4 @@
-import ./helpers { excluding }
+import ./helpers { excluding, triangle_of }
 import ./reserve
 
 test "a saved position can't get past a missing factor, and stray choices are dropped" {
@@ -31,4 +31,14 @@ test "an older save keeps its years and its exclusions, with or without a title"
     expect rounded.by_year.map(amount => "{amount}").join(" ") == reserves
     saved = resumed.saved()
   }
+}
+
+test "a save whose commas were once taken for decimal marks still opens, with the same records" {
+  source = Source {
+    title: "Typed",
+    text: "2021, 3000, 4500\n2022, 3200",
+    layout: layout.Layout { has_header: false, has_years: true, has_decimal_comma: true },
+  }
+
+  expect Saved(source).resume()?.walk.analysis.triangle == triangle_of([[3000, 4500], [3200]])
 }
