@@ -130,7 +130,20 @@ fn is_year_heading(cell: Str) -> Bool {
 fn look_like_years(cells: [Text]) -> Bool {
   names =
     cells.count(cell => is_calendar_year(cell) or not (is_amount(cell) or is_unrecorded(cell)))
-  2 * names > cells.size or (cells.size > 1 and counts_up(cells))
+  2 * names > cells.size or (cells.size > 1 and (counts_up(cells) or are_formatted_years(cells)))
+}
+
+// A spreadsheet may write its years as it does its amounts, as 2,021 or 2021.00. Payments can look
+// like that too, so these have to run one by one.
+fn are_formatted_years(cells: [Text]) -> Bool {
+  years = cells.filter_map(cell => year_in(cell, false) else year_in(cell, true)).sorted()
+  years == List.filled_by(cells.size, i => (years.first() else 0) + i)
+}
+
+fn year_in(cell: Str, has_decimal_comma: Bool) -> Int? {
+  numeral = try money.read_numeral(cell, has_decimal_comma)
+  is_bare = numeral.symbol.is_empty() and numeral.fraction.is_empty()
+  if is_bare and is_calendar_year(numeral.whole) { numeral.whole.to_int() } else { none }
 }
 
 fn is_calendar_year(cell: Str) -> Bool { cell.to_int() is some(1900..=2199) }

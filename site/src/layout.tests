@@ -49,6 +49,20 @@ test "headings and claim years are told from payments" {
   expect labels_in("100,150,160\n2000,2100\n130") == (false, false)
 }
 
+test "years that are formatted like amounts aren't counted as payments" {
+  (first, second, are_years) = each(
+    ("2,021", "2,022", true),
+    ("2022.0", "2021.0", true),
+    ("2.021,00", "2.022,00", true),
+    ("2,021", "2,023", false),
+    ("2,021", "2,021", false),
+    ("$2,021", "$2,022", false),
+    ("2021.5", "2022.5", false),
+    ("3,021", "3,022", false),
+  )
+  expect labels_in("{first}\t3100\t4150\n{second}\t3120") == (false, are_years)
+}
+
 test "a slip in the first year's row doesn't turn it into headings" {
   expect labels_in("AY21,100,15o,170\nAY22,120") == (false, true)
 }
