@@ -1,0 +1,183 @@
+// Follows a member's whole visit, from the paste on, beside a plain chain ladder in floats that's
+// written from README.md and shares no code with the page.
+import json
+import ./changes
+import ./choices { Assumed, Exclusion }
+import ./drivers
+import ./layout { Layout }
+import ./session { Saved, Session }
+import ./sources { Source }
+import ./statement
+
+const year_count = 4
+const factor_count = 3
+
+// With so few years, ages and amounts, factors often run out of data and get it back.
+type Year = Int where 0 <= it < year_count
+type Age = Int where 0 <= it < factor_count
+type Paid = Int where 0 <= it <= 9
+type Earlier = List<Paid?> where it.size <= factor_count
+data Row { earlier: Earlier, latest: Paid }
+
+type Move = switch(Year, Age) | choose(Age, is_high: Bool) | choose_again(Age) | go_to(u8) | reload
+type Moves = List<Move> where it.size <= 16
+
+data Model {
+  paid: List<List<Int?>>,
+  left_out: List<(Int, Int)> = [],
+  chosen: List<F64?> = [none, none, none],
+}
+
+// What a year had paid at a factor's two ages, or nothing at either if it has no say.
+fn Model.pair(self, year: Int, age: Int) -> (F64, F64) {
+  if @left_out.has((year, age)) or @paid[year].size < age + 2 { return (0.0, 0.0) }
+  [some(earlier), some(later), ..] = @paid[year][age..] else return (0.0, 0.0)
+  (F64(earlier), F64(later))
+}
+
+fn Model.base(self, age: Int) -> F64 {
+  List.filled_by(year_count, year => @pair(year, age).0).sum()
+}
+
+fn Model.factor(self, age: Int) -> F64? {
+  if @base(age) == 0.0 { return @chosen[age] }
+  List.filled_by(year_count, year => @pair(year, age).1).sum() / @base(age)
+}
+
+// The last of the shares is the chosen factors'.
+data Answer { reserves: List<F64>, shares: List<F64> }
+
+// A factor that has neither data nor a choice gives no growth.
+fn Model.answer(self) -> Answer {
+  var reserves = List<F64>(), shares = List.filled(year_count + 1, 0.0)
+  for row in @paid {
+    latest = F64(row[row.size - 1] else panic("a row ends with an amount"))
+    var cost = latest
+    for age in row.size - 1..factor_count {
+      factor = @factor(age) else 1.0
+      if @base(age) == 0.0 {
+        shares[year_count] += cost * (factor - 1.0)
+      } else {
+        for year in 0..year_count {
+          (earlier, later) = @pair(year, age)
+          shares[year] += cost * (later - earlier) / @base(age)
+        }
+      }
+
+      cost *= factor
+    }
+
+    reserves.push(cost - latest)
+  }
+
+  Answer { reserves, shares }
+}
+
+// The reserve at the start, after each value for a factor that the records lack, and then after
+// each exclusion.
+fn Model.running_totals(self) -> List<F64> {
+  var so_far = Model { paid: @paid }
+  var totals: List<F64> = [so_far.answer().reserves.sum()]
+  for age in 0..factor_count {
+    so_far.chosen[age] = @chosen[age]
+    if so_far.base(age) == 0.0 { totals.push(so_far.answer().reserves.sum()) }
+  }
+
+  for exclusion in @left_out {
+    so_far.left_out.push(exclusion)
+    totals.push(so_far.answer().reserves.sum())
+  }
+
+  totals
+}
+
+fn pasted(model: Model) -> Session {
+  var text = "Year,1,2,3,4"
+  for year, row in model.paid {
+    text.add("\n{2021 + year},{row.map(cell => cell.map(paid => "{paid}") else "").join(",")}")
+  }
+
+  how = Layout { has_header: true, has_years: true, has_decimal_comma: false }
+  Saved(Source { title: "Model", text, layout: how }).resume() else panic("it's a valid triangle")
+}
+
+fn make(move: Move, edit work: Session, edit model: Model) {
+  match move {
+    :switch(year, age) => {
+      row = model.paid[year]
+      if row.size < age + 2 or row[age] is none or row[age + 1] is none { return }
+      was_out = model.left_out.find((year, age))
+      work.walk.set_included(Exclusion { year, age }, was_out is not none)
+      if was_out is some(at) { model.left_out.remove(at) } else { model.left_out.push((year, age)) }
+      if model.base(age) > 0.0 { model.chosen[age] = none }
+    }
+    :choose(age, is_high) => {
+      value: Assumed = if is_high { 1.2345 } else { 0.9 }
+      work.walk.assume(age, value)
+      if model.base(age) == 0.0 {
+        model.chosen[age] = if is_high { 1.2345 } else { 0.9 }
+      }
+    }
+    :choose_again(age) => {
+      work.walk.assume(age, none)
+      model.chosen[age] = none
+    }
+    :go_to(position) => work.walk.go_to(position)
+    :reload => {
+      work = json.try_decode<Saved>(json.encode(work.saved()))?.resume() else panic("it reopens")
+    }
+  }
+}
+
+// Rounding together moves a figure by less than 1, and rounding alone by at most a half.
+fn is_near(shown: Int, exact: F64, rounding: F64) -> Bool {
+  (F64(shown) - exact).abs() < rounding + 0.01
+}
+
+test "a visit ends as it does in the plain model" (
+  older: (Row, Row, Row),
+  newest: Paid,
+  moves: Moves,
+) {
+  rows = [older.0, older.1, older.2, Row { earlier: [], latest: newest }]
+  var model = Model {
+    paid: rows.map(
+      row => (row.earlier + [some(row.latest)]).map(cell => cell.map(it => 1009 * it))
+    ),
+  }
+
+  var work = pasted(model)
+  for move in moves {
+    make(move, edit work, edit model)
+    waiting = List.filled_by(factor_count, age => model.factor(age)).find_where(it => it is none)
+    match waiting {
+      some(age) => { expect work.walk.analysis.outcome == :needs_factor(age) }
+      none => { expect work.walk.analysis.outcome is :complete(_) }
+    }
+  }
+
+  for age in 0..factor_count {
+    if model.factor(age) is none { make(:choose(age, true), edit work, edit model) }
+  }
+
+  (analysis, expected) = (work.walk.analysis, model.answer())
+  start = Model { paid: model.paid }.answer()
+  lines = statement.lines_of(analysis, 1) else panic("every factor has a value")
+  for year, line in lines[..year_count] {
+    change = line.change else panic("the starting reserve is small")
+    expect is_near(line.reserve, expected.reserves[year], 1.0)
+    expect is_near(line.reserve - change.amount(), start.reserves[year], 1.0)
+  }
+
+  totals = changes.breakdown_of(analysis, 1)?.running_totals() else []
+  expect totals.size == model.running_totals().size
+  for at, total in model.running_totals() { expect is_near(totals[at], total, 0.5) }
+
+  var shares = List.filled(year_count + 1, 0)
+  for driver in drivers.of_reserve(analysis, 1) {
+    shares[if driver.origin is :past_year(year) { year } else { year_count }] = driver.amount
+  }
+
+  expect shares.sum() == lines[year_count].reserve
+  for at, share in shares { expect is_near(share, expected.shares[at], 1.0) }
+}
