@@ -21,3 +21,15 @@ test "the total is the true total, rounded once" (counts: List<i32>) {
   expect rounded.sum() == nearest(figures.sum(), unit: unit)
   expect rounded.all(amount => amount % unit == 0)
 }
+
+test "the figures that are rounded up are those with the largest remainders" (counts: List<i16>) {
+  unit: Unit = each(1, 1000)
+  rounded = round_together(tenths(counts.map(count => Int(count))), unit: unit)
+  var raised = List<Int>(), others = List<Int>()
+  for i, count in counts {
+    remainder = Int(count).floor_mod(10 * unit)
+    if 10 * rounded[i] > count { raised.push(remainder) } else { others.push(remainder) }
+  }
+
+  expect raised.all(remainder => remainder >= (others.max() else 0))
+}

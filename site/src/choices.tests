@@ -1,0 +1,14 @@
+import ./wording
+
+type TenThousandths = Int where 1 <= it <= 100_000_000
+
+test "a factor that's typed is read, and shown, exactly" (units: TenThousandths) {
+  typed = "{units / 10_000}.{(units % 10_000).zero_pad(4)}"
+  value = read_assumed(" {typed} ") else panic("it's within the limits")
+  expect value.units == units and wording.factor_value(:chosen(value)) == "×{typed}"
+}
+
+test "a factor is refused, and never rounded or cut, if it's past a limit" {
+  expect read_assumed("0.0001")?.units == 1 and read_assumed("10000")?.units == 100_000_000
+  expect read_assumed(each("0.0000", "0.00005", "10000.0001", "1.05x", "1 05")) is none
+}
