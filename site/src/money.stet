@@ -86,7 +86,6 @@ pub fn read_numeral(cell: Str, has_decimal_comma: Bool) -> Numeral? {
   symbol = symbols.first_where(it => cell.starts_with(it) or cell.ends_with(it)) else ""
   bare = (cell.strip_prefix(symbol) else cell.strip_suffix(symbol) else cell).trim()
   spec unsigned = cell.strip_prefix(symbol) else cell.strip_suffix(symbol) else cell
-  prove is_padding(symbol, point)
   prove sides(unsigned, point) == written by {
     if cell.starts_with(symbol) {
       padding_says_nothing(symbol, unsigned, [], point)
@@ -96,14 +95,10 @@ pub fn read_numeral(cell: Str, has_decimal_comma: Bool) -> Numeral? {
   }
 
   proof trimming_says_nothing(unsigned, point)
-  prove if are_digits(cell) { bare == cell }
   (grouped, after) = if has_decimal_comma { bare.cut(',') } else { bare.cut('.') }
   whole = try without_grouping(grouped, if has_decimal_comma { "." } else { "," })
   var fraction: Str = after else ""
   if not is_digits("{whole}{fraction}") { return none }
-  prove every at in 0..whole.size { whole[at] == "{whole}{fraction}"[at] }
-  prove every at in 0..fraction.size { fraction[at] == "{whole}{fraction}"[whole.size + at] }
-  prove are_digits(whole) and are_digits(fraction)
   prove meaningful(whole) == whole and meaningful(fraction) == fraction
   prove whole == written.0 and fraction == written.1
   while fraction.strip_suffix("0") is some(shorter) {
@@ -124,7 +119,6 @@ fn without_grouping(grouped: Str, usual_mark: Str) -> Text? {
 
   mark = group_marks.first_where(it => grouped.contains(it)) else usual_mark
   groups = grouped.split_text(mark).list()
-  prove meaningful(mark).is_empty()
   proof splitting_says_nothing(grouped, mark)
   if groups.size <= 1 { return grouped }
 

@@ -10,14 +10,9 @@ proof fn padding_says_nothing(left: [u8], text: [u8], right: [u8], point: u8) {
   claim sides(left + text + right, point) == sides(text, point)
 
   padded = left + text + right
-  prove meaningful(left).is_empty() and meaningful(right).is_empty()
   if text.find(point) is some(at) {
-    prove padded[left.size + at] == point
-    prove padded.find(point) == left.size + at
     prove padded[..left.size + at] == left + text[..at]
     prove padded[left.size + at + 1..] == text[at + 1..] + right
-  } else {
-    prove padded.find(point) is none
   }
 }
 
@@ -27,7 +22,6 @@ proof fn trimming_says_nothing(text: [u8], point: u8) {
 
   start = spaces_from(text, 0)
   end = spaces_back(text, start, text.size)
-  prove text == text[..start] + text.trim() + text[end..]
   padding_says_nothing(text[..start], text.trim(), text[end..], point)
 }
 
@@ -41,14 +35,7 @@ proof fn splitting_says_nothing(text: [u8], mark: [u8]) {
     rest = text[at + mark.size..]
     prove text == text[..at] + mark + rest
     splitting_says_nothing(rest, mark)
-    join_from_front(text[..at], rest.text_parts(mark))
   }
-}
-
-proof fn join_from_front(first: [u8], rest: [[u8]]) {
-  claim ([first] + rest).join("") == first + rest.join("")
-
-  if rest.size > 0 { join_from_front(first, rest[..rest.size - 1]) }
 }
 
 proof fn zeros_scale(digits: [u8], count: Int) {

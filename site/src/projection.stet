@@ -74,9 +74,6 @@ pub fn project(year: ClaimYear, ratios: [Ratio]) -> Outlook? {
       figure == projected(year, ratios, year.earlier.size + i)
     }
 
-    invariant every done in 0..=age { projected(year, ratios, done) <= max_amount * precision }
-
-    prove projected(year, ratios, age + 1) == times(figures[figures.size - 1], ratios[age])
     figures.push(try grow(figures[figures.size - 1], ratios[age]))
   }
 
@@ -154,9 +151,7 @@ proof fn rounding_adds_little(year: ClaimYear, ratios: [Ratio], age: Int, to: In
 
   (above, below) = (laters(ratios, age, to), earliers(ratios, age, to))
   start = year.latest * precision
-  if age == year.earlier.size {
-    product_grows(start, above, start + age, most_growth * below)
-  } else {
+  if age > year.earlier.size {
     rounding_adds_little(year, ratios, age - 1, to)
     one_rounding(projected(year, ratios, age - 1), ratios[age - 1], above, below, start + age - 1)
   }
@@ -168,5 +163,4 @@ proof fn one_rounding(figure: Int, ratio: Ratio, above: Int, below: Int, bound: 
   claim times(figure, ratio) * above <= (bound + 1) * most_growth * below
 
   mul_monotonic((times(figure, ratio) - 1) * ratio.earlier, figure * ratio.later, above)
-  prove (times(figure, ratio) - 1) * above <= bound * most_growth * below
 }

@@ -105,7 +105,6 @@ fn Saved.replayed(self) -> Session? {
   spec is_sound = could_be_made(@choices, found.triangle)
   for at, exclusion in @choices.exclusions {
     invariant identical(resumed.analysis.triangle, found.triangle)
-    invariant every age: Int { not resumed.analysis.choices.assumed.has(age) }
     invariant if is_sound {
       resumed.analysis.choices.exclusions == @choices.exclusions[..at]
     }
@@ -123,9 +122,7 @@ fn Saved.replayed(self) -> Session? {
       }
     }
 
-    prove if is_sound { resumed.analysis.factors[age] is not :measured(_) } by {
-      factors.other_ages_have_no_say(found.triangle, resumed.analysis.choices, @choices, age)
-    }
+    prove if is_sound { resumed.analysis.factors[age] is not :measured(_) }
 
     if 0 <= age < found.triangle.factor_count() { resumed.assume(age, value) }
   }

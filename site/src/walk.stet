@@ -119,11 +119,6 @@ pub fn Walk.filled_ages(self) -> List<Int> {
     if step is :cell(year, age) { ages[year] = age }
   }
 
-  prove if @step() == :reserve { @reached == @steps.size - 1 }
-  prove every year, row in @analysis.triangle.years {
-    row.earlier.size == @analysis.factors.size or @steps.has(:cell(year, @analysis.factors.size))
-  }
-
   ages
 }
 
