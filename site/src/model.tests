@@ -136,10 +136,14 @@ fn is_near(shown: Int, exact: F64, rounding: F64) -> Bool {
 
 test "a visit ends as it does in the plain model" (
   older: (Row, Row, Row),
+  full: (Paid, Paid, Paid, Paid),
   newest: Paid,
   moves: Moves,
 ) {
-  rows = [older.0, older.1, older.2, Row { earlier: [], latest: newest }]
+  // A busy visit begins with a decision at every factor, so that later moves have some to disturb.
+  is_busy = each(false, true)
+  oldest = if is_busy { Row { earlier: [full.0, full.1, full.2], latest: full.3 } } else { older.0 }
+  rows = [oldest, older.1, older.2, Row { earlier: [], latest: newest }]
   var model = Model {
     paid: rows.map(
       row => (row.earlier + [some(row.latest)]).map(cell => cell.map(it => 1009 * it))
@@ -147,7 +151,13 @@ test "a visit ends as it does in the plain model" (
   }
 
   var work = pasted(model)
-  for move in moves {
+
+  var opening = List<Move>()
+  if is_busy {
+    for age in 0..factor_count { opening += [:switch(0, age), :choose(age, false)] }
+  }
+
+  for move in opening + moves {
     make(move, edit work, edit model)
     waiting = List.filled_by(factor_count, age => model.factor(age)).find_where(it => it is none)
     match waiting {
