@@ -53,6 +53,16 @@ pub fn Saved.resume(self) -> Session? {
   if @knows_titles { @replayed() } else { @upgraded().replayed() }
 }
 
+// What the preview showed is what opens, with no decision made for the member.
+pub proof fn a_paste_opens_as_previewed(source: Source) {
+  claim if reading.read(source.text, source.layout) returns previewed
+      and Saved(source).resume() returns opened {
+    opened is some(work)
+      and work.walk.analysis.triangle == previewed.triangle
+      and work.walk.analysis.choices == Choices {}
+  }
+}
+
 pub proof fn saved_work_comes_back(work: Session) {
   require work.is_as_pasted()
 
