@@ -12,7 +12,7 @@ test "amounts are read as spreadsheets write them" {
 test "anything doubtful is refused" {
   expect cents(each("", "$", ".", "1,5", "0,500", "1234,567", "1.2.3", "12a", "1E+06", "5%"))
     is none
-  expect cents(each("-5", "(5)", "10000000000000", "99999999999999999999999")) is none
+  expect cents(each("-5", "−5", "(5)", "10000000000000", "99999999999999999999999")) is none
 }
 
 test "an amount that's shown reads back as itself" (amount: Amount, places: Places) {
