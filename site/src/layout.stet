@@ -58,7 +58,13 @@ fn separator_of(text: Str) -> csv.Separator? {
 
 fn has_spaced_amounts(line: Str) -> Bool { amount_count(line) >= 2 and not is_typed_list(line) }
 
-fn amount_count(text: Str) -> Int { text.words().list().count(word => is_amount(word)) }
+fn amount_count(text: Str) -> Int {
+  words = text.words().list()
+  words.count(
+    word => is_amount(word)
+      or money.read_numeral(word.strip_suffix(",") else word, false) is not none
+  )
+}
 
 // The commas separate the cells in "2024, 100, 200", but not all of them do in "2024, 100, 1,200".
 fn is_typed_list(line: Str) -> Bool {

@@ -121,7 +121,11 @@ test "a space after each comma doesn't turn the years into payments" {
   expect paste("2021, 3000, 4500\n2022, 3200").triangle == triangle_of([[3000, 4500], [3200]])
 
   // Here 4,500 mustn't become two payments, or four and a half.
-  doubtful = each("2021, 3,000, 4,500\n2022, 3,200", "2021, 900, 4,500\n2022, 800")
+  doubtful = each(
+    "2021, 3,000, 4,500\n2022, 3,200",
+    "2021, 900, 4,500\n2022, 800",
+    "AY21, 3,000, 4,500\nAY22, 3,200",
+  )
   expect refusal(doubtful).contains("isn't an amount")
 }
 
