@@ -18,19 +18,32 @@ It's written in Stet, whose pages are experimental. It has only been tried in Ch
 
 | Rule | Proved | Only tested |
 |-|-|-|
-| Recorded payments are never altered. | No step, exclusion or choice changes the triangle, and each projection starts from its year's latest record. | Reading pasted text into the triangle. |
-| A factor uses only included years observed at both ages. | It's exactly those years' later total over their earlier total. An excluded year's figures can't move it, and switching one exclusion switches no other. | Rounding it to four decimals to show it. |
-| A factor with no usable data stops for your choice. | The steps can't pass it, nothing is projected, and there's no reserve. The value that's then used comes from the recorded choices. | Reading and recording what you type. |
-| The rounded yearly reserves add up exactly to the total. | They do, in the table's lines. The total is the unrounded one rounded once, and no year is moved by a whole rounding unit. | That they're multiples of the unit, and which years get the remainder. |
+| Recorded payments are never altered. | Once a paste is split into cells, each amount reaches its own year and age, digit for digit, or the paste is refused. No cell with a digit is passed over, and no record is made up. No step, exclusion or choice changes the triangle, and each projection starts from its year's latest record. | Splitting the text into cells, leaving out titles, guessing the layout, the currency, and that a valid paste is accepted. |
+| A factor uses only included years observed at both ages. | It's exactly those years' later total over their earlier total. An excluded year's figures can't move it. Switching one exclusion switches no other, moves no other factor, and keeps the values chosen for the others. | Rounding it to four decimals to show it. |
+| A factor with no usable data stops for your choice. | The steps can't pass it, nothing is projected, and there's no reserve. Your value is recorded and used as given, for that factor alone, and the exclusions stay. A value is never kept for a factor that has data. | Reading the number that you type. |
+| The rounded yearly reserves add up exactly to the total. | They do, in the table's lines, and each is a multiple of the rounding unit. The total is the unrounded one rounded once, and no year is moved by a whole unit. | Which years get the remainder, and the † on them. |
+| Saved work comes back. | Saving it as JSON and opening it again gives the same records, decisions, step, rounding and reserve. A new paste opens with the records that the preview read. | That every change is saved, which is checked after each event in every page test. The browser's storage, other tabs, and converting older saves. |
 
 These are proved too:
 
+- The steps are each factor, then each missing cell exactly once, and last the reserve. A cell is filled just when its step has been reached.
 - Each projected figure is the one before it times the factor between them, to six more decimal places than the records have.
-- The past years' parts in a cell add up to its projected growth. How that's shared among them is only tested, and so are their parts in the whole reserve.
-- A year or the total counts as "no change" only if its unrounded reserve is its starting one, and any move in the rounded reserve of such a line counts as "rounding only". Every other line has a plain amount, or is "too small to show". The yearly changes add up exactly to the total change. Working out the starting reserve is only tested.
-- The effects under "What changed" add up to the whole change. The starting figure and each effect's size are only tested.
+- A projection is called too large only if one of its figures would pass 15 digits. That can't happen if the latest records have at most 11 digits, counting decimal places, and no run of factors multiplies to more than 10,000.
+- The past years' parts in a cell add up to its projected growth, and a year has a part only if it's included in a factor that led there. How the growth is shared among them is only tested, and so are their parts in the whole reserve.
+- The starting reserve has every year included, and no growth where the records give no factor. No decision can move it.
+- A year or the total counts as "no change" only if its unrounded reserve is its starting one, and any move in the rounded reserve of such a line counts as "rounding only". Every other line has a plain amount, or is "too small to show". The yearly changes add up exactly to the total change.
+- "What changed" begins at the starting reserve, and lists every decision, with the exclusions last and in your order. Each effect is the reserve with that decision and those above it, less the reserve with just those above it. They add up to the whole change.
 
-The proofs are about calculations that finish, and none covers what's drawn, saved or downloaded. Page tests read those back and compare them with answers worked out separately. Other tests compare the reserve with a plain model on generated triangles, and with the published 18,680,856 for Taylor and Ashe's triangle. Generated pastes check that no title or row of ages reaches the triangle. Of the printed page, only the Change column and its table's fit are tested.
+Three things are checked as the page runs: that it switches only a year that was observed at both ages, that it chooses a value only for a factor that exists, and that no sum overflows.
+
+The proofs are about calculations that finish. None covers which calculation a button calls, or what's drawn, printed or downloaded. Those are tested:
+
+- Page tests read the figures back, and compare them with answers worked out separately, and with the published 18,680,856 for Taylor and Ashe's triangle.
+- Generated visits, with exclusions, choices and reloads, are compared with a plain model for their reserves, effects and past years' parts.
+- Generated pastes, written in eight ways, must give exactly their payments. Others check that no title or row of ages reaches the triangle.
+- With print styles, each year's name stays beside its row after scrolling, and the triangle and the reserve table fit across a Letter sheet on its side, up to 60 ages of 15 digits. Breaks between sheets aren't tested, and have only been looked at in Chromium's PDFs.
+
+To run it all:
 
     stet prove --thorough && stet test --thorough --scripts
 
@@ -40,6 +53,8 @@ A paste can't always settle its own layout, so check the preview.
 
 - Each line at the top with just one filled cell, which isn't an amount, is a title. Titles are left out of the table, and the preview quotes them.
 - The first row after any titles is the ages if its first cell is "Year", "Claim year", "Accident year", "Report year" or "Policy year", whatever its capitals and whatever the ages. Otherwise it's guessed to be the ages if it has no amounts, or if its numbers count up evenly, from at most 24 and by at most 12. "First row is ages" overrides either, and means that row.
+- Commas may have a space after them, as in 2024, 100, 200. A list such as 2024, 1,200, 3,400 is refused.
+- Years that are formatted like amounts, as 2,021 or 2021.0, are guessed to be claim years if they run one by one.
 - If more than half the rows are named by a four-digit year, the preview warns of each row that isn't, saying that it's being counted as a claim year. The triangle can still be used.
 
 These rules have limits:
@@ -47,6 +62,8 @@ These rules have limits:
 - A line with two filled cells isn't a title, and nor is a bare number such as 2026, or any line below those. Where spaces separate the cells, each word of a title counts as a cell, and where commas do, an unquoted comma splits it. Remove such a line.
 - A first claim year that has no payments, and a name such as "AY26", is taken for a title.
 - Ages such as 6, 12, 24 after any other first cell, such as "Origin", are counted as payments until you tick "First row is ages". Only one row can be the ages.
+- Two-digit years are counted as payments unless they count up from at most 24. Tick "First column is claim years".
+- 1.500 is read as one and a half, unless other amounts need a decimal comma or you tick "Written as 1.234,56". Where bare commas or spaces separate the cells, one inside an unquoted amount splits it in two.
 - There's no warning of a stray row among names such as "2024/25", or of one whose first cell is four digits.
 
 ## Decisions where the brief is silent
@@ -61,12 +78,13 @@ These rules have limits:
 - Rounding is by largest remainder, and † marks a year that it rounded the other way.
 - The Change column is the rounded reserve less the rounded starting one, and appears whenever any year's unrounded reserve differs from its starting one. A line says "rounding only" if just the rounded reserve moved, "too small to show" if just the unrounded one did, and "no change" if neither did. So do the total, "What changed" and "Reserve if switched". If both moved, the amount is plain, though it includes any rounding. Unrounded means to six more decimal places than the records have.
 - The printed page and the download say the same. The download has the words in a column of their own, so that the amounts stay numbers.
+- A wide triangle shrinks to fit the paper. Past about 20 ages it's too small to read there, and the download serves better.
 - It takes up to 60 years, 60 ages and 15 digits. A projection that would pass 15 digits stops with a message.
 - Your work is saved in the browser, and all its tabs show the same work.
 - Work that an older version saved with a title is read by today's rules, and each exclusion stays with its year. If the ages under its title don't fit the table, they stay a claim year until you correct the paste.
 
 ## The code
 
-It's all in site/src. The rules have no vars or views, and read best in this order: `triangle`, `factors`, `projection`, `analysis`, `walk`, `rounding`, `difference`, `reserve`, `statement`, `drivers` and `changes`. `layout`, `money` and `reading` take in pasted text. `board` holds the page's state, and `app` puts the views together.
+It's all in site/src. The rules have no vars or views, and read best in this order: `triangle`, `factors`, `projection`, `analysis`, `walk`, `rounding`, `difference`, `reserve`, `statement`, `drivers` and `changes`. `layout`, `money` and `reading` take in pasted text, with lemmas in `money_proofs`, and `session` saves and reopens work. `board` holds the page's state, and `app` puts the views together.
 
 The page uses Stet's look, data tables, dialog, menus, toasts, tooltips, shortcuts and icons. It leaves out the data table's `grid`, since records mustn't be edited and the arrow keys move through the steps. This copy of Stet has no charts, so those are drawn here.
