@@ -66,3 +66,19 @@ test "an older save that counted its ages as a claim year opens mended" {
   expect tab.texts(css(".reserve")) == ["0", "30", "276", "306"]
   expect tab.texts(css(".decision b")) == ["Left 2024 out of age 12 to 24"]
 }
+
+test "Undo doesn't erase a triangle that another tab has opened since" {
+  (tab, other) = (open_tab("/"), open_tab("/"))
+  tab.click("Growth from age 3 to 4")
+  tab.click("Include 2021")
+  tab.click("Examples")
+  tab.click("A small mutual with patchy records")
+  other.paste(css("#explainer"), "2025,10,30\n2026,12")
+  other.type("Name", "Valley Surgeons")
+  other.click("Use this triangle")
+  tab.click("Undo")
+  expect tab.is_visible("Closed “Valley Surgeons”.")
+  tab.click("Undo")
+  other.reload()
+  expect other.texts(css("td.recorded")) == ["10", "30", "12"]
+}
