@@ -1,4 +1,4 @@
-import test_tabs { css, open_tab, wait }
+import test_tabs { BrowserTab, css, open_tab, wait }
 
 with test_tabs
 
@@ -68,6 +68,7 @@ test "an older save that counted its ages as a claim year opens mended" {
 }
 
 test "Undo doesn't erase a triangle that another tab has opened since" {
+  set_time_limit(120s)
   (tab, other) = (open_tab("/"), open_tab("/"))
   tab.click("Growth from age 3 to 4")
   tab.click("Include 2021")
@@ -81,4 +82,49 @@ test "Undo doesn't erase a triangle that another tab has opened since" {
   tab.click("Undo")
   other.reload()
   expect other.texts(css("td.recorded")) == ["10", "30", "12"]
+}
+
+type Act = paste(u8) | example | decide | undo
+
+fn perform(tab: BrowserTab, act: Act) {
+  match act {
+    :paste(latest) => {
+      tab.paste(css("#explainer"), "2019,10,30\n2020,10,20\n2021,{latest}")
+      tab.click("Use this triangle")
+    }
+    :example => {
+      tab.click("Examples")
+      tab.click("Harbor Physicians Mutual")
+    }
+    :decide => {
+      tab.click("Growth from age 1 to 2")
+      tab.click("Include 2019")
+    }
+
+    // F8 goes to the newest notice's button.
+    :undo => {
+      tab.press("f8")
+      tab.press("enter")
+    }
+  }
+}
+
+fn work_in(tab: BrowserTab) -> List<Text> {
+  tab.texts(css(".records h2, #triangle td, .progress span"))
+}
+
+test "whatever closes a member's work offers all of it back, whichever tab it was done in" {
+  set_time_limit(240s)
+  (tab, other) = (open_tab("/"), open_tab("/"))
+  perform(tab, :paste(1))
+  perform(tab, :paste(2))
+  perform(if each(false, true) { other } else { tab }, each(Act.decide, :paste(3)))
+
+  before = work_in(other)
+  for closer in [Act.undo, :paste(4), :example] {
+    perform(tab, closer)
+    expect work_in(tab) != before
+    perform(tab, :undo)
+    expect work_in(tab) == before and work_in(other) == before
+  }
 }
