@@ -53,10 +53,19 @@ fn follow_other_tab() {
   @session = resume(@store.value)
 }
 
-fn switch_to(take other: Session) {
-  @is_playing = false
-  @session = other
-  save()
+// Undo closes whatever has been done since, here or in another tab, so it can be undone in turn.
+action switch_to(other: Session) {
+  overlap if running
+
+  var wanted = other
+  loop {
+    @is_playing = false
+    closed = replace(edit @session, wanted)
+    save()
+    if not closed.has_work() { break }
+    if not await toasts.show_with_button("Closed “{closed.source.title}”.", "Undo") { break }
+    wanted = closed
+  }
 }
 
 // Whatever the member does stops the playing, so that the page holds still for them.
@@ -66,15 +75,8 @@ fn change(make_change: fn(edit Walk)) {
   save()
 }
 
-pub action open(from: Source) {
-  overlap if running
-
-  previous = copy @session
+pub fn open(from: Source) {
   switch_to(Saved(from).resume() else panic("a source is checked before it's opened"))
-  if not previous.has_work() { return }
-  if await toasts.show_with_button("Closed “{previous.source.title}”.", "Undo") {
-    switch_to(previous)
-  }
 }
 
 pub fn next() { change(it => it.look_at(it.position + 1)) }
