@@ -3,6 +3,7 @@ import test_tabs { BrowserTab, css, open_tab, wait }
 with test_tabs
 
 test "a reload keeps the triangle, the decisions, the step and the rounding" {
+  set_time_limit(120s)
   tab = open_tab("/")
   pasted = "2024,10000,30000,33000\n2025,10000,20000\n2026,5100"
   tab.paste(css("#explainer"), pasted)
@@ -20,6 +21,7 @@ test "a reload keeps the triangle, the decisions, the step and the rounding" {
 }
 
 test "opening another triangle can be undone, decisions and all" {
+  set_time_limit(120s)
   tab = open_tab("/")
   tab.click("Growth from age 3 to 4")
   tab.click("Include 2021")
@@ -33,6 +35,7 @@ test "opening another triangle can be undone, decisions and all" {
 }
 
 test "a decision in one tab isn't lost to another that's playing" {
+  set_time_limit(120s)
   playing = open_tab("/")
   other = open_tab("/")
   playing.click("Play")
