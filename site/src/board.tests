@@ -49,11 +49,12 @@ test "a decision in one tab isn't lost to another that's playing" {
   expect other.texts(css("#tally")) == ["$15,751,077"]
 }
 
-test "saved text that's damaged gives the first example" {
+test "saved text that's damaged gives the first example, and says why" {
   tab = open_tab("/")
   tab.store(:local, "claims-triangle", "\{oops")
   tab.reload()
   expect tab.is_visible("Harbor Physicians Mutual")
+  expect tab.has_text(css(".alert"), "Your saved work is damaged")
 }
 
 test "an older save that counted its ages as a claim year opens mended" {
@@ -130,4 +131,26 @@ test "whatever closes a member's work offers all of it back, whichever tab it wa
     perform(tab, :undo)
     expect work_in(tab) == before and work_in(other) == before
   }
+}
+
+test "a save that today's rules refuse isn't erased by the next click" {
+  set_time_limit(120s)
+  older = [
+    `{"source":{"title":"Valley Surgeons","note":"","text":"AY21, 3,000, 4,500\nAY22, 3,200",`,
+    `"layout":{"has_header":false,"has_years":true,"has_decimal_comma":false}},`,
+    `"choices":{"exclusions":[],"assumed":[]},"position":0,"reached":0,"unit":1,"knows_titles":true}`,
+  ]
+  tab = open_tab("/")
+  tab.store(:local, "claims-triangle", older.join(""))
+  tab.reload()
+  tab.click("Next")
+  tab.reload()
+  expect tab.has_text(css(".alert"), "“Valley Surgeons” can no longer be read")
+  tab.click("Correct “Valley Surgeons”")
+  expect tab.value(css("#payments")) == "AY21, 3,000, 4,500\nAY22, 3,200"
+  expect tab.value("Name") == "Valley Surgeons"
+  tab.click("Cancel")
+  tab.click("Discard “Valley Surgeons”")
+  tab.reload()
+  expect tab.count(css(".alert")) == 0
 }
