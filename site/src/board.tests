@@ -1,3 +1,4 @@
+import json
 import test_tabs { BrowserTab, css, open_tab, wait }
 
 with test_tabs
@@ -153,4 +154,21 @@ test "a save that today's rules refuse isn't erased by the next click" {
   tab.click("Discard “Valley Surgeons”")
   tab.reload()
   expect tab.count(css(".alert")) == 0
+}
+
+test "whatever text was saved, the member can still get at it after going on" {
+  set_time_limit(120s)
+  text = "Paid\nYear\t1\t2\n2025\t{each("100\t300", "", "1\t2\t3")}\n2026\t120"
+  saved = Saved {
+    source: Source { ..sources.examples[0], title: "Mine", text },
+    knows_titles: each(false, true),
+  }
+
+  tab = open_tab("/")
+  tab.store(:local, "claims-triangle", json.encode(saved))
+  tab.reload()
+  tab.click("Next")
+  tab.reload()
+  tab.click(if tab.is_visible("Correct “Mine”") { "Correct “Mine”" } else { "Paste your triangle" })
+  expect tab.value(css("#payments")) == text
 }
