@@ -30,6 +30,7 @@ view Page() {
         </button>
       </div>
     </header>
+    <UnopenedWork/>
     <Player/>
     // Views hold positions in the triangle, so they start over when another is opened.
     <Workspace key={board.source}/>
@@ -53,6 +54,23 @@ view ExampleMenu() {
       <menus.MenuItem on.click={board.open(example)}>{example.title}</menus.MenuItem>
     }
   </menus.Menu>
+}
+
+view UnopenedWork() {
+  if board.is_save_damaged {
+    <p class="alert warning screen-only">"Your saved work is damaged, so an example is open."</p>
+  }
+  for at, paste in board.refused_pastes key at {
+    <div class="alert warning row screen-only">
+      <p>
+        "Your saved triangle “{paste.title}” can no longer be read. Its text is kept until you discard it."
+      </p>
+      <button aria-label="Correct “{paste.title}”" on.click={paste_dialog.correct(paste)}>
+        "Correct"
+      </button>
+      <button aria-label="Discard “{paste.title}”" on.click={board.discard(paste)}>"Discard"</button>
+    </div>
+  }
 }
 
 view Workspace() {

@@ -1,4 +1,5 @@
 // The page's state: the triangle that's open, and how far the member has walked through it.
+import json { Json }
 import storage
 import widgets/toasts
 import ./choices { Assumed, Exclusion }
@@ -13,12 +14,22 @@ const first_visit = Saved(sources.examples[0])
 
 live store = storage.slot("claims-triangle", first_visit, on.outside_change: follow_other_tab())
 
+// Pastes that an older version saved and today's rules refuse. They're kept apart from the open
+// work, so that saving that can't erase them.
+data Shelf { pastes: List<Source> = [] }
+Shelf is Json
+
+live shelf = storage.slot("claims-triangle-refused", Shelf {})
+
 var session = resume(@store.value)
 pub var is_playing = false
 
 // After every event, a reload would give just what's open. So no handler can leave work unsaved,
 // or put in records that weren't pasted.
 tested claim resume(@store.value) == @session
+
+pub live refused_pastes = @shelf.value.pastes
+pub live is_save_damaged = @store.is_unreadable
 
 pub live source = @session.source
 pub live style = @session.money
@@ -47,6 +58,19 @@ fn resume(saved: Saved) -> Session {
 }
 
 fn save() { @store.set(@session.saved()) }
+
+task shelve_refused_paste {
+  restart on @store.value.source
+
+  if @store.value.resume() is not none { return }
+  refused = copy @store.value.source
+  @shelf.change(it => if not it.pastes.has(refused) { it.pastes.push(refused) })
+  if not @shelf.has_failed { save() }
+}
+
+pub fn discard(refused: Source) {
+  @shelf.change(it => it.pastes.retain(other => other != refused))
+}
 
 fn follow_other_tab() {
   @is_playing = false

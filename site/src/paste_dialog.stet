@@ -27,10 +27,12 @@ fn judge(pasted: Str, chosen: Layout) -> Verdict {
 
 // It starts from the member's own triangle if that's the one open, so that they can correct it.
 pub fn open() {
-  if @text.is_blank() and not board.source.is_example() {
-    (@title, @text, @corrected) = (board.source.title, board.source.text, board.source.layout)
-  }
+  if @text.is_blank() and not board.source.is_example() { correct(board.source) }
+  @is_open = true
+}
 
+pub fn correct(source: Source) {
+  (@title, @text, @corrected) = (source.title, source.text, source.layout)
   @is_open = true
 }
 
