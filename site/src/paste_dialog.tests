@@ -155,3 +155,16 @@ test "a row that isn't named by a year is warned of, and can still be used" {
   tab.click("Finish")
   expect tab.texts(css("#tally")) == ["240"]
 }
+
+test "the dialog doesn't bring back a payment that another tab has corrected" {
+  set_time_limit(120s)
+  (tab, other) = (open_tab("/"), open_tab("/"))
+  tab.paste(css("#explainer"), "2025,100,200\n2026,120")
+  tab.click("Use this triangle")
+  other.paste(css("#explainer"), "2025,100,250\n2026,120")
+  other.click("Use this triangle")
+  tab.click("Paste your triangle")
+  tab.type("Name", "Valley Surgeons")
+  tab.click("Use this triangle")
+  expect tab.texts(css("td.recorded")) == ["100", "250", "120"]
+}
