@@ -168,3 +168,25 @@ test "the dialog doesn't bring back a payment that another tab has corrected" {
   tab.click("Use this triangle")
   expect tab.texts(css("td.recorded")) == ["100", "250", "120"]
 }
+
+test "unless it holds an unused draft, the dialog shows the triangle that's open" {
+  set_time_limit(120s)
+  (tab, other) = (open_tab("/"), open_tab("/"))
+  for (pasted_in, latest) in [(tab, 1), (tab, 2), (other, 3)] {
+    pasted_in.paste(css("#explainer"), "2025,100,200\n2026,{latest}")
+    pasted_in.click("Use this triangle")
+    if latest == 2 { tab.click("Undo") }
+
+    for viewer in [tab, other] {
+      records = viewer.texts(css("td.recorded"))
+      viewer.click("Paste your triangle")
+      expect viewer.texts(css(".preview .amount")) == records
+      viewer.click("Cancel")
+    }
+  }
+
+  tab.paste(css("#explainer"), "2025,7,8\n2026,9")
+  tab.click("Cancel")
+  tab.click("Paste your triangle")
+  expect tab.texts(css(".preview .amount")) == ["7", "8", "9"]
+}
