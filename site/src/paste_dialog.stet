@@ -17,8 +17,17 @@ var text = ""
 // The member's correction of the guess, which lasts until the next paste.
 var corrected: Layout? = none
 
+// The draft as it was last filled in or used. While it's still that, it has nothing to lose.
+var settled: Source? = none
+
 live how = @corrected else layout.guess(layout.split_cells(@text).rows)
 live verdict = judge(@text, @how)
+
+live draft = Source {
+  title: if @title.is_blank() { "Your triangle" } else { @title.trim() },
+  text: @text,
+  layout: @how,
+}
 
 fn judge(pasted: Str, chosen: Layout) -> Verdict {
   if pasted.is_blank() { return :blank }
@@ -27,12 +36,14 @@ fn judge(pasted: Str, chosen: Layout) -> Verdict {
 
 // It starts from the member's own triangle if that's the one open, so that they can correct it.
 pub fn open() {
-  if @text.is_blank() and not board.source.is_example() { correct(board.source) }
+  has_draft = not @text.is_blank() and @draft != @settled
+  if not has_draft and not board.source.is_example() { correct(board.source) }
   @is_open = true
 }
 
 pub fn correct(source: Source) {
   (@title, @text, @corrected) = (source.title, source.text, source.layout)
+  @settled = source
   @is_open = true
 }
 
@@ -43,8 +54,8 @@ pub fn open_with(pasted: Str) {
 
 fn submit() {
   if @verdict is not :readable(_) { return }
-  name = if @title.is_blank() { "Your triangle" } else { @title.trim() }
-  board.open(Source { title: name, text: @text, layout: @how })
+  board.open(@draft)
+  @settled = @draft
   @is_open = false
 }
 
