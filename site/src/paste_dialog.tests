@@ -190,3 +190,14 @@ test "unless it holds an unused draft, the dialog shows the triangle that's open
   tab.click("Paste your triangle")
   expect tab.texts(css(".preview .amount")) == ["7", "8", "9"]
 }
+
+test "pasting in one more year doesn't turn 1.500 back into one and a half" {
+  set_time_limit(120s)
+  tab = open_tab("/")
+  tab.paste(css("#explainer"), "2025\t1.500\t2.500\n2026\t1.600")
+  tab.click("Written as 1.234,56")
+  tab.click("Use this triangle")
+  tab.click("Paste your triangle")
+  tab.paste(css("#payments"), "\n2027\t1.800")
+  expect tab.texts(css(".preview .amount")) == ["1,500", "2,500", "1,600", "1,800"]
+}
