@@ -201,3 +201,41 @@ test "pasting in one more year doesn't turn 1.500 back into one and a half" {
   tab.paste(css("#payments"), "\n2027\t1.800")
   expect tab.texts(css(".preview .amount")) == ["1,500", "2,500", "1,600", "1,800"]
 }
+
+const ticks: List<Text> = [
+  "First row is ages",
+  "First column is claim years",
+  "Written as 1.234,56",
+]
+
+test "a tick lasts through every edit, until the whole text is pasted over" {
+  set_time_limit(120s)
+  tick = ticks[each(0..ticks.size)]
+  rows = "1990\t3.125\t4.125\t5.125\n2000\t€3.375\t4.375\n2010\t3.625"
+  tab = open_tab("/")
+  tab.paste(css("#explainer"), rows)
+  guessed = ticks.map(it => tab.is_checked(it))
+  tab.click(tick)
+  chosen = ticks.map(it => tab.is_checked(it))
+  tab.click("Use this triangle")
+  tab.reload()
+  tab.click("Paste your triangle")
+  tab.type(css("#payments"), "{rows}\n2020")
+  tab.paste(css("#payments"), "\t3.875")
+  expect ticks.map(it => tab.is_checked(it)) == chosen
+
+  tab.press_in(css("#payments"), "ctrl+a")
+  tab.paste(css("#payments"), rows)
+  expect tab.value(css("#payments")) == rows and ticks.map(it => tab.is_checked(it)) == guessed
+}
+
+test "what the member hasn't ticked is guessed again after an edit" {
+  set_time_limit(120s)
+  tab = open_tab("/")
+  tab.paste(css("#explainer"), "2025\t1.500\t2.500\n2026\t1.600")
+  tab.click("Written as 1.234,56")
+  tab.click("Use this triangle")
+  tab.click("Paste your triangle")
+  tab.type(css("#payments"), "Year\t6\t12\n2025\t1.500\t2.500\n2026\t1.600")
+  expect tab.texts(css(".preview .amount")) == ["1,500", "2,500", "1,600"]
+}
