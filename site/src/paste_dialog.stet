@@ -14,13 +14,21 @@ pub var is_open = false
 var title = ""
 var text = ""
 
-// The member's correction of the guess, which lasts until the next paste.
-var corrected: Layout? = none
+// The member's corrections of the guess, which last until the whole text is pasted over.
+data Ticks { has_header: Bool? = none, has_years: Bool? = none, has_decimal_comma: Bool? = none }
+var ticked = Ticks {}
 
 // The draft as it was last filled in or used. While it's still that, it has nothing to lose.
 var settled: Source? = none
 
-live how = @corrected else layout.guess(layout.split_cells(@text).rows)
+live guessed = layout.guess(layout.split_cells(@text).rows)
+
+live how = Layout {
+  has_header: @ticked.has_header else @guessed.has_header,
+  has_years: @ticked.has_years else @guessed.has_years,
+  has_decimal_comma: @ticked.has_decimal_comma else @guessed.has_decimal_comma,
+}
+
 live verdict = judge(@text, @how)
 
 live draft = Source {
@@ -42,14 +50,30 @@ pub fn open() {
 }
 
 pub fn correct(source: Source) {
-  (@title, @text, @corrected) = (source.title, source.text, source.layout)
+  (@title, @text) = (source.title, source.text)
+  @ticked = Ticks {
+    has_header: correction(source.layout.has_header, @guessed.has_header),
+    has_years: correction(source.layout.has_years, @guessed.has_years),
+    has_decimal_comma: correction(source.layout.has_decimal_comma, @guessed.has_decimal_comma),
+  }
+
   @settled = source
   @is_open = true
 }
 
+fn correction(chosen: Bool, guess: Bool) -> Bool? {
+  if chosen == guess { none } else { chosen }
+}
+
 pub fn open_with(pasted: Str) {
-  (@title, @text, @corrected) = ("", pasted, none)
+  (@title, @text, @ticked) = ("", pasted, Ticks {})
   @is_open = true
+}
+
+// The selection counts in the field's own text, whose line endings may differ from the draft's.
+fn forget_ticks_if_replaced(shown: Str, selection: (Int, Int)?) {
+  (from, to) = selection else return
+  if shown[..from].is_blank() and shown[to..].is_blank() { @ticked = Ticks {} }
 }
 
 fn submit() {
@@ -72,7 +96,7 @@ pub view PasteDialog() {
           spellcheck="false"
           placeholder="Year\t1\t2\t3\n2024\t120\t410\t690\n2025\t135\t455\n2026\t150"
           value={edit @text}
-          on.paste={@corrected = none}
+          on.paste={forget_ticks_if_replaced(value, event.selection)}
         ></textarea>
         <small>
           "Copy them from a spreadsheet, with a row for each claim year and a column for each age. They stay in this browser."
@@ -96,26 +120,18 @@ pub view PasteDialog() {
 view LayoutChoices() {
   <div class="row">
     <label>
-      <input
-        type="checkbox"
-        checked={@how.has_header}
-        on.change={@corrected = Layout { ..@how, has_header: checked }}
-      />
+      <input type="checkbox" checked={@how.has_header} on.change={@ticked.has_header = checked}/>
       "First row is ages"
     </label>
     <label>
-      <input
-        type="checkbox"
-        checked={@how.has_years}
-        on.change={@corrected = Layout { ..@how, has_years: checked }}
-      />
+      <input type="checkbox" checked={@how.has_years} on.change={@ticked.has_years = checked}/>
       "First column is claim years"
     </label>
     <label>
       <input
         type="checkbox"
         checked={@how.has_decimal_comma}
-        on.change={@corrected = Layout { ..@how, has_decimal_comma: checked }}
+        on.change={@ticked.has_decimal_comma = checked}
       />
       "Written as 1.234,56"
     </label>

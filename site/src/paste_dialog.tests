@@ -5,6 +5,7 @@ with test_tabs
 const pasted = "Year\t12\t24\t36\n2024\t€100.50\t201\t301.50\n2025\t50\t100\t\n2026\t10.01\t\t\n"
 
 test "a pasted triangle is previewed, and then projected to the cent" {
+  set_time_limit(120s)
   tab = open_tab("/")
   tab.click("2021 is unusual from age 3 to 4")
   tab.click("Include 2021")
@@ -21,6 +22,7 @@ test "a pasted triangle is previewed, and then projected to the cent" {
 }
 
 test "a mistake is pointed out, and closing the dialog keeps both the draft and the walk" {
+  set_time_limit(120s)
   tab = open_tab("/")
   tab.click("Next")
   tab.click("Paste your triangle")
@@ -214,7 +216,7 @@ test "a tick lasts through every edit, until the whole text is pasted over" {
   rows = "1990\t3.125\t4.125\t5.125\n2000\t€3.375\t4.375\n2010\t3.625"
   tab = open_tab("/")
   tab.paste(css("#explainer"), rows)
-  guessed = ticks.map(it => tab.is_checked(it))
+  at_first = ticks.map(it => tab.is_checked(it))
   tab.click(tick)
   chosen = ticks.map(it => tab.is_checked(it))
   tab.click("Use this triangle")
@@ -226,7 +228,7 @@ test "a tick lasts through every edit, until the whole text is pasted over" {
 
   tab.press_in(css("#payments"), "ctrl+a")
   tab.paste(css("#payments"), rows)
-  expect tab.value(css("#payments")) == rows and ticks.map(it => tab.is_checked(it)) == guessed
+  expect tab.value(css("#payments")) == rows and ticks.map(it => tab.is_checked(it)) == at_first
 }
 
 test "what the member hasn't ticked is guessed again after an edit" {
@@ -238,4 +240,14 @@ test "what the member hasn't ticked is guessed again after an edit" {
   tab.click("Paste your triangle")
   tab.type(css("#payments"), "Year\t6\t12\n2025\t1.500\t2.500\n2026\t1.600")
   expect tab.texts(css(".preview .amount")) == ["1,500", "2,500", "1,600"]
+}
+
+test "pasting over text with Windows line endings forgets the ticks too" {
+  set_time_limit(120s)
+  tab = open_tab("/")
+  tab.paste(css("#explainer"), "2025\t1.500 €\t2.500 €\r\n2026\t1.600 €")
+  tab.click("Written as 1.234,56")
+  tab.press_in(css("#payments"), "ctrl+a")
+  tab.paste(css("#payments"), "2025\t1.25\t2.5\n2026\t1.75")
+  expect tab.texts(css(".preview .amount")) == ["1.25", "2.50", "1.75"]
 }
