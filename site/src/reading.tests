@@ -180,3 +180,13 @@ test "no text makes the reader panic" (picks: List<u8>, how: Layout) {
   _ = refusal(text)
   _ = read(text, how) catch _ { return }
 }
+
+test "a space that's missing or misplaced in a typed list doesn't make a decimal" {
+  doubtful = each(
+    "2021, 3000, 4500, 5000\n2022, 3200,4700\n2023, 3300",
+    "2021,  900, 9000,12000\n2022,  800, 8000\n2023,  700",
+    "2021 ,300 ,450\n2022 ,320",
+    "Year, 1, 2\n2021, 3000,4500\n2022, 3200",
+  )
+  expect refusal(doubtful).contains("Check the commas")
+}
