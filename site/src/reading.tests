@@ -190,3 +190,25 @@ test "a space that's missing or misplaced in a typed list doesn't make a decimal
   )
   expect refusal(doubtful).contains("Check the commas")
 }
+
+type Spaces = Int where 0 <= it <= 2
+data TypedCell { before: Spaces, after: Spaces, paid: u16 }
+type TypedCells = List<TypedCell> where 2 <= it.size <= 4
+
+test "however each comma is spaced, a list is read exactly or refused" (cells: TypedCells) {
+  var text: Text = each("", "Year, 1, 2, 3, 4"[..4 + 3 * cells.size])
+  for year in 0..cells.size {
+    text.add("\n{2021 + year}")
+    for cell in cells[year..] {
+      text.add("{" ".repeat(cell.before)},{" ".repeat(cell.after)}{cell.paid}")
+    }
+  }
+
+  reading = paste(text) catch _ {
+    expect cells.any(cell => cell.before > 0 or cell.after != cells[0].after)
+    return
+  }
+
+  payments = List.filled_by(cells.size, year => cells[year..].map(cell => Int(cell.paid)))
+  expect reading.triangle == triangle_of(payments) and reading.money == Money {}
+}
