@@ -161,9 +161,6 @@ fn counts_up(cells: [Text]) -> Bool {
   steps.all(step => step == steps[0] and 1 <= step <= 12)
 }
 
-// A comma that ends a cell is a stray separator, and no sign of a decimal comma.
 fn readable_count(rows: [List<Text>], has_decimal_comma: Bool) -> Int {
-  rows.sum(row => row.count(cell => {
-    not cell.ends_with(",") and money.read_numeral(cell, has_decimal_comma) is not none
-  }))
+  rows.sum(row => row.count(cell => money.read_numeral(cell, has_decimal_comma) is not none))
 }

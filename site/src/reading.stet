@@ -58,6 +58,7 @@ pub fn read(text: Str, how: Layout) -> Reading {
     fail problem("This page takes up to {max_span} claim years.")
   }
 
+  check_commas(cells)
   rows = List.filled_by(body.size, i => read_row(body[i], i, how))
   check_names(rows)
   style = money_of(rows)
@@ -111,6 +112,16 @@ fn read_cell(cell: Str, year: Str, how: Layout) -> Numeral? {
   }
 
   fail problem("{quoted} isn't an amount.")
+}
+
+// A comma at a cell's edge was meant to separate it, so those inside the cells can't be trusted.
+fn check_commas(rows: [List<Text>]) {
+  for row in rows {
+    stray = row.first_where(cell => cell.starts_with(",") or cell.ends_with(",")) else continue
+    fail problem(
+      "“{stray.first_bytes(40)}” isn't an amount or a name. Check the commas: each needs a space after it, and none can be inside an amount."
+    )
+  }
 }
 
 fn check_names(rows: [Row]) {
