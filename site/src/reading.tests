@@ -212,3 +212,21 @@ test "however each comma is spaced, a list is read exactly or refused" (cells: T
   payments = List.filled_by(cells.size, year => cells[year..].map(cell => Int(cell.paid)))
   expect reading.triangle == triangle_of(payments) and reading.money == Money {}
 }
+
+test "thousands aren't taken for decimals without a warning" {
+  (text, warning) = each(
+    (
+      "2021\t212,400\t781,900\n2022\t238,10",
+      "“212,400” is being read as 212.4. If it means 212,400, untick “Written as 1.234,56”, or correct it.",
+    ),
+    (
+      "2021\t212,400\t781,900\n2022\t238.100",
+      "“238.100” is being read as 238.1. If it means 238,100, tick “Written as 1.234,56”, or correct it.",
+    ),
+    (
+      "2021\t€1.500\t€2.000\n2022\t€1.600",
+      "“€1.500” is being read as 1.5. If it means 1,500, tick “Written as 1.234,56”, or correct it.",
+    ),
+  )
+  expect paste(text).warnings == [warning]
+}
