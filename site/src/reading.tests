@@ -230,3 +230,25 @@ test "thousands aren't taken for decimals without a warning" {
   )
   expect paste(text).warnings == [warning]
 }
+
+type Thousands = Int where 1000 <= it <= 9_999_999
+
+test "whole amounts, even with one slip, are read exactly, warned of or refused" (
+  paid: (Thousands, Thousands),
+) {
+  (mark, other_mark) = each((",", "."), (".", ","))
+  (low, high) = (min(paid.0, paid.1), max(paid.0, paid.1))
+  [first, second] = [low, high].map(it => it.with_commas().replace(",", mark)) else return
+  slipped = each(first, first.replace(mark, other_mark), first[..first.size - 1])
+  reading = paste("2021\t{first}\t{second}\n2022\t{slipped}") catch _ {
+    expect slipped != first
+    return
+  }
+
+  is_exact =
+    reading.money.places == 0 and reading.triangle == triangle_of([[Int(low), high], [low]])
+  expect is_exact or reading.warnings.any(warning => warning.contains("is being read as"))
+
+  // The commonest way to write amounts is never questioned.
+  if mark == "," and slipped == first { expect is_exact and reading.warnings.is_empty() }
+}
