@@ -70,7 +70,7 @@ pub fn read(text: Str, how: Layout) -> Reading {
     triangle: Triangle(ages, years),
     money: style,
     titles: sheet.titles,
-    warnings: warnings_about(years, body),
+    warnings: warnings_about(years, body, how),
   }
 }
 
@@ -210,8 +210,12 @@ fn check_headings(given: [Text], observed: Int) {
   }
 }
 
-fn warnings_about(years: [ClaimYear], body: [List<Text>]) -> List<Text> {
+fn warnings_about(years: [ClaimYear], body: [List<Text>], how: Layout) -> List<Text> {
   var warnings = odd_names(years).map(name => "“{name}” is being counted as a claim year.")
+  amounts = body.flat_map(row => row[if how.has_years { 1 } else { 0 }..])
+  doubts = amounts.filter_map(cell => doubt_about(cell, how.has_decimal_comma))
+  if doubts.first() is some(doubt) { warnings.push(doubt) }
+
   falling = years.filter(year => ever_falls(year)).map(year => year.name)
   if not falling.is_empty() {
     warnings.push(
@@ -224,6 +228,17 @@ fn warnings_about(years: [ClaimYear], body: [List<Text>]) -> List<Text> {
   }
 
   warnings
+}
+
+// A mark that's taken for the decimal one might separate thousands, as in 1.500.
+fn doubt_about(cell: Str, has_decimal_comma: Bool) -> Text? {
+  taken = try money.read_numeral(cell, has_decimal_comma)
+  other = try money.read_numeral(cell, not has_decimal_comma)
+  if other.whole.size <= taken.whole.size { return none }
+
+  small = if taken.fraction.is_empty() { taken.whole } else { "{taken.whole}.{taken.fraction}" }
+  verb = if has_decimal_comma { "untick" } else { "tick" }
+  "“{cell}” is being read as {small}. If it means {other.whole.with_commas()}, {verb} “Written as 1.234,56”, or correct it."
 }
 
 // Among four-digit years, a row with any other name may well be a heading.
