@@ -252,3 +252,8 @@ test "whole amounts, even with one slip, are read exactly, warned of or refused"
   // The commonest way to write amounts is never questioned.
   if mark == "," and slipped == first { expect is_exact and reading.warnings.is_empty() }
 }
+
+test "a row of ages among years such as 2024/25 is warned of" {
+  reading = paste("Origin\t6\t12\t24\n2023/24\t100\t200\t220\n2024/25\t100\t300\n2025/26\t120")
+  expect reading.warnings == ["“Origin” is being counted as a claim year."]
+}
