@@ -257,3 +257,18 @@ test "a row of ages among years such as 2024/25 is warned of" {
   reading = paste("Origin\t6\t12\t24\n2023/24\t100\t200\t220\n2024/25\t100\t300\n2025/26\t120")
   expect reading.warnings == ["“Origin” is being counted as a claim year."]
 }
+
+test "however the years are numbered, a row that's named by words alone is warned of" {
+  (before, after) =
+    each(("", ""), ("20", ""), ("AY", ""), ("Year ", ""), ("20", " Q1"), ("", "/26"))
+  stray = each("Origin", "Underwriting year", "Average")
+  var rows: List<Text> = [
+    "{before}23{after}\t100\t200\t220",
+    "{before}24{after}\t100\t300",
+    "{before}25{after}\t120",
+  ]
+  how = Layout { has_header: false, has_years: true, has_decimal_comma: false }
+  expect read(rows.join("\n"), how).warnings.is_empty()
+  rows.insert(each(0..4), "{stray}\t6\t12\t24")
+  expect read(rows.join("\n"), how).warnings == ["“{stray}” is being counted as a claim year."]
+}
