@@ -241,10 +241,14 @@ fn doubt_about(cell: Str, has_decimal_comma: Bool) -> Text? {
   "“{cell}” is being read as {small}. If it means {other.whole.with_commas()}, {verb} “Written as 1.234,56”, or correct it."
 }
 
-// Among four-digit years, a row with any other name may well be a heading.
+// A row may well be a heading if most are named by four-digit years and it isn't, or if most have
+// a number in their names and it hasn't.
 fn odd_names(years: [ClaimYear]) -> List<Text> {
-  odd = years.map(year => year.name).filter(name => name.size != 4 or name.parse_digits(10) is none)
-  if 2 * odd.size < years.size { odd } else { [] }
+  names = years.map(year => year.name)
+  not_years = names.filter(name => name.size != 4 or name.parse_digits(10) is none)
+  if 2 * not_years.size < names.size { return not_years }
+  unnumbered = names.filter(name => not has_digit(name))
+  if 2 * unnumbered.size < names.size { unnumbered } else { [] }
 }
 
 fn ever_falls(year: ClaimYear) -> Bool {
