@@ -272,3 +272,8 @@ test "however the years are numbered, a row that's named by words alone is warne
   rows.insert(each(0..4), "{stray}\t6\t12\t24")
   expect read(rows.join("\n"), how).warnings == ["“{stray}” is being counted as a claim year."]
 }
+
+test "two-digit years under the heading “Claim year” are claim years" {
+  reading = paste("Claim year\t12\t24\t36\n26\t120\n25\t100\t300\n24\t100\t200\t220")
+  expect reading.triangle.years.map(year => year.name) == ["26", "25", "24"]
+}
