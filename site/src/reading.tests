@@ -277,3 +277,17 @@ test "two-digit years under the heading “Claim year” are claim years" {
   reading = paste("Claim year\t12\t24\t36\n26\t120\n25\t100\t300\n24\t100\t200\t220")
   expect reading.triangle.years.map(year => year.name) == ["26", "25", "24"]
 }
+
+test "whatever numbers name the years, a heading that says so keeps them out of the payments" (
+  first: u16,
+  second: u16,
+) {
+  if first == second { return }
+  corner = each("Year", "CLAIM YEAR", "accident year", "Report year", "Policy year")
+  ages = each("12\t24", "First\tSecond")
+  reading = paste("{corner}\t{ages}\n{first}\t100\t200\n{second}\t120")
+  expect reading.triangle.years == [
+    ClaimYear { name: "{first}", earlier: [100], latest: 200 },
+    ClaimYear { name: "{second}", earlier: [], latest: 120 },
+  ]
+}
