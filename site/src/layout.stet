@@ -115,7 +115,8 @@ pub fn guess(rows: Cells) -> Layout {
   body = rows[if has_header { 1 } else { 0 }..]
   Layout {
     has_header,
-    has_years: look_like_years(body.map(row => row[0])),
+    has_years: (has_header and is_year_heading(rows[0][0]))
+      or look_like_years(body.map(row => row[0])),
     has_decimal_comma: readable_count(body, true) > readable_count(body, false),
   }
 }
