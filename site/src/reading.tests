@@ -291,3 +291,16 @@ test "whatever numbers name the years, a heading that says so keeps them out of 
     ClaimYear { name: "{second}", earlier: [], latest: 120 },
   ]
 }
+
+test "a blank in a report's columns doesn't move a record to another age without a warning" {
+  report = [
+    "Year    1    2    3    4",
+    "2021  100  200  300  330",
+    "2022       200  290",
+    "2023  100  210",
+    "2024  120",
+  ]
+  expect paste(report.join("\n")).warnings == [
+    "Spaces separate these cells, so an empty one can't be seen. If a year's earlier record is missing, put a dash there, or its later ones will be read at the wrong ages.",
+  ]
+}
