@@ -304,3 +304,23 @@ test "a blank in a report's columns doesn't move a record to another age without
     "Spaces separate these cells, so an empty one can't be seen. If a year's earlier record is missing, put a dash there, or its later ones will be read at the wrong ages.",
   ]
 }
+
+test "in any style, records after a blank keep their ages, or there's a warning" (
+  year: PastedYear,
+) {
+  style = Style.all[each(0..Style.all.size)]
+  rows: List<List<Int>> = [
+    [100_001, 123_456, 200_000, 300_000, 400_000],
+    year.earlier.map(paid => Int(paid else gap)) + [Int(year.latest)],
+  ]
+  var text = ""
+  for at, row in rows {
+    cells = row.map(paid => if paid == gap { "" } else { style.write(Cents.of(paid)) })
+    text.add("{2021 + at}{style.separator}{cells.join(style.separator)}\n")
+  }
+
+  reading = paste(text)
+  is_warned = reading.warnings.any(warning => warning.contains("wrong ages"))
+  expect reading.triangle == triangle_of(rows) or is_warned
+  expect style == :report or not is_warned
+}
