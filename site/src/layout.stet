@@ -8,13 +8,15 @@ pub data Layout { has_header: Bool, has_years: Bool, has_decimal_comma: Bool }
 pub type Cells = List<List<Text>>
 
 // The titles are kept apart from the table's rows, so that nothing can take one for a row.
-pub data Sheet { titles: List<Text>, rows: Cells }
+// If spaces separated the cells, any that were empty are gone.
+pub data Sheet { titles: List<Text>, rows: Cells, is_spaced: Bool = false }
 
 // Leaves out empty rows, the empty cells that end a row, and any empty columns left of the table.
 pub fn split_cells(text: Str) -> Sheet {
   lines = text.replace("\r\n", "\n").replace("\r", "\n")
-  rows = if separator_of(lines) is some(separator) {
-    lines.lines().map(line => split_line(line, separator))
+  separator = separator_of(lines)
+  rows = if separator is some(mark) {
+    lines.lines().map(line => split_line(line, mark))
   } else {
     lines.lines().map(line => split_words(line))
   }
@@ -25,6 +27,7 @@ pub fn split_cells(text: Str) -> Sheet {
   Sheet {
     titles: filled[..top].filter_map(row => title_in(row)),
     rows: filled[top..].map(row => row[margin..].list()),
+    is_spaced: separator is none,
   }
 }
 

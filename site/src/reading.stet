@@ -70,7 +70,7 @@ pub fn read(text: Str, how: Layout) -> Reading {
     triangle: Triangle(ages, years),
     money: style,
     titles: sheet.titles,
-    warnings: warnings_about(years, body, how),
+    warnings: warnings_about(years, body, how, sheet.is_spaced),
   }
 }
 
@@ -210,7 +210,12 @@ fn check_headings(given: [Text], observed: Int) {
   }
 }
 
-fn warnings_about(years: [ClaimYear], body: [List<Text>], how: Layout) -> List<Text> {
+fn warnings_about(
+  years: [ClaimYear],
+  body: [List<Text>],
+  how: Layout,
+  is_spaced: Bool,
+) -> List<Text> {
   var warnings = odd_names(years).map(name => "“{name}” is being counted as a claim year.")
   amounts = body.flat_map(row => row[if how.has_years { 1 } else { 0 }..])
   doubts = amounts.filter_map(cell => doubt_about(cell, how.has_decimal_comma))
@@ -220,6 +225,12 @@ fn warnings_about(years: [ClaimYear], body: [List<Text>], how: Layout) -> List<T
   if not falling.is_empty() {
     warnings.push(
       "The total paid goes down in {falling.join(", ")}. That's right if money was recovered. If not, check that these are running totals, and that future cells are empty and not 0."
+    )
+  }
+
+  if is_spaced {
+    warnings.push(
+      "Spaces separate these cells, so an empty one can't be seen. If a year's earlier record is missing, put a dash there, or its later ones will be read at the wrong ages."
     )
   }
 
