@@ -51,3 +51,19 @@ test "the download keeps each change a number, with its words beside it" with te
     "Total,24050600,17540000,-10000,",
   ]
 }
+
+test "the download says what each decision changed, and warns of an unpaid year" with test_tabs {
+  set_time_limit(120s)
+  tab = open_tab("/")
+  tab.paste(css("#explainer"), "2023,100,200,220\n2024,100,300\n2025,120\n2026,0")
+  tab.click("Use this triangle")
+  tab.click("Next")
+  tab.click("Include 2023")
+  tab.click("Finish")
+  tab.click("Download the working")
+  rows = csv.rows(tab.downloads()[0].text(), ',')
+  expect rows.has(["With every year included", "240", "", ""])
+  expect rows.has(["Left 2023 out of age 1 to 2", "66", "", "×2.5000 became ×3.0000"])
+  expect rows.has(["Your reserve", "306", "", ""])
+  expect rows.any(row => row[0].starts_with("Nothing has been paid for 2026,"))
+}
