@@ -67,3 +67,37 @@ test "the download says what each decision changed, and warns of an unpaid year"
   expect rows.has(["Your reserve", "306", "", ""])
   expect rows.any(row => row[0].starts_with("Nothing has been paid for 2026,"))
 }
+
+test "the download has every line of What changed, and every warning, that's on the page"
+    with test_tabs {
+  set_time_limit(120s)
+  (pasted, years_left_out, is_missing) = each(
+    ("2023,100,200,220\n2024,100,300\n2025,120", "", false),
+    ("2022,9,250,275\n2023,100,200,220\n2024,100,300\n2025,120\n2026,0", "2024 2022", false),
+    ("Year,1,2,3,Tail\n2023,100,200,220\n2024,100,300\n2025,120", "2023", true),
+    ("2023,1,900000000000000,900000000000000\n2024,100,200,300\n2025,1000", "2023", false),
+  )
+  tab = open_tab("/")
+  tab.paste(css("#explainer"), pasted)
+  tab.click("Use this triangle")
+  tab.click("Next")
+  for year in years_left_out.words() { tab.click("Include {year}") }
+  tab.click("Finish")
+  if is_missing {
+    tab.type("Your factor", "1.1")
+    tab.click("Use this factor")
+    tab.click("Finish")
+  }
+
+  tab.click("Download the working")
+  rows = csv.rows(tab.downloads()[0].text(), ',')
+  for warning in tab.texts(css("#reserves .alert")) { expect rows.has([warning]) }
+
+  titles = tab.texts(css(".bridge b"))
+  amounts = tab.texts(css(".bridge .amount")).map(it => it.replace("+", "").replace("−", "-"))
+  top = rows.find_where(row => row[0] == "What changed")
+  expect (top is none) == titles.is_empty()
+  lines = rows[(top else return) + 1..][..titles.size]
+  expect lines.map(line => line[0]) == titles and lines.map(line => line[1]) == amounts
+  expect lines[1..titles.size - 1].map(line => line[3]) == tab.texts(css(".decision small"))
+}
