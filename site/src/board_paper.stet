@@ -2,25 +2,28 @@
 import csv
 import decimal
 import ./analysis { Analysis }
+import ./changes
 import ./factors
 import ./money { Money }
-import ./rounding
+import ./rounding { Unit }
 import ./statement { Line }
 import ./wording
 
 type Rows = List<List<Text>>
 
 // The records and the projections get a table each, so that one is never taken for the other.
-pub fn to_csv(title: Str, analysis: Analysis, lines: [Line], style: Money) -> Text {
+pub fn to_csv(title: Str, analysis: Analysis, lines: [Line], style: Money, unit: Unit) -> Text {
   var writer = csv.Writer.for_people(',')
   writer.write_row(["{title}"])
   for part in [
     reserves(lines, style),
+    warnings(analysis),
+    what_changed(analysis, style, unit),
     growth(analysis),
     records(analysis, style),
     projections(analysis, style),
   ] {
-    writer.write_row([""])
+    if not part.is_empty() { writer.write_row([""]) }
     for row in part { writer.write_row(row) }
   }
 
@@ -43,6 +46,33 @@ fn reserves(lines: [Line], style: Money) -> Rows {
     ])
   }
 
+  rows
+}
+
+fn warnings(analysis: Analysis) -> Rows {
+  warning = wording.unpaid_warning(analysis.triangle) else return []
+  [[warning]]
+}
+
+fn what_changed(analysis: Analysis, style: Money, unit: Unit) -> Rows {
+  breakdown = changes.breakdown_of(analysis, unit) else return []
+  if breakdown.changes.is_empty() { return [] }
+
+  proviso = wording.start_proviso(breakdown) else ""
+  var rows: Rows = [
+    ["What changed", "Amount", "Note on the amount", "Factor"],
+    ["With every year included", number(breakdown.start.total, style), proviso, ""],
+  ]
+  for change in breakdown.changes {
+    rows.push([
+      wording.decision_title(analysis.triangle, change.decision),
+      number(change.effect.amount(), style),
+      change.effect.words(),
+      wording.factor_change(change),
+    ])
+  }
+
+  rows.push(["Your reserve", number(breakdown.running_totals().last(), style), "", ""])
   rows
 }
 

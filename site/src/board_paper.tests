@@ -17,6 +17,10 @@ test "the download has the reserve, the decisions, the records and the projectio
     "2025,50.0,25.0,0.0,no change",
     "2026,1.5,3.0,-3.4,",
     "Total,81.5,28.0,-3.4,",
+    "What changed,Amount,Note on the amount,Factor",
+    "With every year included,31.4,,",
+    "Left 2025 out of age 1 to 2,-3.4,,×3.5000 became ×2.0000",
+    "Your reserve,28.0,,",
     "Growth from,Factor,Basis,Left out",
     "age 1 to 2,2.0000,measured,2025",
     "age 2 to 3,1.5000,measured,",
@@ -50,6 +54,7 @@ test "the download keeps each change a number, with its words beside it" with te
     "2026,341800,6190000,0,too small to show",
     "Total,24050600,17540000,-10000,",
   ]
+  expect rows[11..14].map(row => row[1]) == ["17550000", "-10000", "17540000"]
 }
 
 test "the download says what each decision changed, and warns of an unpaid year" with test_tabs {

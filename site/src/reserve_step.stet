@@ -33,16 +33,8 @@ pub view ReserveStep(total: Int) {
   </p>
 }
 
-// No factor can make anything of zero, so such a year would otherwise look settled.
 pub view UnpaidWarning() {
-  live unpaid = board.triangle.years.filter(
-    row => row.latest == 0 and row.latest_age() < board.triangle.factor_count()
-  )
-
-  if not @unpaid.is_empty() {
-    names = @unpaid.map(row => row.name).join(", ")
-    <p class="alert warning">
-      "Nothing has been paid for {names}, so this method sets nothing aside there. Any open claims need their own estimate."
-    </p>
+  if wording.unpaid_warning(board.triangle) is some(warning) {
+    <p class="alert warning">{warning}</p>
   }
 }

@@ -59,7 +59,7 @@ pub view ReserveTable(lines: List<Line>) {
 }
 
 fn download(lines: [Line]) {
-  text = board_paper.to_csv(board.source.title, board.analysis, lines, board.style)
+  text = board_paper.to_csv(board.source.title, board.analysis, lines, board.style, board.unit)
 
   // Excel needs the byte order mark to know that a file is UTF-8.
   Files.download(File(["\u{feff}{text}"], "claims-reserve.csv"))

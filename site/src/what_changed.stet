@@ -1,6 +1,6 @@
 // A bridge from the reserve that the records alone give to the one that the member has reached.
 import ./board
-import ./changes { Breakdown, Change, Decision }
+import ./changes { Breakdown, Change }
 import ./wording
 
 pub view WhatChanged() {
@@ -20,13 +20,12 @@ pub view WhatChanged() {
 
 view Bridge(breakdown: Breakdown) {
   live totals = breakdown.running_totals()
-  live has_no_data = breakdown.changes.any(change => change.decision is :chose(_))
 
   <ol class="bridge">
     <li>
       <div>
         <b>"With every year included"</b>
-        if @has_no_data { <small>"and no growth where there's no data"</small> }
+        if wording.start_proviso(breakdown) is some(proviso) { <small>{proviso}</small> }
       </div>
       <span class="amount">{board.style.full(breakdown.start.total)}</span>
       <Bar from={0} to={breakdown.start.total} totals={@totals}/>
@@ -50,30 +49,21 @@ view Bridge(breakdown: Breakdown) {
 }
 
 view Description(change: Change) {
+  live title = wording.decision_title(board.triangle, change.decision)
+
   <div>
-    <b>{title_of(change.decision)}</b>
+    <b>{@title}</b>
     if change.decision is :left_out(exclusion) {
       <button
         class="link screen-only"
-        aria-label="Undo: {title_of(change.decision)}"
+        aria-label="Undo: {@title}"
         on.click={board.set_included(exclusion, true)}
       >
         "Undo"
       </button>
     }
-    <small>
-      "{wording.factor_value(change.before)} became {wording.factor_value(change.after)}"
-      if change.after is :chosen(_) { ", by your choice" }
-    </small>
+    <small>{wording.factor_change(change)}</small>
   </div>
-}
-
-fn title_of(decision: Decision) -> Text {
-  factor = wording.factor_name(board.triangle, decision.age())
-  match decision {
-    :chose(_) => "Chose a factor for {factor}"
-    :left_out(exclusion) => "Left {board.triangle.years[exclusion.year].name} out of {factor}"
-  }
 }
 
 // Every bar is on one scale, which takes in zero and all of the totals.

@@ -1,5 +1,6 @@
 // Names and figures that several views have to write in the same way.
 import decimal
+import ./changes { Breakdown, Change, Decision }
 import ./choices { Assumed }
 import ./factors { Factor, Ratio }
 import ./triangle { Triangle }
@@ -28,4 +29,30 @@ pub fn growth_in_words(value: Assumed) -> Text {
   if value == 1 { return "no growth" }
   percent = F64((value.units - 10_000).abs()) / 100.0
   if value > 1 { "growth of {percent}%" } else { "a fall of {percent}%" }
+}
+
+pub fn decision_title(triangle: Triangle, decision: Decision) -> Text {
+  factor = factor_name(triangle, decision.age())
+  match decision {
+    :chose(_) => "Chose a factor for {factor}"
+    :left_out(exclusion) => "Left {triangle.years[exclusion.year].name} out of {factor}"
+  }
+}
+
+pub fn factor_change(change: Change) -> Text {
+  cause = if change.after is :chosen(_) { ", by your choice" } else { "" }
+  "{factor_value(change.before)} became {factor_value(change.after)}{cause}"
+}
+
+pub fn start_proviso(breakdown: Breakdown) -> Text? {
+  if not breakdown.changes.any(change => change.decision is :chose(_)) { return none }
+  "and no growth where there's no data"
+}
+
+// No factor can make anything of zero, so such a year would otherwise look settled.
+pub fn unpaid_warning(triangle: Triangle) -> Text? {
+  unpaid = triangle.years.filter(row => row.latest == 0 and row.latest_age() < triangle.factor_count())
+  if unpaid.is_empty() { return none }
+  names = unpaid.map(row => row.name).join(", ")
+  "Nothing has been paid for {names}, so this method sets nothing aside there. Any open claims need their own estimate."
 }
