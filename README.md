@@ -4,6 +4,13 @@ A page for the board of a doctors' liability mutual. It fills in the future of a
 
 It's written in Stet, whose pages are experimental. It has only been tried in Chromium.
 
+## Questions for the owner
+
+1. **Should a paste's titles be shown with the answer?** Only the preview quotes them. Under "Paid claims ($000)", the page, the printout and the download all say 240, and nothing says that's thousands. The download has no currency either.
+2. **Should decisions outlast a correction?** Using the dialog again, even to rename the triangle or mend one payment, starts with no exclusions or chosen factors. They could be carried over by each year's name.
+3. **Is ten seconds of Undo enough?** The browser keeps one triangle. Opening another, even an example, closes it for good after that. The page could ask first, or keep several.
+4. **Should the page refuse a paste that it doubts?** Today it warns in the preview and lets the member go on, and the warning isn't repeated beside the reserve. Some misreadings get no warning: see the limits under "How a paste is read".
+
 ## Using it
 
     stet run --watch    # Serves the page. It needs Node 22.15 or later.
@@ -18,11 +25,11 @@ It's written in Stet, whose pages are experimental. It has only been tried in Ch
 
 | Rule | Proved | Only tested |
 |-|-|-|
-| Recorded payments are never altered. | Once a paste is split into cells, each amount reaches its own year and age, digit for digit, or the paste is refused. No cell with a digit is passed over, and no record is made up. No step, exclusion or choice changes the triangle, and each projection starts from its year's latest record. | Splitting the text into cells, leaving out titles, guessing the layout, the currency, and that a valid paste is accepted. |
+| Recorded payments are never altered. | Once a paste is split into cells, each amount reaches its own year and age, digit for digit, or the paste is refused. Below the titles and the ages, no cell with a digit is passed over, and no record is made up. No step, exclusion or choice changes the triangle, and each projection starts from its year's latest record. | Splitting the text into cells, leaving out titles, guessing the layout, the currency, and that a valid paste is accepted. |
 | A factor uses only included years observed at both ages. | It's exactly those years' later total over their earlier total. An excluded year's figures can't move it. Switching one exclusion switches no other, moves no other factor, and keeps the values chosen for the others. | Rounding it to four decimals to show it. |
 | A factor with no usable data stops for your choice. | The steps can't pass it, nothing is projected, and there's no reserve. Your value is recorded and used as given, for that factor alone, and the exclusions stay. A value is never kept for a factor that has data. | Reading the number that you type. |
 | The rounded yearly reserves add up exactly to the total. | They do, in the table's lines, and each is a multiple of the rounding unit. The total is the unrounded one rounded once, and no year is moved by a whole unit. | Which years get the remainder, and the † on them. |
-| Saved work comes back. | Saving it as JSON and opening it again gives the same records, decisions, step, rounding and reserve. A new paste opens with the records that the preview read. | That every change is saved, which is checked after each event in every page test. The browser's storage, other tabs, and converting older saves. |
+| Saved work comes back. | Saving it as JSON and opening it in the same version of the page gives the same records, decisions, step, rounding and reserve. A new paste opens with the records that the preview read. | That every change is saved, which is checked after each event in every page test. The browser's storage, other tabs, Undo, and whatever an older version saved. |
 
 These are proved too:
 
@@ -40,7 +47,8 @@ The proofs are about calculations that finish. None covers which calculation a b
 
 - Page tests read the figures back, and compare them with answers worked out separately, and with the published 18,680,856 for Taylor and Ashe's triangle.
 - Generated visits, with exclusions, choices and reloads, are compared with a plain model for their reserves, effects and past years' parts.
-- Generated pastes, written in eight ways, must give exactly their payments. Others check that no title or row of ages reaches the triangle.
+- Generated pastes, written in eight ways, must give exactly their payments. Others check that no title or row of ages reaches the triangle, and that a slip in the commas or a blank cell gives the right payments, a warning or a refusal.
+- The download's "What changed" and its warning are compared with the page's.
 - With print styles, each year's name stays beside its row after scrolling, and the triangle and the reserve table fit across a Letter sheet on its side, up to 60 ages of 15 digits. Breaks between sheets aren't tested, and have only been looked at in Chromium's PDFs.
 
 To run it all:
@@ -53,18 +61,24 @@ A paste can't always settle its own layout, so check the preview.
 
 - Each line at the top with just one filled cell, which isn't an amount, is a title. Titles are left out of the table, and the preview quotes them.
 - The first row after any titles is the ages if its first cell is "Year", "Claim year", "Accident year", "Report year" or "Policy year", whatever its capitals and whatever the ages. Otherwise it's guessed to be the ages if it has no amounts, or if its numbers count up evenly, from at most 24 and by at most 12. "First row is ages" overrides either, and means that row.
-- Commas may have a space after them, as in 2024, 100, 200. A list such as 2024, 1,200, 3,400 is refused.
+- Commas may have a space after them, as in 2024, 100, 200. A list such as 2024, 1,200, 3,400 is refused, and so is any paste that leaves a comma at the edge of a cell.
+- Under "Year" or any of those headings, the first column is the claim years, whatever its numbers.
 - Years that are formatted like amounts, as 2,021 or 2021.0, are guessed to be claim years if they run one by one.
-- If more than half the rows are named by a four-digit year, the preview warns of each row that isn't, saying that it's being counted as a claim year. The triangle can still be used.
+- If more than half the rows are named by a four-digit year, the preview warns of each row that isn't, saying that it's being counted as a claim year. Otherwise, if more than half have a number in their names, it warns of each that has none. The triangle can still be used.
+- 1.500 is read as one and a half, unless other amounts need a decimal comma or you tick "Written as 1.234,56". The preview warns whenever a mark that it takes for the decimal one could separate thousands.
+- Where spaces separate the cells, an empty one can't be seen, and the records after it move to earlier ages. The preview says so, and asks for a dash there.
+- A box that you tick or untick stays so while you edit the text, until you paste over all of it.
 
 These rules have limits:
 
 - A line with two filled cells isn't a title, and nor is a bare number such as 2026, or any line below those. Where spaces separate the cells, each word of a title counts as a cell, and where commas do, an unquoted comma splits it. Remove such a line.
 - A first claim year that has no payments, and a name such as "AY26", is taken for a title.
 - Ages such as 6, 12, 24 after any other first cell, such as "Origin", are counted as payments until you tick "First row is ages". Only one row can be the ages.
-- Two-digit years are counted as payments unless they count up from at most 24. Tick "First column is claim years".
-- 1.500 is read as one and a half, unless other amounts need a decimal comma or you tick "Written as 1.234,56". Where bare commas or spaces separate the cells, one inside an unquoted amount splits it in two.
-- There's no warning of a stray row among names such as "2024/25", or of one whose first cell is four digits.
+- A first year such as "2023/24" is taken for the ages if its payments count up like them, as 5, 12, 19 do. Untick "First row is ages".
+- With no heading above them, years such as 25 or 202401 are counted as payments, unless they count up from at most 24. Tick "First column is claim years".
+- 1,500 is read as fifteen hundred, with no warning, unless other amounts need a decimal comma. Where bare commas or spaces separate the cells, one inside an unquoted amount splits it in two.
+- There's no warning of a stray row whose name looks like the years', or where the rows have no names.
+- There's no warning of a table on its side, of columns that are calendar years, or of a column such as "Premium $000", whose heading has a digit. Each column is taken for an age.
 
 ## Decisions where the brief is silent
 
@@ -77,10 +91,12 @@ These rules have limits:
 - A chosen factor is forgotten once that factor has data again.
 - Rounding is by largest remainder, and † marks a year that it rounded the other way.
 - The Change column is the rounded reserve less the rounded starting one, and appears whenever any year's unrounded reserve differs from its starting one. A line says "rounding only" if just the rounded reserve moved, "too small to show" if just the unrounded one did, and "no change" if neither did. So do the total, "What changed" and "Reserve if switched". If both moved, the amount is plain, though it includes any rounding. Unrounded means to six more decimal places than the records have.
-- The printed page and the download say the same. The download has the words in a column of their own, so that the amounts stay numbers.
+- The printed page and the download give the same reserves, changes and warning of an unpaid year. The download has the words in a column of their own, so that the amounts stay numbers.
 - A wide triangle shrinks to fit the paper. Past about 20 ages it's too small to read there, and the download serves better.
 - It takes up to 60 years, 60 ages and 15 digits. A projection that would pass 15 digits stops with a message.
-- Your work is saved in the browser, and all its tabs show the same work.
+- Your work is saved in the browser, and all its tabs show the same work. Whatever closes it offers Undo for ten seconds, and that goes for Undo too.
+- "Paste your triangle" starts from your open triangle, unless it holds a draft that you haven't used.
+- A saved paste that today's rules refuse is kept, with a notice, until you discard it. You can correct its text, but have to make its decisions again. A damaged save opens as the first example, with a notice.
 - Work that an older version saved with a title is read by today's rules, and each exclusion stays with its year. If the ages under its title don't fit the table, they stay a claim year until you correct the paste.
 
 ## The code
