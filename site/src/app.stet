@@ -68,7 +68,9 @@ view UnopenedWork() {
       <button aria-label="Correct “{paste.title}”" on.click={paste_dialog.correct(paste)}>
         "Correct"
       </button>
-      <button aria-label="Discard “{paste.title}”" on.click={board.discard(paste)}>"Discard"</button>
+      <button aria-label="Discard “{paste.title}”" on.click={board.discard(paste)}>
+        "Discard"
+      </button>
     </div>
   }
 }

@@ -51,7 +51,8 @@ pub fn start_proviso(breakdown: Breakdown) -> Text? {
 
 // No factor can make anything of zero, so such a year would otherwise look settled.
 pub fn unpaid_warning(triangle: Triangle) -> Text? {
-  unpaid = triangle.years.filter(row => row.latest == 0 and row.latest_age() < triangle.factor_count())
+  unpaid =
+    triangle.years.filter(row => row.latest == 0 and row.latest_age() < triangle.factor_count())
   if unpaid.is_empty() { return none }
   names = unpaid.map(row => row.name).join(", ")
   "Nothing has been paid for {names}, so this method sets nothing aside there. Any open claims need their own estimate."
