@@ -324,3 +324,11 @@ test "in any style, records after a blank keep their ages, or there's a warning"
   expect reading.triangle == triangle_of(rows) or is_warned
   expect style == :report or not is_warned
 }
+
+const typed_list = "Year, 12, 24, 36\n2024, 100, 200, 220\n2025, 100, 300\n2026, 120"
+
+test "a typed list is read under a title with a date, unless an amount has a comma" {
+  text = "Paid claims at 31 December 2026\n{typed_list}"
+  expect paste(text) == Reading { ..paste(typed_list), titles: ["Paid claims at 31 December 2026"] }
+  expect refusal(text.replace("2026, 120", "2026, 1,200")).contains("Check the commas")
+}
