@@ -332,3 +332,22 @@ test "a typed list is read under a title with a date, unless an amount has a com
   expect paste(text) == Reading { ..paste(typed_list), titles: ["Paid claims at 31 December 2026"] }
   expect refusal(text.replace("2026, 120", "2026, 1,200")).contains("Check the commas")
 }
+
+const title_words: List<Text> = ["Paid", "at", "31", "December", "2026", "$000", "-", "gross;"]
+
+type Picks = List<u8> where it.size <= 6
+
+test "whatever a title says, the list under it is read as it would be alone" (picks: Picks) {
+  title = (["Claims"] + picks.map(pick => title_words[pick % title_words.size])).join(" ")
+  var rows = typed_list.replace(", ", each(", ", ",")).lines().map(line => "{line}")
+  if each(false, true) { rows[1..].reverse() }
+  list = rows.join("\n")
+  expect paste("{title}\n{list}") == Reading { ..paste(list), titles: [title] }
+}
+
+test "a list with no ages is read under a title too, but a year with no commas isn't a title" {
+  list = each("2025, 100, 300\n2026, 120", "2026, 120\n2025, 100, 300", "2026,120\n2025,100,300")
+  title = each("Paid at 31 December 2026", "Paid 2024 - 2026", "Paid; gross")
+  expect paste("{title}\n{list}") == Reading { ..paste(list), titles: [title] }
+  expect refusal("{each("2024", "AY24")} 100 200 220\n{list}").contains("isn't an amount")
+}
