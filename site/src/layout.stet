@@ -40,14 +40,38 @@ fn title_in(row: [Text]) -> Text? {
 // The last line doesn't count, since a table has at least two.
 fn from_first_comma_row(text: Str) -> Text {
   lines = text.trim().lines()
-  first =
-    lines.find_where(line => line.words().list().any(word => joins_cells(word))) else return text
-  if first + 1 < lines.size { lines[first..].join("\n") } else { text }
+  above_last = lines[..max(0, lines.size - 1)]
+  if above_last.find_where(line => joins_cells(line)) is some(row) {
+    return lines[row..].join("\n")
+  }
+
+  first = above_last.find_where(line => line.has(',')) else return text
+
+  // Unless it's above the ages, a line that looks like a title may be a year with no commas.
+  are_titles =
+    is_listed_ages(lines[first]) or not lines[..first].any(line => runs_into_amount(line))
+  if are_titles and is_list(lines) { lines[first..].join("\n") } else { text }
 }
 
 // 2024,100,200 is three cells, but 1,100,200 may be one.
-fn joins_cells(word: Str) -> Bool {
-  word.split(',').list().count(part => not part.is_empty()) >= 3 and not is_amount(word)
+fn joins_cells(line: Str) -> Bool {
+  words = line.words().list().filter(word => not is_amount(word))
+  words.any(word => word.split(',').list().count(part => not part.is_empty()) >= 3)
+}
+
+// Whether some comma can't be inside an amount.
+fn is_list(lines: [Str]) -> Bool { lines.any(line => line.contains(", ") or joins_cells(line)) }
+
+fn is_listed_ages(line: Str) -> Bool { is_year_heading(line.cut(',').0.trim()) }
+
+// Whether an amount comes straight after a number, as a payment does in "AY24 100".
+fn runs_into_amount(text: Str) -> Bool {
+  words = text.words().list()
+  for at in 1..words.size {
+    if has_digit(words[at - 1]) and is_amount(words[at]) { return true }
+  }
+
+  false
 }
 
 // Returns none if it's spaces that separate the cells, as in text copied from a report.

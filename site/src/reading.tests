@@ -349,5 +349,5 @@ test "a list with no ages is read under a title too, but a year with no commas i
   list = each("2025, 100, 300\n2026, 120", "2026, 120\n2025, 100, 300", "2026,120\n2025,100,300")
   title = each("Paid at 31 December 2026", "Paid 2024 - 2026", "Paid; gross")
   expect paste("{title}\n{list}") == Reading { ..paste(list), titles: [title] }
-  expect refusal("{each("2024", "AY24")} 100 200 220\n{list}").contains("isn't an amount")
+  expect paste("{each("2024", "AY24")} 100 200 220\n{list}") fails Unreadable { .. }
 }
