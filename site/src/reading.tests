@@ -351,3 +351,12 @@ test "a list with no ages is read under a title too, but a year with no commas i
   expect paste("{title}\n{list}") == Reading { ..paste(list), titles: [title] }
   expect paste("{each("2024", "AY24")} 100 200 220\n{list}") fails Unreadable { .. }
 }
+
+test "a list's years may be named as 2023 - 2024" {
+  reading = paste("Year,12,24,36\n2023 - 2024,100,200,220\n2024 - 2025,100,300\n2025 - 2026,120")
+  expect reading.triangle.years == [
+    ClaimYear { name: "2023 - 2024", earlier: [100, 200], latest: 220 },
+    ClaimYear { name: "2024 - 2025", earlier: [100], latest: 300 },
+    ClaimYear { name: "2025 - 2026", earlier: [], latest: 120 },
+  ]
+}
