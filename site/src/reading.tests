@@ -360,3 +360,49 @@ test "a list's years may be named as 2023 - 2024" {
     ClaimYear { name: "2025 - 2026", earlier: [], latest: 120 },
   ]
 }
+
+// Each # is the year, and each + the one after it.
+const name_forms: List<Text> = [
+  "20#",
+  "AY#",
+  "20# Q1",
+  "20# - 20+",
+  "20# - +",
+  "20# to 20+ (gross)",
+  "31 December 20#",
+  "1 July 20# – 30 June 20+",
+]
+
+// Three years, written as they would be with no doubt about their cells.
+fn tabbed(name_form: Str, paid: [u16]) -> Text {
+  rows = List.filled_by(3, year => {
+    name = name_form.replace("#", "{23 + year}").replace("+", "{24 + year}")
+    "{name}\t{paid[year..].map(it => "{it}").join("\t")}"
+  })
+
+  rows.join("\n")
+}
+
+test "however its years and ages are named, a list is read as it would be with tabs" (
+  paid: (u16, u16, u16),
+) {
+  top = each("Year\t12\t24\t36", "Paid at 31 December 2026\nClaim year\t0 - 12\t12 - 24\t24 - 36")
+  text = "{top}\n{tabbed(name_forms[each(0..name_forms.size)], [paid.0, paid.1, paid.2])}"
+  expect paste(text.replace("\t", each(",", ", "))) == paste(text)
+}
+
+test "a long name doesn't hide a missing comma, or one inside an amount" {
+  name_form = each("20# - 20+", "20# - +", "31 December 20#", "20# est")
+  list = "Year, 12, 24, 36\n{tabbed(name_form, [100, 200, 220]).replace("\t", ", ")}"
+  slipped = each(
+    list.replace(", 200, 220\n", " 200, 220\n"),
+    list.replace(", 100", " 100"),
+    list.replace(", 100", " - 100"),
+    list[..list.size - 3] + "1,200",
+  )
+  expect paste(slipped) fails Unreadable { .. }
+}
+
+test "a list with no comma after any year is refused" {
+  expect paste("Year, 1, 2, 3\n2024 100, 200, 220\n2025 100, 300") fails Unreadable { .. }
+}
