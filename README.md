@@ -73,6 +73,7 @@ These rules have limits:
 
 - A line with two filled cells isn't a title, and nor is a bare number such as 2026, or any line below those. Where spaces separate the cells, each word of a title counts as a cell, and where commas do, an unquoted comma splits it. Remove such a line.
 - Over a list with no row of ages that starts with "Year" or the like, a title with two numbers side by side, as in "December 31 2026", could be a year that lacks its commas, and may be refused.
+- In a list, a name with two numbers, such as "2023 - 2024" or "31 December 2026", is read as one if it ends in a four-digit year, or if every numbered name has as many words. Otherwise a comma may be missing, so it's refused, as it is if the numbers are side by side. So is "2023 - 24,100,200" with no row of ages, which could be a dash and one amount. Put such names in quotes.
 - A first claim year that has no payments, and a name such as "AY26", is taken for a title.
 - Ages such as 6, 12, 24 after any other first cell, such as "Origin", are counted as payments until you tick "First row is ages". Only one row can be the ages.
 - A first year such as "2023/24" is taken for the ages if its payments count up like them, as 5, 12, 19 do. Untick "First row is ages".

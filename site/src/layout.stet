@@ -60,9 +60,11 @@ fn joins_cells(line: Str) -> Bool {
 }
 
 // Whether some comma can't be inside an amount.
-fn is_list(lines: [Str]) -> Bool { lines.any(line => line.contains(", ") or joins_cells(line)) }
+fn is_list(lines: [Str]) -> Bool {
+  lines.any(line => line.contains(", ") or joins_cells(line) or is_listed_ages(line))
+}
 
-fn is_listed_ages(line: Str) -> Bool { is_year_heading(line.cut(',').0.trim()) }
+fn is_listed_ages(line: Str) -> Bool { line.has(',') and is_year_heading(line.cut(',').0.trim()) }
 
 // Whether an amount comes straight after a number, as a payment does in "AY24 100".
 fn runs_into_amount(text: Str) -> Bool {
@@ -80,7 +82,28 @@ fn separator_of(text: Str) -> csv.Separator? {
   rows = from_first_comma_row(text)
   if rows.has(';') { return ';' }
   if rows.has('"') { return ',' }
-  if rows.has(',') and not rows.lines().any(line => has_spaced_amounts(line)) { ',' } else { none }
+  is_spaced = with_plain_names(rows.lines()).any(line => has_spaced_amounts(line))
+  if rows.has(',') and not is_spaced { ',' } else { none }
+}
+
+// In a list, the numbers in a heading or in a name such as "2023 - 2024" aren't spaced amounts, so
+// its rows are judged with a plain year for each such name.
+fn with_plain_names(lines: [Str]) -> List<Text> {
+  if not is_list(lines) { return lines.map(line => "{line}") }
+  rows = lines.filter(line => not is_listed_ages(line))
+  lengths = rows.map(row => row.cut(',').0).filter(has_digit).map(name => name.words().list().size)
+  are_alike = lengths.min() == lengths.max()
+  rows.map(row => {
+    (name, some(amounts)) = row.cut(',') else return "{row}"
+    if is_long_name(name, are_alike) { "2000,{amounts}" } else { "{row}" }
+  })
+}
+
+// A missing comma leaves a payment at the end of a name, which makes it longer than the others.
+fn is_long_name(name: Str, are_all_alike: Bool) -> Bool {
+  amount_count(name) >= 2
+    and not runs_into_amount(name)
+    and (are_all_alike or is_calendar_year(name.trim().cut_last(' ').1 else ""))
 }
 
 fn has_spaced_amounts(line: Str) -> Bool { amount_count(line) >= 2 and not is_typed_list(line) }

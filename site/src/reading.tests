@@ -406,3 +406,14 @@ test "a long name doesn't hide a missing comma, or one inside an amount" {
 test "a list with no comma after any year is refused" {
   expect paste("Year, 1, 2, 3\n2024 100, 200, 220\n2025 100, 300") fails Unreadable { .. }
 }
+
+test "a name that ends in a year needn't be like the others" {
+  reading = paste("Pre 2020, 90, 100, 110\n2020 - 2024, 100, 200\n2025, 120")
+  expect reading.triangle.years.map(year => year.name) == ["Pre 2020", "2020 - 2024", "2025"]
+}
+
+test "a list that could be a dash and one amount to a row needs its ages, or quotes" {
+  expect paste("2024 - 25,100,300\n2025 - 26,120") fails Unreadable { .. }
+  expect paste("Year,0 - 1,1 - 2\n2024 - 25,100,300\n2025 - 26,120").triangle.years.size == 2
+  expect paste("\"2024 - 25\",100,300\n\"2025 - 26\",120").triangle.years[1].name == "2025 - 26"
+}
