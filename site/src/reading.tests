@@ -417,3 +417,7 @@ test "a list that could be a dash and one amount to a row needs its ages, or quo
   expect paste("Year,0 - 1,1 - 2\n2024 - 25,100,300\n2025 - 26,120").triangle.years.size == 2
   expect paste("\"2024 - 25\",100,300\n\"2025 - 26\",120").triangle.years[1].name == "2025 - 26"
 }
+
+test "1,200 isn't split in two in a typed list whose years are named as AY26" {
+  expect refusal("AY24, 100, 200, 220\nAY25, 100, 300\nAY26, 1,200").contains("Check the commas")
+}
