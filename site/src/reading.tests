@@ -421,3 +421,14 @@ test "a list that could be a dash and one amount to a row needs its ages, or quo
 test "1,200 isn't split in two in a typed list whose years are named as AY26" {
   expect refusal("AY24, 100, 200, 220\nAY25, 100, 300\nAY26, 1,200").contains("Check the commas")
 }
+
+test "whatever names its years, a typed list with a comma inside an amount is refused" (
+  paid: Thousands,
+) {
+  var rows = tabbed(name_forms[each(0..name_forms.size)], [100, 200, 220]).lines().map(it => "{it}")
+  edit slipped = rows[each(0..3)]
+  slipped = slipped.replace("\t220", "\t{each("", "$")}{paid.with_commas()}")
+  if each(false, true) { rows.reverse() }
+  top = each("", "Paid at 31 December 2026\nYear\t12\t24\t36\n")
+  expect paste((top + rows.join("\n")).replace("\t", ", ")) fails Unreadable { .. }
+}
