@@ -61,7 +61,7 @@ A paste can't always settle its own layout, so check the preview.
 
 - Each line at the top with just one filled cell, which isn't an amount, is a title. Titles are left out of the table, and the preview quotes them.
 - The first row after any titles is the ages if its first cell is "Year", "Claim year", "Accident year", "Report year" or "Policy year", whatever its capitals and whatever the ages. Otherwise it's guessed to be the ages if it has no amounts, or if its numbers count up evenly, from at most 24 and by at most 12. "First row is ages" overrides either, and means that row.
-- Commas may have a space after them, as in 2024, 100, 200. A list such as 2024, 1,200, 3,400 is refused, and so is any paste that leaves a comma at the edge of a cell.
+- Commas may have a space after them, as in 2024, 100, 200. A list such as 2024, 1,200, 3,400 or AY26, 1,200 is refused, and so is any paste that leaves a comma at the edge of a cell.
 - Under "Year" or any of those headings, the first column is the claim years, whatever its numbers.
 - Years that are formatted like amounts, as 2,021 or 2021.0, are guessed to be claim years if they run one by one.
 - If more than half the rows are named by a four-digit year, the preview warns of each row that isn't, saying that it's being counted as a claim year. Otherwise, if more than half have a number in their names, it warns of each that has none. The triangle can still be used.

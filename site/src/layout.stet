@@ -106,7 +106,16 @@ fn is_long_name(name: Str, are_all_alike: Bool) -> Bool {
     and (are_all_alike or is_calendar_year(name.trim().cut_last(' ').1 else ""))
 }
 
-fn has_spaced_amounts(line: Str) -> Bool { amount_count(line) >= 2 and not is_typed_list(line) }
+fn has_spaced_amounts(line: Str) -> Bool {
+  (amount_count(line) >= 2 and not is_typed_list(line)) or ends_in_thousands(line)
+}
+
+// "AY26, 1,200" has just one amount, but it mustn't be split at its comma.
+fn ends_in_thousands(line: Str) -> Bool {
+  [_, .., last] = line.split_text(", ").list() else return false
+  amount = last.trim().trim_chars(",")
+  amount.has(',') and money.read_numeral(amount, false) is not none
+}
 
 fn amount_count(text: Str) -> Int {
   words = text.words().list()
