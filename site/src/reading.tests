@@ -432,3 +432,13 @@ test "whatever names its years, a typed list with a comma inside an amount is re
   top = each("", "Paid at 31 December 2026\nYear\t12\t24\t36\n")
   expect paste((top + rows.join("\n")).replace("\t", ", ")) fails Unreadable { .. }
 }
+
+const on_its_side = "Year\t2024\t2025\t2026\n1\t100\t100\t120\n2\t200\t300\n3\t220"
+
+test "a table on its side is refused, and so is one whose columns are calendar years" {
+  text = each(
+    on_its_side,
+    "Year\t2024\t2025\t2026\tTail\n2024\t100\t200\t220\n2025\t\t100\t300\n2026\t\t\t120",
+  )
+  expect refusal(text).contains("The columns must be ages, with the claim years down the side.")
+}
