@@ -47,6 +47,11 @@ pub fn read(text: Str, how: Layout) -> Reading {
     result.triangle.ages == pasted[0][if has_corner { 1 } else { 0 }..]
   }
 
+  // Calendar years are never taken for ages.
+  claim if succeeds {
+    result.triangle.ages.count(age => age.to_int() is some(1900..=2199)) < 2
+  }
+
   sheet = layout.split_cells(text)
   cells = sheet.rows
   body = cells[min(cells.size, if how.has_header { 1 } else { 0 })..]

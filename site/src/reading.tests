@@ -442,3 +442,30 @@ test "a table on its side is refused, and so is one whose columns are calendar y
   )
   expect refusal(text).contains("The columns must be ages, with the claim years down the side.")
 }
+
+// Each heading, and whether it's a year.
+const numbered_headings: List<(Text, Bool)> = [
+  ("12", false),
+  ("1899", false),
+  ("1900", true),
+  ("2024", true),
+  ("2,025", true),
+  ("2026.0", true),
+  ("2199", true),
+  ("2200", false),
+]
+
+test "a paste is refused just if two or more of its ages' headings are years" (
+  picks: (u8, u8, u8, u8),
+) {
+  chosen = [picks.0, picks.1, picks.2, picks.3].map(it => numbered_headings[it % 8])
+  corner = each("Year\t", "")
+  text = "{corner}{chosen.map(it => it.0).join("\t")}\n2024\t100\t200\t220\n2025\t100"
+  how = Layout { has_header: true, has_years: true, has_decimal_comma: false }
+  reason = read(text, how).warnings.join(" ") catch unreadable { unreadable.reason }
+  if chosen.count(it => it.1) >= 2 {
+    expect reason.contains("The columns must be ages")
+  } else {
+    expect reason == ""
+  }
+}
