@@ -172,3 +172,19 @@ test "whatever text was saved, the member can still get at it after going on" {
   tab.click(if tab.is_visible("Correct “Mine”") { "Correct “Mine”" } else { "Paste your triangle" })
   expect tab.value(css("#payments")) == text
 }
+
+test "a saved table on its side is kept to be corrected, whichever version saved it" {
+  set_time_limit(120s)
+  text = "Paid\nYear\t2024\t2025\t2026\n1\t100\t100\t120\n2\t200\t300\n3\t220"
+  saved = Saved {
+    source: Source { ..sources.examples[0], title: "Mine", text },
+    knows_titles: each(false, true),
+  }
+
+  tab = open_tab("/")
+  tab.store(:local, "claims-triangle", json.encode(saved))
+  tab.reload()
+  tab.click("Correct “Mine”")
+  expect tab.value(css("#payments")) == text and tab.is_disabled("Use this triangle")
+  expect tab.has_text(css(".paste .alert"), "The columns must be ages")
+}

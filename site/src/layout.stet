@@ -206,6 +206,10 @@ fn are_formatted_years(cells: [Text]) -> Bool {
   years == List.filled_by(cells.size, i => (years.first() else 0) + i)
 }
 
+pub fn is_year(cell: Str, has_decimal_comma: Bool) -> Bool {
+  is_calendar_year(cell) or year_in(cell, has_decimal_comma) is not none
+}
+
 fn year_in(cell: Str, has_decimal_comma: Bool) -> Int? {
   numeral = try money.read_numeral(cell, has_decimal_comma)
   is_bare = numeral.symbol.is_empty() and numeral.fraction.is_empty()

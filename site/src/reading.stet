@@ -9,6 +9,10 @@ pub data Reading { triangle: Triangle, money: Money, titles: List<Text>, warning
 
 pub data Unreadable { reason: Text }
 
+pub const columns_are_years = Unreadable {
+  reason: "These columns are headed by years. The columns must be ages, with the claim years down the side.",
+}
+
 data Row { name: Text, cells: List<Numeral?> }
 
 // The year has each of the row's amounts at the age of its column, and no other record.
@@ -30,6 +34,8 @@ spec fn is_recorded_as(cell: Str, paid: Amount?, how: Layout, places: Places) ->
   }
 }
 
+spec fn year_count(ages: [Text]) -> Int { ages.count(age => age.to_int() is some(1900..=2199)) }
+
 pub fn read(text: Str, how: Layout) -> Reading {
   spec pasted = layout.split_cells(text).rows
   spec top = if how.has_header { 1 } else { 0 }
@@ -48,9 +54,7 @@ pub fn read(text: Str, how: Layout) -> Reading {
   }
 
   // Calendar years are never taken for ages.
-  claim if succeeds {
-    result.triangle.ages.count(age => age.to_int() is some(1900..=2199)) < 2
-  }
+  claim if succeeds { year_count(result.triangle.ages) < 2 }
 
   sheet = layout.split_cells(text)
   cells = sheet.rows
@@ -70,7 +74,7 @@ pub fn read(text: Str, how: Layout) -> Reading {
   years = rows.map(row => claim_year(row, style.places))
   prove every i, row in rows { row.is_from(pasted[top + i], how) }
   prove every i, row in rows { row.gives(years[i], style.places) }
-  ages = age_names(if how.has_header { headings(cells[0], how) } else { [] }, years)
+  ages = age_names(if how.has_header { headings(cells[0], how) } else { [] }, years, how)
   Reading {
     triangle: Triangle(ages, years),
     money: style,
@@ -191,7 +195,11 @@ fn headings(header: [Text], how: Layout) -> [Text] {
   if how.has_years and not layout.is_amount(header[0]) { header[1..] } else { header }
 }
 
-fn age_names(given: [Text], years: [ClaimYear]) -> List<Text> {
+fn age_names(given: [Text], years: [ClaimYear], how: Layout) -> List<Text> {
+  claim if succeeds { year_count(result) < 2 }
+  claim if succeeds and not given.is_empty() { result == given }
+
+  if given.count(it => layout.is_year(it, how.has_decimal_comma)) >= 2 { fail columns_are_years }
   observed = years.map(year => year.latest_age() + 1).max() else 0
   check_headings(given, observed)
   count = max(observed, given.size)

@@ -168,6 +168,11 @@ test "whatever the titles and the ages, the triangle has the payments and nothin
     for paid in row { text.add("{separator}{paid}") }
   }
 
+  if columns.count(column => 1900 <= column.age <= 2199) >= 2 {
+    expect refusal(text).contains("The columns must be ages")
+    return
+  }
+
   reading = paste(text)
   expect reading.triangle == Triangle(ages, triangle_of(payments).years)
   expect reading.money == Money {}

@@ -150,7 +150,11 @@ fn Saved.upgraded(self) -> Saved {
   if sheet.titles.is_empty() { return saved }
   saved.source.layout.has_header = false
   if not layout.guess(sheet.rows).has_header { return saved }
-  _ = reading.read(@source.text, @source.layout) catch _ { return saved }
+  _ = reading.read(@source.text, @source.layout) catch unreadable {
+    // Years would be counted as payments if they stayed a row, so that save is left to be refused.
+    if unreadable == reading.columns_are_years { saved.source.layout.has_header = true }
+    return saved
+  }
 
   saved.source.layout.has_header = true
   saved.choices.exclusions.retain(exclusion => exclusion.year > 0)
