@@ -390,9 +390,10 @@ fn tabbed(name_form: Str, paid: [u16]) -> Text {
 
 test "however its years and ages are named, a list is read as it would be with tabs" (
   paid: (u16, u16, u16),
+  form: u8,
 ) {
   top = each("Year\t12\t24\t36", "Paid at 31 December 2026\nClaim year\t0 - 12\t12 - 24\t24 - 36")
-  text = "{top}\n{tabbed(name_forms[each(0..name_forms.size)], [paid.0, paid.1, paid.2])}"
+  text = "{top}\n{tabbed(name_forms[form % name_forms.size], [paid.0, paid.1, paid.2])}"
   expect paste(text.replace("\t", each(",", ", "))) == paste(text)
 }
 
@@ -429,9 +430,11 @@ test "1,200 isn't split in two in a typed list whose years are named as AY26" {
 
 test "whatever names its years, a typed list with a comma inside an amount is refused" (
   paid: Thousands,
+  form: u8,
+  row: u8,
 ) {
-  var rows = tabbed(name_forms[each(0..name_forms.size)], [100, 200, 220]).lines().map(it => "{it}")
-  edit slipped = rows[each(0..3)]
+  var rows = tabbed(name_forms[form % name_forms.size], [100, 200, 220]).lines().map(it => "{it}")
+  edit slipped = rows[row % 3]
   slipped = slipped.replace("\t220", "\t{each("", "$")}{paid.with_commas()}")
   if each(false, true) { rows.reverse() }
   top = each("", "Paid at 31 December 2026\nYear\t12\t24\t36\n")
