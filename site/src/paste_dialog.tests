@@ -251,3 +251,20 @@ test "pasting over text with Windows line endings forgets the ticks too" {
   tab.paste(css("#payments"), "2025\t1.25\t2.5\n2026\t1.75")
   expect tab.texts(css(".preview .amount")) == ["1.25", "2.50", "1.75"]
 }
+
+test "a column of premiums is warned of, and can still be used" {
+  tab = open_tab("/")
+  rows = "2024\t100\t200\t220\t400\n2025\t100\t300\t\t450\n2026\t120"
+  tab.paste(css("#explainer"), "Claim year\t12\t24\t36\tPremium $000\n{rows}")
+  expect tab.texts(css(".alert")) == ["“Premium $000” is being counted as an age."]
+  tab.click("Use this triangle")
+  tab.click("Finish")
+  expect tab.texts(css("#tally")) == ["480"]
+}
+
+test "an empty tail isn't warned of, and nor are ages that all have words" {
+  tab = open_tab("/")
+  ages = each("12\t24\t36\tTail", "12 months\t24 months\t36 months")
+  tab.paste(css("#explainer"), "Claim year\t{ages}\n{three_rows}")
+  expect tab.count(css(".alert")) == 0 and not tab.is_disabled("Use this triangle")
+}
