@@ -477,3 +477,38 @@ test "a paste is refused just if two or more of its ages' headings are years" (
     expect reason == ""
   }
 }
+
+const bare_headings: List<Text> = ["0", "12", "24", "1.5", "1,200"]
+const other_headings: List<Text> = ["Premium $000", "Premium", "Tail", "12 months", "120+", "$000"]
+
+data Heading { is_bare: Bool, pick: u8, paid: u8? }
+type Headings = List<Heading> where it.size <= 6
+
+fn Heading.words(self) -> Text {
+  choices = if @is_bare { bare_headings } else { other_headings }
+  choices[@pick % choices.size]
+}
+
+test "among bare numbers, each other heading with an amount under it is warned of" (
+  drawn: Headings,
+) {
+  columns = [Heading { is_bare: true, pick: 0, paid: 1 }]
+    + drawn
+    + [Heading { is_bare: each(true, false), pick: 2, paid: each(some(u8(9)), none) }]
+  cells = columns.map(column => column.paid.map(paid => "{paid}") else "")
+  text = "Year\t{columns.map(it => it.words()).join("\t")}\n2025\t1\n2026\t{cells.join("\t")}"
+
+  is_numbered = 2 * columns.count(column => column.is_bare) > columns.size
+  reading = paste(text) catch unreadable {
+    // A heading with no digit is still refused, unless the warning is for it.
+    expect unreadable.reason.contains("isn't an age")
+      and columns.any(
+        it => it.words() is "Premium" | "Tail" and (not is_numbered or it.paid is none)
+      )
+    return
+  }
+
+  odd = columns.filter(column => is_numbered and not column.is_bare and column.paid is not none)
+  expect reading.warnings.filter(warning => not warning.starts_with("The total paid goes down"))
+    == odd.map(column => "“{column.words()}” is being counted as an age.")
+}
