@@ -66,6 +66,7 @@ A paste can't always settle its own layout, so check the preview.
 - Years that are formatted like amounts, as 2,021 or 2021.0, are guessed to be claim years if they run one by one.
 - If more than half the rows are named by a four-digit year, the preview warns of each row that isn't, saying that it's being counted as a claim year. Otherwise, if more than half have a number in their names, it warns of each that has none. The triangle can still be used.
 - If two or more of the ages' headings are years from 1900 to 2199, even written as 2,021 or 2021.0, the paste is refused. The columns must be ages, with the claim years down the side.
+- If more than half of the ages' headings are bare numbers, the preview warns of each other one that has an amount under it, saying that it's being counted as an age. The triangle can still be used. Where that warning isn't given, a heading with no digit is refused if it's among numbered ones and not past the last amount.
 - 1.500 is read as one and a half, unless other amounts need a decimal comma or you tick "Written as 1.234,56". The preview warns whenever a mark that it takes for the decimal one could separate thousands.
 - Where spaces separate the cells, an empty one can't be seen, and the records after it move to earlier ages. The preview says so, and asks for a dash there.
 - A box that you tick or untick stays so while you edit the text, until you paste over all of it.
@@ -82,7 +83,7 @@ These rules have limits:
 - 1,500 is read as fifteen hundred, with no warning, unless other amounts need a decimal comma. Where bare commas or spaces separate the cells, one inside an unquoted amount splits it in two.
 - There's no warning of a stray row whose name looks like the years', or where the rows have no names.
 - A table on its side, or with calendar years for columns, is only refused if its first row is read as the ages, and has two four-digit years. Headings such as 24, "AY2024" or "2024/25" pass for ages. After a first cell other than "Year" or the like, a row of years can be counted as payments until you tick "First row is ages". Ages in days, such as 2008 and 2190, are refused as years.
-- There's no warning of a column such as "Premium $000", whose heading has a digit.
+- There's no warning of a column such as "Premium $000" if half or fewer of the headings are bare numbers, as with "12 months", or if there's no row of ages. Nor is there of a stray column that's headed by a bare number, such as one year. A real age such as "120+" is warned of.
 
 ## Decisions where the brief is silent
 

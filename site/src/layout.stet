@@ -169,6 +169,10 @@ pub fn is_amount(cell: Str) -> Bool {
   money.read_numeral(cell, false) is not none or money.read_numeral(cell, true) is not none
 }
 
+pub fn is_bare_number(cell: Str) -> Bool {
+  (money.read_numeral(cell, false) else money.read_numeral(cell, true))?.symbol == ""
+}
+
 pub fn guess(rows: Cells) -> Layout {
   has_header = rows.first() is some(first) and looks_like_header(first)
   body = rows[if has_header { 1 } else { 0 }..]

@@ -163,5 +163,5 @@ view Preview(found: Reading) {
       }
     }
   </data_table.Table>
-  for warning in found.warnings { <p class="alert warning">{warning}</p> }
+  for at, warning in found.warnings key at { <p class="alert warning">{warning}</p> }
 }

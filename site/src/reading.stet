@@ -79,7 +79,7 @@ pub fn read(text: Str, how: Layout) -> Reading {
     triangle: Triangle(ages, years),
     money: style,
     titles: sheet.titles,
-    warnings: warnings_about(years, body, how, sheet.is_spaced),
+    warnings: warnings_about(ages, years, body, how, sheet.is_spaced),
   }
 }
 
@@ -201,10 +201,11 @@ fn age_names(given: [Text], years: [ClaimYear], how: Layout) -> List<Text> {
 
   if given.count(it => layout.is_year(it, how.has_decimal_comma)) >= 2 { fail columns_are_years }
   observed = years.map(year => year.latest_age() + 1).max() else 0
-  check_headings(given, observed)
   count = max(observed, given.size)
+  is_full = years.all(year => year.latest_age() + 1 == count)
+  check_headings(given, observed, if is_full { [] } else { odd_headings(given, years) })
   if count > max_span { fail problem("This page takes up to {max_span} ages.") }
-  if years.all(year => year.latest_age() + 1 == count) {
+  if is_full {
     fail problem(
       "Every row reaches the last column, so there's nothing to project. The columns should be ages, with each year starting in the first."
     )
@@ -214,22 +215,26 @@ fn age_names(given: [Text], years: [ClaimYear], how: Layout) -> List<Text> {
 }
 
 // A column of totals or premiums would be taken for the oldest age, and spoil every figure.
-fn check_headings(given: [Text], observed: Int) {
+// One that will be warned of is left to the member.
+fn check_headings(given: [Text], observed: Int, warned_of: [Text]) {
   if given.is_empty() { return }
   if given.size < observed or given.has("") { fail problem("A column of amounts has no heading.") }
   are_numbered = given.any(heading => has_digit(heading))
-  if are_numbered and given[..observed].first_where(it => not has_digit(it)) is some(odd) {
+  stray = given[..observed].first_where(it => not has_digit(it) and not warned_of.has(it))
+  if are_numbered and stray is some(odd) {
     fail problem("“{odd}” isn't an age. Remove that column.")
   }
 }
 
 fn warnings_about(
+  ages: [Text],
   years: [ClaimYear],
   body: [List<Text>],
   how: Layout,
   is_spaced: Bool,
 ) -> List<Text> {
   var warnings = odd_names(years).map(name => "“{name}” is being counted as a claim year.")
+  warnings += odd_headings(ages, years).map(heading => "“{heading}” is being counted as an age.")
   amounts = body.flat_map(row => row[if how.has_years { 1 } else { 0 }..])
   doubts = amounts.filter_map(cell => doubt_about(cell, how.has_decimal_comma))
   if doubts.first() is some(doubt) { warnings.push(doubt) }
@@ -273,6 +278,18 @@ fn odd_names(years: [ClaimYear]) -> List<Text> {
   if 2 * not_years.size < names.size { return not_years }
   unnumbered = names.filter(name => not has_digit(name))
   if 2 * unnumbered.size < names.size { unnumbered } else { [] }
+}
+
+// A column of amounts may well not be an age if most headings are bare numbers and its isn't.
+fn odd_headings(ages: [Text], years: [ClaimYear]) -> List<Text> {
+  if 2 * ages.count(layout.is_bare_number) <= ages.size { return [] }
+  var odd = List<Text>()
+  for age, heading in ages {
+    has_amount = years.any(year => year.paid_by(age) is not none)
+    if has_amount and not layout.is_bare_number(heading) { odd.push(heading) }
+  }
+
+  odd
 }
 
 fn ever_falls(year: ClaimYear) -> Bool {

@@ -36,8 +36,9 @@ test "each mistake is explained" {
     ("2021,100,150\n2022,90\n,80", "Row 3 of the payments has no claim year"),
     ("2021,100,150\n2021,120", "2021 has more than one row"),
     ("2021,100,150\n2022,120\nTotal,220,150", "“Total” isn't a claim year"),
-    ("Year,Premium,1,2\n2021,900,100,150\n2022,900,120", "“Premium” isn't an age"),
-    ("Year,1,2,Premium\n2021,100,150,900\n2022,120", "“Premium” isn't an age"),
+    ("Year,Premium,Age 1,Age 2\n2021,900,100,150\n2022,900,120", "“Premium” isn't an age"),
+    ("Year,1,Premium\n2021,100,900\n2022,120", "“Premium” isn't an age"),
+    ("Year,1,2,Premium\n2021,100,150,900\n2022,120,,900", "“Premium” isn't an age"),
     ("Year,1,2\n2021,1,100,1,500\n2022,120", "has no heading"),
     ("2021,$100,$150\n2022,€120", "more than one currency"),
     ("2021,100,150\n2022,,120", "nothing to project"),
@@ -511,4 +512,12 @@ test "among bare numbers, each other heading with an amount under it is warned o
   odd = columns.filter(column => is_numbered and not column.is_bare and column.paid is not none)
   expect reading.warnings.filter(warning => not warning.starts_with("The total paid goes down"))
     == odd.map(column => "“{column.words()}” is being counted as an age.")
+}
+
+test "among bare numbers, a heading with no digit is warned of too" {
+  text = each(
+    "Year,Premium,1,2\n2021,900,100,150\n2022,900,120",
+    "Year,1,2,Premium\n2021,100,150,900\n2022,120",
+  )
+  expect paste(text).warnings[0] == "“Premium” is being counted as an age."
 }
