@@ -1,5 +1,5 @@
 import csv
-import test_tabs { css, open_tab }
+import test_tabs { BrowserTab, css, open_tab }
 
 test "the download has the reserve, the decisions, the records and the projections" with test_tabs {
   tab = open_tab("/")
@@ -105,4 +105,63 @@ test "the download has every line of What changed, and every warning, that's on 
   lines = rows[(top else return) + 1..][..titles.size]
   expect lines.map(line => line[0]) == titles and lines.map(line => line[1]) == amounts
   expect lines[1..titles.size - 1].map(line => line[3]) == tab.texts(css(".decision small"))
+}
+
+const three_rows = "2024\t100\t200\t220\n2025\t100\t300\n2026\t120"
+
+fn downloaded(tab: BrowserTab) -> List<List<Text>> {
+  tab.click("Download the working")
+  csv.rows(tab.downloads().last()?.text() else "", ',')
+}
+
+test "the titles are under the name and with the reserve, on screen, on paper and in the download"
+    with test_tabs {
+  set_time_limit(120s)
+  titles: List<Text> = ["Harbor Mutual", "Paid claims ($000)"]
+  tab = open_tab("/")
+  tab.paste(css("#explainer"), "{titles.join("\n")}\nClaim year\t12\t24\t36\n{three_rows}")
+  tab.click("Use this triangle")
+  expect tab.texts(css(".records h2 + .titles p")) == titles
+  tab.click("Finish")
+  for _ in 0..2 {
+    for is_printing in [true, false] {
+      tab.set_printing(is_printing)
+      expect tab.texts(css(".records h2 + .titles p")) == titles
+      expect tab.texts(css("#reserves .titles p")) == titles
+      expect tab.texts(css(".reserve")) == ["0", "30", "210", "240"]
+      expect tab.count(css(".alert")) == 0
+    }
+
+    rows = downloaded(tab)
+    expect rows[..4] == [["Your triangle"], [titles[0]], [titles[1]], [""]]
+    expect rows.has(["Total", "640", "240", "0", "no change"])
+    expect not rows.any(row => row[0] == "Currency")
+    tab.reload()
+  }
+}
+
+test "the download gives the currency" with test_tabs {
+  tab = open_tab("/")
+  tab.click("Finish")
+  expect downloaded(tab)[..3] == [["Harbor Physicians Mutual"], ["Currency", "$"], [""]]
+}
+
+test "a warning about a column is with the reserve, on paper and in the download" with test_tabs {
+  set_time_limit(120s)
+  warning = "“Premium $000” is being counted as an age."
+  rows = "2024\t100\t200\t220\t400\n2025\t100\t300\t\t450\n2026\t120"
+  tab = open_tab("/")
+  tab.paste(css("#explainer"), "Claim year\t12\t24\t36\tPremium $000\n{rows}")
+  tab.click("Use this triangle")
+  tab.click("Finish")
+  for _ in 0..2 {
+    for is_printing in [true, false] {
+      tab.set_printing(is_printing)
+      expect tab.texts(css(".reserve"))[3] == "480"
+      expect tab.texts(css("#reserves .alert")) == [warning]
+    }
+
+    expect downloaded(tab).has([warning])
+    tab.reload()
+  }
 }
