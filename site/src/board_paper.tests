@@ -165,3 +165,41 @@ test "a warning about a column is with the reserve, on paper and in the download
     tab.reload()
   }
 }
+
+// Between them they have every kind of warning, and a title and a warning that come twice.
+const doubtful_pastes: List<Text> = [
+  "=Paid\nGross, \"net\" <b>\nGross, \"net\" <b>\nPrior\t-\t1.500\t2\n2025\t3\t1\n2026\t1",
+  "Harbor\nYear 1 2 3 4+ 4+\n2025 €1 2 3 4 5\n2026 0",
+]
+
+test "whatever the preview said of a paste goes with its reserve, however that was opened"
+    with test_tabs {
+  set_time_limit(240s)
+  (tab, other) = (open_tab("/"), open_tab("/"))
+  (text, title_count, warning_count) = each((doubtful_pastes[0], 3, 4), (doubtful_pastes[1], 1, 3))
+  titles = text.lines()[..title_count].map(line => "{line}")
+  tab.paste(css("#explainer"), text)
+  warnings = tab.texts(css(".paste .alert"))
+  expect warnings.size == warning_count
+  tab.click("Use this triangle")
+  tab.click("Finish")
+
+  // Nothing that was said of one paste stays with another.
+  tab.click("Examples")
+  tab.click("Harbor Physicians Mutual")
+  tab.click("Finish")
+  expect tab.count(css(".titles p, #reserves .alert")) == 0
+  tab.click("Undo")
+
+  for viewer in [tab, other] {
+    for is_printing in [true, false] {
+      viewer.set_printing(is_printing)
+      expect viewer.texts(css("#reserves .titles p")) == titles
+      expect viewer.texts(css("#reserves .alert"))[..warnings.size] == warnings
+    }
+
+    cells = downloaded(viewer).map(row => csv.unescape_formula(row[0]))
+    expect cells[1..1 + titles.size] == titles
+    expect cells.filter(cell => warnings.has(cell)) == warnings
+  }
+}
