@@ -96,6 +96,9 @@ These rules have limits:
 - A chosen factor is forgotten once that factor has data again.
 - Rounding is by largest remainder, and † marks a year that it rounded the other way.
 - The Change column is the rounded reserve less the rounded starting one, and appears whenever any year's unrounded reserve differs from its starting one. A line says "rounding only" if just the rounded reserve moved, "too small to show" if just the unrounded one did, and "no change" if neither did. So do the total, "What changed" and "Reserve if switched". If both moved, the amount is plain, though it includes any rounding. Unrounded means to six more decimal places than the records have.
+- A paste's titles are shown word for word, under the triangle's name and with the reserve table, on screen and on paper. They're under the name in the download. They scale nothing.
+- Each of the preview's warnings is repeated with the reserve table, on screen, on paper and in the download.
+- If the amounts have a currency symbol, the download gives it in a row under the titles. A cell that a spreadsheet would run as a formula, such as a title that starts with =, gets a ' before it.
 - The printed page and the download give the same reserves, changes and warning of an unpaid year. The download has the words in a column of their own, so that the amounts stay numbers.
 - A wide triangle shrinks to fit the paper. Past about 20 ages it's too small to read there, and the download serves better.
 - It takes up to 60 years, 60 ages and 15 digits. A projection that would pass 15 digits stops with a message.

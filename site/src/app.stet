@@ -11,6 +11,7 @@ import ./player { Player }
 import ./reserve_table { ReserveTable }
 import ./sources
 import ./statement
+import ./titles { Titles }
 import ./triangle_table { TriangleTable }
 import ./what_changed { WhatChanged }
 
@@ -80,6 +81,7 @@ view Workspace() {
     <section class="panel records">
       <hgroup>
         <h2>{board.source.title}</h2>
+        <Titles/>
         <p class="note">"Total paid by each age, for each claim year. {board.source.note}"</p>
       </hgroup>
       <TriangleTable/>

@@ -2,11 +2,13 @@
 import json { Json }
 import storage
 import widgets/toasts
+import ./board_paper
 import ./choices { Assumed, Exclusion }
 import ./reserve { Reserve }
 import ./rounding { Unit }
 import ./session { Saved, Session }
 import ./sources { Source }
+import ./statement { Line }
 import ./walk { Step, Walk }
 
 const time_per_step = 900ms
@@ -33,6 +35,8 @@ pub live is_save_damaged = @store.is_unreadable
 
 pub live source = @session.source
 pub live style = @session.money
+pub live titles = @session.titles
+pub live warnings = @session.warnings
 pub live analysis = @session.walk.analysis
 pub live triangle = @analysis.triangle
 pub live steps = @session.walk.steps
@@ -125,6 +129,8 @@ pub fn reserve_if(exclusion: Exclusion, is_included: Bool) -> Reserve? {
   trial.set_included(exclusion, is_included)
   reserve.reserve_of(trial.analysis, @unit)
 }
+
+pub fn paper(lines: [Line]) -> Text { board_paper.to_csv(@session, lines) }
 
 pub fn round_to(chosen: Unit) {
   @session.unit = chosen

@@ -6,19 +6,23 @@ import ./changes
 import ./factors
 import ./money { Money }
 import ./rounding { Unit }
+import ./session { Session }
 import ./statement { Line }
 import ./wording
 
 type Rows = List<List<Text>>
 
 // The records and the projections get a table each, so that one is never taken for the other.
-pub fn to_csv(title: Str, analysis: Analysis, lines: [Line], style: Money, unit: Unit) -> Text {
+pub fn to_csv(work: Session, lines: [Line]) -> Text {
+  analysis = work.walk.analysis
+  style = work.money
   var writer = csv.Writer.for_people(',')
-  writer.write_row(["{title}"])
+  for title in [work.source.title] + work.titles { writer.write_row([title]) }
+  if not style.symbol.is_empty() { writer.write_row(["Currency", style.symbol]) }
   for part in [
     reserves(lines, style),
-    warnings(analysis),
-    what_changed(analysis, style, unit),
+    warnings(work),
+    what_changed(analysis, style, work.unit),
     growth(analysis),
     records(analysis, style),
     projections(analysis, style),
@@ -49,9 +53,10 @@ fn reserves(lines: [Line], style: Money) -> Rows {
   rows
 }
 
-fn warnings(analysis: Analysis) -> Rows {
-  warning = wording.unpaid_warning(analysis.triangle) else return []
-  [[warning]]
+fn warnings(work: Session) -> Rows {
+  var rows: Rows = work.warnings.map(warning => [warning])
+  if wording.unpaid_warning(work.walk.analysis.triangle) is some(unpaid) { rows.push([unpaid]) }
+  rows
 }
 
 fn what_changed(analysis: Analysis, style: Money, unit: Unit) -> Rows {

@@ -43,7 +43,8 @@ test "the download keeps each change a number, with its words beside it" with te
   tab.click("Round to $10,000")
   tab.click("Download the working")
   rows = csv.rows(tab.downloads()[0].text(), ',').filter(row => row.size > 1)
-  expect rows[1..10].map(row => row.join(",")) == [
+  expect rows[0] == ["Currency", "$"]
+  expect rows[2..11].map(row => row.join(",")) == [
     "2019,3717100,0,0,no change",
     "2020,3969500,100000,0,no change",
     "2021,5602500,490000,-10000,rounding only",
@@ -54,7 +55,7 @@ test "the download keeps each change a number, with its words beside it" with te
     "2026,341800,6190000,0,too small to show",
     "Total,24050600,17540000,-10000,",
   ]
-  expect rows[11..14].map(row => row[1]) == ["17550000", "-10000", "17540000"]
+  expect rows[12..15].map(row => row[1]) == ["17550000", "-10000", "17540000"]
 }
 
 test "the download says what each decision changed, and warns of an unpaid year" with test_tabs {

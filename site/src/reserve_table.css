@@ -9,6 +9,7 @@ header {
 }
 
 b { font-weight: 600; }
+.alert { overflow-wrap: anywhere; }
 
 .reserves :global(tr:has(.total) > *) {
   height: 2.5rem;

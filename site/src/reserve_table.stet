@@ -3,11 +3,11 @@ import browser
 import icons { Icon }
 import extra/data_table
 import ./board
-import ./board_paper
 import ./difference { Difference }
 import ./reserve_step { UnpaidWarning }
 import ./statement { Line }
 import ./tables
+import ./titles { Titles }
 
 pub view ReserveTable(lines: List<Line>) {
   live has_changes = lines.any(line => line.change is some(change) and change != :unchanged)
@@ -26,6 +26,7 @@ pub view ReserveTable(lines: List<Line>) {
       <h2>"The reserve, year by year"</h2>
       <RoundingChoice/>
     </header>
+    <Titles/>
     <data_table.Table
       table={@table}
       label="Reserve by claim year"
@@ -48,6 +49,7 @@ pub view ReserveTable(lines: List<Line>) {
         " To make that so, those marked † were rounded the other way."
       }
     </p>
+    for at, warning in board.warnings key at { <p class="alert warning">{warning}</p> }
     <UnpaidWarning/>
     <div class="row screen-only">
       <button on.click={download(lines)}>
@@ -59,10 +61,8 @@ pub view ReserveTable(lines: List<Line>) {
 }
 
 fn download(lines: [Line]) {
-  text = board_paper.to_csv(board.source.title, board.analysis, lines, board.style, board.unit)
-
   // Excel needs the byte order mark to know that a file is UTF-8.
-  Files.download(File(["\u{feff}{text}"], "claims-reserve.csv"))
+  Files.download(File(["\u{feff}{board.paper(lines)}"], "claims-reserve.csv"))
 }
 
 view ReserveCell(line: Line, largest: Int) {

@@ -11,13 +11,23 @@ import ./rounding { Unit }
 import ./sources { Source }
 import ./walk { Walk, could_be_made }
 
-pub data Session { source: Source, money: Money, walk: Walk, unit: Unit }
+// The titles and the warnings are the preview's, and are kept for those who never saw that.
+pub data Session {
+  source: Source,
+  money: Money,
+  titles: List<Text>,
+  warnings: List<Text>,
+  walk: Walk,
+  unit: Unit,
+}
 
 // It's true of a session as it opens, and stays so, since no move of a walk changes its triangle.
 spec fn Session.is_as_pasted(self) -> Bool {
   reading.read(@source.text, @source.layout) returns found
     and found.triangle == @walk.analysis.triangle
     and found.money == @money
+    and found.titles == @titles
+    and found.warnings == @warnings
 }
 
 // No figure is saved. They're all worked out again from the pasted text and the choices.
@@ -59,6 +69,7 @@ pub proof fn a_paste_opens_as_previewed(source: Source) {
       and Saved(source).resume() returns opened {
     opened is some(work)
       and work.walk.analysis.triangle == previewed.triangle
+      and (work.titles, work.warnings) == (previewed.titles, previewed.warnings)
       and work.walk.analysis.choices == Choices {}
   }
 }
@@ -70,6 +81,7 @@ pub proof fn saved_work_comes_back(work: Session) {
   claim if work.saved().resume() returns opened {
     opened is some(back)
       and (back.source, back.money, back.unit) == (work.source, work.money, work.unit)
+      and (back.titles, back.warnings) == (work.titles, work.warnings)
       and back.walk.analysis.triangle == before.analysis.triangle
       and back.walk.analysis.choices == before.analysis.choices
       and (back.walk.position, back.walk.reached) == (before.position, before.reached)
@@ -139,7 +151,7 @@ fn Saved.replayed(self) -> Session? {
 
   resumed.go_to(@reached)
   resumed.look_at(@position)
-  Session { source: @source, money: found.money, walk: resumed, unit: @unit }
+  Session { source: @source, money: found.money, titles: found.titles, warnings: found.warnings, walk: resumed, unit: @unit }
 }
 
 // Nobody was asked about the row under an older save's title, so that's guessed now. If it's the
