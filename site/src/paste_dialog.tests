@@ -1,4 +1,4 @@
-import test_tabs { css, open_tab }
+import test_tabs { BrowserTab, css, open_tab }
 
 with test_tabs
 
@@ -267,4 +267,30 @@ test "an empty tail isn't warned of, and nor are ages that all have words" {
   ages = each("12\t24\t36\tTail", "12 months\t24 months\t36 months")
   tab.paste(css("#explainer"), "Claim year\t{ages}\n{three_rows}")
   expect tab.count(css(".alert")) == 0 and not tab.is_disabled("Use this triangle")
+}
+
+const with_ages = "Claim year\t12\t24\t36\n{three_rows}"
+
+// Its reserve is 174, with 2025 left out of age 12 to 24.
+fn tab_with_exclusion(text: Str) -> BrowserTab {
+  tab = open_tab("/")
+  tab.paste(css("#explainer"), text)
+  tab.click("Use this triangle")
+  tab.click("Growth from age 12 to 24")
+  tab.click("Include 2025")
+  tab
+}
+
+fn use_and_finish(tab: BrowserTab) -> Text {
+  tab.click("Use this triangle")
+  tab.click("Finish")
+  tab.texts(css(".reserve")).join(" ")
+}
+
+test "renaming the triangle doesn't change its reserve" {
+  set_time_limit(120s)
+  tab = tab_with_exclusion(with_ages)
+  tab.click("Paste your triangle")
+  tab.type("Name", "Valley Surgeons")
+  expect use_and_finish(tab) == "0 30 144 174"
 }
