@@ -294,3 +294,39 @@ test "renaming the triangle doesn't change its reserve" {
   tab.type("Name", "Valley Surgeons")
   expect use_and_finish(tab) == "0 30 144 174"
 }
+
+// Leaves a year out of each of two factors, and then chooses the factors that have no data.
+fn decide(tab: BrowserTab) {
+  for (factor, year) in [("24 to 36", "2024"), ("12 to 24", "2025")] {
+    tab.click("Growth from age {factor}")
+    tab.click("Include {year}")
+    if tab.is_visible("Your factor") {
+      tab.type("Your factor", "1.25")
+      tab.click("Use this factor")
+    }
+  }
+
+  tab.click("Finish")
+}
+
+test "after any correction that they fit, the page is as if the decisions were made afresh" {
+  set_time_limit(240s)
+  corrected = each(
+    with_ages.replace("120", "150"),
+    "Paid claims\n{with_ages}\n2027\t90",
+    "Claim year\t12\t24\t36\n2026\t120\n2025\t100\t300\n2024\t100\t200\t220",
+    "Claim year\t6\t12\t24\t36\n2024\t50\t100\t200\t220\n2025\t40\t100\t300\n2026\t60\t120",
+  )
+  (tab, fresh) = (open_tab("/"), open_tab("/", browser: "another"))
+  for (viewer, text) in [(tab, with_ages), (fresh, corrected)] {
+    viewer.paste(css("#explainer"), text)
+    viewer.click("Use this triangle")
+    decide(viewer)
+  }
+
+  tab.click("Paste your triangle")
+  tab.type(css("#payments"), corrected)
+  _ = use_and_finish(tab)
+  shown = css("#triangle tr, #reserves tr, .bridge li")
+  expect fresh.count(css(".decision")) == 2 and tab.texts(shown) == fresh.texts(shown)
+}
