@@ -1,6 +1,7 @@
 // Follows a member's whole visit, from the paste on, beside a plain chain ladder in floats that's
 // written from README.md and shares no code with the page.
 import json
+import ./carryover { Fate }
 import ./changes
 import ./choices { Assumed, Exclusion }
 import ./drivers
@@ -24,6 +25,8 @@ type Moves = List<Move> where it.size <= 16
 
 data Model {
   paid: List<List<Int?>>,
+  names: List<Int> = [2021, 2022, 2023, 2024],
+  ages: List<Int> = [1, 2, 3, 4],
   left_out: List<(Int, Int)> = [],
   chosen: List<F64?> = [none, none, none],
 }
@@ -91,14 +94,18 @@ fn Model.running_totals(self) -> List<F64> {
   totals
 }
 
-fn pasted(model: Model) -> Session {
-  var text = "Year,1,2,3,4"
-  for year, row in model.paid {
-    text.add("\n{2021 + year},{row.map(cell => cell.map(paid => "{paid}") else "").join(",")}")
+fn Model.source(self) -> Source {
+  var text = "Year,{@ages.map(age => "{age}").join(",")}"
+  for year, row in @paid {
+    text.add("\n{@names[year]},{row.map(cell => cell.map(paid => "{paid}") else "").join(",")}")
   }
 
   how = Layout { has_header: true, has_years: true, has_decimal_comma: false }
-  Saved(Source { title: "Model", text, layout: how }).resume() else panic("it's a valid triangle")
+  Source { title: "Model", text, layout: how }
+}
+
+fn pasted(model: Model) -> Session {
+  Saved(model.source()).resume() else panic("it's a valid triangle")
 }
 
 fn make(move: Move, edit work: Session, edit model: Model) {
@@ -190,4 +197,101 @@ test "a visit ends as it does in the plain model" (
 
   expect shares.sum() == lines[year_count].reserve
   for at, share in shares { expect is_near(share, expected.shares[at], 1.0) }
+}
+
+// A correction may drop or add an age at either end or in the middle, or change their order.
+const corrected_ages: List<List<Int>> = [
+  [1, 2, 3, 4],
+  [0, 1, 2, 3],
+  [2, 3, 4, 5],
+  [1, 3, 4, 5],
+  [3, 4, 1, 2],
+  [2, 1, 3, 4],
+]
+
+const corrected_names: List<List<Int>> = [
+  [2021, 2022, 2023, 2024],
+  [2020, 2021, 2022, 2023],
+  [2022, 2023, 2024, 2025],
+  [2023, 2022, 2021, 2024],
+]
+
+fn paid_in(rows: [Row]) -> List<List<Int?>> {
+  rows.map(row => (row.earlier + [some(row.latest)]).map(cell => cell.map(it => 1009 * it)))
+}
+
+fn Model.factor_named(self, first: Int, second: Int) -> Int? {
+  age = try @ages.find(first)
+  if @ages.get(age + 1) == second { age } else { none }
+}
+
+test "a correction keeps the decisions that the plain model does, as if they were made afresh" (
+  older: (Row, Row),
+  changed: (Row?, Row?, Row?),
+  picks: (u8, u8),
+  moves: Moves,
+) {
+  full = Row { earlier: [1, 2, 4], latest: 5 }
+  newest = Row { earlier: [], latest: 3 }
+  var model = Model { paid: paid_in([full, older.0, older.1, newest]) }
+  var work = pasted(model)
+  var opening = List<Move>()
+  if each(false, true) {
+    for age in [2, 0, 1] {
+      opening += [:switch(1, age), :switch(0, age), :choose(age, age == 1)]
+    }
+  }
+
+  for move in opening + moves { make(move, edit work, edit model) }
+
+  var after = Model {
+    paid: paid_in([changed.0 else full, changed.1 else full, changed.2 else older.1, newest]),
+    names: corrected_names[picks.0 % corrected_names.size],
+    ages: corrected_ages[picks.1 % corrected_ages.size],
+  }
+
+  // Each decision is tried afresh under its old names, and is kept if the model takes it.
+  var afresh = pasted(after)
+  var fates = List<Fate>()
+  for (year, age) in model.left_out {
+    count = after.left_out.size
+    if after.names.find(model.names[year]) is some(row)
+        and after.factor_named(model.ages[age], model.ages[age + 1]) is some(column) {
+      make(:switch(row, column), edit afresh, edit after)
+    }
+
+    fates.push(Fate {
+      decision: :left_out(Exclusion { year, age }),
+      is_kept: after.left_out.size > count,
+    })
+  }
+
+  for age, chosen in model.chosen {
+    value = chosen else continue
+    column = after.factor_named(model.ages[age], model.ages[age + 1])
+    if column is some(it) { make(:choose(it, value > 1.0), edit afresh, edit after) }
+    fates.push(Fate {
+      decision: :chose(age),
+      is_kept: column is some(it) and after.chosen[it] is not none,
+    })
+  }
+
+  var kept = work.corrected(after.source()) else panic("it's a valid triangle")
+  expect kept == afresh
+  listed = carryover.fates(work.walk, kept.walk.analysis.triangle)
+  expect listed.size == fates.size and fates.all(fate => listed.has(fate))
+
+  for age in 0..factor_count {
+    if after.factor(age) is none {
+      make(:choose(age, true), edit afresh, edit after)
+      kept.walk.assume(age, 1.2345)
+    }
+  }
+
+  breakdown = changes.breakdown_of(kept.walk.analysis, 1) else panic("every factor has a value")
+  expect changes.breakdown_of(afresh.walk.analysis, 1) == breakdown
+  expect breakdown.running_totals().size == after.running_totals().size
+  for at, total in after.running_totals() {
+    expect is_near(breakdown.running_totals()[at], total, 0.5)
+  }
 }

@@ -1,6 +1,7 @@
 // One member's work on one triangle, and the form in which the browser keeps it.
 import json { Json }
 import ./analysis
+import ./carryover
 import ./choices { Choices }
 import ./factors
 import ./layout
@@ -61,6 +62,20 @@ pub fn Saved.resume(self) -> Session? {
   claim if result is some(opened) { opened.is_as_pasted() and opened.source.text == @source.text }
 
   if @knows_titles { @replayed() } else { @upgraded().replayed() }
+}
+
+// The kept decisions are made again, as a save's are. The steps and the rounding start afresh.
+pub fn Session.corrected(self, source: Source) -> Session? {
+  claim (result is not none) == (reading.read(source.text, source.layout) succeeds)
+  claim if result is some(work) {
+    work.is_as_pasted()
+      and work.source == source
+      and work.walk.analysis.choices == carryover.kept(@walk, work.walk.analysis.triangle)
+      and (work.walk.reached, work.unit) == (0, 1)
+  }
+
+  found = reading.read(source.text, source.layout) catch _ { return none }
+  Saved { ..Saved(source), choices: carryover.kept(@walk, found.triangle) }.replayed()
 }
 
 // What the preview showed is what opens, with no decision made for the member.

@@ -1,0 +1,107 @@
+// Carries a member's decisions over to a corrected triangle. A row or a column may have moved, so
+// each decision follows its year's name and its ages' headings.
+import ./changes { Decision }
+import ./choices { Assumed, Choices, Exclusion }
+import ./factors
+import ./triangle { Triangle }
+import ./walk { Walk, could_be_made }
+
+// The decision is in the earlier triangle's positions.
+pub data Fate { decision: Decision, is_kept: Bool }
+
+// The same decisions, in the positions of `to`, without any that no longer apply.
+pub fn kept(before: Walk, to: Triangle) -> Choices {
+  spec made = before.analysis.choices
+  spec from = before.analysis.triangle
+  claim could_be_made(result, to)
+  claim result.exclusions == made.exclusions.filter_map(it => moved(it, from, to))
+
+  // No year is left out, and no value used, anywhere that the member didn't ask for it.
+  claim every now in result.exclusions {
+    any was in made.exclusions { is_same_exclusion(from, was, to, now) }
+  }
+
+  claim every now, value in result.assumed {
+    any was in 0..from.factor_count() {
+      made.assumed.get(was) == value and is_same_factor(from, was, to, now)
+    }
+  }
+
+  // A value is kept just if its factor still has no usable data.
+  claim every was, value in made.assumed {
+    if factor_in(to, from, was) is some(now) {
+      result.assumed.get(now)
+        == if factors.usable_total(to, result, now, now) <= 0 { value } else { none }
+    }
+  }
+
+  earlier = before.analysis
+  exclusions = earlier.choices.exclusions.filter_map(it => moved(it, earlier.triangle, to))
+  left_out = Choices { exclusions }
+  var assumed = Map<Int, Assumed>()
+  for was, value in earlier.choices.assumed {
+    now = factor_in(to, earlier.triangle, was) else continue
+    if factors.derive(to, left_out, now) is :missing { assumed[now] = value }
+  }
+
+  Choices { ..left_out, assumed }
+}
+
+// What `kept` does with each exclusion, and then with each chosen value.
+pub fn fates(before: Walk, to: Triangle) -> List<Fate> {
+  made = before.analysis.choices
+  from = before.analysis.triangle
+  assumed = kept(before, to).assumed
+  exclusions = made.exclusions.map(it => Fate {
+    decision: :left_out(it),
+    is_kept: moved(it, from, to) is not none,
+  })
+
+  values = made.assumed.keys().map(was => Fate {
+    decision: :chose(was),
+    is_kept: factor_in(to, from, was) is some(now) and assumed.has(now),
+  })
+
+  exclusions + values
+}
+
+spec fn is_same_factor(from: Triangle, was: Int, to: Triangle, now: Int) -> Bool {
+  0 <= was < from.factor_count()
+    and 0 <= now < to.factor_count()
+    and from.ages[was] == to.ages[now]
+    and from.ages[was + 1] == to.ages[now + 1]
+}
+
+spec fn is_same_exclusion(from: Triangle, was: Exclusion, to: Triangle, now: Exclusion) -> Bool {
+  was.fits(from)
+    and now.fits(to)
+    and from.years[was.year].name == to.years[now.year].name
+    and is_same_factor(from, was.age, to, now.age)
+}
+
+fn moved(was: Exclusion, from: Triangle, to: Triangle) -> Exclusion? {
+  year = try place_in(names(to), names(from), was.year)
+  now = Exclusion { year, age: try factor_in(to, from, was.age) }
+  if now.fits(to) { now } else { none }
+}
+
+fn factor_in(to: Triangle, from: Triangle, age: Int) -> Int? {
+  place_in(headings(to), headings(from), age)
+}
+
+fn names(triangle: Triangle) -> List<Text> { triangle.years.map(year => year.name) }
+
+fn headings(triangle: Triangle) -> List<(Text, Text)> {
+  List.filled_by(triangle.factor_count(), age => (triangle.ages[age], triangle.ages[age + 1]))
+}
+
+// A label that comes twice could mean either place, so it's only followed if nothing has moved.
+fn place_in<T: Equal>(to: [T], from: [T], at: Int) -> Int? {
+  if from == to { return at }
+  label = from[at]
+  if comes_twice(label, from) or comes_twice(label, to) { none } else { to.find(label) }
+}
+
+fn comes_twice<T: Equal>(label: T, labels: [T]) -> Bool {
+  labels.find(label) != labels.find_last_where(it => it == label)
+}
