@@ -4,13 +4,6 @@ A page for the board of a doctors' liability mutual. It fills in the future of a
 
 It's written in Stet, whose pages are experimental. It has only been tried in Chromium.
 
-## Questions for the owner
-
-1. **Should a paste's titles be shown with the answer?** Only the preview quotes them. Under "Paid claims ($000)", the page, the printout and the download all say 240, and nothing says that's thousands. The download has no currency either.
-2. **Should decisions outlast a correction?** Using the dialog again, even to rename the triangle or mend one payment, starts with no exclusions or chosen factors. They could be carried over by each year's name.
-3. **Is ten seconds of Undo enough?** The browser keeps one triangle. Opening another, even an example, closes it for good after that. The page could ask first, or keep several.
-4. **Should the page refuse a paste that it doubts?** Today it warns in the preview and lets the member go on, and the warning isn't repeated beside the reserve. Some misreadings get no warning: see the limits under "How a paste is read".
-
 ## Using it
 
     stet run --watch    # Serves the page. It needs Node 22.15 or later.
@@ -20,6 +13,7 @@ It's written in Stet, whose pages are experimental. It has only been tried in Ch
 2. Use **Next**, **Back**, **Play** or the arrow keys. The growth factors come first, and then the missing cells. You can also pick any factor or cell.
 3. At a factor, untick a year to leave it out of that factor alone. If there's no usable data, the page waits for you to choose a value.
 4. **Finish** gives the reserve by year, and what each decision changed. You can download or print that.
+5. To rename or correct the triangle, use **Paste your triangle** again, with "Keep my decisions" ticked.
 
 ## Its rules
 
@@ -69,7 +63,7 @@ A paste can't always settle its own layout, so check the preview.
 - If more than half of the ages' headings are bare numbers, the preview warns of each other one that has an amount under it, saying that it's being counted as an age. The triangle can still be used. Where that warning isn't given, a heading with no digit is refused if it's among numbered ones and not past the last amount.
 - 1.500 is read as one and a half, unless other amounts need a decimal comma or you tick "Written as 1.234,56". The preview warns whenever a mark that it takes for the decimal one could separate thousands.
 - Where spaces separate the cells, an empty one can't be seen, and the records after it move to earlier ages. The preview says so, and asks for a dash there.
-- A box that you tick or untick stays so while you edit the text, until you paste over all of it.
+- A box about the layout that you tick or untick stays so while you edit the text, until you paste over all of it.
 
 These rules have limits:
 
@@ -84,6 +78,22 @@ These rules have limits:
 - There's no warning of a stray row whose name looks like the years', or where the rows have no names.
 - A table on its side, or with calendar years for columns, is only refused if its first row is read as the ages, and has two four-digit years. Headings such as 24, "AY2024" or "2024/25" pass for ages. After a first cell other than "Year" or the like, a row of years can be counted as payments until you tick "First row is ages". Ages in days, such as 2008 and 2190, are refused as years.
 - There's no warning of a column such as "Premium $000" if half or fewer of the headings are bare numbers, as with "12 months", or if there's no row of ages. Nor is there of a stray column that's headed by a bare number, such as one year. A real age such as "120+" is warned of.
+
+## Keeping decisions through a correction
+
+When the open triangle has decisions, the dialog has a box, "Keep my decisions". It begins ticked if the dialog starts from that triangle, and otherwise unticked. With it ticked:
+
+- An exclusion is kept if a year of the same name is still recorded at both ages, going by their headings. Exclusions keep their order.
+- A chosen value is kept if the factor with the same two headings still has no usable data, given the exclusions kept.
+- The preview names each decision, as kept or dropped.
+
+The steps and the rounding start afresh either way. Pasting over the text leaves this box as it is, and an unused draft keeps its tick until another triangle is opened.
+
+These rules have limits:
+
+- Names and headings must match letter for letter, and the two ages must still be side by side.
+- If the same two headings name more than one factor, its decisions are kept only while all the headings stay as they were.
+- Rows and columns with no names are numbered by position, so adding a row above them gives "Year 2" to another year's payments.
 
 ## Decisions where the brief is silent
 

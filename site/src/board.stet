@@ -3,12 +3,14 @@ import json { Json }
 import storage
 import widgets/toasts
 import ./board_paper
+import ./carryover { Fate }
 import ./choices { Assumed, Exclusion }
 import ./reserve { Reserve }
 import ./rounding { Unit }
 import ./session { Saved, Session }
 import ./sources { Source }
 import ./statement { Line }
+import ./triangle { Triangle }
 import ./walk { Step, Walk }
 
 const time_per_step = 900ms
@@ -38,6 +40,7 @@ pub live style = @session.money
 pub live titles = @session.titles
 pub live warnings = @session.warnings
 pub live analysis = @session.walk.analysis
+pub live has_decisions = @session.has_decisions()
 pub live triangle = @analysis.triangle
 pub live steps = @session.walk.steps
 pub live step = @session.walk.step()
@@ -103,9 +106,13 @@ fn change(make_change: fn(edit Walk)) {
   save()
 }
 
-pub fn open(from: Source) {
-  switch_to(Saved(from).resume() else panic("a source is checked before it's opened"))
+pub fn open(from: Source, keeps_decisions: Bool = false) {
+  opened = if keeps_decisions { @session.corrected(from) } else { Saved(from).resume() }
+  switch_to(opened else panic("a source is checked before it's opened"))
 }
+
+// What would become of each decision, if they were kept for this triangle.
+pub fn fates_on(corrected: Triangle) -> List<Fate> { carryover.fates(@session.walk, corrected) }
 
 pub fn next() { change(it => it.look_at(it.position + 1)) }
 

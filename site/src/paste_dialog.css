@@ -12,3 +12,6 @@ textarea {
 .row { --gap: 0.4rem 1.4rem; }
 .preview { max-height: 11.5rem; }
 p { overflow-wrap: anywhere; }
+
+#fates { margin: 0; font-size: 0.9rem; overflow-wrap: anywhere; }
+#fates li { margin: 0; }

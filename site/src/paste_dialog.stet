@@ -6,6 +6,7 @@ import ./layout { Layout }
 import ./reading { Reading }
 import ./sources { Source }
 import ./tables
+import ./wording
 
 type Verdict = blank | readable(Reading) | refused(reason: Text)
 
@@ -20,6 +21,10 @@ var ticked = Ticks {}
 
 // The draft as it was last filled in or used. While it's still that, it has nothing to lose.
 var settled: Source? = none
+
+// The triangle that was open when "Keep my decisions" was ticked, or none while it's unticked.
+var keeping_from: Source? = none
+live is_keeping = @keeping_from is not none
 
 live guessed = layout.guess(layout.split_cells(@text).rows)
 
@@ -45,6 +50,7 @@ fn judge(pasted: Str, chosen: Layout) -> Verdict {
 // It starts from the member's own triangle if that's the one open, so that they can correct it.
 pub fn open() {
   has_draft = not @text.is_blank() and @draft != @settled
+  if not has_draft or @keeping_from != board.source { @keeping_from = none }
   if not has_draft and not board.source.is_example() { correct(board.source) }
   @is_open = true
 }
@@ -58,6 +64,7 @@ pub fn correct(source: Source) {
   }
 
   @settled = source
+  keep_decisions(source == board.source)
   @is_open = true
 }
 
@@ -65,8 +72,13 @@ fn correction(chosen: Bool, guess: Bool) -> Bool? {
   if chosen == guess { none } else { chosen }
 }
 
+fn keep_decisions(is_ticked: Bool) {
+  @keeping_from = if is_ticked { board.source } else { none }
+}
+
 pub fn open_with(pasted: Str) {
   (@title, @text, @ticked) = ("", pasted, Ticks {})
+  keep_decisions(false)
   @is_open = true
 }
 
@@ -78,7 +90,7 @@ fn forget_ticks_if_replaced(shown: Str, selection: (Int, Int)?) {
 
 fn submit() {
   if @verdict is not :readable(_) { return }
-  board.open(@draft)
+  board.open(@draft, keeps_decisions: @is_keeping)
   @settled = @draft
   @is_open = false
 }
@@ -108,6 +120,7 @@ pub view PasteDialog() {
         :refused(reason) => <p class="alert danger" role="alert">{reason}</p>
         :readable(found) => <Preview found={found}/>
       }
+      if board.has_decisions { <DecisionChoice/> }
       <label>"Name" <input placeholder="Your triangle" maxlength="80" value={edit @title}/></label>
       <footer>
         <button type="button" on.click={@is_open = false}>"Cancel"</button>
@@ -136,6 +149,25 @@ view LayoutChoices() {
       "Written as 1.234,56"
     </label>
   </div>
+}
+
+view DecisionChoice() {
+  <label>
+    <input type="checkbox" checked={@is_keeping} on.change={keep_decisions(checked)}/>
+    "Keep my decisions"
+  </label>
+  if @is_keeping and @verdict is :readable(found) {
+    <ul id="fates">
+      for fate in board.fates_on(found.triangle) key fate.decision {
+        <li class.danger={not fate.is_kept}>
+          <b>
+            if fate.is_kept { "Kept: " } else { "Dropped: " }
+          </b>
+          {wording.decision_title(board.triangle, fate.decision)}
+        </li>
+      }
+    </ul>
+  }
 }
 
 view Preview(found: Reading) {

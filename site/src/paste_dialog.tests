@@ -330,3 +330,157 @@ test "after any correction that they fit, the page is as if the decisions were m
   shown = css("#triangle tr, #reserves tr, .bridge li")
   expect fresh.count(css(".decision")) == 2 and tab.texts(shown) == fresh.texts(shown)
 }
+
+const with_tail = "Claim year\t12\t24\t36\t48\n{three_rows}"
+const left_out = "Left 2025 out of age 12 to 24"
+const chose = "Chose a factor for age 36 to 48"
+
+fn choose(tab: BrowserTab, value: Str) {
+  tab.type("Your factor", value)
+  tab.click("Use this factor")
+  tab.click("Finish")
+}
+
+fn tab_with_both_decisions() -> BrowserTab {
+  tab = tab_with_exclusion(with_tail)
+  tab.click("Finish")
+  choose(tab, "1.1")
+  tab
+}
+
+fn fates_in(tab: BrowserTab) -> List<Text> { tab.texts(css("#fates li")) }
+
+test "both kinds of decision outlast a new name and a corrected payment" {
+  set_time_limit(120s)
+  tab = tab_with_both_decisions()
+  expect tab.texts(css(".reserve")) == ["22", "63", "170", "255"]
+  tab.click("Round to 1,000")
+  tab.click("Paste your triangle")
+  expect tab.is_checked("Keep my decisions")
+  expect fates_in(tab) == ["Kept: {left_out}", "Kept: {chose}"]
+  tab.type("Name", "Valley Surgeons")
+  tab.click("Use this triangle")
+  expect tab.is_visible("Step 0 of 10")
+  tab.click("Finish")
+  expect tab.texts(css(".reserve")) == ["22", "63", "170", "255"]
+
+  tab.click("Paste your triangle")
+  tab.type(css("#payments"), with_tail.replace("120", "150"))
+  _ = use_and_finish(tab)
+  for _ in 0..2 {
+    expect tab.texts(css(".reserve")) == ["22", "63", "213", "298"]
+    expect tab.texts(css(".decision b")) == [chose, left_out]
+    expect tab.texts(css(".bridge .amount")) == ["293", "+96", "−91", "298"]
+    tab.reload()
+  }
+}
+
+test "an exclusion follows its year, a value is dropped once there's data, and Undo has both" {
+  set_time_limit(120s)
+  tab = tab_with_both_decisions()
+  tab.click("Paste your triangle")
+  tab.type(css("#payments"), with_tail.replace("2024", "2023\t100\t200\t220\t231\n2024"))
+  expect fates_in(tab) == ["Kept: {left_out}", "Dropped: {chose}"]
+  expect use_and_finish(tab) == "0 11 47 157 215"
+  expect tab.texts(css(".derived")) == ["×2.0000", "×1.1000", "×1.0500"]
+  expect tab.texts(css(".decision b")) == [left_out]
+  tab.click("Undo")
+  expect tab.texts(css(".reserve")) == ["22", "63", "170", "255"]
+  expect tab.texts(css(".decision b")) == [chose, left_out]
+}
+
+test "an exclusion is dropped with its record, and the value stays while there's no data" {
+  set_time_limit(120s)
+  tab = tab_with_exclusion(with_ages)
+  tab.click("Include 2024")
+  choose(tab, "3")
+  expect tab.texts(css("#tally")) == ["306"]
+  tab.click("Paste your triangle")
+  tab.type(css("#payments"), with_ages.replace("2025\t100", "2025\t"))
+  expect fates_in(tab) == [
+    "Dropped: {left_out}",
+    "Kept: Left 2024 out of age 12 to 24",
+    "Kept: Chose a factor for age 12 to 24",
+  ]
+  _ = use_and_finish(tab)
+  expect tab.texts(css(".bridge .amount")) == ["174", "+132", "306"]
+}
+
+test "a paste onto the page keeps the decisions only if the box is ticked" {
+  set_time_limit(120s)
+  (is_ticked, reserves) = each((false, "0 30 210 240"), (true, "0 30 144 174"))
+  tab = tab_with_exclusion(with_ages)
+  tab.paste(css("#explainer"), with_ages)
+  expect not tab.is_checked("Keep my decisions") and fates_in(tab).is_empty()
+  if is_ticked { tab.click("Keep my decisions") }
+  expect use_and_finish(tab) == reserves
+  expect tab.count(css(".decision")) == if is_ticked { 1 } else { 0 }
+
+  // With no decisions, there's no box.
+  tab.click("Paste your triangle")
+  expect tab.is_visible("Keep my decisions") == is_ticked
+}
+
+test "the box stays with a draft, but is never ticked for decisions on another triangle" {
+  set_time_limit(120s)
+  tab = tab_with_exclusion(with_ages)
+  tab.click("Paste your triangle")
+  tab.press_in(css("#payments"), "ctrl+a")
+  tab.paste(css("#payments"), with_tail)
+  for is_ticked in [true, false] {
+    tab.click("Cancel")
+    tab.click("Paste your triangle")
+    expect tab.is_checked("Keep my decisions") == is_ticked
+    tab.click("Keep my decisions")
+  }
+
+  tab.click("Cancel")
+  tab.click("Examples")
+  tab.click("Harbor Physicians Mutual")
+  tab.click("Growth from age 3 to 4")
+  tab.click("Include 2021")
+  tab.click("Paste your triangle")
+  expect tab.value(css("#payments")) == with_tail and not tab.is_checked("Keep my decisions")
+}
+
+test "a decision that another tab makes meanwhile is listed, and kept" {
+  set_time_limit(120s)
+  tab = tab_with_exclusion(with_tail)
+  other = open_tab("/")
+  tab.click("Paste your triangle")
+  other.click("Finish")
+  choose(other, "1.1")
+  expect fates_in(tab) == ["Kept: {left_out}", "Kept: {chose}"]
+  expect use_and_finish(tab) == "22 63 170 255"
+}
+
+test "the list follows the open triangle when another tab replaces it with a smaller one" {
+  set_time_limit(120s)
+  tab = tab_with_both_decisions()
+  other = open_tab("/")
+  tab.click("Paste your triangle")
+  other.click("Paste your triangle")
+  other.type(css("#payments"), "Year\t12\t24\n2025\t100\t300\n2026\t120")
+  other.click("Use this triangle")
+  expect fates_in(tab) == ["Kept: {left_out}"]
+}
+
+test "a list gives its reserve under a title with a date, or with names such as 2023 - 2024" {
+  (list, names, title_count) = each(
+    (
+      "Paid claims at 31 December 2026\nYear, 12, 24, 36\n2024, 100, 200, 220\n2025, 100, 300\n2026, 120",
+      "2024;2025;2026",
+      1,
+    ),
+    (
+      "Year,12,24,36\n2023 - 2024,100,200,220\n2024 - 2025,100,300\n2025 - 2026,120",
+      "2023 - 2024;2024 - 2025;2025 - 2026",
+      0,
+    ),
+  )
+  tab = open_tab("/")
+  tab.paste(css("#explainer"), list)
+  expect tab.texts(css(".preview b")).join(";") == names and tab.count(css(".alert")) == 0
+  expect use_and_finish(tab) == "0 30 210 240"
+  expect tab.count(css("#reserves .titles p")) == title_count
+}

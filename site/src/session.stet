@@ -190,6 +190,6 @@ fn Saved.upgraded(self) -> Saved {
 }
 
 // Whether there's anything in it that the member would be sorry to lose.
-pub fn Session.has_work(self) -> Bool {
-  not @source.is_example() or @walk.analysis.choices != Choices {}
-}
+pub fn Session.has_work(self) -> Bool { not @source.is_example() or @has_decisions() }
+
+pub fn Session.has_decisions(self) -> Bool { @walk.analysis.choices != Choices {} }
