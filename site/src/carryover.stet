@@ -23,7 +23,9 @@ pub fn kept(before: Walk, to: Triangle) -> Choices {
 
   claim every now, value in result.assumed {
     any was in 0..from.factor_count() {
-      made.assumed.get(was) == value and is_same_factor(from, was, to, now)
+      made.assumed.get(was) == value
+        and is_same_factor(from, was, to, now)
+        and factor_in(to, from, was) == now
     }
   }
 
@@ -49,20 +51,44 @@ pub fn kept(before: Walk, to: Triangle) -> Choices {
 
 // What `kept` does with each exclusion, and then with each chosen value.
 pub fn fates(before: Walk, to: Triangle) -> List<Fate> {
-  made = before.analysis.choices
-  from = before.analysis.triangle
+  spec made = before.analysis.choices
+  spec from = before.analysis.triangle
+  spec after = kept(before, to)
+
+  // No decision is lost without being named as dropped.
+  claim every was in made.exclusions {
+    result.has(Fate { decision: :left_out(was), is_kept: false })
+      or any now in after.exclusions { is_same_exclusion(from, was, to, now) }
+  }
+
+  claim every was, value in made.assumed {
+    result.has(Fate { decision: :chose(was), is_kept: false }) or any now in 0..to.factor_count() {
+      after.assumed.get(now) == value and is_same_factor(from, was, to, now)
+    }
+  }
+
+  earlier = before.analysis
   assumed = kept(before, to).assumed
-  exclusions = made.exclusions.map(it => Fate {
+  exclusions = earlier.choices.exclusions.map(it => Fate {
     decision: :left_out(it),
-    is_kept: moved(it, from, to) is not none,
+    is_kept: moved(it, earlier.triangle, to) is not none,
   })
 
-  values = made.assumed.keys().map(was => Fate {
+  values = earlier.choices.assumed.keys().map(was => Fate {
     decision: :chose(was),
-    is_kept: factor_in(to, from, was) is some(now) and assumed.has(now),
+    is_kept: factor_in(to, earlier.triangle, was) is some(now) and assumed.has(now),
   })
 
   exclusions + values
+}
+
+// A new name for the triangle costs the member nothing.
+pub proof fn the_same_triangle_keeps_everything(before: Walk) {
+  spec made = before.analysis.choices
+  spec same = before.analysis.triangle
+  claim kept(before, same) == made
+
+  prove every was in made.exclusions { moved(was, same, same) == was }
 }
 
 spec fn is_same_factor(from: Triangle, was: Int, to: Triangle, now: Int) -> Bool {
@@ -97,6 +123,15 @@ fn headings(triangle: Triangle) -> List<(Text, Text)> {
 
 // A label that comes twice could mean either place, so it's only followed if nothing has moved.
 fn place_in<T: Equal>(to: [T], from: [T], at: Int) -> Int? {
+  require 0 <= at < from.size
+
+  // A label that comes once on each side is always followed.
+  claim every place in 0..to.size {
+    is_alone = (every other in 0..from.size { other == at or from[other] != from[at] })
+      and every other in 0..to.size { (to[other] == from[at]) == (other == place) }
+    if is_alone { result == place }
+  }
+
   if from == to { return at }
   label = from[at]
   if comes_twice(label, from) or comes_twice(label, to) { none } else { to.find(label) }

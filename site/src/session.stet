@@ -166,7 +166,14 @@ fn Saved.replayed(self) -> Session? {
 
   resumed.go_to(@reached)
   resumed.look_at(@position)
-  Session { source: @source, money: found.money, titles: found.titles, warnings: found.warnings, walk: resumed, unit: @unit }
+  Session {
+    source: @source,
+    money: found.money,
+    titles: found.titles,
+    warnings: found.warnings,
+    walk: resumed,
+    unit: @unit,
+  }
 }
 
 // Nobody was asked about the row under an older save's title, so that's guessed now. If it's the
