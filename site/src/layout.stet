@@ -112,9 +112,9 @@ fn has_spaced_amounts(line: Str) -> Bool {
 
 // "AY26, 1,200" has just one amount, but it mustn't be split at its comma.
 fn ends_in_thousands(line: Str) -> Bool {
-  [_, .., last] = line.split_text(", ").list() else return false
-  amount = last.trim().trim_chars(",")
-  amount.has(',') and money.read_numeral(amount, false) is not none
+  parts = line.split_text(", ").list().map(part => "{part.trim().trim_chars(",")}")
+  at = parts.find_where(part => part.has(',')) else return false
+  at > 0 and at == parts.size - 1 and money.read_numeral(parts[at], false) is not none
 }
 
 fn amount_count(text: Str) -> Int {

@@ -429,6 +429,10 @@ test "1,200 isn't split in two in a typed list whose years are named as AY26" {
   expect refusal("AY24, 100, 200, 220\nAY25, 100, 300\nAY26, 1,200").contains("Check the commas")
 }
 
+test "one stray space among bare commas doesn't make the cells after it look like thousands" {
+  expect paste("2021,100, 200,220\n2022,120").triangle == triangle_of([[100, 200, 220], [120]])
+}
+
 test "whatever names its years, a typed list with a comma inside an amount is refused" (
   paid: Thousands,
   form: u8,
