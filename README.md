@@ -23,10 +23,14 @@ It's written in Stet, whose pages are experimental. It has only been tried in Ch
 | A factor uses only included years observed at both ages. | It's exactly those years' later total over their earlier total. An excluded year's figures can't move it. Switching one exclusion switches no other, moves no other factor, and keeps the values chosen for the others. | Rounding it to four decimals to show it. |
 | A factor with no usable data stops for your choice. | The steps can't pass it, nothing is projected, and there's no reserve. Your value is recorded and used as given, for that factor alone, and the exclusions stay. A value is never kept for a factor that has data. | Reading the number that you type. |
 | The rounded yearly reserves add up exactly to the total. | They do, in the table's lines, and each is a multiple of the rounding unit. The total is the unrounded one rounded once, and no year is moved by a whole unit. | Which years get the remainder, and the † on them. |
+| A kept decision applies to the same named year and ages, and the preview names any that's dropped. | Each kept exclusion or value is one of yours, at a year of the same name and ages with the same headings. Exclusions keep their order, and a value is kept only where there's no usable data. Each decision is either kept or on the list as dropped. If the triangle is unchanged, all are kept. | That a decision is kept whenever it still fits a changed triangle, and that a kept one isn't listed as dropped. When the box is ticked. |
+| Keeping decisions is the same as making them afresh. | The corrected triangle opens with just the kept decisions, at the first step and the finest rounding. They're ones that you could have made on it. | Comparing its reserve and breakdown with those of decisions made afresh. |
+| The paste's titles and warnings go with the reserve table. | The open work has just the titles and warnings that were read from its paste, also after a correction or a reload. | Finding the titles and warnings, and showing, printing and downloading them. |
 | Saved work comes back. | Saving it as JSON and opening it in the same version of the page gives the same records, decisions, step, rounding and reserve. A new paste opens with the records that the preview read. | That every change is saved, which is checked after each event in every page test. The browser's storage, other tabs, Undo, and whatever an older version saved. |
 
 These are proved too:
 
+- No triangle is read with two or more ages that are plain years from 1900 to 2199. That other headings are accepted is only tested.
 - The steps are each factor, then each missing cell exactly once, and last the reserve. A cell is filled just when its step has been reached.
 - Each projected figure is the one before it times the factor between them, to six more decimal places than the records have.
 - A projection is called too large only if one of its figures would pass 15 digits. That can't happen if the latest records have at most 11 digits, counting decimal places, and no run of factors multiplies to more than 10,000.
@@ -40,9 +44,9 @@ Three things are checked as the page runs: that it switches only a year that was
 The proofs are about calculations that finish. None covers which calculation a button calls, or what's drawn, printed or downloaded. Those are tested:
 
 - Page tests read the figures back, and compare them with answers worked out separately, and with the published 18,680,856 for Taylor and Ashe's triangle.
-- Generated visits, with exclusions, choices and reloads, are compared with a plain model for their reserves, effects and past years' parts.
-- Generated pastes, written in eight ways, must give exactly their payments. Others check that no title or row of ages reaches the triangle, and that a slip in the commas or a blank cell gives the right payments, a warning or a refusal.
-- The download's "What changed" and its warning are compared with the page's.
+- Generated visits, with exclusions, choices and reloads, are compared with a plain model for their reserves, effects and past years' parts. So are generated corrections, for the decisions that they keep.
+- Generated pastes, written in eight ways, must give exactly their payments. Others check that no title or row of ages reaches the triangle, and that a slip in the commas or a blank cell gives the right payments, a warning or a refusal. Lists must be read the same under any title, and as they would be with tabs.
+- The download's "What changed" is compared with the page's. The titles and warnings on screen, with print styles and in the download are compared with the paste's and the preview's.
 - With print styles, each year's name stays beside its row after scrolling, and the triangle and the reserve table fit across a Letter sheet on its side, up to 60 ages of 15 digits. Breaks between sheets aren't tested, and have only been looked at in Chromium's PDFs.
 
 To run it all:
@@ -53,7 +57,7 @@ To run it all:
 
 A paste can't always settle its own layout, so check the preview.
 
-- Each line at the top with just one filled cell, which isn't an amount, is a title. Titles are left out of the table, and the preview quotes them.
+- Each line at the top with just one filled cell, which isn't an amount, is a title. Titles are left out of the table, the preview quotes them, and they're shown with the answer.
 - The first row after any titles is the ages if its first cell is "Year", "Claim year", "Accident year", "Report year" or "Policy year", whatever its capitals and whatever the ages. Otherwise it's guessed to be the ages if it has no amounts, or if its numbers count up evenly, from at most 24 and by at most 12. "First row is ages" overrides either, and means that row.
 - Commas may have a space after them, as in 2024, 100, 200. A list such as 2024, 1,200, 3,400 or AY26, 1,200 is refused, and so is any paste that leaves a comma at the edge of a cell.
 - Under "Year" or any of those headings, the first column is the claim years, whatever its numbers.
@@ -119,6 +123,6 @@ These rules have limits:
 
 ## The code
 
-It's all in site/src. The rules have no vars or views, and read best in this order: `triangle`, `factors`, `projection`, `analysis`, `walk`, `rounding`, `difference`, `reserve`, `statement`, `drivers` and `changes`. `layout`, `money` and `reading` take in pasted text, with lemmas in `money_proofs`, and `session` saves and reopens work. `board` holds the page's state, and `app` puts the views together.
+It's all in site/src. The rules have no vars or views, and read best in this order: `triangle`, `factors`, `projection`, `analysis`, `walk`, `rounding`, `difference`, `reserve`, `statement`, `drivers` and `changes`. `layout`, `money` and `reading` take in pasted text, with lemmas in `money_proofs`, `carryover` keeps decisions through a correction, and `session` saves and reopens work. `board` holds the page's state, and `app` puts the views together.
 
 The page uses Stet's look, data tables, dialog, menus, toasts, tooltips, shortcuts and icons. It leaves out the data table's `grid`, since records mustn't be edited and the arrow keys move through the steps. This copy of Stet has no charts, so those are drawn here.
