@@ -23,7 +23,7 @@ It's written in Stet, whose pages are experimental. It has only been tried in Ch
 | A factor uses only included years observed at both ages. | It's exactly those years' later total over their earlier total. An excluded year's figures can't move it. Switching one exclusion switches no other, moves no other factor, and keeps the values chosen for the others. | Rounding it to four decimals to show it. |
 | A factor with no usable data stops for your choice. | The steps can't pass it, nothing is projected, and there's no reserve. Your value is recorded and used as given, for that factor alone, and the exclusions stay. A value is never kept for a factor that has data. | Reading the number that you type. |
 | The rounded yearly reserves add up exactly to the total. | They do, in the table's lines, and each is a multiple of the rounding unit. The total is the unrounded one rounded once, and no year is moved by a whole unit. | Which years get the remainder, and the † on them. |
-| A kept decision applies to the same named year and ages, and the preview names any that's dropped. | Each kept exclusion or value is one of yours, at a year of the same name and ages with the same headings. Exclusions keep their order, and a value is kept only where there's no usable data. Each decision is either kept or on the list as dropped. If the triangle is unchanged, all are kept. | That a decision is kept whenever it still fits a changed triangle, and that a kept one isn't listed as dropped. When the box is ticked. |
+| A kept decision applies to the same named year and ages, and the preview names any that's dropped. | Each kept exclusion or value is one of yours, at a year of the same name and ages with the same headings. Exclusions keep their order, and a value is kept only where there's no usable data. Each decision is either kept or on the list as dropped. If the triangle is unchanged, all are kept. | That a decision is kept whenever it still fits a changed triangle, and that a kept one isn't listed as dropped. Whether the box begins ticked. |
 | Keeping decisions is the same as making them afresh. | The corrected triangle opens with just the kept decisions, at the first step and the finest rounding. They're ones that you could have made on it. | Comparing its reserve and breakdown with those of decisions made afresh. |
 | The paste's titles and warnings go with the reserve table. | The open work has just the titles and warnings that were read from its paste, also after a correction or a reload. | Finding the titles and warnings, and showing, printing and downloading them. |
 | Saved work comes back. | Saving it as JSON and opening it in the same version of the page gives the same records, decisions, step, rounding and reserve. A new paste opens with the records that the preview read. | That every change is saved, which is checked after each event in every page test. The browser's storage, other tabs, Undo, and whatever an older version saved. |
