@@ -12,8 +12,9 @@ It's written in Stet, whose pages are experimental. It has only been tried in Ch
 1. Start with an example, or paste cumulative payments anywhere on the page, with a row for each claim year and a column for each age. A preview shows how they were read.
 2. Use **Next**, **Back**, **Play** or the arrow keys. The growth factors come first, and then the missing cells. You can also pick any factor or cell.
 3. At a factor, untick a year to leave it out of that factor alone. If there's no usable data, the page waits for you to choose a value.
-4. **Finish** gives the reserve by year, and what each decision changed. You can download or print that.
-5. To rename or correct the triangle, use **Paste your triangle** again, with "Keep my decisions" ticked.
+4. If you pasted premiums, use **Estimate from premium** for a young year, at one of its cells or at the end.
+5. **Finish** gives the reserve by year, and what each decision changed. You can download or print that.
+6. To rename or correct the triangle, use **Paste your triangle** again, with "Keep my decisions" ticked.
 
 ## Its rules
 
@@ -59,6 +60,7 @@ A paste can't always settle its own layout, so check the preview.
 
 - Each line at the top with just one filled cell, which isn't an amount, is a title. Titles are left out of the table, the preview quotes them, and they're shown with the answer.
 - The first row after any titles is the ages if its first cell is "Year", "Claim year", "Accident year", "Report year" or "Policy year", whatever its capitals and whatever the ages. Otherwise it's guessed to be the ages if it has no amounts, or if its numbers count up evenly, from at most 24 and by at most 12. "First row is ages" overrides either, and means that row.
+- A column whose heading contains "premium", in any capitals, holds premiums and is never an age. They're written like payments, and share their currency and decimal places. A blank or a dash means none. Two such columns are refused, and so is one that isn't before the ages, where spaces separate the cells.
 - Commas may have a space after them, as in 2024, 100, 200. A list such as 2024, 1,200, 3,400 or AY26, 1,200 is refused, and so is any paste that leaves a comma at the edge of a cell.
 - Under "Year" or any of those headings, the first column is the claim years, whatever its numbers.
 - Years that are formatted like amounts, as 2,021 or 2021.0, are guessed to be claim years if they run one by one.
@@ -73,7 +75,7 @@ These rules have limits:
 
 - A line with two filled cells isn't a title, and nor is a bare number such as 2026, or any line below those. Where spaces separate the cells, each word of a title counts as a cell, and where commas do, an unquoted comma splits it. Remove such a line.
 - Over a list with no row of ages that starts with "Year" or the like, a title with two numbers side by side, as in "December 31 2026", could be a year that lacks its commas, and may be refused.
-- In a list, a name with two numbers, such as "2023 - 2024" or "31 December 2026", is read as one if it ends in a four-digit year, or if every numbered name has as many words. Otherwise a comma may be missing, so it's refused, as it is if the numbers are side by side. So is "2023 - 24,100,200" with no row of ages, which could be a dash and one amount. Put such names in quotes.
+- In a list, a name with two numbers, such as "2023 - 2024" or "31 December 2026", is read as one if it ends in a four-digit year, or if every numbered name has as many words. One that starts with a year too has to be a span, such as "2020 - 2024" or "2020 to 2024", and not "2025 est 2000". Otherwise a comma may be missing, so it's refused, as it is if the numbers are side by side. So is "2023 - 24,100,200" with no row of ages, which could be a dash and one amount. Put such names in quotes.
 - A first claim year that has no payments, and a name such as "AY26", is taken for a title.
 - Ages such as 6, 12, 24 after any other first cell, such as "Origin", are counted as payments until you tick "First row is ages". Only one row can be the ages.
 - A first year such as "2023/24" is taken for the ages if its payments count up like them, as 5, 12, 19 do. Untick "First row is ages".
@@ -81,7 +83,18 @@ These rules have limits:
 - 1,500 is read as fifteen hundred, with no warning, unless other amounts need a decimal comma. Where bare commas or spaces separate the cells, one inside an unquoted amount splits it in two.
 - There's no warning of a stray row whose name looks like the years', or where the rows have no names.
 - A table on its side, or with calendar years for columns, is only refused if its first row is read as the ages, and has two four-digit years. Headings such as 24, "AY2024" or "2024/25" pass for ages. After a first cell other than "Year" or the like, a row of years can be counted as payments until you tick "First row is ages". Ages in days, such as 2008 and 2190, are refused as years.
-- There's no warning of a column such as "Premium $000" if half or fewer of the headings are bare numbers, as with "12 months", or if there's no row of ages. Nor is there of a stray column that's headed by a bare number, such as one year. A real age such as "120+" is warned of.
+- There's no warning of a column such as "Incurred $000" if half or fewer of the headings are bare numbers, as with "12 months", or if there's no row of ages. Nor is there of a stray column that's headed by a bare number, such as one year. A real age such as "120+" is warned of.
+
+## Estimating a year from premium
+
+This is the Bornhuetter-Ferguson method. It's offered for a year with a premium above 0 and a cell to project.
+
+- You type the expected loss ratio, as a percentage from 10 to 500 with at most one decimal. There's no default, so every year's premium and chain ladder loss ratio is shown beside it. That's paid plus unrounded reserve, over premium, with the factors as you've left them.
+- The expected cost is the premium times the ratio. The share paid by an age is 1 over the product of the factors from that age on.
+- Each cell is the year's latest record, plus the expected cost times the rise in that share since then. So the reserve is the expected cost times the share unpaid, whatever the year has paid.
+- Past years drive that growth as if the year had paid just its share so far.
+- If one of the year's remaining factors is 0, or a cell would be negative or pass 15 digits, the page stops and names the year. There's no reserve until you undo the estimate, or change what caused that.
+- The year is marked in the triangle, and its premium, ratio and share unpaid go with the reserve table, on screen, on paper and in the download.
 
 ## Keeping decisions through a correction
 
@@ -89,6 +102,7 @@ When the open triangle has decisions, the dialog has a box, "Keep my decisions".
 
 - An exclusion is kept if a year of the same name is still recorded at both ages, going by their headings. Exclusions keep their order.
 - A chosen value is kept if the factor with the same two headings still has no usable data, given the exclusions kept.
+- An estimate from premium is kept if the year of that name still has a premium above 0 and a cell to project.
 - The preview names each decision, as kept or dropped.
 
 The steps and the rounding start afresh either way. Pasting over the text leaves this box as it is, and an unused draft keeps its tick until another triangle is opened.
@@ -103,10 +117,10 @@ These rules have limits:
 
 - Factors are weighted by volume. A 0 is an observation, and a blank or a dash is a missing record. A factor has no usable data if its earlier total is 0.
 - Nothing is projected past the last column. To allow for later payments, paste one more heading, such as "Tail", and the page will ask for that factor.
-- A year that has paid nothing gets no reserve by this method, and the page warns of that. There's no discounting, and no margin for risk.
+- A year that has paid nothing gets no reserve by the chain ladder, and the page warns of that unless it's estimated from premium. There's no discounting, and no margin for risk.
 - Totals may fall, with a warning, so a reserve can be negative. A negative total is refused.
 - A year that's marked unusual is never left out for you. The mark needs at least four years to compare.
-- "What changed" starts from every year included, with no growth where the records give no factor. Values chosen for those factors come first, and then the exclusions in the order that you made them.
+- "What changed" starts from every year included, with no growth where the records give no factor. Values chosen for those factors come first, then the exclusions in the order that you made them, and last the estimates from premium, in the triangle's order.
 - A chosen factor is forgotten once that factor has data again.
 - Rounding is by largest remainder, and † marks a year that it rounded the other way.
 - The Change column is the rounded reserve less the rounded starting one, and appears whenever any year's unrounded reserve differs from its starting one. A line says "rounding only" if just the rounded reserve moved, "too small to show" if just the unrounded one did, and "no change" if neither did. So do the total, "What changed" and "Reserve if switched". If both moved, the amount is plain, though it includes any rounding. Unrounded means to six more decimal places than the records have.
@@ -114,12 +128,14 @@ These rules have limits:
 - Each of the preview's warnings is repeated with the reserve table, on screen, on paper and in the download.
 - If the amounts have a currency symbol, the download gives it in a row under the titles. A cell that a spreadsheet would run as a formula, such as a title that starts with =, gets a ' before it.
 - The printed page and the download give the same reserves, changes and warning of an unpaid year. The download has the words in a column of their own, so that the amounts stay numbers.
+- The printed page also has the past years that drive the reserve, and the note about margin and later payments. With no decisions, it says so.
 - A wide triangle shrinks to fit the paper. Past about 20 ages it's too small to read there, and the download serves better.
 - It takes up to 60 years, 60 ages and 15 digits. A projection that would pass 15 digits stops with a message.
 - Your work is saved in the browser, and all its tabs show the same work. Whatever closes it offers Undo for ten seconds, and that goes for Undo too.
 - "Paste your triangle" starts from your open triangle, unless it holds a draft that you haven't used.
 - A saved paste that today's rules refuse is kept, with a notice, until you discard it. You can correct its text, but have to make its decisions again. A damaged save opens as the first example, with a notice.
 - Work that an older version saved with a title is read by today's rules, and each exclusion stays with its year. If the ages under its title don't fit the table, they stay a claim year until you correct the paste.
+- Work that an older version saved with a column of premiums is read by today's rules too. It loses only the decisions about a factor to or from that column. An older save of the Harbor example gets its premiums.
 
 ## The code
 
