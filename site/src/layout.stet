@@ -101,9 +101,19 @@ fn with_plain_names(lines: [Str]) -> List<Text> {
 
 // A missing comma leaves a payment at the end of a name, which makes it longer than the others.
 fn is_long_name(name: Str, are_all_alike: Bool) -> Bool {
-  amount_count(name) >= 2
-    and not runs_into_amount(name)
-    and (are_all_alike or is_calendar_year(name.trim().cut_last(' ').1 else ""))
+  amount_count(name) >= 2 and not runs_into_amount(name) and (are_all_alike or ends_in_year(name))
+}
+
+// After a first year, 2000 may well be a payment, unless the two make a span.
+fn ends_in_year(name: Str) -> Bool {
+  words = name.words().list()
+  (first, last) = (words[0], words[words.size - 1])
+  is_span = first <= last and words.any(word => joins_years(word))
+  is_calendar_year(last) and (is_span or not is_calendar_year(first))
+}
+
+fn joins_years(word: Str) -> Bool {
+  is_dash(word) or word.lower_ascii() is "to" | "through" | "thru" | "until" | "and" | "&" | "/"
 }
 
 fn has_spaced_amounts(line: Str) -> Bool {

@@ -419,6 +419,18 @@ test "a name that ends in a year needn't be like the others" {
   expect reading.triangle.years.map(year => year.name) == ["Pre 2020", "2020 - 2024", "2025"]
 }
 
+test "among plain years, a payment that looks like a year isn't taken into a name" {
+  slipped = each("2025 est 2000", "2025 est 2026", "2025 (est) 2199", "2025 - 2000")
+  var rows: List<Text> = ["2024, 100, 200, 220", "2026, 120"]
+  rows.insert(each(0..3), "{slipped}, 200")
+  expect refusal(each("", "Year, 12, 24, 36\n") + rows.join("\n")).contains("Check the commas")
+}
+
+test "among plain years, a span or a date is still a name" {
+  name = each("2020 - 2024", "2020 to 2024", "2023 and 2024", "31 December 2024")
+  expect paste("{name}, 100, 200, 220\n2025, 100, 300\n2026, 120").triangle.years[0].name == name
+}
+
 test "a list that could be a dash and one amount to a row needs its ages, or quotes" {
   expect paste("2024 - 25,100,300\n2025 - 26,120") fails Unreadable { .. }
   expect paste("Year,0 - 1,1 - 2\n2024 - 25,100,300\n2025 - 26,120").triangle.years.size == 2
