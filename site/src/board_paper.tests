@@ -149,10 +149,10 @@ test "the download gives the currency" with test_tabs {
 
 test "a warning about a column is with the reserve, on paper and in the download" with test_tabs {
   set_time_limit(120s)
-  warning = "“Premium $000” is being counted as an age."
+  warning = "“Incurred $000” is being counted as an age."
   rows = "2024\t100\t200\t220\t400\n2025\t100\t300\t\t450\n2026\t120"
   tab = open_tab("/")
-  tab.paste(css("#explainer"), "Claim year\t12\t24\t36\tPremium $000\n{rows}")
+  tab.paste(css("#explainer"), "Claim year\t12\t24\t36\tIncurred $000\n{rows}")
   tab.click("Use this triangle")
   tab.click("Finish")
   for _ in 0..2 {

@@ -24,11 +24,39 @@ pub fn split_cells(text: Str) -> Sheet {
   filled = rows.map(row => tidy(row)).filter(row => not row.is_empty())
   top = filled.find_where(row => title_in(row) is none) else filled.size
   margin = filled[top..].filter_map(row => row.find_where(cell => not cell.is_empty())).min() else 0
+  cells = filled[top..].map(row => row[margin..].list())
   Sheet {
     titles: filled[..top].filter_map(row => title_in(row)),
-    rows: filled[top..].map(row => row[margin..].list()),
+    rows: if separator is none { with_premium_label_split(cells) } else { with_years_first(cells) },
     is_spaced: separator is none,
   }
+}
+
+pub fn is_premium_heading(cell: Str) -> Bool { cell.lower_ascii().contains("premium") }
+
+// With spaces, "Claim year Earned premium $000" would otherwise be one label and an age.
+fn with_premium_label_split(rows: Cells) -> Cells {
+  words = (rows.first() else return rows).flat_map(cell => cell.words().list().map(it => "{it}"))
+  end = words.find_where(word => has_digit(word) and not is_thousands(word)) else return rows
+  premium = words[..end].find_where(is_premium_heading) else return rows
+  if words[..end].count(is_premium_heading) > 1 { return [words] + rows[1..] }
+
+  last_of_corner = words[..end].find_where(word => word.lower_ascii() == "year")
+  start = last_of_corner.map(at => at + 1) else premium
+  if start > premium { return rows }
+  has_corner = start > 0 or look_like_years(rows[1..].map(row => row[0]))
+  corner: List<Text> = if has_corner { [words[..start].join(" ")] } else { [] }
+  [corner + [words[start..end].join(" ")] + words[end..]] + rows[1..]
+}
+
+// It's a unit such as "$000" or "(000s)".
+fn is_thousands(word: Str) -> Bool { word.bytes.filter(byte => byte.is_digit()) == "000" }
+
+// Premiums to the left of a column such as "Claim year" change places with it.
+fn with_years_first(rows: Cells) -> Cells {
+  some([first, second, ..]) = rows.first() else return rows
+  if not (is_premium_heading(first) and is_year_heading(second)) { return rows }
+  rows.map(row => [row.get(1) else "", row[0]] + row[min(2, row.size)..])
 }
 
 fn title_in(row: [Text]) -> Text? {
@@ -194,11 +222,12 @@ pub fn guess(rows: Cells) -> Layout {
   }
 }
 
-// Unless the first cell settles it, headings are words, or else they count up in years or months,
-// as 1, 2, 3 or 12, 24, 36.
+// Unless the first cell or a column of premiums settles it, headings are words, or else they count
+// up in years or months, as 1, 2, 3 or 12, 24, 36.
 fn looks_like_header(row: [Text]) -> Bool {
   if is_year_heading(row[0]) { return true }
   if is_calendar_year(row[0]) { return false }
+  if row[1..].any(is_premium_heading) { return true }
   numbers = row.filter(cell => is_amount(cell))
   numbers.is_empty() or counts_up(numbers)
 }

@@ -11,6 +11,8 @@ textarea {
 
 .row { --gap: 0.4rem 1.4rem; }
 .preview { max-height: 11.5rem; }
+.preview :global(.apart) { border-right: 3px double var(--input); }
+.premium { color: var(--choice); }
 p { overflow-wrap: anywhere; }
 
 #fates { margin: 0; font-size: 0.9rem; overflow-wrap: anywhere; }

@@ -1,5 +1,5 @@
 // Takes the member's own triangle, and shows how it will be read before it's used.
-import extra/data_table
+import extra/data_table { Column }
 import widgets/dialog
 import ./board
 import ./layout { Layout }
@@ -111,7 +111,7 @@ pub view PasteDialog() {
           on.paste={forget_ticks_if_replaced(value, event.selection)}
         ></textarea>
         <small>
-          "Copy them from a spreadsheet, with a row for each claim year and a column for each age. They stay in this browser."
+          "Copy them from a spreadsheet, with a row for each claim year and a column for each age. You can add a column headed “Premium”. They stay in this browser."
         </small>
       </label>
       if @verdict is not :blank { <LayoutChoices/> }
@@ -171,7 +171,14 @@ view DecisionChoice() {
 }
 
 view Preview(found: Reading) {
+  live premium_columns: List<Column> = if found.triangle.has_premiums() {
+    [Column { ..tables.figure_column("premium", "Premium"), cell_class: "apart" }]
+  } else {
+    []
+  }
+
   live columns = [data_table.column("name", "Read as", sortable: false)]
+    + @premium_columns
     + tables.age_columns(found.triangle.ages)
   live table = data_table.table(
     tables.year_lines(found.triangle),
@@ -189,6 +196,10 @@ view Preview(found: Reading) {
       if field.to_int() is some(age) {
         if found.triangle.years[line.year].paid_by(age) is some(paid) {
           <span class="amount">{found.money.full(paid)}</span>
+        }
+      } else if field == "premium" {
+        if found.triangle.years[line.year].premium is some(premium) {
+          <span class="premium">{found.money.full(premium)}</span>
         }
       } else {
         <b>{line.name}</b>

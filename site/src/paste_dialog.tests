@@ -1,4 +1,5 @@
 import test_tabs { BrowserTab, css, open_tab }
+import ./helpers { premium_table }
 
 with test_tabs
 
@@ -252,11 +253,11 @@ test "pasting over text with Windows line endings forgets the ticks too" {
   expect tab.texts(css(".preview .amount")) == ["1.25", "2.50", "1.75"]
 }
 
-test "a column of premiums is warned of, and can still be used" {
+test "a column that isn't an age is warned of, and can still be used" {
   tab = open_tab("/")
   rows = "2024\t100\t200\t220\t400\n2025\t100\t300\t\t450\n2026\t120"
-  tab.paste(css("#explainer"), "Claim year\t12\t24\t36\tPremium $000\n{rows}")
-  expect tab.texts(css(".alert")) == ["“Premium $000” is being counted as an age."]
+  tab.paste(css("#explainer"), "Claim year\t12\t24\t36\tIncurred $000\n{rows}")
+  expect tab.texts(css(".alert")) == ["“Incurred $000” is being counted as an age."]
   tab.click("Use this triangle")
   tab.click("Finish")
   expect tab.texts(css("#tally")) == ["480"]
@@ -483,4 +484,14 @@ test "a list gives its reserve under a title with a date, or with names such as 
   expect tab.texts(css(".preview b")).join(";") == names and tab.count(css(".alert")) == 0
   expect use_and_finish(tab) == "0 30 210 240"
   expect tab.count(css("#reserves .titles p")) == title_count
+}
+
+test "the preview shows the premiums apart from the payments, and the reserve is as without them" {
+  tab = open_tab("/")
+  tab.paste(css("#explainer"), premium_table)
+  expect tab.texts(css(".preview thead th")) == ["Read as", "Premium", "12", "24", "36"]
+  expect tab.texts(css(".preview .premium")) == ["400", "450", "550"]
+  expect tab.texts(css(".preview .amount")).join(" ") == "100 200 220 100 300 120"
+  expect tab.count(css(".alert")) == 0
+  expect use_and_finish(tab) == "0 30 210 240"
 }

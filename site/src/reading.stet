@@ -13,13 +13,18 @@ pub const columns_are_years = Unreadable {
   reason: "These columns are headed by years. The columns must be ages, with the claim years down the side.",
 }
 
-data Row { name: Text, cells: List<Numeral?> }
+data Row { name: Text, cells: List<Numeral?>, premium: Numeral? }
 
-// The year has each of the row's amounts at the age of its column, and no other record.
-spec fn is_read_from(year: ClaimYear, row: [Text], how: Layout, places: Places) -> Bool {
+// A row's cells, with the one in the column of premiums set apart. That's blank if there's none.
+data Parted { cells: List<Text>, premium: Text }
+
+// The year has each of the row's payments at the age of its column, its premium, and nothing else.
+spec fn is_read_from(year: ClaimYear, parted: Parted, how: Layout, places: Places) -> Bool {
+  row = parted.cells
   first = if how.has_years { 1 } else { 0 }
   year.earlier.size < row.size - first
     and (not how.has_years or year.name == row[0])
+    and is_recorded_as(parted.premium, year.premium, how, places)
     and every age in 0..row.size - first {
       is_recorded_as(row[first + age], year.paid_by(age), how, places)
     }
@@ -39,18 +44,25 @@ spec fn year_count(ages: [Text]) -> Int { ages.count(age => age.to_int() is some
 pub fn read(text: Str, how: Layout) -> Reading {
   spec pasted = layout.split_cells(text).rows
   spec top = if how.has_header { 1 } else { 0 }
+  spec column = premium_column(pasted, how)
 
   // Each row below the ages is a claim year, in order. No payment is dropped, moved or made up.
   claim if succeeds {
     result.triangle.years.size == pasted.size - top and every i, year in result.triangle.years {
-      is_read_from(year, pasted[top + i], how, result.money.places)
+      is_read_from(year, parted(pasted[top + i], column, how), how, result.money.places)
     }
   }
 
-  // The ages are the pasted headings, without any that's above the years.
+  // The ages are the pasted headings, without any that's above the years or the premiums.
   claim if succeeds and how.has_header and pasted[0].size > 1 {
     has_corner = how.has_years and not layout.is_amount(pasted[0][0])
-    result.triangle.ages == pasted[0][if has_corner { 1 } else { 0 }..]
+    given = pasted[0][if has_corner { 1 } else { 0 }..]
+    result.triangle.ages == if column is some(at) { without_premium(given, at) } else { given }
+  }
+
+  // Premiums are never taken for an age.
+  claim if succeeds and how.has_header and pasted[0].size > 1 {
+    every age in result.triangle.ages { not layout.is_premium_heading(age) }
   }
 
   // Calendar years are never taken for ages.
@@ -58,7 +70,9 @@ pub fn read(text: Str, how: Layout) -> Reading {
 
   sheet = layout.split_cells(text)
   cells = sheet.rows
-  body = cells[min(cells.size, if how.has_header { 1 } else { 0 })..]
+  premium_at = premium_column(cells, how)
+  below = cells[min(cells.size, if how.has_header { 1 } else { 0 })..]
+  body = below.map(row => parted(row, premium_at, how))
   if body.size < 2 {
     fail problem("A triangle needs at least two claim years, one to a row.")
   }
@@ -68,13 +82,14 @@ pub fn read(text: Str, how: Layout) -> Reading {
   }
 
   check_commas(cells)
+  given = if how.has_header { age_headings(cells[0], how, sheet.is_spaced) } else { [] }
   rows = List.filled_by(body.size, i => read_row(body[i], i, how))
   check_names(rows)
   style = money_of(rows)
   years = rows.map(row => claim_year(row, style.places))
-  prove every i, row in rows { row.is_from(pasted[top + i], how) }
+  prove every i, row in rows { row.is_from(parted(pasted[top + i], column, how), how) }
   prove every i, row in rows { row.gives(years[i], style.places) }
-  ages = age_names(if how.has_header { headings(cells[0], how) } else { [] }, years, how)
+  ages = age_names(given, years, how)
   Reading {
     triangle: Triangle(ages, years),
     money: style,
@@ -85,39 +100,68 @@ pub fn read(text: Str, how: Layout) -> Reading {
 
 fn problem(reason: Str) -> Unreadable { Unreadable { reason } }
 
-spec fn Row.is_from(self, cells: [Text], how: Layout) -> Bool {
+// Where the premiums are among the columns of amounts.
+pub fn premium_column(rows: [List<Text>], how: Layout) -> Size? {
+  if not how.has_header { return none }
+  headings(try rows.first(), how).find_where(layout.is_premium_heading)
+}
+
+fn parted(row: [Text], premium_at: Size?, how: Layout) -> Parted {
+  spec first = if how.has_years { 1 } else { 0 }
+  claim if premium_at is some(column) and first + column < row.size {
+    result.premium == row[first + column]
+      and result.cells == row[..first + column] + row[first + column + 1..]
+  } else {
+    result.premium == "" and result.cells == row
+  }
+
+  var cells = row.list()
+  at = premium_at.map(column => if how.has_years { column + 1 } else { column }) else cells.size
+  premium = if at < cells.size { cells.remove(at) } else { "" }
+  Parted { cells, premium }
+}
+
+spec fn is_numeral_of(cell: Str, numeral: Numeral?, how: Layout) -> Bool {
+  if numeral is none {
+    layout.is_unrecorded(cell)
+  } else {
+    numeral == money.read_numeral(cell, how.has_decimal_comma)
+  }
+}
+
+spec fn Row.is_from(self, row: Parted, how: Layout) -> Bool {
+  cells = row.cells
   first = if how.has_years { 1 } else { 0 }
   @cells.size == cells.size - first
     and (not how.has_years or @name == cells[0])
-    and every age, numeral in @cells {
-      cell = cells[first + age]
-      if numeral is none {
-        layout.is_unrecorded(cell)
-      } else {
-        numeral == money.read_numeral(cell, how.has_decimal_comma)
-      }
-    }
+    and is_numeral_of(row.premium, @premium, how)
+    and every age, numeral in @cells { is_numeral_of(cells[first + age], numeral, how) }
 }
 
-fn read_row(cells: [Text], position: Int, how: Layout) -> Row {
-  claim if succeeds { result.is_from(cells, how) }
+fn read_row(row: Parted, position: Int, how: Layout) -> Row {
+  claim if succeeds { result.is_from(row, how) }
 
+  cells = row.cells
   name = if how.has_years { cells[0] } else { "Year {position + 1}" }
   if name.is_empty() {
     fail problem("Row {position + 1} of the payments has no claim year.")
   }
 
   amounts = cells[if how.has_years { 1 } else { 0 }..]
-  Row { name, cells: amounts.map(cell => read_cell(cell, name, how)) }
+  Row {
+    name,
+    cells: amounts.map(cell => read_cell(cell, "a running total of payments", name, how)),
+    premium: read_cell(row.premium, "a premium", name, how),
+  }
 }
 
-fn read_cell(cell: Str, year: Str, how: Layout) -> Numeral? {
+fn read_cell(cell: Str, kind: Str, year: Str, how: Layout) -> Numeral? {
   if layout.is_unrecorded(cell) { return none }
   if money.read_numeral(cell, how.has_decimal_comma) is some(numeral) { return numeral }
 
   quoted = "“{cell.first_bytes(40)}” in the row for {year}"
   if ["-", "−", "("].any(sign => cell.starts_with(sign)) {
-    fail problem("{quoted} is negative, and a running total of payments can't be.")
+    fail problem("{quoted} is negative, and {kind} can't be.")
   }
 
   fail problem("{quoted} isn't an amount.")
@@ -146,7 +190,7 @@ fn check_names(rows: [Row]) {
 }
 
 fn money_of(rows: [Row]) -> Money {
-  numerals = rows.flat_map(row => row.cells.filter_map(cell => cell))
+  numerals = rows.flat_map(row => (row.cells + [row.premium]).filter_map(cell => cell))
   symbols = numerals.map(numeral => numeral.symbol).filter(symbol => not symbol.is_empty())
   if symbols.any(symbol => symbol != symbols[0]) {
     fail problem("The amounts are in more than one currency.")
@@ -160,6 +204,7 @@ fn money_of(rows: [Row]) -> Money {
 spec fn Row.gives(self, year: ClaimYear, places: Places) -> Bool {
   year.name == @name
     and year.earlier.size < @cells.size
+    and is_worth(@premium, year.premium, places)
     and every age, cell in @cells { is_worth(cell, year.paid_by(age), places) }
 }
 
@@ -173,13 +218,16 @@ spec fn is_worth(cell: Numeral?, paid: Amount?, places: Places) -> Bool {
 fn claim_year(row: Row, places: Places) -> ClaimYear {
   claim if succeeds { row.gives(result, places) }
 
+  premium = row.premium.map(numeral => amount_of(numeral, places, row.name))
   var earlier = row.cells.map(cell => cell.map(numeral => amount_of(numeral, places, row.name)))
   spec all = earlier
   prove every age, cell in row.cells { is_worth(cell, all[age], places) }
   while earlier.pop() is some(last) {
     invariant earlier.is_prefix_of(all) and every age in earlier.size..all.size { all[age] is none }
 
-    if last is some(latest) { return ClaimYear { name: row.name, earlier, latest } }
+    if last is some(latest) {
+      return ClaimYear { name: row.name, earlier, latest, premium }
+    }
   }
 
   fail problem("{row.name} has no payments. Write 0 if nothing was paid, or remove its row.")
@@ -193,6 +241,33 @@ fn amount_of(numeral: Numeral, places: Places, year: Str) -> Amount {
 // A number in the first cell is already an age, since the corner above the years may be left off.
 fn headings(header: [Text], how: Layout) -> [Text] {
   if how.has_years and not layout.is_amount(header[0]) { header[1..] } else { header }
+}
+
+// Where spaces separate the cells, a short row's premium could only be found before its payments.
+fn age_headings(header: [Text], how: Layout, is_spaced: Bool) -> List<Text> {
+  given = headings(header, how)
+  at = given.find_where(layout.is_premium_heading) else return given.list()
+  if given[at + 1..].any(layout.is_premium_heading) {
+    fail problem("There's more than one column of premiums. Keep just one.")
+  }
+
+  if is_spaced and at > 0 {
+    fail problem("Spaces separate these cells, so the column of premiums must be before the ages.")
+  }
+
+  ages = without_premium(given, at)
+  if ages.is_empty() {
+    fail problem("The first row has a heading for premiums, but no ages.")
+  }
+
+  ages
+}
+
+// An empty column may have set the premiums off from the last age.
+fn without_premium(given: [Text], at: Size) -> List<Text> {
+  var ages = given[..at] + given[at + 1..]
+  while ages.last() == "" { _ = ages.pop() }
+  ages
 }
 
 fn age_names(given: [Text], years: [ClaimYear], how: Layout) -> List<Text> {
@@ -214,7 +289,7 @@ fn age_names(given: [Text], years: [ClaimYear], how: Layout) -> List<Text> {
   if given.is_empty() { List.filled_by(count, age => "{age + 1}") } else { given }
 }
 
-// A column of totals or premiums would be taken for the oldest age, and spoil every figure.
+// A column of totals or counts would be taken for the oldest age, and spoil every figure.
 // One that will be warned of is left to the member.
 fn check_headings(given: [Text], observed: Int, warned_of: [Text]) {
   if given.is_empty() { return }
@@ -229,13 +304,13 @@ fn check_headings(given: [Text], observed: Int, warned_of: [Text]) {
 fn warnings_about(
   ages: [Text],
   years: [ClaimYear],
-  body: [List<Text>],
+  body: [Parted],
   how: Layout,
   is_spaced: Bool,
 ) -> List<Text> {
   var warnings = odd_names(years).map(name => "“{name}” is being counted as a claim year.")
   warnings += odd_headings(ages, years).map(heading => "“{heading}” is being counted as an age.")
-  amounts = body.flat_map(row => row[if how.has_years { 1 } else { 0 }..])
+  amounts = body.flat_map(row => row.cells[if how.has_years { 1 } else { 0 }..] + [row.premium])
   doubts = amounts.filter_map(cell => doubt_about(cell, how.has_decimal_comma))
   if doubts.first() is some(doubt) { warnings.push(doubt) }
 
@@ -252,7 +327,7 @@ fn warnings_about(
     )
   }
 
-  if body.any(row => has_dash_before_amount(row)) {
+  if body.any(row => has_dash_before_amount(row.cells)) {
     warnings.push("A dash is read as a missing record. Write 0 where nothing was paid.")
   }
 

@@ -1,4 +1,4 @@
-import ./helpers { gap, small_triangle, triangle_of }
+import ./helpers { gap, premium_table, small_triangle, triangle_of }
 
 fn paste(text: Str) -> Reading { read(text, layout.guess(layout.split_cells(text).rows)) }
 
@@ -36,9 +36,9 @@ test "each mistake is explained" {
     ("2021,100,150\n2022,90\n,80", "Row 3 of the payments has no claim year"),
     ("2021,100,150\n2021,120", "2021 has more than one row"),
     ("2021,100,150\n2022,120\nTotal,220,150", "“Total” isn't a claim year"),
-    ("Year,Premium,Age 1,Age 2\n2021,900,100,150\n2022,900,120", "“Premium” isn't an age"),
-    ("Year,1,Premium\n2021,100,900\n2022,120", "“Premium” isn't an age"),
-    ("Year,1,2,Premium\n2021,100,150,900\n2022,120,,900", "“Premium” isn't an age"),
+    ("Year,Incurred,Age 1,Age 2\n2021,900,100,150\n2022,900,120", "“Incurred” isn't an age"),
+    ("Year,1,Incurred\n2021,100,900\n2022,120", "“Incurred” isn't an age"),
+    ("Year,1,2,Incurred\n2021,100,150,900\n2022,120,,900", "“Incurred” isn't an age"),
     ("Year,1,2\n2021,1,100,1,500\n2022,120", "has no heading"),
     ("2021,$100,$150\n2022,€120", "more than one currency"),
     ("2021,100,150\n2022,,120", "nothing to project"),
@@ -181,7 +181,9 @@ test "whatever the titles and the ages, the triangle has the payments and nothin
 }
 
 test "no text makes the reader panic" (picks: List<u8>, how: Layout) {
-  pieces = ["2021", "7", "0", ",", ".", "\t", "\n", "\n", " ", "-", "\"", ";", "€", "x"]
+  pieces = [
+    "2021", "7", "0", ",", ".", "\t", "\n", "\n", " ", "-", "\"", ";", "€", "x", "Premium", "Year",
+  ]
   text = picks.map(pick => pieces[pick % pieces.size]).join("")
   _ = refusal(text)
   _ = read(text, how) catch _ { return }
@@ -496,7 +498,10 @@ test "a paste is refused just if two or more of its ages' headings are years" (
 }
 
 const bare_headings: List<Text> = ["0", "12", "24", "1.5", "1,200"]
-const other_headings: List<Text> = ["Premium $000", "Premium", "Tail", "12 months", "120+", "$000"]
+
+const other_headings: List<Text> = [
+  "Incurred $000", "Incurred", "Tail", "12 months", "120+", "$000",
+]
 
 data Heading { is_bare: Bool, pick: u8, paid: u8? }
 type Headings = List<Heading> where it.size <= 6
@@ -520,7 +525,7 @@ test "among bare numbers, each other heading with an amount under it is warned o
     // A heading with no digit is still refused, unless the warning is for it.
     expect unreadable.reason.contains("isn't an age")
       and columns.any(
-        it => it.words() is "Premium" | "Tail" and (not is_numbered or it.paid is none)
+        it => it.words() is "Incurred" | "Tail" and (not is_numbered or it.paid is none)
       )
     return
   }
@@ -532,8 +537,95 @@ test "among bare numbers, each other heading with an amount under it is warned o
 
 test "among bare numbers, a heading with no digit is warned of too" {
   text = each(
-    "Year,Premium,1,2\n2021,900,100,150\n2022,900,120",
-    "Year,1,2,Premium\n2021,100,150,900\n2022,120",
+    "Year,Incurred,1,2\n2021,900,100,150\n2022,900,120",
+    "Year,1,2,Incurred\n2021,100,150,900\n2022,120",
   )
-  expect paste(text).warnings[0] == "“Premium” is being counted as an age."
+  expect paste(text).warnings[0] == "“Incurred” is being counted as an age."
+}
+
+fn premiums_in(reading: Reading) -> List<Amount?> { reading.triangle.years.map(it => it.premium) }
+
+test "a column of premiums is no age, and gets no warning" {
+  reading = paste(premium_table)
+  expect reading.triangle.ages == ["12", "24", "36"] and reading.warnings.is_empty()
+  expect reading.triangle.years == [
+    ClaimYear { name: "2024", earlier: [100, 200], latest: 220, premium: 400 },
+    ClaimYear { name: "2025", earlier: [100], latest: 300, premium: 450 },
+    ClaimYear { name: "2026", earlier: [], latest: 120, premium: 550 },
+  ]
+
+  rows = "2024\t400\t100\t200\t220\n2025\t450\t100\t300\n2026\t550\t120"
+  same = each(
+    "Claim year\tEarned PREMIUM $000\t12\t24\t36\n{rows}",
+    "\tPremiums\t12\t24\t36\n{rows}",
+    premium_table.replace("Claim year\t", ""),
+    premium_table.replace("\tP", "\t\tP").replace("\t4", "\t\t4").replace("\t5", "\t\t5"),
+  )
+  expect paste(same) == reading
+}
+
+test "wherever the premiums are, each reaches its year and the payments are as without them" (
+  premiums: (Cents?, Cents?, Cents?),
+  picks: (u8, u8),
+) {
+  style = Style.all[picks.0 % Style.all.size]
+  column = if style == :report { 1 } else { Int(picks.1 % 5) }
+  wanted = [premiums.0, premiums.1, premiums.2]
+  payments: List<List<Int>> = [[gap, 20_001, 22_000], [10_000, 30_000], [12_000]]
+  var header: List<Text> = ["Claim year", "1", "2", "3"]
+  header.insert(column, each("Premium", "Earned PREMIUM $000"))
+  var text = header.join(style.separator)
+  for year, row in payments {
+    var cells = ["{2021 + year}"] + row.map(paid => style.write(Cents.of(paid)))
+    while cells.size < column { cells.push("") }
+    cells.insert(column, style.write(wanted[year]))
+    text.add("\n{cells.join(style.separator)}")
+  }
+
+  reading = paste(text)
+  years = reading.triangle.years.map(year => ClaimYear { ..year, premium: none })
+  expect Triangle(reading.triangle.ages, years) == triangle_of(payments)
+  expect premiums_in(reading) == wanted.map(premium => Amount.of(try premium))
+}
+
+test "premiums are written like payments, and a blank or a dash is none" {
+  reading = paste("Origin\tPremium\t6\t18\n2024\t-\t1\t2\n2025\t£4.5\t1\n2026\t\t1\n2027\t0\t1")
+  expect premiums_in(reading) == [none, 45, none, 0] and reading.warnings.is_empty()
+  expect reading.money == Money { symbol: "£", places: 1 }
+  expect paste(premium_table.replace("400", "4.000")).warnings[0].starts_with("“4.000” is being")
+  expect paste(premium_table.replace("\t\t", "\t-\t")).warnings.is_empty()
+}
+
+test "each mistake about premiums is explained" {
+  (text, reason) = each(
+    (premium_table.replace("Premium", "Premium\tNet premium"), "more than one column of premiums"),
+    ("Year Gross premium Net premium 1 2\n2025 9 8 1 2\n2026 9 8 1", "more than one column"),
+    (
+      premium_table.replace("400", "(400)"),
+      "“(400)” in the row for 2024 is negative, and a premium",
+    ),
+    (premium_table.replace("400", "4oo"), "“4oo” in the row for 2024 isn't an amount"),
+    (premium_table.replace("400", "$400").replace("120", "€120"), "more than one currency"),
+    (premium_table.replace("400", "1000000000000000"), "more than 15 digits"),
+    (premium_table.replace("120", ""), "2026 has no payments"),
+    (premium_table.replace("\t", " "), "premiums must be before the ages"),
+    ("Year 1 Premium 2\n2025 1 9 2\n2026 1 9", "premiums must be before the ages"),
+    ("Year\tPremium\n2025\t9\t1\t2\n2026\t9\t1", "but no ages"),
+  )
+  expect refusal(text).contains(reason)
+}
+
+test "with spaces, premiums are found before the ages, whatever is above the years" {
+  corner = each("Claim year", "Year", "Underwriting year", "AY", "")
+  heading = each("Premium", "Earned premium", "Premium earned ($000)")
+  reading = paste("{corner} {heading} 6 12 24\n2024 400 100 200 220\n2025 - 100 300\n2026 550 120")
+  expect reading.triangle.ages == ["6", "12", "24"] and premiums_in(reading) == [400, none, 550]
+  expect reading.triangle.years.map(year => year.latest) == [220, 300, 120]
+}
+
+test "a first column holds premiums unless it's the claim years" {
+  separator = each("\t", " ")
+  expect premiums_in(paste("Premium|1|2\n400|10|20\n450|12".replace("|", separator))) == [400, 450]
+  named = paste("Premium year|1|2\n2021|10|20\n2022|12".replace("|", separator))
+  expect named.triangle == triangle_of([[10, 20], [12]])
 }

@@ -1,4 +1,4 @@
-// The recorded payments. A triangle can be made and read, and nothing can change one.
+// The recorded payments and premiums. A triangle can be made and read, and nothing can change one.
 //
 // Throughout the page, a `year` is a row's position and an `age` is a column's, both from 0.
 
@@ -12,7 +12,7 @@ pub const max_span = 60
 pub type Amount = Int where 0 <= it <= max_amount
 
 // One claim year's cumulative payments. An earlier age is none if its record is missing.
-pub data ClaimYear { name: Text, earlier: List<Amount?>, latest: Amount }
+pub data ClaimYear { name: Text, earlier: List<Amount?>, latest: Amount, premium: Amount? = none }
 
 pub fn ClaimYear.latest_age(self) -> Size { @earlier.size }
 
@@ -39,3 +39,5 @@ pub fn Triangle.new(take ages: List<Text>, take years: List<ClaimYear>) -> Trian
 
 // There's a growth factor from each age to the next.
 pub fn Triangle.factor_count(self) -> Size { @ages.size - 1 }
+
+pub fn Triangle.has_premiums(self) -> Bool { @years.any(year => year.premium is not none) }
