@@ -135,7 +135,7 @@ These rules have limits:
 - "Paste your triangle" starts from your open triangle, unless it holds a draft that you haven't used.
 - A saved paste that today's rules refuse is kept, with a notice, until you discard it. You can correct its text, but have to make its decisions again. A damaged save opens as the first example, with a notice.
 - Work that an older version saved with a title is read by today's rules, and each exclusion stays with its year. If the ages under its title don't fit the table, they stay a claim year until you correct the paste.
-- Work that an older version saved with a column of premiums is read by today's rules too. It loses only the decisions about a factor to or from that column. An older save of the Harbor example gets its premiums.
+- Work that an older version saved with a column of premiums is read by today's rules too. It loses only the decisions about a factor to or from that column, and keeps its rounding. An older save of the Harbor example gets its premiums.
 
 ## The code
 

@@ -188,3 +188,51 @@ test "a saved table on its side is kept to be corrected, whichever version saved
   expect tab.value(css("#payments")) == text and tab.is_disabled("Use this triangle")
   expect tab.has_text(css(".paste .alert"), "The columns must be ages")
 }
+
+fn tab_with_older_save(fields: Str, year: Int, age: Int, step: Int) -> BrowserTab {
+  older = [
+    `{"source":{`,
+    fields,
+    `,"layout":{"has_header":true,"has_years":true,"has_decimal_comma":false}},`,
+    "\"choices\":\{\"exclusions\":[\{\"year\":{year},\"age\":{age}}],\"assumed\":[]},",
+    "\"position\":{step},\"reached\":{step},\"unit\":1,\"knows_titles\":true}",
+  ]
+  tab = open_tab("/")
+  tab.store(:local, "claims-triangle", older.join(""))
+  tab.reload()
+  tab
+}
+
+test "an older save that counted its premiums as an age opens with the same exclusion" {
+  set_time_limit(120s)
+  fields = [
+    `"title":"Your triangle","note":"","text":"Claim year\tPremium\t12\t24\t36\n`,
+    `2024\t400\t100\t200\t220\n2025\t450\t100\t300\n2026\t550\t120"`,
+  ]
+  tab = tab_with_older_save(fields.join(""), 1, 1, 7)
+  for _ in 0..2 {
+    expect tab.texts(css("#triangle thead th")) == ["Age", "12", "24", "36", "Still to pay"]
+    expect tab.texts(css(".decision b")) == ["Left 2025 out of age 12 to 24"]
+    expect tab.texts(css(".reserve")) == ["0", "30", "144", "174"]
+    tab.click("Growth from age 12 to 24")
+    tab.reload()
+  }
+}
+
+test "an older save of Harbor keeps its reserve, and is today's example" {
+  set_time_limit(120s)
+  fields = [
+    `"title":"Harbor Physicians Mutual","note":"An invented example. One birth injury claim from `,
+    `2021 settled for $1.5 million at age 4.","text":"Claim year,1,2,3,4,5,6,7,8\n`,
+    `2019,$212400,$781900,$1624300,$2451800,$3049200,$3427600,$3622900,$3717100\n`,
+    `2020,$238100,$842600,$1803500,$2660200,$3351900,$3730700,$3969500\n`,
+    `2021,$225700,$869300,$1790800,$4186400,$5052500,$5602500\n`,
+    `2022,$271900,$951200,$2054600,$3123000,$3856900\n2023,$264300,$1012800,$2076200,$3072800\n`,
+    `2024,$302600,$1074200,$2298800\n2025,$318500,$1191200\n2026,$341800"`,
+  ]
+  tab = tab_with_older_save(fields.join(""), 2, 2, 36)
+  expect tab.texts(css("#tally")) == ["$15,751,077"]
+  tab.click("Back")
+  saved = json.decode<Saved>(tab.stored(:local, "claims-triangle") else "")
+  expect saved.source == sources.examples[0]
+}

@@ -2,7 +2,7 @@
 import json { Json }
 import ./analysis
 import ./carryover
-import ./choices { Choices }
+import ./choices { Choices, Exclusion }
 import ./factors
 import ./layout
 import ./money { Money }
@@ -41,11 +41,16 @@ pub data Saved {
 
   // It's false in older saves, whose layout and exclusions count a title as the row of ages.
   knows_titles: Bool = false,
+
+  // It's false in older saves, whose decisions count a column of premiums as an age.
+  knows_premiums: Bool = false,
 }
 
 pub Saved is Json
 
-pub fn Saved.new(take source: Source) -> Saved { Saved { source, knows_titles: true } }
+pub fn Saved.new(take source: Source) -> Saved {
+  Saved { source, knows_titles: true, knows_premiums: true }
+}
 
 pub fn Session.saved(self) -> Saved {
   Saved {
@@ -55,13 +60,20 @@ pub fn Session.saved(self) -> Saved {
     reached: @walk.reached,
     unit: @unit,
     knows_titles: true,
+    knows_premiums: true,
   }
 }
 
 pub fn Saved.resume(self) -> Session? {
-  claim if result is some(opened) { opened.is_as_pasted() and opened.source.text == @source.text }
+  spec is_older_example = not @knows_premiums and @source == sources.harbor_without_premiums
+  claim if result is some(opened) {
+    opened.is_as_pasted()
+      and opened.source.text
+        == if is_older_example { sources.examples[0].text } else { @source.text }
+  }
 
-  if @knows_titles { @replayed() } else { @upgraded().replayed() }
+  titled = if @knows_titles { self } else { @with_titles_known() }
+  if @knows_premiums { titled.replayed() } else { titled.with_premiums_known().replayed() }
 }
 
 // The kept decisions are made again, as a save's are. The steps and the rounding start afresh.
@@ -178,7 +190,7 @@ fn Saved.replayed(self) -> Session? {
 
 // Nobody was asked about the row under an older save's title, so that's guessed now. If it's the
 // ages, each claim year moves up a place. Ages that don't fit stay a row, so that the work opens.
-fn Saved.upgraded(self) -> Saved {
+fn Saved.with_titles_known(self) -> Saved {
   var saved = Saved { ..self, knows_titles: true }
   sheet = layout.split_cells(@source.text)
   if sheet.titles.is_empty() { return saved }
@@ -194,6 +206,30 @@ fn Saved.upgraded(self) -> Saved {
   saved.choices.exclusions.retain(exclusion => exclusion.year > 0)
   for edit exclusion in saved.choices.exclusions { exclusion.year -= 1 }
   saved
+}
+
+// Each decision stays with its two ages, which move down a place if the premiums were before them.
+fn Saved.with_premiums_known(self) -> Saved {
+  var saved = Saved { ..self, knows_premiums: true }
+  if @source == sources.harbor_without_premiums { saved.source = sources.examples[0] }
+  rows = layout.split_cells(@source.text).rows
+  column = reading.premium_column(rows, @source.layout) else return saved
+  saved.choices = Choices {}
+  for was in @choices.exclusions {
+    age = factor_without(column, was.age) else continue
+    saved.choices.exclusions.push(Exclusion { ..was, age })
+  }
+
+  for was, value in @choices.assumed {
+    if factor_without(column, was) is some(age) { saved.choices.assumed[age] = value }
+  }
+
+  saved
+}
+
+// A factor to or from the column is gone with it.
+fn factor_without(column: Size, age: Int) -> Int? {
+  if age > column { age - 1 } else if age < column - 1 { age } else { none }
 }
 
 // Whether there's anything in it that the member would be sorry to lose.

@@ -5,7 +5,7 @@ test "a saved position can't get past a missing factor, and stray choices are dr
   var choices = excluding([(0, 6), (0, 6), (7, 0), (99, 1), (1, -1)])
   choices.assumed[0] = 2
   choices.assumed[99] = 2
-  resumed = Saved { source: sources.examples[0], choices, position: 30, reached: 36 }.resume()
+  resumed = Saved { ..Saved(sources.examples[0]), choices, position: 30, reached: 36 }.resume()
   expect resumed?.saved()
     == Saved { ..Saved(sources.examples[0]), choices: excluding([(0, 6)]), position: 7, reached: 7 }
 }
@@ -41,4 +41,35 @@ test "a save whose commas were once taken for decimal marks still opens, with th
   }
 
   expect Saved(source).resume()?.walk.analysis.triangle == triangle_of([[3000, 4500], [3200]])
+}
+
+type Place = Int where 0 <= it <= 4
+type Switches = List<(Place, Place)> where it.size <= 8
+
+test "an older save with premiums keeps the decisions that a correction would" (
+  column: Place,
+  switches: Switches,
+) {
+  var text = ""
+  for line in [
+    "Year,1,2,3,4,?", "2023,10,20,30,40,90", "2024,0,25,35,,80", "2025,12,,,,70", "2026,9,,,,",
+  ] {
+    var cells = line.split(',').list()
+    cells.insert(1 + column, cells.remove(5))
+    text.add("{cells.join(",")}\n")
+  }
+
+  // Under another heading, the column is read as an age, as older versions read premiums.
+  source = Source { ..sources.examples[0], text: text.replace("?", "Premium") }
+  var before =
+    Saved(Source { ..source, text: text.replace("?", "Other") }).resume() else panic("it opens")
+  for (year, age) in switches {
+    exclusion = Exclusion { year, age }
+    if exclusion.fits(before.walk.analysis.triangle) { before.walk.set_included(exclusion, false) }
+  }
+
+  for age in 0..4 { before.walk.assume(age, choices.read_assumed("1.{age + 1}")) }
+
+  opened = Saved { ..before.saved(), source, knows_premiums: false }.resume() else panic("it opens")
+  expect before.corrected(source) == opened and opened.saved().resume() == opened
 }

@@ -5,6 +5,17 @@ pub data Source { title: Text, note: Text = "", text: Text, layout: Layout }
 
 pub fn Source.is_example(self) -> Bool { examples.has(self) }
 
+// Harbor as older versions saved it, before it had its second column.
+pub const harbor_without_premiums = Source {
+  ..examples[0],
+  text: examples[0].text.lines().map(line => without_second_cell(line)).join("\n"),
+}
+
+fn without_second_cell(line: Str) -> Text {
+  cells = line.split(',').list()
+  (cells[..1] + cells[2..]).join(",")
+}
+
 const labeled = Layout { has_header: true, has_years: true, has_decimal_comma: false }
 
 pub const examples: List<Source> = [
@@ -12,15 +23,15 @@ pub const examples: List<Source> = [
     title: "Harbor Physicians Mutual",
     note: "An invented example. One birth injury claim from 2021 settled for $1.5 million at age 4.",
     text: """
-      Claim year,1,2,3,4,5,6,7,8
-      2019,$212400,$781900,$1624300,$2451800,$3049200,$3427600,$3622900,$3717100
-      2020,$238100,$842600,$1803500,$2660200,$3351900,$3730700,$3969500
-      2021,$225700,$869300,$1790800,$4186400,$5052500,$5602500
-      2022,$271900,$951200,$2054600,$3123000,$3856900
-      2023,$264300,$1012800,$2076200,$3072800
-      2024,$302600,$1074200,$2298800
-      2025,$318500,$1191200
-      2026,$341800
+      Claim year,Premium,1,2,3,4,5,6,7,8
+      2019,$5000000,$212400,$781900,$1624300,$2451800,$3049200,$3427600,$3622900,$3717100
+      2020,$5300000,$238100,$842600,$1803500,$2660200,$3351900,$3730700,$3969500
+      2021,$5700000,$225700,$869300,$1790800,$4186400,$5052500,$5602500
+      2022,$6100000,$271900,$951200,$2054600,$3123000,$3856900
+      2023,$6400000,$264300,$1012800,$2076200,$3072800
+      2024,$6800000,$302600,$1074200,$2298800
+      2025,$7200000,$318500,$1191200
+      2026,$7600000,$341800
       """,
     layout: labeled,
   },
