@@ -17,6 +17,11 @@ pub type FourPlaces = Decimal(4)
 // A factor that someone chose. The limit is far above any real one, and catches a pasted amount.
 pub type Assumed = FourPlaces where 0 < it <= 10_000
 
+pub type OnePlace = Decimal(1)
+
+// What a year's claims are expected to cost, as a percentage of its premium.
+pub type LossRatio = OnePlace where 10 <= it <= 500
+
 // The exclusions are in the order that they were made, and `assumed` is by age.
 pub data Choices { exclusions: List<Exclusion> = [], assumed: Map<Int, Assumed> = Map() }
 
@@ -26,3 +31,10 @@ pub fn Choices.excludes(self, year: Int, age: Int) -> Bool {
 
 // A comma is refused, since 1,050 is either 5% growth or a thousandfold.
 pub fn read_assumed(typed: Str) -> Assumed? { Assumed.of(try FourPlaces.read(typed.trim())) }
+
+pub fn read_loss_ratio(typed: Str) -> LossRatio? {
+  number = (typed.trim().strip_suffix("%") else typed).trim()
+  (whole, tenths) = number.cut('.')
+  if whole.parse_digits(10) is none or (tenths else "").size > 1 { return none }
+  LossRatio.of(try OnePlace.read(number))
+}

@@ -9,7 +9,9 @@ pub const precision = 1_000_000
 pub type Precise = i128 where 0 <= it <= i128(max_amount) * precision
 
 // A claim year from its latest record to the last age. The first figure is that record.
-pub data Outlook { latest_age: Size, figures: List<Precise> } where figures.size >= 1
+// It has an expected cost, times `precision`, only if it was estimated from premium.
+pub data Outlook { latest_age: Size, figures: List<Precise>, expected_cost: i128? = none }
+  where figures.size >= 1
 
 pub fn Outlook.at(self, age: Int) -> Precise { @figures[age - @latest_age] }
 
@@ -22,6 +24,13 @@ pub fn Outlook.reserve(self) -> i128 {
   claim result == @figures[@figures.size - 1] - @figures[0]
 
   @final_cost() - @paid()
+}
+
+// The figure that the factor from `age` grows. For a year that's estimated from premium, that's
+// what it would have paid by then if it had paid just its share.
+pub fn Outlook.base_at(self, age: Int) -> i128 {
+  cost = @expected_cost else return @at(age)
+  cost - (@final_cost() - @at(age))
 }
 
 // Whether `after` is `before` times the ratio, to the nearest unit.
@@ -84,6 +93,7 @@ pub fn project(year: ClaimYear, ratios: [Ratio]) -> Outlook? {
 // each figure from the one before by the factor between their two ages.
 pub spec fn follows(outlook: Outlook, year: ClaimYear, ratios: [Ratio]) -> Bool {
   outlook.latest_age == year.earlier.size
+    and outlook.expected_cost is none
     and outlook.figures[0] == year.latest * precision
     and outlook.latest_age + outlook.figures.size == ratios.size + 1
     and every i in 1..outlook.figures.size {
@@ -104,14 +114,14 @@ pub proof fn growth_never_shrinks(before: Precise, ratio: Ratio, after: Precise)
 const most_growth = 10_000
 
 // The factors from one age to another, multiplied exactly, are the first of these over the second.
-spec fn laters(ratios: [Ratio], from: Int, to: Int) -> Int {
+pub spec fn laters(ratios: [Ratio], from: Int, to: Int) -> Int {
   claim result >= 0
   decreases to - from
 
   if 0 <= from < to <= ratios.size { ratios[from].later * laters(ratios, from + 1, to) } else { 1 }
 }
 
-spec fn earliers(ratios: [Ratio], from: Int, to: Int) -> Int {
+pub spec fn earliers(ratios: [Ratio], from: Int, to: Int) -> Int {
   claim result > 0
   decreases to - from
 
