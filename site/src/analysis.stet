@@ -1,10 +1,15 @@
 // Everything that follows from a triangle and the choices made about it.
 import ./choices { Choices }
+import ./estimate { Obstacle }
 import ./factors { Factor, Ratio }
 import ./projection { Outlook }
-import ./triangle { Triangle }
+import ./triangle { ClaimYear, Triangle }
 
-pub type Outcome = complete(List<Outlook>) | needs_factor(age: Size) | too_large
+pub type Outcome =
+  | complete(List<Outlook>)
+  | needs_factor(age: Size)
+  | too_large
+  | cannot_estimate(year: Size, obstacle: Obstacle)
 
 pub type Analysis {
   pub readonly triangle: Triangle,
@@ -18,18 +23,58 @@ pub type Analysis {
   claim (@outcome is :needs_factor(_)) == @factors.has(:missing)
   claim if @outcome is :needs_factor(age) { @factors.find(:missing) == age }
   claim if @outcome is :complete(outlooks) {
-    are_projected(outlooks, @triangle, @factors.filter_map(factor => factor.ratio()))
+    are_projected(outlooks, @triangle, @choices, @factors.filter_map(factor => factor.ratio()))
   }
   // It's too large only if some projected figure really would pass 15 digits.
   claim if @outcome is :too_large {
-    any year in @triangle.years {
-      not projection.fits_15_digits(year, @factors.filter_map(factor => factor.ratio()))
+    any year in 0..@triangle.years.size {
+      expected_cost(@triangle, @choices, year) is none
+        and is_first_stop(year, @triangle, @choices, @factors.filter_map(factor => factor.ratio()))
     }
   }
+  // An estimate stops the page only if it can't be made, and it's that year that's named.
+  claim if @outcome is :cannot_estimate(year, obstacle) {
+    ratios = @factors.filter_map(factor => factor.ratio())
+    is_first_stop(year, @triangle, @choices, ratios)
+      and expected_cost(@triangle, @choices, year) is some(cost)
+      and estimate.obstacle_to(@triangle.years[year], ratios, cost) == obstacle
+  }
 
-spec fn are_projected(outlooks: [Outlook], triangle: Triangle, ratios: [Ratio]) -> Bool {
+// It's none for a year that's left to the chain ladder.
+fn expected_cost(triangle: Triangle, choices: Choices, year: Int) -> i128? {
+  premium = try (try triangle.years.get(year)).premium
+  estimate.expected_cost(premium, try choices.loss_ratios.get(year))
+}
+
+spec fn can_be_filled(year: Int, triangle: Triangle, choices: Choices, ratios: [Ratio]) -> Bool {
+  triangle.years.get(year) is some(row) and match expected_cost(triangle, choices, year) {
+    some(cost) => estimate.obstacle_to(row, ratios, cost) is none
+    none => projection.fits_15_digits(row, ratios)
+  }
+}
+
+spec fn is_first_stop(year: Int, triangle: Triangle, choices: Choices, ratios: [Ratio]) -> Bool {
+  0 <= year < triangle.years.size
+    and not can_be_filled(year, triangle, choices, ratios)
+    and every earlier in 0..year { can_be_filled(earlier, triangle, choices, ratios) }
+}
+
+spec fn is_projected(outlook: Outlook, row: ClaimYear, cost: i128?, ratios: [Ratio]) -> Bool {
+  match cost {
+    some(it) => estimate.follows(outlook, row, ratios, it)
+      and estimate.obstacle_to(row, ratios, it) is none
+    none => projection.follows(outlook, row, ratios)
+  }
+}
+
+spec fn are_projected(
+  outlooks: [Outlook],
+  triangle: Triangle,
+  choices: Choices,
+  ratios: [Ratio],
+) -> Bool {
   outlooks.size == triangle.years.size and every year in 0..outlooks.size {
-    projection.follows(outlooks[year], triangle.years[year], ratios)
+    is_projected(outlooks[year], triangle.years[year], expected_cost(triangle, choices, year), ratios)
   }
 }
 
@@ -40,16 +85,22 @@ pub fn Analysis.new(take triangle: Triangle, take choices: Choices) -> Analysis 
   outcome: Outcome = if derived.find(:missing) is some(age) {
     :needs_factor(age)
   } else {
-    project_all(triangle, derived.filter_map(factor => factor.ratio()))
+    project_all(triangle, choices, derived.filter_map(factor => factor.ratio()))
   }
 
   Analysis { triangle, choices, factors: derived, outcome }
 }
 
-fn project_all(triangle: Triangle, ratios: [Ratio]) -> Outcome {
+fn project_all(triangle: Triangle, choices: Choices, ratios: [Ratio]) -> Outcome {
   var outlooks = List<Outlook>()
-  for year in triangle.years {
-    outlooks.push(projection.project(year, ratios) else return :too_large)
+  for year, row in triangle.years {
+    outlooks.push(match expected_cost(triangle, choices, year) {
+      none => projection.project(row, ratios) else return :too_large
+      some(cost) => match estimate.from_premium(row, ratios, cost) {
+        :made(outlook) => outlook
+        :stopped(obstacle) => return :cannot_estimate(year, obstacle)
+      }
+    })
   }
 
   :complete(outlooks)
@@ -60,20 +111,22 @@ pub fn Analysis.outlooks(self) -> [Outlook] {
   if @outcome is :complete(outlooks) { outlooks } else { [] }
 }
 
-// Nothing but the records and the factors has any say in what's projected.
+// Nothing but the records, the factors and the loss ratios has any say in what's projected.
 pub proof fn factors_settle_the_outcome(a: Analysis, b: Analysis) {
   require a.triangle == b.triangle and a.factors == b.factors
+  require a.choices.loss_ratios == b.choices.loss_ratios
   claim a.outcome == b.outcome
 }
 
-// A board with an ordinary triangle gets its projection, once every factor has a value.
+// A board with an ordinary triangle gets the chain ladder's projection, once every factor has a value.
 pub proof fn ordinary_triangle_is_completed(analysis: Analysis) {
   spec ratios = analysis.factors.filter_map(factor => factor.ratio())
 
   require not analysis.factors.has(:missing)
   require every year in analysis.triangle.years { projection.is_ordinary(year, ratios) }
 
-  claim analysis.outcome is :complete(_)
+  claim analysis.outcome is not :too_large
+  claim if analysis.choices.loss_ratios.is_empty() { analysis.outcome is :complete(_) }
 
   prove every year in analysis.triangle.years { projection.fits_15_digits(year, ratios) } by {
     projection.ordinary_year_fits(year, ratios)

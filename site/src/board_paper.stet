@@ -73,7 +73,7 @@ fn what_changed(analysis: Analysis, style: Money, unit: Unit) -> Rows {
       wording.decision_title(analysis.triangle, change.decision),
       number(change.effect.amount(), style),
       change.effect.words(),
-      wording.factor_change(change),
+      wording.decision_detail(analysis.choices, change),
     ])
   }
 

@@ -1,7 +1,8 @@
 // What the member's decisions did to the reserve, one decision at a time.
 //
-// The starting point includes every year, and has no growth where the records give no factor. Each
-// decision is then measured on top of those before it, so the effects add up to the whole change.
+// The starting point is the chain ladder with every year included, and no growth where the records
+// give no factor. Each decision is then measured on top of those before it, so the effects add up
+// to the whole change.
 import ./analysis { Analysis }
 import ./choices { Choices, Exclusion }
 import ./difference { Difference, is_true_to }
@@ -9,9 +10,10 @@ import ./factors { Factor }
 import ./reserve { Reserve, reserve_of }
 import ./rounding { Unit }
 
-pub type Decision = chose(age: Int) | left_out(Exclusion)
+pub type Decision = chose(age: Int) | left_out(Exclusion) | estimated(year: Int)
 
-pub data Change { decision: Decision, before: Factor, after: Factor, effect: Difference }
+// `before` and `after` are the factor that the decision was about. An estimate is about none.
+pub data Change { decision: Decision, before: Factor?, after: Factor?, effect: Difference }
 
 pub data Breakdown { start: Reserve, changes: List<Change> }
 
@@ -23,16 +25,17 @@ pub fn Breakdown.running_totals(self) -> List<Int> {
   )
 }
 
-pub fn Decision.age(self) -> Int {
+fn Decision.factor_in(self, analysis: Analysis) -> Factor? {
   match self {
-    :chose(age) => age
-    :left_out(exclusion) => exclusion.age
+    :chose(age) => analysis.factors.get(age)
+    :left_out(exclusion) => analysis.factors.get(exclusion.age)
+    :estimated(_) => none
   }
 }
 
 spec fn Change.tells(self, before: Analysis, after: Analysis, unit: Unit) -> Bool {
-  before.factors.get(@decision.age()) == @before
-    and after.factors.get(@decision.age()) == @after
+  @decision.factor_in(before) == @before
+    and @decision.factor_in(after) == @after
     and reserve_of(before, unit) is some(was)
     and reserve_of(after, unit) is some(now)
     and is_true_to(@effect, now.total - was.total, now.unrounded.sum() - was.unrounded.sum())
@@ -79,11 +82,10 @@ pub fn breakdown_of(analysis: Analysis, unit: Unit) -> Breakdown? {
 
     after = stage(analysis, decisions, i + 1)
     next = try reserve_of(after, unit)
-    age = decision.age()
     changes.push(Change {
       decision,
-      before: before.factors[age],
-      after: after.factors[age],
+      before: decision.factor_in(before),
+      after: decision.factor_in(after),
       effect: next.total_change_from(so_far),
     })
 
@@ -103,6 +105,7 @@ pub fn starting_reserve(analysis: Analysis, unit: Unit) -> Reserve? {
 
 fn starting_point(analysis: Analysis) -> Analysis {
   claim identical(result.triangle, analysis.triangle) and result.choices.exclusions.is_empty()
+  claim result.choices.loss_ratios.is_empty()
   claim every age, factor in result.factors {
     from_records = factors.derive(analysis.triangle, Choices {}, age)
     factor == if from_records is :missing { :chosen(1) } else { from_records }
@@ -131,11 +134,16 @@ fn decisions_in(analysis: Analysis) -> List<Decision> {
     result.has(:left_out(exclusion)) == analysis.choices.exclusions.has(exclusion)
   }
 
-  // The exclusions come last, in the order that they were made.
-  spec left_out = analysis.choices.exclusions
-  claim result.size >= left_out.size and every i, exclusion in left_out {
-    result[result.size - left_out.size + i] == :left_out(exclusion)
+  claim every year: Int {
+    result.has(:estimated(year)) == analysis.choices.loss_ratios.has(year)
   }
+
+  // It ends with the exclusions, in the order that they were made, and then the estimates.
+  spec left_out = analysis.choices.exclusions
+  spec estimated = analysis.choices.estimated_years()
+  spec first = result.size - estimated.size - left_out.size
+  claim first >= 0 and every i, exclusion in left_out { result[first + i] == :left_out(exclusion) }
+  claim every i, year in estimated { result[first + left_out.size + i] == :estimated(year) }
 
   var decisions = List<Decision>()
   for age in 0..analysis.factors.size {
@@ -144,7 +152,9 @@ fn decisions_in(analysis: Analysis) -> List<Decision> {
     }
   }
 
-  decisions + analysis.choices.exclusions.map(exclusion => Decision.left_out(exclusion))
+  decisions
+    + analysis.choices.exclusions.map(exclusion => Decision.left_out(exclusion))
+    + analysis.choices.estimated_years().map(year => Decision.estimated(year))
 }
 
 // Whether `choices` is `all` with these decisions undone, and no others.
@@ -158,6 +168,10 @@ spec fn is_without(choices: Choices, all: Choices, undone: [Decision]) -> Bool {
       } else {
         choices.assumed.get(age) == all.assumed.get(age)
       }
+    }
+    and every year: Int {
+      choices.loss_ratios.get(year)
+        == if undone.has(:estimated(year)) { none } else { all.loss_ratios.get(year) }
     }
 }
 
@@ -175,6 +189,7 @@ fn stage(analysis: Analysis, decisions: [Decision], count: Int) -> Analysis {
     match decision {
       :chose(age) => choices.assumed[age] = 1
       :left_out(exclusion) => choices.exclusions.retain(other => other != exclusion)
+      :estimated(year) => choices.loss_ratios.retain((other, _) => other != year)
     }
   }
 

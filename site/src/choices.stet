@@ -22,11 +22,32 @@ pub type OnePlace = Decimal(1)
 // What a year's claims are expected to cost, as a percentage of its premium.
 pub type LossRatio = OnePlace where 10 <= it <= 500
 
-// The exclusions are in the order that they were made, and `assumed` is by age.
-pub data Choices { exclusions: List<Exclusion> = [], assumed: Map<Int, Assumed> = Map() }
+// The exclusions are in the order that they were made, and `assumed` is by age. `loss_ratios` is by
+// year, and has one for each that's estimated from premium.
+pub data Choices {
+  exclusions: List<Exclusion> = [],
+  assumed: Map<Int, Assumed> = Map(),
+  loss_ratios: Map<Int, LossRatio> = Map(),
+}
+
+// Whether the year has a premium above 0, and a cell to project.
+pub fn can_estimate(triangle: Triangle, year: Int) -> Bool {
+  triangle.years.get(year) is some(row)
+    and row.premium is some(premium)
+    and premium > 0
+    and row.latest_age() < triangle.factor_count()
+}
 
 pub fn Choices.excludes(self, year: Int, age: Int) -> Bool {
   @exclusions.has(Exclusion { year, age })
+}
+
+// The years that are estimated from premium, in the triangle's order.
+pub fn Choices.estimated_years(self) -> List<Int> {
+  claim every year: Int { result.has(year) == @loss_ratios.has(year) }
+  claim result.size == @loss_ratios.size and every i in 1..result.size { result[i - 1] <= result[i] }
+
+  @loss_ratios.keys().sorted()
 }
 
 // A comma is refused, since 1,050 is either 5% growth or a thousandfold.

@@ -1,7 +1,9 @@
 // Works out which past years a projected figure comes from.
 //
 // A factor, less 1, is the sum of each usable year's increase divided by their earlier total. So
-// the growth that it projects splits exactly among those years, in proportion to their increases.
+// the growth that it projects splits exactly among those years, in proportion to their increases. A
+// year that's estimated from premium grows in the same way, as if it had paid just its share so
+// far.
 import ./analysis { Analysis }
 import ./factors { Pair, is_usable }
 import ./projection { Outlook, precision }
@@ -35,7 +37,8 @@ pub fn of_cell(analysis: Analysis, outlook: Outlook, age: Int) -> List<Driver> {
       }
     }
 
-    add_shares(edit shares, evidence_for(analysis, from), outlook.at(from), outlook.at(from + 1))
+    (before, after) = (outlook.base_at(from), outlook.base_at(from + 1))
+    add_shares(edit shares, evidence_for(analysis, from), before, after)
   }
 
   rounded_drivers(shares, 1)
@@ -46,8 +49,8 @@ pub fn of_reserve(analysis: Analysis, unit: Unit) -> List<Driver> {
   var shares = no_shares(analysis)
   for age in 0..analysis.factors.size {
     growing = analysis.outlooks().filter(outlook => outlook.latest_age <= age)
-    before = growing.sum(outlook => i128(outlook.at(age)))
-    after = growing.sum(outlook => i128(outlook.at(age + 1)))
+    before = growing.sum(outlook => outlook.base_at(age))
+    after = growing.sum(outlook => outlook.base_at(age + 1))
     add_shares(edit shares, evidence_for(analysis, age), before, after)
   }
 

@@ -1,14 +1,15 @@
-// Follows a member's whole visit, from the paste on, beside a plain chain ladder in floats that's
-// written from README.md and shares no code with the page.
+// Follows a member's whole visit, from the paste on, beside a plain model of both methods in floats
+// that's written from README.md and shares no code with the page.
 import json
 import ./carryover { Fate }
 import ./changes
-import ./choices { Assumed, Exclusion }
+import ./choices { Assumed, Exclusion, LossRatio }
 import ./drivers
 import ./layout { Layout }
 import ./session { Saved, Session }
 import ./sources { Source }
 import ./statement
+import ./rounding
 
 const year_count = 4
 const factor_count = 3
@@ -20,7 +21,14 @@ type Paid = Int where 0 <= it <= 9
 type Earlier = List<Paid?> where it.size <= factor_count
 data Row { earlier: Earlier, latest: Paid }
 
-type Move = switch(Year, Age) | choose(Age, is_high: Bool) | choose_again(Age) | go_to(u8) | reload
+type Move =
+  | switch(Year, Age)
+  | choose(Age, is_high: Bool)
+  | choose_again(Age)
+  | estimate(Year, LossRatio?)
+  | go_to(u8)
+  | reload
+
 type Moves = List<Move> where it.size <= 16
 
 data Model {
@@ -29,6 +37,8 @@ data Model {
   ages: List<Int> = [1, 2, 3, 4],
   left_out: List<(Int, Int)> = [],
   chosen: List<F64?> = [none, none, none],
+  premiums: List<Int?> = [none, none, none, none],
+  loss_ratios: List<LossRatio?> = [none, none, none, none],
 }
 
 // What a year had paid at a factor's two ages, or nothing at either if it has no say.
@@ -47,15 +57,49 @@ fn Model.factor(self, age: Int) -> F64? {
   List.filled_by(year_count, year => @pair(year, age).1).sum() / @base(age)
 }
 
+fn Model.expected_cost(self, year: Int) -> F64? {
+  F64(try @premiums[year]) * F64((try @loss_ratios[year]).units) / 1000.0
+}
+
+fn Model.share_paid(self, age: Int) -> F64 {
+  var product = 1.0
+  for later in age..factor_count { product *= @factor(later) else 1.0 }
+  1.0 / product
+}
+
+// A year's figures from its latest record on, or none if it has a factor of 0 and a loss ratio.
+fn Model.cells(self, year: Int) -> List<F64>? {
+  first = @paid[year].size - 1
+  var cells: List<F64> = [F64(@paid[year][first] else panic("a row ends with an amount"))]
+  for age in first..factor_count {
+    if @expected_cost(year) is some(cost) {
+      if @factor(age) == 0.0 { return none }
+      cells.push(cells[0] + cost * (@share_paid(age + 1) - @share_paid(first)))
+    } else {
+      cells.push(cells[cells.size - 1] * (@factor(age) else 1.0))
+    }
+  }
+
+  cells
+}
+
+// Floats can leave a figure of exactly 0 just below that.
+fn Model.stopped_year(self) -> Int? {
+  List
+    .filled_by(year_count, year => @cells(year))
+    .find_where(row => row?.any(cell => cell < -0.0000005) else true)
+}
+
 // The last of the shares is the chosen factors'.
 data Answer { reserves: List<F64>, shares: List<F64> }
 
 // A factor that has neither data nor a choice gives no growth.
 fn Model.answer(self) -> Answer {
   var reserves = List<F64>(), shares = List.filled(year_count + 1, 0.0)
-  for row in @paid {
+  for at, row in @paid {
     latest = F64(row[row.size - 1] else panic("a row ends with an amount"))
-    var cost = latest
+    expected = @expected_cost(at)
+    var cost = expected.map(it => it * @share_paid(row.size - 1)) else latest
     for age in row.size - 1..factor_count {
       factor = @factor(age) else 1.0
       if @base(age) == 0.0 {
@@ -70,16 +114,16 @@ fn Model.answer(self) -> Answer {
       cost *= factor
     }
 
-    reserves.push(cost - latest)
+    reserves.push(expected.map(it => it * (1.0 - @share_paid(row.size - 1))) else (cost - latest))
   }
 
   Answer { reserves, shares }
 }
 
-// The reserve at the start, after each value for a factor that the records lack, and then after
-// each exclusion.
+// The reserve at the start, after each value for a factor that the records lack, after each
+// exclusion, and then after each estimate from premium.
 fn Model.running_totals(self) -> List<F64> {
-  var so_far = Model { paid: @paid }
+  var so_far = Model { paid: @paid, premiums: @premiums }
   var totals: List<F64> = [so_far.answer().reserves.sum()]
   for age in 0..factor_count {
     so_far.chosen[age] = @chosen[age]
@@ -91,13 +135,19 @@ fn Model.running_totals(self) -> List<F64> {
     totals.push(so_far.answer().reserves.sum())
   }
 
+  for year, ratio in @loss_ratios {
+    so_far.loss_ratios[year] = ratio
+    if ratio is not none { totals.push(so_far.answer().reserves.sum()) }
+  }
+
   totals
 }
 
 fn Model.source(self) -> Source {
-  var text = "Year,{@ages.map(age => "{age}").join(",")}"
+  var text = "Year,Premium,{@ages.map(age => "{age}").join(",")}"
   for year, row in @paid {
-    text.add("\n{@names[year]},{row.map(cell => cell.map(paid => "{paid}") else "").join(",")}")
+    cells = ([@premiums[year]] + row).map(cell => cell.map(amount => "{amount}") else "")
+    text.add("\n{@names[year]},{cells.join(",")}")
   }
 
   how = Layout { has_header: true, has_years: true, has_decimal_comma: false }
@@ -129,6 +179,13 @@ fn make(move: Move, edit work: Session, edit model: Model) {
       work.walk.assume(age, none)
       model.chosen[age] = none
     }
+    :estimate(year, ratio) => {
+      is_offered = (model.premiums[year] else 0) > 0 and model.paid[year].size <= factor_count
+      expect choices.can_estimate(work.walk.analysis.triangle, year) == is_offered
+      if not is_offered { return }
+      work.walk.estimate(year, ratio)
+      model.loss_ratios[year] = ratio
+    }
     :go_to(position) => work.walk.go_to(position)
     :reload => {
       work = json.try_decode<Saved>(json.encode(work.saved()))?.resume() else panic("it reopens")
@@ -141,10 +198,25 @@ fn is_near(shown: Int, exact: F64, rounding: F64) -> Bool {
   (F64(shown) - exact).abs() < rounding + 0.01
 }
 
+type Premiums = (Paid?, Paid?, Paid?)
+
+// The newest year always has one.
+fn premiums_of(older: Premiums) -> List<Int?> {
+  [older.0, older.1, older.2, some(7)].map(premium => premium.map(it => 1013 * it))
+}
+
+fn undo_stopped_estimates(edit work: Session, edit model: Model) {
+  while model.stopped_year() is some(year) {
+    expect work.walk.analysis.outcome is :cannot_estimate(named, _) and named == year
+    make(:estimate(year, none), edit work, edit model)
+  }
+}
+
 test "a visit ends as it does in the plain model" (
   older: (Row, Row, Row),
   full: (Paid, Paid, Paid, Paid),
   newest: Paid,
+  premiums: Premiums,
   moves: Moves,
 ) {
   // A busy visit begins with a decision at every factor, so that later moves have some to disturb.
@@ -155,6 +227,7 @@ test "a visit ends as it does in the plain model" (
     paid: rows.map(
       row => (row.earlier + [some(row.latest)]).map(cell => cell.map(it => 1009 * it))
     ),
+    premiums: premiums_of(premiums),
   }
 
   var work = pasted(model)
@@ -162,6 +235,7 @@ test "a visit ends as it does in the plain model" (
   var opening = List<Move>()
   if is_busy {
     for age in 0..factor_count { opening += [:switch(0, age), :choose(age, false)] }
+    opening += [:estimate(3, 80), :estimate(2, 112.5)]
   }
 
   for move in opening + moves {
@@ -169,7 +243,9 @@ test "a visit ends as it does in the plain model" (
     waiting = List.filled_by(factor_count, age => model.factor(age)).find_where(it => it is none)
     match waiting {
       some(age) => { expect work.walk.analysis.outcome == :needs_factor(age) }
-      none => { expect work.walk.analysis.outcome is :complete(_) }
+      none => {
+        expect (work.walk.analysis.outcome is :complete(_)) == (model.stopped_year() is none)
+      }
     }
   }
 
@@ -177,6 +253,7 @@ test "a visit ends as it does in the plain model" (
     if model.factor(age) is none { make(:choose(age, true), edit work, edit model) }
   }
 
+  undo_stopped_estimates(edit work, edit model)
   (analysis, expected) = (work.walk.analysis, model.answer())
   start = Model { paid: model.paid }.answer()
   lines = statement.lines_of(analysis, 1) else panic("every factor has a value")
@@ -184,6 +261,10 @@ test "a visit ends as it does in the plain model" (
     change = line.change else panic("the starting reserve is small")
     expect is_near(line.reserve, expected.reserves[year], 1.0)
     expect is_near(line.reserve - change.amount(), start.reserves[year], 1.0)
+    figures = analysis.outlooks()[year].figures.map(figure => rounding.nearest(figure))
+    cells = model.cells(year) else []
+    expect figures.size == cells.size
+    for at, cell in cells { expect is_near(figures[at], cell, 0.5) }
   }
 
   totals = changes.breakdown_of(analysis, 1)?.running_totals() else []

@@ -2,7 +2,7 @@
 import json { Json }
 import ./analysis
 import ./carryover
-import ./choices { Choices, Exclusion }
+import ./choices { Choices, Exclusion, can_estimate }
 import ./factors
 import ./layout
 import ./money { Money }
@@ -174,6 +174,10 @@ fn Saved.replayed(self) -> Session? {
     prove if is_sound { resumed.analysis.factors[age] is not :measured(_) }
 
     if 0 <= age < found.triangle.factor_count() { resumed.assume(age, value) }
+  }
+
+  for year, ratio in @choices.loss_ratios {
+    if can_estimate(found.triangle, year) { resumed.estimate(year, ratio) }
   }
 
   resumed.go_to(@reached)

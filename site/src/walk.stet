@@ -1,6 +1,6 @@
 // A member's walk through the method: each factor, then each missing cell, and then the reserve.
 import ./analysis { Analysis }
-import ./choices { Assumed, Choices, Exclusion }
+import ./choices { Assumed, Choices, Exclusion, LossRatio, can_estimate }
 import ./factors
 import ./triangle { Triangle }
 
@@ -76,7 +76,8 @@ pub type Walk {
   claim could_be_made(@analysis.choices, @analysis.triangle)
 
 // A year is left out once at most, and only of a factor that it was observed for. A value is kept
-// only for a factor with no usable data, so none can lie hidden and come back unasked.
+// only for a factor with no usable data, so none can lie hidden and come back unasked. A loss
+// ratio is kept only for a year that can be estimated from premium.
 pub spec fn could_be_made(choices: Choices, triangle: Triangle) -> Bool {
   (every at, exclusion in choices.exclusions {
     exclusion.fits(triangle) and every earlier in 0..at { choices.exclusions[earlier] != exclusion }
@@ -84,6 +85,7 @@ pub spec fn could_be_made(choices: Choices, triangle: Triangle) -> Bool {
     and every age, _ in choices.assumed {
       0 <= age < triangle.factor_count() and factors.usable_total(triangle, choices, age, age) <= 0
     }
+    and every year, _ in choices.loss_ratios { can_estimate(triangle, year) }
 }
 
 pub fn Walk.new(take triangle: Triangle) -> Walk {
@@ -135,7 +137,7 @@ fn limit_of(analysis: Analysis, step_count: Int) -> Int {
   match analysis.outcome {
     :complete(_) => step_count - 1
     :needs_factor(age) => age + 1
-    :too_large => analysis.factors.size
+    :too_large | :cannot_estimate(_, _) => analysis.factors.size
   }
 }
 
@@ -183,6 +185,7 @@ pub fn Walk.set_included(edit self, exclusion: Exclusion, is_included: Bool) {
     @analysis.choices.assumed.get(age) == if is_forgotten { none } else { before.assumed.get(age) }
   }
 
+  claim identical(@analysis.choices.loss_ratios, before.loss_ratios)
   claim @has_kept_place(old self)
 
   if is_included { @include(exclusion) } else { @exclude(exclusion) }
@@ -233,6 +236,7 @@ pub fn Walk.assume(edit self, age: Int, value: Assumed?) {
   spec before = old @analysis.choices
   claim identical(@analysis.triangle, old @analysis.triangle)
   claim @analysis.choices.exclusions == before.exclusions
+  claim identical(@analysis.choices.loss_ratios, before.loss_ratios)
   claim every other: Int {
     other == age or @analysis.choices.assumed.get(other) == before.assumed.get(other)
   }
@@ -251,6 +255,29 @@ pub fn Walk.assume(edit self, age: Int, value: Assumed?) {
   var choices = @analysis.choices
   choices.assumed.retain((other, _) => other != age)
   if value is some(assumed) { choices.assumed[age] = assumed }
+  @revise(choices)
+}
+
+// Estimates a year from its premium at this loss ratio, or with none, by the chain ladder again.
+pub fn Walk.estimate(edit self, year: Int, ratio: LossRatio?) {
+  require can_estimate(@analysis.triangle, year)
+  spec before = old @analysis.choices
+  claim identical(@analysis.triangle, old @analysis.triangle)
+  claim identical(@analysis.choices, Choices {
+    ..before,
+    loss_ratios: @analysis.choices.loss_ratios,
+  })
+
+  claim every other: Int {
+    @analysis.choices.loss_ratios.get(other)
+      == if other == year { ratio } else { before.loss_ratios.get(other) }
+  }
+
+  claim @has_kept_place(old self)
+
+  var choices = @analysis.choices
+  choices.loss_ratios.retain((other, _) => other != year)
+  if ratio is some(chosen) { choices.loss_ratios[year] = chosen }
   @revise(choices)
 }
 

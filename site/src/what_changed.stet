@@ -62,7 +62,7 @@ view Description(change: Change) {
         "Undo"
       </button>
     }
-    <small>{wording.factor_change(change)}</small>
+    <small>{wording.decision_detail(board.analysis.choices, change)}</small>
   </div>
 }
 

@@ -1,7 +1,7 @@
 // Names and figures that several views have to write in the same way.
 import decimal
 import ./changes { Breakdown, Change, Decision }
-import ./choices { Assumed }
+import ./choices { Assumed, Choices, LossRatio }
 import ./factors { Factor, Ratio }
 import ./triangle { Triangle }
 
@@ -32,16 +32,24 @@ pub fn growth_in_words(value: Assumed) -> Text {
 }
 
 pub fn decision_title(triangle: Triangle, decision: Decision) -> Text {
-  factor = factor_name(triangle, decision.age())
   match decision {
-    :chose(_) => "Chose a factor for {factor}"
-    :left_out(exclusion) => "Left {triangle.years[exclusion.year].name} out of {factor}"
+    :chose(age) => "Chose a factor for {factor_name(triangle, age)}"
+    :left_out(it) => "Left {triangle.years[it.year].name} out of {factor_name(triangle, it.age)}"
+    :estimated(year) => "Estimated {triangle.years[year].name} from premium"
   }
 }
 
-pub fn factor_change(change: Change) -> Text {
-  cause = if change.after is :chosen(_) { ", by your choice" } else { "" }
-  "{factor_value(change.before)} became {factor_value(change.after)}{cause}"
+pub fn loss_ratio(ratio: LossRatio) -> Text { "{ratio.text()}%" }
+
+// What a decision did to its factor, or the loss ratio that it set.
+pub fn decision_detail(made: Choices, change: Change) -> Text {
+  if change.decision is :estimated(year) {
+    return "At an expected loss ratio of {loss_ratio(made.loss_ratios[year])}"
+  }
+
+  (some(before), some(after)) = (change.before, change.after) else panic("it's about a factor")
+  cause = if after is :chosen(_) { ", by your choice" } else { "" }
+  "{factor_value(before)} became {factor_value(after)}{cause}"
 }
 
 pub fn start_proviso(breakdown: Breakdown) -> Text? {
