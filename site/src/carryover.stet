@@ -1,7 +1,7 @@
 // Carries a member's decisions over to a corrected triangle. A row or a column may have moved, so
 // each decision follows its year's name and its ages' headings.
 import ./changes { Decision }
-import ./choices { Assumed, Choices, Exclusion }
+import ./choices { Assumed, Choices, Exclusion, LossRatio, can_estimate }
 import ./factors
 import ./triangle { Triangle }
 import ./walk { Walk, could_be_made }
@@ -37,6 +37,17 @@ pub fn kept(before: Walk, to: Triangle) -> Choices {
     }
   }
 
+  // A loss ratio is only ever used for the year of the same name.
+  claim every now, ratio in result.loss_ratios {
+    any was in 0..from.years.size {
+      made.loss_ratios.get(was) == ratio and is_same_year(from, was, to, now)
+    }
+  }
+
+  claim every was, ratio in made.loss_ratios {
+    if estimated_in(to, from, was) is some(now) { result.loss_ratios.get(now) == ratio }
+  }
+
   earlier = before.analysis
   exclusions = earlier.choices.exclusions.filter_map(it => moved(it, earlier.triangle, to))
   left_out = Choices { exclusions }
@@ -46,10 +57,15 @@ pub fn kept(before: Walk, to: Triangle) -> Choices {
     if factors.derive(to, left_out, now) is :missing { assumed[now] = value }
   }
 
-  Choices { ..left_out, assumed }
+  var loss_ratios = Map<Int, LossRatio>()
+  for was, ratio in earlier.choices.loss_ratios {
+    if estimated_in(to, earlier.triangle, was) is some(now) { loss_ratios[now] = ratio }
+  }
+
+  Choices { ..left_out, assumed, loss_ratios }
 }
 
-// What `kept` does with each exclusion, and then with each chosen value.
+// What `kept` does with each exclusion, each chosen value, and then each estimate from premium.
 pub fn fates(before: Walk, to: Triangle) -> List<Fate> {
   spec made = before.analysis.choices
   spec from = before.analysis.triangle
@@ -67,6 +83,12 @@ pub fn fates(before: Walk, to: Triangle) -> List<Fate> {
     }
   }
 
+  claim every was, ratio in made.loss_ratios {
+    result.has(Fate { decision: :estimated(was), is_kept: false }) or any now in 0..to.years.size {
+      after.loss_ratios.get(now) == ratio and is_same_year(from, was, to, now)
+    }
+  }
+
   earlier = before.analysis
   assumed = kept(before, to).assumed
   exclusions = earlier.choices.exclusions.map(it => Fate {
@@ -79,7 +101,12 @@ pub fn fates(before: Walk, to: Triangle) -> List<Fate> {
     is_kept: factor_in(to, earlier.triangle, was) is some(now) and assumed.has(now),
   })
 
-  exclusions + values
+  estimates = earlier.choices.estimated_years().map(was => Fate {
+    decision: :estimated(was),
+    is_kept: estimated_in(to, earlier.triangle, was) is not none,
+  })
+
+  exclusions + values + estimates
 }
 
 // A new name for the triangle costs the member nothing.
@@ -89,6 +116,12 @@ pub proof fn the_same_triangle_keeps_everything(before: Walk) {
   claim kept(before, same) == made
 
   prove every was in made.exclusions { moved(was, same, same) == was }
+}
+
+spec fn is_same_year(from: Triangle, was: Int, to: Triangle, now: Int) -> Bool {
+  0 <= was < from.years.size
+    and 0 <= now < to.years.size
+    and from.years[was].name == to.years[now].name
 }
 
 spec fn is_same_factor(from: Triangle, was: Int, to: Triangle, now: Int) -> Bool {
@@ -109,6 +142,11 @@ fn moved(was: Exclusion, from: Triangle, to: Triangle) -> Exclusion? {
   year = try place_in(names(to), names(from), was.year)
   now = Exclusion { year, age: try factor_in(to, from, was.age) }
   if now.fits(to) { now } else { none }
+}
+
+fn estimated_in(to: Triangle, from: Triangle, year: Int) -> Int? {
+  now = try place_in(names(to), names(from), year)
+  if can_estimate(to, now) { now } else { none }
 }
 
 fn factor_in(to: Triangle, from: Triangle, age: Int) -> Int? {

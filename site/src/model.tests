@@ -310,17 +310,24 @@ test "a correction keeps the decisions that the plain model does, as if they wer
   older: (Row, Row),
   changed: (Row?, Row?, Row?),
   picks: (u8, u8),
+  premiums: Premiums,
   moves: Moves,
 ) {
   full = Row { earlier: [1, 2, 4], latest: 5 }
   newest = Row { earlier: [], latest: 3 }
-  var model = Model { paid: paid_in([full, older.0, older.1, newest]) }
+  var model = Model {
+    paid: paid_in([full, older.0, older.1, newest]),
+    premiums: premiums_of((4, 5, 6)),
+  }
+
   var work = pasted(model)
   var opening = List<Move>()
   if each(false, true) {
     for age in [2, 0, 1] {
       opening += [:switch(1, age), :switch(0, age), :choose(age, age == 1)]
     }
+
+    opening += [:estimate(3, 80), :estimate(1, 45.5), :estimate(2, 112.5)]
   }
 
   for move in opening + moves { make(move, edit work, edit model) }
@@ -329,6 +336,7 @@ test "a correction keeps the decisions that the plain model does, as if they wer
     paid: paid_in([changed.0 else full, changed.1 else full, changed.2 else older.1, newest]),
     names: corrected_names[picks.0 % corrected_names.size],
     ages: corrected_ages[picks.1 % corrected_ages.size],
+    premiums: premiums_of(premiums),
   }
 
   // Each decision is tried afresh under its old names, and is kept if the model takes it.
@@ -357,6 +365,16 @@ test "a correction keeps the decisions that the plain model does, as if they wer
     })
   }
 
+  for year, ratio in model.loss_ratios {
+    if ratio is none { continue }
+    row = after.names.find(model.names[year])
+    if row is some(it) { make(:estimate(it, ratio), edit afresh, edit after) }
+    fates.push(Fate {
+      decision: :estimated(year),
+      is_kept: row is some(it) and after.loss_ratios[it] is not none,
+    })
+  }
+
   var kept = work.corrected(after.source()) else panic("it's a valid triangle")
   expect kept == afresh
   listed = carryover.fates(work.walk, kept.walk.analysis.triangle)
@@ -367,6 +385,11 @@ test "a correction keeps the decisions that the plain model does, as if they wer
       make(:choose(age, true), edit afresh, edit after)
       kept.walk.assume(age, 1.2345)
     }
+  }
+
+  while after.stopped_year() is some(year) {
+    make(:estimate(year, none), edit afresh, edit after)
+    kept.walk.estimate(year, none)
   }
 
   breakdown = changes.breakdown_of(kept.walk.analysis, 1) else panic("every factor has a value")
