@@ -111,6 +111,13 @@ pub fn Analysis.outlooks(self) -> [Outlook] {
   if @outcome is :complete(outlooks) { outlooks } else { [] }
 }
 
+// What the chain ladder gives a year with these factors, even if it's estimated from premium.
+// Returns none if a factor is missing, or a figure grows too large.
+pub fn Analysis.chain_ladder(self, year: Int) -> Outlook? {
+  if @factors.has(:missing) { return none }
+  projection.project(@triangle.years[year], @factors.filter_map(factor => factor.ratio()))
+}
+
 // Nothing but the records, the factors and the loss ratios has any say in what's projected.
 pub proof fn factors_settle_the_outcome(a: Analysis, b: Analysis) {
   require a.triangle == b.triangle and a.factors == b.factors

@@ -4,7 +4,7 @@ import storage
 import widgets/toasts
 import ./board_paper
 import ./carryover { Fate }
-import ./choices { Assumed, Exclusion }
+import ./choices { Assumed, Exclusion, LossRatio }
 import ./reserve { Reserve }
 import ./rounding { Unit }
 import ./session { Saved, Session }
@@ -130,6 +130,15 @@ pub fn set_included(exclusion: Exclusion, is_included: Bool) {
 
 pub fn assume(age: Int, value: Assumed?) { change(it => it.assume(age, value)) }
 
+// An estimate that can't be made empties every cell, so mending it goes on to the reserve.
+pub fn estimate(year: Int, ratio: LossRatio?) {
+  change(it => {
+    was_stopped = it.analysis.outcome is :cannot_estimate(_, _)
+    it.estimate(year, ratio)
+    if was_stopped { it.look_at(it.steps.size - 1) }
+  })
+}
+
 // The reserve that `set_included` would lead to.
 pub fn reserve_if(exclusion: Exclusion, is_included: Bool) -> Reserve? {
   var trial = copy @session.walk
@@ -143,6 +152,8 @@ pub fn round_to(chosen: Unit) {
   @session.unit = chosen
   save()
 }
+
+pub fn pause() { @is_playing = false }
 
 pub fn toggle_playing() { @is_playing = not @is_playing and @can_advance }
 

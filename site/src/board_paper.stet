@@ -55,7 +55,7 @@ fn reserves(lines: [Line], style: Money) -> Rows {
 
 fn warnings(work: Session) -> Rows {
   var rows: Rows = work.warnings.map(warning => [warning])
-  if wording.unpaid_warning(work.walk.analysis.triangle) is some(unpaid) { rows.push([unpaid]) }
+  if wording.unpaid_warning(work.walk.analysis) is some(unpaid) { rows.push([unpaid]) }
   rows
 }
 

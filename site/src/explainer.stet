@@ -2,6 +2,7 @@
 import ./board
 import ./cell_step { CellStep }
 import ./factor_step { FactorStep }
+import ./premium_choice { StoppedEstimate }
 import ./reserve_step { ReserveStep }
 import ./wording
 
@@ -13,6 +14,9 @@ pub view Explainer() {
     aria-label="This step"
     tabindex="-1"
   >
+    if board.analysis.outcome is :cannot_estimate(year, obstacle) {
+      <StoppedEstimate key={year} year={year} obstacle={obstacle}/>
+    }
     match board.step {
       :records => <Introduction/>
       :factor(age) => <FactorStep key={age} age={age}/>

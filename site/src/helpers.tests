@@ -1,3 +1,4 @@
+import test_tabs { BrowserTab, css, open_tab }
 import ./choices { Choices, Exclusion }
 import ./triangle { Amount, ClaimYear, Triangle }
 
@@ -28,3 +29,30 @@ pub fn excluding(exclusions: List<(Int, Int)>) -> Choices {
 // The table of the cases about premiums. Its factors are 2.5 and 1.1, and its reserve is 240.
 pub const premium_table =
   "Claim year\t12\t24\t36\tPremium\n2024\t100\t200\t220\t400\n2025\t100\t300\t\t450\n2026\t120\t\t\t550"
+
+pub fn at_the_end(pasted: Str) -> BrowserTab {
+  tab = open_tab("/")
+  tab.paste(css("#explainer"), pasted)
+  tab.click("Use this triangle")
+  tab.click("Finish")
+  tab
+}
+
+pub fn shown(tab: BrowserTab, selector: Str) -> Text { tab.texts(css(selector)).join(" ") }
+
+// The tab has to be at the last step.
+pub fn estimate(tab: BrowserTab, year: Str, ratio: Str) {
+  tab.click("Estimate from premium: {year}")
+  tab.type("Expected loss ratio for {year}", ratio)
+  tab.click("Use this ratio")
+}
+
+// Corrects the open triangle and goes on to the end. Returns what was said of its decisions.
+pub fn correct(tab: BrowserTab, text: Str) -> Text {
+  tab.click("Paste your triangle")
+  tab.type(css("#payments"), text)
+  fates = shown(tab, "#fates li")
+  tab.click("Use this triangle")
+  tab.click("Finish")
+  fates
+}

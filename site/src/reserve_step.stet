@@ -3,6 +3,7 @@ import ./board
 import ./changes
 import ./driver_bars { DriverBars }
 import ./drivers
+import ./premium_choice { PremiumOffers }
 import ./wording
 
 pub view ReserveStep(total: Int) {
@@ -28,13 +29,14 @@ pub view ReserveStep(total: Int) {
   <UnpaidWarning/>
   <DriverBars parts={drivers.of_reserve(board.analysis, board.unit)}/>
   <button on.click={Window.scroll_to("reserves")}>"See it by year, and what changed"</button>
+  <PremiumOffers/>
   <p class="note">
     "This is a central estimate, with no margin for bad luck and nothing for payments after {@last_age}."
   </p>
 }
 
 pub view UnpaidWarning() {
-  if wording.unpaid_warning(board.triangle) is some(warning) {
+  if wording.unpaid_warning(board.analysis) is some(warning) {
     <p class="alert warning">{warning}</p>
   }
 }

@@ -1,6 +1,6 @@
 // A bridge from the reserve that the records alone give to the one that the member has reached.
 import ./board
-import ./changes { Breakdown, Change }
+import ./changes { Breakdown, Change, Decision }
 import ./wording
 
 pub view WhatChanged() {
@@ -53,17 +53,25 @@ view Description(change: Change) {
 
   <div>
     <b>{@title}</b>
-    if change.decision is :left_out(exclusion) {
+    if change.decision is not :chose(_) {
       <button
         class="link screen-only"
         aria-label="Undo: {@title}"
-        on.click={board.set_included(exclusion, true)}
+        on.click={undo(change.decision)}
       >
         "Undo"
       </button>
     }
     <small>{wording.decision_detail(board.analysis.choices, change)}</small>
   </div>
+}
+
+fn undo(decision: Decision) {
+  match decision {
+    :left_out(exclusion) => board.set_included(exclusion, true)
+    :estimated(year) => board.estimate(year, none)
+    :chose(_) => panic("a factor with no data has to have a value")
+  }
 }
 
 // Every bar is on one scale, which takes in zero and all of the totals.

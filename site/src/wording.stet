@@ -1,5 +1,6 @@
 // Names and figures that several views have to write in the same way.
 import decimal
+import ./analysis { Analysis }
 import ./changes { Breakdown, Change, Decision }
 import ./choices { Assumed, Choices, LossRatio }
 import ./factors { Factor, Ratio }
@@ -41,6 +42,11 @@ pub fn decision_title(triangle: Triangle, decision: Decision) -> Text {
 
 pub fn loss_ratio(ratio: LossRatio) -> Text { "{ratio.text()}%" }
 
+pub fn percent(part: i128, whole: i128) -> Text {
+  tenths = part.mul_div(1000, whole, :half_up) else panic("it's a share of an amount above 0")
+  "{if tenths < 0 { "−" } else { "" }}{decimal.text(tenths.abs(), 1)}%"
+}
+
 // What a decision did to its factor, or the loss ratio that it set.
 pub fn decision_detail(made: Choices, change: Change) -> Text {
   if change.decision is :estimated(year) {
@@ -58,10 +64,14 @@ pub fn start_proviso(breakdown: Breakdown) -> Text? {
 }
 
 // No factor can make anything of zero, so such a year would otherwise look settled.
-pub fn unpaid_warning(triangle: Triangle) -> Text? {
-  unpaid =
-    triangle.years.filter(row => row.latest == 0 and row.latest_age() < triangle.factor_count())
+pub fn unpaid_warning(analysis: Analysis) -> Text? {
+  var unpaid = List<Text>()
+  for year, row in analysis.triangle.years {
+    if analysis.choices.loss_ratios.has(year) { continue }
+    if row.latest == 0 and row.latest_age() < analysis.factors.size { unpaid.push(row.name) }
+  }
+
   if unpaid.is_empty() { return none }
-  names = unpaid.map(row => row.name).join(", ")
+  names = unpaid.join(", ")
   "Nothing has been paid for {names}, so this method sets nothing aside there. Any open claims need their own estimate."
 }
