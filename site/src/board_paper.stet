@@ -21,6 +21,7 @@ pub fn to_csv(work: Session, lines: [Line]) -> Text {
   if not style.symbol.is_empty() { writer.write_row(["Currency", style.symbol]) }
   for part in [
     reserves(lines, style),
+    premium_bases(analysis, style),
     warnings(work),
     what_changed(analysis, style, work.unit),
     growth(analysis),
@@ -47,6 +48,23 @@ fn reserves(lines: [Line], style: Money) -> Rows {
       number(line.reserve, style),
       number(line.change?.amount(), style),
       line.change?.words() else "",
+    ])
+  }
+
+  rows
+}
+
+fn premium_bases(analysis: Analysis, style: Money) -> Rows {
+  bases = statement.bases_of(analysis)
+  if bases.is_empty() { return [] }
+
+  var rows: Rows = [["From premium", "Premium", "Expected loss ratio (%)", "Share unpaid (%)"]]
+  for basis in bases {
+    rows.push([
+      basis.name,
+      number(basis.premium, style),
+      basis.ratio.text(),
+      wording.percentage(basis.reserve, basis.expected_cost),
     ])
   }
 

@@ -1,5 +1,6 @@
 import csv
 import test_tabs { BrowserTab, css, open_tab }
+import ./helpers { at_the_end, estimate, premium_table, shown }
 
 test "the download has the reserve, the decisions, the records and the projections" with test_tabs {
   tab = open_tab("/")
@@ -203,4 +204,52 @@ test "whatever the preview said of a paste goes with its reserve, however that w
     expect cells[1..1 + titles.size] == titles
     expect cells.filter(cell => warnings.has(cell)) == warnings
   }
+}
+
+test "Harbor's estimates from premium are the same on screen, on paper and in the download"
+    with test_tabs {
+  set_time_limit(240s)
+  tab = open_tab("/")
+  tab.click("Finish")
+  expect shown(tab, "#tally") == "$17,545,072" and tab.count(css("#bases, th .estimated")) == 0
+  tab.click("Estimate from premium: 2026")
+  expect shown(tab, "#loss-ratios td:nth-child(2)")
+    == "$5,000,000 $5,300,000 $5,700,000 $6,100,000 $6,400,000 $6,800,000 $7,200,000 $7,600,000"
+  expect tab.texts(css("#loss-ratios td")).last() == "86.0%"
+  estimate(tab, "2026", "78")
+  estimate(tab, "2025", "78")
+  expect tab.texts(css(".reserve"))[6..] == ["$4,539,056", "$5,617,987", "$16,487,465"]
+  expect shown(tab, ".bridge .amount") == "$17,545,072 −$481,560 −$576,047 $16,487,465"
+
+  tab.click("Growth from age 3 to 4")
+  tab.click("Include 2021")
+  for is_printing in [true, false] {
+    tab.set_printing(is_printing)
+    expect shown(tab, ".bridge .amount") == "$17,545,072 −$1,793,995 +$6,688 +$26,373 $15,784,138"
+    expect shown(tab, "#bases td") == "2025 $7,200,000 78.0% 78.8% 2026 $7,600,000 78.0% 94.2%"
+    expect shown(tab, "#triangle th:has(.estimated)") == "2025 from premium 2026 from premium"
+  }
+
+  rows = downloaded(tab).filter(row => row.size > 1).map(row => row.join(","))
+  expect rows[10..20] == [
+    "Total,24050600,15784138,-1760934,",
+    "From premium,Premium,Expected loss ratio (%),Share unpaid (%)",
+    "2025,7200000,78.0,78.8",
+    "2026,7600000,78.0,94.2",
+    "What changed,Amount,Note on the amount,Factor",
+    "With every year included,17545072,,",
+    "Left 2021 out of age 3 to 4,-1793995,,×1.6572 became ×1.4960",
+    "Estimated 2025 from premium,6688,,At an expected loss ratio of 78.0%",
+    "Estimated 2026 from premium,26373,,At an expected loss ratio of 78.0%",
+    "Your reserve,15784138,,",
+  ]
+}
+
+test "a share unpaid goes with the reserve, even if it's negative" with test_tabs {
+  set_time_limit(120s)
+  (paid, on_screen, in_download) = each(("220", "63.6%", "63.6"), ("70", "−14.3%", "-14.3"))
+  tab = at_the_end(premium_table.replace("220", paid))
+  estimate(tab, "2026", "80")
+  expect shown(tab, "#bases td") == "2026 550 80.0% {on_screen}"
+  expect downloaded(tab).has(["2026", "550", "80.0", in_download])
 }

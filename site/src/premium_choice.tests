@@ -60,7 +60,7 @@ test "an estimate is made at a cell, which shows its working and its drivers" {
     "440 × 63.6% cost times rise",
     "400 expected by age 36",
   ]
-  expect shown(tab, ".drivers li") == "2024 120 2025 160"
+  expect shown(tab, ".drivers li") == "2024 120 2025 160" and shown(tab, "td.base") == "120"
   tab.click("Next")
   expect shown(tab, cells) == "330 360 400" and shown(tab, bridge) == "240 +70 310"
   expect shown(tab, ".drivers li") == "2024 150 2025 160"

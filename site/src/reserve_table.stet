@@ -5,9 +5,10 @@ import extra/data_table
 import ./board
 import ./difference { Difference }
 import ./reserve_step { UnpaidWarning }
-import ./statement { Line }
+import ./statement { Basis, Line }
 import ./tables
 import ./titles { Titles }
+import ./wording
 
 pub view ReserveTable(lines: List<Line>) {
   live has_changes = lines.any(line => line.change is some(change) and change != :unchanged)
@@ -20,6 +21,7 @@ pub view ReserveTable(lines: List<Line>) {
     tables.figure_column("change", "Change"),
   ].filter(column => @has_changes or column.field != "change")
   live table = data_table.table(lines, line => line.name, @columns, tables.every_row)
+  live bases = statement.bases_of(board.analysis)
 
   <section id="reserves" class="panel">
     <header>
@@ -49,6 +51,7 @@ pub view ReserveTable(lines: List<Line>) {
         " To make that so, those marked † were rounded the other way."
       }
     </p>
+    if not @bases.is_empty() { <PremiumBases bases={@bases}/> }
     for at, warning in board.warnings key at { <p class="alert warning">{warning}</p> }
     <UnpaidWarning/>
     <div class="row screen-only">
@@ -58,6 +61,38 @@ pub view ReserveTable(lines: List<Line>) {
       <button on.click={Window.print()}><Icon name={icons.printer}/>"Print for the board"</button>
     </div>
   </section>
+}
+
+view PremiumBases(bases: List<Basis>) {
+  live table = data_table.table(
+    bases,
+    basis => basis.name,
+    [
+      data_table.column("name", "From premium", sortable: false),
+      tables.figure_column("premium", "Premium"),
+      tables.figure_column("ratio", "Expected loss ratio"),
+      tables.figure_column("unpaid", "Share unpaid"),
+    ],
+    tables.every_row,
+  )
+
+  <data_table.Table
+    table={@table}
+    label="Years estimated from premium"
+    cards={false}
+    id="bases"
+    class="figures"
+  >
+    view cell(basis, field) {
+      match field {
+        "name" => <b>{basis.name}</b>
+        "premium" => "{board.style.full(basis.premium)}"
+        "ratio" => "{wording.loss_ratio(basis.ratio)}"
+        else => "{wording.percent(basis.reserve, basis.expected_cost)}"
+      }
+    }
+  </data_table.Table>
+  <p class="note">"Such a year's reserve is its premium, times its ratio, times its share unpaid."</p>
 }
 
 fn download(lines: [Line]) {

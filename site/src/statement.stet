@@ -2,6 +2,7 @@
 import fields
 import ./analysis { Analysis }
 import ./changes
+import ./choices { LossRatio }
 import ./difference { Difference, is_true_to }
 import ./reserve
 import ./rounding { Unit }
@@ -19,6 +20,26 @@ pub data Line {
 }
 
 pub Line is fields.Fields
+
+// A year that's estimated from premium. Its share unpaid is `reserve` over `expected_cost`, which
+// are both times `precision`.
+pub data Basis { name: Text, premium: Int, ratio: LossRatio, expected_cost: i128, reserve: i128 }
+
+pub Basis is fields.Fields
+
+pub fn bases_of(analysis: Analysis) -> List<Basis> {
+  analysis.choices.estimated_years().filter_map(year => {
+    outlook = try analysis.outlooks().get(year)
+    row = analysis.triangle.years[year]
+    Basis {
+      name: row.name,
+      premium: try row.premium,
+      ratio: analysis.choices.loss_ratios[year],
+      expected_cost: try outlook.expected_cost,
+      reserve: outlook.reserve(),
+    }
+  })
+}
 
 spec fn Line.tells(self, rounded: Int, unrounded: i128) -> Bool {
   @change is some(shown) and is_true_to(shown, rounded, unrounded)

@@ -49,6 +49,7 @@
   transition: background-color 0.25s;
 }
 
+.estimated { display: block; color: var(--choice); font-size: 0.75em; line-height: 0.7; }
 .recorded { background: var(--secondary); }
 .earlier-evidence { background: var(--evidence-faint); color: var(--evidence); }
 .evidence { background: var(--evidence-soft); color: var(--foreground); }

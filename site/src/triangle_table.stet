@@ -49,6 +49,14 @@ fn cells_behind(ages: [Int]) -> Set<(Int, Int)> {
   cells
 }
 
+fn is_estimated(year: Int) -> Bool { board.analysis.choices.loss_ratios.has(year) }
+
+// Whether the current step's sum starts from this cell.
+fn is_base(year: Int, age: Int) -> Bool {
+  if board.step is not :cell(its_year, its_age) or its_year != year { return false }
+  age == if is_estimated(year) { board.triangle.years[year].latest_age() } else { its_age - 1 }
+}
+
 // Scrolls a wide triangle sideways to the current step, and leaves the page itself where it is.
 fn reveal_current_step() {
   frame = page.rect("#triangle") else return
@@ -131,7 +139,10 @@ view YearRow(line: tables.YearLine) {
   live row = board.triangle.years[line.year]
 
   <tr class="year">
-    <th scope="row">{line.name}</th>
+    <th scope="row">
+      {line.name}
+      if is_estimated(line.year) { " " <small class="estimated">"from premium"</small> }
+    </th>
     for age in 0..board.triangle.ages.size {
       if age > @row.latest_age() {
         <FutureCell year={line.year} age={age}/>
@@ -150,7 +161,7 @@ view RecordedCell(year: Int, age: Int) {
     class="recorded"
     class.evidence={@evidence.has((year, age))}
     class.earlier-evidence={@earlier_evidence.has((year, age))}
-    class.base={board.step == :cell(year, age + 1)}
+    class.base={is_base(year, age)}
   >
     if board.triangle.years[year].paid_by(age) is some(paid) {
       {board.style.plain(paid)}
@@ -188,7 +199,7 @@ view FutureCell(year: Int, age: Int) {
     ""
   }
 
-  <td class="future" class.projected={@is_filled} class.base={board.step == :cell(year, age + 1)}>
+  <td class="future" class.projected={@is_filled} class.base={is_base(year, age)}>
     <button
       class="plain"
       tabindex="-1"

@@ -42,10 +42,13 @@ pub fn decision_title(triangle: Triangle, decision: Decision) -> Text {
 
 pub fn loss_ratio(ratio: LossRatio) -> Text { "{ratio.text()}%" }
 
-pub fn percent(part: i128, whole: i128) -> Text {
+// It's a bare number, for a spreadsheet.
+pub fn percentage(part: i128, whole: i128) -> Text {
   tenths = part.mul_div(1000, whole, :half_up) else panic("it's a share of an amount above 0")
-  "{if tenths < 0 { "−" } else { "" }}{decimal.text(tenths.abs(), 1)}%"
+  decimal.text(tenths, 1)
 }
+
+pub fn percent(part: i128, whole: i128) -> Text { "{percentage(part, whole).replace("-", "−")}%" }
 
 // What a decision did to its factor, or the loss ratio that it set.
 pub fn decision_detail(made: Choices, change: Change) -> Text {
