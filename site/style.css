@@ -64,6 +64,10 @@ h1, h2, h3, p { margin: 0; }
   * { animation: none !important; transition: none !important; }
 }
 
+@media screen {
+  .print-only { display: none !important; }
+}
+
 @media print {
   @page { size: landscape; margin: 12mm; }
   html, body { background: none; print-color-adjust: exact; }

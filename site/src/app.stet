@@ -8,6 +8,7 @@ import ./curves { Curves }
 import ./explainer { Explainer }
 import ./paste_dialog { PasteDialog }
 import ./player { Player }
+import ./reserve_step { PrintedDrivers }
 import ./reserve_table { ReserveTable }
 import ./sources
 import ./statement
@@ -90,6 +91,7 @@ view Workspace() {
     if board.is_finished and statement.lines_of(board.analysis, board.unit) is some(lines) {
       <ReserveTable lines={lines}/>
       <WhatChanged/>
+      <PrintedDrivers/>
     }
     <Curves/>
   </div>

@@ -228,6 +228,9 @@ test "Harbor's estimates from premium are the same on screen, on paper and in th
     expect shown(tab, ".bridge .amount") == "$17,545,072 −$1,793,995 +$6,688 +$26,373 $15,784,138"
     expect shown(tab, "#bases td") == "2025 $7,200,000 78.0% 78.8% 2026 $7,600,000 78.0% 94.2%"
     expect shown(tab, "#triangle th:has(.estimated)") == "2025 from premium 2026 from premium"
+    drivers =
+      tab.texts(css("#printed-drivers .amount")).map(it => it.replace("$", "").replace(",", ""))
+    expect drivers.filter_map(it => it.to_int()).sum() == if is_printing { 15_784_138 } else { 0 }
   }
 
   rows = downloaded(tab).filter(row => row.size > 1).map(row => row.join(","))
@@ -252,4 +255,26 @@ test "a share unpaid goes with the reserve, even if it's negative" with test_tab
   estimate(tab, "2026", "80")
   expect shown(tab, "#bases td") == "2026 550 80.0% {on_screen}"
   expect downloaded(tab).has(["2026", "550", "80.0", in_download])
+}
+
+test "whichever step is open, the paper has the reserve's drivers and the note, once"
+    with test_tabs {
+  set_time_limit(120s)
+  note =
+    "This is a central estimate, with no margin for bad luck and nothing for payments after age 36."
+  tab = at_the_end(premium_table)
+  estimate(tab, "2026", "80")
+  expect shown(tab, ".drivers li") == "2024 150 2025 160"
+  if each(false, true) { tab.click("2026 at age 36") }
+  tab.set_printing(true)
+  expect shown(tab, ".drivers li") == "2024 150 2025 160"
+  expect tab.texts(css(".note")).count(it => it == note) == 1
+}
+
+test "with no decisions, the paper says so" with test_tabs {
+  tab = at_the_end(premium_table)
+  expect shown(tab, "#changes p").starts_with("Nothing yet. Pick a growth factor")
+  tab.set_printing(true)
+  expect shown(tab, "#changes p")
+    == "No decisions were made. This is the chain ladder's reserve, with every year included."
 }

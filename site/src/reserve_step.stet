@@ -7,8 +7,6 @@ import ./premium_choice { PremiumOffers }
 import ./wording
 
 pub view ReserveStep(total: Int) {
-  live last_age = wording.age_name(board.triangle, board.triangle.factor_count())
-
   <hgroup>
     <p class="eyebrow">"The answer"</p>
     <h2 id="answer">
@@ -19,7 +17,7 @@ pub view ReserveStep(total: Int) {
       }
     </h2>
   </hgroup>
-  <p>"That's what every year is expected to have cost by {@last_age}, less what has been paid."</p>
+  <p>"That's what every year is expected to have cost by {last_age()}, less what has been paid."</p>
   if changes.starting_reserve(board.analysis, board.unit) is some(start) and start.total != total {
     verb = if total > start.total { "raised" } else { "lowered" }
     <p id="difference">
@@ -30,10 +28,25 @@ pub view ReserveStep(total: Int) {
   <DriverBars parts={drivers.of_reserve(board.analysis, board.unit)}/>
   <button on.click={Window.scroll_to("reserves")}>"See it by year, and what changed"</button>
   <PremiumOffers/>
+  <MarginNote/>
+}
+
+// The step that's open isn't printed, so the paper has its own copy of what the last one says.
+pub view PrintedDrivers() {
+  <section id="printed-drivers" class="panel print-only">
+    <h2>"What the reserve rests on"</h2>
+    <DriverBars parts={drivers.of_reserve(board.analysis, board.unit)}/>
+    <MarginNote/>
+  </section>
+}
+
+view MarginNote() {
   <p class="note">
-    "This is a central estimate, with no margin for bad luck and nothing for payments after {@last_age}."
+    "This is a central estimate, with no margin for bad luck and nothing for payments after {last_age()}."
   </p>
 }
+
+fn last_age() -> Text { wording.age_name(board.triangle, board.triangle.factor_count()) }
 
 pub view UnpaidWarning() {
   if wording.unpaid_warning(board.analysis) is some(warning) {

@@ -10,9 +10,14 @@ pub view WhatChanged() {
       none => <p>
         "Without your decisions the figures are too large to work out, so there's nothing to compare."
       </p>
-      some(breakdown) if breakdown.changes.is_empty() => <p>
-        "Nothing yet. Pick a growth factor in the triangle and untick a year, and its effect on the reserve will be listed here."
-      </p>
+      some(breakdown) if breakdown.changes.is_empty() => {
+        <p class="screen-only">
+          "Nothing yet. Pick a growth factor in the triangle and untick a year, and its effect on the reserve will be listed here."
+        </p>
+        <p class="print-only">
+          "No decisions were made. This is the chain ladder's reserve, with every year included."
+        </p>
+      }
       some(breakdown) => <Bridge breakdown={breakdown}/>
     }
   </section>
@@ -54,11 +59,7 @@ view Description(change: Change) {
   <div>
     <b>{@title}</b>
     if change.decision is not :chose(_) {
-      <button
-        class="link screen-only"
-        aria-label="Undo: {@title}"
-        on.click={undo(change.decision)}
-      >
+      <button class="link screen-only" aria-label="Undo: {@title}" on.click={undo(change.decision)}>
         "Undo"
       </button>
     }
