@@ -1,4 +1,8 @@
+import json
 import test_tabs { css, open_tab, wait }
+import ./choices { Choices }
+import ./session { Saved }
+import ./sources { Source }
 
 with test_tabs
 
@@ -99,6 +103,38 @@ test "the largest triangle is shown whole" {
   // Every year pays a trillion at every age, and 1,770 cells are missing.
   expect tab.count(css(".reserve")) == 61
   expect tab.texts(css("#tally")) == ["1,770,000,000,000,000"]
+}
+
+test "the largest triangle can have every open year estimated from premium" {
+  set_time_limit(300s)
+  var text = "Year\tPremium\t{List.filled_by(60, age => "{age + 1}").join("\t")}"
+  var made = Choices {}
+  for year in 0..60 {
+    paid = List.filled_by(60 - year, age => "{(age + 1) * 1_000_000_000_000}")
+    text.add("\n{1967 + year}\t120000000000000\t{paid.join("\t")}")
+    if year > 0 { made.loss_ratios[year] = 100 }
+  }
+
+  saved = Saved { ..Saved(Source { ..sources.examples[0], title: "Mine", text }), choices: made }
+  tab = open_tab("/")
+  tab.store(:local, "claims-triangle", json.encode(saved))
+  tab.reload()
+  tab.click("Finish")
+
+  // Each of the 1,770 missing cells adds a sixtieth of the premium.
+  expect tab.texts(css("#tally")) == ["3,540,000,000,000,000"]
+  expect tab.count(css(".decision")) == 59 and tab.count(css("#bases tbody tr")) == 59
+  tab.click("Download the working")
+  expect tab.downloads()[0].text().contains("2026,120000000000000,100.0,98.3")
+  tab.click("Growth from age 1 to 2")
+  expect tab.texts(css(".effect")) == List.filled(59, "no change")
+
+  on_screen = tab.texts(css("#triangle tr, #reserves tr"))
+  tab.resize(965, 725)
+  tab.set_printing(true)
+  expect tab.texts(css("#triangle tr, #reserves tr")) == on_screen
+  room = tab.bounding_box(css(".records hgroup"))
+  expect tab.bounding_boxes(css("table")).all(table => table.width < room.width + 1.0)
 }
 
 test "clicking and typing at random never breaks the page" {

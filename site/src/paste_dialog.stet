@@ -111,7 +111,7 @@ pub view PasteDialog() {
           on.paste={forget_ticks_if_replaced(value, event.selection)}
         ></textarea>
         <small>
-          "Copy them from a spreadsheet, with a row for each claim year and a column for each age. You can add a column headed “Premium”. They stay in this browser."
+          "Copy them from a spreadsheet, with a row for each claim year and a column for each age. They stay in this browser. For premiums, add a column headed “Premium”."
         </small>
       </label>
       if @verdict is not :blank { <LayoutChoices/> }

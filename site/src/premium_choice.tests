@@ -219,3 +219,13 @@ test "an open form follows another tab's decisions, and closes with its triangle
   _ = correct(other, "2025,100,300\n2026,120")
   expect shown(tab, "#tally") == "240" and tab.count(css("#loss-ratio")) == 0
 }
+
+test "the form and the estimated years fit a phone" {
+  set_time_limit(120s)
+  tab = open_tab("/")
+  tab.resize(390, 800)
+  tab.click("Finish")
+  estimate(tab, "2026", "78")
+  tab.click("Estimate from premium: 2025")
+  expect not tab.overflows_horizontally(css("html, #bases, #loss-ratios"))
+}

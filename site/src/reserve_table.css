@@ -42,5 +42,6 @@ b { font-weight: 600; }
 @media (max-width: 40rem) {
   .reserves :global(tr > :nth-child(4)) { display: none; }
   .reserves :global(tr > *) { padding-inline: 0.15rem; font-size: 0.8rem; }
+  .bases :global(th), .bases :global(th *) { white-space: normal; }
   .change small { display: block; }
 }

@@ -81,7 +81,7 @@ view PremiumBases(bases: List<Basis>) {
     label="Years estimated from premium"
     cards={false}
     id="bases"
-    class="figures"
+    class="figures bases"
   >
     view cell(basis, field) {
       match field {
