@@ -1,9 +1,9 @@
 // Everything that follows from a triangle and the choices made about it.
-import ./choices { Choices }
+import ./choices { Choices, LossRatio }
 import ./estimate { Obstacle }
 import ./factors { Factor, Ratio }
-import ./projection { Outlook }
-import ./triangle { ClaimYear, Triangle }
+import ./projection { Cost, Outlook }
+import ./triangle { Amount, ClaimYear, Triangle }
 
 pub type Outcome =
   | complete(List<Outlook>)
@@ -41,7 +41,7 @@ pub type Analysis {
   }
 
 // It's none for a year that's left to the chain ladder.
-fn expected_cost(triangle: Triangle, choices: Choices, year: Int) -> i128? {
+fn expected_cost(triangle: Triangle, choices: Choices, year: Int) -> Cost? {
   premium = try (try triangle.years.get(year)).premium
   estimate.expected_cost(premium, try choices.loss_ratios.get(year))
 }
@@ -59,10 +59,10 @@ spec fn is_first_stop(year: Int, triangle: Triangle, choices: Choices, ratios: [
     and every earlier in 0..year { can_be_filled(earlier, triangle, choices, ratios) }
 }
 
-spec fn is_projected(outlook: Outlook, row: ClaimYear, cost: i128?, ratios: [Ratio]) -> Bool {
+spec fn is_projected(outlook: Outlook, row: ClaimYear, cost: Cost?, ratios: [Ratio]) -> Bool {
   match cost {
-    some(it) => estimate.follows(outlook, row, ratios, it)
-      and estimate.obstacle_to(row, ratios, it) is none
+    some(it) =>
+      estimate.follows(outlook, row, ratios, it) and estimate.obstacle_to(row, ratios, it) is none
     none => projection.follows(outlook, row, ratios)
   }
 }
@@ -74,7 +74,12 @@ spec fn are_projected(
   ratios: [Ratio],
 ) -> Bool {
   outlooks.size == triangle.years.size and every year in 0..outlooks.size {
-    is_projected(outlooks[year], triangle.years[year], expected_cost(triangle, choices, year), ratios)
+    is_projected(
+      outlooks[year],
+      triangle.years[year],
+      expected_cost(triangle, choices, year),
+      ratios,
+    )
   }
 }
 
@@ -123,9 +128,14 @@ pub proof fn factors_settle_the_outcome(a: Analysis, b: Analysis) {
   require a.triangle == b.triangle and a.factors == b.factors
   require a.choices.loss_ratios == b.choices.loss_ratios
   claim a.outcome == b.outcome
+
+  prove every year in 0..a.triangle.years.size {
+    expected_cost(a.triangle, a.choices, year) == expected_cost(b.triangle, b.choices, year)
+  }
 }
 
-// A board with an ordinary triangle gets the chain ladder's projection, once every factor has a value.
+// A board with an ordinary triangle gets the chain ladder's projection, once every factor has a
+// value.
 pub proof fn ordinary_triangle_is_completed(analysis: Analysis) {
   spec ratios = analysis.factors.filter_map(factor => factor.ratio())
 
@@ -138,4 +148,54 @@ pub proof fn ordinary_triangle_is_completed(analysis: Analysis) {
   prove every year in analysis.triangle.years { projection.fits_15_digits(year, ratios) } by {
     projection.ordinary_year_fits(year, ratios)
   }
+}
+
+// Whichever years are estimated from premium, the factors and every other year's figures are the
+// same. So undoing an estimate brings back the chain ladder's figures exactly.
+pub proof fn estimates_move_nothing_else(a: Analysis, b: Analysis, year: Int) {
+  require a.triangle == b.triangle and 0 <= year < a.triangle.years.size
+  require a.choices.exclusions == b.choices.exclusions and a.choices.assumed == b.choices.assumed
+  claim a.factors == b.factors
+  claim if a.choices.loss_ratios.get(year) == b.choices.loss_ratios.get(year)
+      and a.outcome is :complete(ours)
+      and b.outcome is :complete(theirs) {
+    ours[year] == theirs[year]
+  }
+
+  prove every age in 0..a.factors.size { a.factors[age] == b.factors[age] } by {
+    factors.other_ages_have_no_say(a.triangle, a.choices, b.choices, age)
+  }
+}
+
+// A year's reserve from premium is its premium, times its loss ratio, times its share unpaid, to
+// the nearest unit. Nothing that it has paid comes into that.
+pub proof fn reserve_from_premium(
+  analysis: Analysis,
+  year: Int,
+  premium: Amount,
+  ratio: LossRatio,
+) {
+  spec ratios = analysis.factors.filter_map(factor => factor.ratio())
+
+  require analysis.outcome is :complete(_) and 0 <= year < analysis.triangle.years.size
+
+  spec row = analysis.triangle.years[year]
+
+  require row.premium == premium and analysis.choices.loss_ratios.get(year) == ratio
+
+  // The remaining factors multiply to `above` over `below`.
+  spec above = projection.laters(ratios, row.earlier.size, ratios.size)
+  spec below = projection.earliers(ratios, row.earlier.size, ratios.size)
+  spec cost = premium * ratio.units * (projection.precision / 1000)
+  claim above > 0
+    and -above
+      <= 2 * (analysis.outlooks()[year].reserve() * above - cost * (above - below))
+      <= above
+
+  estimate.reserve_is_cost_times_share_unpaid(
+    analysis.outlooks()[year],
+    row,
+    ratios,
+    estimate.expected_cost(premium, ratio),
+  )
 }

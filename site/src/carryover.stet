@@ -40,7 +40,9 @@ pub fn kept(before: Walk, to: Triangle) -> Choices {
   // A loss ratio is only ever used for the year of the same name.
   claim every now, ratio in result.loss_ratios {
     any was in 0..from.years.size {
-      made.loss_ratios.get(was) == ratio and is_same_year(from, was, to, now)
+      made.loss_ratios.get(was) == ratio
+        and is_same_year(from, was, to, now)
+        and estimated_in(to, from, was) == now
     }
   }
 
@@ -51,18 +53,77 @@ pub fn kept(before: Walk, to: Triangle) -> Choices {
   earlier = before.analysis
   exclusions = earlier.choices.exclusions.filter_map(it => moved(it, earlier.triangle, to))
   left_out = Choices { exclusions }
-  var assumed = Map<Int, Assumed>()
-  for was, value in earlier.choices.assumed {
-    now = factor_in(to, earlier.triangle, was) else continue
-    if factors.derive(to, left_out, now) is :missing { assumed[now] = value }
+  prove could_be_made(left_out, to)
+  carried = Choices {
+    exclusions: copy left_out.exclusions,
+    assumed: kept_values(earlier.choices.assumed, earlier.triangle, to, left_out),
+    loss_ratios: kept_ratios(earlier.choices.loss_ratios, earlier.triangle, to),
   }
 
-  var loss_ratios = Map<Int, LossRatio>()
-  for was, ratio in earlier.choices.loss_ratios {
-    if estimated_in(to, earlier.triangle, was) is some(now) { loss_ratios[now] = ratio }
+  prove every age in 0..to.factor_count() {
+    factors.usable_total(to, carried, age, age) == factors.usable_total(to, left_out, age, age)
+  } by {
+    factors.other_ages_have_no_say(to, carried, left_out, age)
   }
 
-  Choices { ..left_out, assumed, loss_ratios }
+  carried
+}
+
+fn kept_values(
+  made: Map<Int, Assumed>,
+  from: Triangle,
+  to: Triangle,
+  left_out: Choices,
+) -> Map<Int, Assumed> {
+  proved require left_out.assumed.is_empty()
+    and every was, _ in made { 0 <= was < from.factor_count() }
+  claim every now, value in result {
+    0 <= now < to.factor_count()
+      and factors.usable_total(to, left_out, now, now) <= 0
+      and any was in 0..from.factor_count() {
+        made.get(was) == value
+          and is_same_factor(from, was, to, now)
+          and factor_in(to, from, was) == now
+      }
+  }
+
+  claim every was, value in made {
+    if factor_in(to, from, was) is some(now) {
+      0 <= now < to.factor_count()
+        and result.get(now)
+          == if factors.usable_total(to, left_out, now, now) <= 0 { value } else { none }
+    }
+  }
+
+  var values = Map<Int, Assumed>()
+  for was, value in made {
+    now = factor_in(to, from, was) else continue
+    if factors.derive(to, left_out, now) is :missing { values[now] = value }
+  }
+
+  values
+}
+
+fn kept_ratios(made: Map<Int, LossRatio>, from: Triangle, to: Triangle) -> Map<Int, LossRatio> {
+  proved require every was, _ in made { 0 <= was < from.years.size }
+  claim every now, ratio in result {
+    can_estimate(to, now) and any was in 0..from.years.size {
+      made.get(was) == ratio
+        and is_same_year(from, was, to, now)
+        and estimated_in(to, from, was) == now
+    }
+  }
+
+  claim every was, ratio in made {
+    if estimated_in(to, from, was) is some(now) { result.get(now) == ratio }
+  }
+
+  var ratios = Map<Int, LossRatio>()
+  for was, ratio in made {
+    if estimated_in(to, from, was) is some(now) { ratios[now] = ratio }
+  }
+
+  ratios
 }
 
 // What `kept` does with each exclusion, each chosen value, and then each estimate from premium.
@@ -116,6 +177,7 @@ pub proof fn the_same_triangle_keeps_everything(before: Walk) {
   claim kept(before, same) == made
 
   prove every was in made.exclusions { moved(was, same, same) == was }
+  prove every was, _ in made.loss_ratios { estimated_in(same, same, was) == was }
 }
 
 spec fn is_same_year(from: Triangle, was: Int, to: Triangle, now: Int) -> Bool {

@@ -22,7 +22,10 @@ pub view CellStep(year: Int, age: Int, outlook: Outlook) {
     <Equation
       left={figure_at(outlook, age - 1)}
       sign=""
-      right={Term { value: wording.factor_value(board.analysis.factors[age - 1]), caption: "growth" }}
+      right={Term {
+        value: wording.factor_value(board.analysis.factors[age - 1]),
+        caption: "growth",
+      }}
       answer={figure_at(outlook, age)}
     />
   }

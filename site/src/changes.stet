@@ -119,6 +119,8 @@ pub proof fn decisions_never_move_the_start(a: Analysis, b: Analysis, unit: Unit
   require a.triangle == b.triangle
   claim starting_reserve(a, unit) == starting_reserve(b, unit)
 
+  prove starting_point(a).choices.loss_ratios == starting_point(b).choices.loss_ratios
+
   reserve.factors_settle_the_reserve(starting_point(a), starting_point(b), unit)
 }
 

@@ -45,7 +45,8 @@ pub fn Choices.excludes(self, year: Int, age: Int) -> Bool {
 // The years that are estimated from premium, in the triangle's order.
 pub fn Choices.estimated_years(self) -> List<Int> {
   claim every year: Int { result.has(year) == @loss_ratios.has(year) }
-  claim result.size == @loss_ratios.size and every i in 1..result.size { result[i - 1] <= result[i] }
+  claim result.size == @loss_ratios.size
+    and every i in 1..result.size { result[i - 1] <= result[i] }
 
   @loss_ratios.keys().sorted()
 }

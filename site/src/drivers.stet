@@ -7,6 +7,7 @@
 import ./analysis { Analysis }
 import ./factors { Pair, is_usable }
 import ./projection { Outlook, precision }
+import ./reserve
 import ./rounding { Unit }
 
 pub type Origin = past_year(Int) | chosen_factor
@@ -46,15 +47,66 @@ pub fn of_cell(analysis: Analysis, outlook: Outlook, age: Int) -> List<Driver> {
 
 // The drivers of every projected cell together.
 pub fn of_reserve(analysis: Analysis, unit: Unit) -> List<Driver> {
+  // However the methods are mixed, they add up to the total that's shown.
+  claim if reserve.reserve_of(analysis, unit) is some(shown) {
+    result.sum(driver => driver.amount) == shown.total
+  }
+
+  spec outlooks = analysis.outlooks()
   var shares = no_shares(analysis)
   for age in 0..analysis.factors.size {
+    invariant shares.sum() == outlooks.sum(outlook => growth_by(outlook, age))
+
+    proof one_more_age(outlooks, age)
     growing = analysis.outlooks().filter(outlook => outlook.latest_age <= age)
     before = growing.sum(outlook => outlook.base_at(age))
     after = growing.sum(outlook => outlook.base_at(age + 1))
     add_shares(edit shares, evidence_for(analysis, age), before, after)
   }
 
-  rounded_drivers(shares, unit)
+  prove every outlook in outlooks {
+    growth_by(outlook, analysis.factors.size) == outlook.reserve()
+  }
+
+  prove shares.sum() == outlooks.sum(outlook => outlook.reserve())
+  drivers = rounded_drivers(shares, unit)
+  proof if reserve.reserve_of(analysis, unit) is some(shown) {
+    rounds_one_way(shares.sum(), unit, shown.total, drivers.sum(driver => driver.amount))
+  }
+
+  drivers
+}
+
+spec fn growth_by(outlook: Outlook, age: Int) -> Int {
+  (outlook.figures.get(age - outlook.latest_age) else outlook.figures[0]) - outlook.figures[0]
+}
+
+proof fn one_more_age(outlooks: [Outlook], age: Int) {
+  require 0 <= age and every it in outlooks { age + 1 < it.latest_age + it.figures.size }
+
+  spec growing = outlooks.filter(outlook => outlook.latest_age <= age)
+  claim outlooks.sum(outlook => growth_by(outlook, age + 1))
+    == outlooks.sum(outlook => growth_by(outlook, age))
+      + growing.sum(outlook => outlook.base_at(age + 1))
+      - growing.sum(outlook => outlook.base_at(age))
+
+  if outlooks.last() is some(last) {
+    one_more_age(outlooks[..outlooks.size - 1], age)
+    prove if last.latest_age <= age {
+      growth_by(last, age + 1) - growth_by(last, age) == last.base_at(age + 1) - last.base_at(age)
+    } else {
+      growth_by(last, age + 1) == growth_by(last, age)
+    }
+  }
+}
+
+proof fn rounds_one_way(figure: Int, unit: Unit, a: Int, b: Int) {
+  spec step = unit * precision
+
+  require a.floor_mod(unit) == 0 and -step < 2 * (a * precision - figure) <= step
+  require b.floor_mod(unit) == 0 and -step < 2 * (b * precision - figure) <= step
+
+  claim a == b
 }
 
 // There's a share for each claim year, and a last one for the factors that were chosen.
@@ -92,6 +144,7 @@ fn add_shares(edit shares: List<i128>, evidence: [Pair], before: i128, after: i1
 fn rounded_drivers(shares: [i128], unit: Unit) -> List<Driver> {
   spec step = unit * precision
   claim -step < 2 * (result.sum(driver => driver.amount) * precision - shares.sum()) <= step
+  claim result.sum(driver => driver.amount).floor_mod(unit) == 0
   claim every driver in result {
     if driver.origin is :past_year(year) { 0 <= year < shares.size - 1 and shares[year] != 0 }
   }

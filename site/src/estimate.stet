@@ -3,15 +3,14 @@
 import big { Integer }
 import ./choices { LossRatio }
 import ./factors { Ratio }
-import ./projection { Outlook, Precise, earliers, laters, precision }
+import ./projection { Cost, Outlook, Precise, earliers, laters, precision }
 import ./triangle { Amount, ClaimYear, max_amount }
 
 pub type Obstacle = zero_factor | negative_cell | too_large
 
 pub type Estimate = made(Outlook) | stopped(Obstacle)
 
-// It's times `precision`, so nothing is rounded.
-pub fn expected_cost(premium: Amount, ratio: LossRatio) -> i128 {
+pub fn expected_cost(premium: Amount, ratio: LossRatio) -> Cost {
   claim result * 1000 == premium * ratio.units * precision
 
   i128(premium) * ratio.units * (precision / 1000)
@@ -50,7 +49,7 @@ pub spec fn obstacle_to(year: ClaimYear, ratios: [Ratio], cost: Int) -> Obstacle
 }
 
 // The outlook has the method's figure at each age, from the year's latest record to the last age.
-pub spec fn follows(outlook: Outlook, year: ClaimYear, ratios: [Ratio], cost: i128) -> Bool {
+pub spec fn follows(outlook: Outlook, year: ClaimYear, ratios: [Ratio], cost: Cost) -> Bool {
   outlook.latest_age == year.earlier.size
     and outlook.expected_cost == cost
     and outlook.figures[0] == year.latest * precision
@@ -61,8 +60,8 @@ pub spec fn follows(outlook: Outlook, year: ClaimYear, ratios: [Ratio], cost: i1
 }
 
 // `ratios` has a factor for each age but the last.
-pub fn from_premium(year: ClaimYear, ratios: [Ratio], cost: i128) -> Estimate {
-  require year.latest_age() <= ratios.size and cost >= 0
+pub fn from_premium(year: ClaimYear, ratios: [Ratio], cost: Cost) -> Estimate {
+  require year.latest_age() <= ratios.size
   claim match result {
     :made(outlook) =>
       follows(outlook, year, ratios, cost) and obstacle_to(year, ratios, cost) is none
@@ -75,7 +74,12 @@ pub fn from_premium(year: ClaimYear, ratios: [Ratio], cost: i128) -> Estimate {
   dues = dues_from(first, ratios, cost)
   ahead = Integer.from_i128(i128(year.latest) * precision).sub(dues[0])
   cells = dues.map(it => it.add(ahead))
-  if cells.any(cell => cell.sign() < 0) { return :stopped(:negative_cell) }
+  prove every age in first..=ratios.size {
+    cells[age - first].value() == estimated(year, ratios, cost, age)
+  }
+
+  prove every i, cell in cells { cell.value() == estimated(year, ratios, cost, first + i) }
+  if cells.any(cell => cell.compare(Integer.from_int(0)) < 0) { return :stopped(:negative_cell) }
 
   var figures = List<Precise>()
   for cell in cells { figures.push(precise(cell) else return :stopped(:too_large)) }
@@ -87,8 +91,8 @@ fn precise(figure: Integer) -> Precise? { Precise.of(try figure.to_i128()) }
 
 // What's due by each age from `first` on. The factors are multiplied exactly, since a rounding
 // would be magnified by any that's below 1.
-fn dues_from(first: Size, ratios: [Ratio], cost: i128) -> List<Integer> {
-  require first <= ratios.size and cost >= 0
+fn dues_from(first: Size, ratios: [Ratio], cost: Cost) -> List<Integer> {
+  require first <= ratios.size
   require ratios[first..].all(ratio => ratio.later > 0)
   claim result.size == ratios.size - first + 1
   claim every i, amount in result { amount.value() == due(cost, ratios, first + i) }
@@ -96,12 +100,28 @@ fn dues_from(first: Size, ratios: [Ratio], cost: i128) -> List<Integer> {
   var above = Integer.from_i128(cost), below = Integer.from_int(1)
   var dues: List<Integer> = [above]
   for age in reverse first..ratios.size {
+    invariant above.value() == cost * earliers(ratios, age, ratios.size)
+    invariant below.value() == laters(ratios, age, ratios.size) and below.value() > 0
+    invariant dues.size == ratios.size - age + 1
+    invariant every i, amount in dues { amount.value() == due(cost, ratios, ratios.size - i) }
+
     above = above.mul_int(ratios[age].earlier)
     below = below.mul_int(ratios[age].later)
-    dues.push(above.div_rounded(below, :half_up) else panic("no factor here is 0"))
+    amount = nearest(above, below)
+    prove above.value() == cost * earliers(ratios, age, ratios.size)
+    prove below.value() == laters(ratios, age, ratios.size)
+    prove amount.value() == due(cost, ratios, age)
+    dues.push(amount)
   }
 
   dues.reversed()
+}
+
+fn nearest(above: Integer, below: Integer) -> Integer {
+  proved require above.value() >= 0 and below.value() > 0
+  claim result.value() == (2 * above.value() + below.value()).floor_div(2 * below.value())
+
+  above.div_rounded(below, :half_up) else panic("the divisor is above 0")
 }
 
 // The reserve is the expected cost times the share unpaid, to the nearest unit. Nothing that the
@@ -110,7 +130,7 @@ pub proof fn reserve_is_cost_times_share_unpaid(
   outlook: Outlook,
   year: ClaimYear,
   ratios: [Ratio],
-  cost: i128,
+  cost: Cost,
 ) {
   spec above = laters(ratios, year.earlier.size, ratios.size)
   spec below = earliers(ratios, year.earlier.size, ratios.size)
@@ -118,4 +138,16 @@ pub proof fn reserve_is_cost_times_share_unpaid(
   require follows(outlook, year, ratios, cost) and obstacle_to(year, ratios, cost) is none
 
   claim above > 0 and -above <= 2 * (outlook.reserve() * above - cost * (above - below)) <= above
+
+  no_zero_product(ratios, year.earlier.size)
+  prove due(cost, ratios, ratios.size) == cost
+  prove outlook.reserve() == cost - due(cost, ratios, year.earlier.size)
+}
+
+proof fn no_zero_product(ratios: [Ratio], from: Int) {
+  require 0 <= from <= ratios.size and every age in from..ratios.size { ratios[age].later > 0 }
+  claim laters(ratios, from, ratios.size) > 0
+  decreases ratios.size - from
+
+  if from < ratios.size { no_zero_product(ratios, from + 1) }
 }

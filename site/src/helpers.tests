@@ -27,8 +27,7 @@ pub fn excluding(exclusions: List<(Int, Int)>) -> Choices {
 }
 
 // The table of the cases about premiums. Its factors are 2.5 and 1.1, and its reserve is 240.
-pub const premium_table =
-  "Claim year\t12\t24\t36\tPremium\n2024\t100\t200\t220\t400\n2025\t100\t300\t\t450\n2026\t120\t\t\t550"
+pub const premium_table = "Claim year\t12\t24\t36\tPremium\n2024\t100\t200\t220\t400\n2025\t100\t300\t\t450\n2026\t120\t\t\t550"
 
 pub fn at_the_end(pasted: Str) -> BrowserTab {
   tab = open_tab("/")

@@ -8,9 +8,12 @@ pub const precision = 1_000_000
 // An Amount, times `precision`.
 pub type Precise = i128 where 0 <= it <= i128(max_amount) * precision
 
+// A premium times a loss ratio of up to 500%, times `precision`.
+pub type Cost = i128 where 0 <= it <= 5 * i128(max_amount) * precision
+
 // A claim year from its latest record to the last age. The first figure is that record.
-// It has an expected cost, times `precision`, only if it was estimated from premium.
-pub data Outlook { latest_age: Size, figures: List<Precise>, expected_cost: i128? = none }
+// It has an expected cost only if it was estimated from premium.
+pub data Outlook { latest_age: Size, figures: List<Precise>, expected_cost: Cost? = none }
   where figures.size >= 1
 
 pub fn Outlook.at(self, age: Int) -> Precise { @figures[age - @latest_age] }

@@ -87,9 +87,15 @@ pub fn read(text: Str, how: Layout) -> Reading {
   check_names(rows)
   style = money_of(rows)
   years = rows.map(row => claim_year(row, style.places))
-  prove every i, row in rows { row.is_from(parted(pasted[top + i], column, how), how) }
+  prove every i, row in rows { row.is_from(body[i], how) }
+  prove every i, row in body { row == parted(pasted[top + i], column, how) }
   prove every i, row in rows { row.gives(years[i], style.places) }
+  prove every i, year in years { is_read_from(year, body[i], how, style.places) } by {
+    row_reaches_its_year(body[i], rows[i], year, how, style.places)
+  }
+
   ages = age_names(given, years, how)
+  prove if how.has_header and pasted[0].size > 1 { ages == given }
   Reading {
     triangle: Triangle(ages, years),
     money: style,
@@ -215,6 +221,17 @@ spec fn is_worth(cell: Numeral?, paid: Amount?, places: Places) -> Bool {
   }
 }
 
+proof fn row_reaches_its_year(
+  pasted: Parted,
+  row: Row,
+  year: ClaimYear,
+  how: Layout,
+  places: Places,
+) {
+  require row.is_from(pasted, how) and row.gives(year, places)
+  claim is_read_from(year, pasted, how, places)
+}
+
 fn claim_year(row: Row, places: Places) -> ClaimYear {
   claim if succeeds { row.gives(result, places) }
 
@@ -245,6 +262,18 @@ fn headings(header: [Text], how: Layout) -> [Text] {
 
 // Where spaces separate the cells, a short row's premium could only be found before its payments.
 fn age_headings(header: [Text], how: Layout, is_spaced: Bool) -> List<Text> {
+  spec all = headings(header, how)
+  claim if succeeds {
+    (all.is_empty() or not result.is_empty())
+      and (every age in result { not layout.is_premium_heading(age) })
+      and result
+        == if all.find_where(layout.is_premium_heading) is some(at) {
+          without_premium(all, at)
+        } else {
+          all
+        }
+  }
+
   given = headings(header, how)
   at = given.find_where(layout.is_premium_heading) else return given.list()
   if given[at + 1..].any(layout.is_premium_heading) {
@@ -265,6 +294,9 @@ fn age_headings(header: [Text], how: Layout, is_spaced: Bool) -> List<Text> {
 
 // An empty column may have set the premiums off from the last age.
 fn without_premium(given: [Text], at: Size) -> List<Text> {
+  claim result.is_prefix_of(given[..at] + given[at + 1..])
+  claim every age in (given[..at] + given[at + 1..])[result.size..] { age == "" }
+
   var ages = given[..at] + given[at + 1..]
   while ages.last() == "" { _ = ages.pop() }
   ages

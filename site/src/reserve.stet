@@ -37,7 +37,8 @@ pub fn reserve_of(analysis: Analysis, unit: Unit) -> Reserve? {
   }
 
   claim if result is some(reserve) {
-    every amount in reserve.by_year { amount.floor_mod(unit) == 0 }
+    reserve.total.floor_mod(unit) == 0
+      and every amount in reserve.by_year { amount.floor_mod(unit) == 0 }
   }
 
   if analysis.outcome is not :complete(_) { return none }

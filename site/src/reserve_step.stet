@@ -46,7 +46,9 @@ view MarginNote() {
   </p>
 }
 
-fn last_age() -> Text { wording.age_name(board.triangle, board.triangle.factor_count()) }
+fn last_age() -> Text {
+  wording.age_name(board.triangle, board.triangle.factor_count())
+}
 
 pub view UnpaidWarning() {
   if wording.unpaid_warning(board.analysis) is some(warning) {

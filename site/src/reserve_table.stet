@@ -92,7 +92,9 @@ view PremiumBases(bases: List<Basis>) {
       }
     }
   </data_table.Table>
-  <p class="note">"Such a year's reserve is its premium, times its ratio, times its share unpaid."</p>
+  <p class="note">
+    "Such a year's reserve is its premium, times its ratio, times its share unpaid."
+  </p>
 }
 
 fn download(lines: [Line]) {

@@ -65,15 +65,20 @@ pub fn Session.saved(self) -> Saved {
 }
 
 pub fn Saved.resume(self) -> Session? {
-  spec is_older_example = not @knows_premiums and @source == sources.harbor_without_premiums
   claim if result is some(opened) {
     opened.is_as_pasted()
       and opened.source.text
-        == if is_older_example { sources.examples[0].text } else { @source.text }
+        == if @is_older_example() { sources.examples[0].text } else { @source.text }
   }
 
   titled = if @knows_titles { self } else { @with_titles_known() }
-  if @knows_premiums { titled.replayed() } else { titled.with_premiums_known().replayed() }
+  var saved = if @knows_premiums { copy titled } else { titled.with_premiums_known() }
+  if @is_older_example() { saved.source = sources.examples[0] }
+  saved.replayed()
+}
+
+fn Saved.is_older_example(self) -> Bool {
+  not @knows_premiums and @source == sources.harbor_without_premiums
 }
 
 // The kept decisions are made again, as a save's are. The steps and the rounding start afresh.
@@ -154,6 +159,7 @@ fn Saved.replayed(self) -> Session? {
   spec is_sound = could_be_made(@choices, found.triangle)
   for at, exclusion in @choices.exclusions {
     invariant identical(resumed.analysis.triangle, found.triangle)
+    invariant resumed.analysis.choices.loss_ratios.is_empty()
     invariant if is_sound {
       resumed.analysis.choices.exclusions == @choices.exclusions[..at]
     }
@@ -163,6 +169,7 @@ fn Saved.replayed(self) -> Session? {
 
   for age, value in @choices.assumed {
     invariant identical(resumed.analysis.triangle, found.triangle)
+    invariant resumed.analysis.choices.loss_ratios.is_empty()
     invariant if is_sound { resumed.analysis.choices.exclusions == @choices.exclusions }
     invariant if is_sound {
       every done: Int {
@@ -177,6 +184,19 @@ fn Saved.replayed(self) -> Session? {
   }
 
   for year, ratio in @choices.loss_ratios {
+    invariant identical(resumed.analysis.triangle, found.triangle)
+    invariant if is_sound {
+      resumed.analysis.choices.exclusions == @choices.exclusions
+        and resumed.analysis.choices.assumed == @choices.assumed
+    }
+
+    invariant if is_sound {
+      every done: Int {
+        resumed.analysis.choices.loss_ratios.get(done)
+          == if _rest.has(done) { none } else { @choices.loss_ratios.get(done) }
+      }
+    }
+
     if can_estimate(found.triangle, year) { resumed.estimate(year, ratio) }
   }
 
@@ -195,6 +215,8 @@ fn Saved.replayed(self) -> Session? {
 // Nobody was asked about the row under an older save's title, so that's guessed now. If it's the
 // ages, each claim year moves up a place. Ages that don't fit stay a row, so that the work opens.
 fn Saved.with_titles_known(self) -> Saved {
+  claim result.source.text == @source.text
+
   var saved = Saved { ..self, knows_titles: true }
   sheet = layout.split_cells(@source.text)
   if sheet.titles.is_empty() { return saved }
@@ -214,8 +236,9 @@ fn Saved.with_titles_known(self) -> Saved {
 
 // Each decision stays with its two ages, which move down a place if the premiums were before them.
 fn Saved.with_premiums_known(self) -> Saved {
+  claim result.source == @source
+
   var saved = Saved { ..self, knows_premiums: true }
-  if @source == sources.harbor_without_premiums { saved.source = sources.examples[0] }
   rows = layout.split_cells(@source.text).rows
   column = reading.premium_column(rows, @source.layout) else return saved
   saved.choices = Choices {}
