@@ -97,6 +97,19 @@ pub fn Analysis.new(take triangle: Triangle, take choices: Choices) -> Analysis 
 }
 
 fn project_all(triangle: Triangle, choices: Choices, ratios: [Ratio]) -> Outcome {
+  proved require ratios.size == triangle.factor_count()
+  claim match result {
+    :complete(outlooks) => are_projected(outlooks, triangle, choices, ratios)
+    :needs_factor(_) => false
+    :too_large => any year in 0..triangle.years.size {
+      expected_cost(triangle, choices, year) is none
+        and is_first_stop(year, triangle, choices, ratios)
+    }
+    :cannot_estimate(year, obstacle) => is_first_stop(year, triangle, choices, ratios)
+      and expected_cost(triangle, choices, year) is some(cost)
+      and estimate.obstacle_to(triangle.years[year], ratios, cost) == obstacle
+  }
+
   var outlooks = List<Outlook>()
   for year, row in triangle.years {
     outlooks.push(match expected_cost(triangle, choices, year) {

@@ -54,19 +54,11 @@ pub fn kept(before: Walk, to: Triangle) -> Choices {
   exclusions = earlier.choices.exclusions.filter_map(it => moved(it, earlier.triangle, to))
   left_out = Choices { exclusions }
   prove could_be_made(left_out, to)
-  carried = Choices {
+  Choices {
     exclusions: copy left_out.exclusions,
     assumed: kept_values(earlier.choices.assumed, earlier.triangle, to, left_out),
     loss_ratios: kept_ratios(earlier.choices.loss_ratios, earlier.triangle, to),
   }
-
-  prove every age in 0..to.factor_count() {
-    factors.usable_total(to, carried, age, age) == factors.usable_total(to, left_out, age, age)
-  } by {
-    factors.other_ages_have_no_say(to, carried, left_out, age)
-  }
-
-  carried
 }
 
 fn kept_values(

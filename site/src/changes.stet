@@ -119,8 +119,6 @@ pub proof fn decisions_never_move_the_start(a: Analysis, b: Analysis, unit: Unit
   require a.triangle == b.triangle
   claim starting_reserve(a, unit) == starting_reserve(b, unit)
 
-  prove starting_point(a).choices.loss_ratios == starting_point(b).choices.loss_ratios
-
   reserve.factors_settle_the_reserve(starting_point(a), starting_point(b), unit)
 }
 
@@ -154,9 +152,12 @@ fn decisions_in(analysis: Analysis) -> List<Decision> {
     }
   }
 
-  decisions
-    + analysis.choices.exclusions.map(exclusion => Decision.left_out(exclusion))
-    + analysis.choices.estimated_years().map(year => Decision.estimated(year))
+  exclusions = analysis.choices.exclusions.map(exclusion => Decision.left_out(exclusion))
+  estimates = analysis.choices.estimated_years().map(year => Decision.estimated(year))
+  prove every it in decisions { it is :chose(_) }
+  prove every it in estimates { it is :estimated(_) }
+  prove every it: Exclusion { exclusions.has(:left_out(it)) == left_out.has(it) }
+  decisions + exclusions + estimates
 }
 
 // Whether `choices` is `all` with these decisions undone, and no others.

@@ -74,10 +74,6 @@ pub fn from_premium(year: ClaimYear, ratios: [Ratio], cost: Cost) -> Estimate {
   dues = dues_from(first, ratios, cost)
   ahead = Integer.from_i128(i128(year.latest) * precision).sub(dues[0])
   cells = dues.map(it => it.add(ahead))
-  prove every age in first..=ratios.size {
-    cells[age - first].value() == estimated(year, ratios, cost, age)
-  }
-
   prove every i, cell in cells { cell.value() == estimated(year, ratios, cost, first + i) }
   if cells.any(cell => cell.compare(Integer.from_int(0)) < 0) { return :stopped(:negative_cell) }
 
@@ -107,11 +103,7 @@ fn dues_from(first: Size, ratios: [Ratio], cost: Cost) -> List<Integer> {
 
     above = above.mul_int(ratios[age].earlier)
     below = below.mul_int(ratios[age].later)
-    amount = nearest(above, below)
-    prove above.value() == cost * earliers(ratios, age, ratios.size)
-    prove below.value() == laters(ratios, age, ratios.size)
-    prove amount.value() == due(cost, ratios, age)
-    dues.push(amount)
+    dues.push(nearest(above, below))
   }
 
   dues.reversed()

@@ -95,7 +95,6 @@ pub fn read(text: Str, how: Layout) -> Reading {
   }
 
   ages = age_names(given, years, how)
-  prove if how.has_header and pasted[0].size > 1 { ages == given }
   Reading {
     triangle: Triangle(ages, years),
     money: style,
