@@ -1,6 +1,6 @@
 # Completing the Claims Triangle
 
-A page for the board of a doctors' liability mutual. It fills in the future of a claims table by the chain ladder method, a step at a time, and shows which past years drive each projected figure. It has no server, and what you paste stays in your browser.
+A page for the board of a doctors' liability mutual. It fills in the future of a claims table by the chain ladder method, a step at a time, and shows which past years drive each projected figure. A young year can be estimated from its premium instead. It has no server, and what you paste stays in your browser.
 
 It's written in Stet, whose pages are experimental. It has only been tried in Chromium.
 
@@ -20,11 +20,13 @@ It's written in Stet, whose pages are experimental. It has only been tried in Ch
 
 | Rule | Proved | Only tested |
 |-|-|-|
-| Recorded payments are never altered. | Once a paste is split into cells, each amount reaches its own year and age, digit for digit, or the paste is refused. Below the titles and the ages, no cell with a digit is passed over, and no record is made up. No step, exclusion or choice changes the triangle, and each projection starts from its year's latest record. | Splitting the text into cells, leaving out titles, guessing the layout, the currency, and that a valid paste is accepted. |
+| Recorded payments are never altered. | Once a paste is split into cells, each payment reaches its own year and age, and each premium its own year, digit for digit, or the paste is refused. No age has "premium" in its heading. Below the titles and the ages, no cell with a digit is passed over, and no record is made up. No step or decision changes the triangle, and each projection starts from its year's latest record. | Splitting the text into cells, leaving out titles, guessing the layout, finding the column of premiums, the currency, and that a valid paste is accepted. |
 | A factor uses only included years observed at both ages. | It's exactly those years' later total over their earlier total. An excluded year's figures can't move it. Switching one exclusion switches no other, moves no other factor, and keeps the values chosen for the others. | Rounding it to four decimals to show it. |
 | A factor with no usable data stops for your choice. | The steps can't pass it, nothing is projected, and there's no reserve. Your value is recorded and used as given, for that factor alone, and the exclusions stay. A value is never kept for a factor that has data. | Reading the number that you type. |
-| The rounded yearly reserves add up exactly to the total. | They do, in the table's lines, and each is a multiple of the rounding unit. The total is the unrounded one rounded once, and no year is moved by a whole unit. | Which years get the remainder, and the † on them. |
-| A kept decision applies to the same named year and ages, and the preview names any that's dropped. | Each kept exclusion or value is one of yours, at a year of the same name and ages with the same headings. Exclusions keep their order, and a value is kept only where there's no usable data. Each decision is either kept or on the list as dropped. If the triangle is unchanged, all are kept. | That a decision is kept whenever it still fits a changed triangle, and that a kept one isn't listed as dropped. Whether the box begins ticked. |
+| A year's reserve from premium is its expected cost times its share unpaid, whatever it has paid. | It is, from the exact product of the factors, to six more decimal places than the records have. Each cell follows the rule below, and none is negative. The page stops for an estimate only if it has a factor of 0, or a cell that's negative or too large, and then there's no reserve. | Reading the ratio that you type, which years are offered, and the percentages shown. |
+| Estimating a year from premium moves nothing else, and can be undone. | It changes no record, no other decision and no factor. Whenever there's a reserve both before and after, every other year's unrounded figures are the same. Undoing it leaves the decisions as they'd be without it, and the same decisions give the same figures. | That each Undo button does that. |
+| The rounded yearly reserves add up exactly to the total. | They do, however the methods are mixed, in the table's lines, and each is a multiple of the rounding unit. The total is the unrounded one rounded once, and no year is moved by a whole unit. | Which years get the remainder, and the † on them. |
+| A kept decision applies to the same named year and ages, and the preview names any that's dropped. | Each kept exclusion, value or loss ratio is one of yours, at a year of the same name and ages with the same headings. Exclusions keep their order, a value is kept only where there's no usable data, and a loss ratio only for a year that can take it. Each decision is either kept or on the list as dropped. If the triangle is unchanged, all are kept. | That a decision is kept whenever it still fits a changed triangle, and that a kept one isn't listed as dropped. Whether the box begins ticked. |
 | Keeping decisions is the same as making them afresh. | The corrected triangle opens with just the kept decisions, at the first step and the finest rounding. They're ones that you could have made on it. | Comparing its reserve and breakdown with those of decisions made afresh. |
 | The paste's titles and warnings go with the reserve table. | The open work has just the titles and warnings that were read from its paste, also after a correction or a reload. | Finding the titles and warnings, and showing, printing and downloading them. |
 | Saved work comes back. | Saving it as JSON and opening it in the same version of the page gives the same records, decisions, step, rounding and reserve. A new paste opens with the records that the preview read. | That every change is saved, which is checked after each event in every page test. The browser's storage, other tabs, Undo, and whatever an older version saved. |
@@ -33,20 +35,20 @@ These are proved too:
 
 - No triangle is read with two or more ages that are plain years from 1900 to 2199. That other headings are accepted is only tested.
 - The steps are each factor, then each missing cell exactly once, and last the reserve. A cell is filled just when its step has been reached.
-- Each projected figure is the one before it times the factor between them, to six more decimal places than the records have.
-- A projection is called too large only if one of its figures would pass 15 digits. That can't happen if the latest records have at most 11 digits, counting decimal places, and no run of factors multiplies to more than 10,000.
-- The past years' parts in a cell add up to its projected growth, and a year has a part only if it's included in a factor that led there. How the growth is shared among them is only tested, and so are their parts in the whole reserve.
-- The starting reserve has every year included, and no growth where the records give no factor. No decision can move it.
+- Each chain ladder figure is the one before it times the factor between them, to six more decimal places than the records have.
+- A chain ladder projection is called too large only if one of its figures would pass 15 digits. That can't happen if the latest records have at most 11 digits, counting decimal places, and no run of factors multiplies to more than 10,000.
+- The past years' parts in a cell add up to its projected growth, and a year has a part only if it's included in a factor that led there. Their parts in the whole reserve add up exactly to the total, however the methods are mixed. How the growth is shared among them is only tested.
+- The starting reserve has every year included, no estimate from premium, and no growth where the records give no factor. No decision can move it.
 - A year or the total counts as "no change" only if its unrounded reserve is its starting one, and any move in the rounded reserve of such a line counts as "rounding only". Every other line has a plain amount, or is "too small to show". The yearly changes add up exactly to the total change.
-- "What changed" begins at the starting reserve, and lists every decision, with the exclusions last and in your order. Each effect is the reserve with that decision and those above it, less the reserve with just those above it. They add up to the whole change.
+- "What changed" begins at the starting reserve, and lists every decision, ending with the exclusions in your order and then the estimates in the triangle's. Each effect is the reserve with that decision and those above it, less the reserve with just those above it. They add up to the whole change.
 
-Three things are checked as the page runs: that it switches only a year that was observed at both ages, that it chooses a value only for a factor that exists, and that no sum overflows.
+Four things are checked as the page runs: that it switches only a year that was observed at both ages, that it chooses a value only for a factor that exists, that it estimates only a year that can take it, and that no sum overflows.
 
 The proofs are about calculations that finish. None covers which calculation a button calls, or what's drawn, printed or downloaded. Those are tested:
 
 - Page tests read the figures back, and compare them with answers worked out separately, and with the published 18,680,856 for Taylor and Ashe's triangle.
-- Generated visits, with exclusions, choices and reloads, are compared with a plain model for their reserves, effects and past years' parts. So are generated corrections, for the decisions that they keep.
-- Generated pastes, written in eight ways, must give exactly their payments. Others check that no title or row of ages reaches the triangle, and that a slip in the commas or a blank cell gives the right payments, a warning or a refusal. Lists must be read the same under any title, and as they would be with tabs.
+- Generated visits, with exclusions, choices, estimates from premium and reloads, are compared with a plain model for their stops, cells, reserves, effects and past years' parts. So are generated corrections, for the decisions that they keep. Older saves with premiums are compared with corrections.
+- Generated pastes, written in eight ways, must give exactly their payments, and their premiums wherever that column is. Others check that no title or row of ages reaches the triangle, and that a slip in the commas or a blank cell gives the right payments, a warning or a refusal. Lists must be read the same under any title, and as they would be with tabs.
 - The download's "What changed" is compared with the page's. The titles and warnings on screen, with print styles and in the download are compared with the paste's and the preview's.
 - With print styles, each year's name stays beside its row after scrolling, and the triangle and the reserve table fit across a Letter sheet on its side, up to 60 ages of 15 digits. Breaks between sheets aren't tested, and have only been looked at in Chromium's PDFs.
 
@@ -59,7 +61,7 @@ To run it all:
 A paste can't always settle its own layout, so check the preview.
 
 - Each line at the top with just one filled cell, which isn't an amount, is a title. Titles are left out of the table, the preview quotes them, and they're shown with the answer.
-- The first row after any titles is the ages if its first cell is "Year", "Claim year", "Accident year", "Report year" or "Policy year", whatever its capitals and whatever the ages. Otherwise it's guessed to be the ages if it has no amounts, or if its numbers count up evenly, from at most 24 and by at most 12. "First row is ages" overrides either, and means that row.
+- The first row after any titles is the ages if its first cell is "Year", "Claim year", "Accident year", "Report year" or "Policy year", whatever its capitals and whatever the ages. Otherwise it's guessed to be the ages if it has no amounts, if a later cell heads premiums, or if its numbers count up evenly, from at most 24 and by at most 12. "First row is ages" overrides either, and means that row.
 - A column whose heading contains "premium", in any capitals, holds premiums and is never an age. They're written like payments, and share their currency and decimal places. A blank or a dash means none. Two such columns are refused, and so is one that isn't before the ages, where spaces separate the cells.
 - Commas may have a space after them, as in 2024, 100, 200. A list such as 2024, 1,200, 3,400 or AY26, 1,200 is refused, and so is any paste that leaves a comma at the edge of a cell.
 - Under "Year" or any of those headings, the first column is the claim years, whatever its numbers.
@@ -75,7 +77,9 @@ These rules have limits:
 
 - A line with two filled cells isn't a title, and nor is a bare number such as 2026, or any line below those. Where spaces separate the cells, each word of a title counts as a cell, and where commas do, an unquoted comma splits it. Remove such a line.
 - Over a list with no row of ages that starts with "Year" or the like, a title with two numbers side by side, as in "December 31 2026", could be a year that lacks its commas, and may be refused.
-- In a list, a name with two numbers, such as "2023 - 2024" or "31 December 2026", is read as one if it ends in a four-digit year, or if every numbered name has as many words. One that starts with a year too has to be a span, such as "2020 - 2024" or "2020 to 2024", and not "2025 est 2000". Otherwise a comma may be missing, so it's refused, as it is if the numbers are side by side. So is "2023 - 24,100,200" with no row of ages, which could be a dash and one amount. Put such names in quotes.
+- In a list, a name with two numbers, such as "2023 - 2024" or "31 December 2026", is read as one if it ends in a four-digit year, or if every numbered name has as many words. Among other names, one that both starts and ends with a year has to be a span that runs forward, such as "2020 - 2024" or "2020 to 2024", and not "2025 est 2000". Otherwise a comma may be missing, so it's refused, as it is if the numbers are side by side. So is "2023 - 24,100,200" with no row of ages, which could be a dash and one amount. Put such names in quotes.
+- While "First column is claim years" is ticked, that column isn't premiums, whatever its heading. Premiums to the left of the years need "Claim year" or the like above those, and cells that aren't separated by spaces.
+- Premiums after the ages need an empty cell for each age that a year hasn't reached. Without those, its premium is read as its next payment. Where spaces separate the cells, a year with no premium needs a dash, or its first payment is read as one.
 - A first claim year that has no payments, and a name such as "AY26", is taken for a title.
 - Ages such as 6, 12, 24 after any other first cell, such as "Origin", are counted as payments until you tick "First row is ages". Only one row can be the ages.
 - A first year such as "2023/24" is taken for the ages if its payments count up like them, as 5, 12, 19 do. Untick "First row is ages".
@@ -93,7 +97,7 @@ This is the Bornhuetter-Ferguson method. It's offered for a year with a premium 
 - The expected cost is the premium times the ratio. The share paid by an age is 1 over the product of the factors from that age on.
 - Each cell is the year's latest record, plus the expected cost times the rise in that share since then. So the reserve is the expected cost times the share unpaid, whatever the year has paid.
 - Past years drive that growth as if the year had paid just its share so far.
-- If one of the year's remaining factors is 0, or a cell would be negative or pass 15 digits, the page stops and names the year. There's no reserve until you undo the estimate, or change what caused that.
+- If one of the year's remaining factors is 0, or a cell would be negative or pass 15 digits, the page stops and names the year. There's no reserve until you undo the estimate, or change what caused that. If several years are stopped, they're named in turn. Undoing or changing the estimate there goes on to the reserve.
 - The year is marked in the triangle, and its premium, ratio and share unpaid go with the reserve table, on screen, on paper and in the download.
 
 ## Keeping decisions through a correction
@@ -135,10 +139,10 @@ These rules have limits:
 - "Paste your triangle" starts from your open triangle, unless it holds a draft that you haven't used.
 - A saved paste that today's rules refuse is kept, with a notice, until you discard it. You can correct its text, but have to make its decisions again. A damaged save opens as the first example, with a notice.
 - Work that an older version saved with a title is read by today's rules, and each exclusion stays with its year. If the ages under its title don't fit the table, they stay a claim year until you correct the paste.
-- Work that an older version saved with a column of premiums is read by today's rules too. It loses only the decisions about a factor to or from that column, and keeps its rounding. An older save of the Harbor example gets its premiums.
+- Work that an older version saved with a column of premiums is read by today's rules too. It loses only the decisions about a factor to or from that column, and keeps its rounding and its step's number. An older save of the Harbor example gets its premiums.
 
 ## The code
 
-It's all in site/src. The rules have no vars or views, and read best in this order: `triangle`, `factors`, `projection`, `analysis`, `walk`, `rounding`, `difference`, `reserve`, `statement`, `drivers` and `changes`. `layout`, `money` and `reading` take in pasted text, with lemmas in `money_proofs`, `carryover` keeps decisions through a correction, and `session` saves and reopens work. `board` holds the page's state, and `app` puts the views together.
+It's all in site/src. The rules have no vars or views, and read best in this order: `triangle`, `factors`, `projection`, `estimate`, `analysis`, `walk`, `rounding`, `difference`, `reserve`, `statement`, `drivers` and `changes`. `layout`, `money` and `reading` take in pasted text, with lemmas in `money_proofs`, `carryover` keeps decisions through a correction, and `session` saves and reopens work. `board` holds the page's state, and `app` puts the views together.
 
 The page uses Stet's look, data tables, dialog, menus, toasts, tooltips, shortcuts and icons. It leaves out the data table's `grid`, since records mustn't be edited and the arrow keys move through the steps. This copy of Stet has no charts, so those are drawn here.
