@@ -42,6 +42,11 @@ pub type Analysis {
 
 // It's none for a year that's left to the chain ladder.
 fn expected_cost(triangle: Triangle, choices: Choices, year: Int) -> Cost? {
+  claim (result is not none)
+    == (choices.loss_ratios.has(year)
+      and triangle.years.get(year) is some(row)
+      and row.premium is not none)
+
   premium = try (try triangle.years.get(year)).premium
   estimate.expected_cost(premium, try choices.loss_ratios.get(year))
 }
