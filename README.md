@@ -1,6 +1,6 @@
 # Completing the Claims Triangle
 
-A page for the board of a doctors' liability mutual. It fills in the future of a claims table by the chain ladder method, a step at a time, and shows which past years drive each projected figure. A young year can be estimated from its premium instead. It has no server, and what you paste stays in your browser.
+A page for the board of a doctors' liability mutual. It fills in the future of a claims table by the chain ladder method, a step at a time, and shows which past years drive each projected figure. A young year can be estimated from its premium instead, and a tail allows for payments after the last age. It has no server, and what you paste stays in your browser.
 
 It's written in Stet, whose pages are experimental. It has only been tried in Chromium.
 
@@ -14,7 +14,8 @@ It's written in Stet, whose pages are experimental. It has only been tried in Ch
 3. At a factor, untick a year to leave it out of that factor alone. If there's no usable data, the page waits for you to choose a value.
 4. If you pasted premiums, use **Estimate from premium** for a young year, at one of its cells or at the end.
 5. **Finish** gives the reserve by year, and what each decision changed. You can download or print that.
-6. To rename or correct the triangle, use **Paste your triangle** again, with "Keep my decisions" ticked.
+6. If payments go on after the last age, use **Add a tail** at the end.
+7. To rename or correct the triangle, use **Paste your triangle** again, with "Keep my decisions" ticked.
 
 ## Its rules
 
@@ -100,6 +101,16 @@ This is the Bornhuetter-Ferguson method. It's offered for a year with a premium 
 - If one of the year's remaining factors is 0, or a cell would be negative or pass 15 digits, the page stops and names the year. There's no reserve until you undo the estimate, or change what caused that. If several years are stopped, they're named in turn. Undoing or changing the estimate there goes on to the reserve.
 - The year is marked in the triangle, and its premium, ratio and share unpaid go with the reserve table, on screen, on paper and in the download.
 
+## Allowing for payments after the last age
+
+- You type the tail: how much payments still grow after the last age, as a percentage from 0.1 to 100 with at most one decimal. There's no default, and it can be changed or undone.
+- It works as one more factor, but adds no age and no step. A tail of 5% takes a year that had paid 220 by the last age to 231. It moves no growth factor and no chain ladder cell.
+- Every reserve includes it, and so do "Still to pay", the Change column, "Reserve if switched" and the chain ladder loss ratios. In the reserve's drivers it counts under "Your choice".
+- A year that's estimated from premium keeps its expected cost, and the tail joins the factors that give its shares. So its share unpaid rises, its cells move toward its latest record, and its reserve still doesn't depend on what it has paid. A year at the last age has no cell to project, so it can't be estimated from premium even with a tail.
+- With a tail, a year that has paid nothing by the last age is warned of too.
+- The answer, its note, the paper and the download give the tail.
+- If it takes a figure past 15 digits, the page stops and names the year. There's no reserve until you undo or change the tail, or change what else caused that. Undoing or changing it there goes on to the reserve.
+
 ## Keeping decisions through a correction
 
 When the open triangle has decisions, the dialog has a box, "Keep my decisions". It begins ticked if the dialog starts from that triangle, and otherwise unticked. With it ticked:
@@ -107,6 +118,7 @@ When the open triangle has decisions, the dialog has a box, "Keep my decisions".
 - An exclusion is kept if a year of the same name is still recorded at both ages, going by their headings. Exclusions keep their order.
 - A chosen value is kept if the factor with the same two headings still has no usable data, given the exclusions kept.
 - An estimate from premium is kept if the year of that name still has a premium above 0 and a cell to project.
+- A tail is kept if the last age has the same heading.
 - The preview names each decision, as kept or dropped.
 
 The steps and the rounding start afresh either way. Pasting over the text leaves this box as it is, and an unused draft keeps its tick until another triangle is opened.
@@ -120,11 +132,11 @@ These rules have limits:
 ## Decisions where the brief is silent
 
 - Factors are weighted by volume. A 0 is an observation, and a blank or a dash is a missing record. A factor has no usable data if its earlier total is 0.
-- Nothing is projected past the last column. To allow for later payments, paste one more heading, such as "Tail", and the page will ask for that factor.
+- Nothing is projected past the last column unless you add a tail. A heading with nothing under it, even "Tail", is an age like any other: the page asks for its factor, and a tail comes on top of that.
 - A year that has paid nothing gets no reserve by the chain ladder, and the page warns of that unless it's estimated from premium. There's no discounting, and no margin for risk.
 - Totals may fall, with a warning, so a reserve can be negative. A negative total is refused.
 - A year that's marked unusual is never left out for you. The mark needs at least four years to compare.
-- "What changed" starts from every year included, with no growth where the records give no factor. Values chosen for those factors come first, then the exclusions in the order that you made them, and last the estimates from premium, in the triangle's order.
+- "What changed" starts from every year included, with no tail, and no growth where the records give no factor. Values chosen for those factors come first, then the tail, then the exclusions in the order that you made them, and last the estimates from premium, in the triangle's order.
 - A chosen factor is forgotten once that factor has data again.
 - Rounding is by largest remainder, and † marks a year that it rounded the other way.
 - The Change column is the rounded reserve less the rounded starting one, and appears whenever any year's unrounded reserve differs from its starting one. A line says "rounding only" if just the rounded reserve moved, "too small to show" if just the unrounded one did, and "no change" if neither did. So do the total, "What changed" and "Reserve if switched". If both moved, the amount is plain, though it includes any rounding. Unrounded means to six more decimal places than the records have.
