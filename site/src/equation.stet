@@ -3,13 +3,16 @@
 pub data Term { value: Text, caption: Text }
 
 pub view Equation(left: Term, sign: Str, right: Term, answer: Term) {
-  <p class="equation">
+  <div class="equation">
     <Part term={left}/>
-    " {sign} "
+    <div class="sign">{sign}</div>
     <Part term={right}/>
-    " = "
-    <Part term={answer}/>
-  </p>
+    // A sum that's too long for one line breaks before its “=”, and never after it.
+    <div class="answer">
+      <div class="equals">"="</div>
+      <Part term={answer}/>
+    </div>
+  </div>
 }
 
 view Part(term: Term) {
