@@ -1,5 +1,5 @@
 // Everything that follows from a triangle and the choices made about it.
-import ./choices { Choices, LossRatio }
+import ./choices { Choices, LossRatio, Tail }
 import ./estimate { Obstacle }
 import ./factors { Factor, Ratio }
 import ./projection { Cost, Outlook }
@@ -9,6 +9,7 @@ pub type Outcome =
   | complete(List<Outlook>)
   | needs_factor(age: Size)
   | too_large
+  | tail_too_large(year: Size)
   | cannot_estimate(year: Size, obstacle: Obstacle)
 
 pub type Analysis {
@@ -23,22 +24,37 @@ pub type Analysis {
   claim (@outcome is :needs_factor(_)) == @factors.has(:missing)
   claim if @outcome is :needs_factor(age) { @factors.find(:missing) == age }
   claim if @outcome is :complete(outlooks) {
-    are_projected(outlooks, @triangle, @choices, @factors.filter_map(factor => factor.ratio()))
+    are_projected(outlooks, @triangle, @choices, ratios_of(@factors, @choices.tail))
   }
-  // It's too large only if some projected figure really would pass 15 digits.
+  // It's too large only if some projected figure really would pass 15 digits, even with no tail.
   claim if @outcome is :too_large {
     any year in 0..@triangle.years.size {
-      expected_cost(@triangle, @choices, year) is none
-        and is_first_stop(year, @triangle, @choices, @factors.filter_map(factor => factor.ratio()))
+      overflows(year, @triangle, @choices, @factors)
+        and not projection.fits_15_digits(@triangle.years[year], ratios_of(@factors, none))
     }
+  }
+  // The tail is blamed only if the year that's named would pass 15 digits with it, and not without.
+  claim if @outcome is :tail_too_large(year) {
+    @choices.tail is not none
+      and overflows(year, @triangle, @choices, @factors)
+      and projection.fits_15_digits(@triangle.years[year], ratios_of(@factors, none))
   }
   // An estimate stops the page only if it can't be made, and it's that year that's named.
   claim if @outcome is :cannot_estimate(year, obstacle) {
-    ratios = @factors.filter_map(factor => factor.ratio())
+    ratios = ratios_of(@factors, @choices.tail)
     is_first_stop(year, @triangle, @choices, ratios)
       and expected_cost(@triangle, @choices, year) is some(cost)
       and estimate.obstacle_to(@triangle.years[year], ratios, cost) == obstacle
   }
+
+// Both methods take a tail as one more factor, which leads past the last age.
+fn ratios_of(derived: [Factor], tail: Tail?) -> List<Ratio> {
+  claim if tail is none { result == derived.filter_map(factor => factor.ratio()) }
+
+  var ratios = derived.filter_map(factor => factor.ratio())
+  if tail is some(it) { ratios.push(factors.tail_ratio(it)) }
+  ratios
+}
 
 // It's none for a year that's left to the chain ladder.
 fn expected_cost(triangle: Triangle, choices: Choices, year: Int) -> Cost? {
@@ -62,6 +78,12 @@ spec fn is_first_stop(year: Int, triangle: Triangle, choices: Choices, ratios: [
   0 <= year < triangle.years.size
     and not can_be_filled(year, triangle, choices, ratios)
     and every earlier in 0..year { can_be_filled(earlier, triangle, choices, ratios) }
+}
+
+// It's the first year that can't be filled, and it's one of the chain ladder's.
+spec fn overflows(year: Int, triangle: Triangle, choices: Choices, derived: [Factor]) -> Bool {
+  expected_cost(triangle, choices, year) is none
+    and is_first_stop(year, triangle, choices, ratios_of(derived, choices.tail))
 }
 
 spec fn is_projected(outlook: Outlook, row: ClaimYear, cost: Cost?, ratios: [Ratio]) -> Bool {
@@ -95,30 +117,38 @@ pub fn Analysis.new(take triangle: Triangle, take choices: Choices) -> Analysis 
   outcome: Outcome = if derived.find(:missing) is some(age) {
     :needs_factor(age)
   } else {
-    project_all(triangle, choices, derived.filter_map(factor => factor.ratio()))
+    project_all(triangle, choices, derived)
   }
 
   Analysis { triangle, choices, factors: derived, outcome }
 }
 
-fn project_all(triangle: Triangle, choices: Choices, ratios: [Ratio]) -> Outcome {
-  proved require ratios.size == triangle.factor_count()
+fn project_all(triangle: Triangle, choices: Choices, derived: [Factor]) -> Outcome {
+  proved require derived.size == triangle.factor_count() and not derived.has(:missing)
+  spec with_tail = ratios_of(derived, choices.tail)
   claim match result {
-    :complete(outlooks) => are_projected(outlooks, triangle, choices, ratios)
+    :complete(outlooks) => are_projected(outlooks, triangle, choices, with_tail)
     :needs_factor(_) => false
     :too_large => any year in 0..triangle.years.size {
-      expected_cost(triangle, choices, year) is none
-        and is_first_stop(year, triangle, choices, ratios)
+      overflows(year, triangle, choices, derived)
+        and not projection.fits_15_digits(triangle.years[year], ratios_of(derived, none))
     }
-    :cannot_estimate(year, obstacle) => is_first_stop(year, triangle, choices, ratios)
+    :tail_too_large(year) => choices.tail is not none
+      and overflows(year, triangle, choices, derived)
+      and projection.fits_15_digits(triangle.years[year], ratios_of(derived, none))
+    :cannot_estimate(year, obstacle) => is_first_stop(year, triangle, choices, with_tail)
       and expected_cost(triangle, choices, year) is some(cost)
-      and estimate.obstacle_to(triangle.years[year], ratios, cost) == obstacle
+      and estimate.obstacle_to(triangle.years[year], with_tail, cost) == obstacle
   }
 
+  ratios = ratios_of(derived, choices.tail)
   var outlooks = List<Outlook>()
   for year, row in triangle.years {
     outlooks.push(match expected_cost(triangle, choices, year) {
-      none => projection.project(row, ratios) else return :too_large
+      none => projection.project(row, ratios) else {
+        cells_fit = projection.project(row, ratios_of(derived, none)) is not none
+        return if cells_fit { :tail_too_large(year) } else { :too_large }
+      }
       some(cost) => match estimate.from_premium(row, ratios, cost) {
         :made(outlook) => outlook
         :stopped(obstacle) => return :cannot_estimate(year, obstacle)
@@ -134,17 +164,20 @@ pub fn Analysis.outlooks(self) -> [Outlook] {
   if @outcome is :complete(outlooks) { outlooks } else { [] }
 }
 
-// What the chain ladder gives a year with these factors, even if it's estimated from premium.
-// Returns none if a factor is missing, or a figure grows too large.
+// What carries each year on to its final cost, once every factor has a value.
+pub fn Analysis.ratios(self) -> List<Ratio> { ratios_of(@factors, @choices.tail) }
+
+// What the chain ladder gives a year with these factors and any tail, even if it's estimated from
+// premium. Returns none if a factor is missing, or a figure grows too large.
 pub fn Analysis.chain_ladder(self, year: Int) -> Outlook? {
   if @factors.has(:missing) { return none }
-  projection.project(@triangle.years[year], @factors.filter_map(factor => factor.ratio()))
+  projection.project(@triangle.years[year], @ratios())
 }
 
-// Nothing but the records, the factors and the loss ratios has any say in what's projected.
+// Nothing but the records, the factors, the tail and the loss ratios has any say in what's projected.
 pub proof fn factors_settle_the_outcome(a: Analysis, b: Analysis) {
   require a.triangle == b.triangle and a.factors == b.factors
-  require a.choices.loss_ratios == b.choices.loss_ratios
+  require a.choices.loss_ratios == b.choices.loss_ratios and a.choices.tail == b.choices.tail
   claim a.outcome == b.outcome
 
   prove every year in 0..a.triangle.years.size {
@@ -153,14 +186,14 @@ pub proof fn factors_settle_the_outcome(a: Analysis, b: Analysis) {
 }
 
 // A board with an ordinary triangle gets the chain ladder's projection, once every factor has a
-// value.
+// value. A tail counts as one of the factors.
 pub proof fn ordinary_triangle_is_completed(analysis: Analysis) {
-  spec ratios = analysis.factors.filter_map(factor => factor.ratio())
+  spec ratios = analysis.ratios()
 
   require not analysis.factors.has(:missing)
   require every year in analysis.triangle.years { projection.is_ordinary(year, ratios) }
 
-  claim analysis.outcome is not :too_large
+  claim analysis.outcome is not :too_large | :tail_too_large(_)
   claim if analysis.choices.loss_ratios.is_empty() { analysis.outcome is :complete(_) }
 
   prove every year in analysis.triangle.years { projection.fits_15_digits(year, ratios) } by {
@@ -175,6 +208,7 @@ pub proof fn estimates_move_nothing_else(a: Analysis, b: Analysis, year: Int) {
   require a.choices.exclusions == b.choices.exclusions and a.choices.assumed == b.choices.assumed
   claim a.factors == b.factors
   claim if a.choices.loss_ratios.get(year) == b.choices.loss_ratios.get(year)
+      and a.choices.tail == b.choices.tail
       and a.outcome is :complete(ours)
       and b.outcome is :complete(theirs) {
     ours[year] == theirs[year]
@@ -193,7 +227,7 @@ pub proof fn reserve_from_premium(
   premium: Amount,
   ratio: LossRatio,
 ) {
-  spec ratios = analysis.factors.filter_map(factor => factor.ratio())
+  spec ratios = analysis.ratios()
 
   require analysis.outcome is :complete(_) and 0 <= year < analysis.triangle.years.size
 
@@ -201,7 +235,7 @@ pub proof fn reserve_from_premium(
 
   require row.premium == premium and analysis.choices.loss_ratios.get(year) == ratio
 
-  // The remaining factors multiply to `above` over `below`.
+  // The remaining factors and any tail multiply to `above` over `below`.
   spec above = projection.laters(ratios, row.earlier.size, ratios.size)
   spec below = projection.earliers(ratios, row.earlier.size, ratios.size)
   spec cost = premium * ratio.units * (projection.precision / 1000)

@@ -22,12 +22,16 @@ pub type OnePlace = Decimal(1)
 // What a year's claims are expected to cost, as a percentage of its premium.
 pub type LossRatio = OnePlace where 10 <= it <= 500
 
+// How much payments still grow after the last age, as a percentage.
+pub type Tail = OnePlace where 0.1 <= it <= 100
+
 // The exclusions are in the order that they were made, and `assumed` is by age. `loss_ratios` is by
 // year, and has one for each that's estimated from premium.
 pub data Choices {
   exclusions: List<Exclusion> = [],
   assumed: Map<Int, Assumed> = Map(),
   loss_ratios: Map<Int, LossRatio> = Map(),
+  tail: Tail? = none,
 }
 
 // Whether the year has a premium above 0, and a cell to project.

@@ -45,7 +45,7 @@ pub fn of_cell(analysis: Analysis, outlook: Outlook, age: Int) -> List<Driver> {
   rounded_drivers(shares, 1)
 }
 
-// The drivers of every projected cell together.
+// The drivers of every projected cell and any tail together.
 pub fn of_reserve(analysis: Analysis, unit: Unit) -> List<Driver> {
   // However the methods are mixed, they add up to the total that's shown.
   claim if reserve.reserve_of(analysis, unit) is some(shown) {
@@ -54,7 +54,7 @@ pub fn of_reserve(analysis: Analysis, unit: Unit) -> List<Driver> {
 
   spec outlooks = analysis.outlooks()
   var shares = no_shares(analysis)
-  for age in 0..analysis.factors.size {
+  for age in 0..analysis.ratios().size {
     invariant shares.sum() == outlooks.sum(outlook => growth_by(outlook, age))
 
     proof one_more_age(outlooks, age)
@@ -65,7 +65,7 @@ pub fn of_reserve(analysis: Analysis, unit: Unit) -> List<Driver> {
   }
 
   prove every outlook in outlooks {
-    growth_by(outlook, analysis.factors.size) == outlook.reserve()
+    growth_by(outlook, analysis.ratios().size) == outlook.reserve()
   }
 
   prove shares.sum() == outlooks.sum(outlook => outlook.reserve())
@@ -109,13 +109,13 @@ proof fn rounds_one_way(figure: Int, unit: Unit, a: Int, b: Int) {
   claim a == b
 }
 
-// There's a share for each claim year, and a last one for the factors that were chosen.
+// There's a share for each claim year, and a last one for the chosen factors and the tail.
 fn no_shares(analysis: Analysis) -> List<i128> {
   List.filled(analysis.triangle.years.size + 1, i128(0))
 }
 
 fn evidence_for(analysis: Analysis, age: Int) -> List<Pair> {
-  if analysis.factors[age] is not :measured(_) { return [] }
+  if analysis.factors.get(age) is not some(:measured(_)) { return [] }
   factors.usable_pairs(analysis.triangle, analysis.choices, age)
 }
 

@@ -27,3 +27,10 @@ test "a recovery pulls the other way" {
   analysis = Analysis(triangle_of([[100, 150], [100, 50], [40]]), Choices {})
   expect of_reserve(analysis, 1) == [past(0, 10), past(1, -10)]
 }
+
+test "a tail is the member's own choice, and drives no cell" {
+  analysis = Analysis(small_triangle(), Choices { tail: 20 })
+  expect of_reserve(analysis, 1)
+    == [past(0, 240), past(1, 90), past(2, 60), Driver { origin: :chosen_factor, amount: 330 }]
+  expect of_cell(analysis, analysis.outlooks()[3], 3) == [past(0, 78), past(1, 57), past(2, 60)]
+}

@@ -48,7 +48,7 @@ pub spec fn obstacle_to(year: ClaimYear, ratios: [Ratio], cost: Int) -> Obstacle
   if has_huge_cell(year, ratios, cost) { :too_large } else { none }
 }
 
-// The outlook has the method's figure at each age, from the year's latest record to the last age.
+// The outlook has the method's figure at each age, from the year's latest record on.
 pub spec fn follows(outlook: Outlook, year: ClaimYear, ratios: [Ratio], cost: Cost) -> Bool {
   outlook.latest_age == year.earlier.size
     and outlook.expected_cost == cost
@@ -59,7 +59,7 @@ pub spec fn follows(outlook: Outlook, year: ClaimYear, ratios: [Ratio], cost: Co
     }
 }
 
-// `ratios` has a factor for each age but the last.
+// `ratios` has a factor for each age but the last, and then any tail.
 pub fn from_premium(year: ClaimYear, ratios: [Ratio], cost: Cost) -> Estimate {
   require year.latest_age() <= ratios.size
   claim match result {

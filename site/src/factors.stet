@@ -1,6 +1,6 @@
 // Growth factors. Each is weighted by volume: what the usable years had paid by the later age,
 // divided by what those same years had paid by the earlier one.
-import ./choices { Assumed, Choices, Exclusion }
+import ./choices { Assumed, Choices, Exclusion, Tail }
 import ./triangle { Amount, Triangle, max_amount }
 
 // A factor is kept as an exact fraction, and is only rounded to be shown.
@@ -23,6 +23,13 @@ pub fn Factor.ratio(self) -> Ratio? {
     :chosen(assumed) => Ratio { later: assumed.units, earlier: 10_000 }
     :missing => none
   }
+}
+
+pub fn tail_ratio(tail: Tail) -> Ratio {
+  // A tail of 5% takes 220 to 231. Its units are tenths of a percent.
+  claim (result.later - result.earlier) * 1000 == tail.units * result.earlier
+
+  Ratio { later: 1000 + tail.units, earlier: 1000 }
 }
 
 pub fn pair_at(triangle: Triangle, year: Int, age: Int) -> Pair? {

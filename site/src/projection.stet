@@ -11,7 +11,8 @@ pub type Precise = i128 where 0 <= it <= i128(max_amount) * precision
 // A premium times a loss ratio of up to 500%, times `precision`.
 pub type Cost = i128 where 0 <= it <= 5 * i128(max_amount) * precision
 
-// A claim year from its latest record to the last age. The first figure is that record.
+// A claim year from its latest record to the last age. The first figure is that record. With a
+// tail there's one more, which is the year's final cost and has no cell in the triangle.
 // It has an expected cost only if it was estimated from premium.
 pub data Outlook { latest_age: Size, figures: List<Precise>, expected_cost: Cost? = none }
   where figures.size >= 1
@@ -73,7 +74,8 @@ fn grow(figure: Precise, ratio: Ratio) -> Precise? {
   Precise.of(try figure.mul_div(ratio.later, ratio.earlier, :half_up))
 }
 
-// `ratios` has a factor for each age but the last. Returns none if a figure grows too large.
+// `ratios` has a factor for each age but the last, and then any tail. Returns none if a figure
+// grows too large.
 pub fn project(year: ClaimYear, ratios: [Ratio]) -> Outlook? {
   require year.latest_age() <= ratios.size
   claim if result is some(outlook) { follows(outlook, year, ratios) }
@@ -92,7 +94,7 @@ pub fn project(year: ClaimYear, ratios: [Ratio]) -> Outlook? {
   Outlook { latest_age: year.latest_age(), figures }
 }
 
-// The outlook starts from the year's latest record as it stands, reaches the last age, and gets
+// The outlook starts from the year's latest record as it stands, uses every ratio, and gets
 // each figure from the one before by the factor between their two ages.
 pub spec fn follows(outlook: Outlook, year: ClaimYear, ratios: [Ratio]) -> Bool {
   outlook.latest_age == year.earlier.size

@@ -58,7 +58,7 @@ pub fn Reserve.total_change_from(self, before: Reserve) -> Difference {
 
 pub proof fn factors_settle_the_reserve(a: Analysis, b: Analysis, unit: Unit) {
   require a.triangle == b.triangle and a.factors == b.factors
-  require a.choices.loss_ratios == b.choices.loss_ratios
+  require a.choices.loss_ratios == b.choices.loss_ratios and a.choices.tail == b.choices.tail
   claim reserve_of(a, unit) == reserve_of(b, unit)
 
   analysis.factors_settle_the_outcome(a, b)

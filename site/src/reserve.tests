@@ -24,6 +24,19 @@ test "there's no reserve while a factor is missing, or a figure is too large" {
   expect runaway.outcome == :too_large and reserve_of(runaway, 1) is none
 }
 
+test "a tail grows every year's last figure, even one that has no cell to project" {
+  reserve = reserve_of(Analysis(small_triangle(), Choices { tail: 20 }), 1)
+  expect reserve?.by_year == [66, 144, 260, 250]
+}
+
+test "a tail is blamed for a figure that's too large only if the year's cells fit" {
+  near = triangle_of([[1, 1], [900_000_000_000_000]])
+  expect reserve_of(Analysis(near, Choices { tail: 11.1 }), 1)?.total == 99_900_000_000_000
+  expect Analysis(near, Choices { tail: 11.2 }).outcome == :tail_too_large(1)
+  runaway = triangle_of([[1, 2], [max_amount]])
+  expect Analysis(runaway, Choices { tail: 0.1 }).outcome == :too_large
+}
+
 type Paid = Int where 0 <= it <= 200
 data Cell { paid: Paid?, is_excluded: Bool }
 type Cells = List<Cell> where it.size <= 3

@@ -137,7 +137,7 @@ fn limit_of(analysis: Analysis, step_count: Int) -> Int {
   match analysis.outcome {
     :complete(_) => step_count - 1
     :needs_factor(age) => age + 1
-    :too_large | :cannot_estimate(_, _) => analysis.factors.size
+    :too_large | :tail_too_large(_) | :cannot_estimate(_, _) => analysis.factors.size
   }
 }
 
