@@ -4,7 +4,7 @@ import storage
 import widgets/toasts
 import ./board_paper
 import ./carryover { Fate }
-import ./choices { Assumed, Exclusion, LossRatio }
+import ./choices { Assumed, Exclusion, LossRatio, Tail }
 import ./reserve { Reserve }
 import ./rounding { Unit }
 import ./session { Saved, Session }
@@ -130,11 +130,16 @@ pub fn set_included(exclusion: Exclusion, is_included: Bool) {
 
 pub fn assume(age: Int, value: Assumed?) { change(it => it.assume(age, value)) }
 
-// An estimate that can't be made empties every cell, so mending it goes on to the reserve.
-pub fn estimate(year: Int, ratio: LossRatio?) {
+pub fn estimate(year: Int, ratio: LossRatio?) { mend(it => it.estimate(year, ratio)) }
+
+pub fn set_tail(tail: Tail?) { mend(it => it.set_tail(tail)) }
+
+// An estimate or a tail that stops the page empties every cell, so mending it goes on to the
+// reserve.
+fn mend(make_change: fn(edit Walk)) {
   change(it => {
-    was_stopped = it.analysis.outcome is :cannot_estimate(_, _)
-    it.estimate(year, ratio)
+    was_stopped = it.analysis.outcome is :cannot_estimate(_, _) | :tail_too_large(_)
+    make_change(edit it)
     if was_stopped { it.look_at(it.steps.size - 1) }
   })
 }

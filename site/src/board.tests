@@ -236,3 +236,19 @@ test "an older save of Harbor keeps its reserve, and is today's example" {
   saved = json.decode<Saved>(tab.stored(:local, "claims-triangle") else "")
   expect saved.source == sources.examples[0]
 }
+
+test "work that was saved before there were tails opens with none, and the same reserve" {
+  set_time_limit(120s)
+  older = [
+    `{"source":{"title":"Your triangle","note":"","text":"Claim year,Premium,12,24,36\n`,
+    `2024,400,100,200,220\n2025,450,100,300\n2026,550,120",`,
+    `"layout":{"has_header":true,"has_years":true,"has_decimal_comma":false}},`,
+    `"choices":{"exclusions":[{"year":1,"age":0}],"assumed":[],"loss_ratios":[[2,80.0]]},`,
+    `"position":6,"reached":6,"unit":1,"knows_titles":true,"knows_premiums":true}`,
+  ]
+  tab = open_tab("/")
+  tab.store(:local, "claims-triangle", older.join(""))
+  tab.reload()
+  expect tab.texts(css(".reserve")) == ["0", "30", "240", "270"]
+  expect tab.texts(css(".bridge .amount")) == ["240", "−66", "+96", "270"]
+}

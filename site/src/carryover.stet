@@ -50,6 +50,9 @@ pub fn kept(before: Walk, to: Triangle) -> Choices {
     if estimated_in(to, from, was) is some(now) { result.loss_ratios.get(now) == ratio }
   }
 
+  // The tail is kept just if the last age has the same heading.
+  claim result.tail == if from.ages.last() == to.ages.last() { made.tail } else { none }
+
   earlier = before.analysis
   exclusions = earlier.choices.exclusions.filter_map(it => moved(it, earlier.triangle, to))
   left_out = Choices { exclusions }
@@ -58,6 +61,7 @@ pub fn kept(before: Walk, to: Triangle) -> Choices {
     exclusions: copy left_out.exclusions,
     assumed: kept_values(earlier.choices.assumed, earlier.triangle, to, left_out),
     loss_ratios: kept_ratios(earlier.choices.loss_ratios, earlier.triangle, to),
+    tail: if ends_alike(earlier.triangle, to) { earlier.choices.tail } else { none },
   }
 }
 
@@ -118,7 +122,7 @@ fn kept_ratios(made: Map<Int, LossRatio>, from: Triangle, to: Triangle) -> Map<I
   ratios
 }
 
-// What `kept` does with each exclusion, each chosen value, and then each estimate from premium.
+// What `kept` does with each exclusion, each chosen value, the tail, and then each estimate.
 pub fn fates(before: Walk, to: Triangle) -> List<Fate> {
   spec made = before.analysis.choices
   spec from = before.analysis.triangle
@@ -142,6 +146,10 @@ pub fn fates(before: Walk, to: Triangle) -> List<Fate> {
     }
   }
 
+  claim if made.tail is some(tail) {
+    result.has(Fate { decision: :added_tail(tail), is_kept: after.tail == tail })
+  }
+
   earlier = before.analysis
   assumed = kept(before, to).assumed
   exclusions = earlier.choices.exclusions.map(it => Fate {
@@ -154,12 +162,17 @@ pub fn fates(before: Walk, to: Triangle) -> List<Fate> {
     is_kept: factor_in(to, earlier.triangle, was) is some(now) and assumed.has(now),
   })
 
+  var tails = List<Fate>()
+  if earlier.choices.tail is some(tail) {
+    tails.push(Fate { decision: :added_tail(tail), is_kept: ends_alike(earlier.triangle, to) })
+  }
+
   estimates = earlier.choices.estimated_years().map(was => Fate {
     decision: :estimated(was),
     is_kept: estimated_in(to, earlier.triangle, was) is not none,
   })
 
-  exclusions + values + estimates
+  exclusions + values + tails + estimates
 }
 
 // A new name for the triangle costs the member nothing.
@@ -205,6 +218,10 @@ fn estimated_in(to: Triangle, from: Triangle, year: Int) -> Int? {
 
 fn factor_in(to: Triangle, from: Triangle, age: Int) -> Int? {
   place_in(headings(to), headings(from), age)
+}
+
+fn ends_alike(from: Triangle, to: Triangle) -> Bool {
+  from.ages[from.factor_count()] == to.ages[to.factor_count()]
 }
 
 fn names(triangle: Triangle) -> List<Text> { triangle.years.map(year => year.name) }

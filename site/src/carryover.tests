@@ -23,3 +23,13 @@ test "a pair of headings that comes twice is followed only if the headings are a
   expect kept(walk, to) == if is_kept { walk.analysis.choices } else { Choices {} }
   expect fates(walk, to).map(fate => fate.is_kept) == [is_kept, is_kept]
 }
+
+test "a tail follows the last age's heading, wherever that is" {
+  (after, is_kept) =
+    each(("1 2 3 4", true), ("0 1 2 3 4", true), ("1 2 3 4 5", false), ("1 2 3 4+", false))
+  var walk = Walk(small_triangle())
+  walk.set_tail(5)
+  to = Triangle(headed(after), small_triangle().years)
+  expect kept(walk, to) == if is_kept { Choices { tail: 5 } } else { Choices {} }
+  expect fates(walk, to) == [Fate { decision: :added_tail(5), is_kept }]
+}

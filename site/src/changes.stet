@@ -1,18 +1,18 @@
 // What the member's decisions did to the reserve, one decision at a time.
 //
-// The starting point is the chain ladder with every year included, and no growth where the records
-// give no factor. Each decision is then measured on top of those before it, so the effects add up
-// to the whole change.
+// The starting point is the chain ladder with every year included, no tail, and no growth where the
+// records give no factor. Each decision is then measured on top of those before it, so the effects
+// add up to the whole change.
 import ./analysis { Analysis }
-import ./choices { Choices, Exclusion }
+import ./choices { Choices, Exclusion, Tail }
 import ./difference { Difference, is_true_to }
 import ./factors { Factor }
 import ./reserve { Reserve, reserve_of }
 import ./rounding { Unit }
 
-pub type Decision = chose(age: Int) | left_out(Exclusion) | estimated(year: Int)
+pub type Decision = chose(age: Int) | added_tail(Tail) | left_out(Exclusion) | estimated(year: Int)
 
-// `before` and `after` are the factor that the decision was about. An estimate is about none.
+// `before` and `after` are the factor that the decision was about. A tail or an estimate has none.
 pub data Change { decision: Decision, before: Factor?, after: Factor?, effect: Difference }
 
 pub data Breakdown { start: Reserve, changes: List<Change> }
@@ -29,7 +29,7 @@ fn Decision.factor_in(self, analysis: Analysis) -> Factor? {
   match self {
     :chose(age) => analysis.factors.get(age)
     :left_out(exclusion) => analysis.factors.get(exclusion.age)
-    :estimated(_) => none
+    :added_tail(_) | :estimated(_) => none
   }
 }
 
@@ -105,7 +105,7 @@ pub fn starting_reserve(analysis: Analysis, unit: Unit) -> Reserve? {
 
 fn starting_point(analysis: Analysis) -> Analysis {
   claim identical(result.triangle, analysis.triangle) and result.choices.exclusions.is_empty()
-  claim result.choices.loss_ratios.is_empty()
+  claim result.choices.loss_ratios.is_empty() and result.choices.tail is none
   claim every age, factor in result.factors {
     from_records = factors.derive(analysis.triangle, Choices {}, age)
     factor == if from_records is :missing { :chosen(1) } else { from_records }
@@ -138,12 +138,23 @@ fn decisions_in(analysis: Analysis) -> List<Decision> {
     result.has(:estimated(year)) == analysis.choices.loss_ratios.has(year)
   }
 
+  claim every tail: Tail {
+    result.has(:added_tail(tail)) == (analysis.choices.tail == tail)
+  }
+
   // It ends with the exclusions, in the order that they were made, and then the estimates.
   spec left_out = analysis.choices.exclusions
   spec estimated = analysis.choices.estimated_years()
   spec first = result.size - estimated.size - left_out.size
   claim first >= 0 and every i, exclusion in left_out { result[first + i] == :left_out(exclusion) }
   claim every i, year in estimated { result[first + left_out.size + i] == :estimated(year) }
+
+  // The tail has one line, just before those and after the chosen values.
+  claim if analysis.choices.tail is some(tail) {
+    first >= 1
+      and result[first - 1] == :added_tail(tail)
+      and every i in 0..first - 1 { result[i] is :chose(_) }
+  }
 
   var decisions = List<Decision>()
   for age in 0..analysis.factors.size {
@@ -152,9 +163,10 @@ fn decisions_in(analysis: Analysis) -> List<Decision> {
     }
   }
 
+  if analysis.choices.tail is some(tail) { decisions.push(:added_tail(tail)) }
   exclusions = analysis.choices.exclusions.map(exclusion => Decision.left_out(exclusion))
   estimates = analysis.choices.estimated_years().map(year => Decision.estimated(year))
-  prove every it in decisions { it is :chose(_) }
+  prove every it in decisions { it is :chose(_) | :added_tail(_) }
   prove every it in estimates { it is :estimated(_) }
   prove every it: Exclusion { exclusions.has(:left_out(it)) == left_out.has(it) }
   decisions + exclusions + estimates
@@ -176,6 +188,7 @@ spec fn is_without(choices: Choices, all: Choices, undone: [Decision]) -> Bool {
       choices.loss_ratios.get(year)
         == if undone.has(:estimated(year)) { none } else { all.loss_ratios.get(year) }
     }
+    and choices.tail == if undone.any(it => it is :added_tail(_)) { none } else { all.tail }
 }
 
 // The analysis as it would be with only the first `count` decisions made.
@@ -191,6 +204,7 @@ fn stage(analysis: Analysis, decisions: [Decision], count: Int) -> Analysis {
   for decision in decisions[count..] {
     match decision {
       :chose(age) => choices.assumed[age] = 1
+      :added_tail(_) => choices.tail = none
       :left_out(exclusion) => choices.exclusions.retain(other => other != exclusion)
       :estimated(year) => choices.loss_ratios.retain((other, _) => other != year)
     }

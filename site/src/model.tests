@@ -3,7 +3,7 @@
 import json
 import ./carryover { Fate }
 import ./changes
-import ./choices { Assumed, Exclusion, LossRatio }
+import ./choices { Assumed, Exclusion, LossRatio, Tail }
 import ./drivers
 import ./layout { Layout }
 import ./session { Saved, Session }
@@ -26,6 +26,7 @@ type Move =
   | choose(Age, is_high: Bool)
   | choose_again(Age)
   | estimate(Year, LossRatio?)
+  | set_tail(Tail?)
   | go_to(u8)
   | reload
 
@@ -39,6 +40,7 @@ data Model {
   chosen: List<F64?> = [none, none, none],
   premiums: List<Int?> = [none, none, none, none],
   loss_ratios: List<LossRatio?> = [none, none, none, none],
+  tail: Tail? = none,
 }
 
 // What a year had paid at a factor's two ages, or nothing at either if it has no say.
@@ -61,8 +63,10 @@ fn Model.expected_cost(self, year: Int) -> F64? {
   F64(try @premiums[year]) * F64((try @loss_ratios[year]).units) / 1000.0
 }
 
+fn Model.later_growth(self) -> F64 { F64(@tail?.units else 0) / 1000.0 }
+
 fn Model.share_paid(self, age: Int) -> F64 {
-  var product = 1.0
+  var product = 1.0 + @later_growth()
   for later in age..factor_count { product *= @factor(later) else 1.0 }
   1.0 / product
 }
@@ -90,7 +94,7 @@ fn Model.stopped_year(self) -> Int? {
     .find_where(row => row?.any(cell => cell < -0.0000005) else true)
 }
 
-// The last of the shares is the chosen factors'.
+// The last of the shares is the chosen factors' and the tail's.
 data Answer { reserves: List<F64>, shares: List<F64> }
 
 // A factor that has neither data nor a choice gives no growth.
@@ -114,14 +118,16 @@ fn Model.answer(self) -> Answer {
       cost *= factor
     }
 
+    shares[year_count] += cost * @later_growth()
+    cost += cost * @later_growth()
     reserves.push(expected.map(it => it * (1.0 - @share_paid(row.size - 1))) else (cost - latest))
   }
 
   Answer { reserves, shares }
 }
 
-// The reserve at the start, after each value for a factor that the records lack, after each
-// exclusion, and then after each estimate from premium.
+// The reserve at the start, after each value for a factor that the records lack, after the tail,
+// after each exclusion, and then after each estimate from premium.
 fn Model.running_totals(self) -> List<F64> {
   var so_far = Model { paid: @paid, premiums: @premiums }
   var totals: List<F64> = [so_far.answer().reserves.sum()]
@@ -129,6 +135,9 @@ fn Model.running_totals(self) -> List<F64> {
     so_far.chosen[age] = @chosen[age]
     if so_far.base(age) == 0.0 { totals.push(so_far.answer().reserves.sum()) }
   }
+
+  so_far.tail = @tail
+  if @tail is not none { totals.push(so_far.answer().reserves.sum()) }
 
   for exclusion in @left_out {
     so_far.left_out.push(exclusion)
@@ -186,6 +195,10 @@ fn make(move: Move, edit work: Session, edit model: Model) {
       work.walk.estimate(year, ratio)
       model.loss_ratios[year] = ratio
     }
+    :set_tail(tail) => {
+      work.walk.set_tail(tail)
+      model.tail = tail
+    }
     :go_to(position) => work.walk.go_to(position)
     :reload => {
       work = json.try_decode<Saved>(json.encode(work.saved()))?.resume() else panic("it reopens")
@@ -217,6 +230,7 @@ test "a visit ends as it does in the plain model" (
   full: (Paid, Paid, Paid, Paid),
   newest: Paid,
   premiums: Premiums,
+  first_tail: Tail?,
   moves: Moves,
 ) {
   // A busy visit begins with a decision at every factor, so that later moves have some to disturb.
@@ -237,6 +251,8 @@ test "a visit ends as it does in the plain model" (
     for age in 0..factor_count { opening += [:switch(0, age), :choose(age, false)] }
     opening += [:estimate(3, 80), :estimate(2, 112.5)]
   }
+
+  opening.push(:set_tail(first_tail))
 
   for move in opening + moves {
     make(move, edit work, edit model)
@@ -263,7 +279,7 @@ test "a visit ends as it does in the plain model" (
     expect is_near(line.reserve - change.amount(), start.reserves[year], 1.0)
     figures = analysis.outlooks()[year].figures.map(figure => rounding.nearest(figure))
     cells = model.cells(year) else []
-    expect figures.size == cells.size
+    expect figures.size == cells.size + if model.tail is none { 0 } else { 1 }
     for at, cell in cells { expect is_near(figures[at], cell, 0.5) }
   }
 
@@ -311,6 +327,7 @@ test "a correction keeps the decisions that the plain model does, as if they wer
   changed: (Row?, Row?, Row?),
   picks: (u8, u8),
   premiums: Premiums,
+  first_tail: Tail?,
   moves: Moves,
 ) {
   full = Row { earlier: [1, 2, 4], latest: 5 }
@@ -330,6 +347,7 @@ test "a correction keeps the decisions that the plain model does, as if they wer
     opening += [:estimate(3, 80), :estimate(1, 45.5), :estimate(2, 112.5)]
   }
 
+  opening.push(:set_tail(first_tail))
   for move in opening + moves { make(move, edit work, edit model) }
 
   var after = Model {
@@ -373,6 +391,11 @@ test "a correction keeps the decisions that the plain model does, as if they wer
       decision: :estimated(year),
       is_kept: row is some(it) and after.loss_ratios[it] is not none,
     })
+  }
+
+  if model.tail is some(tail) {
+    if after.ages.last() == model.ages.last() { make(:set_tail(tail), edit afresh, edit after) }
+    fates.push(Fate { decision: :added_tail(tail), is_kept: after.tail is not none })
   }
 
   var kept = work.corrected(after.source()) else panic("it's a valid triangle")

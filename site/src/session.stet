@@ -200,6 +200,7 @@ fn Saved.replayed(self) -> Session? {
     if can_estimate(found.triangle, year) { resumed.estimate(year, ratio) }
   }
 
+  resumed.set_tail(@choices.tail)
   resumed.go_to(@reached)
   resumed.look_at(@position)
   Session {

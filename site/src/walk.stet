@@ -1,6 +1,6 @@
 // A member's walk through the method: each factor, then each missing cell, and then the reserve.
 import ./analysis { Analysis }
-import ./choices { Assumed, Choices, Exclusion, LossRatio, can_estimate }
+import ./choices { Assumed, Choices, Exclusion, LossRatio, Tail, can_estimate }
 import ./factors
 import ./triangle { Triangle }
 
@@ -186,6 +186,7 @@ pub fn Walk.set_included(edit self, exclusion: Exclusion, is_included: Bool) {
   }
 
   claim identical(@analysis.choices.loss_ratios, before.loss_ratios)
+  claim @analysis.choices.tail == before.tail
   claim @has_kept_place(old self)
 
   if is_included { @include(exclusion) } else { @exclude(exclusion) }
@@ -237,6 +238,7 @@ pub fn Walk.assume(edit self, age: Int, value: Assumed?) {
   claim identical(@analysis.triangle, old @analysis.triangle)
   claim @analysis.choices.exclusions == before.exclusions
   claim identical(@analysis.choices.loss_ratios, before.loss_ratios)
+  claim @analysis.choices.tail == before.tail
   claim every other: Int {
     other == age or @analysis.choices.assumed.get(other) == before.assumed.get(other)
   }
@@ -279,6 +281,15 @@ pub fn Walk.estimate(edit self, year: Int, ratio: LossRatio?) {
   choices.loss_ratios.retain((other, _) => other != year)
   if ratio is some(chosen) { choices.loss_ratios[year] = chosen }
   @revise(choices)
+}
+
+// Adds or changes the tail, or with none, undoes it.
+pub fn Walk.set_tail(edit self, tail: Tail?) {
+  claim identical(@analysis.triangle, old @analysis.triangle)
+  claim identical(@analysis.choices, Choices { ..old @analysis.choices, tail })
+  claim @has_kept_place(old self)
+
+  @revise(Choices { ..@analysis.choices, tail })
 }
 
 // A decision leaves the member where they were, unless that's now past the limit.

@@ -69,6 +69,7 @@ view Description(change: Change) {
 
 fn undo(decision: Decision) {
   match decision {
+    :added_tail(_) => board.set_tail(none)
     :left_out(exclusion) => board.set_included(exclusion, true)
     :estimated(year) => board.estimate(year, none)
     :chose(_) => panic("a factor with no data has to have a value")

@@ -2,7 +2,7 @@
 import decimal
 import ./analysis { Analysis }
 import ./changes { Breakdown, Change, Decision }
-import ./choices { Assumed, Choices, LossRatio }
+import ./choices { Assumed, Choices, LossRatio, Tail }
 import ./factors { Factor, Ratio }
 import ./triangle { Triangle }
 
@@ -11,6 +11,8 @@ pub fn age_name(triangle: Triangle, age: Int) -> Text {
   heading = triangle.ages[age]
   if heading.to_int() is none { heading } else { "age {heading}" }
 }
+
+pub fn last_age(triangle: Triangle) -> Text { age_name(triangle, triangle.factor_count()) }
 
 pub fn factor_name(triangle: Triangle, age: Int) -> Text {
   "{age_name(triangle, age)} to {triangle.ages[age + 1]}"
@@ -35,12 +37,17 @@ pub fn growth_in_words(value: Assumed) -> Text {
 pub fn decision_title(triangle: Triangle, decision: Decision) -> Text {
   match decision {
     :chose(age) => "Chose a factor for {factor_name(triangle, age)}"
+    :added_tail(tail) => "Added {tail_name(tail)} after {last_age(triangle)}"
     :left_out(it) => "Left {triangle.years[it.year].name} out of {factor_name(triangle, it.age)}"
     :estimated(year) => "Estimated {triangle.years[year].name} from premium"
   }
 }
 
 pub fn loss_ratio(ratio: LossRatio) -> Text { "{ratio.text()}%" }
+
+pub fn tail_percent(tail: Tail) -> Text { "{tail.text().replace(".0", "")}%" }
+
+pub fn tail_name(tail: Tail) -> Text { "a tail of {tail_percent(tail)}" }
 
 // It's a bare number, for a spreadsheet.
 pub fn percentage(part: i128, whole: i128) -> Text {
@@ -50,8 +57,12 @@ pub fn percentage(part: i128, whole: i128) -> Text {
 
 pub fn percent(part: i128, whole: i128) -> Text { "{percentage(part, whole).replace("-", "−")}%" }
 
-// What a decision did to its factor, or the loss ratio that it set.
+// What a decision did to its factor, or the tail's factor or the loss ratio that it set.
 pub fn decision_detail(made: Choices, change: Change) -> Text {
+  if change.decision is :added_tail(tail) {
+    return "A further growth of {times(factors.tail_ratio(tail))}"
+  }
+
   if change.decision is :estimated(year) {
     return "At an expected loss ratio of {loss_ratio(made.loss_ratios[year])}"
   }
