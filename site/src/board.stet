@@ -42,6 +42,7 @@ pub live warnings = @session.warnings
 pub live analysis = @session.walk.analysis
 pub live has_decisions = @session.has_decisions()
 pub live triangle = @analysis.triangle
+pub live tail = @analysis.choices.tail
 pub live steps = @session.walk.steps
 pub live step = @session.walk.step()
 pub live position = @session.walk.position
@@ -134,8 +135,7 @@ pub fn estimate(year: Int, ratio: LossRatio?) { mend(it => it.estimate(year, rat
 
 pub fn set_tail(tail: Tail?) { mend(it => it.set_tail(tail)) }
 
-// An estimate or a tail that stops the page empties every cell, so mending it goes on to the
-// reserve.
+// A stop for an estimate or a tail empties every cell, so mending it goes on to the reserve.
 fn mend(make_change: fn(edit Walk)) {
   change(it => {
     was_stopped = it.analysis.outcome is :cannot_estimate(_, _) | :tail_too_large(_)

@@ -58,9 +58,13 @@ pub fn Choices.estimated_years(self) -> List<Int> {
 // A comma is refused, since 1,050 is either 5% growth or a thousandfold.
 pub fn read_assumed(typed: Str) -> Assumed? { Assumed.of(try FourPlaces.read(typed.trim())) }
 
-pub fn read_loss_ratio(typed: Str) -> LossRatio? {
+pub fn read_loss_ratio(typed: Str) -> LossRatio? { LossRatio.of(try read_percentage(typed)) }
+
+pub fn read_tail(typed: Str) -> Tail? { Tail.of(try read_percentage(typed)) }
+
+fn read_percentage(typed: Str) -> OnePlace? {
   number = (typed.trim().strip_suffix("%") else typed).trim()
   (whole, tenths) = number.cut('.')
-  if whole.parse_digits(10) is none or (tenths else "").size > 1 { return none }
-  LossRatio.of(try OnePlace.read(number))
+  if "0{whole}".parse_digits(10) is none or (tenths else "").size > 1 { return none }
+  OnePlace.read(number)
 }

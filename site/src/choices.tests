@@ -25,3 +25,17 @@ test "a loss ratio is refused, and never rounded or cut, if it's past a limit" {
   refused = each("0.8", "9.9", "500.1", "80.25", "", "%", "-80", "8e1", "80,5", "80%%", "10.000")
   expect read_loss_ratio(refused) is none
 }
+
+test "a tail that's typed is read, and shown, exactly" {
+  for units in 1..=1000 {
+    tail = read_tail("{units / 10}.{units % 10}") else panic("it's within the limits")
+    expect tail.units == units and read_tail(wording.tail_percent(tail)) == tail
+  }
+}
+
+test "a tail is refused, and never rounded or cut, if it's past a limit" {
+  expect ["10", "10%", " 10.0 % "].all(typed => read_tail(typed)?.units == 100)
+  expect read_tail(".5")?.units == 5
+  refused = each("0", "0.0", "-5", "100.1", "1.05", "0.05", "", ".", "%", "1e1", "2,5", "5%%")
+  expect read_tail(refused) is none
+}

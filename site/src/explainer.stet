@@ -4,6 +4,7 @@ import ./cell_step { CellStep }
 import ./factor_step { FactorStep }
 import ./premium_choice { StoppedEstimate }
 import ./reserve_step { ReserveStep }
+import ./tail_choice { StoppedTail }
 import ./wording
 
 pub view Explainer() {
@@ -17,6 +18,7 @@ pub view Explainer() {
     if board.analysis.outcome is :cannot_estimate(year, obstacle) {
       <StoppedEstimate key={year} year={year} obstacle={obstacle}/>
     }
+    if board.analysis.outcome is :tail_too_large(year) { <StoppedTail year={year}/> }
     match board.step {
       :records => <Introduction/>
       :factor(age) => <FactorStep key={age} age={age}/>
@@ -30,7 +32,7 @@ pub view Explainer() {
 
 view Introduction() {
   live years = board.triangle.years
-  live last_age = wording.age_name(board.triangle, board.triangle.factor_count())
+  live last_age = wording.last_age(board.triangle)
 
   <hgroup>
     <p class="eyebrow">"The question"</p>

@@ -46,6 +46,16 @@ pub fn estimate(tab: BrowserTab, year: Str, ratio: Str) {
   tab.click("Use this ratio")
 }
 
+pub fn add_tail(tab: BrowserTab, typed: Str) { type_tail(tab, "Add a tail", typed) }
+
+pub fn change_tail(tab: BrowserTab, typed: Str) { type_tail(tab, "Change the tail", typed) }
+
+fn type_tail(tab: BrowserTab, opener: Str, typed: Str) {
+  tab.click(opener)
+  tab.type(css("#tail"), typed)
+  tab.click("Use this tail")
+}
+
 // Corrects the open triangle and goes on to the end. Returns what was said of its decisions.
 pub fn correct(tab: BrowserTab, text: Str) -> Text {
   tab.click("Paste your triangle")

@@ -5,6 +5,7 @@ import ./choices { LossRatio, can_estimate }
 import ./estimate { Obstacle }
 import ./projection { precision }
 import ./tables
+import ./tail_choice { TailOffer }
 import ./wording
 
 pub view PremiumOffer(year: Int) {
@@ -60,16 +61,20 @@ pub view PremiumOffers() {
 }
 
 pub view StoppedEstimate(year: Int, obstacle: Obstacle) {
-  live reason = match obstacle {
+  live reason: Text = match obstacle {
     :zero_factor => "One of its remaining factors is 0, so its share paid can't be worked out."
     :negative_cell => "Its factors and its loss ratio would make one of its cells negative."
-    :too_large => "One of its cells would have more than 15 digits."
+    :too_large => match board.tail {
+      none => "One of its cells would have more than 15 digits."
+      some(tail) => "With {wording.tail_name(tail)}, its payments would have more than 15 digits."
+    }
   }
 
   <p id="stopped" class="alert danger" role="alert">
     "{board.triangle.years[year].name} can't be estimated from premium. {@reason} There's no reserve meanwhile."
   </p>
   <PremiumOffer year={year}/>
+  if obstacle is :too_large and board.tail is not none { <TailOffer/> }
 }
 
 fn ratio_of(year: Int) -> LossRatio? { board.analysis.choices.loss_ratios.get(year) }

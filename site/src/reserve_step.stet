@@ -4,6 +4,7 @@ import ./changes
 import ./driver_bars { DriverBars }
 import ./drivers
 import ./premium_choice { PremiumOffers }
+import ./tail_choice { TailOffer }
 import ./wording
 
 pub view ReserveStep(total: Int) {
@@ -29,6 +30,7 @@ pub view ReserveStep(total: Int) {
   <button on.click={Window.scroll_to("reserves")}>"See it by year, and what changed"</button>
   <PremiumOffers/>
   <MarginNote/>
+  <TailOffer/>
 }
 
 // The step that's open isn't printed, so the paper has its own copy of what the last one says.
@@ -46,9 +48,7 @@ view MarginNote() {
   </p>
 }
 
-fn last_age() -> Text {
-  wording.age_name(board.triangle, board.triangle.factor_count())
-}
+fn last_age() -> Text { wording.last_age(board.triangle) }
 
 pub view UnpaidWarning() {
   if wording.unpaid_warning(board.analysis) is some(warning) {
