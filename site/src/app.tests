@@ -1,6 +1,7 @@
 import json
 import test_tabs { css, open_tab, wait }
 import ./choices { Choices }
+import ./helpers { add_tail }
 import ./session { Saved }
 import ./sources { Source }
 
@@ -133,6 +134,28 @@ test "the largest triangle can have every open year estimated from premium" {
   tab.resize(965, 725)
   tab.set_printing(true)
   expect tab.texts(css("#triangle tr, #reserves tr")) == on_screen
+  room = tab.bounding_box(css(".records hgroup"))
+  expect tab.bounding_boxes(css("table")).all(table => table.width < room.width + 1.0)
+}
+
+test "the largest triangle can have the largest tail, and still fits the paper" {
+  set_time_limit(300s)
+  rows = List.filled_by(60, year => {
+    "{1967 + year}\t"
+      + List.filled_by(60 - year, age => "{(age + 1) * 8_000_000_000_000}").join("\t")
+  })
+
+  tab = open_tab("/")
+  tab.paste(css("#explainer"), rows.join("\n"))
+  tab.click("Use this triangle")
+  tab.click("Finish")
+  add_tail(tab, "100")
+
+  // Each of the 60 years reaches 480 trillion, and then doubles.
+  expect tab.texts(css(".bridge .amount"))
+    == ["14,160,000,000,000,000", "+28,800,000,000,000,000", "42,960,000,000,000,000"]
+  tab.resize(965, 725)
+  tab.set_printing(true)
   room = tab.bounding_box(css(".records hgroup"))
   expect tab.bounding_boxes(css("table")).all(table => table.width < room.width + 1.0)
 }

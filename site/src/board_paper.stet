@@ -21,6 +21,7 @@ pub fn to_csv(work: Session, lines: [Line]) -> Text {
   if not style.symbol.is_empty() { writer.write_row(["Currency", style.symbol]) }
   for part in [
     reserves(lines, style),
+    tail(analysis),
     premium_bases(analysis, style),
     warnings(work),
     what_changed(analysis, style, work.unit),
@@ -53,6 +54,8 @@ fn reserves(lines: [Line], style: Money) -> Rows {
 
   rows
 }
+
+fn tail(analysis: Analysis) -> Rows { [[wording.tail_note(analysis) else return []]] }
 
 fn premium_bases(analysis: Analysis, style: Money) -> Rows {
   bases = statement.bases_of(analysis)

@@ -1,6 +1,6 @@
 import csv
 import test_tabs { BrowserTab, css, open_tab }
-import ./helpers { at_the_end, estimate, premium_table, shown }
+import ./helpers { add_tail, at_the_end, estimate, premium_table, shown }
 
 test "the download has the reserve, the decisions, the records and the projections" with test_tabs {
   tab = open_tab("/")
@@ -277,4 +277,58 @@ test "with no decisions, the paper says so" with test_tabs {
   tab.set_printing(true)
   expect shown(tab, "#changes p")
     == "No decisions were made. This is the chain ladder's reserve, with every year included."
+}
+
+test "Harbor's tail is given on screen, on paper and in the download" with test_tabs {
+  set_time_limit(240s)
+  note = "The reserve includes a tail of 5% for payments after age 8."
+  tab = open_tab("/")
+  tab.click("Finish")
+  add_tail(tab, "5")
+  expect tab.texts(css(".reserve"))[0] == "$185,855"
+  expect tab.texts(css(".reserve"))[7] == "$6,520,826"
+  expect shown(tab, ".bridge .amount") == "$17,545,072 +$2,079,783 $19,624,855"
+  expect tab.has_text(css("#explainer"), "expected to cost, with a tail of 5% after age 8, less")
+  expect not tab.screen().contains("cost by age 8")
+
+  tab.click("Growth from age 3 to 4")
+  tab.click("Include 2021")
+  tab.click("Finish")
+  for is_printing in [true, false] {
+    tab.set_printing(is_printing)
+    expect shown(tab, ".bridge .amount") == "$17,545,072 +$2,079,783 −$1,883,694 $17,741,161"
+    expect tab.texts(css(".note")).count(it => it.ends_with(note)) == 1
+    expect tab.is_visible("“Still to pay” includes a tail of 5%")
+    expect not tab.has_text(css("main"), "nothing for payments")
+  }
+
+  rows = downloaded(tab).filter(row => row != [""]).map(row => row.join(","))
+  expect rows[3] == "2019,3717100,185855,185855,"
+  expect rows[11..18] == [
+    "Total,24050600,17741161,196089,",
+    note,
+    "What changed,Amount,Note on the amount,Factor",
+    "With every year included,17545072,,",
+    "Added a tail of 5% after age 8,2079783,,A further growth of ×1.0500",
+    "Left 2021 out of age 3 to 4,-1883694,,×1.6572 became ×1.4960",
+    "Your reserve,17741161,,",
+  ]
+  expect rows.has("Projected,1,2,3,4,5,6,7,8") and rows.has("2019,,,,,,,,")
+  expect not rows.any(row => row.contains("nothing for payments"))
+}
+
+test "the paper and the download give a tail even if What changed can't be worked out"
+    with test_tabs {
+  set_time_limit(120s)
+  note = "The reserve includes a tail of 2.5% for payments after age 2."
+  tab = open_tab("/")
+  tab.paste(css("#explainer"), "2023,1,900000000000000\n2024,100,200\n2025,1000")
+  tab.click("Use this triangle")
+  tab.click("Next")
+  tab.click("Include 2023")
+  tab.click("Finish")
+  add_tail(tab, "2.5")
+  expect tab.count(css(".bridge")) == 0 and downloaded(tab).has([note])
+  tab.set_printing(true)
+  expect tab.has_text(css("#printed-drivers"), note)
 }

@@ -46,7 +46,8 @@ pub view CellStep(year: Int, age: Int, outlook: Outlook) {
     if outlook.expected_cost is none {
       "Factors are shown to four decimals, but used in full."
     } else {
-      "The share paid by an age is 1 over the product of the factors from there on. Shares are shown to one decimal, but used in full."
+      tail = board.tail.map(it => ", including {wording.tail_name(it)}") else ""
+      "The share paid by an age is 1 over the product of the factors from there on{tail}. Shares are shown to one decimal, but used in full."
     }
   </p>
 }

@@ -25,8 +25,11 @@ fn highest_record() -> Int {
     else 0
 }
 
+// A tail's figure has no age, and isn't drawn.
 fn highest_projection() -> Int {
-  rounding.nearest(board.analysis.outlooks().flat_map(outlook => outlook.figures).max() else 0)
+  ages = board.triangle.ages.size
+  cells = board.analysis.outlooks().flat_map(it => it.figures[..ages - it.latest_age])
+  rounding.nearest(cells.max() else 0)
 }
 
 // The first of 1, 2, 5, 10, 20 and so on that's at least `least`.

@@ -18,7 +18,13 @@ pub view ReserveStep(total: Int) {
       }
     </h2>
   </hgroup>
-  <p>"That's what every year is expected to have cost by {last_age()}, less what has been paid."</p>
+  <p>
+    if board.tail is some(tail) {
+      "That's what every year is expected to cost, with {wording.tail_name(tail)} after {last_age()}, less what has been paid."
+    } else {
+      "That's what every year is expected to have cost by {last_age()}, less what has been paid."
+    }
+  </p>
   if changes.starting_reserve(board.analysis, board.unit) is some(start) and start.total != total {
     verb = if total > start.total { "raised" } else { "lowered" }
     <p id="difference">
@@ -44,7 +50,11 @@ pub view PrintedDrivers() {
 
 view MarginNote() {
   <p class="note">
-    "This is a central estimate, with no margin for bad luck and nothing for payments after {last_age()}."
+    if wording.tail_note(board.analysis) is some(note) {
+      "This is a central estimate, with no margin for bad luck. {note}"
+    } else {
+      "This is a central estimate, with no margin for bad luck and nothing for payments after {last_age()}."
+    }
   </p>
 }
 

@@ -116,6 +116,24 @@ test "a year from premium keeps its expected cost, and has more of it unpaid" {
   tab.click("2026 at age 36")
   expect tab.texts(css(".equation span"))[3..6]
     == ["90.9% share by age 36", "33.1% share by age 12", "57.9% rise in share"]
+  expect tab.has_text(css("#explainer"), "from there on, including a tail of 10%.")
+}
+
+test "a tail leaves the chart as it was" {
+  set_time_limit(120s)
+  tab = at_the_end(plain_table)
+  before = (shown(tab, ".level"), tab.attribute(css("#curve-2 .ahead"), "d"))
+  add_tail(tab, "100")
+  expect (shown(tab, ".level"), tab.attribute(css("#curve-2 .ahead"), "d")) == before
+}
+
+test "a tail makes nothing of a year that had paid nothing by the last age, and the page says so" {
+  set_time_limit(120s)
+  tab = at_the_end("2024,0,0\n2025,100,200\n2026,120")
+  expect tab.count(css(".alert")) == 0
+  add_tail(tab, "10")
+  expect shown(tab, reserves) == "0 20 144 164"
+  expect tab.has_text(css("#reserves .alert"), "Nothing has been paid for 2024,")
 }
 
 fn is_stopped(tab: BrowserTab, message: Str) -> Bool {

@@ -27,7 +27,8 @@ live unusual_years =
 
 // About how wide the finished table is. No reserve is longer than the highest figure with a minus.
 live digits_across = {
-  figure = board.style.plain(-curves.highest).char_count()
+  highest_cost = board.analysis.outlooks().map(outlook => outlook.final_cost()).max() else 0
+  figure = board.style.plain(-max(curves.highest, rounding.nearest(highest_cost))).char_count()
   names = board.triangle.years.map(row => column_width(row.name, 0)).max() else 0
   names + board.triangle.ages.sum(age => column_width(age, figure)) + column_width("", figure)
 }
@@ -114,6 +115,7 @@ pub view TriangleTable() {
     <li><i class="projected"></i>"Projected"</li>
     <li><span class="mark"></span>"Unusual growth"</li>
     <li><span class="mark left-out"></span>"Left out"</li>
+    if board.tail is some(tail) { <li>"“Still to pay” includes {wording.tail_name(tail)}"</li> }
   </ul>
 }
 

@@ -49,6 +49,11 @@ pub fn tail_percent(tail: Tail) -> Text { "{tail.text().replace(".0", "")}%" }
 
 pub fn tail_name(tail: Tail) -> Text { "a tail of {tail_percent(tail)}" }
 
+pub fn tail_note(analysis: Analysis) -> Text? {
+  tail = try analysis.choices.tail
+  "The reserve includes {tail_name(tail)} for payments after {last_age(analysis.triangle)}."
+}
+
 // It's a bare number, for a spreadsheet.
 pub fn percentage(part: i128, whole: i128) -> Text {
   tenths = part.mul_div(1000, whole, :half_up) else panic("it's a share of an amount above 0")
@@ -82,7 +87,8 @@ pub fn unpaid_warning(analysis: Analysis) -> Text? {
   var unpaid = List<Text>()
   for year, row in analysis.triangle.years {
     if analysis.choices.loss_ratios.has(year) { continue }
-    if row.latest == 0 and row.latest_age() < analysis.factors.size { unpaid.push(row.name) }
+    is_open = row.latest_age() < analysis.factors.size or analysis.choices.tail is not none
+    if row.latest == 0 and is_open { unpaid.push(row.name) }
   }
 
   if unpaid.is_empty() { return none }
