@@ -49,7 +49,11 @@ pub type Analysis {
 
 // Both methods take a tail as one more factor, which leads past the last age.
 fn ratios_of(derived: [Factor], tail: Tail?) -> List<Ratio> {
-  claim if tail is none { result == derived.filter_map(factor => factor.ratio()) }
+  spec between_ages = derived.filter_map(factor => factor.ratio())
+  claim match tail {
+    none => result == between_ages
+    some(it) => result == between_ages + [factors.tail_ratio(it)]
+  }
 
   var ratios = derived.filter_map(factor => factor.ratio())
   if tail is some(it) { ratios.push(factors.tail_ratio(it)) }
@@ -174,7 +178,8 @@ pub fn Analysis.chain_ladder(self, year: Int) -> Outlook? {
   projection.project(@triangle.years[year], @ratios())
 }
 
-// Nothing but the records, the factors, the tail and the loss ratios has any say in what's projected.
+// Nothing but the records, the factors, the tail and the loss ratios has any say in what's
+// projected.
 pub proof fn factors_settle_the_outcome(a: Analysis, b: Analysis) {
   require a.triangle == b.triangle and a.factors == b.factors
   require a.choices.loss_ratios == b.choices.loss_ratios and a.choices.tail == b.choices.tail
@@ -250,4 +255,49 @@ pub proof fn reserve_from_premium(
     ratios,
     estimate.expected_cost(premium, ratio),
   )
+}
+
+// A tail moves no growth factor, and no cell of a year that's left to the chain ladder. It only
+// grows that year's last figure by its percentage, to the nearest unit.
+pub proof fn a_tail_only_adds_to_the_end(plain: Analysis, tailed: Analysis, tail: Tail, year: Int) {
+  require plain.triangle == tailed.triangle and 0 <= year < plain.triangle.years.size
+  require plain.choices.tail is none and tailed.choices == Choices { ..plain.choices, tail }
+  claim plain.factors == tailed.factors
+  claim if plain.outcome is :complete(before)
+      and tailed.outcome is :complete(after)
+      and before[year].expected_cost is none {
+    (was, now) = (before[year], after[year])
+    now.figures.size == was.figures.size + 1
+      and (every i, figure in was.figures { now.figures[i] == figure })
+      and -500 <= now.final_cost() * 1000 - was.final_cost() * (1000 + tail.units) <= 500
+  }
+
+  estimates_move_nothing_else(plain, tailed, year)
+  if plain.outcome is :complete(before)
+      and tailed.outcome is :complete(after)
+      and expected_cost(plain.triangle, plain.choices, year) is none {
+    row = plain.triangle.years[year]
+    prove tailed.ratios()[plain.ratios().size] == factors.tail_ratio(tail)
+    projection.one_more_figure(before[year], after[year], row, plain.ratios(), tailed.ratios())
+  }
+}
+
+// Allowing for more payments never frees up money, by either method.
+pub proof fn a_tail_lowers_no_reserve(plain: Analysis, tailed: Analysis, tail: Tail, year: Int) {
+  require plain.triangle == tailed.triangle and 0 <= year < plain.triangle.years.size
+  require plain.choices.tail is none and tailed.choices == Choices { ..plain.choices, tail }
+  require plain.outcome is :complete(_) and tailed.outcome is :complete(_)
+  claim tailed.outlooks()[year].reserve() >= plain.outlooks()[year].reserve()
+
+  a_tail_only_adds_to_the_end(plain, tailed, tail, year)
+  if expected_cost(plain.triangle, plain.choices, year) is some(cost) {
+    estimate.more_growth_leaves_more_unpaid(
+      plain.outlooks()[year],
+      tailed.outlooks()[year],
+      plain.triangle.years[year],
+      plain.ratios(),
+      tailed.ratios(),
+      cost,
+    )
+  }
 }

@@ -143,3 +143,41 @@ proof fn no_zero_product(ratios: [Ratio], from: Int) {
 
   if from < ratios.size { no_zero_product(ratios, from + 1) }
 }
+
+// `more` is `few` and then one more factor, such as a tail, which is at least 1.
+pub proof fn more_growth_leaves_more_unpaid(
+  before: Outlook,
+  after: Outlook,
+  year: ClaimYear,
+  few: [Ratio],
+  more: [Ratio],
+  cost: Cost,
+) {
+  require few.is_prefix_of(more) and more.size == few.size + 1
+  require more[few.size].later >= more[few.size].earlier
+  require follows(before, year, few, cost) and obstacle_to(year, few, cost) is none
+  require follows(after, year, more, cost)
+  claim after.reserve() >= before.reserve()
+
+  first = year.earlier.size
+  no_zero_product(few, first)
+  one_more_factor(few, more, first)
+  share_shrinks(cost, laters(few, first, few.size), earliers(few, first, few.size), more[few.size])
+  prove before.reserve() == cost - due(cost, few, first)
+  prove after.reserve() == cost - due(cost, more, first)
+}
+
+proof fn one_more_factor(few: [Ratio], more: [Ratio], from: Int) {
+  require few.is_prefix_of(more) and more.size == few.size + 1 and 0 <= from <= few.size
+  claim laters(more, from, more.size) == laters(few, from, few.size) * more[few.size].later
+  claim earliers(more, from, more.size) == earliers(few, from, few.size) * more[few.size].earlier
+  decreases few.size - from
+
+  if from < few.size { one_more_factor(few, more, from + 1) }
+}
+
+proof fn share_shrinks(cost: Int, above: Int, below: Int, last: Ratio) {
+  require cost >= 0 and above > 0 and below > 0 and last.later >= last.earlier
+  claim (2 * cost * (below * last.earlier) + above * last.later).floor_div(2 * (above * last.later))
+    <= (2 * cost * below + above).floor_div(2 * above)
+}
