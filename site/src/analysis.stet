@@ -188,6 +188,22 @@ pub proof fn factors_settle_the_outcome(a: Analysis, b: Analysis) {
   prove every year in 0..a.triangle.years.size {
     expected_cost(a.triangle, a.choices, year) == expected_cost(b.triangle, b.choices, year)
   }
+
+  prove every year in 0..a.triangle.years.size {
+    can_be_filled(year, a.triangle, a.choices, a.ratios())
+      == can_be_filled(year, b.triangle, b.choices, b.ratios())
+  }
+
+  every_year_is_filled(a)
+  every_year_is_filled(b)
+}
+
+proof fn every_year_is_filled(analysis: Analysis) {
+  claim if analysis.outcome is :complete(_) {
+    every year in 0..analysis.triangle.years.size {
+      can_be_filled(year, analysis.triangle, analysis.choices, analysis.ratios())
+    }
+  }
 }
 
 // A board with an ordinary triangle gets the chain ladder's projection, once every factor has a

@@ -122,18 +122,6 @@ pub proof fn one_more_figure(
   claim after.figures.size == before.figures.size + 1
   claim every i, figure in before.figures { after.figures[i] == figure }
   claim is_grown(before.final_cost(), more[few.size], after.final_cost())
-
-  prove every i, figure in before.figures { after.figures[i] == figure } by {
-    later_ratios_have_no_say(year, few, more, year.earlier.size + i)
-  }
-}
-
-proof fn later_ratios_have_no_say(year: ClaimYear, few: [Ratio], more: [Ratio], age: Int) {
-  require few.is_prefix_of(more) and 0 <= age <= few.size
-  claim projected(year, few, age) == projected(year, more, age)
-  decreases age
-
-  if age > 0 { later_ratios_have_no_say(year, few, more, age - 1) }
 }
 
 // While payments have only ever grown, no projection can shrink and so free up money.
