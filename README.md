@@ -24,10 +24,11 @@ It's written in Stet, whose pages are experimental. It has only been tried in Ch
 | Recorded payments are never altered. | Once a paste is split into cells, each payment reaches its own year and age, and each premium its own year, digit for digit, or the paste is refused. No age has "premium" in its heading. Below the titles and the ages, no cell with a digit is passed over, and no record is made up. No step or decision changes the triangle, and each projection starts from its year's latest record. | Splitting the text into cells, leaving out titles, guessing the layout, finding the column of premiums, the currency, and that a valid paste is accepted. |
 | A factor uses only included years observed at both ages. | It's exactly those years' later total over their earlier total. An excluded year's figures can't move it. Switching one exclusion switches no other, moves no other factor, and keeps the values chosen for the others. | Rounding it to four decimals to show it. |
 | A factor with no usable data stops for your choice. | The steps can't pass it, nothing is projected, and there's no reserve. Your value is recorded and used as given, for that factor alone, and the exclusions stay. A value is never kept for a factor that has data. | Reading the number that you type. |
-| A year's reserve from premium is its expected cost times its share unpaid, whatever it has paid. | It is, from the exact product of the factors, to six more decimal places than the records have. Each cell follows the rule below, and none is negative. The page stops for an estimate only if it has a factor of 0, or a cell that's negative or too large, and then there's no reserve. | Reading the ratio that you type, which years are offered, and the percentages shown. |
+| A year's reserve from premium is its expected cost times its share unpaid, whatever it has paid. | It is, from the exact product of the factors and any tail, to six more decimal places than the records have. Each cell follows the rule below, and none is negative. The page stops for an estimate only if it has a factor of 0, or a cell that's negative or too large, and then there's no reserve. | Reading the ratio that you type, which years are offered, and the percentages shown. |
 | Estimating a year from premium moves nothing else, and can be undone. | It changes no record, no other decision and no factor. Whenever there's a reserve both before and after, every other year's unrounded figures are the same. Undoing it leaves the decisions as they'd be without it, and the same decisions give the same figures. | That each Undo button does that. |
+| A tail moves no growth factor, and can be undone. | Adding, changing or undoing it changes no record, no step, no other decision and no factor. With none, the figures come from the factors alone. Whenever there's a reserve both with and without it, each chain ladder year keeps its cells, its last figure grows by the percentage, and no year's unrounded reserve is lower, by either method. A chain ladder year's stop is put down to the tail only if it would pass 15 digits with the tail and not without, and then there's no reserve. | Reading the percentage that you type, that it counts under "Your choice", the words that give it, and that each Undo button undoes it. |
 | The rounded yearly reserves add up exactly to the total. | They do, however the methods are mixed, in the table's lines, and each is a multiple of the rounding unit. The total is the unrounded one rounded once, and no year is moved by a whole unit. | Which years get the remainder, and the † on them. |
-| A kept decision applies to the same named year and ages, and the preview names any that's dropped. | Each kept exclusion, value or loss ratio is one of yours, at a year of the same name and ages with the same headings. Exclusions keep their order, a value is kept only where there's no usable data, and a loss ratio only for a year that can take it. Each decision is either kept or on the list as dropped. If the triangle is unchanged, all are kept. | That a decision is kept whenever it still fits a changed triangle, and that a kept one isn't listed as dropped. Whether the box begins ticked. |
+| A kept decision applies to the same named year and ages, and the preview names any that's dropped. | Each kept exclusion, value or loss ratio is one of yours, at a year of the same name and ages with the same headings. Exclusions keep their order, a value is kept only where there's no usable data, and a loss ratio only for a year that can take it. The tail is kept, and listed as kept, just if the last age has the same heading. Each decision is either kept or on the list as dropped. If the triangle is unchanged, all are kept. | That any other decision is kept whenever it still fits a changed triangle, and that a kept one isn't listed as dropped. Whether the box begins ticked. |
 | Keeping decisions is the same as making them afresh. | The corrected triangle opens with just the kept decisions, at the first step and the finest rounding. They're ones that you could have made on it. | Comparing its reserve and breakdown with those of decisions made afresh. |
 | The paste's titles and warnings go with the reserve table. | The open work has just the titles and warnings that were read from its paste, also after a correction or a reload. | Finding the titles and warnings, and showing, printing and downloading them. |
 | Saved work comes back. | Saving it as JSON and opening it in the same version of the page gives the same records, decisions, step, rounding and reserve. A new paste opens with the records that the preview read. | That every change is saved, which is checked after each event in every page test. The browser's storage, other tabs, Undo, and whatever an older version saved. |
@@ -37,18 +38,18 @@ These are proved too:
 - No triangle is read with two or more ages that are plain years from 1900 to 2199. That other headings are accepted is only tested.
 - The steps are each factor, then each missing cell exactly once, and last the reserve. A cell is filled just when its step has been reached.
 - Each chain ladder figure is the one before it times the factor between them, to six more decimal places than the records have.
-- A chain ladder projection is called too large only if one of its figures would pass 15 digits. That can't happen if the latest records have at most 11 digits, counting decimal places, and no run of factors multiplies to more than 10,000.
+- A chain ladder projection is called too large only if one of its figures would pass 15 digits. That can't happen if the latest records have at most 11 digits, counting decimal places, and no run of factors multiplies to more than 10,000, counting a tail as the last factor.
 - The past years' parts in a cell add up to its projected growth, and a year has a part only if it's included in a factor that led there. Their parts in the whole reserve add up exactly to the total, however the methods are mixed. How the growth is shared among them is only tested.
-- The starting reserve has every year included, no estimate from premium, and no growth where the records give no factor. No decision can move it.
+- The starting reserve has every year included, no tail, no estimate from premium, and no growth where the records give no factor. No decision can move it.
 - A year or the total counts as "no change" only if its unrounded reserve is its starting one, and any move in the rounded reserve of such a line counts as "rounding only". Every other line has a plain amount, or is "too small to show". The yearly changes add up exactly to the total change.
-- "What changed" begins at the starting reserve, and lists every decision, ending with the exclusions in your order and then the estimates in the triangle's. Each effect is the reserve with that decision and those above it, less the reserve with just those above it. They add up to the whole change.
+- "What changed" begins at the starting reserve, and lists every decision. Any tail comes after the chosen values, and it ends with the exclusions in your order and then the estimates in the triangle's. Each effect is the reserve with that decision and those above it, less the reserve with just those above it. They add up to the whole change.
 
 Four things are checked as the page runs: that it switches only a year that was observed at both ages, that it chooses a value only for a factor that exists, that it estimates only a year that can take it, and that no sum overflows.
 
 The proofs are about calculations that finish. None covers which calculation a button calls, or what's drawn, printed or downloaded. Those are tested:
 
 - Page tests read the figures back, and compare them with answers worked out separately, and with the published 18,680,856 for Taylor and Ashe's triangle.
-- Generated visits, with exclusions, choices, estimates from premium and reloads, are compared with a plain model for their stops, cells, reserves, effects and past years' parts. So are generated corrections, for the decisions that they keep. Older saves with premiums are compared with corrections.
+- Generated visits, with exclusions, choices, estimates from premium, tails and reloads, are compared with a plain model for their stops, cells, reserves, effects and past years' parts. So are generated corrections, for the decisions that they keep. Older saves with premiums are compared with corrections.
 - Generated pastes, written in eight ways, must give exactly their payments, and their premiums wherever that column is. Others check that no title or row of ages reaches the triangle, and that a slip in the commas or a blank cell gives the right payments, a warning or a refusal. Lists must be read the same under any title, and as they would be with tabs.
 - The download's "What changed" is compared with the page's. The titles and warnings on screen, with print styles and in the download are compared with the paste's and the preview's.
 - With print styles, each year's name stays beside its row after scrolling, and the triangle and the reserve table fit across a Letter sheet on its side, up to 60 ages of 15 digits. Breaks between sheets aren't tested, and have only been looked at in Chromium's PDFs.
@@ -94,8 +95,8 @@ These rules have limits:
 
 This is the Bornhuetter-Ferguson method. It's offered for a year with a premium above 0 and a cell to project.
 
-- You type the expected loss ratio, as a percentage from 10 to 500 with at most one decimal. There's no default, so every year's premium and chain ladder loss ratio is shown beside it. That's paid plus unrounded reserve, over premium, with the factors as you've left them.
-- The expected cost is the premium times the ratio. The share paid by an age is 1 over the product of the factors from that age on.
+- You type the expected loss ratio, as a percentage from 10 to 500 with at most one decimal. There's no default, so every year's premium and chain ladder loss ratio is shown beside it. That's paid plus unrounded reserve, over premium, with the factors and any tail as you've left them.
+- The expected cost is the premium times the ratio. The share paid by an age is 1 over the product of the factors from that age on, and any tail.
 - Each cell is the year's latest record, plus the expected cost times the rise in that share since then. So the reserve is the expected cost times the share unpaid, whatever the year has paid.
 - Past years drive that growth as if the year had paid just its share so far.
 - If one of the year's remaining factors is 0, or a cell would be negative or pass 15 digits, the page stops and names the year. There's no reserve until you undo the estimate, or change what caused that. If several years are stopped, they're named in turn. Undoing or changing the estimate there goes on to the reserve.
@@ -108,8 +109,8 @@ This is the Bornhuetter-Ferguson method. It's offered for a year with a premium 
 - Every reserve includes it, and so do "Still to pay", the Change column, "Reserve if switched" and the chain ladder loss ratios. In the reserve's drivers it counts under "Your choice".
 - A year that's estimated from premium keeps its expected cost, and the tail joins the factors that give its shares. So its share unpaid rises, its cells move toward its latest record, and its reserve still doesn't depend on what it has paid. A year at the last age has no cell to project, so it can't be estimated from premium even with a tail.
 - With a tail, a year that has paid nothing by the last age is warned of too.
-- The answer, its note, the paper and the download give the tail.
-- If it takes a figure past 15 digits, the page stops and names the year. There's no reserve until you undo or change the tail, or change what else caused that. Undoing or changing it there goes on to the reserve.
+- The answer, its note, the triangle's legend, the paper and the download give the tail. The chart ends at the last age.
+- If it takes a figure past 15 digits, the page stops and names the year. There's no reserve until you undo or change the tail, or change what else caused that. Undoing or changing it there goes on to the reserve. If that year is estimated from premium, you can undo or change either.
 
 ## Keeping decisions through a correction
 
