@@ -19,16 +19,18 @@ It's written in Stet, whose pages are experimental. It has only been tried in Ch
 
 ## Its rules
 
+Here, "unrounded" means to six more decimal places than the records have.
+
 | Rule | Proved | Only tested |
 |-|-|-|
-| Recorded payments are never altered. | Once a paste is split into cells, each payment reaches its own year and age, and each premium its own year, digit for digit, or the paste is refused. No age has "premium" in its heading. Below the titles and the ages, no cell with a digit is passed over, and no record is made up. No step or decision changes the triangle, and each projection starts from its year's latest record. | Splitting the text into cells, leaving out titles, guessing the layout, finding the column of premiums, the currency, and that a valid paste is accepted. |
+| Recorded payments are never altered. | Once a paste is split into cells, each payment keeps its year and its place in the row, and each premium its year, digit for digit, or the paste is refused. No age has "premium" in its heading. Below the titles and the ages, no cell with a digit is passed over, and no record is made up. No step or decision changes the triangle, and each projection starts from its year's latest record. | Splitting the text into cells, leaving out titles, guessing the layout, lining the headings up with their columns (which can go wrong, as REVIEWS.md shows), finding the column of premiums, the currency, and that a valid paste is accepted. |
 | A factor uses only included years observed at both ages. | It's exactly those years' later total over their earlier total. An excluded year's figures can't move it. Switching one exclusion switches no other, moves no other factor, and keeps the values chosen for the others. | Rounding it to four decimals to show it. |
 | A factor with no usable data stops for your choice. | The steps can't pass it, nothing is projected, and there's no reserve. Your value is recorded and used as given, for that factor alone, and the exclusions stay. A value is never kept for a factor that has data. | Reading the number that you type. |
-| A year's reserve from premium is its expected cost times its share unpaid, whatever it has paid. | It is, from the exact product of the factors and any tail, to six more decimal places than the records have. Each cell follows the rule below, and none is negative. The page stops for an estimate only if it has a factor of 0, or a cell that's negative or too large, and then there's no reserve. | Reading the ratio that you type, which years are offered, and the percentages shown. |
+| A year's reserve from premium is its expected cost times its share unpaid, whatever it has paid. | It is, with the share worked out from the exact factors and any tail. Each cell follows the rule under "Estimating a year from premium", and none is negative. The page stops for an estimate only if one of the year's remaining factors is 0, or one of its figures would be negative or pass 15 digits. Then there's no reserve. | Reading the ratio that you type, which years are offered, and the percentages shown. |
 | Estimating a year from premium moves nothing else, and can be undone. | It changes no record, no other decision and no factor. Whenever there's a reserve both before and after, every other year's unrounded figures are the same. Undoing it leaves the decisions as they'd be without it, and the same decisions give the same figures. | That each Undo button does that. |
-| A tail moves no growth factor, and can be undone. | Adding, changing or undoing it changes no record, no step, no other decision and no factor. With none, the figures come from the factors alone. Whenever there's a reserve both with and without it, each chain ladder year keeps its cells, its last figure grows by the percentage, and no year's unrounded reserve is lower, by either method. A chain ladder year's stop is put down to the tail only if it would pass 15 digits with the tail and not without, and then there's no reserve. | Reading the percentage that you type, that it counts under "Your choice", the words that give it, and that each Undo button undoes it. |
-| The rounded yearly reserves add up exactly to the total. | They do, however the methods are mixed, in the table's lines, and each is a multiple of the rounding unit. The total is the unrounded one rounded once, and no year is moved by a whole unit. | Which years get the remainder, and the † on them. |
-| A kept decision applies to the same named year and ages, and the preview names any that's dropped. | Each kept exclusion, value or loss ratio is one of yours, at a year of the same name and ages with the same headings. Exclusions keep their order, a value is kept only where there's no usable data, and a loss ratio only for a year that can take it. The tail is kept, and listed as kept, just if the last age has the same heading. Each decision is either kept or on the list as dropped. If the triangle is unchanged, all are kept. | That any other decision is kept whenever it still fits a changed triangle, and that a kept one isn't listed as dropped. Whether the box begins ticked. |
+| A tail moves no growth factor, and can be undone. | Adding, changing or undoing it changes no record, no step, no other decision and no factor. With no tail, nothing is projected past the last age. A tail lowers no year's unrounded reserve, by either method. A chain ladder year keeps its cells, and its final cost grows by the percentage. If the page blames the tail for taking such a year past 15 digits, the year would fit without it. With a year from premium, the page can name the tail when it isn't the cause. | Reading the percentage that you type, that it counts under "Your choice", the words that give it, and that each Undo button undoes it. |
+| The rounded yearly reserves add up exactly to the total. | They do in the reserve table, however the methods are mixed, and each is a multiple of the rounding unit. The total is the unrounded one rounded once, and no year is moved by a whole unit. | Which years get the remainder, and the † on them. |
+| A kept decision applies to the same named year and ages, and the preview names any that's dropped. | Each kept exclusion, value or loss ratio is one of yours, at a year of the same name and ages with the same headings. Exclusions keep their order, a value is kept only where there's no usable data, and a loss ratio only for a year that can take it. The tail is kept, and listed as kept, if the last age has the same heading, and otherwise it's dropped. Each decision is either kept or on the list as dropped. If the triangle is unchanged, all are kept. | That an exclusion, value or loss ratio is kept whenever it still fits a changed triangle, and isn't then listed as dropped. Whether the box begins ticked. |
 | Keeping decisions is the same as making them afresh. | The corrected triangle opens with just the kept decisions, at the first step and the finest rounding. They're ones that you could have made on it. | Comparing its reserve and breakdown with those of decisions made afresh. |
 | The paste's titles and warnings go with the reserve table. | The open work has just the titles and warnings that were read from its paste, also after a correction or a reload. | Finding the titles and warnings, and showing, printing and downloading them. |
 | Saved work comes back. | Saving it as JSON and opening it in the same version of the page gives the same records, decisions, step, rounding and reserve. A new paste opens with the records that the preview read. | That every change is saved, which is checked after each event in every page test. The browser's storage, other tabs, Undo, and whatever an older version saved. |
@@ -37,12 +39,15 @@ These are proved too:
 
 - No triangle is read with two or more ages that are plain years from 1900 to 2199. That other headings are accepted is only tested.
 - The steps are each factor, then each missing cell exactly once, and last the reserve. A cell is filled just when its step has been reached.
-- Each chain ladder figure is the one before it times the factor between them, to six more decimal places than the records have.
+- Each unrounded chain ladder figure is the one before it times the factor between them.
 - A chain ladder projection is called too large only if one of its figures would pass 15 digits. That can't happen if the latest records have at most 11 digits, counting decimal places, and no run of factors multiplies to more than 10,000, counting a tail as the last factor.
-- The past years' parts in a cell add up to its projected growth, and a year has a part only if it's included in a factor that led there. Their parts in the whole reserve add up exactly to the total, however the methods are mixed. How the growth is shared among them is only tested.
+- The past years' parts, together with "Your choice", add up to a cell's projected growth, and exactly to the total reserve, however the methods are mixed. A year has a part in a cell only if it's included in a factor that led there. How large each part is, and which years have one in the total, is only tested.
 - The starting reserve has every year included, no tail, no estimate from premium, and no growth where the records give no factor. No decision can move it.
-- A year or the total counts as "no change" only if its unrounded reserve is its starting one, and any move in the rounded reserve of such a line counts as "rounding only". Every other line has a plain amount, or is "too small to show". The yearly changes add up exactly to the total change.
-- "What changed" begins at the starting reserve, and lists every decision. Any tail comes after the chosen values, and it ends with the exclusions in your order and then the estimates in the triangle's. Each effect is the reserve with that decision and those above it, less the reserve with just those above it. They add up to the whole change.
+- In the Change column, a year or the total has "no change" only if neither its rounded nor its unrounded reserve has moved from the start. It's "rounding only" if just the rounded one moved, and "too small to show" if just the unrounded one did. The yearly changes add up exactly to the total change.
+- "What changed" begins at the starting reserve. It lists the chosen values, then any tail, then the exclusions in your order, and last the estimates in the triangle's order. Each effect is the reserve with that decision and those above it, less the reserve with just those above it. They add up to the whole change.
+- Every decision has a line there, except a value that you chose because you'd left out a factor's last usable year. Its effect is part of that exclusion's.
+
+There can be a reserve with no breakdown. If a figure would pass 15 digits before any decision, there's no Change column and no "What changed". If one would partway down "What changed", just that is left out.
 
 Four things are checked as the page runs: that it switches only a year that was observed at both ages, that it chooses a value only for a factor that exists, that it estimates only a year that can take it, and that no sum overflows.
 
@@ -140,7 +145,7 @@ These rules have limits:
 - "What changed" starts from every year included, with no tail, and no growth where the records give no factor. Values chosen for those factors come first, then the tail, then the exclusions in the order that you made them, and last the estimates from premium, in the triangle's order.
 - A chosen factor is forgotten once that factor has data again.
 - Rounding is by largest remainder, and † marks a year that it rounded the other way.
-- The Change column is the rounded reserve less the rounded starting one, and appears whenever any year's unrounded reserve differs from its starting one. A line says "rounding only" if just the rounded reserve moved, "too small to show" if just the unrounded one did, and "no change" if neither did. So do the total, "What changed" and "Reserve if switched". If both moved, the amount is plain, though it includes any rounding. Unrounded means to six more decimal places than the records have.
+- The Change column is the rounded reserve less the rounded starting one, and appears whenever any year's unrounded reserve differs from its starting one. A line says "rounding only" if just the rounded reserve moved, "too small to show" if just the unrounded one did, and "no change" if neither did. So do the total, "What changed" and "Reserve if switched". If both moved, the amount is plain, though it includes any rounding.
 - A paste's titles are shown word for word, under the triangle's name and with the reserve table, on screen and on paper. They're under the name in the download. They scale nothing.
 - Each of the preview's warnings is repeated with the reserve table, on screen, on paper and in the download.
 - If the amounts have a currency symbol, the download gives it in a row under the titles. A cell that a spreadsheet would run as a formula, such as a title that starts with =, gets a ' before it.
