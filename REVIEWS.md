@@ -49,3 +49,47 @@ It doesn't name these:
 - **Cents are lost if they all end in 0.** `Year|1|2`, `2025|$100.50|$200.00` and `2026|$33.30` shows $33.3 as paid and $33.0 as the reserve, which is $32.97.
 - **A draft that hasn't been used is lost,** with no Undo, if any text is pasted on the page after the dialog is closed.
 - **Hundreds of exclusions are slow.** Keeping just the latest five years in each factor, a decision takes about a second at 40 by 40 (595 exclusions). At 60 by 60 (1,485) it takes 8 seconds, and a reload 19.
+
+## 2027-01-08, at 6c7732d
+
+This looks where the review above didn't. The code is the same, so its three bugs are still open. "The rows" are as above, and "the rows with premiums" are `2024|400|100|200|220`, `2025|450|100|300` and `2026|550|120`. Both have a reserve of 240. Each ↵ is a line break inside a cell.
+
+### What was tried
+
+All of it was on the built page, in Chromium.
+
+- 150 generated triangles with decisions of every kind, for the past years' parts in the total and in 1,306 cells, the loss ratios, the shares unpaid and the download's figures. All agreed with a separate model, to within rounding.
+- 79 saves that were made by builds of five older versions, and an older version left open in another tab. Each save opened as README.md says, and the older tab overwrote nothing.
+- Leaving the page and coming back after another tab had changed the work, a frozen tab, double clicks, and six Undos on offer at once. Nothing was lost.
+- 7,680 random actions in two tabs, 6,000 mangled pastes, and pastes of 20,000 rows. None made the page fail.
+- About 70 pastes as spreadsheets and reports write them, and PDFs made in dark mode, partway through the steps, and with 40 years.
+
+### Bugs
+
+**1. "£000" or "$000" above the claim years becomes the first age, and every column gets the heading on its left.** Accounts often put their unit there. No box in the dialog puts it right, though "£000s" is read rightly.
+
+- Input: `£000|12 months|24 months|36 months` above the rows. That's refused at first, so tick "First row is ages".
+- Right: 100 is at 12 months and 220 at 36 months, and the reserve is 240. The page doesn't stop, since 2024 was observed at every age (SPEC.md).
+- Seen: with no warning, 100 is at age "£000" and 220 at 24 months. The page stops for 24 to 36 months, saying "No claim year was observed at both ages". Choosing 1.05 there gives "Set aside 284".
+- Premiums and payments change places too, with no box ticked, though README.md says that premiums are never an age. `$000|Premium|12 months|24 months|36 months` above the rows with premiums gives 100, 100 and 120 as the premiums, and 400, 450 and 550 as paid. After choosing 1 at the same stop, it says "Expect to recover 164". The only warning is that the total paid goes down. With `12|24|36` for the ages, it also warns that "$000" is an age.
+
+**2. A heading that takes two lines in its cell gets the paste refused, with a reason that's false.** A spreadsheet copies such a cell in quotes, and the dialog says to copy from one.
+
+- Input: `Year|"Earned↵premium"|12|24|36` above the rows with premiums. It's the same with commas for the tabs.
+- Right: 240, as with `Earned premium` on one line. Or else a refusal that names that heading.
+- Seen: "A column of amounts has no heading." Every column has one.
+- `"Accident↵Year"|12|24|36` above the rows does give 240. But `"Accident`, with its stray quote, becomes a title, and is on the board's paper and in the download.
+
+### For the owner to decide
+
+README.md names these gaps. Each gives a wrong answer with no warning.
+
+- **A row of sums** is a claim year if the years have names such as "AY2024" and its own has a number. `Year|12|24|36`, `AY2024|100|200|220`, `AY2025|100|300`, `AY2026|120` and `Sum 2024-26|320|500|520` gives 141, for 240.
+- **A comma inside an amount** splits it, in a list with bare commas. `Year,12,24,36`, `2024,100,200,220`, `2025,100,300` and `2026,1,200` gives 50, for 2,130.
+- **A first year can be taken for the ages.** `2023/24|5|12|19`, `2024/25|6|10|11`, `2025/26|7|15` and `2026/27|8` gives 10, for 20.
+- **Premiums in thousands** are taken as they stand, and their heading is shown as just "Premium". Paste `Year|Premium ($000)|12|24|36`, `2024|400|$100,000|$200,000|$220,000`, `2025|450|$100,000|$300,000` and `2026|550|$120,000`, and estimate 2026 at 60%. Its reserve is $210, for $210,000. The only hint is a chain ladder loss ratio of 60000.0%.
+
+It doesn't name these:
+
+- **A year whose latest record is missing** isn't warned of, even if a formula failed there. Under `Year|12|24|36`, write 2025's 300 as `#N/A`. 2025 has then "paid so far" 100, a past payment is reserved for, and the total is 264.
+- **The paper and the download don't give the rounding unit.** Round the rows to 1,000, and both show every reserve as 0 beside exact payments. The download doesn't say that anything was rounded, and has no †.
