@@ -1,5 +1,5 @@
 import test_tabs { BrowserTab, css, open_tab }
-import ./helpers { premium_table }
+import ./helpers { estimate, premium_table, shown }
 
 with test_tabs
 
@@ -493,5 +493,55 @@ test "the preview shows the premiums apart from the payments, and the reserve is
   expect tab.texts(css(".preview .premium")) == ["400", "450", "550"]
   expect tab.texts(css(".preview .amount")).join(" ") == "100 200 220 100 300 120"
   expect tab.count(css(".alert")) == 0
+  expect use_and_finish(tab) == "0 30 210 240"
+}
+
+const premium_rows = "2024\t400\t100\t200\t220\n2025\t450\t100\t300\n2026\t550\t120"
+
+fn previewing(text: Str) -> BrowserTab {
+  tab = open_tab("/")
+  tab.paste(css("#explainer"), text)
+  tab
+}
+
+fn headings_in(tab: BrowserTab) -> Text { tab.texts(css(".preview thead th"))[1..].join("\t") }
+
+test "with no cell above the years, the first heading stays over the first payments" {
+  set_time_limit(120s)
+  (ages, stop) = each(
+    ("Age 1\tAge 2\tAge 3\tAge 4", "Age 3 to Age 4"),
+    ("12 months\t24 months\t36 months\t48 months", "36 months to 48 months"),
+  )
+  tab = previewing("{ages}\n{three_rows}")
+  expect headings_in(tab) == ages
+  _ = use_and_finish(tab)
+  expect shown(tab, "#tally") == "On hold" and tab.has_text(css("#explainer h2"), stop)
+  choose(tab, "1.1")
+  expect shown(tab, ".reserve") == "22 63 243 328"
+}
+
+test "with no cell above the years, premiums aren't shown as payments" {
+  set_time_limit(120s)
+  tab = previewing("Premium\t12\t24\t36\t48\n{premium_rows}")
+  expect shown(tab, ".preview .premium") == "400 450 550"
+  _ = use_and_finish(tab)
+  expect shown(tab, "#tally") == "On hold" and tab.has_text(css("#explainer h2"), "age 36 to 48")
+
+  tab.paste(css("#explainer"), "Premium\t12\t24\t36\n{premium_rows}")
+  expect use_and_finish(tab) == "0 30 210 240"
+  estimate(tab, "2026", "80")
+  expect shown(tab, ".reserve") == "0 30 280 310"
+}
+
+test "a first heading is above the years unless it's numbered like the next" {
+  set_time_limit(120s)
+  (header, ages) = each(
+    ("Age 1\tAge 2\tAge 3", "Age 1\tAge 2\tAge 3"),
+    ("Table 2\t12\t24\t36", "12\t24\t36"),
+    ("Origin\t12\t24\t36", "12\t24\t36"),
+    ("Premium year\t12\t24\t36", "12\t24\t36"),
+  )
+  tab = previewing("{header}\n{three_rows}")
+  expect headings_in(tab) == ages and tab.count(css(".alert")) == 0
   expect use_and_finish(tab) == "0 30 210 240"
 }
