@@ -41,6 +41,10 @@ spec fn is_recorded_as(cell: Str, paid: Amount?, how: Layout, places: Places) ->
 
 spec fn year_count(ages: [Text]) -> Int { ages.count(age => age.to_int() is some(1900..=2199)) }
 
+spec fn says_only_premium(cell: Str) -> Bool {
+  cell.lower_ascii().contains("premium") and not cell.lower_ascii().contains("year")
+}
+
 pub fn read(text: Str, how: Layout) -> Reading {
   spec pasted = layout.split_cells(text).rows
   spec top = if how.has_header { 1 } else { 0 }
@@ -63,6 +67,11 @@ pub fn read(text: Str, how: Layout) -> Reading {
   // Premiums are never taken for an age.
   claim if succeeds and how.has_header and pasted[0].size > 1 {
     every age in result.triangle.ages { not layout.is_premium_heading(age) }
+  }
+
+  // Nor is their heading ever taken for the years', unless it says "year" too.
+  claim if succeeds and how.has_header and pasted[0].any(cell => says_only_premium(cell)) {
+    column is not none
   }
 
   // Calendar years are never taken for ages.

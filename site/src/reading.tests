@@ -629,3 +629,39 @@ test "a first column holds premiums unless it's the claim years" {
   named = paste("Premium year|1|2\n2021|10|20\n2022|12".replace("|", separator))
   expect named.triangle == triangle_of([[10, 20], [12]])
 }
+
+const three_rows = "2024\t100\t200\t220\n2025\t100\t300\n2026\t120"
+const premium_rows = "2024\t400\t100\t200\t220\n2025\t450\t100\t300\n2026\t550\t120"
+
+// Each # is the age, each + the one after it, and each % half of it.
+const age_forms: List<Text> = [
+  "#", "Age #", "# months", "#m", "Year #", "Année #", "% years", "#-+", "Age # ($000)",
+]
+
+type Gap = Int where 1 <= it <= 12
+data Ages { form: u8, first: u8, gap: Gap, has_spare: Bool }
+
+// There's one for each column of the three rows, and perhaps one more.
+fn Ages.headings(self) -> List<Text> {
+  List.filled_by(if @has_spare { 4 } else { 3 }, at => {
+    age = Int(@first % 25) + at * @gap
+    form = age_forms[@form % age_forms.size]
+    form.replace("#", "{age}").replace("+", "{age + @gap}").replace("%", "{F64(age) / 2.0}")
+  })
+}
+
+// The headings that follow the years' own, and the rows. Any premiums come first.
+fn Ages.table(self, premium_heading: Str) -> Text {
+  ages = @headings().join("\t")
+  if premium_heading.is_empty() { return "{ages}\n{three_rows}" }
+  "{premium_heading}\t{ages}\n{premium_rows}"
+}
+
+test "each column has its own heading, whatever is above the years, or if nothing is" (ages: Ages) {
+  premium = each("", "Premium", "Earned PREMIUM ($000)")
+  corner = each("", "\t", "Year\t", "Table 2\t", "Origin\t", "Premium YEAR\t", "2024-26\t")
+  reading = paste("{corner}{ages.table(premium)}".replace("\t", each("\t", ";")))
+  expect reading.triangle.ages == ages.headings()
+  expect reading.triangle.years.map(year => year.paid_by(0)) == [100, 100, 120]
+  expect premiums_in(reading) == if premium == "" { [none, none, none] } else { [400, 450, 550] }
+}
