@@ -34,6 +34,48 @@ pub fn split_cells(text: Str) -> Sheet {
 
 pub fn is_premium_heading(cell: Str) -> Bool { cell.lower_ascii().contains("premium") }
 
+// Whether the first heading is the one above the claim years, which a paste may leave off.
+pub fn has_corner(header: [Text]) -> Bool {
+  first = header[0]
+  heads_premiums = is_premium_heading(first) and not first.lower_ascii().contains("year")
+  is_age = is_amount(first) or (header.get(1) is some(next) and are_numbered_alike(first, next))
+  not (heads_premiums or is_age)
+}
+
+// They differ only in their number, as "Age 1" and "Age 2" do. If they have several, none may
+// fall, so that "0-12" is like "12-24", but "2024-26" isn't.
+fn are_numbered_alike(first: Str, next: Str) -> Bool {
+  (before, after) = (words_and_numbers(first), words_and_numbers(next))
+  if first == next or before.size != after.size { return false }
+  has_several = before.count(has_digit) > 1
+  for at, part in before {
+    if part == after[at] { continue }
+    if not (has_digit(part) and has_digit(after[at])) { return false }
+    if has_several and (part.to_float(), after[at].to_float()) is (some(from), some(to)) {
+      if to < from { return false }
+    }
+  }
+
+  true
+}
+
+// "Age 1.5 (net)" is "Age ", "1.5" and " (net)".
+fn words_and_numbers(cell: Str) -> List<Text> {
+  var parts = List<Text>(), start = 0
+  for end in 1..=cell.size {
+    if end < cell.size and is_in_number(cell, end) == is_in_number(cell, start) { continue }
+    parts.push(cell[start..end])
+    start = end
+  }
+
+  parts
+}
+
+fn is_in_number(cell: Str, at: Int) -> Bool {
+  is_mark = cell[at] is '.' | ',' and 0 < at < cell.size - 1
+  if is_mark { cell[at - 1].is_digit() and cell[at + 1].is_digit() } else { cell[at].is_digit() }
+}
+
 // With spaces, "Claim year Earned premium $000" would otherwise be one label and an age.
 fn with_premium_label_split(rows: Cells) -> Cells {
   words = (rows.first() else return rows).flat_map(cell => cell.words().list().map(it => "{it}"))

@@ -71,3 +71,20 @@ test "a decimal comma is guessed only where a point won't do" {
   expect guess(split_cells("2021;1.200,5;1.400\n2022;900").rows).has_decimal_comma
   expect not guess(split_cells("2021;1,200;1,400\n2022;900").rows).has_decimal_comma
 }
+
+test "a first heading is the years' own unless only its numbers tell it from the next" {
+  (first, next, is_corner) = each(
+    ("Age 9", "Age 10", false),
+    ("Age 3", "Age 2", false),
+    ("0,5 år", "1 år", false),
+    ("0-12", "13-24", false),
+    ("2024-26", "16-26", true),
+    ("£000s", "£000s", true),
+    ("Paid", "First", true),
+    ("Table 1", "Age 1", true),
+    ("Age", "Age 1", true),
+    ("1st", "2nd", true),
+    ("", "12", true),
+  )
+  expect has_corner([first, next]) == is_corner
+}

@@ -59,7 +59,7 @@ pub fn read(text: Str, how: Layout) -> Reading {
 
   // The ages are the pasted headings, without any that's above the years or the premiums.
   claim if succeeds and how.has_header and pasted[0].size > 1 {
-    has_corner = how.has_years and not layout.is_amount(pasted[0][0])
+    has_corner = how.has_years and layout.has_corner(pasted[0])
     given = pasted[0][if has_corner { 1 } else { 0 }..]
     result.triangle.ages == if column is some(at) { without_premium(given, at) } else { given }
   }
@@ -263,9 +263,8 @@ fn amount_of(numeral: Numeral, places: Places, year: Str) -> Amount {
     else fail problem("An amount for {year} needs more than 15 digits, counting decimal places.")
 }
 
-// A number in the first cell is already an age, since the corner above the years may be left off.
 fn headings(header: [Text], how: Layout) -> [Text] {
-  if how.has_years and not layout.is_amount(header[0]) { header[1..] } else { header }
+  if how.has_years and layout.has_corner(header) { header[1..] } else { header }
 }
 
 // Where spaces separate the cells, a short row's premium could only be found before its payments.
