@@ -545,3 +545,25 @@ test "a first heading is above the years unless it's numbered like the next" {
   expect headings_in(tab) == ages and tab.count(css(".alert")) == 0
   expect use_and_finish(tab) == "0 30 210 240"
 }
+
+test "£000 above the years is no age, and its row is no claim year" {
+  set_time_limit(120s)
+  (unit, ages) = each(
+    ("£000", "12 months\t24 months\t36 months"),
+    ("£000", "12\t24\t36"),
+    ("$000", "12\t24\t36"),
+  )
+  tab = previewing("{unit}\t{ages}\n{three_rows}")
+  expect shown(tab, ".preview b") == "2024 2025 2026"
+  expect headings_in(tab) == ages and tab.count(css(".alert")) == 0
+  expect use_and_finish(tab) == "0 30 210 240"
+}
+
+test "$000 above the years doesn't swap the premiums with the first payments" {
+  set_time_limit(120s)
+  tab = previewing("$000\tPremium\t12 months\t24 months\t36 months\n{premium_rows}")
+  expect shown(tab, ".preview .premium") == "400 450 550"
+  expect use_and_finish(tab) == "0 30 210 240"
+  estimate(tab, "2026", "80")
+  expect shown(tab, "#tally") == "310"
+}
