@@ -665,3 +665,28 @@ test "each column has its own heading, whatever is above the years, or if nothin
   expect reading.triangle.years.map(year => year.paid_by(0)) == [100, 100, 120]
   expect premiums_in(reading) == if premium == "" { [none, none, none] } else { [400, 450, 550] }
 }
+
+fn outcome(text: Str) -> Text {
+  found = paste(text) catch unreadable { return unreadable.reason }
+  years = found.triangle.years.map(year => {
+    paid = (year.earlier + [year.latest, year.premium]).map(it => "{it else gap}")
+    "{year.name}: {paid.join(" ")}"
+  })
+
+  (found.titles + found.triangle.ages + years + found.warnings + [found.money.symbol]).join("|")
+}
+
+test "any currency's 000 above the years is read as 000s is" (ages: Ages, picks: (u8, u8)) {
+  unit = ["$000", "£000", "€000", "¥000", "₹000", "£ 000"][picks.0 % 6]
+  separator = ["\t", ";", ",", ", "][picks.1 % 4]
+  table = ages.table(each("", "Premium"))
+  below = each("\t{table}", "\nYear\t{table}", "\n{three_rows}", "\t6\t12\t24\n{three_rows}")
+  text = "{unit}{below}".replace("\t", separator)
+  expect outcome(text) == outcome(text.replace(unit, "{unit}s")).replace("{unit}s", unit)
+}
+
+test "among the payments, £000 is still nothing paid" {
+  expect paste("2021\t£000\t£200\n2022\t£000").triangle == triangle_of([[0, 200], [0]])
+  expect paste("£000\t£200\n£120").triangle.years[0].paid_by(0) == 0
+  expect paste("£000\n£100\t£300\n£100\t£200\t£220").triangle.years[0].latest == 0
+}
