@@ -70,6 +70,7 @@ A paste can't always settle its own layout, so check the preview.
 - Each line at the top with just one filled cell, which isn't an amount, is a title. Titles are left out of the table, the preview quotes them, and they're shown with the answer.
 - The first row after any titles is the ages if its first cell is "Year", "Claim year", "Accident year", "Report year" or "Policy year", whatever its capitals and whatever the ages. Otherwise it's guessed to be the ages if it has no amounts, if a later cell heads premiums, or if its numbers count up evenly, from at most 24 and by at most 12. "First row is ages" overrides either, and means that row.
 - The cell above the claim years may be left off. The first heading belongs to the column after them if it's a number, if it differs from the next heading only in its number, as "Age 1" does from "Age 2", or if it contains "premium" and not "year". Headings with several numbers count if none of those falls, as from "0-12" to "12-24".
+- Above the claim years, a currency symbol followed by just 000, such as "£000", is their heading, or a title if it has a line to itself. It scales nothing.
 - A column whose heading contains "premium", in any capitals, holds premiums and is never an age. They're written like payments, and share their currency and decimal places. A blank or a dash means none. Two such columns are refused, and so is one that isn't before the ages, where spaces separate the cells.
 - Commas may have a space after them, as in 2024, 100, 200. A list such as 2024, 1,200, 3,400 or AY26, 1,200 is refused, and so is any paste that leaves a comma at the edge of a cell.
 - Under "Year" or any of those headings, the first column is the claim years, whatever its numbers.
@@ -88,6 +89,7 @@ These rules have limits:
 - In a list, a name with two numbers, such as "2023 - 2024" or "31 December 2026", is read as one if it ends in a four-digit year, or if every numbered name has as many words. Among other names, one that both starts and ends with a year has to be a span that runs forward, such as "2020 - 2024" or "2020 to 2024", and not "2025 est 2000". Otherwise a comma may be missing, so it's refused, as it is if the numbers are side by side. So is "2023 - 24,100,200" with no row of ages, which could be a dash and one amount. Put such names in quotes.
 - With no cell above the years, any other first heading is taken for theirs, and each column gets the next one's heading. That happens with "1st" before "2nd", "1 year" before "2 years", "12 months" before a bare 24, and "Age 1" before "Premium". Put "Year" in front.
 - A cell that is above the years is taken for the next column's heading if it fits those rules, as "Paid and premium" does, or "Year 0" before "Year 1". Write "Year" there.
+- Above the years, a bare "000" or "000 €" is a number, and so the first age. Among the payments, "£000" is 0, and so it is on a line of its own if no claim years are found under it.
 - While "First column is claim years" is ticked, that column isn't premiums, whatever its heading. Premiums to the left of the years need "Claim year" or the like above those, and cells that aren't separated by spaces.
 - Premiums after the ages need an empty cell for each age that a year hasn't reached. Without those, its premium is read as its next payment. Where spaces separate the cells, a year with no premium needs a dash, or its first payment is read as one.
 - A first claim year that has no payments, and a name such as "AY26", is taken for a title.

@@ -22,11 +22,11 @@ pub fn split_cells(text: Str) -> Sheet {
   }
 
   filled = rows.map(row => tidy(row)).filter(row => not row.is_empty())
-  top = filled.find_where(row => title_in(row) is none) else filled.size
+  top = title_count(filled)
   margin = filled[top..].filter_map(row => row.find_where(cell => not cell.is_empty())).min() else 0
   cells = filled[top..].map(row => row[margin..].list())
   Sheet {
-    titles: filled[..top].filter_map(row => title_in(row)),
+    titles: filled[..top].flat_map(row => without_blanks(row)),
     rows: if separator is none { with_premium_label_split(cells) } else { with_years_first(cells) },
     is_spaced: separator is none,
   }
@@ -37,6 +37,7 @@ pub fn is_premium_heading(cell: Str) -> Bool { cell.lower_ascii().contains("prem
 // Whether the first heading is the one above the claim years, which a paste may leave off.
 pub fn has_corner(header: [Text]) -> Bool {
   first = header[0]
+  if is_unit(first) { return true }
   heads_premiums = is_premium_heading(first) and not first.lower_ascii().contains("year")
   is_age = is_amount(first) or (header.get(1) is some(next) and are_numbered_alike(first, next))
   not (heads_premiums or is_age)
@@ -101,9 +102,23 @@ fn with_years_first(rows: Cells) -> Cells {
   rows.map(row => [row.get(1) else "", row[0]] + row[min(2, row.size)..])
 }
 
-fn title_in(row: [Text]) -> Text? {
-  [only] = row.filter(cell => not cell.is_empty()) else return none
-  if is_amount(only) { none } else { only }
+// A unit on a line of its own is a title too, unless it could be an unnamed year's one payment.
+fn title_count(rows: Cells) -> Size {
+  top = rows.find_where(row => not could_be_title(row)) else rows.size
+  unit = rows[..top].find_where(row => row.any(is_unit)) else return top
+  if guess(rows[top..].map(row => without_blanks(row))).has_years { top } else { unit }
+}
+
+fn could_be_title(row: [Text]) -> Bool {
+  without_blanks(row) is [only] and (is_unit(only) or not is_amount(only))
+}
+
+fn without_blanks(row: [Text]) -> List<Text> { row.filter(cell => not cell.is_empty()) }
+
+// It's a currency symbol and just 000, which among the payments would be an amount of 0.
+pub fn is_unit(cell: Str) -> Bool {
+  symbol = money.read_numeral(cell, false)?.symbol else ""
+  not symbol.is_empty() and cell.trim_prefix(symbol).trim() == "000"
 }
 
 // A title mustn't choose the separator, as a date in it would by looking like spaced amounts.
@@ -270,7 +285,8 @@ fn looks_like_header(row: [Text]) -> Bool {
   if is_year_heading(row[0]) { return true }
   if is_calendar_year(row[0]) { return false }
   if row[1..].any(is_premium_heading) { return true }
-  numbers = row.filter(cell => is_amount(cell))
+  starts_with_unit = is_unit(row[0]) and not row[1..].all(is_unrecorded)
+  numbers = row[if starts_with_unit { 1 } else { 0 }..].filter(cell => is_amount(cell))
   numbers.is_empty() or counts_up(numbers)
 }
 
