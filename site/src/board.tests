@@ -252,3 +252,45 @@ test "work that was saved before there were tails opens with none, and the same 
   expect tab.texts(css(".reserve")) == ["0", "30", "240", "270"]
   expect tab.texts(css(".bridge .amount")) == ["240", "−66", "+96", "270"]
 }
+
+// As the version before this one saved it, at the last step.
+fn tab_with_older_headings(text: Str, has_header: Bool, choices: Str) -> BrowserTab {
+  older = [
+    "\{\"source\":\{\"title\":\"Your triangle\",\"note\":\"\",\"text\":{json.encode(text)},",
+    "\"layout\":\{\"has_header\":{has_header},\"has_years\":true,\"has_decimal_comma\":false}},",
+    "\"choices\":\{{choices}},\"position\":10,\"reached\":10,\"unit\":1,",
+    `"knows_titles":true,"knows_premiums":true}`,
+  ]
+  tab = open_tab("/")
+  tab.store(:local, "claims-triangle", older.join(""))
+  tab.reload()
+  tab
+}
+
+const three_rows = "2024\t100\t200\t220\n2025\t100\t300\n2026\t120"
+
+test "an older save that took £000 for an age opens with no stop and no chosen value" {
+  set_time_limit(120s)
+  text = "£000\t12 months\t24 months\t36 months\n{three_rows}"
+  tab = tab_with_older_headings(text, true, `"assumed":[[2,1.05]]`)
+  expect tab.texts(css("#triangle thead th"))[1..4] == ["12 months", "24 months", "36 months"]
+  expect tab.texts(css("td.recorded")) == ["100", "200", "220", "100", "300", "120"]
+  expect tab.texts(css(".reserve")) == ["0", "30", "210", "240"]
+    and tab.count(css(".decision")) == 0
+}
+
+test "an older save whose headings were misread leaves the same payments out" {
+  set_time_limit(120s)
+  premium_rows = "2024\t400\t100\t200\t220\n2025\t450\t100\t300\n2026\t550\t120"
+  (text, has_header, exclusion, tally) = each(
+    ("£000\t12\t24\t36\n{three_rows}", false, `"year":2,"age":0`, "174"),
+    ("Premium\t12\t24\t36\t48\n{premium_rows}", true, `"year":1,"age":1`, "On hold"),
+  )
+  tab = tab_with_older_headings(text, has_header, "\"exclusions\":[\{{exclusion}}]")
+  for _ in 0..2 {
+    tab.click("Growth from age 12 to 24")
+    expect tab.is_checked("Include 2024") and not tab.is_checked("Include 2025")
+    expect tab.texts(css("#tally")) == [tally]
+    tab.reload()
+  }
+}

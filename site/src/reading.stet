@@ -263,7 +263,8 @@ fn amount_of(numeral: Numeral, places: Places, year: Str) -> Amount {
     else fail problem("An amount for {year} needs more than 15 digits, counting decimal places.")
 }
 
-fn headings(header: [Text], how: Layout) -> [Text] {
+// The headings of the columns of amounts.
+pub fn headings(header: [Text], how: Layout) -> [Text] {
   if how.has_years and layout.has_corner(header) { header[1..] } else { header }
 }
 

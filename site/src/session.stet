@@ -4,12 +4,13 @@ import ./analysis
 import ./carryover
 import ./choices { Choices, Exclusion, can_estimate }
 import ./factors
-import ./layout
+import ./layout { Cells }
 import ./money { Money }
 import ./reading
 import ./reserve { reserve_of }
 import ./rounding { Unit }
 import ./sources { Source }
+import ./triangle { max_span }
 import ./walk { Walk, could_be_made }
 
 // The titles and the warnings are the preview's, and are kept for those who never saw that.
@@ -44,12 +45,15 @@ pub data Saved {
 
   // It's false in older saves, whose decisions count a column of premiums as an age.
   knows_premiums: Bool = false,
+
+  // It's false in older saves, which took the first heading for an age just if it was an amount.
+  knows_headings: Bool = false,
 }
 
 pub Saved is Json
 
 pub fn Saved.new(take source: Source) -> Saved {
-  Saved { source, knows_titles: true, knows_premiums: true }
+  Saved { source, knows_titles: true, knows_premiums: true, knows_headings: true }
 }
 
 pub fn Session.saved(self) -> Saved {
@@ -61,6 +65,7 @@ pub fn Session.saved(self) -> Saved {
     unit: @unit,
     knows_titles: true,
     knows_premiums: true,
+    knows_headings: true,
   }
 }
 
@@ -72,7 +77,12 @@ pub fn Saved.resume(self) -> Session? {
   }
 
   titled = if @knows_titles { self } else { @with_titles_known() }
-  var saved = if @knows_premiums { copy titled } else { titled.with_premiums_known() }
+  var saved = if @knows_premiums and @knows_headings {
+    copy titled
+  } else {
+    titled.with_headings_known()
+  }
+
   if @is_older_example() { saved.source = sources.examples[0] }
   saved.replayed()
 }
@@ -229,35 +239,76 @@ fn Saved.with_titles_known(self) -> Saved {
     return saved
   }
 
+  saved.with_first_row_as_ages()
+}
+
+fn Saved.with_first_row_as_ages(self) -> Saved {
+  claim result.source.text == @source.text
+
+  var saved = copy self
   saved.source.layout.has_header = true
   saved.choices.exclusions.retain(exclusion => exclusion.year > 0)
   for edit exclusion in saved.choices.exclusions { exclusion.year -= 1 }
   saved
 }
 
-// Each decision stays with its two ages, which move down a place if the premiums were before them.
-fn Saved.with_premiums_known(self) -> Saved {
-  claim result.source == @source
+// A row of ages that began with a unit such as "£000" was never guessed, so that's guessed now.
+fn Saved.with_headings_known(self) -> Saved {
+  claim result.source.text == @source.text
 
-  var saved = Saved { ..self, knows_premiums: true }
   rows = layout.split_cells(@source.text).rows
-  column = reading.premium_column(rows, @source.layout) else return saved
-  saved.choices = Choices {}
-  for was in @choices.exclusions {
-    age = factor_without(column, was.age) else continue
-    saved.choices.exclusions.push(Exclusion { ..was, age })
-  }
-
-  for was, value in @choices.assumed {
-    if factor_without(column, was) is some(age) { saved.choices.assumed[age] = value }
-  }
-
-  saved
+  first_row = rows.first() else return self
+  if @source.layout.has_header { return Saved { ..self, choices: @choices_under(rows) } }
+  if not (@source.layout.has_years and layout.is_unit(first_row[0])) { return self }
+  headed = @with_first_row_as_ages()
+  _ = reading.read(headed.source.text, headed.source.layout) catch _ { return self }
+  if layout.guess(rows).has_header { headed } else { self }
 }
 
-// A factor to or from the column is gone with it.
-fn factor_without(column: Size, age: Int) -> Int? {
-  if age > column { age - 1 } else if age < column - 1 { age } else { none }
+// Each decision stays with the payments that it was made on, whichever ages those are now. A value
+// for a factor past the last payment has none, so it stays with its headings.
+fn Saved.choices_under(self, rows: Cells) -> Choices {
+  how = @source.layout
+  found = reading.read(@source.text, how) catch _ { return @choices }
+  header = rows[0]
+  older = header[if how.has_years and not layout.is_amount(header[0]) { 1 } else { 0 }..]
+  was = if @knows_premiums { older.find_where(layout.is_premium_heading) } else { none }
+  now = reading.premium_column(rows, how)
+  headings_moved_by = reading.headings(header, how).size - older.size
+  last_paid = found.triangle.years.map(year => year.latest_age()).max() else 0
+
+  var moved = Choices { ..@choices, exclusions: [], assumed: Map() }
+  for exclusion in @choices.exclusions {
+    age = moved_factor(exclusion.age, was, now, 0) else continue
+    moved.exclusions.push(Exclusion { ..exclusion, age })
+  }
+
+  for before, value in @choices.assumed {
+    if moved_factor(before, was, now, 0) is some(age) and age < last_paid {
+      moved.assumed[age] = value
+    } else if moved_factor(before, was, now, headings_moved_by) is some(age) and age >= last_paid {
+      moved.assumed[age] = value
+    }
+  }
+
+  moved
+}
+
+// The premiums were in the column `was`, and are in `now`. A factor to or from them is gone.
+fn moved_factor(age: Int, was: Size?, now: Size?, shift: Int) -> Int? {
+  if not (0 <= age < max_span) { return none }
+  from = try age_in(column_of(age, was) + shift, now)
+  to = try age_in(column_of(age + 1, was) + shift, now)
+  if to == from + 1 { from } else { none }
+}
+
+fn column_of(age: Int, premiums: Size?) -> Int {
+  if premiums is some(at) and age >= at { age + 1 } else { age }
+}
+
+fn age_in(column: Int, premiums: Size?) -> Int? {
+  at = premiums else return column
+  if column < at { column } else if column > at { column - 1 } else { none }
 }
 
 // Whether there's anything in it that the member would be sorry to lose.

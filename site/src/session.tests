@@ -74,3 +74,66 @@ test "an older save with premiums keeps the decisions that a correction would" (
   opened = Saved { ..before.saved(), source, knows_premiums: false }.resume() else panic("it opens")
   expect before.corrected(source) == opened and opened.saved().resume() == opened
 }
+
+const three_rows = "2024,100,200,220\n2025,100,300\n2026,120"
+const premium_rows = "2024,400,100,200,220\n2025,450,100,300\n2026,550,120"
+
+fn older_save(text: Str, choices: Choices) -> Saved {
+  source = Source { ..sources.examples[0], text }
+  Saved { ..Saved(source), choices, knows_headings: false }
+}
+
+// What its decisions come to, which saving it and opening it again mustn't move any further.
+fn decisions_of(saved: Saved) -> Choices {
+  opened = saved.resume() else panic("it opens")
+  expect opened.saved().resume() == opened
+  opened.walk.analysis.choices
+}
+
+test "an older save's exclusion stays with its payments, unless one of them was a premium" {
+  (text, before, after) = each(
+    ("Year,Premium,12,24,36\n{premium_rows}", 1, 1),
+    ("Age 1,Age 2,Age 3,Age 4\n{three_rows}", 1, 1),
+    ("£000,12 months,24 months,36 months\n{three_rows}", 0, 0),
+    ("Premium,12,24,36,48\n{premium_rows}", 2, 1),
+    ("Premium,12,24,36,48\n{premium_rows}", 0, -1),
+    ("$000,Premium,12,24,36\n{premium_rows}", 1, 1),
+    ("$000,Premium,12,24,36\n{premium_rows}", 0, -1),
+  )
+  var made = excluding([(0, before)]), kept = excluding([(0, after)])
+  made.assumed[before] = 3
+  kept.assumed[after] = 3
+  if before == 0 { made.exclusions.push(Exclusion { year: 1, age: 0 }) }
+  if after == 0 { kept.exclusions.push(Exclusion { year: 1, age: 0 }) }
+  expect decisions_of(older_save(text, made)) == if after < 0 { Choices {} } else { kept }
+}
+
+test "an older save's value past the last payment stays with its headings" {
+  (text, before, after) = each(
+    ("Year,12,24,36,48,60\n{three_rows}", 3, 3),
+    ("Age 1,Age 2,Age 3,Age 4,Age 5\n{three_rows}", 2, 3),
+    ("£000,12 months,24 months,36 months,48 months\n{three_rows}", 3, 2),
+    ("Premium,12,24,36,48,60\n{premium_rows}", 3, 3),
+    ("$000,Premium,12,24,36,48\n{premium_rows}", 3, 2),
+  )
+  var made = Choices { tail: 5 }, kept = Choices { tail: 5 }
+  made.assumed[before] = 3
+  kept.assumed[after] = 3
+  expect decisions_of(older_save(text, made)) == kept
+}
+
+test "an older save keeps its estimate from premium, and gets the right premium" {
+  var made = Choices {}
+  made.loss_ratios[2] = 80
+  opened = older_save("$000,Premium,12,24,36\n{premium_rows}", made).resume() else panic("it opens")
+  expect reserve.reserve_of(opened.walk.analysis, 1)?.by_year == [0, 30, 280]
+}
+
+test "an older save's first row stays a claim year unless it's a unit and ages that fit" {
+  (first_row, years) =
+    each(("£000,12,24,36", 3), ("£000,12,24", 4), ("£000,6,12,24", 4), ("2023/24,5,12,19", 4))
+  var saved = older_save("{first_row}\n{three_rows}", excluding([(2, 0)]))
+  saved.source.layout.has_header = false
+  expect saved.resume()?.walk.analysis.triangle.years.size == years
+  expect decisions_of(saved) == excluding([(years - 2, 0)])
+}
