@@ -332,3 +332,41 @@ test "the paper and the download give a tail even if What changed can't be worke
   tab.set_printing(true)
   expect tab.has_text(css("#printed-drivers"), note)
 }
+
+// The preview's warnings, which have to be just the same with the reserve, wherever that's given.
+fn warnings_with_reserve(text: Str, total: Str) -> List<Text> {
+  tab = open_tab("/")
+  tab.paste(css("#explainer"), text)
+  warnings = tab.texts(css(".paste .alert"))
+  tab.click("Use this triangle")
+  tab.click("Finish")
+  for is_printing in [true, false] {
+    tab.set_printing(is_printing)
+    expect tab.texts(css(".reserve")).last() == total
+    expect tab.texts(css("#reserves .alert")) == warnings
+  }
+
+  rows = downloaded(tab)
+  expect warnings.all(warning => rows.has([warning]))
+  warnings
+}
+
+test "premiums at the end of short rows are warned of, all the way to the board" with test_tabs {
+  set_time_limit(120s)
+  short_rows =
+    "Year\t12\t24\t36\tPremium\n2024\t100\t200\t220\t400\n2025\t100\t300\t450\n2026\t120\t550"
+  expect warnings_with_reserve(short_rows, "187") == [
+    "The column of premiums has nothing for 2025 and 2026, so their amounts are all being read as payments. A premium needs an empty cell for each age not yet reached. Put a dash where there's no premium.",
+  ]
+}
+
+test "premiums in their column, a dash there, or a blank before the ages get no warning"
+    with test_tabs {
+  set_time_limit(120s)
+  text = each(
+    premium_table,
+    premium_table.replace("550", "-"),
+    "Year\tPremium\t12\t24\t36\n2024\t400\t100\t200\t220\n2025\t450\t100\t300\n2026\t\t120",
+  )
+  expect warnings_with_reserve(text, "240").is_empty()
+}
