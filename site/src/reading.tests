@@ -690,3 +690,38 @@ test "among the payments, £000 is still nothing paid" {
   expect paste("£000\t£200\n£120").triangle.years[0].paid_by(0) == 0
   expect paste("£000\n£100\t£300\n£100\t£200\t£220").triangle.years[0].latest == 0
 }
+
+// The years that the warnings with these words name, among those from 2021 to 2029.
+fn years_named(reading: Reading, words: Str) -> List<List<Int>> {
+  warnings = reading.warnings.filter(warning => warning.contains(words))
+  warnings.map(warning => List.filled_by(9, i => 2021 + i).filter(it => warning.contains("{it}")))
+}
+
+type PremiumCell = in_its_column | after_last_payment | dash | blank
+
+test "a premium is shown as one, or one warning names its year" (
+  cells: (PremiumCell, PremiumCell, PremiumCell),
+) {
+  (column, separator) = (each(0..=4), each("\t", ";", ","))
+  var header: List<Text> = ["12", "24", "36", "48"]
+  header.insert(column, "Premium")
+  var text = "Year\t{header.join("\t")}", lacking = List<Int>(), premiums = List<Amount?>()
+  for year, written in [cells.0, cells.1, cells.2] {
+    var row = List.filled_by(3 - year, age => "{100 + age}")
+    is_short = written == :after_last_payment and row.size < column
+    while row.size < column and not is_short { row.push("") }
+    row.insert(min(column, row.size), match written {
+      :dash => "-"
+      :blank => ""
+      else => "500"
+    })
+
+    text.add("\n{2021 + year}\t{row.join("\t")}")
+    premiums.push(if is_short or written is :dash | :blank { none } else { 500 })
+    if is_short or (written == :blank and column > 0) { lacking.push(2021 + year) }
+  }
+
+  reading = paste(text.replace("\t", separator))
+  expect premiums_in(reading) == premiums
+  expect years_named(reading, "read as payments") == if lacking.is_empty() { [] } else { [lacking] }
+}
