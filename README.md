@@ -72,6 +72,7 @@ A paste can't always settle its own layout, so check the preview.
 - The cell above the claim years may be left off. The first heading belongs to the column after them if it's a number, if it differs from the next heading only in its number, as "Age 1" does from "Age 2", or if it contains "premium" and not "year". Headings with several numbers count if none of those falls, as from "0-12" to "12-24".
 - Above the claim years, a currency symbol followed by just 000, such as "£000", is their heading, or a title if it has a line to itself. It scales nothing.
 - A column whose heading contains "premium", in any capitals, holds premiums and is never an age. They're written like payments, and share their currency and decimal places. A blank or a dash means none. Two such columns are refused, and so is one that isn't before the ages, where spaces separate the cells.
+- If the premiums come after any age, one warning names each year with nothing in their column, and says that its amounts are all being read as payments. A dash or "n/a" there gets no warning. The triangle can still be used.
 - Commas may have a space after them, as in 2024, 100, 200. A list such as 2024, 1,200, 3,400 or AY26, 1,200 is refused, and so is any paste that leaves a comma at the edge of a cell.
 - Under "Year" or any of those headings, the first column is the claim years, whatever its numbers.
 - Years that are formatted like amounts, as 2,021 or 2021.0, are guessed to be claim years if they run one by one.
@@ -91,7 +92,7 @@ These rules have limits:
 - A cell that is above the years is taken for the next column's heading if it fits those rules, as "Paid and premium" does, or "Year 0" before "Year 1". Write "Year" there.
 - Above the years, a bare "000" or "000 €" is a number, and so the first age. Among the payments, "£000" is 0, and so it is on a line of its own if no claim years are found under it.
 - While "First column is claim years" is ticked, that column isn't premiums, whatever its heading. Premiums to the left of the years need "Claim year" or the like above those, and cells that aren't separated by spaces.
-- Premiums after the ages need an empty cell for each age that a year hasn't reached. Without those, its premium is read as its next payment. Where spaces separate the cells, a year with no premium needs a dash, or its first payment is read as one.
+- Premiums after the ages need an empty cell for each age that a year hasn't reached. Without those, its premium is read as its next payment, with that warning. The page can't tell that from a blank premium, so it warns of both. Where spaces separate the cells, a year with no premium needs a dash, or its first payment is read as one.
 - A first claim year that has no payments, and a name such as "AY26", is taken for a title.
 - Ages such as 6, 12, 24 after any other first cell, such as "Origin" or "Premium", are counted as payments until you tick "First row is ages". Only one row can be the ages.
 - A first year such as "2023/24" is taken for the ages if its payments count up like them, as 5, 12, 19 do. Untick "First row is ages".

@@ -108,7 +108,7 @@ pub fn read(text: Str, how: Layout) -> Reading {
     triangle: Triangle(ages, years),
     money: style,
     titles: sheet.titles,
-    warnings: warnings_about(ages, years, body, how, sheet.is_spaced),
+    warnings: warnings_about(ages, years, body, premium_at, how, sheet.is_spaced),
   }
 }
 
@@ -345,11 +345,16 @@ fn warnings_about(
   ages: [Text],
   years: [ClaimYear],
   body: [Parted],
+  premium_at: Size?,
   how: Layout,
   is_spaced: Bool,
 ) -> List<Text> {
   var warnings = odd_names(years).map(name => "“{name}” is being counted as a claim year.")
   warnings += odd_headings(ages, years).map(heading => "“{heading}” is being counted as an age.")
+  if premium_at is some(1..) and short_row_warning(years, body) is some(short) {
+    warnings.push(short)
+  }
+
   amounts = body.flat_map(row => row.cells[if how.has_years { 1 } else { 0 }..] + [row.premium])
   doubts = amounts.filter_map(cell => doubt_about(cell, how.has_decimal_comma))
   if doubts.first() is some(doubt) { warnings.push(doubt) }
@@ -372,6 +377,23 @@ fn warnings_about(
   }
 
   warnings
+}
+
+// A premium that's written straight after a year's last payment is read as its next one.
+fn short_row_warning(years: [ClaimYear], body: [Parted]) -> Text? {
+  var names = List<Text>()
+  for at, row in body {
+    if row.premium.is_empty() { names.push(years[at].name) }
+  }
+
+  if names.is_empty() { return none }
+  whose = if names.size == 1 { "its" } else { "their" }
+  "The column of premiums has nothing for {listed(names)}, so {whose} amounts are all being read as payments. A premium needs an empty cell for each age not yet reached. Put a dash where there's no premium."
+}
+
+fn listed(names: [Text]) -> Text {
+  if names.size < 2 { return names.join("") }
+  "{names[..names.size - 1].join(", ")} and {names[names.size - 1]}"
 }
 
 // A mark that's taken for the decimal one might separate thousands, as in 1.500.
