@@ -1,6 +1,7 @@
 import csv
 import test_tabs { BrowserTab, css, open_tab }
 import ./helpers { add_tail, at_the_end, estimate, premium_table, shown }
+import ./sources
 
 test "the download has the reserve, the decisions, the records and the projections" with test_tabs {
   tab = open_tab("/")
@@ -369,4 +370,52 @@ test "premiums in their column, a dash there, or a blank before the ages get no 
     "Year\tPremium\t12\t24\t36\n2024\t400\t100\t200\t220\n2025\t450\t100\t300\n2026\t\t120",
   )
   expect warnings_with_reserve(text, "240").is_empty()
+}
+
+test "a missing latest record is warned of, all the way to the board" with test_tabs {
+  set_time_limit(120s)
+  harbor = sources.examples[0].text
+  (text, total, start) = each(
+    (
+      "Year\t12\t24\t36\n{three_rows.replace("300", "#N/A")}",
+      "264",
+      "2025 and 2026 have their latest record at age 12",
+    ),
+    (
+      "Year\t12\t24\t36\n{three_rows.replace("300", "")}",
+      "264",
+      "2025 and 2026 have their latest record at age 12",
+    ),
+    (
+      harbor.replace("$2298800", "#N/A"),
+      "$18,605,881",
+      "2024 and 2025 have their latest record at age 2",
+    ),
+    (
+      "Year,12,24,36\n2024,100,200,220\n2025,100,300\n2026,1,200",
+      "50",
+      "2025 and 2026 have their latest record at age 24",
+    ),
+  )
+  expect warnings_with_reserve(text, total) == [
+    "{start}, though another year goes further. A latest record may be missing, or an amount misplaced.",
+  ]
+}
+
+test "#N/A in the future cells, or two years that go furthest, get no warning" with test_tabs {
+  set_time_limit(120s)
+  (rows, total) = each(
+    ("2024\t100\t200\t220\n2025\t100\t300\t#N/A\n2026\t120\t#N/A\t#N/A", "240"),
+    ("2023\t100\t200\t220\n{three_rows}", "218"),
+  )
+  expect warnings_with_reserve("Year\t12\t24\t36\n{rows}", total).is_empty()
+}
+
+test "two years that go furthest get no warning under a later heading either" with test_tabs {
+  set_time_limit(120s)
+  tab = at_the_end("Year\t12\t24\t36\t48\n2023\t100\t200\t220\n{three_rows}")
+  tab.type("Your factor", "1")
+  tab.click("Use this factor")
+  tab.click("Finish")
+  expect shown(tab, "#tally") == "218" and tab.count(css("#reserves .alert")) == 0
 }
