@@ -1,4 +1,5 @@
 import ./helpers { gap, premium_table, small_triangle, triangle_of }
+import ./sources
 
 fn paste(text: Str) -> Reading { read(text, layout.guess(layout.split_cells(text).rows)) }
 
@@ -724,4 +725,42 @@ test "a premium is shown as one, or one warning names its year" (
   reading = paste(text.replace("\t", separator))
   expect premiums_in(reading) == premiums
   expect years_named(reading, "read as payments") == if lacking.is_empty() { [] } else { [lacking] }
+}
+
+test "no example is warned of, until a year that isn't its oldest loses a latest record" {
+  example = sources.examples[each(0..sources.examples.size)]
+  whole = read(example.text, example.layout)
+  expect whole.warnings.is_empty()
+  years = whole.triangle.years
+  for at in 1..years.size - 1 {
+    var lines = example.text.lines().map(line => "{line}")
+    lines[at + 1] = "{lines[at + 1].cut_last(',').0},#N/A"
+    warnings = read(lines.join("\n"), example.layout).warnings
+    expect warnings.size == 1 and warnings[0].starts_with("{years[at].name} and ")
+  }
+}
+
+type LatestAge = Int where 0 <= it <= 3
+type LatestAges = List<LatestAge> where 2 <= it.size <= 9
+
+test "years that end at the same age are named with it, just if another goes further" (
+  latest: LatestAges,
+) {
+  (future, form) = each(("", "#"), ("\t#N/A", "#"), ("\t-", "# months"))
+  ages = ["12", "24", "36", "48", "60"].map(age => form.replace("#", age))
+  var text = "Year\t{ages.join("\t")}"
+  for year, age in latest {
+    text.add("\n{2021 + year}{"\t100".repeat(age + 1)}{future.repeat(4 - age)}")
+  }
+
+  reading = paste(text)
+  var count = 0
+  for age in 0..4 {
+    years = List.filled_by(latest.size, i => 2021 + i).filter(year => latest[year - 2021] == age)
+    is_odd = years.size >= 2 and latest.any(other => other > age)
+    expect years_named(reading, " {ages[age]},") == if is_odd { [years] } else { [] }
+    if is_odd { count += 1 }
+  }
+
+  expect reading.warnings.size == count
 }
