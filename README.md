@@ -79,6 +79,7 @@ A paste can't always settle its own layout, so check the preview.
 - If more than half the rows are named by a four-digit year, the preview warns of each row that isn't, saying that it's being counted as a claim year. Otherwise, if more than half have a number in their names, it warns of each that has none. The triangle can still be used.
 - If two or more of the ages' headings are years from 1900 to 2199, even written as 2,021 or 2021.0, the paste is refused. The columns must be ages, with the claim years down the side.
 - If more than half of the ages' headings are bare numbers, the preview warns of each other one that has an amount under it, saying that it's being counted as an age. The triangle can still be used. Where that warning isn't given, a heading with no digit is refused if it's among numbered ones and not past the last amount.
+- If two or more years have their latest record at the same age, and another year has a record at a later one, a warning names those years and that age. It says that a latest record may be missing, or an amount misplaced. The triangle can still be used.
 - 1.500 is read as one and a half, unless other amounts need a decimal comma or you tick "Written as 1.234,56". The preview warns whenever a mark that it takes for the decimal one could separate thousands.
 - Where spaces separate the cells, an empty one can't be seen, and the records after it move to earlier ages. The preview says so, and asks for a dash there.
 - A box about the layout that you tick or untick stays so while you edit the text, until you paste over all of it.
@@ -98,6 +99,7 @@ These rules have limits:
 - A first year such as "2023/24" is taken for the ages if its payments count up like them, as 5, 12, 19 do. Untick "First row is ages".
 - With no heading above them, years such as 25 or 202401 are counted as payments, unless they count up from at most 24. Tick "First column is claim years".
 - 1,500 is read as fifteen hundred, with no warning, unless other amounts need a decimal comma. Where bare commas or spaces separate the cells, one inside an unquoted amount splits it in two.
+- A missing latest record is only warned of if it leaves two years ending at the same age, short of another. So there's no warning if it's the oldest year's, or if every year after it has lost one too. A table that's right can get the warning, as when a year's claims have all closed and its row stops.
 - There's no warning of a stray row whose name looks like the years', or where the rows have no names.
 - A table on its side, or with calendar years for columns, is only refused if its first row is read as the ages, and has two four-digit years. Headings such as 24, "AY2024" or "2024/25" pass for ages. After a first cell other than "Year" or the like, a row of years can be counted as payments until you tick "First row is ages". Ages in days, such as 2008 and 2190, are refused as years.
 - There's no warning of a column such as "Incurred $000" if half or fewer of the headings are bare numbers, as with "12 months", or if there's no row of ages. Nor is there of a stray column that's headed by a bare number, such as one year. A real age such as "120+" is warned of.

@@ -2,6 +2,7 @@
 import ./layout { Layout, has_digit }
 import ./money { Money, Numeral, Places }
 import ./triangle { Amount, ClaimYear, Triangle, max_span }
+import ./wording
 
 // The titles were left out of the triangle.
 // The warnings are about things that can be right, but are more often a slip in the paste.
@@ -103,13 +104,9 @@ pub fn read(text: Str, how: Layout) -> Reading {
     row_reaches_its_year(body[i], rows[i], year, how, style.places)
   }
 
-  ages = age_names(given, years, how)
-  Reading {
-    triangle: Triangle(ages, years),
-    money: style,
-    titles: sheet.titles,
-    warnings: warnings_about(ages, years, body, premium_at, how, sheet.is_spaced),
-  }
+  found = Triangle(age_names(given, years, how), years)
+  warnings = warnings_about(found, body, premium_at, how, sheet.is_spaced)
+  Reading { triangle: found, money: style, titles: sheet.titles, warnings }
 }
 
 fn problem(reason: Str) -> Unreadable { Unreadable { reason } }
@@ -342,19 +339,20 @@ fn check_headings(given: [Text], observed: Int, warned_of: [Text]) {
 }
 
 fn warnings_about(
-  ages: [Text],
-  years: [ClaimYear],
+  found: Triangle,
   body: [Parted],
   premium_at: Size?,
   how: Layout,
   is_spaced: Bool,
 ) -> List<Text> {
+  (ages, years) = (found.ages, found.years)
   var warnings = odd_names(years).map(name => "“{name}” is being counted as a claim year.")
   warnings += odd_headings(ages, years).map(heading => "“{heading}” is being counted as an age.")
   if premium_at is some(1..) and short_row_warning(years, body) is some(short) {
     warnings.push(short)
   }
 
+  warnings += latest_record_warnings(found)
   amounts = body.flat_map(row => row.cells[if how.has_years { 1 } else { 0 }..] + [row.premium])
   doubts = amounts.filter_map(cell => doubt_about(cell, how.has_decimal_comma))
   if doubts.first() is some(doubt) { warnings.push(doubt) }
@@ -389,6 +387,21 @@ fn short_row_warning(years: [ClaimYear], body: [Parted]) -> Text? {
   if names.is_empty() { return none }
   whose = if names.size == 1 { "its" } else { "their" }
   "The column of premiums has nothing for {listed(names)}, so {whose} amounts are all being read as payments. A premium needs an empty cell for each age not yet reached. Put a dash where there's no premium."
+}
+
+// Each year should be an age behind the one before it, unless both have gone as far as any has.
+fn latest_record_warnings(found: Triangle) -> List<Text> {
+  furthest = found.years.map(year => year.latest_age()).max() else 0
+  var warnings = List<Text>()
+  for age in 0..furthest {
+    names = found.years.filter(year => year.latest_age() == age).map(year => year.name)
+    if names.size < 2 { continue }
+    warnings.push(
+      "{listed(names)} have their latest record at {wording.age_name(found, age)}, though another year goes further. A latest record may be missing, or an amount misplaced."
+    )
+  }
+
+  warnings
 }
 
 fn listed(names: [Text]) -> Text {

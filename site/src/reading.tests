@@ -66,7 +66,8 @@ test "each row that isn't a four-digit year is warned of, if most rows are" {
     ("AY23 AY24 2025 2026", ""),
     ("24 25 26", ""),
   )
-  reading = paste(names.words().list().map(name => "{name}\t100").join("\n") + "\t150")
+  years = names.words().list()
+  reading = paste(List.filled_by(years.size, at => years[at] + "\t100".repeat(at + 1)).join("\n"))
   expect reading.warnings
     == odd.words().list().map(name => "“{name}” is being counted as a claim year.")
 }
@@ -310,6 +311,7 @@ test "a blank in a report's columns doesn't move a record to another age without
     "2024  120",
   ]
   expect paste(report.join("\n")).warnings == [
+    "2022 and 2023 have their latest record at age 2, though another year goes further. A latest record may be missing, or an amount misplaced.",
     "Spaces separate these cells, so an empty one can't be seen. If a year's earlier record is missing, put a dash there, or its later ones will be read at the wrong ages.",
   ]
 }
@@ -591,7 +593,10 @@ test "wherever the premiums are, each reaches its year and the payments are as w
 
 test "premiums are written like payments, and a blank or a dash is none" {
   reading = paste("Origin\tPremium\t6\t18\n2024\t-\t1\t2\n2025\t£4.5\t1\n2026\t\t1\n2027\t0\t1")
-  expect premiums_in(reading) == [none, 45, none, 0] and reading.warnings.is_empty()
+  expect premiums_in(reading) == [none, 45, none, 0]
+  expect reading.warnings == [
+    "2025, 2026 and 2027 have their latest record at age 6, though another year goes further. A latest record may be missing, or an amount misplaced.",
+  ]
   expect reading.money == Money { symbol: "£", places: 1 }
   expect paste(premium_table.replace("400", "4.000")).warnings[0].starts_with("“4.000” is being")
   expect paste(premium_table.replace("\t\t", "\t-\t")).warnings.is_empty()
