@@ -567,3 +567,28 @@ test "$000 above the years doesn't swap the premiums with the first payments" {
   estimate(tab, "2026", "80")
   expect shown(tab, "#tally") == "310"
 }
+
+test "a heading for premiums may take two lines in its cell" {
+  set_time_limit(120s)
+  (separator, ending) = each(("\t", "\n"), (",", "\n"), (";", "\n"), ("\t", "\r\n"))
+  copied = "Year\t\"Earned\npremium\"\t12\t24\t36\n{premium_rows}"
+  tab = previewing(copied.replace("\t", separator).replace("\n", ending))
+  expect shown(tab, ".preview .premium") == "400 450 550"
+  expect use_and_finish(tab) == "0 30 210 240"
+}
+
+test "half a heading is no title, and a title on two lines is one" {
+  set_time_limit(120s)
+  header = "\"Accident\nYear\"\t\"12\nmonths\"\t\"24\nmonths\"\t\"36\nmonths\""
+  (top, titles) = each(("", 0), ("\"Paid claims\nat 31 December 2026\"\n", 1))
+  tab = previewing("{top}{header}\n{three_rows}")
+  expect tab.count(css(".alert")) == 0 and headings_in(tab) == "12 months\t24 months\t36 months"
+  expect use_and_finish(tab) == "0 30 210 240"
+  expect tab.texts(css("#reserves .titles p"))
+    == List.filled(titles, "Paid claims at 31 December 2026")
+}
+
+test "stray quotes among the amounts are refused" {
+  tab = previewing("Year\t12\t24\t36\n2024\t\"100\t200\t220\n2025\t100\"\t300\n2026\t120")
+  expect shown(tab, ".alert") == "“\"100” in the row for 2024 isn't an amount."
+}
