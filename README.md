@@ -73,6 +73,7 @@ A paste can't always settle its own layout, so check the preview.
 - Above the claim years, a currency symbol followed by just 000, such as "£000", is their heading, or a title if it has a line to itself. It scales nothing.
 - A column whose heading contains "premium", in any capitals, holds premiums and is never an age. They're written like payments, and share their currency and decimal places. A blank or a dash means none. Two such columns are refused, and so is one that isn't before the ages, where spaces separate the cells.
 - If the premiums come after any age, one warning names each year with nothing in their column, and says that its amounts are all being read as payments. A dash or "n/a" there gets no warning. The triangle can still be used.
+- A line break inside a quoted title, or a quoted cell of the first row after the titles, counts as one space, whether tabs, commas or semicolons separate the cells. Below that, every line is a row, and a stray quote among the amounts is refused. So is a year that's in quotes together with its payments.
 - Commas may have a space after them, as in 2024, 100, 200. A list such as 2024, 1,200, 3,400 or AY26, 1,200 is refused, and so is any paste that leaves a comma at the edge of a cell.
 - Under "Year" or any of those headings, the first column is the claim years, whatever its numbers.
 - Years that are formatted like amounts, as 2,021 or 2021.0, are guessed to be claim years if they run one by one.
@@ -94,6 +95,8 @@ These rules have limits:
 - Above the years, a bare "000" or "000 €" is a number, and so the first age. Among the payments, "£000" is 0, and so it is on a line of its own if no claim years are found under it.
 - While "First column is claim years" is ticked, that column isn't premiums, whatever its heading. Premiums to the left of the years need "Claim year" or the like above those, and cells that aren't separated by spaces.
 - Premiums after the ages need an empty cell for each age that a year hasn't reached. Without those, its premium is read as its next payment, with that warning. The page can't tell that from a blank premium, so it warns of both. Where spaces separate the cells, a year with no premium needs a dash, or its first payment is read as one.
+- Two stray quotes can look just like a cell on two lines, so the lines stay apart wherever joining them could lose a payment. That's so if a line of the cell looks like a year and its payments, if a title has a number after a comma and no row of ages under it, or if every column already has its heading and the next line goes on with amounts, as in a two-line "36 months" before a spare 48. Such a paste is refused, or shows half a heading as a claim year. Put that cell on one line. Nor are the lines of a claim year's name joined, below the first row.
+- Quotes that do make a proper cell are believed. So where commas or semicolons separate the cells, a year in quotes with just one payment, as in "AY26,120", can be read as a name or a title.
 - A first claim year that has no payments, and a name such as "AY26", is taken for a title.
 - Ages such as 6, 12, 24 after any other first cell, such as "Origin" or "Premium", are counted as payments until you tick "First row is ages". Only one row can be the ages.
 - A first year such as "2023/24" is taken for the ages if its payments count up like them, as 5, 12, 19 do. Untick "First row is ages".
@@ -170,6 +173,6 @@ These rules have limits:
 
 ## The code
 
-It's all in site/src. The rules have no vars or views, and read best in this order: `triangle`, `factors`, `projection`, `estimate`, `analysis`, `walk`, `rounding`, `difference`, `reserve`, `statement`, `drivers` and `changes`. `layout`, `money` and `reading` take in pasted text, with lemmas in `money_proofs`, `carryover` keeps decisions through a correction, and `session` saves and reopens work. `board` holds the page's state, and `app` puts the views together.
+It's all in site/src. The rules have no vars or views, and read best in this order: `triangle`, `factors`, `projection`, `estimate`, `analysis`, `walk`, `rounding`, `difference`, `reserve`, `statement`, `drivers` and `changes`. `layout`, `quotes`, `money` and `reading` take in pasted text, with lemmas in `money_proofs`, `carryover` keeps decisions through a correction, and `session` saves and reopens work. `board` holds the page's state, and `app` puts the views together.
 
 The page uses Stet's look, data tables, dialog, menus, toasts, tooltips, shortcuts and icons. It leaves out the data table's `grid`, since records mustn't be edited and the arrow keys move through the steps. This copy of Stet has no charts, so those are drawn here.

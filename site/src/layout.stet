@@ -2,6 +2,7 @@
 import csv
 import unicode
 import ./money
+import ./quotes
 
 pub data Layout { has_header: Bool, has_years: Bool, has_decimal_comma: Bool }
 
@@ -12,13 +13,25 @@ pub type Cells = List<List<Text>>
 pub data Sheet { titles: List<Text>, rows: Cells, is_spaced: Bool = false }
 
 // Leaves out empty rows, the empty cells that end a row, and any empty columns left of the table.
-pub fn split_cells(text: Str) -> Sheet {
-  lines = text.replace("\r\n", "\n").replace("\r", "\n")
-  separator = separator_of(lines)
+// Older versions never joined the lines of a quoted heading.
+pub fn split_cells(text: Str, joins_lines: Bool = true) -> Sheet {
+  whole = text.replace("\r\n", "\n").replace("\r", "\n")
+  separator = separator_of(whole)
+  lines = whole.lines().map(line => "{line}")
+  if joins_lines
+      and separator is some(mark)
+      and quotes.with_headings_joined(lines, mark) is some(joined) {
+    return sheet_of(joined, separator)
+  }
+
+  sheet_of(lines, separator)
+}
+
+pub fn sheet_of(lines: [Text], separator: csv.Separator?) -> Sheet {
   rows = if separator is some(mark) {
-    lines.lines().map(line => split_line(line, mark))
+    lines.map(line => quotes.split_line(line, mark))
   } else {
-    lines.lines().map(line => split_words(line))
+    lines.map(line => split_words(line))
   }
 
   filled = rows.map(row => tidy(row)).filter(row => not row.is_empty())
@@ -45,7 +58,7 @@ pub fn has_corner(header: [Text]) -> Bool {
 
 // They differ only in their number, as "Age 1" and "Age 2" do. If they have several, none may
 // fall, so that "0-12" is like "12-24", but "2024-26" isn't.
-fn are_numbered_alike(first: Str, next: Str) -> Bool {
+pub fn are_numbered_alike(first: Str, next: Str) -> Bool {
   (before, after) = (words_and_numbers(first), words_and_numbers(next))
   if first == next or before.size != after.size { return false }
   has_several = before.count(has_digit) > 1
@@ -93,7 +106,7 @@ fn with_premium_label_split(rows: Cells) -> Cells {
 }
 
 // It's a unit such as "$000" or "(000s)".
-fn is_thousands(word: Str) -> Bool { word.bytes.filter(byte => byte.is_digit()) == "000" }
+pub fn is_thousands(word: Str) -> Bool { word.bytes.filter(byte => byte.is_digit()) == "000" }
 
 // Premiums to the left of a column such as "Claim year" change places with it.
 fn with_years_first(rows: Cells) -> Cells {
@@ -102,16 +115,19 @@ fn with_years_first(rows: Cells) -> Cells {
   rows.map(row => [row.get(1) else "", row[0]] + row[min(2, row.size)..])
 }
 
-// A unit on a line of its own is a title too, unless it could be an unnamed year's one payment.
+// A unit, or an amount with a stray quote, is only a title above claim years, since otherwise it
+// could be a year's one payment.
 fn title_count(rows: Cells) -> Size {
   top = rows.find_where(row => not could_be_title(row)) else rows.size
-  unit = rows[..top].find_where(row => row.any(is_unit)) else return top
-  if guess(rows[top..].map(row => without_blanks(row))).has_years { top } else { unit }
+  doubtful = rows[..top].find_where(row => without_quotes(row).any(is_amount)) else return top
+  if guess(rows[top..].map(row => without_blanks(row))).has_years { top } else { doubtful }
 }
 
-fn could_be_title(row: [Text]) -> Bool {
+pub fn could_be_title(row: [Text]) -> Bool {
   without_blanks(row) is [only] and (is_unit(only) or not is_amount(only))
 }
+
+fn without_quotes(row: [Text]) -> List<Text> { row.map(cell => cell.replace("\"", "")) }
 
 fn without_blanks(row: [Text]) -> List<Text> { row.filter(cell => not cell.is_empty()) }
 
@@ -232,16 +248,7 @@ fn split_words(line: Str) -> List<Text> {
   if label_end < 2 { words } else { [words[..label_end].join(" ")] + words[label_end..] }
 }
 
-// A stray quote stays in its cell, where the reader will point it out.
-fn split_line(line: Str, separator: csv.Separator) -> List<Text> {
-  rows = csv.rows(line, separator) catch _ {
-    return line.split(separator).list().map(cell => "{cell}")
-  }
-
-  rows.flat_map(row => row)
-}
-
-fn tidy(row: [Text]) -> List<Text> {
+pub fn tidy(row: [Text]) -> List<Text> {
   var cells = row.map(cell => "{unicode.trim(cell)}")
   cells.truncate((cells.find_last_where(cell => not cell.is_empty()) else return []) + 1)
   cells
@@ -280,8 +287,9 @@ pub fn guess(rows: Cells) -> Layout {
 }
 
 // Unless the first cell or a column of premiums settles it, headings are words, or else they count
-// up in years or months, as 1, 2, 3 or 12, 24, 36.
-fn looks_like_header(row: [Text]) -> Bool {
+// up in years or months, as 1, 2, 3 or 12, 24, 36. A stray quote mustn't make a word of a payment.
+fn looks_like_header(cells: [Text]) -> Bool {
+  row = if cells.any(quotes.has_stray) { without_quotes(cells) } else { cells.list() }
   if is_year_heading(row[0]) { return true }
   if is_calendar_year(row[0]) { return false }
   if row[1..].any(is_premium_heading) { return true }
@@ -317,7 +325,7 @@ fn year_in(cell: Str, has_decimal_comma: Bool) -> Int? {
   if is_bare and is_calendar_year(numeral.whole) { numeral.whole.to_int() } else { none }
 }
 
-fn is_calendar_year(cell: Str) -> Bool { cell.to_int() is some(1900..=2199) }
+pub fn is_calendar_year(cell: Str) -> Bool { cell.to_int() is some(1900..=2199) }
 
 fn counts_up(cells: [Text]) -> Bool {
   numbers = cells.filter_map(cell => u16.of(try cell.to_int()))

@@ -1,0 +1,113 @@
+// Reads the quotes around cells. Two stray ones look just like those of a cell, so a pair is only
+// believed where no payment can be between them.
+import csv
+import ./layout { Cells, Layout, has_digit, is_amount, is_unrecorded }
+
+// A stray quote stays in its cell, where the reader will point it out.
+pub fn split_line(line: Str, separator: csv.Separator) -> List<Text> {
+  rows = csv.rows(line, separator) catch _ { return plain_cells(line, separator) }
+  cells = rows.flat_map(row => row)
+  first = cells.first_where(cell => not cell.is_blank()) else ""
+  if is_row(first, separator) and not is_amount(first) { plain_cells(line, separator) } else { cells }
+}
+
+fn plain_cells(text: Str, separator: csv.Separator) -> List<Text> {
+  text.split(separator).list().map(cell => "{cell.trim()}")
+}
+
+// Whether quoted text is a year and its payments. No cell has a tab, but a name such as "Q1, 24" or
+// "2020, 2021" may have a comma.
+fn is_row(text: Str, separator: csv.Separator) -> Bool {
+  parts = plain_cells(text, separator)
+  amounts = parts[1..].filter(is_amount)
+  if separator == '\t' { return not amounts.is_empty() }
+  has_digit(parts[0])
+    and not parts[0].has(' ')
+    and parts[1..].all(part => is_amount(part) or is_unrecorded(part))
+    and parts.count(is_amount) >= 2
+    and not amounts.all(amount => layout.is_calendar_year(amount) or amount == "000")
+}
+
+pub fn has_stray(cell: Str) -> Bool {
+  inside = cell.strip_prefix("\"")?.strip_suffix("\"") else cell
+  inside.has('"') or cell == "\"\""
+}
+
+// Each line break in a quoted cell of the titles, or of the row after them, becomes a space.
+// Returns none if there's no such break, or if a payment might be lost by it.
+pub fn with_headings_joined(lines: [Text], separator: csv.Separator) -> List<Text>? {
+  var joined = List<Text>(), broken_cells = List<Text>(), start = 0, end = 0
+  while end < lines.size {
+    start = end
+    (line_count, cells) = first_row(lines[start..], separator)
+    end += line_count
+    joined.push(lines[start..end].join(" "))
+    broken_cells += cells.filter(cell => cell.has('\n'))
+    row = layout.tidy(cells.map(cell => cell.replace("\n", " ")))
+    if not (row.is_empty() or layout.could_be_title(row)) { break }
+  }
+
+  if broken_cells.is_empty() { return none }
+  joined.extend(lines[end..])
+  rows = layout.sheet_of(joined, separator).rows
+  how = layout.guess(rows)
+  if broken_cells.any(cell => may_hold_payment(cell, separator, how)) { return none }
+  if how.has_header and starts_with_year(rows) and end - start > 1 { return none }
+
+  widest = lines[end..].map(line => layout.tidy(split_line(line, separator)).size).max() else 0
+  lacks_corner = how.has_years and not layout.has_corner(rows[0])
+  width = if lacks_corner { widest - 1 } else { widest }
+  if runs_into_year(lines[start..end], separator, width, how) { none } else { joined }
+}
+
+// How many lines the first row takes, and its cells.
+fn first_row(lines: [Text], separator: csv.Separator) -> (Size, List<Text>) {
+  alone = (1, split_line(lines[0], separator))
+  if not has_odd_quote(lines[0]) { return alone }
+  count = (lines[1..].find_where(has_odd_quote) else return alone) + 2
+
+  // A typed list has spaces around its quotes.
+  trimmed = lines[..count].map(line => plain_cells(line, separator).join("{Char(separator)}"))
+  rows = csv.rows(trimmed.join("\n"), separator) catch _ { return alone }
+  (count, rows.flat_map(row => row))
+}
+
+fn has_odd_quote(line: Str) -> Bool { line.count("\"") % 2 == 1 }
+
+// No payment is in a row of ages or above it, so there a date such as "December 31, 2026" is safe.
+fn may_hold_payment(cell: Str, separator: csv.Separator, how: Layout) -> Bool {
+  lines = cell.lines()
+  if lines.any(line => is_row(line, separator)) { return true }
+  if how.has_header { return false }
+  one_line = cell.replace("\n", " ")
+  first = if how.has_years { 1 } else { 0 }
+  is_amount(one_line.trim())
+    or is_unrecorded(one_line.trim())
+    or lines.any(line => plain_cells(line, separator)[first..].any(is_amount))
+}
+
+// Joining can make a year's payments count up like ages, but it's still named like the next year.
+fn starts_with_year(rows: Cells) -> Bool {
+  rows is [first, next, ..] and layout.has_corner(first) and layout.are_numbered_alike(first[0], next[0])
+}
+
+// Whether every column has its heading before one of the row's lines, which could be a year's.
+fn runs_into_year(lines: [Text], separator: csv.Separator, width: Int, how: Layout) -> Bool {
+  for at in 1..lines.size {
+    before = plain_cells(lines[..at].join(" "), separator)
+    cells = plain_cells(lines[at], separator)
+    ends_heading = layout.is_premium_heading(cells[0]) or layout.is_thousands(cells[0])
+    if before.size < width or ends_heading { continue }
+
+    // With no claim years a payment comes first, but a heading such as "Age" still needs a number.
+    first = if not how.has_years and has_digit(before[before.size - 1]) { 0 } else { 1 }
+    if cells[first..].any(is_whole_amount) { return true }
+  }
+
+  false
+}
+
+// A cell that only opens a quote goes on in the next line, as "12 does with months".
+fn is_whole_amount(cell: Str) -> Bool {
+  is_amount(cell.trim_chars("\"")) and (cell.ends_with("\"") or not cell.starts_with("\""))
+}
