@@ -96,7 +96,7 @@ These rules have limits:
 - While "First column is claim years" is ticked, that column isn't premiums, whatever its heading. Premiums to the left of the years need "Claim year" or the like above those, and cells that aren't separated by spaces.
 - Premiums after the ages need an empty cell for each age that a year hasn't reached. Without those, its premium is read as its next payment, with that warning. The page can't tell that from a blank premium, so it warns of both. Where spaces separate the cells, a year with no premium needs a dash, or its first payment is read as one.
 - Two stray quotes can look just like a cell on two lines, so the lines stay apart wherever joining them could lose a payment. That's so if a line of the cell looks like a year and its payments, if a title has a number after a comma and no row of ages under it, or if every column already has its heading and the next line goes on with amounts, as in a two-line "36 months" before a spare 48. Such a paste is refused, or shows half a heading as a claim year. Put that cell on one line. Nor are the lines of a claim year's name joined, below the first row.
-- Quotes that do make a proper cell are believed. So where commas or semicolons separate the cells, a year in quotes with just one payment, as in "AY26,120", can be read as a name or a title.
+- Quotes that do make a proper cell are believed. So where commas or semicolons separate the cells, a year in quotes with just one payment, as in "AY26,120", can be read as a name or a title. With no column of claim years, so can a first year's one payment that looks like a year, if it ends a quoted title.
 - A first claim year that has no payments, and a name such as "AY26", is taken for a title.
 - Ages such as 6, 12, 24 after any other first cell, such as "Origin" or "Premium", are counted as payments until you tick "First row is ages". Only one row can be the ages.
 - A first year such as "2023/24" is taken for the ages if its payments count up like them, as 5, 12, 19 do. Untick "First row is ages".

@@ -80,10 +80,15 @@ fn may_hold_payment(cell: Str, separator: csv.Separator, how: Layout) -> Bool {
   if lines.any(line => is_row(line, separator)) { return true }
   if how.has_header { return false }
   one_line = cell.replace("\n", " ")
-  first = if how.has_years { 1 } else { 0 }
   is_amount(one_line.trim())
     or is_unrecorded(one_line.trim())
-    or lines.any(line => plain_cells(line, separator)[first..].any(is_amount))
+    or lines.any(line => plain_cells(line, separator)[1..].any(is_amount))
+    or (not how.has_years and lines.any(line => is_lone_payment(line.trim())))
+}
+
+// A title may well end with a line such as 2026 or £000.
+fn is_lone_payment(line: Str) -> Bool {
+  is_amount(line) and not (layout.is_calendar_year(line) or layout.is_unit(line))
 }
 
 // Joining can make a year's payments count up like ages, but it's still named like the next year.

@@ -858,3 +858,9 @@ test "a year in quotes with its payments is refused, but a name or an amount in 
   expect paste("\"{name}\",100,200\n2026,120").triangle.years[0].name == name
   expect payments_in("\"1,200,000\",\"1,300,000\"\n120") == [[1_200_000, 1_300_000], [120]]
 }
+
+test "a title may end with a year or a unit on its own line, even if the rows have no names" {
+  last = each("2026", "£000")
+  rows = "100\t200\t220\n100\t300\n120"
+  expect paste("\"Paid\n{last}\"\n{rows}") == Reading { ..paste(rows), titles: ["Paid {last}"] }
+}
