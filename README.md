@@ -169,7 +169,7 @@ These rules have limits:
 - A saved paste that today's rules refuse is kept, with a notice, until you discard it. You can correct its text, but have to make its decisions again. A damaged save opens as the first example, with a notice.
 - Work that an older version saved with a title is read by today's rules, and each exclusion stays with its year. If the ages under its title don't fit the table, they stay a claim year until you correct the paste.
 - Work that an older version saved with a column of premiums is read by today's rules too. It loses only the decisions about a factor to or from that column, and keeps its rounding and its step's number. An older save of the Harbor example gets its premiums.
-- Work that an older version saved with its headings over the wrong columns is read by today's rules as well. Each exclusion and chosen value stays with the payments that it was made on, and is dropped if those turn out to be premiums. A value for a factor past the last payment stays with its two headings, unless they now have data. Estimates from premium and the tail are kept. A row such as "£000, 12, 24, 36" that was counted as a claim year becomes the ages, if it fits the table and the first column was read as claim years.
+- Work that an older version saved with its headings over the wrong columns is read by today's rules as well. Each exclusion and chosen value stays with the payments that it was made on, and is dropped if those turn out to be premiums. A value for a factor past the last payment stays with its two headings, unless they now have data. Estimates from premium and the tail are kept. A row such as "£000, 12, 24, 36" that was counted as a claim year becomes the ages, if it fits the table and the first column was read as claim years, and so does a row of ages that took two lines. A save that these rules refuse is kept to be corrected.
 
 ## The code
 

@@ -229,7 +229,7 @@ fn Saved.with_titles_known(self) -> Saved {
   claim result.source.text == @source.text
 
   var saved = Saved { ..self, knows_titles: true }
-  sheet = layout.split_cells(@source.text)
+  sheet = layout.split_cells(@source.text, joins_lines: false)
   if sheet.titles.is_empty() { return saved }
   saved.source.layout.has_header = false
   if not layout.guess(sheet.rows).has_header { return saved }
@@ -252,14 +252,21 @@ fn Saved.with_first_row_as_ages(self) -> Saved {
   saved
 }
 
-// A row of ages that began with a unit such as "£000" was never guessed, so that's guessed now.
+// A row of ages could be missed if it began with a unit such as "£000", or took two lines, so such
+// a row is guessed again.
 fn Saved.with_headings_known(self) -> Saved {
   claim result.source.text == @source.text
 
   rows = layout.split_cells(@source.text).rows
+  older_rows = layout.split_cells(@source.text, joins_lines: false).rows
   first_row = rows.first() else return self
-  if @source.layout.has_header { return Saved { ..self, choices: @choices_under(rows) } }
-  if not (@source.layout.has_years and layout.is_unit(first_row[0])) { return self }
+  older_row = older_rows.first() else return self
+  if @source.layout.has_header {
+    return Saved { ..self, choices: @choices_under(rows, older_row) }
+  }
+
+  was_missed = (@source.layout.has_years and layout.is_unit(first_row[0])) or first_row != older_row
+  if not was_missed { return self }
   headed = @with_first_row_as_ages()
   _ = reading.read(headed.source.text, headed.source.layout) catch _ { return self }
   if layout.guess(rows).has_header { headed } else { self }
@@ -267,14 +274,13 @@ fn Saved.with_headings_known(self) -> Saved {
 
 // Each decision stays with the payments that it was made on, whichever ages those are now. A value
 // for a factor past the last payment has none, so it stays with its headings.
-fn Saved.choices_under(self, rows: Cells) -> Choices {
+fn Saved.choices_under(self, rows: Cells, older_row: [Text]) -> Choices {
   how = @source.layout
   found = reading.read(@source.text, how) catch _ { return @choices }
-  header = rows[0]
-  older = header[if how.has_years and not layout.is_amount(header[0]) { 1 } else { 0 }..]
+  older = older_row[if how.has_years and not layout.is_amount(older_row[0]) { 1 } else { 0 }..]
   was = if @knows_premiums { older.find_where(layout.is_premium_heading) } else { none }
   now = reading.premium_column(rows, how)
-  headings_moved_by = reading.headings(header, how).size - older.size
+  headings_moved_by = reading.headings(rows[0], how).size - older.size
   last_paid = found.triangle.years.map(year => year.latest_age()).max() else 0
 
   var moved = Choices { ..@choices, exclusions: [], assumed: Map() }

@@ -97,6 +97,8 @@ test "an older save's exclusion stays with its payments, unless one of them was 
     ("£000,12 months,24 months,36 months\n{three_rows}", 0, 0),
     ("Premium,12,24,36,48\n{premium_rows}", 2, 1),
     ("Premium,12,24,36,48\n{premium_rows}", 0, -1),
+    (",\"Earned\npremium\",12,24,36,48\n{premium_rows}", 2, 1),
+    ("\"Accident\nYear\",12,24,36\n{three_rows}", 1, 1),
     ("$000,Premium,12,24,36\n{premium_rows}", 1, 1),
     ("$000,Premium,12,24,36\n{premium_rows}", 0, -1),
   )
@@ -129,11 +131,21 @@ test "an older save keeps its estimate from premium, and gets the right premium"
   expect reserve.reserve_of(opened.walk.analysis, 1)?.by_year == [0, 30, 280]
 }
 
-test "an older save's first row stays a claim year unless it's a unit and ages that fit" {
-  (first_row, years) =
-    each(("£000,12,24,36", 3), ("£000,12,24", 4), ("£000,6,12,24", 4), ("2023/24,5,12,19", 4))
+test "an older save's first row stays a claim year unless it's ages that were missed, and fit" {
+  (first_row, years) = each(
+    ("£000,12,24,36", 3),
+    ("\"Accident\nYear\",6,12,24", 3),
+    ("£000,12,24", 4),
+    ("£000,6,12,24", 4),
+    ("2023/24,5,12,19", 4),
+  )
   var saved = older_save("{first_row}\n{three_rows}", excluding([(2, 0)]))
   saved.source.layout.has_header = false
   expect saved.resume()?.walk.analysis.triangle.years.size == years
   expect decisions_of(saved) == excluding([(years - 2, 0)])
+}
+
+test "a save from before titles, which counted half a heading as one, keeps its exclusion's year" {
+  saved = older_save("\"Accident\nYear\",12,24,36\n{three_rows}", excluding([(2, 0)]))
+  expect decisions_of(Saved { ..saved, knows_titles: false }) == excluding([(1, 0)])
 }
