@@ -50,10 +50,9 @@ pub fn is_premium_heading(cell: Str) -> Bool { cell.lower_ascii().contains("prem
 // Whether the first heading is the one above the claim years, which a paste may leave off.
 pub fn has_corner(header: [Text]) -> Bool {
   first = header[0]
-  if is_unit(first) { return true }
-  heads_premiums = is_premium_heading(first) and not first.lower_ascii().contains("year")
-  is_age = is_amount(first) or (header.get(1) is some(next) and are_numbered_alike(first, next))
-  not (heads_premiums or is_age)
+  if is_premium_heading(first) and not first.lower_ascii().contains("year") { return false }
+  if is_amount(first) { return is_unit(first) }
+  not (header.get(1) is some(next) and are_numbered_alike(first, next))
 }
 
 // They differ only in their number, as "Age 1" and "Age 2" do. If they have several, none may

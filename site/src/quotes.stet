@@ -8,7 +8,11 @@ pub fn split_line(line: Str, separator: csv.Separator) -> List<Text> {
   rows = csv.rows(line, separator) catch _ { return plain_cells(line, separator) }
   cells = rows.flat_map(row => row)
   first = cells.first_where(cell => not cell.is_blank()) else ""
-  if is_row(first, separator) and not is_amount(first) { plain_cells(line, separator) } else { cells }
+  if is_row(first, separator) and not is_amount(first) {
+    plain_cells(line, separator)
+  } else {
+    cells
+  }
 }
 
 fn plain_cells(text: Str, separator: csv.Separator) -> List<Text> {
@@ -93,7 +97,9 @@ fn is_lone_payment(line: Str) -> Bool {
 
 // Joining can make a year's payments count up like ages, but it's still named like the next year.
 fn starts_with_year(rows: Cells) -> Bool {
-  rows is [first, next, ..] and layout.has_corner(first) and layout.are_numbered_alike(first[0], next[0])
+  rows is [first, next, ..]
+    and layout.has_corner(first)
+    and layout.are_numbered_alike(first[0], next[0])
 }
 
 // Whether every column has its heading before one of the row's lines, which could be a year's.

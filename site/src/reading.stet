@@ -104,6 +104,10 @@ pub fn read(text: Str, how: Layout) -> Reading {
     row_reaches_its_year(body[i], rows[i], year, how, style.places)
   }
 
+  prove years.size == pasted.size - top and every i, year in years {
+    is_read_from(year, parted(pasted[top + i], column, how), how, style.places)
+  }
+
   found = Triangle(age_names(given, years, how), years)
   warnings = warnings_about(found, body, premium_at, how, sheet.is_spaced)
   Reading { triangle: found, money: style, titles: sheet.titles, warnings }
@@ -113,6 +117,10 @@ fn problem(reason: Str) -> Unreadable { Unreadable { reason } }
 
 // Where the premiums are among the columns of amounts.
 pub fn premium_column(rows: [List<Text>], how: Layout) -> Size? {
+  claim if how.has_header and rows.size > 0 and rows[0].any(cell => says_only_premium(cell)) {
+    result is not none
+  }
+
   if not how.has_header { return none }
   headings(try rows.first(), how).find_where(layout.is_premium_heading)
 }

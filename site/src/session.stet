@@ -76,6 +76,12 @@ pub fn Saved.resume(self) -> Session? {
         == if @is_older_example() { sources.examples[0].text } else { @source.text }
   }
 
+  claim if result is some(opened) and @knows_titles and @knows_premiums and @knows_headings {
+    if could_be_made(@choices, opened.walk.analysis.triangle) {
+      opened.walk.analysis.choices == @choices
+    }
+  }
+
   titled = if @knows_titles { self } else { @with_titles_known() }
   var saved = if @knows_premiums and @knows_headings {
     copy titled
@@ -113,6 +119,10 @@ pub proof fn a_paste_opens_as_previewed(source: Source) {
       and work.walk.analysis.triangle == previewed.triangle
       and (work.titles, work.warnings) == (previewed.titles, previewed.warnings)
       and work.walk.analysis.choices == Choices {}
+  }
+
+  if Saved(source).resume() returns some(work) {
+    prove could_be_made(Choices {}, work.walk.analysis.triangle)
   }
 }
 
