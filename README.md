@@ -23,7 +23,7 @@ Here, "unrounded" means to six more decimal places than the records have.
 
 | Rule | Proved | Only tested |
 |-|-|-|
-| Recorded payments are never altered. | Once a paste is split into cells, each payment keeps its year and its place in the row, and each premium its year, digit for digit, or the paste is refused. No age has "premium" in its heading. Below the titles and the ages, no cell with a digit is passed over, and no record is made up. No step or decision changes the triangle, and each projection starts from its year's latest record. | Splitting the text into cells, leaving out titles, guessing the layout, lining the headings up with their columns (which can go wrong, as REVIEWS.md shows), finding the column of premiums, the currency, and that a valid paste is accepted. |
+| Recorded payments are never altered. | Once a paste is split into cells, each payment keeps its year and its place in the row, and each premium its year, digit for digit, or the paste is refused. No age has "premium" in its heading, and a row of ages with a heading that says "premium" and not "year" always gives a column of premiums. Below the titles and the ages, no cell with a digit is passed over, and no record is made up. No step or decision changes the triangle, and each projection starts from its year's latest record. | Splitting the text into cells, quotes and line breaks, leaving out titles, guessing the layout, lining the headings up with their columns (within the limits under "How a paste is read"), which column is the premiums, the currency, and that a valid paste is accepted. |
 | A factor uses only included years observed at both ages. | It's exactly those years' later total over their earlier total. An excluded year's figures can't move it. Switching one exclusion switches no other, moves no other factor, and keeps the values chosen for the others. | Rounding it to four decimals to show it. |
 | A factor with no usable data stops for your choice. | The steps can't pass it, nothing is projected, and there's no reserve. Your value is recorded and used as given, for that factor alone, and the exclusions stay. A value is never kept for a factor that has data. | Reading the number that you type. |
 | A year's reserve from premium is its expected cost times its share unpaid, whatever it has paid. | It is, with the share worked out from the exact factors and any tail. Each cell follows the rule under "Estimating a year from premium", and none is negative. The page stops for an estimate only if one of the year's remaining factors is 0, or one of its figures would be negative or pass 15 digits. Then there's no reserve. | Reading the ratio that you type, which years are offered, and the percentages shown. |
@@ -56,6 +56,7 @@ The proofs are about calculations that finish. None covers which calculation a b
 - Page tests read the figures back, and compare them with answers worked out separately, and with the published 18,680,856 for Taylor and Ashe's triangle.
 - Generated visits, with exclusions, choices, estimates from premium, tails and reloads, are compared with a plain model for their stops, cells, reserves, effects and past years' parts. So are generated corrections, for the decisions that they keep. Older saves with premiums are compared with corrections.
 - Generated pastes, written in eight ways, must give exactly their payments, and their premiums wherever that column is. Others check that no title or row of ages reaches the triangle, and that a slip in the commas or a blank cell gives the right payments, a warning or a refusal. Lists must be read the same under any title, and as they would be with tabs.
+- Generated headings must stand over their own columns, with or without a cell above the years, and be read the same with "£000" as with "£000s", and on two lines as on one. One or two quotes at any edges of cells must give the same payments or a refusal, unless they make a proper name or heading. Generated short rows must get just the warnings that name them.
 - The download's "What changed" is compared with the page's. The titles and warnings on screen, with print styles and in the download are compared with the paste's and the preview's.
 - With print styles, each year's name stays beside its row after scrolling, and the triangle and the reserve table fit across a Letter sheet on its side, up to 60 ages of 15 digits. Breaks between sheets aren't tested, and have only been looked at in Chromium's PDFs.
 
@@ -95,7 +96,7 @@ These rules have limits:
 - Above the years, a bare "000" or "000 €" is a number, and so the first age. Among the payments, "£000" is 0, and so it is on a line of its own if no claim years are found under it.
 - While "First column is claim years" is ticked, that column isn't premiums, whatever its heading. Premiums to the left of the years need "Claim year" or the like above those, and cells that aren't separated by spaces.
 - Premiums after the ages need an empty cell for each age that a year hasn't reached. Without those, its premium is read as its next payment, with that warning. The page can't tell that from a blank premium, so it warns of both. Where spaces separate the cells, a year with no premium needs a dash, or its first payment is read as one.
-- Two stray quotes can look just like a cell on two lines, so the lines stay apart wherever joining them could lose a payment. That's so if a line of the cell looks like a year and its payments, if a title has a number after a comma and no row of ages under it, or if every column already has its heading and the next line goes on with amounts, as in a two-line "36 months" before a spare 48. Such a paste is refused, or shows half a heading as a claim year. Put that cell on one line. Nor are the lines of a claim year's name joined, below the first row.
+- Two stray quotes can look just like a cell on two lines, so the lines stay apart wherever joining them could lose a payment. That's so if a line of the cell looks like a year and its payments, if the row is named like the year under it, if a title has a number after a comma and no row of ages under it, or if every column already has its heading and the next line goes on with amounts, as in a two-line "36 months" before a spare 48. Such a paste is refused, or shows half a heading as a claim year. Put that cell on one line. Nor are the lines of a claim year's name joined, below the first row.
 - Quotes that do make a proper cell are believed. So where commas or semicolons separate the cells, a year in quotes with just one payment, as in "AY26,120", can be read as a name or a title. With no column of claim years, so can a first year's one payment that looks like a year, if it ends a quoted title.
 - A first claim year that has no payments, and a name such as "AY26", is taken for a title.
 - Ages such as 6, 12, 24 after any other first cell, such as "Origin" or "Premium", are counted as payments until you tick "First row is ages". Only one row can be the ages.

@@ -1,5 +1,7 @@
 # Reviews
 
+Since these reviews, the first one's bug 1 and both of the second's have been fixed. Premiums at the end of short rows, and a missing latest record, are now warned of. README.md gives the rules and their limits. The other cases are still open.
+
 ## 2027-01-08, at 5d1ae9a
 
 Each | stands for a tab. "The rows" are `2024|100|200|220`, `2025|100|300` and `2026|120`, whose reserve is 240.
