@@ -104,15 +104,20 @@ fn starts_with_year(rows: Cells) -> Bool {
 
 // Whether every column has its heading before one of the row's lines, which could be a year's.
 fn runs_into_year(lines: [Text], separator: csv.Separator, width: Int, how: Layout) -> Bool {
-  for at in 1..lines.size {
-    before = plain_cells(lines[..at].join(" "), separator)
-    cells = plain_cells(lines[at], separator)
+  var headings = plain_cells(lines[0], separator)
+  for line in lines[1..] {
+    cells = plain_cells(line, separator)
+    last = headings.size - 1
     ends_heading = layout.is_premium_heading(cells[0]) or layout.is_thousands(cells[0])
-    if before.size < width or ends_heading { continue }
+    if headings.size >= width and not ends_heading {
+      // With no claim years a payment comes first, but a heading such as "Age" still needs a
+      // number.
+      is_payment = not how.has_years and is_whole_amount(cells[0]) and has_digit(headings[last])
+      if is_payment or cells[1..].any(is_whole_amount) { return true }
+    }
 
-    // With no claim years a payment comes first, but a heading such as "Age" still needs a number.
-    first = if not how.has_years and has_digit(before[before.size - 1]) { 0 } else { 1 }
-    if cells[first..].any(is_whole_amount) { return true }
+    headings[last].add(cells[0])
+    headings.extend(cells[1..])
   }
 
   false
