@@ -266,6 +266,7 @@ fn Saved.with_first_row_as_ages(self) -> Saved {
 // a row is guessed again.
 fn Saved.with_headings_known(self) -> Saved {
   claim result.source.text == @source.text
+  claim if @source.layout.has_header { result.source == @source }
 
   rows = layout.split_cells(@source.text).rows
   older_rows = layout.split_cells(@source.text, joins_lines: false).rows
