@@ -107,6 +107,10 @@ These rules have limits:
 - There's no warning of a stray row whose name looks like the years', or where the rows have no names.
 - A table on its side, or with calendar years for columns, is only refused if its first row is read as the ages, and has two four-digit years. Headings such as 24, "AY2024" or "2024/25" pass for ages. After a first cell other than "Year" or the like, a row of years can be counted as payments until you tick "First row is ages". Ages in days, such as 2008 and 2190, are refused as years.
 - There's no warning of a column such as "Incurred $000" if half or fewer of the headings are bare numbers, as with "12 months", or if there's no row of ages. Nor is there of a stray column that's headed by a bare number, such as one year. A real age such as "120+" is warned of.
+- Ages that repeat or are out of order get no warning, so paid and incurred claims side by side are read as one run of ages.
+- An amount with a no-break space before its €, as a web report may write it, is refused. Use a plain space.
+- Premiums in thousands aren't scaled, even if their heading says so.
+- Cents that all end in 0 lose a decimal place, so $100.50 and $33.30 are shown as $100.5 and $33.3, and the reserves are rounded to match.
 
 ## Estimating a year from premium
 
@@ -163,10 +167,13 @@ These rules have limits:
 - If the amounts have a currency symbol, the download gives it in a row under the titles. A cell that a spreadsheet would run as a formula, such as a title that starts with =, gets a ' before it.
 - The printed page and the download give the same reserves, changes and warning of an unpaid year. The download has the words in a column of their own, so that the amounts stay numbers.
 - The printed page also has the past years that drive the reserve, and the note about margin and later payments. With no decisions, it says so.
+- The paper and the download don't give the rounding unit.
+- Near 15 digits, "What changed" can give a false reason for being left out. It says that the figures are too large without your decisions, even if they're only so with some of them.
+- Hundreds of exclusions are slow. With 1,500 in a triangle of 60 by 60, a decision takes about 8 seconds and a reload about 19.
 - A wide triangle shrinks to fit the paper. Past about 20 ages it's too small to read there, and the download serves better.
 - It takes up to 60 years, 60 ages and 15 digits. A projection that would pass 15 digits stops with a message.
 - Your work is saved in the browser, and all its tabs show the same work. Whatever closes it offers Undo for ten seconds, and that goes for Undo too.
-- "Paste your triangle" starts from your open triangle, unless it holds a draft that you haven't used.
+- "Paste your triangle" starts from your open triangle, unless it holds a draft that you haven't used. A paste onto the page replaces that draft, with no Undo.
 - A saved paste that today's rules refuse is kept, with a notice, until you discard it. You can correct its text, but have to make its decisions again. A damaged save opens as the first example, with a notice.
 - Work that an older version saved with a title is read by today's rules, and each exclusion stays with its year. If the ages under its title don't fit the table, they stay a claim year until you correct the paste.
 - Work that an older version saved with a column of premiums is read by today's rules too. It loses only the decisions about a factor to or from that column, and keeps its rounding and its step's number. An older save of the Harbor example gets its premiums.
