@@ -1,5 +1,6 @@
 import json
 import test_tabs { BrowserTab, css, open_tab, wait }
+import ./helpers { premium_rows, three_rows }
 
 with test_tabs
 
@@ -267,8 +268,6 @@ fn tab_with_older_headings(text: Str, has_header: Bool, choices: Str) -> Browser
   tab
 }
 
-const three_rows = "2024\t100\t200\t220\n2025\t100\t300\n2026\t120"
-
 test "an older save that took £000 for an age opens with no stop and no chosen value" {
   set_time_limit(120s)
   text = "£000\t12 months\t24 months\t36 months\n{three_rows}"
@@ -281,7 +280,6 @@ test "an older save that took £000 for an age opens with no stop and no chosen 
 
 test "an older save whose headings were misread leaves the same payments out" {
   set_time_limit(120s)
-  premium_rows = "2024\t400\t100\t200\t220\n2025\t450\t100\t300\n2026\t550\t120"
   (text, has_header, exclusion, tally) = each(
     ("£000\t12\t24\t36\n{three_rows}", false, `"year":2,"age":0`, "174"),
     ("Premium\t12\t24\t36\t48\n{premium_rows}", true, `"year":1,"age":1`, "On hold"),

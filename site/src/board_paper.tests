@@ -1,6 +1,6 @@
 import csv
 import test_tabs { BrowserTab, css, open_tab }
-import ./helpers { add_tail, at_the_end, estimate, premium_table, shown }
+import ./helpers { add_tail, at_the_end, estimate, premium_table, shown, three_rows }
 import ./sources
 
 test "the download has the reserve, the decisions, the records and the projections" with test_tabs {
@@ -109,8 +109,6 @@ test "the download has every line of What changed, and every warning, that's on 
   expect lines.map(line => line[0]) == titles and lines.map(line => line[1]) == amounts
   expect lines[1..titles.size - 1].map(line => line[3]) == tab.texts(css(".decision small"))
 }
-
-const three_rows = "2024\t100\t200\t220\n2025\t100\t300\n2026\t120"
 
 fn downloaded(tab: BrowserTab) -> List<List<Text>> {
   tab.click("Download the working")

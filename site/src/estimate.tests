@@ -1,6 +1,4 @@
-fn ratios_of(fractions: List<(Int, Int)>) -> List<Ratio> {
-  fractions.map(((later, earlier)) => Ratio { later, earlier })
-}
+import ./helpers { ratios_of }
 
 fn newest(paid: Amount) -> ClaimYear { ClaimYear { name: "2026", earlier: [], latest: paid } }
 

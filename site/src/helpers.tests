@@ -1,5 +1,6 @@
 import test_tabs { BrowserTab, css, open_tab }
 import ./choices { Choices, Exclusion }
+import ./factors { Ratio }
 import ./triangle { Amount, ClaimYear, Triangle }
 
 // Stands for a missing record in the rows given to `triangle_of`.
@@ -26,7 +27,15 @@ pub fn excluding(exclusions: List<(Int, Int)>) -> Choices {
   Choices { exclusions: exclusions.map(((year, age)) => Exclusion { year, age }) }
 }
 
-// The table of the cases about premiums. Its factors are 2.5 and 1.1, and its reserve is 240.
+// Each fraction is a later total and an earlier one.
+pub fn ratios_of(fractions: List<(Int, Int)>) -> List<Ratio> {
+  fractions.map(((later, earlier)) => Ratio { later, earlier })
+}
+
+// These four have the same payments. Their factors are 2.5 and 1.1, and their reserve is 240.
+pub const three_rows = "2024\t100\t200\t220\n2025\t100\t300\n2026\t120"
+pub const premium_rows = "2024\t400\t100\t200\t220\n2025\t450\t100\t300\n2026\t550\t120"
+pub const plain_table = "Claim year\t12\t24\t36\n{three_rows}"
 pub const premium_table = "Claim year\t12\t24\t36\tPremium\n2024\t100\t200\t220\t400\n2025\t100\t300\t\t450\n2026\t120\t\t\t550"
 
 pub fn at_the_end(pasted: Str) -> BrowserTab {
@@ -38,6 +47,13 @@ pub fn at_the_end(pasted: Str) -> BrowserTab {
 }
 
 pub fn shown(tab: BrowserTab, selector: Str) -> Text { tab.texts(css(selector)).join(" ") }
+
+// Whether the page has stopped with a message that starts so, and has no reserve meanwhile.
+pub fn is_stopped(tab: BrowserTab, message: Str) -> Bool {
+  shown(tab, "#stopped").starts_with(message)
+    and shown(tab, "#tally") == "On hold"
+    and tab.count(css("#reserves, td.projected")) == 0
+}
 
 // The tab has to be at the last step.
 pub fn estimate(tab: BrowserTab, year: Str, ratio: Str) {

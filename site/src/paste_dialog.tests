@@ -1,5 +1,5 @@
 import test_tabs { BrowserTab, css, open_tab }
-import ./helpers { estimate, premium_table, shown }
+import ./helpers { estimate, plain_table, premium_rows, premium_table, shown, three_rows }
 
 with test_tabs
 
@@ -68,11 +68,12 @@ test "expected recoveries give a negative reserve" {
   expect tab.is_visible("Expect to recover 5") and tab.texts(css("#tally")) == ["−5"]
 }
 
-const three_rows = "2024\t100\t200\t220\n2025\t100\t300\t\n2026\t120\t\t"
+// A spreadsheet fills out each row that it copies with empty cells.
+const padded_rows = three_rows.replace("300", "300\t") + "\t\t"
 
 test "the ages under a title aren't counted as a claim year, even after a reload" {
   tab = open_tab("/")
-  tab.paste(css("#explainer"), "Paid claims ($000)\t\t\t\nClaim year\t12\t24\t36\n{three_rows}")
+  tab.paste(css("#explainer"), "Paid claims ($000)\t\t\t\nClaim year\t12\t24\t36\n{padded_rows}")
   expect tab.texts(css("#titles")) == ["Read as a title, and left out: “Paid claims ($000)”"]
   expect tab.count(css(".alert")) == 0
   tab.click("Use this triangle")
@@ -88,7 +89,10 @@ test "the ages under a title aren't counted as a claim year, even after a reload
 
 test "under a title, a heading past the data still stops for a choice" {
   tab = open_tab("/")
-  tab.paste(css("#explainer"), "Paid claims ($000)\t\t\t\nClaim year\t12\t24\t36\t48\n{three_rows}")
+  tab.paste(
+    css("#explainer"),
+    "Paid claims ($000)\t\t\t\nClaim year\t12\t24\t36\t48\n{padded_rows}",
+  )
   tab.click("Use this triangle")
   tab.click("Finish")
   expect tab.texts(css("#tally")) == ["On hold"]
@@ -270,8 +274,6 @@ test "an empty tail isn't warned of, and nor are ages that all have words" {
   expect tab.count(css(".alert")) == 0 and not tab.is_disabled("Use this triangle")
 }
 
-const with_ages = "Claim year\t12\t24\t36\n{three_rows}"
-
 // Its reserve is 174, with 2025 left out of age 12 to 24.
 fn tab_with_exclusion(text: Str) -> BrowserTab {
   tab = open_tab("/")
@@ -290,7 +292,7 @@ fn use_and_finish(tab: BrowserTab) -> Text {
 
 test "renaming the triangle doesn't change its reserve" {
   set_time_limit(120s)
-  tab = tab_with_exclusion(with_ages)
+  tab = tab_with_exclusion(plain_table)
   tab.click("Paste your triangle")
   tab.type("Name", "Valley Surgeons")
   expect use_and_finish(tab) == "0 30 144 174"
@@ -313,13 +315,13 @@ fn decide(tab: BrowserTab) {
 test "after any correction that they fit, the page is as if the decisions were made afresh" {
   set_time_limit(240s)
   corrected = each(
-    with_ages.replace("120", "150"),
-    "Paid claims\n{with_ages}\n2027\t90",
+    plain_table.replace("120", "150"),
+    "Paid claims\n{plain_table}\n2027\t90",
     "Claim year\t12\t24\t36\n2026\t120\n2025\t100\t300\n2024\t100\t200\t220",
     "Claim year\t6\t12\t24\t36\n2024\t50\t100\t200\t220\n2025\t40\t100\t300\n2026\t60\t120",
   )
   (tab, fresh) = (open_tab("/"), open_tab("/", browser: "another"))
-  for (viewer, text) in [(tab, with_ages), (fresh, corrected)] {
+  for (viewer, text) in [(tab, plain_table), (fresh, corrected)] {
     viewer.paste(css("#explainer"), text)
     viewer.click("Use this triangle")
     decide(viewer)
@@ -392,12 +394,12 @@ test "an exclusion follows its year, a value is dropped once there's data, and U
 
 test "an exclusion is dropped with its record, and the value stays while there's no data" {
   set_time_limit(120s)
-  tab = tab_with_exclusion(with_ages)
+  tab = tab_with_exclusion(plain_table)
   tab.click("Include 2024")
   choose(tab, "3")
   expect tab.texts(css("#tally")) == ["306"]
   tab.click("Paste your triangle")
-  tab.type(css("#payments"), with_ages.replace("2025\t100", "2025\t"))
+  tab.type(css("#payments"), plain_table.replace("2025\t100", "2025\t"))
   expect fates_in(tab) == [
     "Dropped: {left_out}",
     "Kept: Left 2024 out of age 12 to 24",
@@ -410,8 +412,8 @@ test "an exclusion is dropped with its record, and the value stays while there's
 test "a paste onto the page keeps the decisions only if the box is ticked" {
   set_time_limit(120s)
   (is_ticked, reserves) = each((false, "0 30 210 240"), (true, "0 30 144 174"))
-  tab = tab_with_exclusion(with_ages)
-  tab.paste(css("#explainer"), with_ages)
+  tab = tab_with_exclusion(plain_table)
+  tab.paste(css("#explainer"), plain_table)
   expect not tab.is_checked("Keep my decisions") and fates_in(tab).is_empty()
   if is_ticked { tab.click("Keep my decisions") }
   expect use_and_finish(tab) == reserves
@@ -424,7 +426,7 @@ test "a paste onto the page keeps the decisions only if the box is ticked" {
 
 test "the box stays with a draft, but is never ticked for decisions on another triangle" {
   set_time_limit(120s)
-  tab = tab_with_exclusion(with_ages)
+  tab = tab_with_exclusion(plain_table)
   tab.click("Paste your triangle")
   tab.press_in(css("#payments"), "ctrl+a")
   tab.paste(css("#payments"), with_tail)
@@ -495,8 +497,6 @@ test "the preview shows the premiums apart from the payments, and the reserve is
   expect tab.count(css(".alert")) == 0
   expect use_and_finish(tab) == "0 30 210 240"
 }
-
-const premium_rows = "2024\t400\t100\t200\t220\n2025\t450\t100\t300\n2026\t550\t120"
 
 fn previewing(text: Str) -> BrowserTab {
   tab = open_tab("/")

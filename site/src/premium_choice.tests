@@ -1,5 +1,5 @@
 import test_tabs { BrowserTab, css, open_tab, wait }
-import ./helpers { at_the_end, correct, estimate, premium_table, shown }
+import ./helpers { at_the_end, correct, estimate, is_stopped, premium_table, shown }
 
 with test_tabs
 
@@ -144,23 +144,19 @@ test "a factor below 1 can give a negative reserve from premium" {
   expect shown(tab, reserves) == "0 −45 120 75"
 }
 
-fn is_stopped_for(tab: BrowserTab, year: Str, reason: Str) -> Bool {
-  message = shown(tab, "#stopped")
-  message.starts_with("{year} can't be estimated")
-    and message.contains(reason)
-    and shown(tab, "#tally") == "On hold"
-    and tab.count(css("#reserves, td.projected")) == 0
-}
+const zero_factor = "One of its remaining factors is 0"
+const negative_cell = "Its factors and its loss ratio would make one of its cells negative."
 
 test "a negative cell or a factor of 0 stops the page, until the estimate is undone" {
   set_time_limit(120s)
-  (paid, reason, total) = each(("20", "negative", "−360"), ("0", "factors is 0", "−420"))
+  (paid, reason, total) = each(("20", negative_cell, "−360"), ("0", zero_factor, "−420"))
+  message = "2026 can't be estimated from premium. {reason}"
   tab = at_the_end(premium_table.replace("220", paid))
   estimate(tab, "2026", "80")
-  expect is_stopped_for(tab, "2026", reason) and tab.is_disabled("Next")
+  expect is_stopped(tab, message) and tab.is_disabled("Next")
   tab.click("Back")
   tab.reload()
-  expect is_stopped_for(tab, "2026", reason)
+  expect is_stopped(tab, message)
   tab.click("Undo the estimate")
   expect shown(tab, "#tally") == total and not tab.is_visible(css("#stopped"))
 }
@@ -174,7 +170,7 @@ test "an exclusion can stop two estimates, which are named in turn" {
   expect tab.texts(css(".effect"))[1] == "on hold"
   tab.click("Include 2024")
   for year in ["2025", "2026"] {
-    expect is_stopped_for(tab, year, "factors is 0")
+    expect is_stopped(tab, "{year} can't be estimated from premium. {zero_factor}")
     tab.click("Undo the estimate")
   }
 
@@ -185,7 +181,10 @@ test "a cell past 15 digits stops the page, and a lower ratio mends that" {
   set_time_limit(120s)
   tab = at_the_end(premium_table.replace("550", "550000000000000"))
   estimate(tab, "2026", "500")
-  expect is_stopped_for(tab, "2026", "15 digits")
+  expect is_stopped(
+    tab,
+    "2026 can't be estimated from premium. One of its cells would have more than 15 digits.",
+  )
   tab.click("Change the ratio")
   tab.type(css("#loss-ratio"), "80")
   tab.click("Use this ratio")

@@ -1,8 +1,4 @@
-import ./helpers { small_triangle }
-
-fn ratios_of(fractions: List<(Int, Int)>) -> List<Ratio> {
-  fractions.map(((later, earlier)) => Ratio { later, earlier })
-}
+import ./helpers { ratios_of, small_triangle }
 
 test "a year grows through each factor that it hasn't yet passed" {
   ratios = ratios_of([(5, 2), (5, 4), (11, 10)])

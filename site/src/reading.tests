@@ -1,4 +1,4 @@
-import ./helpers { gap, premium_table, small_triangle, triangle_of }
+import ./helpers { gap, premium_rows, premium_table, small_triangle, three_rows, triangle_of }
 import ./sources
 
 fn paste(text: Str) -> Reading { read(text, layout.guess(layout.split_cells(text).rows)) }
@@ -635,9 +635,6 @@ test "a first column holds premiums unless it's the claim years" {
   named = paste("Premium year|1|2\n2021|10|20\n2022|12".replace("|", separator))
   expect named.triangle == triangle_of([[10, 20], [12]])
 }
-
-const three_rows = "2024\t100\t200\t220\n2025\t100\t300\n2026\t120"
-const premium_rows = "2024\t400\t100\t200\t220\n2025\t450\t100\t300\n2026\t550\t120"
 
 // Each # is the age, each + the one after it, and each % half of it.
 const age_forms: List<Text> = [

@@ -1,4 +1,4 @@
-import ./helpers { excluding, triangle_of }
+import ./helpers { excluding, premium_rows, three_rows, triangle_of }
 import ./reserve
 
 test "a saved position can't get past a missing factor, and stray choices are dropped" {
@@ -75,11 +75,8 @@ test "an older save with premiums keeps the decisions that a correction would" (
   expect before.corrected(source) == opened and opened.saved().resume() == opened
 }
 
-const three_rows = "2024,100,200,220\n2025,100,300\n2026,120"
-const premium_rows = "2024,400,100,200,220\n2025,450,100,300\n2026,550,120"
-
 fn older_save(text: Str, choices: Choices) -> Saved {
-  source = Source { ..sources.examples[0], text }
+  source = Source { ..sources.examples[0], text: text.replace("\t", ",") }
   Saved { ..Saved(source), choices, knows_headings: false }
 }
 

@@ -1,9 +1,11 @@
 import test_tabs { BrowserTab, css, open_tab }
-import ./helpers { add_tail, at_the_end, change_tail, correct, estimate, premium_table, shown }
+import ./helpers {
+  add_tail, at_the_end, change_tail, correct, estimate, is_stopped, plain_table, premium_table,
+  shown,
+}
 
 with test_tabs
 
-const plain_table = "Claim year\t12\t24\t36\n2024\t100\t200\t220\n2025\t100\t300\n2026\t120"
 const cells = "td.projected"
 const reserves = ".reserve"
 const bridge = ".bridge .amount"
@@ -136,12 +138,6 @@ test "a tail makes nothing of a year that had paid nothing by the last age, and 
   expect tab.has_text(css("#reserves .alert"), "Nothing has been paid for 2024,")
 }
 
-fn is_stopped(tab: BrowserTab, message: Str) -> Bool {
-  shown(tab, "#stopped").contains(message)
-    and shown(tab, "#tally") == "On hold"
-    and tab.count(css("#reserves, td.projected")) == 0
-}
-
 test "a tail that takes a figure past 15 digits stops the page, until it's undone or lowered" {
   set_time_limit(120s)
   message = "With a tail of 20%, 2025's payments would have more than 15 digits."
@@ -166,7 +162,10 @@ test "a tail that takes a year from premium past 15 digits can be undone there t
   tab = at_the_end("Year,Premium,1,2\n2025,1,1,1\n2026,900000000000000,1")
   estimate(tab, "2026", "500")
   add_tail(tab, "50")
-  expect is_stopped(tab, "With a tail of 50%, its payments would have more than 15 digits.")
+  expect is_stopped(
+    tab,
+    "2026 can't be estimated from premium. With a tail of 50%, its payments would have more than 15 digits.",
+  )
   (button, answer) = each(("Undo the tail", "Set aside 0"), ("Undo the estimate", "Set aside 1"))
   tab.click(button)
   expect shown(tab, "#answer") == answer
