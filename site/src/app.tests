@@ -1,7 +1,7 @@
 import json
 import test_tabs { css, open_tab, wait }
 import ./choices { Choices }
-import ./helpers { add_tail }
+import ./helpers { add_tail, at_the_end, at_the_start, leave_out, tab_with_save }
 import ./session { Saved }
 import ./sources { Source }
 
@@ -63,8 +63,7 @@ test "an arrow key moves one step, even on the slider, but not from inside a tex
   expect tab.is_visible("Step 2 of 36")
   tab.press_in("Step", "right")
   expect tab.is_visible("Step 3 of 36")
-  tab.click("Growth from age 7 to 8")
-  tab.click("Include 2019")
+  leave_out(tab, "2019", "7 to 8")
   tab.press_in("Your factor", "left")
   expect tab.is_visible("Step 7 of 36")
 }
@@ -94,9 +93,7 @@ test "the largest triangle is shown whole" {
       + List.filled_by(60 - year, age => "{(age + 1) * 1_000_000_000_000}").join("\t")
   })
 
-  tab = open_tab("/")
-  tab.paste(css("#explainer"), rows.join("\n"))
-  tab.click("Use this triangle")
+  tab = at_the_start(rows.join("\n"))
   tab.click("Next")
   expect tab.count(css(".growth")) == 59
   tab.click("Finish")
@@ -117,9 +114,7 @@ test "the largest triangle can have every open year estimated from premium" {
   }
 
   saved = Saved { ..Saved(Source { ..sources.examples[0], title: "Mine", text }), choices: made }
-  tab = open_tab("/")
-  tab.store(:local, "claims-triangle", json.encode(saved))
-  tab.reload()
+  tab = tab_with_save(json.encode(saved))
   tab.click("Finish")
 
   // Each of the 1,770 missing cells adds a sixtieth of the premium.
@@ -145,10 +140,7 @@ test "the largest triangle can have the largest tail, and still fits the paper" 
       + List.filled_by(60 - year, age => "{(age + 1) * 8_000_000_000_000}").join("\t")
   })
 
-  tab = open_tab("/")
-  tab.paste(css("#explainer"), rows.join("\n"))
-  tab.click("Use this triangle")
-  tab.click("Finish")
+  tab = at_the_end(rows.join("\n"))
   add_tail(tab, "100")
 
   // Each of the 60 years reaches 480 trillion, and then doubles.
@@ -166,9 +158,7 @@ test "clicking and typing at random never breaks the page" {
 }
 
 test "the records are shown as they were given, gaps and all" {
-  tab = open_tab("/")
-  tab.paste(css("#explainer"), "2024,,1200.5,3000\n2025,0,70\n2026,9")
-  tab.click("Use this triangle")
+  tab = at_the_start("2024,,1200.5,3000\n2025,0,70\n2026,9")
   expect tab.texts(css("td.recorded")) == ["no record", "1,200.5", "3,000.0", "0.0", "70.0", "9.0"]
 }
 

@@ -1,20 +1,18 @@
 import json
 import test_tabs { BrowserTab, css, open_tab, wait }
-import ./helpers { premium_rows, three_rows }
+import ./helpers {
+  at_the_start, choose_and_finish, leave_out, paste_and_use, premium_rows, tab_with_save,
+  three_rows,
+}
 
 with test_tabs
 
 test "a reload keeps the triangle, the decisions, the step and the rounding" {
   set_time_limit(120s)
-  tab = open_tab("/")
   pasted = "2024,10000,30000,33000\n2025,10000,20000\n2026,5100"
-  tab.paste(css("#explainer"), pasted)
-  tab.click("Use this triangle")
-  tab.click("Growth from age 2 to 3")
-  tab.click("Include 2024")
-  tab.type("Your factor", "1.5")
-  tab.click("Use this factor")
-  tab.click("Finish")
+  tab = at_the_start(pasted)
+  leave_out(tab, "2024", "2 to 3")
+  choose_and_finish(tab, "1.5")
   tab.click("Round to 1,000")
   tab.reload()
   expect tab.texts(css("#answer")) == ["Set aside 24,000"]
@@ -25,8 +23,7 @@ test "a reload keeps the triangle, the decisions, the step and the rounding" {
 test "opening another triangle can be undone, decisions and all" {
   set_time_limit(120s)
   tab = open_tab("/")
-  tab.click("Growth from age 3 to 4")
-  tab.click("Include 2021")
+  leave_out(tab, "2021", "3 to 4")
   tab.click("Finish")
   tab.click("Examples")
   tab.click("A small mutual with patchy records")
@@ -42,8 +39,7 @@ test "a decision in one tab isn't lost to another that's playing" {
   other = open_tab("/")
   playing.click("Play")
   wait(1s)
-  other.click("Growth from age 3 to 4")
-  other.click("Include 2021")
+  leave_out(other, "2021", "3 to 4")
   wait(5s)
   playing.click("Finish")
   wait(1s)
@@ -52,9 +48,7 @@ test "a decision in one tab isn't lost to another that's playing" {
 }
 
 test "saved text that's damaged gives the first example, and says why" {
-  tab = open_tab("/")
-  tab.store(:local, "claims-triangle", "\{oops")
-  tab.reload()
+  tab = tab_with_save("\{oops")
   expect tab.is_visible("Harbor Physicians Mutual")
   expect tab.has_text(css(".alert"), "Your saved work is damaged")
 }
@@ -66,9 +60,7 @@ test "an older save that counted its ages as a claim year opens mended" {
     `"layout":{"has_header":true,"has_years":true,"has_decimal_comma":false}},`,
     `"choices":{"exclusions":[{"year":1,"age":0}],"assumed":[]},"position":6,"reached":6,"unit":1}`,
   ]
-  tab = open_tab("/")
-  tab.store(:local, "claims-triangle", older.join(""))
-  tab.reload()
+  tab = tab_with_save(older.join(""))
   expect tab.texts(css(".reserve")) == ["0", "30", "276", "306"]
   expect tab.texts(css(".decision b")) == ["Left 2024 out of age 12 to 24"]
 }
@@ -76,8 +68,7 @@ test "an older save that counted its ages as a claim year opens mended" {
 test "Undo doesn't erase a triangle that another tab has opened since" {
   set_time_limit(120s)
   (tab, other) = (open_tab("/"), open_tab("/"))
-  tab.click("Growth from age 3 to 4")
-  tab.click("Include 2021")
+  leave_out(tab, "2021", "3 to 4")
   tab.click("Examples")
   tab.click("A small mutual with patchy records")
   other.paste(css("#explainer"), "2025,10,30\n2026,12")
@@ -94,18 +85,12 @@ type Act = paste(u8) | example | decide | undo
 
 fn perform(tab: BrowserTab, act: Act) {
   match act {
-    :paste(latest) => {
-      tab.paste(css("#explainer"), "2019,10,30\n2020,10,20\n2021,{latest}")
-      tab.click("Use this triangle")
-    }
+    :paste(latest) => paste_and_use(tab, "2019,10,30\n2020,10,20\n2021,{latest}")
     :example => {
       tab.click("Examples")
       tab.click("Harbor Physicians Mutual")
     }
-    :decide => {
-      tab.click("Growth from age 1 to 2")
-      tab.click("Include 2019")
-    }
+    :decide => leave_out(tab, "2019", "1 to 2")
 
     // F8 goes to the newest notice's button.
     :undo => {
@@ -142,9 +127,7 @@ test "a save that today's rules refuse isn't erased by the next click" {
     `"layout":{"has_header":false,"has_years":true,"has_decimal_comma":false}},`,
     `"choices":{"exclusions":[],"assumed":[]},"position":0,"reached":0,"unit":1,"knows_titles":true}`,
   ]
-  tab = open_tab("/")
-  tab.store(:local, "claims-triangle", older.join(""))
-  tab.reload()
+  tab = tab_with_save(older.join(""))
   tab.click("Next")
   tab.reload()
   expect tab.has_text(css(".alert"), "“Valley Surgeons” can no longer be read")
@@ -165,9 +148,7 @@ test "whatever text was saved, the member can still get at it after going on" {
     knows_titles: each(false, true),
   }
 
-  tab = open_tab("/")
-  tab.store(:local, "claims-triangle", json.encode(saved))
-  tab.reload()
+  tab = tab_with_save(json.encode(saved))
   tab.click("Next")
   tab.reload()
   tab.click(if tab.is_visible("Correct “Mine”") { "Correct “Mine”" } else { "Paste your triangle" })
@@ -182,9 +163,7 @@ test "a saved table on its side is kept to be corrected, whichever version saved
     knows_titles: each(false, true),
   }
 
-  tab = open_tab("/")
-  tab.store(:local, "claims-triangle", json.encode(saved))
-  tab.reload()
+  tab = tab_with_save(json.encode(saved))
   tab.click("Correct “Mine”")
   expect tab.value(css("#payments")) == text and tab.is_disabled("Use this triangle")
   expect tab.has_text(css(".paste .alert"), "The columns must be ages")
@@ -198,10 +177,7 @@ fn tab_with_older_save(fields: Str, year: Int, age: Int, step: Int) -> BrowserTa
     "\"choices\":\{\"exclusions\":[\{\"year\":{year},\"age\":{age}}],\"assumed\":[]},",
     "\"position\":{step},\"reached\":{step},\"unit\":1,\"knows_titles\":true}",
   ]
-  tab = open_tab("/")
-  tab.store(:local, "claims-triangle", older.join(""))
-  tab.reload()
-  tab
+  tab_with_save(older.join(""))
 }
 
 test "an older save that counted its premiums as an age opens with the same exclusion" {
@@ -247,9 +223,7 @@ test "work that was saved before there were tails opens with none, and the same 
     `"choices":{"exclusions":[{"year":1,"age":0}],"assumed":[],"loss_ratios":[[2,80.0]]},`,
     `"position":6,"reached":6,"unit":1,"knows_titles":true,"knows_premiums":true}`,
   ]
-  tab = open_tab("/")
-  tab.store(:local, "claims-triangle", older.join(""))
-  tab.reload()
+  tab = tab_with_save(older.join(""))
   expect tab.texts(css(".reserve")) == ["0", "30", "240", "270"]
   expect tab.texts(css(".bridge .amount")) == ["240", "−66", "+96", "270"]
 }
@@ -262,10 +236,7 @@ fn tab_with_older_headings(text: Str, has_header: Bool, choices: Str) -> Browser
     "\"choices\":\{{choices}},\"position\":10,\"reached\":10,\"unit\":1,",
     `"knows_titles":true,"knows_premiums":true}`,
   ]
-  tab = open_tab("/")
-  tab.store(:local, "claims-triangle", older.join(""))
-  tab.reload()
-  tab
+  tab_with_save(older.join(""))
 }
 
 test "an older save that took £000 for an age opens with no stop and no chosen value" {

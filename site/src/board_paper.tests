@@ -1,17 +1,17 @@
 import csv
-import test_tabs { BrowserTab, css, open_tab }
-import ./helpers { add_tail, at_the_end, estimate, premium_table, shown, three_rows }
+import test_tabs { css, open_tab }
+import ./helpers {
+  add_tail, at_the_end, at_the_start, choose_and_finish, downloaded, estimate, leave_out,
+  premium_table, previewing, shown, three_rows, use_and_finish,
+}
 import ./sources
 
 test "the download has the reserve, the decisions, the records and the projections" with test_tabs {
-  tab = open_tab("/")
-  tab.paste(css("#explainer"), "2024,10,20,30\n2025,10,50\n2026,1.5")
-  tab.click("Use this triangle")
+  tab = at_the_start("2024,10,20,30\n2025,10,50\n2026,1.5")
   tab.click("Next")
   tab.click("Include 2025")
   tab.click("Finish")
-  tab.click("Download the working")
-  rows = csv.rows(tab.downloads()[0].text(), ',')
+  rows = downloaded(tab)
   expect rows[0] == ["Your triangle"]
   expect rows.filter(row => row.size > 1).map(row => row.join(",")) == [
     "Claim year,Paid so far,Reserve,Change from your decisions,Note on the change",
@@ -39,12 +39,10 @@ test "the download has the reserve, the decisions, the records and the projectio
 
 test "the download keeps each change a number, with its words beside it" with test_tabs {
   tab = open_tab("/")
-  tab.click("Growth from age 1 to 2")
-  tab.click("Include 2019")
+  leave_out(tab, "2019", "1 to 2")
   tab.click("Finish")
   tab.click("Round to $10,000")
-  tab.click("Download the working")
-  rows = csv.rows(tab.downloads()[0].text(), ',').filter(row => row.size > 1)
+  rows = downloaded(tab).filter(row => row.size > 1)
   expect rows[0] == ["Currency", "$"]
   expect rows[2..11].map(row => row.join(",")) == [
     "2019,3717100,0,0,no change",
@@ -62,14 +60,11 @@ test "the download keeps each change a number, with its words beside it" with te
 
 test "the download says what each decision changed, and warns of an unpaid year" with test_tabs {
   set_time_limit(120s)
-  tab = open_tab("/")
-  tab.paste(css("#explainer"), "2023,100,200,220\n2024,100,300\n2025,120\n2026,0")
-  tab.click("Use this triangle")
+  tab = at_the_start("2023,100,200,220\n2024,100,300\n2025,120\n2026,0")
   tab.click("Next")
   tab.click("Include 2023")
   tab.click("Finish")
-  tab.click("Download the working")
-  rows = csv.rows(tab.downloads()[0].text(), ',')
+  rows = downloaded(tab)
   expect rows.has(["With every year included", "240", "", ""])
   expect rows.has(["Left 2023 out of age 1 to 2", "66", "", "×2.5000 became ×3.0000"])
   expect rows.has(["Your reserve", "306", "", ""])
@@ -85,20 +80,13 @@ test "the download has every line of What changed, and every warning, that's on 
     ("Year,1,2,3,Tail\n2023,100,200,220\n2024,100,300\n2025,120", "2023", true),
     ("2023,1,900000000000000,900000000000000\n2024,100,200,300\n2025,1000", "2023", false),
   )
-  tab = open_tab("/")
-  tab.paste(css("#explainer"), pasted)
-  tab.click("Use this triangle")
+  tab = at_the_start(pasted)
   tab.click("Next")
   for year in years_left_out.words() { tab.click("Include {year}") }
   tab.click("Finish")
-  if is_missing {
-    tab.type("Your factor", "1.1")
-    tab.click("Use this factor")
-    tab.click("Finish")
-  }
+  if is_missing { choose_and_finish(tab, "1.1") }
 
-  tab.click("Download the working")
-  rows = csv.rows(tab.downloads()[0].text(), ',')
+  rows = downloaded(tab)
   for warning in tab.texts(css("#reserves .alert")) { expect rows.has([warning]) }
 
   titles = tab.texts(css(".bridge b"))
@@ -110,18 +98,11 @@ test "the download has every line of What changed, and every warning, that's on 
   expect lines[1..titles.size - 1].map(line => line[3]) == tab.texts(css(".decision small"))
 }
 
-fn downloaded(tab: BrowserTab) -> List<List<Text>> {
-  tab.click("Download the working")
-  csv.rows(tab.downloads().last()?.text() else "", ',')
-}
-
 test "the titles are under the name and with the reserve, on screen, on paper and in the download"
     with test_tabs {
   set_time_limit(120s)
   titles: List<Text> = ["Harbor Mutual", "Paid claims ($000)"]
-  tab = open_tab("/")
-  tab.paste(css("#explainer"), "{titles.join("\n")}\nClaim year\t12\t24\t36\n{three_rows}")
-  tab.click("Use this triangle")
+  tab = at_the_start("{titles.join("\n")}\nClaim year\t12\t24\t36\n{three_rows}")
   expect tab.texts(css(".records h2 + .titles p")) == titles
   tab.click("Finish")
   for _ in 0..2 {
@@ -151,10 +132,7 @@ test "a warning about a column is with the reserve, on paper and in the download
   set_time_limit(120s)
   warning = "“Incurred $000” is being counted as an age."
   rows = "2024\t100\t200\t220\t400\n2025\t100\t300\t\t450\n2026\t120"
-  tab = open_tab("/")
-  tab.paste(css("#explainer"), "Claim year\t12\t24\t36\tIncurred $000\n{rows}")
-  tab.click("Use this triangle")
-  tab.click("Finish")
+  tab = at_the_end("Claim year\t12\t24\t36\tIncurred $000\n{rows}")
   for _ in 0..2 {
     for is_printing in [true, false] {
       tab.set_printing(is_printing)
@@ -182,8 +160,7 @@ test "whatever the preview said of a paste goes with its reserve, however that w
   tab.paste(css("#explainer"), text)
   warnings = tab.texts(css(".paste .alert"))
   expect warnings.size == warning_count
-  tab.click("Use this triangle")
-  tab.click("Finish")
+  use_and_finish(tab)
 
   // Nothing that was said of one paste stays with another.
   tab.click("Examples")
@@ -220,8 +197,7 @@ test "Harbor's estimates from premium are the same on screen, on paper and in th
   expect tab.texts(css(".reserve"))[6..] == ["$4,539,056", "$5,617,987", "$16,487,465"]
   expect shown(tab, ".bridge .amount") == "$17,545,072 −$481,560 −$576,047 $16,487,465"
 
-  tab.click("Growth from age 3 to 4")
-  tab.click("Include 2021")
+  leave_out(tab, "2021", "3 to 4")
   for is_printing in [true, false] {
     tab.set_printing(is_printing)
     expect shown(tab, ".bridge .amount") == "$17,545,072 −$1,793,995 +$6,688 +$26,373 $15,784,138"
@@ -290,8 +266,7 @@ test "Harbor's tail is given on screen, on paper and in the download" with test_
   expect tab.has_text(css("#explainer"), "expected to cost, with a tail of 5% after age 8, less")
   expect not tab.screen().contains("cost by age 8")
 
-  tab.click("Growth from age 3 to 4")
-  tab.click("Include 2021")
+  leave_out(tab, "2021", "3 to 4")
   tab.click("Finish")
   for is_printing in [true, false] {
     tab.set_printing(is_printing)
@@ -320,9 +295,7 @@ test "the paper and the download give a tail even if What changed can't be worke
     with test_tabs {
   set_time_limit(120s)
   note = "The reserve includes a tail of 2.5% for payments after age 2."
-  tab = open_tab("/")
-  tab.paste(css("#explainer"), "2023,1,900000000000000\n2024,100,200\n2025,1000")
-  tab.click("Use this triangle")
+  tab = at_the_start("2023,1,900000000000000\n2024,100,200\n2025,1000")
   tab.click("Next")
   tab.click("Include 2023")
   tab.click("Finish")
@@ -334,11 +307,9 @@ test "the paper and the download give a tail even if What changed can't be worke
 
 // The preview's warnings, which have to be just the same with the reserve, wherever that's given.
 fn warnings_with_reserve(text: Str, total: Str) -> List<Text> {
-  tab = open_tab("/")
-  tab.paste(css("#explainer"), text)
+  tab = previewing(text)
   warnings = tab.texts(css(".paste .alert"))
-  tab.click("Use this triangle")
-  tab.click("Finish")
+  use_and_finish(tab)
   for is_printing in [true, false] {
     tab.set_printing(is_printing)
     expect tab.texts(css(".reserve")).last() == total
@@ -412,8 +383,6 @@ test "#N/A in the future cells, or two years that go furthest, get no warning" w
 test "two years that go furthest get no warning under a later heading either" with test_tabs {
   set_time_limit(120s)
   tab = at_the_end("Year\t12\t24\t36\t48\n2023\t100\t200\t220\n{three_rows}")
-  tab.type("Your factor", "1")
-  tab.click("Use this factor")
-  tab.click("Finish")
+  choose_and_finish(tab, "1")
   expect shown(tab, "#tally") == "218" and tab.count(css("#reserves .alert")) == 0
 }

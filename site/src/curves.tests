@@ -1,11 +1,10 @@
-import test_tabs { css, open_tab }
+import test_tabs { css }
+import ./helpers { at_the_start }
 
 with test_tabs
 
 test "a year's line follows its records, and then only the cells projected so far" {
-  tab = open_tab("/")
-  tab.paste(css("#explainer"), "2023,10,,30\n2024,20,40,50\n2025,40")
-  tab.click("Use this triangle")
+  tab = at_the_start("2023,10,,30\n2024,20,40,50\n2025,40")
   expect tab.texts(css(".level")) == ["0", "20", "40", "60", "80", "100"]
   expect tab.attribute(css("#curve-0 .past"), "d") == "M0.0 90.0M100.0 70.0"
   expect tab.attribute(css("#curve-1 .past"), "d") == "M0.0 80.0L50.0 60.0L100.0 50.0"

@@ -1,4 +1,5 @@
 import test_tabs { css, open_tab }
+import ./helpers { paste_and_use }
 
 with test_tabs
 
@@ -28,8 +29,7 @@ test "the answer warns of a year that gets no reserve because it has paid nothin
   tab = open_tab("/")
   tab.click("Finish")
   expect tab.count(css(".alert")) == 0
-  tab.paste(css("#explainer"), "2025,100,300\n2026,0")
-  tab.click("Use this triangle")
+  paste_and_use(tab, "2025,100,300\n2026,0")
   tab.click("Finish")
   expect tab.has_text(css("#explainer .alert"), "Nothing has been paid for 2026,")
 }

@@ -1,4 +1,5 @@
 import test_tabs { css, open_tab, wait }
+import ./helpers { choose }
 
 with test_tabs
 
@@ -32,15 +33,13 @@ test "leaving out a factor's only year withdraws the projections until a value i
   tab.click("Include 2019")
   expect tab.count(css("td.projected")) == 0 and tab.has_text(css(".choice"), "has been left out")
   for mistake in ["", "5%", "0", "-1", "1,050", "1.00001"] {
-    tab.type("Your factor", mistake)
-    tab.click("Use this factor")
+    choose(tab, mistake)
     expect tab.is_visible(css("#refusal")) and tab.is_disabled("Next")
   }
 
   tab.type("Your factor", "0.05")
   expect tab.is_visible("That would mean a fall of 95%.")
-  tab.type("Your factor", " 1.025 ")
-  tab.click("Use this factor")
+  choose(tab, " 1.025 ")
   expect tab.has_text(css(".choice"), "You chose ×1.0250, which is growth of 2.5%.")
   tab.click("Next")
   expect tab.texts(css("td.projected")) == ["4,068,738"]

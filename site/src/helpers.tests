@@ -1,3 +1,4 @@
+import csv
 import test_tabs { BrowserTab, css, open_tab }
 import ./choices { Choices, Exclusion }
 import ./factors { Ratio }
@@ -38,21 +39,67 @@ pub const premium_rows = "2024\t400\t100\t200\t220\n2025\t450\t100\t300\n2026\t5
 pub const plain_table = "Claim year\t12\t24\t36\n{three_rows}"
 pub const premium_table = "Claim year\t12\t24\t36\tPremium\n2024\t100\t200\t220\t400\n2025\t100\t300\t\t450\n2026\t120\t\t\t550"
 
-pub fn at_the_end(pasted: Str) -> BrowserTab {
+// A new tab whose dialog shows how the text would be read.
+pub fn previewing(pasted: Str) -> BrowserTab {
   tab = open_tab("/")
   tab.paste(css("#explainer"), pasted)
-  tab.click("Use this triangle")
-  tab.click("Finish")
   tab
 }
 
-pub fn shown(tab: BrowserTab, selector: Str) -> Text { tab.texts(css(selector)).join(" ") }
+pub fn at_the_start(pasted: Str) -> BrowserTab {
+  tab = open_tab("/")
+  paste_and_use(tab, pasted)
+  tab
+}
 
-// Whether the page has stopped with a message that starts so, and has no reserve meanwhile.
-pub fn is_stopped(tab: BrowserTab, message: Str) -> Bool {
-  shown(tab, "#stopped").starts_with(message)
-    and shown(tab, "#tally") == "On hold"
-    and tab.count(css("#reserves, td.projected")) == 0
+pub fn at_the_end(pasted: Str) -> BrowserTab {
+  tab = previewing(pasted)
+  use_and_finish(tab)
+  tab
+}
+
+pub fn tab_with_save(saved: Str) -> BrowserTab {
+  tab = open_tab("/")
+  tab.store(:local, "claims-triangle", saved)
+  tab.reload()
+  tab
+}
+
+pub fn paste_and_use(tab: BrowserTab, pasted: Str) {
+  tab.paste(css("#explainer"), pasted)
+  tab.click("Use this triangle")
+}
+
+// The dialog has to be open.
+pub fn use_and_finish(tab: BrowserTab) {
+  tab.click("Use this triangle")
+  tab.click("Finish")
+}
+
+// Corrects the open triangle and goes on to the end. Returns what was said of its decisions.
+pub fn correct(tab: BrowserTab, text: Str) -> Text {
+  tab.click("Paste your triangle")
+  tab.type(css("#payments"), text)
+  fates = shown(tab, "#fates li")
+  use_and_finish(tab)
+  fates
+}
+
+// The ages are written as "12 to 24".
+pub fn leave_out(tab: BrowserTab, year: Str, ages: Str) {
+  tab.click("Growth from age {ages}")
+  tab.click("Include {year}")
+}
+
+// The tab has to be at a factor with no usable data.
+pub fn choose(tab: BrowserTab, value: Str) {
+  tab.type("Your factor", value)
+  tab.click("Use this factor")
+}
+
+pub fn choose_and_finish(tab: BrowserTab, value: Str) {
+  choose(tab, value)
+  tab.click("Finish")
 }
 
 // The tab has to be at the last step.
@@ -72,12 +119,16 @@ fn type_tail(tab: BrowserTab, opener: Str, typed: Str) {
   tab.click("Use this tail")
 }
 
-// Corrects the open triangle and goes on to the end. Returns what was said of its decisions.
-pub fn correct(tab: BrowserTab, text: Str) -> Text {
-  tab.click("Paste your triangle")
-  tab.type(css("#payments"), text)
-  fates = shown(tab, "#fates li")
-  tab.click("Use this triangle")
-  tab.click("Finish")
-  fates
+pub fn downloaded(tab: BrowserTab) -> List<List<Text>> {
+  tab.click("Download the working")
+  csv.rows(tab.downloads().last()?.text() else "", ',')
+}
+
+pub fn shown(tab: BrowserTab, selector: Str) -> Text { tab.texts(css(selector)).join(" ") }
+
+// Whether the page has stopped with a message that starts so, and has no reserve meanwhile.
+pub fn is_stopped(tab: BrowserTab, message: Str) -> Bool {
+  shown(tab, "#stopped").starts_with(message)
+    and shown(tab, "#tally") == "On hold"
+    and tab.count(css("#reserves, td.projected")) == 0
 }

@@ -1,5 +1,8 @@
 import test_tabs { BrowserTab, css, open_tab }
-import ./helpers { estimate, plain_table, premium_rows, premium_table, shown, three_rows }
+import ./helpers {
+  at_the_end, at_the_start, choose, choose_and_finish, estimate, leave_out, paste_and_use,
+  plain_table, premium_rows, premium_table, previewing, shown, three_rows, use_and_finish,
+}
 
 with test_tabs
 
@@ -41,8 +44,7 @@ test "a mistake is pointed out, and closing the dialog keeps both the draft and 
 }
 
 test "each guess about the layout can be corrected" {
-  tab = open_tab("/")
-  tab.paste(css("#explainer"), "1990;3.125;4.125\n2000;3.375\n2010")
+  tab = previewing("1990;3.125;4.125\n2000;3.375\n2010")
   tab.click("First column is claim years")
   tab.click("Written as 1.234,56")
   expect tab.texts(css(".preview .amount")).join(" ") == "1,990 3,125 4,125 2,000 3,375 2,010"
@@ -51,17 +53,12 @@ test "each guess about the layout can be corrected" {
 }
 
 test "factors that run away stop the walk with an explanation" {
-  tab = open_tab("/")
-  tab.paste(css("#explainer"), "2025,1,900000000000000\n2026,5")
-  tab.click("Use this triangle")
-  tab.click("Finish")
+  tab = at_the_end("2025,1,900000000000000\n2026,5")
   expect tab.has_text(css("#explainer"), "more than 15 digits") and tab.is_disabled("Next")
 }
 
 test "expected recoveries give a negative reserve" {
-  tab = open_tab("/")
-  tab.paste(css("#explainer"), "2025,100,90\n2026,50")
-  tab.click("Use this triangle")
+  tab = at_the_start("2025,100,90\n2026,50")
   tab.click("2026 at age 2")
   expect tab.texts(css("#growth")) == ["5 less"]
   tab.click("Next")
@@ -72,12 +69,10 @@ test "expected recoveries give a negative reserve" {
 const padded_rows = three_rows.replace("300", "300\t") + "\t\t"
 
 test "the ages under a title aren't counted as a claim year, even after a reload" {
-  tab = open_tab("/")
-  tab.paste(css("#explainer"), "Paid claims ($000)\t\t\t\nClaim year\t12\t24\t36\n{padded_rows}")
+  tab = previewing("Paid claims ($000)\t\t\t\nClaim year\t12\t24\t36\n{padded_rows}")
   expect tab.texts(css("#titles")) == ["Read as a title, and left out: “Paid claims ($000)”"]
   expect tab.count(css(".alert")) == 0
-  tab.click("Use this triangle")
-  tab.click("Finish")
+  use_and_finish(tab)
   for _ in 0..2 {
     expect tab.texts(css(".reserve")) == ["0", "30", "210", "240"]
     expect tab.texts(css(".derived")) == ["×2.5000", "×1.1000"]
@@ -93,36 +88,29 @@ test "under a title, a heading past the data still stops for a choice" {
     css("#explainer"),
     "Paid claims ($000)\t\t\t\nClaim year\t12\t24\t36\t48\n{padded_rows}",
   )
-  tab.click("Use this triangle")
-  tab.click("Finish")
+  use_and_finish(tab)
   expect tab.texts(css("#tally")) == ["On hold"]
   expect tab.has_text(css("#explainer h2"), "age 36 to 48")
-  tab.type("Your factor", "1.1")
-  tab.click("Use this factor")
-  tab.click("Finish")
+  choose_and_finish(tab, "1.1")
   expect tab.texts(css(".reserve")) == ["22", "63", "243", "328"]
 }
 
 test "uneven or late ages aren't counted as a claim year" {
   (header, ages) =
     each(("Claim year\t6\t12\t24", "6 12 24"), ("ACCIDENT YEAR\t36\t48\t60", "36 48 60"))
-  tab = open_tab("/")
-  tab.paste(css("#explainer"), "{header}\n{three_rows}")
+  tab = previewing("{header}\n{three_rows}")
   expect tab.texts(css(".preview thead th")).join(" ") == "Read as {ages}"
-  tab.click("Use this triangle")
-  tab.click("Finish")
+  use_and_finish(tab)
   expect tab.texts(css("#tally")) == ["240"]
 }
 
 test "every title is quoted as left out" {
   titles = "Harbor Mutual\nPaid claims at 31 December 2026\n\n\tAge in months"
-  tab = open_tab("/")
-  tab.paste(css("#explainer"), "{titles}\nClaim year\t12\t24\t36\n{three_rows}")
+  tab = previewing("{titles}\nClaim year\t12\t24\t36\n{three_rows}")
   expect tab.texts(css("#titles")) == [
     "Read as a title, and left out: “Harbor Mutual”, “Paid claims at 31 December 2026”, “Age in months”",
   ]
-  tab.click("Use this triangle")
-  tab.click("Finish")
+  use_and_finish(tab)
   expect tab.texts(css("#tally")) == ["240"]
 }
 
@@ -131,45 +119,37 @@ test "no payments are taken for a title or for ages" {
     ("2024\t12\t24\t36\n2025\t100\t300\n2026\t120", "0 150 401 551"),
     ("120\n100\t300\n100\t200\t220", "210 30 0 240"),
   )
-  tab = open_tab("/")
-  tab.paste(css("#explainer"), payments)
+  tab = previewing(payments)
   expect tab.count(css("#titles")) == 0
-  tab.click("Use this triangle")
-  tab.click("Finish")
+  use_and_finish(tab)
   expect tab.texts(css(".reserve")).join(" ") == reserves
 }
 
 test "“First row is ages” overrides the guess, and means the row after the titles" {
-  tab = open_tab("/")
-  tab.paste(css("#explainer"), "Paid\nYear\t6\t12\t24\n{three_rows}")
+  tab = previewing("Paid\nYear\t6\t12\t24\n{three_rows}")
   tab.click("First row is ages")
   expect tab.texts(css(".preview b")) == ["Year", "2024", "2025", "2026"]
   tab.click("Cancel")
   tab.paste(css("#explainer"), "Paid\nOrigin\t6\t12\t24\n{three_rows}")
   expect tab.texts(css(".preview b")) == ["Origin", "2024", "2025", "2026"]
   tab.click("First row is ages")
-  tab.click("Use this triangle")
-  tab.click("Finish")
+  use_and_finish(tab)
   tab.reload()
   expect tab.texts(css("#tally")) == ["240"]
 }
 
 test "a row that isn't named by a year is warned of, and can still be used" {
-  tab = open_tab("/")
-  tab.paste(css("#explainer"), "Prior\t100\t200\t220\n2025\t100\t300\n2026\t120")
+  tab = previewing("Prior\t100\t200\t220\n2025\t100\t300\n2026\t120")
   expect tab.texts(css(".alert")) == ["“Prior” is being counted as a claim year."]
-  tab.click("Use this triangle")
-  tab.click("Finish")
+  use_and_finish(tab)
   expect tab.texts(css("#tally")) == ["240"]
 }
 
 test "the dialog doesn't bring back a payment that another tab has corrected" {
   set_time_limit(120s)
   (tab, other) = (open_tab("/"), open_tab("/"))
-  tab.paste(css("#explainer"), "2025,100,200\n2026,120")
-  tab.click("Use this triangle")
-  other.paste(css("#explainer"), "2025,100,250\n2026,120")
-  other.click("Use this triangle")
+  paste_and_use(tab, "2025,100,200\n2026,120")
+  paste_and_use(other, "2025,100,250\n2026,120")
   tab.click("Paste your triangle")
   tab.type("Name", "Valley Surgeons")
   tab.click("Use this triangle")
@@ -180,8 +160,7 @@ test "unless it holds an unused draft, the dialog shows the triangle that's open
   set_time_limit(120s)
   (tab, other) = (open_tab("/"), open_tab("/"))
   for (pasted_in, latest) in [(tab, 1), (tab, 2), (other, 3)] {
-    pasted_in.paste(css("#explainer"), "2025,100,200\n2026,{latest}")
-    pasted_in.click("Use this triangle")
+    paste_and_use(pasted_in, "2025,100,200\n2026,{latest}")
     if latest == 2 { tab.click("Undo") }
 
     for viewer in [tab, other] {
@@ -200,8 +179,7 @@ test "unless it holds an unused draft, the dialog shows the triangle that's open
 
 test "pasting in one more year doesn't turn 1.500 back into one and a half" {
   set_time_limit(120s)
-  tab = open_tab("/")
-  tab.paste(css("#explainer"), "2025\t1.500\t2.500\n2026\t1.600")
+  tab = previewing("2025\t1.500\t2.500\n2026\t1.600")
   tab.click("Written as 1.234,56")
   tab.click("Use this triangle")
   tab.click("Paste your triangle")
@@ -219,8 +197,7 @@ test "a tick lasts through every edit, until the whole text is pasted over" {
   set_time_limit(120s)
   tick = ticks[each(0..ticks.size)]
   rows = "1990\t3.125\t4.125\t5.125\n2000\t€3.375\t4.375\n2010\t3.625"
-  tab = open_tab("/")
-  tab.paste(css("#explainer"), rows)
+  tab = previewing(rows)
   at_first = ticks.map(it => tab.is_checked(it))
   tab.click(tick)
   chosen = ticks.map(it => tab.is_checked(it))
@@ -238,8 +215,7 @@ test "a tick lasts through every edit, until the whole text is pasted over" {
 
 test "what the member hasn't ticked is guessed again after an edit" {
   set_time_limit(120s)
-  tab = open_tab("/")
-  tab.paste(css("#explainer"), "2025\t1.500\t2.500\n2026\t1.600")
+  tab = previewing("2025\t1.500\t2.500\n2026\t1.600")
   tab.click("Written as 1.234,56")
   tab.click("Use this triangle")
   tab.click("Paste your triangle")
@@ -249,8 +225,7 @@ test "what the member hasn't ticked is guessed again after an edit" {
 
 test "pasting over text with Windows line endings forgets the ticks too" {
   set_time_limit(120s)
-  tab = open_tab("/")
-  tab.paste(css("#explainer"), "2025\t1.500 €\t2.500 €\r\n2026\t1.600 €")
+  tab = previewing("2025\t1.500 €\t2.500 €\r\n2026\t1.600 €")
   tab.click("Written as 1.234,56")
   tab.press_in(css("#payments"), "ctrl+a")
   tab.paste(css("#payments"), "2025\t1.25\t2.5\n2026\t1.75")
@@ -258,36 +233,24 @@ test "pasting over text with Windows line endings forgets the ticks too" {
 }
 
 test "a column that isn't an age is warned of, and can still be used" {
-  tab = open_tab("/")
   rows = "2024\t100\t200\t220\t400\n2025\t100\t300\t\t450\n2026\t120"
-  tab.paste(css("#explainer"), "Claim year\t12\t24\t36\tIncurred $000\n{rows}")
+  tab = previewing("Claim year\t12\t24\t36\tIncurred $000\n{rows}")
   expect tab.texts(css(".alert")) == ["“Incurred $000” is being counted as an age."]
-  tab.click("Use this triangle")
-  tab.click("Finish")
+  use_and_finish(tab)
   expect tab.texts(css("#tally")) == ["480"]
 }
 
 test "an empty tail isn't warned of, and nor are ages that all have words" {
-  tab = open_tab("/")
   ages = each("12\t24\t36\tTail", "12 months\t24 months\t36 months")
-  tab.paste(css("#explainer"), "Claim year\t{ages}\n{three_rows}")
+  tab = previewing("Claim year\t{ages}\n{three_rows}")
   expect tab.count(css(".alert")) == 0 and not tab.is_disabled("Use this triangle")
 }
 
 // Its reserve is 174, with 2025 left out of age 12 to 24.
 fn tab_with_exclusion(text: Str) -> BrowserTab {
-  tab = open_tab("/")
-  tab.paste(css("#explainer"), text)
-  tab.click("Use this triangle")
-  tab.click("Growth from age 12 to 24")
-  tab.click("Include 2025")
+  tab = at_the_start(text)
+  leave_out(tab, "2025", "12 to 24")
   tab
-}
-
-fn use_and_finish(tab: BrowserTab) -> Text {
-  tab.click("Use this triangle")
-  tab.click("Finish")
-  tab.texts(css(".reserve")).join(" ")
 }
 
 test "renaming the triangle doesn't change its reserve" {
@@ -295,18 +258,15 @@ test "renaming the triangle doesn't change its reserve" {
   tab = tab_with_exclusion(plain_table)
   tab.click("Paste your triangle")
   tab.type("Name", "Valley Surgeons")
-  expect use_and_finish(tab) == "0 30 144 174"
+  use_and_finish(tab)
+  expect shown(tab, ".reserve") == "0 30 144 174"
 }
 
 // Leaves a year out of each of two factors, and then chooses the factors that have no data.
 fn decide(tab: BrowserTab) {
   for (factor, year) in [("24 to 36", "2024"), ("12 to 24", "2025")] {
-    tab.click("Growth from age {factor}")
-    tab.click("Include {year}")
-    if tab.is_visible("Your factor") {
-      tab.type("Your factor", "1.25")
-      tab.click("Use this factor")
-    }
+    leave_out(tab, year, factor)
+    if tab.is_visible("Your factor") { choose(tab, "1.25") }
   }
 
   tab.click("Finish")
@@ -322,32 +282,25 @@ test "after any correction that they fit, the page is as if the decisions were m
   )
   (tab, fresh) = (open_tab("/"), open_tab("/", browser: "another"))
   for (viewer, text) in [(tab, plain_table), (fresh, corrected)] {
-    viewer.paste(css("#explainer"), text)
-    viewer.click("Use this triangle")
+    paste_and_use(viewer, text)
     decide(viewer)
   }
 
   tab.click("Paste your triangle")
   tab.type(css("#payments"), corrected)
-  _ = use_and_finish(tab)
-  shown = css("#triangle tr, #reserves tr, .bridge li")
-  expect fresh.count(css(".decision")) == 2 and tab.texts(shown) == fresh.texts(shown)
+  use_and_finish(tab)
+  figures = css("#triangle tr, #reserves tr, .bridge li")
+  expect fresh.count(css(".decision")) == 2 and tab.texts(figures) == fresh.texts(figures)
 }
 
 const with_tail = "Claim year\t12\t24\t36\t48\n{three_rows}"
 const left_out = "Left 2025 out of age 12 to 24"
 const chose = "Chose a factor for age 36 to 48"
 
-fn choose(tab: BrowserTab, value: Str) {
-  tab.type("Your factor", value)
-  tab.click("Use this factor")
-  tab.click("Finish")
-}
-
 fn tab_with_both_decisions() -> BrowserTab {
   tab = tab_with_exclusion(with_tail)
   tab.click("Finish")
-  choose(tab, "1.1")
+  choose_and_finish(tab, "1.1")
   tab
 }
 
@@ -369,7 +322,7 @@ test "both kinds of decision outlast a new name and a corrected payment" {
 
   tab.click("Paste your triangle")
   tab.type(css("#payments"), with_tail.replace("120", "150"))
-  _ = use_and_finish(tab)
+  use_and_finish(tab)
   for _ in 0..2 {
     expect tab.texts(css(".reserve")) == ["22", "63", "213", "298"]
     expect tab.texts(css(".decision b")) == [chose, left_out]
@@ -384,7 +337,8 @@ test "an exclusion follows its year, a value is dropped once there's data, and U
   tab.click("Paste your triangle")
   tab.type(css("#payments"), with_tail.replace("2024", "2023\t100\t200\t220\t231\n2024"))
   expect fates_in(tab) == ["Kept: {left_out}", "Dropped: {chose}"]
-  expect use_and_finish(tab) == "0 11 47 157 215"
+  use_and_finish(tab)
+  expect shown(tab, ".reserve") == "0 11 47 157 215"
   expect tab.texts(css(".derived")) == ["×2.0000", "×1.1000", "×1.0500"]
   expect tab.texts(css(".decision b")) == [left_out]
   tab.click("Undo")
@@ -396,7 +350,7 @@ test "an exclusion is dropped with its record, and the value stays while there's
   set_time_limit(120s)
   tab = tab_with_exclusion(plain_table)
   tab.click("Include 2024")
-  choose(tab, "3")
+  choose_and_finish(tab, "3")
   expect tab.texts(css("#tally")) == ["306"]
   tab.click("Paste your triangle")
   tab.type(css("#payments"), plain_table.replace("2025\t100", "2025\t"))
@@ -405,7 +359,7 @@ test "an exclusion is dropped with its record, and the value stays while there's
     "Kept: Left 2024 out of age 12 to 24",
     "Kept: Chose a factor for age 12 to 24",
   ]
-  _ = use_and_finish(tab)
+  use_and_finish(tab)
   expect tab.texts(css(".bridge .amount")) == ["174", "+132", "306"]
 }
 
@@ -416,7 +370,8 @@ test "a paste onto the page keeps the decisions only if the box is ticked" {
   tab.paste(css("#explainer"), plain_table)
   expect not tab.is_checked("Keep my decisions") and fates_in(tab).is_empty()
   if is_ticked { tab.click("Keep my decisions") }
-  expect use_and_finish(tab) == reserves
+  use_and_finish(tab)
+  expect shown(tab, ".reserve") == reserves
   expect tab.count(css(".decision")) == if is_ticked { 1 } else { 0 }
 
   // With no decisions, there's no box.
@@ -440,8 +395,7 @@ test "the box stays with a draft, but is never ticked for decisions on another t
   tab.click("Cancel")
   tab.click("Examples")
   tab.click("Harbor Physicians Mutual")
-  tab.click("Growth from age 3 to 4")
-  tab.click("Include 2021")
+  leave_out(tab, "2021", "3 to 4")
   tab.click("Paste your triangle")
   expect tab.value(css("#payments")) == with_tail and not tab.is_checked("Keep my decisions")
 }
@@ -452,9 +406,10 @@ test "a decision that another tab makes meanwhile is listed, and kept" {
   other = open_tab("/")
   tab.click("Paste your triangle")
   other.click("Finish")
-  choose(other, "1.1")
+  choose_and_finish(other, "1.1")
   expect fates_in(tab) == ["Kept: {left_out}", "Kept: {chose}"]
-  expect use_and_finish(tab) == "22 63 170 255"
+  use_and_finish(tab)
+  expect shown(tab, ".reserve") == "22 63 170 255"
 }
 
 test "the list follows the open triangle when another tab replaces it with a smaller one" {
@@ -481,27 +436,21 @@ test "a list gives its reserve under a title with a date, or with names such as 
       0,
     ),
   )
-  tab = open_tab("/")
-  tab.paste(css("#explainer"), list)
+  tab = previewing(list)
   expect tab.texts(css(".preview b")).join(";") == names and tab.count(css(".alert")) == 0
-  expect use_and_finish(tab) == "0 30 210 240"
+  use_and_finish(tab)
+  expect shown(tab, ".reserve") == "0 30 210 240"
   expect tab.count(css("#reserves .titles p")) == title_count
 }
 
 test "the preview shows the premiums apart from the payments, and the reserve is as without them" {
-  tab = open_tab("/")
-  tab.paste(css("#explainer"), premium_table)
+  tab = previewing(premium_table)
   expect tab.texts(css(".preview thead th")) == ["Read as", "Premium", "12", "24", "36"]
   expect tab.texts(css(".preview .premium")) == ["400", "450", "550"]
   expect tab.texts(css(".preview .amount")).join(" ") == "100 200 220 100 300 120"
   expect tab.count(css(".alert")) == 0
-  expect use_and_finish(tab) == "0 30 210 240"
-}
-
-fn previewing(text: Str) -> BrowserTab {
-  tab = open_tab("/")
-  tab.paste(css("#explainer"), text)
-  tab
+  use_and_finish(tab)
+  expect shown(tab, ".reserve") == "0 30 210 240"
 }
 
 fn headings_in(tab: BrowserTab) -> Text { tab.texts(css(".preview thead th"))[1..].join("\t") }
@@ -514,9 +463,9 @@ test "with no cell above the years, the first heading stays over the first payme
   )
   tab = previewing("{ages}\n{three_rows}")
   expect headings_in(tab) == ages
-  _ = use_and_finish(tab)
+  use_and_finish(tab)
   expect shown(tab, "#tally") == "On hold" and tab.has_text(css("#explainer h2"), stop)
-  choose(tab, "1.1")
+  choose_and_finish(tab, "1.1")
   expect shown(tab, ".reserve") == "22 63 243 328"
 }
 
@@ -524,11 +473,12 @@ test "with no cell above the years, premiums aren't shown as payments" {
   set_time_limit(120s)
   tab = previewing("Premium\t12\t24\t36\t48\n{premium_rows}")
   expect shown(tab, ".preview .premium") == "400 450 550"
-  _ = use_and_finish(tab)
+  use_and_finish(tab)
   expect shown(tab, "#tally") == "On hold" and tab.has_text(css("#explainer h2"), "age 36 to 48")
 
   tab.paste(css("#explainer"), "Premium\t12\t24\t36\n{premium_rows}")
-  expect use_and_finish(tab) == "0 30 210 240"
+  use_and_finish(tab)
+  expect shown(tab, ".reserve") == "0 30 210 240"
   estimate(tab, "2026", "80")
   expect shown(tab, ".reserve") == "0 30 280 310"
 }
@@ -543,7 +493,8 @@ test "a first heading is above the years unless it's numbered like the next" {
   )
   tab = previewing("{header}\n{three_rows}")
   expect headings_in(tab) == ages and tab.count(css(".alert")) == 0
-  expect use_and_finish(tab) == "0 30 210 240"
+  use_and_finish(tab)
+  expect shown(tab, ".reserve") == "0 30 210 240"
 }
 
 test "£000 above the years is no age, and its row is no claim year" {
@@ -556,14 +507,16 @@ test "£000 above the years is no age, and its row is no claim year" {
   tab = previewing("{unit}\t{ages}\n{three_rows}")
   expect shown(tab, ".preview b") == "2024 2025 2026"
   expect headings_in(tab) == ages and tab.count(css(".alert")) == 0
-  expect use_and_finish(tab) == "0 30 210 240"
+  use_and_finish(tab)
+  expect shown(tab, ".reserve") == "0 30 210 240"
 }
 
 test "$000 above the years doesn't swap the premiums with the first payments" {
   set_time_limit(120s)
   tab = previewing("$000\tPremium\t12 months\t24 months\t36 months\n{premium_rows}")
   expect shown(tab, ".preview .premium") == "400 450 550"
-  expect use_and_finish(tab) == "0 30 210 240"
+  use_and_finish(tab)
+  expect shown(tab, ".reserve") == "0 30 210 240"
   estimate(tab, "2026", "80")
   expect shown(tab, "#tally") == "310"
 }
@@ -574,7 +527,8 @@ test "a heading for premiums may take two lines in its cell" {
   copied = "Year\t\"Earned\npremium\"\t12\t24\t36\n{premium_rows}"
   tab = previewing(copied.replace("\t", separator).replace("\n", ending))
   expect shown(tab, ".preview .premium") == "400 450 550"
-  expect use_and_finish(tab) == "0 30 210 240"
+  use_and_finish(tab)
+  expect shown(tab, ".reserve") == "0 30 210 240"
 }
 
 test "half a heading is no title, and a title on two lines is one" {
@@ -583,7 +537,8 @@ test "half a heading is no title, and a title on two lines is one" {
   (top, titles) = each(("", 0), ("\"Paid claims\nat 31 December 2026\"\n", 1))
   tab = previewing("{top}{header}\n{three_rows}")
   expect tab.count(css(".alert")) == 0 and headings_in(tab) == "12 months\t24 months\t36 months"
-  expect use_and_finish(tab) == "0 30 210 240"
+  use_and_finish(tab)
+  expect shown(tab, ".reserve") == "0 30 210 240"
   expect tab.texts(css("#reserves .titles p"))
     == List.filled(titles, "Paid claims at 31 December 2026")
 }

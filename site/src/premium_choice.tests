@@ -1,5 +1,7 @@
-import test_tabs { BrowserTab, css, open_tab, wait }
-import ./helpers { at_the_end, correct, estimate, is_stopped, premium_table, shown }
+import test_tabs { css, open_tab, wait }
+import ./helpers {
+  at_the_end, choose_and_finish, correct, estimate, is_stopped, premium_table, shown,
+}
 
 with test_tabs
 
@@ -130,9 +132,7 @@ test "an estimate waits for a new tail's factor, and then takes it in" {
   tailed = premium_table.replace("\tP", "\tTail\tP").replace("\t4", "\t\t4").replace("\t5", "\t\t5")
   expect correct(tab, tailed) == "Kept: Estimated 2026 from premium"
   expect shown(tab, "#tally") == "On hold"
-  tab.type("Your factor", "1.1")
-  tab.click("Use this factor")
-  tab.click("Finish")
+  choose_and_finish(tab, "1.1")
   expect shown(tab, reserves) == "22 63 295 380" and shown(tab, bridge) == "240 +88 +52 380"
   expect shown(tab, "#offers button") == "2024 2025 2026 at 80.0%"
 }

@@ -1,4 +1,5 @@
 import test_tabs { BrowserTab, css, open_tab }
+import ./helpers { leave_out }
 
 with test_tabs
 
@@ -27,8 +28,7 @@ test "the yearly reserves appear once the triangle is full, and add up however t
 
 test "an exclusion changes only the years that have yet to pass its factor" {
   tab = open_tab("/")
-  tab.click("Growth from age 3 to 4")
-  tab.click("Include 2021")
+  leave_out(tab, "2021", "3 to 4")
   tab.click("Finish")
   expect tab.texts(css("#reserves .change"))[4..]
     == ["no change", "−$553,858", "−$604,308", "−$635,829", "−$1,793,995"]
@@ -42,8 +42,7 @@ fn shows_whole_table(tab: BrowserTab) -> Bool {
 test "a change isn't put on a year that only rounding moved" {
   set_time_limit(120s)
   tab = open_tab("/")
-  tab.click("Growth from age 1 to 2")
-  tab.click("Include 2019")
+  leave_out(tab, "2019", "1 to 2")
   tab.click("Finish")
   var expected = List<Text>.filled(6, "no change") + ["−$1 rounding only", "−$3,361", "−$3,362"]
   expect tab.texts(css("#reserves .change")) == expected

@@ -1,7 +1,7 @@
-import test_tabs { BrowserTab, css, open_tab }
+import test_tabs { css, open_tab }
 import ./helpers {
-  add_tail, at_the_end, change_tail, correct, estimate, is_stopped, plain_table, premium_table,
-  shown,
+  add_tail, at_the_end, change_tail, choose_and_finish, correct, estimate, is_stopped, plain_table,
+  premium_table, shown,
 }
 
 with test_tabs
@@ -95,9 +95,7 @@ test "a tail is kept through a correction, unless that adds an age" {
 test "a tail comes on top of a chosen value" {
   set_time_limit(120s)
   tab = at_the_end(plain_table.replace("36", "36\t48"))
-  tab.type("Your factor", "1.5")
-  tab.click("Use this factor")
-  tab.click("Finish")
+  choose_and_finish(tab, "1.5")
   add_tail(tab, "20")
   expect shown(tab, reserves) == "176 294 474 944" and shown(tab, bridge) == "240 +440 +264 944"
   expect shown(tab, ".drivers .amount") == "120 120 704"

@@ -1,4 +1,5 @@
 import test_tabs { BrowserTab, css, open_tab }
+import ./helpers { at_the_start }
 
 with test_tabs
 
@@ -30,9 +31,7 @@ fn finished_triangle(size: Int, prefix: Str, suffix: Str, yearly: Int, cents: St
     "{prefix}{1967 + year}\t{paid.join("\t")}"
   })
 
-  tab = open_tab("/")
-  tab.paste(css("#explainer"), "Year\t{ages.join("\t")}\n{rows.join("\n")}")
-  tab.click("Use this triangle")
+  tab = at_the_start("Year\t{ages.join("\t")}\n{rows.join("\n")}")
   tab.click("Next")
   tab.click("Include {prefix}1967")
   tab.click("Finish")

@@ -1,4 +1,5 @@
 import test_tabs { css, open_tab }
+import ./helpers { at_the_end, choose_and_finish, leave_out }
 
 with test_tabs
 
@@ -6,10 +7,8 @@ test "each exclusion is listed with its effect, and can be undone" {
   tab = open_tab("/")
   tab.click("Finish")
   expect tab.has_text(css("#changes"), "Nothing yet.") and not tab.is_visible(css("#difference"))
-  tab.click("Growth from age 3 to 4")
-  tab.click("Include 2021")
-  tab.click("Growth from age 6 to 7")
-  tab.click("Include 2019")
+  leave_out(tab, "2021", "3 to 4")
+  leave_out(tab, "2019", "6 to 7")
   expect tab.texts(css(".decision b"))
     == ["Left 2021 out of age 3 to 4", "Left 2019 out of age 6 to 7"]
   expect tab.texts(css(".decision small")) == ["×1.6572 became ×1.4960", "×1.0606 became ×1.0640"]
@@ -30,21 +29,15 @@ test "each exclusion is listed with its effect, and can be undone" {
 
 test "a chosen factor is listed, and answers for its part of the reserve" {
   tab = open_tab("/")
-  tab.click("Growth from age 7 to 8")
-  tab.click("Include 2019")
-  tab.type("Your factor", "1.01")
-  tab.click("Use this factor")
-  tab.click("Finish")
+  leave_out(tab, "2019", "7 to 8")
+  choose_and_finish(tab, "1.01")
   expect tab.texts(css(".decision small")) == ["×1.0260 became ×1.0100, by your choice"]
   expect tab.texts(css("#difference")) == ["Your decisions lowered the reserve by $590,746."]
   expect tab.texts(css(".drivers .chosen")) == ["Your choice $369,186"]
 }
 
 test "a decision whose effect is rounded away is nowhere called no change" {
-  tab = open_tab("/")
-  tab.paste(css("#explainer"), "2023,100,250,275\n2024,100,200,220\n2025,100,300\n2026,120")
-  tab.click("Use this triangle")
-  tab.click("Finish")
+  tab = at_the_end("2023,100,250,275\n2024,100,200,220\n2025,100,300\n2026,120")
   tab.click("Round to 1,000")
   tab.click("Growth from age 1 to 2")
   expect tab.texts(css(".effect")) == ["no change", "too small to show", "too small to show"]
