@@ -1,9 +1,6 @@
 import json
 import test_tabs { BrowserTab, css, open_tab, wait }
-import ./helpers {
-  at_the_start, choose_and_finish, leave_out, paste_and_use, premium_rows, tab_with_save,
-  three_rows,
-}
+import ./helpers { at_the_start, choose_and_finish, leave_out, paste_and_use, premium_rows, tab_with_save, three_rows }
 
 with test_tabs
 

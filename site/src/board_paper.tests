@@ -71,6 +71,17 @@ test "the download says what each decision changed, and warns of an unpaid year"
   expect rows.any(row => row[0].starts_with("Nothing has been paid for 2026,"))
 }
 
+test "a value for an emptied factor is one decision, and the download calls it chosen"
+    with test_tabs {
+  set_time_limit(120s)
+  tab = at_the_start("Year\t12\t24\t36\n{three_rows}")
+  leave_out(tab, "2024", "24 to 36")
+  choose_and_finish(tab, "1.2")
+  expect shown(tab, ".reserve") == "0 60 240 300" and tab.texts(css(".decision .amount")) == ["+60"]
+  expect shown(tab, ".decision small") == "×1.1000 became ×1.2000, by your choice"
+  expect downloaded(tab).has(["age 24 to 36", "1.2000", "chosen", "2024"])
+}
+
 test "the download has every line of What changed, and every warning, that's on the page"
     with test_tabs {
   set_time_limit(120s)
@@ -126,6 +137,15 @@ test "the download gives the currency" with test_tabs {
   tab = open_tab("/")
   tab.click("Finish")
   expect downloaded(tab)[..3] == [["Harbor Physicians Mutual"], ["Currency", "$"], [""]]
+}
+
+test "a title is shown as it is, and the download keeps it from running as a formula"
+    with test_tabs {
+  tab = at_the_end("=Paid claims\nYear\t12\t24\t36\n{three_rows}")
+  expect shown(tab, "#reserves .titles p") == "=Paid claims" and shown(tab, "#tally") == "240"
+  expect downloaded(tab)[1] == ["'=Paid claims"]
+  file = tab.downloads()[0]
+  expect file.name == "claims-reserve.csv" and file.body.starts_with("\u{feff}")
 }
 
 test "a warning about a column is with the reserve, on paper and in the download" with test_tabs {
@@ -319,6 +339,21 @@ fn warnings_with_reserve(text: Str, total: Str) -> List<Text> {
   rows = downloaded(tab)
   expect warnings.all(warning => rows.has([warning]))
   warnings
+}
+
+test "several warnings come in the same order in the preview and with the reserve" with test_tabs {
+  set_time_limit(120s)
+  text = "Year\t12\t24\t36\tPremium\n2023\t100\t200\t220\t400\n2024\t100\t90\n2025\t100\t300\nLatest\t120"
+  starts = [
+    "“Latest” is being counted as a claim year.",
+    "The column of premiums has nothing for 2024, 2025 and Latest,",
+    "2024 and 2025 have their latest record at age 24,",
+    "The total paid goes down in 2024.",
+  ]
+  warnings = warnings_with_reserve(text, "179")
+  expect warnings.size == starts.size
+  for at, start in starts { expect warnings[at].starts_with(start) }
+  expect shown(at_the_end(text), ".reserve") == "0 9 30 140 179"
 }
 
 test "premiums at the end of short rows are warned of, all the way to the board" with test_tabs {

@@ -1,4 +1,5 @@
 import test_tabs { css, open_tab }
+import ./helpers { at_the_end, shown, three_rows }
 
 with test_tabs
 
@@ -12,6 +13,15 @@ test "a factor shows its sum, and the years that it does and doesn't use" {
   widths = [1, 3].map(n => tab.bounding_box(css("tr:nth-child({n}) .growth i")).width)
   expect (widths[0] / widths[1] - 1.5095 / 2.3377).abs() < 0.01
   expect tab.is_visible("Not observed at both ages: 2024, 2025, 2026.")
+}
+
+test "a year that grew from nothing counts in its factor, but can't carry it alone" {
+  tab = at_the_end("Year\t12\t24\t36\n{three_rows.replace("2024\t100", "2024\t0")}")
+  expect shown(tab, ".reserve") == "0 30 540 570"
+  tab.click("Growth from age 12 to 24")
+  expect shown(tab, ".equation b") == "500 100 ×5.0000"
+  expect tab.texts(css(".growth")) == ["from nothing", "×3.0000"]
+  expect tab.texts(css(".effect")) == ["−264", "on hold"]
 }
 
 test "a member steps back, leaves a year out of one factor, and continues" {

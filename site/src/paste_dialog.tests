@@ -1,8 +1,5 @@
 import test_tabs { BrowserTab, css, open_tab }
-import ./helpers {
-  at_the_end, at_the_start, choose, choose_and_finish, estimate, leave_out, paste_and_use,
-  plain_table, premium_rows, premium_table, previewing, shown, three_rows, use_and_finish,
-}
+import ./helpers { at_the_end, at_the_start, choose, choose_and_finish, estimate, leave_out, paste_and_use, plain_table, premium_rows, premium_table, previewing, shown, three_rows, use_and_finish }
 
 with test_tabs
 

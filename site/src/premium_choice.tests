@@ -1,6 +1,6 @@
 import test_tabs { css, open_tab, wait }
 import ./helpers {
-  at_the_end, choose_and_finish, correct, estimate, is_stopped, premium_table, shown,
+  at_the_end, choose_and_finish, correct, estimate, is_stopped, premium_rows, premium_table, shown,
 }
 
 with test_tabs
@@ -32,6 +32,27 @@ test "a year with a premium and a cell to project is offered, beside every year'
     expect shown(tab, reserves) == "0 30 210 240"
     tab.click("Estimate from premium: 2026")
   }
+}
+
+test "a ratio is changed from what it was, and typing takes a refusal away" {
+  set_time_limit(120s)
+  tab = at_the_end("Year\tPremium\t12\t24\t36\n{premium_rows}")
+  estimate(tab, "2026", "80")
+  expect shown(tab, "#tally") == "310" and tab.is_focused(css("#explainer"))
+  tab.click("Change the ratio: 2026")
+  field = css("#loss-ratio")
+  expect tab.value(field) == "80.0" and tab.is_focused(field)
+  expect shown(tab, "form button") == "Use this ratio Undo the estimate Cancel"
+  tab.type(field, "5")
+  tab.click("Use this ratio")
+  expect shown(tab, "#ratio-refusal")
+    == "Enter a percentage from 10 to 500, with a point and at most one decimal."
+  expect tab.attribute(field, "aria-invalid") == "true"
+  tab.type(field, "60")
+  expect not tab.is_visible(css("#ratio-refusal"))
+    and tab.attribute(field, "aria-invalid") == "false"
+  tab.click("Cancel")
+  expect shown(tab, "#tally") == "310" and tab.count(field) == 0
 }
 
 test "a year with no premium above 0 isn't offered, and the page says how to paste one" {

@@ -1,5 +1,5 @@
 import test_tabs { BrowserTab, css, open_tab }
-import ./helpers { leave_out }
+import ./helpers { at_the_end, leave_out, shown }
 
 with test_tabs
 
@@ -24,6 +24,17 @@ test "the yearly reserves appear once the triangle is full, and add up however t
   expect tab.texts(css("#tally")) == ["$17,545,000"]
   expect tab.texts(css(".drivers .amount")).join(" ")
     == "$4,441,000 $3,870,000 $4,607,000 $2,376,000 $1,403,000 $685,000 $163,000"
+}
+
+test "reserves with cents can be rounded to whole amounts too" {
+  tab = at_the_end(
+    "Year\t12\t24\t36\n2024\t$100.25\t$200.50\t$220.55\n2025\t$100\t$300\n2026\t$120"
+  )
+  expect shown(tab, ".reserve") == "$0.00 $30.00 $209.92 $239.92"
+  expect shown(tab, "#reserves button[aria-label^='Round to']")
+    == "$0.01 $1.00 $1,000.00 $10,000.00"
+  tab.click("Round to $1.00")
+  expect shown(tab, ".reserve") == "$0.00 $30.00 $210.00 $240.00"
 }
 
 test "an exclusion changes only the years that have yet to pass its factor" {

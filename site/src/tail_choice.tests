@@ -56,6 +56,23 @@ test "a tail has no default, and one that's refused changes nothing" {
   expect tab.is_visible(css("#tail-refusal")) and shown(tab, "#tally") == "241"
 }
 
+test "a tail is changed from what it was, and typing takes a refusal away" {
+  set_time_limit(120s)
+  tab = at_the_end(plain_table)
+  add_tail(tab, "10")
+  expect tab.is_focused(css("#explainer"))
+  tab.click("Change the tail")
+  expect tab.value(css("#tail")) == "10%" and tab.is_focused(css("#tail"))
+  tab.type(css("#tail"), "0")
+  tab.click("Use this tail")
+  expect shown(tab, "#tail-refusal")
+    == "Enter a percentage from 0.1 to 100, with a point and at most one decimal."
+  tab.type(css("#tail"), "5")
+  expect not tab.is_visible(css("#tail-refusal"))
+  tab.click("Cancel")
+  expect shown(tab, "#tally") == "328"
+}
+
 test "a tail is listed before the exclusions, whichever came first, and is saved" {
   set_time_limit(120s)
   is_tail_first = each(true, false)

@@ -1,5 +1,5 @@
 import test_tabs { css, open_tab }
-import ./helpers { at_the_end, choose_and_finish, leave_out }
+import ./helpers { at_the_end, at_the_start, choose_and_finish, leave_out, shown }
 
 with test_tabs
 
@@ -34,6 +34,15 @@ test "a chosen factor is listed, and answers for its part of the reserve" {
   expect tab.texts(css(".decision small")) == ["×1.0260 became ×1.0100, by your choice"]
   expect tab.texts(css("#difference")) == ["Your decisions lowered the reserve by $590,746."]
   expect tab.texts(css(".drivers .chosen")) == ["Your choice $369,186"]
+}
+
+test "there's a reserve with no breakdown if the starting one is too large" {
+  tab = at_the_start("Year\t1\t2\n2024\t1\t900000000000000\n2025\t100\t200\n2026\t1000")
+  leave_out(tab, "2024", "1 to 2")
+  tab.click("Finish")
+  expect shown(tab, ".reserve") == "0 0 1,000 1,000" and tab.count(css("#reserves .change")) == 0
+  expect shown(tab, "#changes p")
+    == "Without your decisions the figures are too large to work out, so there's nothing to compare."
 }
 
 test "a decision whose effect is rounded away is nowhere called no change" {
