@@ -39,6 +39,9 @@ pub const premium_rows = "2024\t400\t100\t200\t220\n2025\t450\t100\t300\n2026\t5
 pub const plain_table = "Claim year\t12\t24\t36\n{three_rows}"
 pub const premium_table = "Claim year\t12\t24\t36\tPremium\n2024\t100\t200\t220\t400\n2025\t100\t300\t\t450\n2026\t120\t\t\t550"
 
+// A spreadsheet fills out each row that it copies with empty cells.
+pub const padded_rows = three_rows.replace("300", "300\t") + "\t\t"
+
 // A new tab whose dialog shows how the text would be read.
 pub fn previewing(pasted: Str) -> BrowserTab {
   tab = open_tab("/")

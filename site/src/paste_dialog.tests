@@ -1,5 +1,9 @@
 import test_tabs { BrowserTab, css, open_tab }
-import ./helpers { at_the_end, at_the_start, choose, choose_and_finish, estimate, leave_out, paste_and_use, plain_table, premium_rows, premium_table, previewing, shown, three_rows, use_and_finish }
+import ./helpers {
+  at_the_end, at_the_start, choose, choose_and_finish, estimate, leave_out, padded_rows,
+  paste_and_use, plain_table, premium_rows, premium_table, previewing, shown, three_rows,
+  use_and_finish,
+}
 
 with test_tabs
 
@@ -61,9 +65,6 @@ test "expected recoveries give a negative reserve" {
   tab.click("Next")
   expect tab.is_visible("Expect to recover 5") and tab.texts(css("#tally")) == ["−5"]
 }
-
-// A spreadsheet fills out each row that it copies with empty cells.
-const padded_rows = three_rows.replace("300", "300\t") + "\t\t"
 
 test "the ages under a title aren't counted as a claim year, even after a reload" {
   tab = previewing("Paid claims ($000)\t\t\t\nClaim year\t12\t24\t36\n{padded_rows}")
