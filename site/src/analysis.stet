@@ -222,12 +222,22 @@ pub proof fn ordinary_triangle_is_completed(analysis: Analysis) {
   }
 }
 
-// Whichever years are estimated from premium, the factors and every other year's figures are the
-// same. So undoing an estimate brings back the chain ladder's figures exactly.
-pub proof fn estimates_move_nothing_else(a: Analysis, b: Analysis, year: Int) {
-  require a.triangle == b.triangle and 0 <= year < a.triangle.years.size
+// The growth factors are the same whichever years are estimated from premium, and with any tail.
+pub proof fn estimates_and_tails_move_no_factor(a: Analysis, b: Analysis) {
+  require a.triangle == b.triangle
   require a.choices.exclusions == b.choices.exclusions and a.choices.assumed == b.choices.assumed
   claim a.factors == b.factors
+
+  prove every age in 0..a.factors.size { a.factors[age] == b.factors[age] } by {
+    factors.other_ages_have_no_say(a.triangle, a.choices, b.choices, age)
+  }
+}
+
+// Whichever years are estimated from premium, every other year's figures are the same. So undoing
+// an estimate brings back the chain ladder's figures exactly.
+pub proof fn estimates_move_no_other_year(a: Analysis, b: Analysis, year: Int) {
+  require a.triangle == b.triangle and 0 <= year < a.triangle.years.size
+  require a.choices.exclusions == b.choices.exclusions and a.choices.assumed == b.choices.assumed
   claim if a.choices.loss_ratios.get(year) == b.choices.loss_ratios.get(year)
       and a.choices.tail == b.choices.tail
       and a.outcome is :complete(ours)
@@ -235,9 +245,7 @@ pub proof fn estimates_move_nothing_else(a: Analysis, b: Analysis, year: Int) {
     ours[year] == theirs[year]
   }
 
-  prove every age in 0..a.factors.size { a.factors[age] == b.factors[age] } by {
-    factors.other_ages_have_no_say(a.triangle, a.choices, b.choices, age)
-  }
+  estimates_and_tails_move_no_factor(a, b)
 }
 
 // A year's reserve from premium is its premium, times its loss ratio, times its share unpaid, to
@@ -288,7 +296,7 @@ pub proof fn a_tail_only_adds_to_the_end(plain: Analysis, tailed: Analysis, tail
       and -500 <= now.final_cost() * 1000 - was.final_cost() * (1000 + tail.units) <= 500
   }
 
-  estimates_move_nothing_else(plain, tailed, year)
+  estimates_and_tails_move_no_factor(plain, tailed)
   if plain.outcome is :complete(before)
       and tailed.outcome is :complete(after)
       and expected_cost(plain.triangle, plain.choices, year) is none {

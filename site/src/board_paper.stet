@@ -67,7 +67,7 @@ fn premium_bases(analysis: Analysis, style: Money) -> Rows {
       basis.name,
       number(basis.premium, style),
       basis.ratio.text(),
-      wording.percentage(basis.reserve, basis.expected_cost),
+      wording.percent_for_download(basis.reserve, basis.expected_cost),
     ])
   }
 

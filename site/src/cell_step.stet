@@ -56,7 +56,7 @@ view PremiumWorking(year: Int, age: Int, outlook: Outlook, cost: i128) {
   premium = board.triangle.years[year].premium else return
   ratio = board.analysis.choices.loss_ratios.get(year) else return
   expected = board.style.full(rounding.nearest(cost))
-  rise = wording.percent(outlook.at(age) - outlook.paid(), cost)
+  rise = wording.percent_for_page(outlook.at(age) - outlook.paid(), cost)
 
   <Equation
     left={Term { value: board.style.full(premium), caption: "premium" }}
@@ -80,7 +80,7 @@ view PremiumWorking(year: Int, age: Int, outlook: Outlook, cost: i128) {
 
 fn share_at(outlook: Outlook, age: Int, cost: i128) -> Term {
   Term {
-    value: wording.percent(outlook.base_at(age), cost),
+    value: wording.percent_for_page(outlook.base_at(age), cost),
     caption: "share by {wording.age_name(board.triangle, age)}",
   }
 }

@@ -13,11 +13,11 @@ pub view DriverBars(parts: [Driver]) {
   }
   <ul class="drivers">
     for part in parts key part.origin {
-      <li class.chosen={part.origin is :chosen_factor} class.negative={part.amount < 0}>
+      <li class.chosen={part.origin is :your_choice} class.negative={part.amount < 0}>
         <span>
           match part.origin {
             :past_year(year) => "{board.triangle.years[year].name} "
-            :chosen_factor => "Your choice "
+            :your_choice => "Your choice "
           }
         </span>
         <span><i style.width="{100.0 * F64(part.amount.abs()) / F64(@largest)}%"></i></span>

@@ -10,7 +10,8 @@ import ./projection { Outlook, precision }
 import ./reserve
 import ./rounding { Unit }
 
-pub type Origin = past_year(Int) | chosen_factor
+// The member's choice is every chosen factor and any tail, taken together.
+pub type Origin = past_year(Int) | your_choice
 
 pub data Driver { origin: Origin, amount: Int }
 
@@ -152,7 +153,7 @@ fn rounded_drivers(shares: [i128], unit: Unit) -> List<Driver> {
   var drivers = List<Driver>()
   amounts = rounding.round_together(shares, unit: unit)
   for i, amount in amounts {
-    origin: Origin = if i == shares.size - 1 { :chosen_factor } else { :past_year(i) }
+    origin: Origin = if i == shares.size - 1 { :your_choice } else { :past_year(i) }
     if amount != 0 { drivers.push(Driver { origin, amount }) }
   }
 

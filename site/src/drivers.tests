@@ -20,7 +20,7 @@ test "a year that's left out drives nothing, and a chosen factor answers for its
   choices.assumed[2] = 1.2
   analysis = Analysis(small_triangle(), choices)
   expect of_cell(analysis, analysis.outlooks()[2], 3)
-    == [past(1, 50), Driver { origin: :chosen_factor, amount: 90 }]
+    == [past(1, 50), Driver { origin: :your_choice, amount: 90 }]
 }
 
 test "a recovery pulls the other way" {
@@ -31,6 +31,6 @@ test "a recovery pulls the other way" {
 test "a tail is the member's own choice, and drives no cell" {
   analysis = Analysis(small_triangle(), Choices { tail: 20 })
   expect of_reserve(analysis, 1)
-    == [past(0, 240), past(1, 90), past(2, 60), Driver { origin: :chosen_factor, amount: 330 }]
+    == [past(0, 240), past(1, 90), past(2, 60), Driver { origin: :your_choice, amount: 330 }]
   expect of_cell(analysis, analysis.outlooks()[3], 3) == [past(0, 78), past(1, 57), past(2, 60)]
 }

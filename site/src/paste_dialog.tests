@@ -379,7 +379,7 @@ test "a column that isn't an age is warned of, and can still be used" {
   expect tab.texts(css("#tally")) == ["480"]
 }
 
-test "an empty tail isn't warned of, and nor are ages that all have words" {
+test "a spare age with nothing under it isn't warned of, and nor are ages that all have words" {
   ages = each("12\t24\t36\tTail", "12 months\t24 months\t36 months")
   tab = previewing("Claim year\t{ages}\n{three_rows}")
   expect tab.count(css(".alert")) == 0 and not tab.is_disabled("Use this triangle")
@@ -387,7 +387,7 @@ test "an empty tail isn't warned of, and nor are ages that all have words" {
 
 // Keeping decisions through a correction
 
-const with_tail = "Claim year\t12\t24\t36\t48\n{three_rows}"
+const with_spare_age = "Claim year\t12\t24\t36\t48\n{three_rows}"
 const left_out = "Left 2025 out of age 12 to 24"
 const chose = "Chose a factor for age 36 to 48"
 
@@ -399,7 +399,7 @@ fn tab_with_exclusion(text: Str) -> BrowserTab {
 }
 
 fn tab_with_both_decisions() -> BrowserTab {
-  tab = tab_with_exclusion(with_tail)
+  tab = tab_with_exclusion(with_spare_age)
   tab.click("Finish")
   choose_and_finish(tab, "1.1")
   tab
@@ -462,7 +462,7 @@ test "both kinds of decision outlast a new name and a corrected payment" {
   expect tab.texts(css(".reserve")) == ["22", "63", "170", "255"]
 
   tab.click("Paste your triangle")
-  tab.type(css("#payments"), with_tail.replace("120", "150"))
+  tab.type(css("#payments"), with_spare_age.replace("120", "150"))
   use_and_finish(tab)
   for _ in 0..2 {
     expect tab.texts(css(".reserve")) == ["22", "63", "213", "298"]
@@ -476,7 +476,7 @@ test "an exclusion follows its year, a value is dropped once there's data, and U
   set_time_limit(120s)
   tab = tab_with_both_decisions()
   tab.click("Paste your triangle")
-  tab.type(css("#payments"), with_tail.replace("2024", "2023\t100\t200\t220\t231\n2024"))
+  tab.type(css("#payments"), with_spare_age.replace("2024", "2023\t100\t200\t220\t231\n2024"))
   expect fates_in(tab) == ["Kept: {left_out}", "Dropped: {chose}"]
   use_and_finish(tab)
   expect shown(tab, ".reserve") == "0 11 47 157 215"
@@ -525,7 +525,7 @@ test "the box stays with a draft, but is never ticked for decisions on another t
   tab = tab_with_exclusion(plain_table)
   tab.click("Paste your triangle")
   tab.press_in(css("#payments"), "ctrl+a")
-  tab.paste(css("#payments"), with_tail)
+  tab.paste(css("#payments"), with_spare_age)
   for is_ticked in [true, false] {
     tab.click("Cancel")
     tab.click("Paste your triangle")
@@ -538,12 +538,12 @@ test "the box stays with a draft, but is never ticked for decisions on another t
   tab.click("Harbor Physicians Mutual")
   leave_out(tab, "2021", "3 to 4")
   tab.click("Paste your triangle")
-  expect tab.value(css("#payments")) == with_tail and not tab.is_checked("Keep my decisions")
+  expect tab.value(css("#payments")) == with_spare_age and not tab.is_checked("Keep my decisions")
 }
 
 test "a decision that another tab makes meanwhile is listed, and kept" {
   set_time_limit(120s)
-  tab = tab_with_exclusion(with_tail)
+  tab = tab_with_exclusion(with_spare_age)
   other = open_tab("/")
   tab.click("Paste your triangle")
   other.click("Finish")

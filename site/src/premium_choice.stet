@@ -164,5 +164,5 @@ fn chain_ladder_loss_ratio(year: Int) -> Text {
   premium = board.triangle.years[year].premium else return "–"
   if premium == 0 { return "–" }
   outlook = board.analysis.chain_ladder(year) else return "too large"
-  wording.percent(outlook.final_cost(), i128(premium) * precision)
+  wording.percent_for_page(outlook.final_cost(), i128(premium) * precision)
 }

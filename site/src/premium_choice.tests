@@ -146,12 +146,12 @@ test "an estimate is dropped with its premium" {
   expect shown(tab, reserves) == "0 30 210 240"
 }
 
-test "an estimate waits for a new tail's factor, and then takes it in" {
+test "an estimate waits for a new spare age's factor, and then takes it in" {
   set_time_limit(120s)
   tab = at_the_end(premium_table)
   estimate(tab, "2026", "80")
-  tailed = premium_table.replace("\tP", "\tTail\tP").replace("\t4", "\t\t4").replace("\t5", "\t\t5")
-  expect correct(tab, tailed) == "Kept: Estimated 2026 from premium"
+  longer = premium_table.replace("\tP", "\tTail\tP").replace("\t4", "\t\t4").replace("\t5", "\t\t5")
+  expect correct(tab, longer) == "Kept: Estimated 2026 from premium"
   expect shown(tab, "#tally") == "On hold"
   choose_and_finish(tab, "1.1")
   expect shown(tab, reserves) == "22 63 295 380" and shown(tab, bridge) == "240 +88 +52 380"

@@ -88,7 +88,7 @@ view PremiumBases(bases: List<Basis>) {
         "name" => <b>{basis.name}</b>
         "premium" => "{board.style.full(basis.premium)}"
         "ratio" => "{wording.loss_ratio(basis.ratio)}"
-        else => "{wording.percent(basis.reserve, basis.expected_cost)}"
+        else => "{wording.percent_for_page(basis.reserve, basis.expected_cost)}"
       }
     }
   </data_table.Table>

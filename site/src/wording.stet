@@ -54,13 +54,15 @@ pub fn tail_note(analysis: Analysis) -> Text? {
   "The reserve includes {tail_name(tail)} for payments after {last_age(analysis.triangle)}."
 }
 
-// It's a bare number, for a spreadsheet.
-pub fn percentage(part: i128, whole: i128) -> Text {
+// It's a bare number, so that a spreadsheet can work with it.
+pub fn percent_for_download(part: i128, whole: i128) -> Text {
   tenths = part.mul_div(1000, whole, :half_up) else panic("it's a share of an amount above 0")
   decimal.text(tenths, 1)
 }
 
-pub fn percent(part: i128, whole: i128) -> Text { "{percentage(part, whole).replace("-", "−")}%" }
+pub fn percent_for_page(part: i128, whole: i128) -> Text {
+  "{percent_for_download(part, whole).replace("-", "−")}%"
+}
 
 // What a decision did to its factor, or the tail's factor or the loss ratio that it set.
 pub fn decision_detail(made: Choices, change: Change) -> Text {
