@@ -8,5 +8,5 @@
 
 b { color: var(--choice); }
 form { display: flex; flex-direction: row; gap: 0.5rem; }
-input { flex: 1; min-width: 0; }
+form :global(input) { flex: 1; min-width: 0; }
 button { background: var(--card); border: 1px solid var(--choice); color: var(--choice); }

@@ -2,11 +2,11 @@
 import ./board
 import ./choices { Assumed }
 import ./factors
+import ./number_field { Entry, NumberField, Refusal }
 import ./wording
 
 pub view FactorChoice(age: Int) {
-  var typed = ""
-  var is_refused = false
+  var entry = Entry {}
 
   fn choose(value: Assumed) {
     board.assume(age, value)
@@ -14,27 +14,19 @@ pub view FactorChoice(age: Int) {
   }
 
   fn submit() {
-    if choices.read_assumed(@typed) is some(value) { choose(value) } else { @is_refused = true }
+    if @entry.submit(choices.read_assumed) is some(value) { choose(value) }
   }
 
   <div class="choice">
     <p role="alert"><b>"This factor needs your choice. "</b> {why_missing(age)}</p>
     <form on.submit={submit()}>
-      <input
-        aria-label="Your factor"
-        inputmode="decimal"
-        placeholder="Such as 1.05"
-        aria-invalid={@is_refused}
-        value={edit @typed}
-        on.input={@is_refused = false}
-      />
+      <NumberField entry={edit @entry} aria-label="Your factor" placeholder="Such as 1.05"/>
       <button>"Use this factor"</button>
     </form>
-    if @is_refused {
-      <p id="refusal" class="danger" role="alert">
-        "Enter a number above 0 and up to 10,000, with a point and at most four decimals. For 5% growth, that's 1.05."
-      </p>
-    } else if choices.read_assumed(@typed) is some(value) {
+    <Refusal entry={@entry} id="refusal">
+      "Enter a number above 0 and up to 10,000, with a point and at most four decimals. For 5% growth, that's 1.05."
+    </Refusal>
+    if choices.read_assumed(@entry.typed) is some(value) {
       <p class="note">"That would mean {wording.growth_in_words(value)}."</p>
     }
     <button on.click={choose(1)}>"Assume no growth"</button>

@@ -3,6 +3,7 @@ import extra/data_table
 import ./board
 import ./choices { LossRatio, can_estimate }
 import ./estimate { Obstacle }
+import ./number_field { Entry, NumberField, Refusal }
 import ./projection { precision }
 import ./tables
 import ./tail_choice { TailOffer }
@@ -86,8 +87,7 @@ view HowToPaste() {
 }
 
 view RatioForm(year: Int, on.close) {
-  var typed = ratio_of(year)?.text() else ""
-  var is_refused = false
+  var entry = Entry { typed: ratio_of(year)?.text() else "" }
 
   // Playing would take the form away while the member is typing.
   task hold_still { board.pause() }
@@ -99,27 +99,22 @@ view RatioForm(year: Int, on.close) {
   }
 
   fn submit() {
-    if choices.read_loss_ratio(@typed) is some(ratio) { decide(ratio) } else { @is_refused = true }
+    if @entry.submit(choices.read_loss_ratio) is some(ratio) { decide(ratio) }
   }
 
   <form on.submit={submit()}>
     <label>
       "Expected loss ratio for {board.triangle.years[year].name}"
-      <input
+      <NumberField
+        entry={edit @entry}
         id="loss-ratio"
         autofocus
-        inputmode="decimal"
         placeholder="Percent of its premium"
-        aria-invalid={@is_refused}
-        value={edit @typed}
-        on.input={@is_refused = false}
       />
     </label>
-    if @is_refused {
-      <p id="ratio-refusal" class="danger" role="alert">
-        "Enter a percentage from 10 to 500, with a point and at most one decimal."
-      </p>
-    }
+    <Refusal entry={@entry} id="ratio-refusal">
+      "Enter a percentage from 10 to 500, with a point and at most one decimal."
+    </Refusal>
     <div class="actions">
       <button>"Use this ratio"</button>
       if ratio_of(year) is not none {

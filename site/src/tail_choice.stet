@@ -1,6 +1,7 @@
 // Offers to allow for payments after the last age, and asks the member how much they still grow.
 import ./board
 import ./choices { Tail }
+import ./number_field { Entry, NumberField, Refusal }
 import ./wording
 
 pub view TailOffer() {
@@ -34,35 +35,22 @@ fn decide(tail: Tail?) {
 }
 
 view TailForm(on.close) {
-  var typed = board.tail.map(it => wording.tail_percent(it)) else ""
-  var is_refused = false
+  var entry = Entry { typed: board.tail.map(it => wording.tail_percent(it)) else "" }
 
   fn submit() {
-    if choices.read_tail(@typed) is some(tail) {
-      on.close()
-      decide(tail)
-    } else {
-      @is_refused = true
-    }
+    tail = @entry.submit(choices.read_tail) else return
+    on.close()
+    decide(tail)
   }
 
   <form on.submit={submit()}>
     <label>
       "Growth after {wording.last_age(board.triangle)}, in percent"
-      <input
-        id="tail"
-        autofocus
-        inputmode="decimal"
-        aria-invalid={@is_refused}
-        value={edit @typed}
-        on.input={@is_refused = false}
-      />
+      <NumberField entry={edit @entry} id="tail" autofocus/>
     </label>
-    if @is_refused {
-      <p id="tail-refusal" class="danger" role="alert">
-        "Enter a percentage from 0.1 to 100, with a point and at most one decimal."
-      </p>
-    }
+    <Refusal entry={@entry} id="tail-refusal">
+      "Enter a percentage from 0.1 to 100, with a point and at most one decimal."
+    </Refusal>
     <p class="note">"A tail of 5% takes a year that had paid 220 by then to 231."</p>
     <div class="actions">
       <button>"Use this tail"</button>
