@@ -1,6 +1,10 @@
 // Splits pasted text into cells, and guesses how they're laid out. The member can correct a guess.
 import csv
-import unicode
+import ./cell_kinds {
+  are_numbered_alike, could_be_title, formatted_year, has_digit, has_no_digits_but_000,
+  has_stray_quote, is_amount, is_currency_and_000, is_dash, is_plain_year, is_premium_heading,
+  is_unrecorded, is_year_heading, tidy, without_blanks, without_quotes,
+}
 import ./money
 import ./quotes
 
@@ -45,67 +49,29 @@ pub fn sheet_of(lines: [Text], separator: csv.Separator?) -> Sheet {
   }
 }
 
-pub fn is_premium_heading(cell: Str) -> Bool { cell.lower_ascii().contains("premium") }
-
 // Whether the first heading is the one above the claim years, which a paste may leave off.
 pub fn has_corner(header: [Text]) -> Bool {
   first = header[0]
   if is_premium_heading(first) and not first.lower_ascii().contains("year") { return false }
-  if is_amount(first) { return is_unit(first) }
+  if is_amount(first) { return is_currency_and_000(first) }
   not (header.get(1) is some(next) and are_numbered_alike(first, next))
-}
-
-// They differ only in their number, as "Age 1" and "Age 2" do. If they have several, none may
-// fall, so that "0-12" is like "12-24", but "2024-26" isn't.
-pub fn are_numbered_alike(first: Str, next: Str) -> Bool {
-  (before, after) = (words_and_numbers(first), words_and_numbers(next))
-  if first == next or before.size != after.size { return false }
-  has_several = before.count(has_digit) > 1
-  for at, part in before {
-    if part == after[at] { continue }
-    if not (has_digit(part) and has_digit(after[at])) { return false }
-    if has_several and (part.to_float(), after[at].to_float()) is (some(from), some(to)) {
-      if to < from { return false }
-    }
-  }
-
-  true
-}
-
-// "Age 1.5 (net)" is "Age ", "1.5" and " (net)".
-fn words_and_numbers(cell: Str) -> List<Text> {
-  var parts = List<Text>(), start = 0
-  for end in 1..=cell.size {
-    if end < cell.size and is_in_number(cell, end) == is_in_number(cell, start) { continue }
-    parts.push(cell[start..end])
-    start = end
-  }
-
-  parts
-}
-
-fn is_in_number(cell: Str, at: Int) -> Bool {
-  is_mark = cell[at] is '.' | ',' and 0 < at < cell.size - 1
-  if is_mark { cell[at - 1].is_digit() and cell[at + 1].is_digit() } else { cell[at].is_digit() }
 }
 
 // With spaces, "Claim year Earned premium $000" would otherwise be one label and an age.
 fn with_premium_label_split(rows: Cells) -> Cells {
   words = (rows.first() else return rows).flat_map(cell => cell.words().list().map(it => "{it}"))
-  end = words.find_where(word => has_digit(word) and not is_thousands(word)) else return rows
+  end = words.find_where(word => has_digit(word) and not has_no_digits_but_000(word))
+    else return rows
   premium = words[..end].find_where(is_premium_heading) else return rows
   if words[..end].count(is_premium_heading) > 1 { return [words] + rows[1..] }
 
   last_of_corner = words[..end].find_where(word => word.lower_ascii() == "year")
   start = last_of_corner.map(at => at + 1) else premium
   if start > premium { return rows }
-  has_corner = start > 0 or look_like_years(rows[1..].map(row => row[0]))
-  corner: List<Text> = if has_corner { [words[..start].join(" ")] } else { [] }
+  is_above_years = start > 0 or look_like_years(rows[1..].map(row => row[0]))
+  corner: List<Text> = if is_above_years { [words[..start].join(" ")] } else { [] }
   [corner + [words[start..end].join(" ")] + words[end..]] + rows[1..]
 }
-
-// It's a unit such as "$000" or "(000s)".
-pub fn is_thousands(word: Str) -> Bool { word.bytes.filter(byte => byte.is_digit()) == "000" }
 
 // Premiums to the left of a column such as "Claim year" change places with it.
 fn with_years_first(rows: Cells) -> Cells {
@@ -114,26 +80,12 @@ fn with_years_first(rows: Cells) -> Cells {
   rows.map(row => [row.get(1) else "", row[0]] + row[min(2, row.size)..])
 }
 
-// A unit, or an amount with a stray quote, is only a title above claim years, since otherwise it
+// "£000", or an amount with a stray quote, is only a title above claim years, since otherwise it
 // could be a year's one payment.
 fn title_count(rows: Cells) -> Size {
   top = rows.find_where(row => not could_be_title(row)) else rows.size
   doubtful = rows[..top].find_where(row => without_quotes(row).any(is_amount)) else return top
   if guess(rows[top..].map(row => without_blanks(row))).has_years { top } else { doubtful }
-}
-
-pub fn could_be_title(row: [Text]) -> Bool {
-  without_blanks(row) is [only] and (is_unit(only) or not is_amount(only))
-}
-
-fn without_quotes(row: [Text]) -> List<Text> { row.map(cell => cell.replace("\"", "")) }
-
-fn without_blanks(row: [Text]) -> List<Text> { row.filter(cell => not cell.is_empty()) }
-
-// It's a currency symbol and just 000, which among the payments would be an amount of 0.
-pub fn is_unit(cell: Str) -> Bool {
-  symbol = money.read_numeral(cell, false)?.symbol else ""
-  not symbol.is_empty() and cell.trim_prefix(symbol).trim() == "000"
 }
 
 // A title mustn't choose the separator, as a date in it would by looking like spaced amounts.
@@ -209,7 +161,7 @@ fn ends_in_year(name: Str) -> Bool {
   words = name.words().list()
   (first, last) = (words[0], words[words.size - 1])
   is_span = first <= last and words.any(word => joins_years(word))
-  is_calendar_year(last) and (is_span or not is_calendar_year(first))
+  is_plain_year(last) and (is_span or not is_plain_year(first))
 }
 
 fn joins_years(word: Str) -> Bool {
@@ -247,33 +199,6 @@ fn split_words(line: Str) -> List<Text> {
   if label_end < 2 { words } else { [words[..label_end].join(" ")] + words[label_end..] }
 }
 
-pub fn tidy(row: [Text]) -> List<Text> {
-  var cells = row.map(cell => "{unicode.trim(cell)}")
-  cells.truncate((cells.find_last_where(cell => not cell.is_empty()) else return []) + 1)
-  cells
-}
-
-pub fn has_digit(cell: Str) -> Bool { cell.bytes.any(byte => byte.is_digit()) }
-
-pub fn is_dash(cell: Str) -> Bool { cell is "-" | "–" | "—" }
-
-pub fn is_unrecorded(cell: Str) -> Bool {
-  // No figure, not even a 0, is ever passed over as a missing record.
-  claim if result {
-    every byte in cell.bytes { byte is not '0'..='9' }
-  }
-
-  is_dash(cell) or cell.lower_ascii() is "" | "?" | "na" | "n/a" | "#n/a" | "nan"
-}
-
-pub fn is_amount(cell: Str) -> Bool {
-  money.read_numeral(cell, false) is not none or money.read_numeral(cell, true) is not none
-}
-
-pub fn is_bare_number(cell: Str) -> Bool {
-  (money.read_numeral(cell, false) else money.read_numeral(cell, true))?.symbol == ""
-}
-
 pub fn guess(rows: Cells) -> Layout {
   has_header = rows.first() is some(first) and looks_like_header(first)
   body = rows[if has_header { 1 } else { 0 }..]
@@ -288,43 +213,27 @@ pub fn guess(rows: Cells) -> Layout {
 // Unless the first cell or a column of premiums settles it, headings are words, or else they count
 // up in years or months, as 1, 2, 3 or 12, 24, 36. A stray quote mustn't make a word of a payment.
 fn looks_like_header(cells: [Text]) -> Bool {
-  row = if cells.any(quotes.has_stray) { without_quotes(cells) } else { cells.list() }
+  row = if cells.any(has_stray_quote) { without_quotes(cells) } else { cells.list() }
   if is_year_heading(row[0]) { return true }
-  if is_calendar_year(row[0]) { return false }
+  if is_plain_year(row[0]) { return false }
   if row[1..].any(is_premium_heading) { return true }
-  starts_with_unit = is_unit(row[0]) and not row[1..].all(is_unrecorded)
-  numbers = row[if starts_with_unit { 1 } else { 0 }..].filter(cell => is_amount(cell))
+  starts_with_000 = is_currency_and_000(row[0]) and not row[1..].all(is_unrecorded)
+  numbers = row[if starts_with_000 { 1 } else { 0 }..].filter(cell => is_amount(cell))
   numbers.is_empty() or counts_up(numbers)
 }
 
-fn is_year_heading(cell: Str) -> Bool {
-  cell.lower_ascii() is "year" | "claim year" | "accident year" | "report year" | "policy year"
-}
-
 fn look_like_years(cells: [Text]) -> Bool {
-  names =
-    cells.count(cell => is_calendar_year(cell) or not (is_amount(cell) or is_unrecorded(cell)))
+  names = cells.count(cell => is_plain_year(cell) or not (is_amount(cell) or is_unrecorded(cell)))
   2 * names > cells.size or (cells.size > 1 and (counts_up(cells) or are_formatted_years(cells)))
 }
 
 // A spreadsheet may write its years as it does its amounts, as 2,021 or 2021.00. Payments can look
 // like that too, so these have to run one by one.
 fn are_formatted_years(cells: [Text]) -> Bool {
-  years = cells.filter_map(cell => year_in(cell, false) else year_in(cell, true)).sorted()
+  years =
+    cells.filter_map(cell => formatted_year(cell, false) else formatted_year(cell, true)).sorted()
   years == List.filled_by(cells.size, i => (years.first() else 0) + i)
 }
-
-pub fn is_year(cell: Str, has_decimal_comma: Bool) -> Bool {
-  is_calendar_year(cell) or year_in(cell, has_decimal_comma) is not none
-}
-
-fn year_in(cell: Str, has_decimal_comma: Bool) -> Int? {
-  numeral = try money.read_numeral(cell, has_decimal_comma)
-  is_bare = numeral.symbol.is_empty() and numeral.fraction.is_empty()
-  if is_bare and is_calendar_year(numeral.whole) { numeral.whole.to_int() } else { none }
-}
-
-pub fn is_calendar_year(cell: Str) -> Bool { cell.to_int() is some(1900..=2199) }
 
 fn counts_up(cells: [Text]) -> Bool {
   numbers = cells.filter_map(cell => u16.of(try cell.to_int()))

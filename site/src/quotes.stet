@@ -1,7 +1,8 @@
 // Reads the quotes around cells. Two stray ones look just like those of a cell, so a pair is only
 // believed where no payment can be between them.
 import csv
-import ./layout { Cells, Layout, has_digit, is_amount, is_unrecorded }
+import ./cell_kinds { are_numbered_alike, could_be_title, has_digit, has_no_digits_but_000, is_amount, is_currency_and_000, is_plain_year, is_premium_heading, is_unrecorded, tidy }
+import ./layout { Cells, Layout }
 
 // A stray quote stays in its cell, where the reader will point it out.
 pub fn split_line(line: Str, separator: csv.Separator) -> List<Text> {
@@ -29,12 +30,7 @@ fn is_row(text: Str, separator: csv.Separator) -> Bool {
     and not parts[0].has(' ')
     and parts[1..].all(part => is_amount(part) or is_unrecorded(part))
     and parts.count(is_amount) >= 2
-    and not amounts.all(amount => layout.is_calendar_year(amount) or amount == "000")
-}
-
-pub fn has_stray(cell: Str) -> Bool {
-  inside = cell.strip_prefix("\"")?.strip_suffix("\"") else cell
-  inside.has('"') or cell == "\"\""
+    and not amounts.all(amount => is_plain_year(amount) or amount == "000")
 }
 
 // Each line break in a quoted cell of the titles, or of the row after them, becomes a space.
@@ -47,8 +43,8 @@ pub fn with_headings_joined(lines: [Text], separator: csv.Separator) -> List<Tex
     end += line_count
     joined.push(lines[start..end].join(" "))
     broken_cells += cells.filter(cell => cell.has('\n'))
-    row = layout.tidy(cells.map(cell => cell.replace("\n", " ")))
-    if not (row.is_empty() or layout.could_be_title(row)) { break }
+    row = tidy(cells.map(cell => cell.replace("\n", " ")))
+    if not (row.is_empty() or could_be_title(row)) { break }
   }
 
   if broken_cells.is_empty() { return none }
@@ -58,7 +54,7 @@ pub fn with_headings_joined(lines: [Text], separator: csv.Separator) -> List<Tex
   if broken_cells.any(cell => may_hold_payment(cell, separator, how)) { return none }
   if how.has_header and starts_with_year(rows) and end - start > 1 { return none }
 
-  widest = lines[end..].map(line => layout.tidy(split_line(line, separator)).size).max() else 0
+  widest = lines[end..].map(line => tidy(split_line(line, separator)).size).max() else 0
   lacks_corner = how.has_years and not layout.has_corner(rows[0])
   width = if lacks_corner { widest - 1 } else { widest }
   if runs_into_year(lines[start..end], separator, width, how) { none } else { joined }
@@ -92,14 +88,14 @@ fn may_hold_payment(cell: Str, separator: csv.Separator, how: Layout) -> Bool {
 
 // A title may well end with a line such as 2026 or £000.
 fn is_lone_payment(line: Str) -> Bool {
-  is_amount(line) and not (layout.is_calendar_year(line) or layout.is_unit(line))
+  is_amount(line) and not (is_plain_year(line) or is_currency_and_000(line))
 }
 
 // Joining can make a year's payments count up like ages, but it's still named like the next year.
 fn starts_with_year(rows: Cells) -> Bool {
   rows is [first, next, ..]
     and layout.has_corner(first)
-    and layout.are_numbered_alike(first[0], next[0])
+    and are_numbered_alike(first[0], next[0])
 }
 
 // Whether every column has its heading before one of the row's lines, which could be a year's.
@@ -108,7 +104,7 @@ fn runs_into_year(lines: [Text], separator: csv.Separator, width: Int, how: Layo
   for line in lines[1..] {
     cells = plain_cells(line, separator)
     last = headings.size - 1
-    ends_heading = layout.is_premium_heading(cells[0]) or layout.is_thousands(cells[0])
+    ends_heading = is_premium_heading(cells[0]) or has_no_digits_but_000(cells[0])
     if headings.size >= width and not ends_heading {
       // With no claim years a payment comes first, but a heading such as "Age" still needs a
       // number.

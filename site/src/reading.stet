@@ -1,5 +1,9 @@
 // Turns pasted text into a triangle, or says in plain words what's wrong with it.
-import ./layout { Layout, has_digit }
+import ./cell_kinds {
+  has_digit, is_amount, is_bare_number, is_dash, is_premium_heading, is_unrecorded,
+  is_year_in_any_format,
+}
+import ./layout { Layout }
 import ./money { Money, Numeral, Places }
 import ./triangle { Amount, ClaimYear, Triangle, max_span }
 import ./wording
@@ -33,7 +37,7 @@ spec fn is_read_from(year: ClaimYear, parted: Parted, how: Layout, places: Place
 
 spec fn is_recorded_as(cell: Str, paid: Amount?, how: Layout, places: Places) -> Bool {
   match paid {
-    none => layout.is_unrecorded(cell)
+    none => is_unrecorded(cell)
     some(amount) => money.read_numeral(cell, how.has_decimal_comma) is some(numeral)
       and numeral.fraction.size <= places
       and numeral.amount(places) == amount
@@ -67,7 +71,7 @@ pub fn read(text: Str, how: Layout) -> Reading {
 
   // Premiums are never taken for an age.
   claim if succeeds and how.has_header and pasted[0].size > 1 {
-    every age in result.triangle.ages { not layout.is_premium_heading(age) }
+    every age in result.triangle.ages { not is_premium_heading(age) }
   }
 
   // Nor is their heading ever taken for the years', unless it says "year" too.
@@ -122,7 +126,7 @@ pub fn premium_column(rows: [List<Text>], how: Layout) -> Size? {
   }
 
   if not how.has_header { return none }
-  headings(try rows.first(), how).find_where(layout.is_premium_heading)
+  headings(try rows.first(), how).find_where(is_premium_heading)
 }
 
 fn parted(row: [Text], premium_at: Size?, how: Layout) -> Parted {
@@ -142,7 +146,7 @@ fn parted(row: [Text], premium_at: Size?, how: Layout) -> Parted {
 
 spec fn is_numeral_of(cell: Str, numeral: Numeral?, how: Layout) -> Bool {
   if numeral is none {
-    layout.is_unrecorded(cell)
+    is_unrecorded(cell)
   } else {
     numeral == money.read_numeral(cell, how.has_decimal_comma)
   }
@@ -175,7 +179,7 @@ fn read_row(row: Parted, position: Int, how: Layout) -> Row {
 }
 
 fn read_cell(cell: Str, kind: Str, year: Str, how: Layout) -> Numeral? {
-  if layout.is_unrecorded(cell) { return none }
+  if is_unrecorded(cell) { return none }
   if money.read_numeral(cell, how.has_decimal_comma) is some(numeral) { return numeral }
 
   quoted = "“{cell.first_bytes(40)}” in the row for {year}"
@@ -278,9 +282,9 @@ fn age_headings(header: [Text], how: Layout, is_spaced: Bool) -> List<Text> {
   spec all = headings(header, how)
   claim if succeeds {
     (all.is_empty() or not result.is_empty())
-      and (every age in result { not layout.is_premium_heading(age) })
+      and (every age in result { not is_premium_heading(age) })
       and result
-        == if all.find_where(layout.is_premium_heading) is some(at) {
+        == if all.find_where(is_premium_heading) is some(at) {
           without_premium(all, at)
         } else {
           all
@@ -288,8 +292,8 @@ fn age_headings(header: [Text], how: Layout, is_spaced: Bool) -> List<Text> {
   }
 
   given = headings(header, how)
-  at = given.find_where(layout.is_premium_heading) else return given.list()
-  if given[at + 1..].any(layout.is_premium_heading) {
+  at = given.find_where(is_premium_heading) else return given.list()
+  if given[at + 1..].any(is_premium_heading) {
     fail problem("There's more than one column of premiums. Keep just one.")
   }
 
@@ -319,7 +323,10 @@ fn age_names(given: [Text], years: [ClaimYear], how: Layout) -> List<Text> {
   claim if succeeds { year_count(result) < 2 }
   claim if succeeds and not given.is_empty() { result == given }
 
-  if given.count(it => layout.is_year(it, how.has_decimal_comma)) >= 2 { fail columns_are_years }
+  if given.count(it => is_year_in_any_format(it, how.has_decimal_comma)) >= 2 {
+    fail columns_are_years
+  }
+
   observed = years.map(year => year.latest_age() + 1).max() else 0
   count = max(observed, given.size)
   is_full = years.all(year => year.latest_age() + 1 == count)
@@ -440,11 +447,11 @@ fn odd_names(years: [ClaimYear]) -> List<Text> {
 
 // A column of amounts may well not be an age if most headings are bare numbers and its isn't.
 fn odd_headings(ages: [Text], years: [ClaimYear]) -> List<Text> {
-  if 2 * ages.count(layout.is_bare_number) <= ages.size { return [] }
+  if 2 * ages.count(is_bare_number) <= ages.size { return [] }
   var odd = List<Text>()
   for age, heading in ages {
     has_amount = years.any(year => year.paid_by(age) is not none)
-    if has_amount and not layout.is_bare_number(heading) { odd.push(heading) }
+    if has_amount and not is_bare_number(heading) { odd.push(heading) }
   }
 
   odd
@@ -456,6 +463,6 @@ fn ever_falls(year: ClaimYear) -> Bool {
 }
 
 fn has_dash_before_amount(row: [Text]) -> Bool {
-  dash = row.find_where(cell => layout.is_dash(cell)) else return false
-  row[dash..].any(cell => layout.is_amount(cell))
+  dash = row.find_where(cell => is_dash(cell)) else return false
+  row[dash..].any(cell => is_amount(cell))
 }

@@ -2,6 +2,7 @@
 import json { Json }
 import ./analysis
 import ./carryover
+import ./cell_kinds { is_amount, is_currency_and_000, is_premium_heading }
 import ./choices { Choices, Exclusion, can_estimate }
 import ./factors
 import ./layout { Cells }
@@ -276,7 +277,8 @@ fn Saved.with_headings_known(self) -> Saved {
     return Saved { ..self, choices: @choices_under(rows, older_row) }
   }
 
-  was_missed = (@source.layout.has_years and layout.is_unit(first_row[0])) or first_row != older_row
+  was_missed = (@source.layout.has_years and is_currency_and_000(first_row[0]))
+    or first_row != older_row
   if not was_missed { return self }
   headed = @with_first_row_as_ages()
   _ = reading.read(headed.source.text, headed.source.layout) catch _ { return self }
@@ -288,8 +290,8 @@ fn Saved.with_headings_known(self) -> Saved {
 fn Saved.choices_under(self, rows: Cells, older_row: [Text]) -> Choices {
   how = @source.layout
   found = reading.read(@source.text, how) catch _ { return @choices }
-  older = older_row[if how.has_years and not layout.is_amount(older_row[0]) { 1 } else { 0 }..]
-  was = if @knows_premiums { older.find_where(layout.is_premium_heading) } else { none }
+  older = older_row[if how.has_years and not is_amount(older_row[0]) { 1 } else { 0 }..]
+  was = if @knows_premiums { older.find_where(is_premium_heading) } else { none }
   now = reading.premium_column(rows, how)
   headings_moved_by = reading.headings(rows[0], how).size - older.size
   last_paid = found.triangle.years.map(year => year.latest_age()).max() else 0
