@@ -39,7 +39,8 @@ pub fn is_year_in_any_format(cell: Str, has_decimal_comma: Bool) -> Bool {
   is_plain_year(cell) or formatted_year(cell, has_decimal_comma) is not none
 }
 
-// "£000" is, and "£000s" isn't. It may head the claim years, but among payments it's an amount of 0.
+// "£000" is, and "£000s" isn't. It may head the claim years, but among payments it's an amount
+// of 0.
 pub fn is_currency_and_000(cell: Str) -> Bool {
   symbol = money.read_numeral(cell, false)?.symbol else ""
   not symbol.is_empty() and cell.trim_prefix(symbol).trim() == "000"

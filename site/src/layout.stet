@@ -2,11 +2,12 @@
 import csv
 import ./cell_kinds {
   are_numbered_alike, could_be_title, formatted_year, has_digit, has_no_digits_but_000,
-  has_stray_quote, is_amount, is_currency_and_000, is_dash, is_plain_year, is_premium_heading,
-  is_unrecorded, is_year_heading, tidy, without_blanks, without_quotes,
+  has_stray_quote, is_amount, is_currency_and_000, is_plain_year, is_premium_heading, is_unrecorded,
+  is_year_heading, tidy, without_blanks, without_quotes,
 }
 import ./money
 import ./quotes
+import ./separators
 
 pub data Layout { has_header: Bool, has_years: Bool, has_decimal_comma: Bool }
 
@@ -20,7 +21,7 @@ pub data Sheet { titles: List<Text>, rows: Cells, is_spaced: Bool = false }
 // Older versions never joined the lines of a quoted heading.
 pub fn split_cells(text: Str, joins_lines: Bool = true) -> Sheet {
   whole = text.replace("\r\n", "\n").replace("\r", "\n")
-  separator = separator_of(whole)
+  separator = separators.separator_of(whole)
   lines = whole.lines().map(line => "{line}")
   if joins_lines
       and separator is some(mark)
@@ -86,110 +87,6 @@ fn title_count(rows: Cells) -> Size {
   top = rows.find_where(row => not could_be_title(row)) else rows.size
   doubtful = rows[..top].find_where(row => without_quotes(row).any(is_amount)) else return top
   if guess(rows[top..].map(row => without_blanks(row))).has_years { top } else { doubtful }
-}
-
-// A title mustn't choose the separator, as a date in it would by looking like spaced amounts.
-// The last line doesn't count, since a table has at least two.
-fn from_first_comma_row(text: Str) -> Text {
-  lines = text.trim().lines()
-  above_last = lines[..max(0, lines.size - 1)]
-  if above_last.find_where(line => joins_cells(line)) is some(row) {
-    return lines[row..].join("\n")
-  }
-
-  first = above_last.find_where(line => line.has(',')) else return text
-
-  // Unless it's above the ages, a line that looks like a title may be a year with no commas.
-  are_titles =
-    is_listed_ages(lines[first]) or not lines[..first].any(line => runs_into_amount(line))
-  if are_titles and is_list(lines) { lines[first..].join("\n") } else { text }
-}
-
-// 2024,100,200 is three cells, but 1,100,200 may be one.
-fn joins_cells(line: Str) -> Bool {
-  words = line.words().list().filter(word => not is_amount(word))
-  words.any(word => word.split(',').list().count(part => not part.is_empty()) >= 3)
-}
-
-// Whether some comma can't be inside an amount.
-fn is_list(lines: [Str]) -> Bool {
-  lines.any(line => line.contains(", ") or joins_cells(line) or is_listed_ages(line))
-}
-
-fn is_listed_ages(line: Str) -> Bool { line.has(',') and is_year_heading(line.cut(',').0.trim()) }
-
-// Whether an amount comes straight after a number, as a payment does in "AY24 100".
-fn runs_into_amount(text: Str) -> Bool {
-  words = text.words().list()
-  for at in 1..words.size {
-    if has_digit(words[at - 1]) and is_amount(words[at]) { return true }
-  }
-
-  false
-}
-
-// Returns none if it's spaces that separate the cells, as in text copied from a report.
-fn separator_of(text: Str) -> csv.Separator? {
-  if text.has('\t') { return '\t' }
-  rows = from_first_comma_row(text)
-  if rows.has(';') { return ';' }
-  if rows.has('"') { return ',' }
-  is_spaced = with_plain_names(rows.lines()).any(line => has_spaced_amounts(line))
-  if rows.has(',') and not is_spaced { ',' } else { none }
-}
-
-// In a list, the numbers in a heading or in a name such as "2023 - 2024" aren't spaced amounts, so
-// its rows are judged with a plain year for each such name.
-fn with_plain_names(lines: [Str]) -> List<Text> {
-  if not is_list(lines) { return lines.map(line => "{line}") }
-  rows = lines.filter(line => not is_listed_ages(line))
-  lengths = rows.map(row => row.cut(',').0).filter(has_digit).map(name => name.words().list().size)
-  are_alike = lengths.min() == lengths.max()
-  rows.map(row => {
-    (name, some(amounts)) = row.cut(',') else return "{row}"
-    if is_long_name(name, are_alike) { "2000,{amounts}" } else { "{row}" }
-  })
-}
-
-// A missing comma leaves a payment at the end of a name, which makes it longer than the others.
-fn is_long_name(name: Str, are_all_alike: Bool) -> Bool {
-  amount_count(name) >= 2 and not runs_into_amount(name) and (are_all_alike or ends_in_year(name))
-}
-
-// After a first year, 2000 may well be a payment, unless the two make a span.
-fn ends_in_year(name: Str) -> Bool {
-  words = name.words().list()
-  (first, last) = (words[0], words[words.size - 1])
-  is_span = first <= last and words.any(word => joins_years(word))
-  is_plain_year(last) and (is_span or not is_plain_year(first))
-}
-
-fn joins_years(word: Str) -> Bool {
-  is_dash(word) or word.lower_ascii() is "to" | "through" | "thru" | "until" | "and" | "&" | "/"
-}
-
-fn has_spaced_amounts(line: Str) -> Bool {
-  (amount_count(line) >= 2 and not is_typed_list(line)) or ends_in_thousands(line)
-}
-
-// "AY26, 1,200" has just one amount, but it mustn't be split at its comma.
-fn ends_in_thousands(line: Str) -> Bool {
-  parts = line.split_text(", ").list().map(part => "{part.trim().trim_chars(",")}")
-  at = parts.find_where(part => part.has(',')) else return false
-  at > 0 and at == parts.size - 1 and money.read_numeral(parts[at], false) is not none
-}
-
-fn amount_count(text: Str) -> Int {
-  words = text.words().list()
-  words.count(
-    word => is_amount(word)
-      or money.read_numeral(word.strip_suffix(",") else word, false) is not none
-  )
-}
-
-// The commas separate the cells in "2024, 100, 200", but not all of them do in "2024, 100, 1,200".
-fn is_typed_list(line: Str) -> Bool {
-  line.split_text(", ").all(part => amount_count(part) <= 1 and not part.trim_chars(",").has(','))
 }
 
 // The words that start a line, such as "Claim year", make one cell.

@@ -7,7 +7,7 @@ import ./triangle { Amount }
 part money_proofs
 
 pub const max_places = 9
-const symbols: List<Text> = ["$", "£", "€", "¥", "₹"]
+pub const symbols: List<Text> = ["$", "£", "€", "¥", "₹"]
 
 // Besides a comma or a point, these separate thousands in one country or another.
 const group_marks: List<Text> = [" ", "\u{a0}", "\u{202f}", "'", "’"]

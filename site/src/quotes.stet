@@ -1,7 +1,10 @@
 // Reads the quotes around cells. Two stray ones look just like those of a cell, so a pair is only
 // believed where no payment can be between them.
 import csv
-import ./cell_kinds { are_numbered_alike, could_be_title, has_digit, has_no_digits_but_000, is_amount, is_currency_and_000, is_plain_year, is_premium_heading, is_unrecorded, tidy }
+import ./cell_kinds {
+  are_numbered_alike, could_be_title, has_digit, has_no_digits_but_000, is_amount,
+  is_currency_and_000, is_plain_year, is_premium_heading, is_unrecorded, tidy,
+}
 import ./layout { Cells, Layout }
 
 // A stray quote stays in its cell, where the reader will point it out.
@@ -93,9 +96,7 @@ fn is_lone_payment(line: Str) -> Bool {
 
 // Joining can make a year's payments count up like ages, but it's still named like the next year.
 fn starts_with_year(rows: Cells) -> Bool {
-  rows is [first, next, ..]
-    and layout.has_corner(first)
-    and are_numbered_alike(first[0], next[0])
+  rows is [first, next, ..] and layout.has_corner(first) and are_numbered_alike(first[0], next[0])
 }
 
 // Whether every column has its heading before one of the row's lines, which could be a year's.

@@ -277,8 +277,8 @@ fn Saved.with_headings_known(self) -> Saved {
     return Saved { ..self, choices: @choices_under(rows, older_row) }
   }
 
-  was_missed = (@source.layout.has_years and is_currency_and_000(first_row[0]))
-    or first_row != older_row
+  was_missed =
+    (@source.layout.has_years and is_currency_and_000(first_row[0])) or first_row != older_row
   if not was_missed { return self }
   headed = @with_first_row_as_ages()
   _ = reading.read(headed.source.text, headed.source.layout) catch _ { return self }
