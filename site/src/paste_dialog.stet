@@ -5,6 +5,7 @@ import ./board
 import ./layout { Layout }
 import ./reading { Reading }
 import ./sources { Source }
+import ./splitting
 import ./tables
 import ./wording
 
@@ -26,7 +27,7 @@ var settled: Source? = none
 var keeping_from: Source? = none
 live is_keeping = @keeping_from is not none
 
-live guessed = layout.guess(layout.split_cells(@text).rows)
+live guessed = layout.guess(splitting.split_cells(@text).rows)
 
 live how = Layout {
   has_header: @ticked.has_header else @guessed.has_header,

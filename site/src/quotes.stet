@@ -36,9 +36,22 @@ fn is_row(text: Str, separator: csv.Separator) -> Bool {
     and not amounts.all(amount => is_plain_year(amount) or amount == "000")
 }
 
+// A paste's lines, once those of each quoted title and heading have been joined.
+pub type Joined {
+  pub readonly lines: List<Text>,
+  separator: csv.Separator,
+
+  // The cells that had line breaks, as they were.
+  broken_cells: List<Text>,
+
+  // The row after the titles as it was pasted, and where it is in `lines`.
+  first_row_lines: List<Text>,
+  first_row_at: Size,
+}
+
 // Each line break in a quoted cell of the titles, or of the row after them, becomes a space.
-// Returns none if there's no such break, or if a payment might be lost by it.
-pub fn with_headings_joined(lines: [Text], separator: csv.Separator) -> List<Text>? {
+// Returns none if there's no such break.
+pub fn join_headings(lines: [Text], separator: csv.Separator) -> Joined? {
   var joined = List<Text>(), broken_cells = List<Text>(), start = 0, end = 0
   while end < lines.size {
     start = end
@@ -51,16 +64,15 @@ pub fn with_headings_joined(lines: [Text], separator: csv.Separator) -> List<Tex
   }
 
   if broken_cells.is_empty() { return none }
+  first_row_at = joined.size - 1
   joined.extend(lines[end..])
-  rows = layout.sheet_of(joined, separator).rows
-  how = layout.guess(rows)
-  if broken_cells.any(cell => may_hold_payment(cell, separator, how)) { return none }
-  if how.has_header and starts_with_year(rows) and end - start > 1 { return none }
-
-  widest = lines[end..].map(line => tidy(split_line(line, separator)).size).max() else 0
-  lacks_corner = how.has_years and not layout.has_corner(rows[0])
-  width = if lacks_corner { widest - 1 } else { widest }
-  if runs_into_year(lines[start..end], separator, width, how) { none } else { joined }
+  Joined {
+    lines: joined,
+    separator,
+    broken_cells,
+    first_row_lines: lines[start..end],
+    first_row_at,
+  }
 }
 
 // How many lines the first row takes, and its cells.
@@ -76,6 +88,19 @@ fn first_row(lines: [Text], separator: csv.Separator) -> (Size, List<Text>) {
 }
 
 fn has_odd_quote(line: Str) -> Bool { line.count("\"") % 2 == 1 }
+
+// Whether the quotes could be two stray ones. `rows` are the cells that the joined lines give.
+pub fn Joined.may_lose_payment(self, rows: Cells) -> Bool {
+  how = layout.guess(rows)
+  if @broken_cells.any(cell => may_hold_payment(cell, @separator, how)) { return true }
+  if how.has_header and starts_with_year(rows) and @first_row_lines.size > 1 { return true }
+
+  below = @lines[@first_row_at + 1..]
+  widest = below.map(line => tidy(split_line(line, @separator)).size).max() else 0
+  lacks_corner = how.has_years and not layout.has_corner(rows[0])
+  width = if lacks_corner { widest - 1 } else { widest }
+  runs_into_year(@first_row_lines, @separator, width, how)
+}
 
 // No payment is in a row of ages or above it, so there a date such as "December 31, 2026" is safe.
 fn may_hold_payment(cell: Str, separator: csv.Separator, how: Layout) -> Bool {

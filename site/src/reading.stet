@@ -5,6 +5,7 @@ import ./cell_kinds {
 }
 import ./layout { Layout }
 import ./money { Money, Numeral, Places }
+import ./splitting
 import ./triangle { Amount, ClaimYear, Triangle, max_span }
 import ./wording
 
@@ -51,7 +52,7 @@ spec fn says_only_premium(cell: Str) -> Bool {
 }
 
 pub fn read(text: Str, how: Layout) -> Reading {
-  spec pasted = layout.split_cells(text).rows
+  spec pasted = splitting.split_cells(text).rows
   spec top = if how.has_header { 1 } else { 0 }
   spec column = premium_column(pasted, how)
 
@@ -82,7 +83,7 @@ pub fn read(text: Str, how: Layout) -> Reading {
   // Calendar years are never taken for ages.
   claim if succeeds { year_count(result.triangle.ages) < 2 }
 
-  sheet = layout.split_cells(text)
+  sheet = splitting.split_cells(text)
   cells = sheet.rows
   premium_at = premium_column(cells, how)
   below = cells[min(cells.size, if how.has_header { 1 } else { 0 })..]

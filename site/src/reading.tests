@@ -1,7 +1,7 @@
 import ./helpers { gap, premium_rows, premium_table, small_triangle, three_rows, triangle_of }
 import ./sources
 
-pub fn paste(text: Str) -> Reading { read(text, layout.guess(layout.split_cells(text).rows)) }
+pub fn paste(text: Str) -> Reading { read(text, layout.guess(splitting.split_cells(text).rows)) }
 
 pub fn refusal(text: Str) -> Text {
   _ = paste(text) catch unreadable { return unreadable.reason }
@@ -470,11 +470,11 @@ const age_forms: List<Text> = [
   "#", "Age #", "# months", "#m", "Year #", "Année #", "% years", "#-+", "Age # ($000)",
 ]
 
-type Gap = Int where 1 <= it <= 12
-data Ages { form: u8, first: u8, gap: Gap, has_spare: Bool }
+pub type Gap = Int where 1 <= it <= 12
+pub data Ages { form: u8, first: u8, gap: Gap, has_spare: Bool }
 
 // There's one for each column of the three rows, and perhaps one more.
-fn Ages.headings(self) -> List<Text> {
+pub fn Ages.headings(self) -> List<Text> {
   List.filled_by(if @has_spare { 4 } else { 3 }, at => {
     age = Int(@first % 25) + at * @gap
     form = age_forms[@form % age_forms.size]
@@ -594,99 +594,4 @@ test "years that end at the same age are named with it, just if another goes fur
   }
 
   expect reading.warnings.size == count
-}
-
-const quoted_titles: List<Text> = [
-  "Paid claims at 31 December 2026",
-  "Paid claims at December 31, 2026",
-  "Harbor \"\"Mutual\"\" £000",
-  "Claims over $1,000,000",
-]
-
-test "a line break in a quoted title or heading is read as a space would be" (
-  ages: Ages,
-  breaks: u16,
-  picks: (u8, u8, u8),
-) {
-  separator = ["\t", ";", ","][picks.0 % 3]
-  corner = ["Accident Year", "Underwriting period", ""][picks.1 % 3]
-  (premium_at, rows) =
-    each((-1, three_rows), (0, premium_rows), (3, premium_table.cut('\n').1 else ""))
-  var header = ages.headings()
-  if premium_at >= 0 { header.insert(premium_at, "Earned premium $000") }
-  cells = ([corner] + header).map(cell => if cell.has(' ') { "\"{cell}\"" } else { cell })
-  top = each("", "\"{quoted_titles[picks.2 % 4]}\"\n") + cells.join(separator)
-  ending = each("\n", "\r\n")
-  var broken = ""
-  for at, part in top.split(' ').list() {
-    if at > 0 {
-      broken.add(if (breaks >> (at % 16)) & 1 == 1 { "\n" } else { " " })
-    }
-
-    broken.add(part)
-  }
-
-  body = rows.replace("\t", separator)
-  expect paste("{broken}\n{body}".replace("\n", ending)) == paste("{top}\n{body}")
-}
-
-// Each year's payments, or none if the paste is refused.
-fn payments_in(text: Str) -> List<List<Amount?>>? {
-  found = paste(text) catch _ { return none }
-  found.triangle.years.map(year => year.earlier + [year.latest])
-}
-
-fn expect_same_or_refused(text: Str, payments: List<List<Amount?>>) {
-  expect (text, payments_in(text) else payments) == (text, payments)
-}
-
-test "wherever one or two quotes stray, no payment is lost and no years are joined" {
-  set_time_limit(120s)
-  separator = each("\t", ";", ",")
-  top = each("", "Paid\n", "Year|12|24|36\n", "Paid\nYear|Age 1|Age 2|Age 3\n", "12m|24m|36m\n")
-  rows = each(
-    "2024|100|200|220\n2025|100|300\n2026|120",
-    "AY26|120\nAY25|100|300\nAY24|100|200|220",
-    "2024|12|24|36\n2025|10|20\n2026|12",
-    "AY26|120\nAY25|10|20\nAY24|10|20|22\nAY23|15",
-    "120\n100|300\n100|200|220",
-  )
-  text = "{top}{rows}".replace("|", separator)
-  payments = payments_in(text) else return
-  edges = List
-    .filled_by(text.size + 1, at => at)
-    .filter(
-      at => at == 0
-        or at == text.size
-        or text[at - 1..at + 1].contains(separator)
-        or text[at - 1..at + 1].has('\n')
-    )
-  for first in edges {
-    expect_same_or_refused("{text[..first]}\"{text[first..]}", payments)
-    for second in edges.filter(at => at >= first) {
-      between = text[first..second]
-
-      // On one line, these could be a name or an amount that's rightly quoted.
-      if separator != "\t" and not between.has('\n') and between.contains(separator) { continue }
-
-      // This is a rightly quoted heading too, with 12, 24 and 36 for the ages.
-      if between.trim() == "Paid\n2024" and rows.starts_with("2024|12|") { continue }
-      expect_same_or_refused("{text[..first]}\"{between}\"{text[second..]}", payments)
-    }
-  }
-}
-
-test "a year in quotes with its payments is refused, but a name or an amount in quotes is read" {
-  expect payments_in("\"{each("2024,100,200,220", "AY24, 100, 200")}\"\n2025,100,300\n2026,120")
-    is none
-  expect payments_in("\"2024;100\";200;220\n2025;100;300\n2026;120") is none
-  name = each("2020, 2021", "Q1, 24", "$1,000,000 limit")
-  expect paste("\"{name}\",100,200\n2026,120").triangle.years[0].name == name
-  expect payments_in("\"1,200,000\",\"1,300,000\"\n120") == [[1_200_000, 1_300_000], [120]]
-}
-
-test "a title may end with a year or a unit on its own line, even if the rows have no names" {
-  last = each("2026", "£000")
-  rows = "100\t200\t220\n100\t300\n120"
-  expect paste("\"Paid\n{last}\"\n{rows}") == Reading { ..paste(rows), titles: ["Paid {last}"] }
 }

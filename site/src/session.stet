@@ -11,6 +11,7 @@ import ./reading
 import ./reserve { reserve_of }
 import ./rounding { Unit }
 import ./sources { Source }
+import ./splitting
 import ./triangle { max_span }
 import ./walk { Walk, could_be_made }
 
@@ -240,7 +241,7 @@ fn Saved.with_titles_known(self) -> Saved {
   claim result.source.text == @source.text
 
   var saved = Saved { ..self, knows_titles: true }
-  sheet = layout.split_cells(@source.text, joins_lines: false)
+  sheet = split_line_by_line(@source.text)
   if sheet.titles.is_empty() { return saved }
   saved.source.layout.has_header = false
   if not layout.guess(sheet.rows).has_header { return saved }
@@ -263,14 +264,20 @@ fn Saved.with_first_row_as_ages(self) -> Saved {
   saved
 }
 
+// Older versions never joined the lines of a quoted title or heading.
+fn split_line_by_line(text: Str) -> splitting.Sheet {
+  (lines, separator) = splitting.lines_of(text)
+  splitting.sheet_of(lines, separator)
+}
+
 // A row of ages could be missed if it began with a unit such as "£000", or took two lines, so such
 // a row is guessed again.
 fn Saved.with_headings_known(self) -> Saved {
   claim result.source.text == @source.text
   claim if @source.layout.has_header { result.source == @source }
 
-  rows = layout.split_cells(@source.text).rows
-  older_rows = layout.split_cells(@source.text, joins_lines: false).rows
+  rows = splitting.split_cells(@source.text).rows
+  older_rows = split_line_by_line(@source.text).rows
   first_row = rows.first() else return self
   older_row = older_rows.first() else return self
   if @source.layout.has_header {
