@@ -1,13 +1,7 @@
-import json
 import test_tabs { BrowserTab, css }
-import ./choices { Choices, Exclusion }
 import ./helpers {
   excluding, padded_rows, premium_rows, shown, tab_with_save, three_rows, triangle_of,
 }
-import ./layout
-import ./reserve
-import ./session { Saved }
-import ./sources { Source }
 
 table Version     | marks: Str {
   before_titles   | ""

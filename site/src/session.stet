@@ -2,18 +2,16 @@
 import json { Json }
 import ./analysis
 import ./carryover
-import ./cell_kinds { is_amount, is_currency_and_000, is_premium_heading }
 import ./choices { Choices, Exclusion, can_estimate }
 import ./factors
-import ./layout { Cells }
 import ./money { Money }
 import ./reading
 import ./reserve { reserve_of }
 import ./rounding { Unit }
 import ./sources { Source }
-import ./splitting
-import ./triangle { max_span }
 import ./walk { Walk, could_be_made }
+
+part older_saves
 
 // The titles and the warnings are the preview's, and are kept for those who never saw that.
 pub data Session {
@@ -42,13 +40,9 @@ pub data Saved {
   reached: Int = 0,
   unit: Unit = 1,
 
-  // It's false in older saves, whose layout and exclusions count a title as the row of ages.
+  // These are false in saves from before each rule, which older_saves.stet brings up to date.
   knows_titles: Bool = false,
-
-  // It's false in older saves, whose decisions count a column of premiums as an age.
   knows_premiums: Bool = false,
-
-  // It's false in older saves, which took the first heading for an age just if it was an amount.
   knows_headings: Bool = false,
 }
 
@@ -84,19 +78,7 @@ pub fn Saved.resume(self) -> Session? {
     }
   }
 
-  titled = if @knows_titles { self } else { @with_titles_known() }
-  var saved = if @knows_premiums and @knows_headings {
-    copy titled
-  } else {
-    titled.with_headings_known()
-  }
-
-  if @is_older_example() { saved.source = sources.examples[0] }
-  saved.replayed()
-}
-
-fn Saved.is_older_example(self) -> Bool {
-  not @knows_premiums and @source == sources.harbor_without_premiums
+  @up_to_date().replayed()
 }
 
 // The kept decisions are made again, as a save's are. The steps and the rounding start afresh.
@@ -233,108 +215,6 @@ fn Saved.replayed(self) -> Session? {
     walk: resumed,
     unit: @unit,
   }
-}
-
-// Nobody was asked about the row under an older save's title, so that's guessed now. If it's the
-// ages, each claim year moves up a place. Ages that don't fit stay a row, so that the work opens.
-fn Saved.with_titles_known(self) -> Saved {
-  claim result.source.text == @source.text
-
-  var saved = Saved { ..self, knows_titles: true }
-  sheet = split_line_by_line(@source.text)
-  if sheet.titles.is_empty() { return saved }
-  saved.source.layout.has_header = false
-  if not layout.guess(sheet.rows).has_header { return saved }
-  _ = reading.read(@source.text, @source.layout) catch unreadable {
-    // Years would be counted as payments if they stayed a row, so that save is left to be refused.
-    if unreadable == reading.columns_are_years { saved.source.layout.has_header = true }
-    return saved
-  }
-
-  saved.with_first_row_as_ages()
-}
-
-fn Saved.with_first_row_as_ages(self) -> Saved {
-  claim result.source.text == @source.text
-
-  var saved = copy self
-  saved.source.layout.has_header = true
-  saved.choices.exclusions.retain(exclusion => exclusion.year > 0)
-  for edit exclusion in saved.choices.exclusions { exclusion.year -= 1 }
-  saved
-}
-
-// Older versions never joined the lines of a quoted title or heading.
-fn split_line_by_line(text: Str) -> splitting.Sheet {
-  (lines, separator) = splitting.lines_of(text)
-  splitting.sheet_of(lines, separator)
-}
-
-// A row of ages could be missed if it began with a unit such as "£000", or took two lines, so such
-// a row is guessed again.
-fn Saved.with_headings_known(self) -> Saved {
-  claim result.source.text == @source.text
-  claim if @source.layout.has_header { result.source == @source }
-
-  rows = splitting.split_cells(@source.text).rows
-  older_rows = split_line_by_line(@source.text).rows
-  first_row = rows.first() else return self
-  older_row = older_rows.first() else return self
-  if @source.layout.has_header {
-    return Saved { ..self, choices: @choices_under(rows, older_row) }
-  }
-
-  was_missed =
-    (@source.layout.has_years and is_currency_and_000(first_row[0])) or first_row != older_row
-  if not was_missed { return self }
-  headed = @with_first_row_as_ages()
-  _ = reading.read(headed.source.text, headed.source.layout) catch _ { return self }
-  if layout.guess(rows).has_header { headed } else { self }
-}
-
-// Each decision stays with the payments that it was made on, whichever ages those are now. A value
-// for a factor past the last payment has none, so it stays with its headings.
-fn Saved.choices_under(self, rows: Cells, older_row: [Text]) -> Choices {
-  how = @source.layout
-  found = reading.read(@source.text, how) catch _ { return @choices }
-  older = older_row[if how.has_years and not is_amount(older_row[0]) { 1 } else { 0 }..]
-  was = if @knows_premiums { older.find_where(is_premium_heading) } else { none }
-  now = reading.premium_column(rows, how)
-  headings_moved_by = reading.headings(rows[0], how).size - older.size
-  last_paid = found.triangle.years.map(year => year.latest_age()).max() else 0
-
-  var moved = Choices { ..@choices, exclusions: [], assumed: Map() }
-  for exclusion in @choices.exclusions {
-    age = moved_factor(exclusion.age, was, now, 0) else continue
-    moved.exclusions.push(Exclusion { ..exclusion, age })
-  }
-
-  for before, value in @choices.assumed {
-    if moved_factor(before, was, now, 0) is some(age) and age < last_paid {
-      moved.assumed[age] = value
-    } else if moved_factor(before, was, now, headings_moved_by) is some(age) and age >= last_paid {
-      moved.assumed[age] = value
-    }
-  }
-
-  moved
-}
-
-// The premiums were in the column `was`, and are in `now`. A factor to or from them is gone.
-fn moved_factor(age: Int, was: Size?, now: Size?, shift: Int) -> Int? {
-  if not (0 <= age < max_span) { return none }
-  from = try age_in(column_of(age, was) + shift, now)
-  to = try age_in(column_of(age + 1, was) + shift, now)
-  if to == from + 1 { from } else { none }
-}
-
-fn column_of(age: Int, premiums: Size?) -> Int {
-  if premiums is some(at) and age >= at { age + 1 } else { age }
-}
-
-fn age_in(column: Int, premiums: Size?) -> Int? {
-  at = premiums else return column
-  if column < at { column } else if column > at { column - 1 } else { none }
 }
 
 // Whether there's anything in it that the member would be sorry to lose.

@@ -5,17 +5,6 @@ pub data Source { title: Text, note: Text = "", text: Text, layout: Layout }
 
 pub fn Source.is_example(self) -> Bool { examples.has(self) }
 
-// Harbor as older versions saved it, before it had its second column.
-pub const harbor_without_premiums = Source {
-  ..examples[0],
-  text: examples[0].text.lines().map(line => without_second_cell(line)).join("\n"),
-}
-
-fn without_second_cell(line: Str) -> Text {
-  cells = line.split(',').list()
-  (cells[..1] + cells[2..]).join(",")
-}
-
 const labeled = Layout { has_header: true, has_years: true, has_decimal_comma: false }
 
 pub const examples: List<Source> = [
