@@ -15,6 +15,7 @@
 part of session
 
 import ./cell_kinds { is_amount, is_currency_and_000, is_premium_heading }
+import ./columns
 import ./layout { Cells, Layout }
 import ./splitting { Sheet }
 import ./triangle { max_span }
@@ -103,8 +104,8 @@ fn Saved.choices_on_same_payments(self, rows: Cells, older_header: [Text]) -> Ch
   found = reading.read(@source.text, how) catch _ { return @choices }
   older = older_headings(older_header, how)
   was = if @knows_premiums { older.find_where(is_premium_heading) } else { none }
-  now = reading.premium_column(rows, how)
-  headings_moved_by = reading.headings(rows[0], how).size - older.size
+  now = columns.premium_column(rows, how)
+  headings_moved_by = columns.headings(rows[0], how).size - older.size
   last_paid = found.triangle.years.map(year => year.latest_age()).max() else 0
 
   var moved = Choices { ..@choices, exclusions: [], assumed: Map() }

@@ -1,16 +1,13 @@
 // Turns pasted text into a triangle, or says in plain words what's wrong with it.
-import ./cell_kinds {
-  has_digit, is_amount, is_bare_number, is_dash, is_premium_heading, is_unrecorded,
-  is_year_in_any_format,
-}
+import ./cell_kinds { has_digit, is_premium_heading, is_unrecorded, is_year_in_any_format }
+import ./columns { Parted, headings, parted, premium_column, says_only_premium }
 import ./layout { Layout }
 import ./money { Money, Numeral, Places }
 import ./splitting
 import ./triangle { Amount, ClaimYear, Triangle, max_span }
-import ./wording
+import ./warnings
 
 // The titles were left out of the triangle.
-// The warnings are about things that can be right, but are more often a slip in the paste.
 pub data Reading { triangle: Triangle, money: Money, titles: List<Text>, warnings: List<Text> }
 
 pub data Unreadable { reason: Text }
@@ -21,19 +18,12 @@ pub const columns_are_years = Unreadable {
 
 data Row { name: Text, cells: List<Numeral?>, premium: Numeral? }
 
-// A row's cells, with the one in the column of premiums set apart. That's blank if there's none.
-data Parted { cells: List<Text>, premium: Text }
-
 // The year has each of the row's payments at the age of its column, its premium, and nothing else.
-spec fn is_read_from(year: ClaimYear, parted: Parted, how: Layout, places: Places) -> Bool {
-  row = parted.cells
-  first = if how.has_years { 1 } else { 0 }
-  year.earlier.size < row.size - first
-    and (not how.has_years or year.name == row[0])
-    and is_recorded_as(parted.premium, year.premium, how, places)
-    and every age in 0..row.size - first {
-      is_recorded_as(row[first + age], year.paid_by(age), how, places)
-    }
+spec fn is_read_from(year: ClaimYear, row: Parted, how: Layout, places: Places) -> Bool {
+  year.earlier.size < row.payments.size
+    and (row.year is none or row.year == year.name)
+    and is_recorded_as(row.premium, year.premium, how, places)
+    and every age, cell in row.payments { is_recorded_as(cell, year.paid_by(age), how, places) }
 }
 
 spec fn is_recorded_as(cell: Str, paid: Amount?, how: Layout, places: Places) -> Bool {
@@ -46,10 +36,6 @@ spec fn is_recorded_as(cell: Str, paid: Amount?, how: Layout, places: Places) ->
 }
 
 spec fn year_count(ages: [Text]) -> Int { ages.count(age => age.to_int() is some(1900..=2199)) }
-
-spec fn says_only_premium(cell: Str) -> Bool {
-  cell.lower_ascii().contains("premium") and not cell.lower_ascii().contains("year")
-}
 
 pub fn read(text: Str, how: Layout) -> Reading {
   spec pasted = splitting.split_cells(text).rows
@@ -114,36 +100,11 @@ pub fn read(text: Str, how: Layout) -> Reading {
   }
 
   found = Triangle(age_names(given, years, how), years)
-  warnings = warnings_about(found, body, premium_at, how, sheet.is_spaced)
-  Reading { triangle: found, money: style, titles: sheet.titles, warnings }
+  doubts = warnings.about(found, body, premium_at, how, sheet.is_spaced)
+  Reading { triangle: found, money: style, titles: sheet.titles, warnings: doubts }
 }
 
 fn problem(reason: Str) -> Unreadable { Unreadable { reason } }
-
-// Where the premiums are among the columns of amounts.
-pub fn premium_column(rows: [List<Text>], how: Layout) -> Size? {
-  claim if how.has_header and rows.size > 0 and rows[0].any(cell => says_only_premium(cell)) {
-    result is not none
-  }
-
-  if not how.has_header { return none }
-  headings(try rows.first(), how).find_where(is_premium_heading)
-}
-
-fn parted(row: [Text], premium_at: Size?, how: Layout) -> Parted {
-  spec first = if how.has_years { 1 } else { 0 }
-  claim if premium_at is some(column) and first + column < row.size {
-    result.premium == row[first + column]
-      and result.cells == row[..first + column] + row[first + column + 1..]
-  } else {
-    result.premium == "" and result.cells == row
-  }
-
-  var cells = row.list()
-  at = premium_at.map(column => if how.has_years { column + 1 } else { column }) else cells.size
-  premium = if at < cells.size { cells.remove(at) } else { "" }
-  Parted { cells, premium }
-}
 
 spec fn is_numeral_of(cell: Str, numeral: Numeral?, how: Layout) -> Bool {
   if numeral is none {
@@ -154,27 +115,23 @@ spec fn is_numeral_of(cell: Str, numeral: Numeral?, how: Layout) -> Bool {
 }
 
 spec fn Row.is_from(self, row: Parted, how: Layout) -> Bool {
-  cells = row.cells
-  first = if how.has_years { 1 } else { 0 }
-  @cells.size == cells.size - first
-    and (not how.has_years or @name == cells[0])
+  @cells.size == row.payments.size
+    and (row.year is none or row.year == @name)
     and is_numeral_of(row.premium, @premium, how)
-    and every age, numeral in @cells { is_numeral_of(cells[first + age], numeral, how) }
+    and every age, numeral in @cells { is_numeral_of(row.payments[age], numeral, how) }
 }
 
 fn read_row(row: Parted, position: Int, how: Layout) -> Row {
   claim if succeeds { result.is_from(row, how) }
 
-  cells = row.cells
-  name = if how.has_years { cells[0] } else { "Year {position + 1}" }
+  name = row.year else "Year {position + 1}"
   if name.is_empty() {
     fail problem("Row {position + 1} of the payments has no claim year.")
   }
 
-  amounts = cells[if how.has_years { 1 } else { 0 }..]
   Row {
     name,
-    cells: amounts.map(cell => read_cell(cell, "a running total of payments", name, how)),
+    cells: row.payments.map(cell => read_cell(cell, "a running total of payments", name, how)),
     premium: read_cell(row.premium, "a premium", name, how),
   }
 }
@@ -273,11 +230,6 @@ fn amount_of(numeral: Numeral, places: Places, year: Str) -> Amount {
     else fail problem("An amount for {year} needs more than 15 digits, counting decimal places.")
 }
 
-// The headings of the columns of amounts.
-pub fn headings(header: [Text], how: Layout) -> [Text] {
-  if how.has_years and layout.has_corner(header) { header[1..] } else { header }
-}
-
 // Where spaces separate the cells, a short row's premium could only be found before its payments.
 fn age_headings(header: [Text], how: Layout, is_spaced: Bool) -> List<Text> {
   spec all = headings(header, how)
@@ -331,7 +283,7 @@ fn age_names(given: [Text], years: [ClaimYear], how: Layout) -> List<Text> {
   observed = years.map(year => year.latest_age() + 1).max() else 0
   count = max(observed, given.size)
   is_full = years.all(year => year.latest_age() + 1 == count)
-  check_headings(given, observed, if is_full { [] } else { odd_headings(given, years) })
+  check_headings(given, observed, if is_full { [] } else { warnings.odd_headings(given, years) })
   if count > max_span { fail problem("This page takes up to {max_span} ages.") }
   if is_full {
     fail problem(
@@ -352,118 +304,4 @@ fn check_headings(given: [Text], observed: Int, warned_of: [Text]) {
   if are_numbered and stray is some(odd) {
     fail problem("“{odd}” isn't an age. Remove that column.")
   }
-}
-
-fn warnings_about(
-  found: Triangle,
-  body: [Parted],
-  premium_at: Size?,
-  how: Layout,
-  is_spaced: Bool,
-) -> List<Text> {
-  (ages, years) = (found.ages, found.years)
-  var warnings = odd_names(years).map(name => "“{name}” is being counted as a claim year.")
-  warnings += odd_headings(ages, years).map(heading => "“{heading}” is being counted as an age.")
-  if premium_at is some(1..) and short_row_warning(years, body) is some(short) {
-    warnings.push(short)
-  }
-
-  warnings += latest_record_warnings(found)
-  amounts = body.flat_map(row => row.cells[if how.has_years { 1 } else { 0 }..] + [row.premium])
-  doubts = amounts.filter_map(cell => doubt_about(cell, how.has_decimal_comma))
-  if doubts.first() is some(doubt) { warnings.push(doubt) }
-
-  falling = years.filter(year => ever_falls(year)).map(year => year.name)
-  if not falling.is_empty() {
-    warnings.push(
-      "The total paid goes down in {falling.join(", ")}. That's right if money was recovered. If not, check that these are running totals, and that future cells are empty and not 0."
-    )
-  }
-
-  if is_spaced {
-    warnings.push(
-      "Spaces separate these cells, so an empty one can't be seen. If a year's earlier record is missing, put a dash there, or its later ones will be read at the wrong ages."
-    )
-  }
-
-  if body.any(row => has_dash_before_amount(row.cells)) {
-    warnings.push("A dash is read as a missing record. Write 0 where nothing was paid.")
-  }
-
-  warnings
-}
-
-// A premium that's written straight after a year's last payment is read as its next one.
-fn short_row_warning(years: [ClaimYear], body: [Parted]) -> Text? {
-  var names = List<Text>()
-  for at, row in body {
-    if row.premium.is_empty() { names.push(years[at].name) }
-  }
-
-  if names.is_empty() { return none }
-  whose = if names.size == 1 { "its" } else { "their" }
-  "The column of premiums has nothing for {listed(names)}, so {whose} amounts are all being read as payments. A premium needs an empty cell for each age not yet reached. Put a dash where there's no premium."
-}
-
-// Each year should be an age behind the one before it, unless both have gone as far as any has.
-fn latest_record_warnings(found: Triangle) -> List<Text> {
-  furthest = found.years.map(year => year.latest_age()).max() else 0
-  var warnings = List<Text>()
-  for age in 0..furthest {
-    names = found.years.filter(year => year.latest_age() == age).map(year => year.name)
-    if names.size < 2 { continue }
-    warnings.push(
-      "{listed(names)} have their latest record at {wording.age_name(found, age)}, though another year goes further. A latest record may be missing, or an amount misplaced."
-    )
-  }
-
-  warnings
-}
-
-fn listed(names: [Text]) -> Text {
-  if names.size < 2 { return names.join("") }
-  "{names[..names.size - 1].join(", ")} and {names[names.size - 1]}"
-}
-
-// A mark that's taken for the decimal one might separate thousands, as in 1.500.
-fn doubt_about(cell: Str, has_decimal_comma: Bool) -> Text? {
-  taken = try money.read_numeral(cell, has_decimal_comma)
-  other = try money.read_numeral(cell, not has_decimal_comma)
-  if other.whole.size <= taken.whole.size { return none }
-
-  small = if taken.fraction.is_empty() { taken.whole } else { "{taken.whole}.{taken.fraction}" }
-  verb = if has_decimal_comma { "untick" } else { "tick" }
-  "“{cell}” is being read as {small}. If it means {other.whole.with_commas()}, {verb} “Written as 1.234,56”, or correct it."
-}
-
-// A row may well be a heading if most are named by four-digit years and it isn't, or if most have
-// a number in their names and it hasn't.
-fn odd_names(years: [ClaimYear]) -> List<Text> {
-  names = years.map(year => year.name)
-  not_years = names.filter(name => name.size != 4 or name.parse_digits(10) is none)
-  if 2 * not_years.size < names.size { return not_years }
-  unnumbered = names.filter(name => not has_digit(name))
-  if 2 * unnumbered.size < names.size { unnumbered } else { [] }
-}
-
-// A column of amounts may well not be an age if most headings are bare numbers and its isn't.
-fn odd_headings(ages: [Text], years: [ClaimYear]) -> List<Text> {
-  if 2 * ages.count(is_bare_number) <= ages.size { return [] }
-  var odd = List<Text>()
-  for age, heading in ages {
-    has_amount = years.any(year => year.paid_by(age) is not none)
-    if has_amount and not is_bare_number(heading) { odd.push(heading) }
-  }
-
-  odd
-}
-
-fn ever_falls(year: ClaimYear) -> Bool {
-  recorded = year.earlier.filter_map(paid => paid) + [year.latest]
-  recorded != recorded.sorted()
-}
-
-fn has_dash_before_amount(row: [Text]) -> Bool {
-  dash = row.find_where(cell => is_dash(cell)) else return false
-  row[dash..].any(cell => is_amount(cell))
 }
