@@ -17,6 +17,7 @@ part of session
 import ./cell_kinds { is_amount, is_currency_and_000, is_premium_heading }
 import ./columns
 import ./layout { Cells, Layout }
+import ./refusals
 import ./splitting { Sheet }
 import ./triangle { max_span }
 
@@ -45,7 +46,7 @@ fn Saved.with_titles_known(self) -> Saved {
   if not layout.guess(sheet.rows).has_header { return saved }
   _ = reading.read(@source.text, @source.layout) catch unreadable {
     // Years would be counted as payments if they stayed a row, so that save is left to be refused.
-    if unreadable == reading.columns_are_years { saved.source.layout.has_header = true }
+    if unreadable == refusals.columns_are_years { saved.source.layout.has_header = true }
     return saved
   }
 

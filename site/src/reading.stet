@@ -1,20 +1,15 @@
-// Turns pasted text into a triangle, or says in plain words what's wrong with it.
-import ./cell_kinds { has_digit, is_premium_heading, is_unrecorded, is_year_in_any_format }
+// Turns pasted text into a triangle, in which each payment has its place, or else refuses it.
+import ./cell_kinds { is_premium_heading, is_unrecorded }
 import ./columns { Parted, headings, parted, premium_column, says_only_premium }
 import ./layout { Layout }
 import ./money { Money, Numeral, Places }
+import ./refusals { problem, year_count }
 import ./splitting
 import ./triangle { Amount, ClaimYear, Triangle, max_span }
 import ./warnings
 
 // The titles were left out of the triangle.
 pub data Reading { triangle: Triangle, money: Money, titles: List<Text>, warnings: List<Text> }
-
-pub data Unreadable { reason: Text }
-
-pub const columns_are_years = Unreadable {
-  reason: "These columns are headed by years. The columns must be ages, with the claim years down the side.",
-}
 
 data Row { name: Text, cells: List<Numeral?>, premium: Numeral? }
 
@@ -34,8 +29,6 @@ spec fn is_recorded_as(cell: Str, paid: Amount?, how: Layout, places: Places) ->
       and numeral.amount(places) == amount
   }
 }
-
-spec fn year_count(ages: [Text]) -> Int { ages.count(age => age.to_int() is some(1900..=2199)) }
 
 pub fn read(text: Str, how: Layout) -> Reading {
   spec pasted = splitting.split_cells(text).rows
@@ -74,18 +67,11 @@ pub fn read(text: Str, how: Layout) -> Reading {
   premium_at = premium_column(cells, how)
   below = cells[min(cells.size, if how.has_header { 1 } else { 0 })..]
   body = below.map(row => parted(row, premium_at, how))
-  if body.size < 2 {
-    fail problem("A triangle needs at least two claim years, one to a row.")
-  }
-
-  if body.size > max_span {
-    fail problem("This page takes up to {max_span} claim years.")
-  }
-
-  check_commas(cells)
+  refusals.check_row_count(body.size)
+  refusals.check_commas(cells)
   given = if how.has_header { age_headings(cells[0], how, sheet.is_spaced) } else { [] }
   rows = List.filled_by(body.size, i => read_row(body[i], i, how))
-  check_names(rows)
+  refusals.check_names(rows.map(row => row.name))
   style = money_of(rows)
   years = rows.map(row => claim_year(row, style.places))
   prove every i, row in rows { row.is_from(body[i], how) }
@@ -99,12 +85,11 @@ pub fn read(text: Str, how: Layout) -> Reading {
     is_read_from(year, parted(pasted[top + i], column, how), how, style.places)
   }
 
-  found = Triangle(age_names(given, years, how), years)
+  refusals.check_ages(given, years, how)
+  found = Triangle(age_names(given, years), years)
   doubts = warnings.about(found, body, premium_at, how, sheet.is_spaced)
   Reading { triangle: found, money: style, titles: sheet.titles, warnings: doubts }
 }
-
-fn problem(reason: Str) -> Unreadable { Unreadable { reason } }
 
 spec fn is_numeral_of(cell: Str, numeral: Numeral?, how: Layout) -> Bool {
   if numeral is none {
@@ -146,28 +131,6 @@ fn read_cell(cell: Str, kind: Str, year: Str, how: Layout) -> Numeral? {
   }
 
   fail problem("{quoted} isn't an amount.")
-}
-
-// A comma at a cell's edge was meant to separate it, so those inside the cells can't be trusted.
-fn check_commas(rows: [List<Text>]) {
-  for row in rows {
-    stray = row.first_where(cell => cell.starts_with(",") or cell.ends_with(",")) else continue
-    fail problem(
-      "“{stray.first_bytes(40)}” isn't an amount or a name. Check the commas: each needs a space after it, and none can be inside an amount."
-    )
-  }
-}
-
-fn check_names(rows: [Row]) {
-  for i, row in rows {
-    if row.name.lower_ascii().contains("total") {
-      fail problem("“{row.name}” isn't a claim year. Remove that row.")
-    }
-
-    if rows[..i].any(other => other.name == row.name) {
-      fail problem("{row.name} has more than one row.")
-    }
-  }
 }
 
 fn money_of(rows: [Row]) -> Money {
@@ -272,36 +235,11 @@ fn without_premium(given: [Text], at: Size) -> List<Text> {
   ages
 }
 
-fn age_names(given: [Text], years: [ClaimYear], how: Layout) -> List<Text> {
-  claim if succeeds { year_count(result) < 2 }
-  claim if succeeds and not given.is_empty() { result == given }
+// With no headings, the ages are numbered from 1.
+fn age_names(given: [Text], years: [ClaimYear]) -> List<Text> {
+  claim if year_count(given) < 2 and result.size <= max_span { year_count(result) < 2 }
+  claim if not given.is_empty() { result == given }
 
-  if given.count(it => is_year_in_any_format(it, how.has_decimal_comma)) >= 2 {
-    fail columns_are_years
-  }
-
-  observed = years.map(year => year.latest_age() + 1).max() else 0
-  count = max(observed, given.size)
-  is_full = years.all(year => year.latest_age() + 1 == count)
-  check_headings(given, observed, if is_full { [] } else { warnings.odd_headings(given, years) })
-  if count > max_span { fail problem("This page takes up to {max_span} ages.") }
-  if is_full {
-    fail problem(
-      "Every row reaches the last column, so there's nothing to project. The columns should be ages, with each year starting in the first."
-    )
-  }
-
-  if given.is_empty() { List.filled_by(count, age => "{age + 1}") } else { given }
-}
-
-// A column of totals or counts would be taken for the oldest age, and spoil every figure.
-// One that will be warned of is left to the member.
-fn check_headings(given: [Text], observed: Int, warned_of: [Text]) {
-  if given.is_empty() { return }
-  if given.size < observed or given.has("") { fail problem("A column of amounts has no heading.") }
-  are_numbered = given.any(heading => has_digit(heading))
-  stray = given[..observed].first_where(it => not has_digit(it) and not warned_of.has(it))
-  if are_numbered and stray is some(odd) {
-    fail problem("“{odd}” isn't an age. Remove that column.")
-  }
+  if not given.is_empty() { return given.list() }
+  List.filled_by(years.map(year => year.latest_age() + 1).max() else 0, age => "{age + 1}")
 }

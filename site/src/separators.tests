@@ -1,6 +1,7 @@
 import ./helpers { triangle_of }
 import ./money { Money }
-import ./reading { Reading, Thousands, Unreadable, paste, refusal }
+import ./reading { Reading, Thousands, paste, refusal }
+import ./refusals { Unreadable }
 import ./triangle { ClaimYear }
 
 // Each # is the year, and each + the one after it.
