@@ -1,5 +1,7 @@
 import ./helpers { gap, premium_rows, premium_table, small_triangle, three_rows, triangle_of }
 
+// The tests of separators, quotes and warnings use whatever is pub here too.
+
 pub fn paste(text: Str) -> Reading { read(text, layout.guess(splitting.split_cells(text).rows)) }
 
 pub fn refusal(text: Str) -> Text {
@@ -7,60 +9,11 @@ pub fn refusal(text: Str) -> Text {
   "It was read."
 }
 
-test "a triangle is read with or without its headings" {
-  header = each("", "Year,1,2,3,4\n", "1,2,3,4\n")
-  reading = paste("{header}2021,100,200,300,330\n2022,200,400,450,\n2023,100,400,-,NA\n2024,80")
-  expect reading
-    == Reading { triangle: small_triangle(), money: Money {}, titles: [], warnings: [] }
+pub fn premiums_in(reading: Reading) -> List<Amount?> {
+  reading.triangle.years.map(it => it.premium)
 }
 
-test "years without names are numbered, and a heading may go past the data" {
-  expect paste("100,150\n120").triangle.years.map(year => year.name) == ["Year 1", "Year 2"]
-  expect paste("Year,12,24,Tail\n2021,100,150\n2022,120").triangle.ages == ["12", "24", "Tail"]
-}
-
-test "every amount is counted in the finest place that any of them has" {
-  reading = paste("2021\t£1,000.25\t£2,000\n2022\t3.5")
-  expect reading.money == Money { symbol: "£", places: 2 }
-  expect reading.triangle == triangle_of([[100_025, 200_000], [350]])
-}
-
-test "each mistake is explained" {
-  (text, reason) = each(
-    ("", "at least two claim years"),
-    ("Harbor\nPaid\nGross", "at least two claim years"),
-    ("2021,100,15o\n2022,120", "“15o” in the row for 2021 isn't an amount"),
-    ("2021,100,\"150\n2022,120", "“\"150” in the row for 2021 isn't an amount"),
-    ("2021,100,150\n2022,(20)", "“(20)” in the row for 2022 is negative"),
-    ("2021,100,150\n2022,,", "2022 has no payments"),
-    ("2021,100,150\n2022,90\n,80", "Row 3 of the payments has no claim year"),
-    ("2021,100,150\n2021,120", "2021 has more than one row"),
-    ("2021,100,150\n2022,120\nTotal,220,150", "“Total” isn't a claim year"),
-    ("Year,Incurred,Age 1,Age 2\n2021,900,100,150\n2022,900,120", "“Incurred” isn't an age"),
-    ("Year,1,Incurred\n2021,100,900\n2022,120", "“Incurred” isn't an age"),
-    ("Year,1,2,Incurred\n2021,100,150,900\n2022,120,,900", "“Incurred” isn't an age"),
-    ("Year,1,2\n2021,1,100,1,500\n2022,120", "has no heading"),
-    ("2021,$100,$150\n2022,€120", "more than one currency"),
-    ("2021,100,150\n2022,,120", "nothing to project"),
-    ("2021,100,1000000000000000\n2022,120", "more than 15 digits"),
-    ("2021,0.0000000001,1\n2022,1", "up to 9 decimal places"),
-    ("100,200\n".repeat(61), "up to 60 claim years"),
-    ("2021{",5".repeat(61)}\n2022,5", "up to 60 ages"),
-  )
-  expect refusal(text).contains(reason)
-}
-
-type Earlier = List<Amount?> where 1 <= it.size < max_span
-
-test "payments arrive exactly as they were pasted" (
-  earlier: Earlier,
-  latest: Amount,
-  last: Amount,
-) {
-  cells = earlier.map(paid => paid?.with_commas() else "")
-  expected = triangle_of([earlier.map(paid => Int(paid else gap)) + [Int(latest)], [last]])
-  expect paste("2021\t{cells.join("\t")}\t{latest}\n2022\t{last}").triangle == expected
-}
+pub type Thousands = Int where 1000 <= it <= 9_999_999
 
 pub type Cents = Int where 0 <= it <= 99_999_999_999
 pub type EarlierCents = List<Cents?> where it.size <= 3
@@ -84,6 +37,57 @@ pub fn Style.write(self, paid: Cents?) -> Text {
   "{@before}{whole}{@point}{(cents % 100).zero_pad(2)}{@after}"
 }
 
+// Each # is the age, each + the one after it, and each % half of it.
+const age_forms: List<Text> = [
+  "#", "Age #", "# months", "#m", "Year #", "Année #", "% years", "#-+", "Age # ($000)",
+]
+
+pub type Gap = Int where 1 <= it <= 12
+pub data Ages { form: u8, first: u8, gap: Gap, has_spare: Bool }
+
+// There's one for each column of the three rows, and perhaps one more.
+pub fn Ages.headings(self) -> List<Text> {
+  List.filled_by(if @has_spare { 4 } else { 3 }, at => {
+    age = Int(@first % 25) + at * @gap
+    form = age_forms[@form % age_forms.size]
+    form.replace("#", "{age}").replace("+", "{age + @gap}").replace("%", "{F64(age) / 2.0}")
+  })
+}
+
+// The headings that follow the years' own, and the rows. Any premiums come first.
+fn Ages.table(self, premium_heading: Str) -> Text {
+  ages = @headings().join("\t")
+  if premium_heading.is_empty() { return "{ages}\n{three_rows}" }
+  "{premium_heading}\t{ages}\n{premium_rows}"
+}
+
+// Payments
+
+test "a triangle is read with or without its headings" {
+  header = each("", "Year,1,2,3,4\n", "1,2,3,4\n")
+  reading = paste("{header}2021,100,200,300,330\n2022,200,400,450,\n2023,100,400,-,NA\n2024,80")
+  expect reading
+    == Reading { triangle: small_triangle(), money: Money {}, titles: [], warnings: [] }
+}
+
+test "every amount is counted in the finest place that any of them has" {
+  reading = paste("2021\t£1,000.25\t£2,000\n2022\t3.5")
+  expect reading.money == Money { symbol: "£", places: 2 }
+  expect reading.triangle == triangle_of([[100_025, 200_000], [350]])
+}
+
+type Earlier = List<Amount?> where 1 <= it.size < max_span
+
+test "payments arrive exactly as they were pasted" (
+  earlier: Earlier,
+  latest: Amount,
+  last: Amount,
+) {
+  cells = earlier.map(paid => paid?.with_commas() else "")
+  expected = triangle_of([earlier.map(paid => Int(paid else gap)) + [Int(latest)], [last]])
+  expect paste("2021\t{cells.join("\t")}\t{latest}\n2022\t{last}").triangle == expected
+}
+
 test "payments arrive exactly, however their cells and digits are separated" (years: PastedYears) {
   style = Style.all[each(0..Style.all.size)]
   rows: List<List<Int>> = [[gap, 123_456, 200_000, 300_000, 400_000]]
@@ -97,6 +101,8 @@ test "payments arrive exactly, however their cells and digits are separated" (ye
   reading = paste(text)
   expect reading.triangle == triangle_of(rows) and reading.money.places == 2
 }
+
+// Titles
 
 // Some of these hold numbers, a currency, a separator or a word that the reader looks for.
 const title_texts: List<Text> = [
@@ -148,16 +154,12 @@ test "whatever the titles and the ages, the triangle has the payments and nothin
   expect reading.titles == titles.map(title => title_texts[title.pick % title_texts.size])
 }
 
-test "no text makes the reader panic" (picks: List<u8>, how: Layout) {
-  pieces = [
-    "2021", "7", "0", ",", ".", "\t", "\n", "\n", " ", "-", "\"", ";", "€", "x", "Premium", "Year",
-  ]
-  text = picks.map(pick => pieces[pick % pieces.size]).join("")
-  _ = refusal(text)
-  _ = read(text, how) catch _ { return }
-}
+// Claim years
 
-pub type Thousands = Int where 1000 <= it <= 9_999_999
+test "years without names are numbered, and a heading may go past the data" {
+  expect paste("100,150\n120").triangle.years.map(year => year.name) == ["Year 1", "Year 2"]
+  expect paste("Year,12,24,Tail\n2021,100,150\n2022,120").triangle.ages == ["12", "24", "Tail"]
+}
 
 test "two-digit years under the heading “Claim year” are claim years" {
   reading = paste("Claim year\t12\t24\t36\n26\t120\n25\t100\t300\n24\t100\t200\t220")
@@ -178,46 +180,43 @@ test "whatever numbers name the years, a heading that says so keeps them out of 
   ]
 }
 
-const on_its_side = "Year\t2024\t2025\t2026\n1\t100\t100\t120\n2\t200\t300\n3\t220"
+// Headings
 
-test "a table on its side is refused, and so is one whose columns are calendar years" {
-  text = each(
-    on_its_side,
-    "Year\t2024\t2025\t2026\tTail\n2024\t100\t200\t220\n2025\t\t100\t300\n2026\t\t\t120",
-  )
-  expect refusal(text).contains("The columns must be ages, with the claim years down the side.")
+test "each column has its own heading, whatever is above the years, or if nothing is" (ages: Ages) {
+  premium = each("", "Premium", "Earned PREMIUM ($000)")
+  corner = each("", "\t", "Year\t", "Table 2\t", "Origin\t", "Premium YEAR\t", "2024-26\t")
+  reading = paste("{corner}{ages.table(premium)}".replace("\t", each("\t", ";")))
+  expect reading.triangle.ages == ages.headings()
+  expect reading.triangle.years.map(year => year.paid_by(0)) == [100, 100, 120]
+  expect premiums_in(reading) == if premium == "" { [none, none, none] } else { [400, 450, 550] }
 }
 
-// Each heading, and whether it's a year.
-const numbered_headings: List<(Text, Bool)> = [
-  ("12", false),
-  ("1899", false),
-  ("1900", true),
-  ("2024", true),
-  ("2,025", true),
-  ("2026.0", true),
-  ("2199", true),
-  ("2200", false),
-]
+fn outcome(text: Str) -> Text {
+  found = paste(text) catch unreadable { return unreadable.reason }
+  years = found.triangle.years.map(year => {
+    paid = (year.earlier + [year.latest, year.premium]).map(it => "{it else gap}")
+    "{year.name}: {paid.join(" ")}"
+  })
 
-test "a paste is refused just if two or more of its ages' headings are years" (
-  picks: (u8, u8, u8, u8),
-) {
-  chosen = [picks.0, picks.1, picks.2, picks.3].map(it => numbered_headings[it % 8])
-  corner = each("Year\t", "")
-  text = "{corner}{chosen.map(it => it.0).join("\t")}\n2024\t100\t200\t220\n2025\t100"
-  how = Layout { has_header: true, has_years: true, has_decimal_comma: false }
-  reason = read(text, how).warnings.join(" ") catch unreadable { unreadable.reason }
-  if chosen.count(it => it.1) >= 2 {
-    expect reason.contains("The columns must be ages")
-  } else {
-    expect reason == ""
-  }
+  (found.titles + found.triangle.ages + years + found.warnings + [found.money.symbol]).join("|")
 }
 
-pub fn premiums_in(reading: Reading) -> List<Amount?> {
-  reading.triangle.years.map(it => it.premium)
+test "any currency's 000 above the years is read as 000s is" (ages: Ages, picks: (u8, u8)) {
+  unit = ["$000", "£000", "€000", "¥000", "₹000", "£ 000"][picks.0 % 6]
+  separator = ["\t", ";", ",", ", "][picks.1 % 4]
+  table = ages.table(each("", "Premium"))
+  below = each("\t{table}", "\nYear\t{table}", "\n{three_rows}", "\t6\t12\t24\n{three_rows}")
+  text = "{unit}{below}".replace("\t", separator)
+  expect outcome(text) == outcome(text.replace(unit, "{unit}s")).replace("{unit}s", unit)
 }
+
+test "among the payments, £000 is still nothing paid" {
+  expect paste("2021\t£000\t£200\n2022\t£000").triangle == triangle_of([[0, 200], [0]])
+  expect paste("£000\t£200\n£120").triangle.years[0].paid_by(0) == 0
+  expect paste("£000\n£100\t£300\n£100\t£200\t£220").triangle.years[0].latest == 0
+}
+
+// Premiums
 
 test "a column of premiums is no age, and gets no warning" {
   reading = paste(premium_table)
@@ -273,6 +272,48 @@ test "premiums are written like payments, and a blank or a dash is none" {
   expect paste(premium_table.replace("\t\t", "\t-\t")).warnings.is_empty()
 }
 
+test "with spaces, premiums are found before the ages, whatever is above the years" {
+  corner = each("Claim year", "Year", "Underwriting year", "AY", "")
+  heading = each("Premium", "Earned premium", "Premium earned ($000)")
+  reading = paste("{corner} {heading} 6 12 24\n2024 400 100 200 220\n2025 - 100 300\n2026 550 120")
+  expect reading.triangle.ages == ["6", "12", "24"] and premiums_in(reading) == [400, none, 550]
+  expect reading.triangle.years.map(year => year.latest) == [220, 300, 120]
+}
+
+test "a first column holds premiums unless it's the claim years" {
+  separator = each("\t", " ")
+  expect premiums_in(paste("Premium|1|2\n400|10|20\n450|12".replace("|", separator))) == [400, 450]
+  named = paste("Premium year|1|2\n2021|10|20\n2022|12".replace("|", separator))
+  expect named.triangle == triangle_of([[10, 20], [12]])
+}
+
+// Refusals
+
+test "each mistake is explained" {
+  (text, reason) = each(
+    ("", "at least two claim years"),
+    ("Harbor\nPaid\nGross", "at least two claim years"),
+    ("2021,100,15o\n2022,120", "“15o” in the row for 2021 isn't an amount"),
+    ("2021,100,\"150\n2022,120", "“\"150” in the row for 2021 isn't an amount"),
+    ("2021,100,150\n2022,(20)", "“(20)” in the row for 2022 is negative"),
+    ("2021,100,150\n2022,,", "2022 has no payments"),
+    ("2021,100,150\n2022,90\n,80", "Row 3 of the payments has no claim year"),
+    ("2021,100,150\n2021,120", "2021 has more than one row"),
+    ("2021,100,150\n2022,120\nTotal,220,150", "“Total” isn't a claim year"),
+    ("Year,Incurred,Age 1,Age 2\n2021,900,100,150\n2022,900,120", "“Incurred” isn't an age"),
+    ("Year,1,Incurred\n2021,100,900\n2022,120", "“Incurred” isn't an age"),
+    ("Year,1,2,Incurred\n2021,100,150,900\n2022,120,,900", "“Incurred” isn't an age"),
+    ("Year,1,2\n2021,1,100,1,500\n2022,120", "has no heading"),
+    ("2021,$100,$150\n2022,€120", "more than one currency"),
+    ("2021,100,150\n2022,,120", "nothing to project"),
+    ("2021,100,1000000000000000\n2022,120", "more than 15 digits"),
+    ("2021,0.0000000001,1\n2022,1", "up to 9 decimal places"),
+    ("100,200\n".repeat(61), "up to 60 claim years"),
+    ("2021{",5".repeat(61)}\n2022,5", "up to 60 ages"),
+  )
+  expect refusal(text).contains(reason)
+}
+
 test "each mistake about premiums is explained" {
   (text, reason) = each(
     (premium_table.replace("Premium", "Premium\tNet premium"), "more than one column of premiums"),
@@ -292,75 +333,48 @@ test "each mistake about premiums is explained" {
   expect refusal(text).contains(reason)
 }
 
-test "with spaces, premiums are found before the ages, whatever is above the years" {
-  corner = each("Claim year", "Year", "Underwriting year", "AY", "")
-  heading = each("Premium", "Earned premium", "Premium earned ($000)")
-  reading = paste("{corner} {heading} 6 12 24\n2024 400 100 200 220\n2025 - 100 300\n2026 550 120")
-  expect reading.triangle.ages == ["6", "12", "24"] and premiums_in(reading) == [400, none, 550]
-  expect reading.triangle.years.map(year => year.latest) == [220, 300, 120]
+const on_its_side = "Year\t2024\t2025\t2026\n1\t100\t100\t120\n2\t200\t300\n3\t220"
+
+test "a table on its side is refused, and so is one whose columns are calendar years" {
+  text = each(
+    on_its_side,
+    "Year\t2024\t2025\t2026\tTail\n2024\t100\t200\t220\n2025\t\t100\t300\n2026\t\t\t120",
+  )
+  expect refusal(text).contains("The columns must be ages, with the claim years down the side.")
 }
 
-test "a first column holds premiums unless it's the claim years" {
-  separator = each("\t", " ")
-  expect premiums_in(paste("Premium|1|2\n400|10|20\n450|12".replace("|", separator))) == [400, 450]
-  named = paste("Premium year|1|2\n2021|10|20\n2022|12".replace("|", separator))
-  expect named.triangle == triangle_of([[10, 20], [12]])
-}
-
-// Each # is the age, each + the one after it, and each % half of it.
-const age_forms: List<Text> = [
-  "#", "Age #", "# months", "#m", "Year #", "Année #", "% years", "#-+", "Age # ($000)",
+// Each heading, and whether it's a year.
+const numbered_headings: List<(Text, Bool)> = [
+  ("12", false),
+  ("1899", false),
+  ("1900", true),
+  ("2024", true),
+  ("2,025", true),
+  ("2026.0", true),
+  ("2199", true),
+  ("2200", false),
 ]
 
-pub type Gap = Int where 1 <= it <= 12
-pub data Ages { form: u8, first: u8, gap: Gap, has_spare: Bool }
-
-// There's one for each column of the three rows, and perhaps one more.
-pub fn Ages.headings(self) -> List<Text> {
-  List.filled_by(if @has_spare { 4 } else { 3 }, at => {
-    age = Int(@first % 25) + at * @gap
-    form = age_forms[@form % age_forms.size]
-    form.replace("#", "{age}").replace("+", "{age + @gap}").replace("%", "{F64(age) / 2.0}")
-  })
+test "a paste is refused just if two or more of its ages' headings are years" (
+  picks: (u8, u8, u8, u8),
+) {
+  chosen = [picks.0, picks.1, picks.2, picks.3].map(it => numbered_headings[it % 8])
+  corner = each("Year\t", "")
+  text = "{corner}{chosen.map(it => it.0).join("\t")}\n2024\t100\t200\t220\n2025\t100"
+  how = Layout { has_header: true, has_years: true, has_decimal_comma: false }
+  reason = read(text, how).warnings.join(" ") catch unreadable { unreadable.reason }
+  if chosen.count(it => it.1) >= 2 {
+    expect reason.contains("The columns must be ages")
+  } else {
+    expect reason == ""
+  }
 }
 
-// The headings that follow the years' own, and the rows. Any premiums come first.
-fn Ages.table(self, premium_heading: Str) -> Text {
-  ages = @headings().join("\t")
-  if premium_heading.is_empty() { return "{ages}\n{three_rows}" }
-  "{premium_heading}\t{ages}\n{premium_rows}"
-}
-
-test "each column has its own heading, whatever is above the years, or if nothing is" (ages: Ages) {
-  premium = each("", "Premium", "Earned PREMIUM ($000)")
-  corner = each("", "\t", "Year\t", "Table 2\t", "Origin\t", "Premium YEAR\t", "2024-26\t")
-  reading = paste("{corner}{ages.table(premium)}".replace("\t", each("\t", ";")))
-  expect reading.triangle.ages == ages.headings()
-  expect reading.triangle.years.map(year => year.paid_by(0)) == [100, 100, 120]
-  expect premiums_in(reading) == if premium == "" { [none, none, none] } else { [400, 450, 550] }
-}
-
-fn outcome(text: Str) -> Text {
-  found = paste(text) catch unreadable { return unreadable.reason }
-  years = found.triangle.years.map(year => {
-    paid = (year.earlier + [year.latest, year.premium]).map(it => "{it else gap}")
-    "{year.name}: {paid.join(" ")}"
-  })
-
-  (found.titles + found.triangle.ages + years + found.warnings + [found.money.symbol]).join("|")
-}
-
-test "any currency's 000 above the years is read as 000s is" (ages: Ages, picks: (u8, u8)) {
-  unit = ["$000", "£000", "€000", "¥000", "₹000", "£ 000"][picks.0 % 6]
-  separator = ["\t", ";", ",", ", "][picks.1 % 4]
-  table = ages.table(each("", "Premium"))
-  below = each("\t{table}", "\nYear\t{table}", "\n{three_rows}", "\t6\t12\t24\n{three_rows}")
-  text = "{unit}{below}".replace("\t", separator)
-  expect outcome(text) == outcome(text.replace(unit, "{unit}s")).replace("{unit}s", unit)
-}
-
-test "among the payments, £000 is still nothing paid" {
-  expect paste("2021\t£000\t£200\n2022\t£000").triangle == triangle_of([[0, 200], [0]])
-  expect paste("£000\t£200\n£120").triangle.years[0].paid_by(0) == 0
-  expect paste("£000\n£100\t£300\n£100\t£200\t£220").triangle.years[0].latest == 0
+test "no text makes the reader panic" (picks: List<u8>, how: Layout) {
+  pieces = [
+    "2021", "7", "0", ",", ".", "\t", "\n", "\n", " ", "-", "\"", ";", "€", "x", "Premium", "Year",
+  ]
+  text = picks.map(pick => pieces[pick % pieces.size]).join("")
+  _ = refusal(text)
+  _ = read(text, how) catch _ { return }
 }
