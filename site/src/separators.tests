@@ -148,6 +148,15 @@ test "however its years and ages are named, a list is read as it would be with t
   expect paste(text.replace("\t", each(",", ", "))) == paste(text)
 }
 
+test "whatever follows a long name, the separator is the same as after a plain year" (
+  picks: Picks,
+) {
+  pieces = [",", ", ", " ", "100", "1,200", "$", "x"]
+  rest = each("", " ", "$ ") + picks.map(pick => pieces[pick % pieces.size]).join("")
+  list = "Year, 12, 24\n2024, 100, 200\n2025,{rest}"
+  expect separator_of(list.replace("2025", "2025 - 2026")) == separator_of(list)
+}
+
 test "a long name doesn't hide a missing comma, or one inside an amount" {
   name_form = each("20# - 20+", "20# - +", "31 December 20#", "20# est")
   list = "Year, 12, 24, 36\n{tabbed(name_form, [100, 200, 220]).replace("\t", ", ")}"
