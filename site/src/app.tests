@@ -1,7 +1,7 @@
 import json
 import test_tabs { css, open_tab, wait }
 import ./choices { Choices }
-import ./helpers { add_tail, at_the_end, at_the_start, leave_out, tab_with_save }
+import ./helpers { add_tail, at_the_end, at_the_start, leave_out, shown, tab_with_save }
 import ./session { Saved }
 import ./sources { Source }
 
@@ -30,6 +30,17 @@ test "the textbook triangle gives the published factors and reserve" {
   expect tab.texts(css(".derived")).join(" ")
     == "×3.4906 ×1.7473 ×1.4574 ×1.1739 ×1.1038 ×1.0863 ×1.0539 ×1.0766 ×1.0177"
   expect tab.texts(css("#tally")) == ["18,680,856"]
+}
+
+test "the example in README.md runs as shown" {
+  tab = at_the_end("Year,12,24,36\n2024,100,200,220\n2025,100,300\n2026,120\n")
+  expect shown(tab, "#answer") == "Set aside 240" and tab.count(css(".alert")) == 0
+  expect shown(tab, ".derived") == "×2.5000 ×1.1000" and shown(tab, ".cost") == "220 330 330 880"
+  expect shown(tab, ".reserve") == "0 30 210 240"
+  leave_out(tab, "2025", "12 to 24")
+  expect shown(tab, ".derived") == "×2.0000 ×1.1000" and shown(tab, "#tally") == "174"
+  expect shown(tab, ".decision b") == "Left 2025 out of age 12 to 24"
+  expect shown(tab, ".bridge .amount") == "240 −66 174"
 }
 
 test "playing stops at a pause, at any other move, and at the end" {
