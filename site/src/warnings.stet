@@ -130,11 +130,12 @@ fn about_spaces(is_spaced: Bool) -> List<Text> {
 }
 
 fn about_dashes(rows: [Parted]) -> List<Text> {
-  if not rows.any(row => has_dash_before_amount([row.year else ""] + row.payments)) { return [] }
+  if not rows.any(has_dash_before_amount) { return [] }
   ["A dash is read as a missing record. Write 0 where nothing was paid."]
 }
 
-fn has_dash_before_amount(row: [Text]) -> Bool {
-  dash = row.find_where(cell => is_dash(cell)) else return false
-  row[dash..].any(cell => is_amount(cell))
+fn has_dash_before_amount(row: Parted) -> Bool {
+  if row.year is some(name) and is_dash(name) { return row.payments.any(is_amount) }
+  dash = row.payments.find_where(is_dash) else return false
+  row.payments[dash..].any(is_amount)
 }
